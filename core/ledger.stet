@@ -1,73 +1,175 @@
 // Counts where every unit is: in the pool, in a store or in transit. No other module can change a
 // count.
 
+must only panic explicitly
+
 // Bands are worked out in floats, which count exactly up to here.
 pub const max_units = 1 << 53
 
 pub type Units = Int where 0 <= it <= max_units
-pub type Place = pool | store(Text)
 
-pub type Problem = unknown_store(Text) | name_taken(Text) | too_many_units
+// Stores are numbered from 1, in the order that they were added.
+pub type Place = pool | store(Int)
+
+pub data Transfer { from: Place, to: Place, units: Units }
+
+// Names a transfer that has been sent. A ledger never issues the same one twice.
+pub type ShipmentId = distinct Int
+
+pub type Problem =
+  | no_such_store(Place)
+  | too_many_units
+  | moves_nothing
+  | not_enough(available: Units)
+  | not_in_transit(ShipmentId)
 
 pub Problem is Shown {
   fn text(self) -> Text {
     match self {
-      :unknown_store(name) => "there is no store named {name}"
-      :name_taken(name) => "there is already a store named {name}"
+      :no_such_store(place) => "{place} isn't one of this reserve's stores"
       :too_many_units => "a reserve can't hold more than {max_units} units in all"
+      :moves_nothing => "a transfer needs at least one unit, and two different places"
+      :not_enough(available) => "the sender has only {available.with_noun("unit", "units")}"
+      :not_in_transit(id) => "shipment {Int(id)} isn't in transit"
     }
   }
 }
 
-// `total` is what has been deposited, less what has been handed out.
+// `level` is the units that are at a place now, and `incoming` is those in transit to it.
+pub data Stock { level: Units, incoming: Units = 0 }
+
+// `total` is what has been put in, less what has been handed out.
 pub type Ledger {
-  pub readonly total: Units = 0,
-  pub readonly pool: Units = 0,
-  pub readonly levels: Map<Text, Units> = Map(),
+  pub readonly total: Units,
+  pub readonly stocks: Map<Place, Stock>,
+  pub readonly in_transit: Map<ShipmentId, Transfer>,
+  last_store: Int,
+  last_shipment: Int,
 }
-  claim @total == @pool + @levels.values().sum()
-
-pub fn Ledger.new() -> Ledger { Ledger {} }
-
-pub fn Ledger.open(edit self, name: Str, level: Units) fails Problem {
-  claim fails == ((old @levels).has(name) or old @total + level > max_units)
-  claim if fails { identical(self, old self) }
-  claim if succeeds { @total == old @total + level and @levels.get(name) == level }
-
-  if @levels.has(name) { fail :name_taken(name) }
-  @total = Units.of(@total + level) else fail :too_many_units
-  @levels[name] = level
-}
-
-pub fn Ledger.level(self, place: Place) -> Units fails Problem {
-  match place {
-    :pool => @pool
-    :store(name) => @levels.get(name) else fail :unknown_store(name)
+  // No unit is ever created or lost.
+  claim @total
+    == @stocks.values().sum(stock => stock.level) + @in_transit.values().sum(sent => sent.units)
+  claim every place, stock in @stocks { stock.incoming == units_to(@in_transit.values(), place) }
+  claim @stocks.has(:pool)
+  claim every place, _ in @stocks { place is not :store(number) or number <= @last_store }
+  claim every id, sent in @in_transit {
+    Int(id) <= @last_shipment and @stocks.has(sent.from) and @stocks.has(sent.to)
   }
+
+pub fn Ledger.new(pool: Units) -> Ledger {
+  claim result.total == pool and result.held(:pool) == pool
+
+  stocks = Map.of_pairs([(Place.pool, Stock { level: pool })])
+  Ledger { total: pool, stocks, in_transit: Map(), last_store: 0, last_shipment: 0 }
+}
+
+pub fn Ledger.open_store(edit self, level: Units) -> Place fails Problem {
+  claim fails == (old @total + level > max_units)
+  claim if fails { identical(self, old self) } else { @total == old @total + level }
+  claim if succeeds {
+    not (old @stocks).has(result) and only_changes(old self, self, result, level)
+  }
+
+  @total = Units.of(@total + level) else fail :too_many_units
+  @last_store += 1
+  @stocks[:store(@last_store)] = Stock { level }
+  :store(@last_store)
+}
+
+pub fn Ledger.stock(self, place: Place) -> Stock fails Problem {
+  @stocks.get(place) else fail :no_such_store(place)
 }
 
 pub fn Ledger.deposit(edit self, place: Place, units: Units) fails Problem {
+  claim succeeds == ((old @stocks).has(place) and old @total + units <= max_units)
   claim if fails { identical(self, old self) } else { @total == old @total + units }
+  claim if succeeds { only_changes(old self, self, place, units) }
 
-  level = @level(place)
+  edit stock = @stocks.get(place) else fail :no_such_store(place)
   @total = Units.of(@total + units) else fail :too_many_units
-  match place {
-    :pool => @pool = level + units
-    :store(name) => @levels[name] = level + units
-  }
+  stock.level += units
 }
 
 // Hands out as many of the wanted units as the place has, and returns how many that is.
 pub fn Ledger.withdraw(edit self, place: Place, wanted: Units) -> Units fails Problem {
+  claim succeeds == (old @stocks).has(place)
   claim if fails { identical(self, old self) } else { @total == old @total - result }
-
-  level = @level(place)
-  units = min(level, wanted)
-  @total -= units
-  match place {
-    :pool => @pool = level - units
-    :store(name) => @levels[name] = level - units
+  claim if succeeds {
+    result == min(wanted, (old self).held(place)) and only_changes(old self, self, place, -result)
   }
 
+  edit stock = @stocks.get(place) else fail :no_such_store(place)
+  units = min(stock.level, wanted)
+  stock.level -= units
+  @total -= units
   units
+}
+
+// Takes a transfer's units from its sender, and puts them in transit.
+pub fn Ledger.send(edit self, transfer: Transfer) -> ShipmentId fails Problem {
+  claim succeeds == (old self).can_send(transfer)
+  claim if fails { identical(self, old self) } else { @total == old @total }
+  claim if succeeds { only_changes(old self, self, transfer.from, -transfer.units) }
+  claim if succeeds {
+    not (old @in_transit).has(result) and @in_transit.get(result) == transfer
+  }
+
+  claim if succeeds {
+    every id, sent in old @in_transit { @in_transit.get(id) == sent }
+  }
+
+  available = @stock(transfer.from).level
+  _ = @stock(transfer.to)
+  if transfer.units == 0 or transfer.from == transfer.to { fail :moves_nothing }
+  if transfer.units > available { fail :not_enough(available) }
+
+  @last_shipment += 1
+  id = ShipmentId(@last_shipment)
+  @stocks[transfer.from].level -= transfer.units
+  @stocks[transfer.to].incoming += transfer.units
+  @in_transit[id] = transfer
+  id
+}
+
+pub type Outcome = arrived | turned_back
+
+// Ends a shipment, and gives its units to the place where it ended.
+pub fn Ledger.settle(edit self, id: ShipmentId, outcome: Outcome) fails Problem {
+  claim succeeds == (old @in_transit).has(id)
+  claim if fails { identical(self, old self) } else { @total == old @total }
+  claim not @in_transit.has(id)
+  claim every other, sent in old @in_transit { other == id or @in_transit.get(other) == sent }
+  claim if (old @in_transit).get(id) is some(sent) {
+    match outcome {
+      :arrived => only_changes(old self, self, sent.to, sent.units)
+      :turned_back => only_changes(old self, self, sent.from, sent.units)
+    }
+  }
+
+  transfer = @in_transit.swap_remove(id) else fail :not_in_transit(id)
+  place = if outcome is :arrived { transfer.to } else { transfer.from }
+  @stocks[transfer.to].incoming -= transfer.units
+  @stocks[place].level += transfer.units
+}
+
+// The claims are written in terms of these definitions.
+
+pub spec fn units_to(transfers: [Transfer], place: Place) -> Int {
+  transfers.sum(transfer => if transfer.to == place { transfer.units } else { 0 })
+}
+
+// The units that are at a place now, or 0 if there's no such place.
+pub spec fn Ledger.held(self, place: Place) -> Int { @stocks.get(place)?.level else 0 }
+
+pub spec fn Ledger.can_send(self, transfer: Transfer) -> Bool {
+  @stocks.has(transfer.to)
+    and transfer.from != transfer.to
+    and 0 < transfer.units <= @held(transfer.from)
+}
+
+// Whether one place's level has moved by `change`, and every other level is as it was.
+spec fn only_changes(before: Ledger, after: Ledger, place: Place, change: Int) -> Bool {
+  every other: Place {
+    after.held(other) == before.held(other) + if other == place { change } else { 0 }
+  }
 }
