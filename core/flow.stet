@@ -11,14 +11,23 @@ fn Average.add(edit self, value: F64, weight: F64) {
   @variance = (1.0 - weight) * (@variance + weight * surprise * surprise)
 }
 
+// The means of a number that's never negative, of its square and of its cube.
+pub data Powers { mean: F64 = 0.0, square: F64 = 0.0, cube: F64 = 0.0 }
+
+fn Powers.add(edit self, value: F64, weight: F64) {
+  @mean += weight * (value - @mean)
+  @square += weight * (value * value - @square)
+  @cube += weight * (value * value * value - @cube)
+}
+
 // What has been learned about one period at a store.
 pub data Pattern {
   // Deposits less withdrawals. Its mean is the store's drift.
   net: Average = Average {},
   // The net flow's two sides, each of which is 0 in a period that goes the other way. They tell
   // a steady trickle from a rare flood of the same variance.
-  rise: Average = Average {},
-  fall: Average = Average {},
+  rise: Powers = Powers {},
+  fall: Powers = Powers {},
   // How far the level sinks during a period, below both where it began and where it ended. A
   // drawer that pays out all morning and takes it back in the afternoon has no net flow, but it
   // still needs stock.

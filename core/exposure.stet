@@ -1,0 +1,56 @@
+// Estimates how many withdrawals a store turns away while it waits for a delivery.
+
+import math { pi }
+import ./flow { Pattern, Powers }
+import ./walk { Walk }
+
+// Stands in for a variance of 0, which the formulas would divide by.
+const least_variance = 1e-12
+
+pub fn walk_of(pattern: Pattern) -> Walk {
+  Walk { drift: pattern.net.mean, variance: max(pattern.net.variance, least_variance) }
+}
+
+// A store is looked at once a period, so by the time that it's seen to cross a line, it's some way
+// past. This is the mean and variance of that distance, from the last whole level inside the line.
+pub data Overshoot { mean: F64, variance: F64 }
+
+// `side` is the pattern's rise for a line above, and its fall for one below.
+pub fn Overshoot.new(side: Powers) -> Overshoot {
+  if side.mean <= 0.0 { return Overshoot { mean: 1.0, variance: 0.0 } }
+
+  // These are renewal theory's formulas. The half and the twelfth are because units are whole.
+  mean = max(side.square / (2.0 * side.mean), 0.5)
+  variance = side.cube / (3.0 * side.mean) - mean * mean - 1.0 / 12.0
+  Overshoot { mean: mean + 0.5, variance: max(variance, 0.0) }
+}
+
+// The mean and variance of the furthest that a store sinks during a wait.
+pub data Exposure { mean: F64, variance: F64 }
+
+pub fn Exposure.new(pattern: Pattern, periods: F64) -> Exposure {
+  // The first period's drop is known from the flows, and the walk adds what the later ones do.
+  walk = walk_of(pattern)
+  drop = if periods == 0.0 {
+    0.0
+  } else {
+    pattern.fall.mean + walk.deepest_drop(periods + 0.5) - walk.deepest_drop(1.5)
+  }
+
+  fall_variance = max(pattern.fall.square - pattern.fall.mean * pattern.fall.mean, 0.0)
+  Exposure {
+    mean: drop + pattern.dip.mean,
+    variance: periods * fall_variance + pattern.dip.variance,
+  }
+}
+
+// The depth is taken to be logistic, which is like a normal curve with longer tails. Each step of
+// this size into the tail cuts the risk by a factor of e.
+pub fn Exposure.scale(self) -> F64 { (3.0 * max(@variance, least_variance)).sqrt() / pi }
+
+// The units that are expected to be turned away, if the wait begins at this level.
+pub fn Exposure.shortfall(self, level: F64) -> F64 {
+  lack = @mean - level
+  scale = @scale()
+  max(lack, 0.0) + scale * (-lack.abs() / scale).exp().log1p()
+}

@@ -1,0 +1,39 @@
+import ./samples { Shape, pattern_of }
+
+test "a steady outflow is short by what it needs beyond its level" {
+  exposure = Exposure(pattern_of([[-10], [-10]]), 3.0)
+  expect exposure.shortfall(12.0).is_near(18.0, 0.001)
+  expect exposure.shortfall(31.0).is_near(0.0, 0.001)
+}
+
+test "with no wait, only the dip within a period matters" {
+  expect Exposure(pattern_of([[-30, 20]]), 0.0).shortfall(5.0).is_near(15.0, 0.001)
+}
+
+test "the shortfall is near what stores that are run through a wait turn away" {
+  shape = each(Shape.bell(0.0, 10.0), :bell(-8.0, 10.0), :singles(0.3, 0.4, 50))
+  wait = each(2, 8)
+  history = shape.history(8000, seed: 1)
+  exposure = Exposure(pattern_of(history), F64(wait))
+  start = exposure.mean.to_int_clamped()
+
+  var turned_away = 0
+  for periods in history.chunks(wait) {
+    var level = start
+    for flow in periods.flat_map(flows => copy flows) {
+      turned_away += max(-(level + flow), 0)
+      level = max(level + flow, 0)
+    }
+  }
+
+  measured = F64(turned_away * wait) / F64(history.size)
+  expect (exposure.shortfall(F64(start)) / measured).is_near(1.0, 0.3)
+}
+
+test "single units overshoot by one, and batches by about half a batch" {
+  expect Overshoot(pattern_of([[-1], [], [1]]).fall).mean.is_near(1.0, 1e-9)
+
+  // Each of 1 to 10 is as likely as the others.
+  batches = Overshoot(pattern_of([[-10], [], []]).fall)
+  expect batches.mean.is_near(5.5, 1e-9) and batches.variance.is_near(8.25, 1e-9)
+}

@@ -1,0 +1,53 @@
+// Made-up flows for the tests. A positive flow is a deposit, and a negative one is a withdrawal.
+
+import random
+import ./flow { Learner, Pattern }
+
+pub type Shape =
+  | bell(mean: F64, deviation: F64)
+  | singles(deposit_chance: F64, withdrawal_chance: F64, tries: Int)
+  | lumps(deposit_chance: F64, withdrawal_chance: F64, mean_size: F64)
+  | out_and_back(mean: F64, deviation: F64)
+
+// One period's flows, in order.
+pub fn Shape.draw(self, edit rng: random.Rng) -> List<Int> {
+  var flows = List<Int>()
+  match self {
+    :bell(mean, deviation) => flows.push(whole(mean + deviation * rng.normal()))
+    :singles(deposit_chance, withdrawal_chance, tries) => for _ in 0..tries {
+      if rng.chance(deposit_chance) { flows.push(1) }
+      if rng.chance(withdrawal_chance) { flows.push(-1) }
+    }
+    :lumps(deposit_chance, withdrawal_chance, size) => {
+      if rng.chance(deposit_chance) { flows.push(whole(-size * (1.0 - rng.float()).ln())) }
+      if rng.chance(withdrawal_chance) { flows.push(whole(size * (1.0 - rng.float()).ln())) }
+    }
+    :out_and_back(mean, deviation) => {
+      flows.push(-whole(mean + deviation * rng.normal()))
+      flows.push(whole(mean + deviation * rng.normal()))
+    }
+  }
+
+  flows
+}
+
+pub fn Shape.history(self, periods: Size, seed: Int) -> List<List<Int>> {
+  var rng = random.new(seed)
+  List.filled_by(periods, _ => @draw(edit rng))
+}
+
+// What a learner makes of a history, if it forgets nothing.
+pub fn pattern_of(history: [List<Int>]) -> Pattern {
+  var learner = Learner.new()
+  for flows in history {
+    for flow in flows {
+      if flow > 0 { learner.note_deposit(flow) } else { learner.note_withdrawal(-flow) }
+    }
+
+    learner.end_period(history.size + 2)
+  }
+
+  learner.pattern
+}
+
+fn whole(x: F64) -> Int { x.round().to_int() else panic("a sample is small") }
