@@ -1,0 +1,158 @@
+// Finds the band that costs least, for what has been learned about a store.
+//
+// A store's life is a series of cycles, each of which starts at the return level and ends with a
+// trip. So a band's cost per period is a cycle's expected cost over its expected length.
+
+import ./band { Band }
+import ./exposure { Exposure, Overshoot, walk_of }
+import ./flow { Pattern }
+import ./ledger { Units, max_units }
+import ./search
+import ./walk { Excursion, Walk }
+
+// Any currency will do, as long as all of a reserve's costs are in the same one.
+pub type Cost = F64 where it.is_finite() and it >= 0.0
+
+// If holding were free, a higher band would always be better, and none would be best.
+pub type HoldingCost = F64 where it.is_finite() and it > 0.0
+
+pub type Periods = Int where it >= 0
+
+pub data Costs {
+  // One trip to or from the pool, whatever it carries.
+  trip: Cost,
+  // Keeping one unit for one period at the store, or on its way there, instead of in the pool.
+  holding: HoldingCost,
+  // Each unit that's asked for when the store is dry.
+  shortage: Cost,
+  // How many periods end between sending a transfer to or from the pool and its arrival.
+  lead_time: Periods = 0,
+}
+
+// An overshoot's tail is longer than a logistic one, and a floor that's too low costs more than
+// one that's too high. Widening its variance by this much did best in simulations.
+const overshoot_caution = 1.5
+
+// This many of an exposure's scales above its mean, the risk is too small for a float to notice.
+const safe_scales = 40.0
+
+pub fn tune(pattern: Pattern, costs: Costs) -> Band {
+  model = Model(pattern, costs)
+
+  // Covering less than the usual demand during a delivery pays for trips and still runs dry. The
+  // model of refills doesn't hold there, and the band without any is the alternative.
+  least_floor = (model.exposure.mean + model.undershoot).round()
+  most_margin = safe_scales * model.exposure.scale() + model.undershoot
+  most_rise = 2.0 * (model.headroom + model.overshoot) + most_margin
+
+  margin = search.lowest(most_margin, margin => {
+    search.lowest(most_rise, rise => model.cost_with_refills(least_floor + margin, rise)).value
+  })
+
+  unaided = search.lowest(most_rise, rise => model.cost_without_refills(rise))
+  if unaided.value <= margin.value { return band_of(0.0, model.dip + unaided.at, model.headroom) }
+
+  floor = least_floor + margin.at
+  rise = search.lowest(most_rise, rise => model.cost_with_refills(floor, rise))
+  band_of(floor, rise.at, model.headroom)
+}
+
+type Model {
+  // The costs, divided by the largest so that no product overflows.
+  trip: F64,
+  holding: F64,
+  shortage: F64,
+  walk: Walk,
+  mean_fall: F64,
+  dip: F64,
+  // How far past the floor and the ceiling a store is when a trip begins.
+  undershoot: F64,
+  overshoot: F64,
+  // How much further it sinks before a refill arrives.
+  exposure: Exposure,
+  // From the return level to the ceiling.
+  headroom: F64,
+}
+
+fn Model.new(pattern: Pattern, costs: Costs) -> Model {
+  largest = max(costs.holding, max(costs.trip, costs.shortage))
+  trip = costs.trip / largest
+  holding = costs.holding / largest
+  walk = walk_of(pattern)
+  under = Overshoot(pattern.fall)
+  over = Overshoot(pattern.rise)
+  waiting = Exposure(pattern, F64(costs.lead_time))
+
+  // The ceiling is where a return just pays for itself. A search on the cost per period couldn't
+  // place it for a store that drains, which never gets there unless it starts there.
+  gap = search.boundary(F64(max_units), gap => holding * walk.holding_saved(gap) < trip)
+
+  Model {
+    trip,
+    holding,
+    shortage: costs.shortage / largest,
+    walk,
+    mean_fall: pattern.fall.mean,
+    dip: pattern.dip.mean,
+    undershoot: under.mean,
+    overshoot: over.mean,
+    exposure: Exposure {
+      ..waiting,
+      variance: waiting.variance + overshoot_caution * under.variance,
+    },
+    headroom: max(gap - over.mean, 0.0).round(),
+  }
+}
+
+// A stay in a band that reaches `below` and `above` where the stay begins.
+fn Model.cycle(self, below: F64, above: F64) -> Excursion {
+  // An overshoot makes a stay longer, but no stock is held out there.
+  mean_offset = @walk.excursion(below + 1.0, above + 1.0).mean_offset
+  Excursion { ..@walk.excursion(below + @undershoot, above + @overshoot), mean_offset }
+}
+
+// The cost per period of a band whose return level is `rise` above its floor.
+fn Model.cost_with_refills(self, floor: F64, rise: F64) -> F64 {
+  start = floor + rise
+  cycle = @cycle(rise, @headroom)
+
+  // Waits can overlap, so a cycle is charged only for the risk that it adds to what it began with.
+  low_risk = @exposure.shortfall(floor - @undershoot)
+  high_risk = @exposure.shortfall(start + @headroom + @overshoot)
+  added = cycle.ends_low * low_risk + cycle.ends_high * high_risk - @exposure.shortfall(start)
+
+  // However narrow the band, there's at most one trip a period.
+  per_cycle = @trip + @shortage * max(added, 0.0)
+  @holding * (start + cycle.mean_offset) + per_cycle / max(cycle.periods, 1.0)
+}
+
+// The cost per period of a band whose floor is 0, and whose return level is `rise` above the usual
+// dip. When such a store runs dry, it turns some withdrawals away and starts again from there.
+fn Model.cost_without_refills(self, rise: F64) -> F64 {
+  from_return = @cycle(rise, @headroom)
+  from_dry = @cycle(0.0, rise + @headroom)
+
+  // In the long run, cycles begin at those two places in this proportion.
+  returns = from_dry.ends_high
+  dry_spells = from_return.ends_low
+
+  periods = returns * from_return.periods + dry_spells * from_dry.periods
+  held = returns * from_return.periods * (rise + from_return.mean_offset)
+    + dry_spells * from_dry.periods * from_dry.mean_offset
+
+  // A walk can sink where the real flow never does, but no more is turned away than is asked for.
+  turned_away = min(dry_spells * @undershoot / periods, @mean_fall)
+  @holding * (@dip + held / periods) + @trip * returns / periods + @shortage * turned_away
+}
+
+// No level is ever above max_units, so a band stops there too.
+fn band_of(floor: F64, rise: F64, headroom: F64) -> Band {
+  lowest = units_of(floor)
+  return_level = min(lowest + units_of(rise), max_units)
+  Band(lowest, return_level, min(return_level + units_of(headroom), max_units))
+}
+
+fn units_of(distance: F64) -> Units {
+  if distance > F64(max_units) { return max_units }
+  distance.round().to_int(0, max_units) else panic("a distance in a band is a number from 0 up")
+}
