@@ -1,3 +1,148 @@
 // Tunes when a local store should refill from or return to a central pool, and by how much.
+//
+// Report each deposit and withdrawal, and call `end_period` at a steady pace, such as once an hour.
+// Every rate and every lead time is in those periods.
 
 pub module
+
+must only panic explicitly
+
+import ./core/band
+import ./core/flow
+import ./core/ledger { Ledger }
+import ./core/store { Store }
+import ./core/tuning
+
+pub const max_units = ledger.max_units
+
+pub type Band = band.Band
+pub type Cost = tuning.Cost
+pub type Costs = tuning.Costs
+pub type HoldingCost = tuning.HoldingCost
+pub type Learning = store.Learning
+pub type Memory = flow.Memory
+pub type Periods = tuning.Periods
+pub type Place = ledger.Place
+pub type Problem = ledger.Problem
+pub type ShipmentId = ledger.ShipmentId
+pub type Stock = ledger.Stock
+pub type Transfer = ledger.Transfer
+pub type Units = ledger.Units
+
+// What has been learned about a store, from the periods that have ended.
+pub data Estimate {
+  // The mean of a period's deposits less its withdrawals.
+  drift: F64,
+  // The standard deviation of the same.
+  variability: F64,
+  periods: Int,
+}
+
+// A central pool, its stores and the shipments between them. A call that fails changes nothing.
+pub type Reserve { ledger: Ledger, stores: Map<Place, Store> }
+  claim every place: Place {
+    @stores.has(place) == (place != :pool and @ledger.stocks.has(place))
+  }
+
+// Makes a reserve with no stores, and with this many units in its pool.
+pub fn Reserve.new(pool: Units = 0) -> Reserve {
+  claim result.total() == pool
+
+  Reserve { ledger: Ledger(pool), stores: Map() }
+}
+
+// Adds a store that already holds `level` units, and returns the place to name it by.
+pub fn Reserve.add_store(
+  edit self,
+  costs: Costs,
+  level: Units = 0,
+  learning: Learning = Learning {},
+) -> Place fails Problem {
+  claim if fails { identical(self, old self) } else { @total() == (old self).total() + level }
+
+  place = @ledger.open_store(level)
+  @stores[place] = Store(costs, learning)
+  place
+}
+
+// Changes a store's costs, and tunes its band to them at once.
+pub fn Reserve.set_costs(edit self, place: Place, costs: Costs) fails Problem {
+  claim if fails { identical(self, old self) } else { identical(@ledger, old @ledger) }
+
+  edit found = @stores.get(place) else fail :no_such_store(place)
+  found.set_costs(costs)
+}
+
+// Reports that units came into a store, or into the pool, from outside.
+pub fn Reserve.deposit(edit self, place: Place, units: Units) fails Problem {
+  claim if fails { identical(self, old self) } else { @total() == (old self).total() + units }
+
+  @ledger.deposit(place, units)
+  if edit @stores.get(place) is some(found) { found.note_deposit(units) }
+}
+
+// Reports that units were asked of a store or of the pool, and returns how many it could hand out.
+// Pass all that was wanted, since a store learns from what it turns away too.
+pub fn Reserve.withdraw(edit self, place: Place, wanted: Units) -> Units fails Problem {
+  claim if fails { identical(self, old self) } else { @total() == (old self).total() - result }
+  claim if succeeds { result == min(wanted, (old @ledger).held(place)) }
+
+  units = @ledger.withdraw(place, wanted)
+  if edit @stores.get(place) is some(found) { found.note_withdrawal(wanted) }
+  units
+}
+
+// Learns from the flows since the last call, and tunes every band. Call it for quiet periods too.
+pub fn Reserve.end_period(edit self) {
+  claim identical(@ledger, old @ledger)
+
+  for _, edit each in @stores { each.end_period() }
+}
+
+// Takes a transfer's units from its sender, and counts them as in transit until they're received.
+pub fn Reserve.send(edit self, transfer: Transfer) -> ShipmentId fails Problem {
+  claim succeeds == (old @ledger).can_send(transfer)
+  claim if fails { identical(self, old self) } else { @total() == (old self).total() }
+
+  @ledger.send(transfer)
+}
+
+// Reports that a shipment has arrived.
+pub fn Reserve.receive(edit self, id: ShipmentId) fails Problem {
+  claim if fails { identical(self, old self) } else { @total() == (old self).total() }
+
+  @ledger.settle(id, :arrived)
+}
+
+// Reports that a shipment is back with its sender, or never left.
+pub fn Reserve.cancel(edit self, id: ShipmentId) fails Problem {
+  claim if fails { identical(self, old self) } else { @total() == (old self).total() }
+
+  @ledger.settle(id, :turned_back)
+}
+
+// The units that are at a store or in the pool, and those on their way there.
+pub fn Reserve.stock(self, place: Place) -> Stock fails Problem { @ledger.stock(place) }
+
+pub fn Reserve.band(self, place: Place) -> Band fails Problem { @store_at(place).band }
+
+pub fn Reserve.estimate(self, place: Place) -> Estimate fails Problem {
+  learner = @store_at(place).learner
+  net = learner.pattern.net
+  Estimate { drift: net.mean, variability: net.variance.sqrt(), periods: learner.periods }
+}
+
+// The shipments that have been sent, and haven't been received or canceled.
+pub fn Reserve.in_transit(self) -> read Map<ShipmentId, Transfer> { @ledger.in_transit }
+
+// All the units in the pool, in the stores and in transit.
+pub fn Reserve.total(self) -> Units {
+  claim result
+    == @ledger.stocks.values().sum(at => at.level) + @in_transit().values().sum(sent => sent.units)
+
+  @ledger.total
+}
+
+fn Reserve.store_at(self, place: Place) -> read Store fails Problem {
+  @stores.get(place) else fail :no_such_store(place)
+}

@@ -1,0 +1,46 @@
+// What's known about one store, apart from its units: its costs, its flows and its band.
+
+import ./band { Band }
+import ./flow { Learner, Memory }
+import ./ledger { Units, max_units }
+import ./tuning { Costs, Periods, tune }
+
+pub data Learning {
+  // About how many periods are remembered. Fewer follow a change sooner, and more are steadier.
+  memory: Memory = 200,
+  // A store has no ceiling until it has been watched for this many periods, so that a quiet start
+  // doesn't cost it its stock.
+  warm_up: Periods = 10,
+}
+
+pub type Store {
+  pub readonly costs: Costs,
+  pub readonly learner: Learner,
+  pub readonly band: Band,
+  learning: Learning,
+}
+
+pub fn Store.new(costs: Costs, learning: Learning) -> Store {
+  Store { costs, learner: Learner.new(), band: Band(0, 0, max_units), learning }
+}
+
+pub fn Store.note_deposit(edit self, units: Units) { @learner.note_deposit(units) }
+
+pub fn Store.note_withdrawal(edit self, wanted: Units) { @learner.note_withdrawal(wanted) }
+
+pub fn Store.end_period(edit self) {
+  @learner.end_period(@learning.memory)
+  @retune()
+}
+
+pub fn Store.set_costs(edit self, costs: Costs) {
+  @costs = costs
+  if @learner.periods > 0 { @retune() }
+}
+
+fn Store.retune(edit self) {
+  @band = tune(@learner.pattern, @costs)
+  if @learner.periods < @learning.warm_up {
+    @band = Band(@band.floor, @band.return_level, max_units)
+  }
+}
