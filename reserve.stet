@@ -10,6 +10,8 @@ must only panic explicitly
 import ./core/band
 import ./core/flow
 import ./core/ledger { Ledger }
+import ./core/planning
+import ./core/rules { does_no_harm, each_is_called_for, expected_at, is_inside, left_at }
 import ./core/store { Store }
 import ./core/tuning
 
@@ -97,6 +99,25 @@ pub fn Reserve.end_period(edit self) {
   claim identical(@ledger, old @ledger)
 
   for _, edit each in @stores { each.end_period() }
+}
+
+// Returns the transfers that are worth making now. Nothing changes until you `send` one, so the
+// same ones are proposed again until you do.
+pub fn Reserve.propose(self) -> List<Transfer> {
+  // No transfer is proposed for a store that will be inside its band once pending ones arrive.
+  claim every place, store in @stores {
+    if is_inside(store.band, expected_at(@ledger, [], place)) {
+      every transfer in result { transfer.from != place and transfer.to != place }
+    }
+  }
+
+  claim each_is_called_for(@ledger, @stores, result)
+  claim every place, store in @stores { does_no_harm(@ledger, result, place, store.band) }
+
+  // No store is left holding more than its ceiling.
+  claim every place, store in @stores { left_at(@ledger, result, place) <= store.band.ceiling }
+
+  planning.plan(@ledger, @stores)
 }
 
 // Takes a transfer's units from its sender, and counts them as in transit until they're received.

@@ -1,0 +1,69 @@
+// A list of proposals that's being drawn up. It only accepts a transfer that keeps the rules, so
+// the code that chooses transfers is free to change.
+
+import ./band { Band }
+import ./ledger { Ledger, Place, Stock, Transfer, Units, units_to }
+import ./rules { does_no_harm, each_is_called_for, expected_at, is_called_for, left_at, units_from }
+import ./store { Store }
+
+pub type Draft {
+  pub readonly ledger: read Ledger,
+  pub readonly stores: read Map<Place, Store>,
+  pub readonly transfers: List<Transfer>,
+  // What `transfers` take from each place, and bring to each store.
+  taken: Map<Place, Units>,
+  brought: Map<Place, Units>,
+}
+  claim every place: Place { (@taken.get(place) else 0) == units_from(@transfers, place) }
+  claim every place, _ in @stores { (@brought.get(place) else 0) == units_to(@transfers, place) }
+  claim every place, _ in @stores { place != :pool and @ledger.stocks.has(place) }
+  claim every place: Place { left_at(@ledger, @transfers, place) >= 0 }
+  claim each_is_called_for(@ledger, @stores, @transfers)
+  claim every place, store in @stores { does_no_harm(@ledger, @transfers, place, store.band) }
+
+pub fn Draft.new(ledger: Ledger, stores: Map<Place, Store>) -> Draft {
+  proved require every place, _ in stores { place != :pool and ledger.stocks.has(place) }
+
+  Draft { ledger, stores, transfers: [], taken: Map(), brought: Map() }
+}
+
+// What a place has left once the proposals so far have been sent.
+pub fn Draft.left(self, place: Place) -> Units {
+  claim result == left_at(@ledger, @transfers, place)
+
+  @stock(place).level - (@taken.get(place) else 0)
+}
+
+// What a store will have once those, and all that's in transit, have arrived.
+pub fn Draft.expected(self, place: Place) -> Int {
+  claim if @stores.has(place) { result == expected_at(@ledger, @transfers, place) }
+
+  @left(place) + @stock(place).incoming + (@brought.get(place) else 0)
+}
+
+// What would bring a store down to its return level, or 0 if it isn't over its ceiling. Units that
+// are still on their way can't be sent on, so it keeps its floor until they come.
+pub fn Draft.surplus(self, place: Place, band: Band) -> Units {
+  left = @left(place)
+  if left <= band.ceiling { return 0 }
+  min(@expected(place) - band.return_level, left - band.floor)
+}
+
+// What would bring a store up to its return level, or 0 if it won't be under its floor.
+pub fn Draft.need(self, place: Place, band: Band) -> Units {
+  expected = @expected(place)
+  if expected < band.floor { band.return_level - expected } else { 0 }
+}
+
+pub fn Draft.add(edit self, transfer: Transfer) {
+  proved require is_called_for(@ledger, @stores, @transfers, transfer)
+  claim @transfers == old @transfers + [transfer]
+
+  @transfers.push(transfer)
+  @taken.get_or_insert(transfer.from, 0) += transfer.units
+  if transfer.to != :pool { @brought.get_or_insert(transfer.to, 0) += transfer.units }
+}
+
+fn Draft.stock(self, place: Place) -> Stock {
+  @ledger.stocks.get(place) else panic("a draft is only asked about its ledger's places")
+}

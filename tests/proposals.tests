@@ -1,0 +1,59 @@
+import reserve { Place, Reserve, Transfer }
+import ./helpers { costs, taught }
+
+test "a store is left alone up to the edges of its band, and brought back from just past them" {
+  band = taught(0, [(costs, 0)]).0.band(:store(1))
+  expect 0 < band.floor < band.return_level < band.ceiling
+
+  level = each(0..band.ceiling + 5)
+  (network, places) = taught(1000, [(costs, level)])
+  till = places[0]
+  if level < band.floor {
+    expect network.propose()
+      == [Transfer { from: :pool, to: till, units: band.return_level - level }]
+  } else if level > band.ceiling {
+    expect network.propose()
+      == [Transfer { from: till, to: :pool, units: level - band.return_level }]
+  } else {
+    expect network.propose().is_empty()
+  }
+}
+
+test "a refill isn't proposed again while it's on its way, but is once it's canceled" {
+  var network = taught(1000, [(costs, 0)]).0
+  [refill] = network.propose() else panic("one store needs one refill")
+  expect network.propose() == [refill]
+
+  id = network.send(refill)
+  expect network.propose().is_empty()
+  network.cancel(id)
+  expect network.propose() == [refill]
+}
+
+test "a pending transfer that's too small is made up to the return level" {
+  var network = taught(1000, [(costs, 0)]).0
+  _ = network.send(Transfer { from: :pool, to: :store(1), units: 2 })
+  expect network.propose().map(each => each.units) == [network.band(:store(1)).return_level - 2]
+}
+
+test "a store doesn't give away what it needs until a large shipment comes" {
+  var network = taught(1000, [(costs, 40)]).0
+  till = Place.store(1)
+  _ = network.send(Transfer { from: :pool, to: till, units: 900 })
+  expect network.propose().is_empty()
+
+  network.deposit(till, 160)
+  expect network.propose()
+    == [Transfer { from: till, to: :pool, units: 200 - network.band(till).floor }]
+}
+
+test "nothing is proposed before anything has been learned" {
+  var network = Reserve(1000)
+  _ = network.add_store(costs, level: each(0, 1_000_000))
+  expect network.propose().is_empty()
+}
+
+test "a return isn't lent out before it reaches the pool" {
+  network = taught(0, [(costs, 500), (costs, 0)]).0
+  expect network.propose().map(each => each.to) == [:pool]
+}
