@@ -1,8 +1,8 @@
 // A list of proposals that's being drawn up. It only accepts a transfer that keeps the rules, so
 // the code that chooses transfers is free to change.
 
-import ./band { Band }
 import ./ledger { Ledger, Place, Stock, Transfer, Units, units_to }
+import ./rationing { Request }
 import ./rules { does_no_harm, each_is_called_for, expected_at, is_called_for, left_at, units_from }
 import ./store { Store }
 
@@ -43,16 +43,30 @@ pub fn Draft.expected(self, place: Place) -> Int {
 
 // What would bring a store down to its return level, or 0 if it isn't over its ceiling. Units that
 // are still on their way can't be sent on, so it keeps its floor until they come.
-pub fn Draft.surplus(self, place: Place, band: Band) -> Units {
+pub fn Draft.surplus(self, place: Place) -> Units {
+  band = @store(place).band
   left = @left(place)
   if left <= band.ceiling { return 0 }
   min(@expected(place) - band.return_level, left - band.floor)
 }
 
 // What would bring a store up to its return level, or 0 if it won't be under its floor.
-pub fn Draft.need(self, place: Place, band: Band) -> Units {
+pub fn Draft.need(self, place: Place) -> Units {
+  band = @store(place).band
   expected = @expected(place)
   if expected < band.floor { band.return_level - expected } else { 0 }
+}
+
+pub fn Draft.total_need(self) -> i128 {
+  var total: i128 = 0
+  for place, _ in @stores { total += @need(place) }
+  total
+}
+
+pub fn Draft.request(self, place: Place) -> Request {
+  store = @store(place)
+  to_floor = max(store.band.floor - @expected(place), 0)
+  Request { need: @need(place), to_floor, costs: store.costs }
 }
 
 pub fn Draft.add(edit self, transfer: Transfer) {
@@ -62,6 +76,10 @@ pub fn Draft.add(edit self, transfer: Transfer) {
   @transfers.push(transfer)
   @taken.get_or_insert(transfer.from, 0) += transfer.units
   if transfer.to != :pool { @brought.get_or_insert(transfer.to, 0) += transfer.units }
+}
+
+pub fn Draft.store(self, place: Place) -> read Store {
+  @stores.get(place) else panic("a draft is only asked about its own stores")
 }
 
 fn Draft.stock(self, place: Place) -> Stock {

@@ -1,6 +1,7 @@
 // What's known about one store, apart from its units: its costs, its flows and its band.
 
 import ./band { Band }
+import ./exposure { Exposure }
 import ./flow { Learner, Memory }
 import ./ledger { Units, max_units }
 import ./tuning { Costs, Periods, tune }
@@ -36,6 +37,11 @@ pub fn Store.end_period(edit self) {
 pub fn Store.set_costs(edit self, costs: Costs) {
   @costs = costs
   if @learner.periods > 0 { @retune() }
+}
+
+// The expected cost of running dry, if the store starts at this level and gets nothing for a time.
+pub fn Store.shortage_cost(self, level: Int, periods: F64) -> F64 {
+  @costs.shortage * Exposure(@learner.pattern, periods).shortfall(F64(level))
 }
 
 fn Store.retune(edit self) {

@@ -1,4 +1,4 @@
-import reserve { Place, Reserve, Transfer }
+import reserve { Costs, Place, Reserve, Transfer }
 import ./helpers { costs, taught }
 
 test "a store is left alone up to the edges of its band, and brought back from just past them" {
@@ -56,4 +56,23 @@ test "nothing is proposed before anything has been learned" {
 test "a return isn't lent out before it reaches the pool" {
   network = taught(0, [(costs, 500), (costs, 0)]).0
   expect network.propose().map(each => each.to) == [:pool]
+}
+
+test "a pool that's short is shared, and not given to the first in line" {
+  network = taught(60, [(costs, 0), (costs, 0)]).0
+  expect network.band(:store(1)).return_level > 30
+  expect network.propose().map(each => each.units) == [30, 30]
+}
+
+test "the last of the pool goes to the store with the most to lose" {
+  emptier = taught(5, [(costs, 8), (costs, 0)]).0
+  expect emptier.propose() == [Transfer { from: :pool, to: :store(2), units: 5 }]
+
+  dearer = taught(5, [(costs, 0), (Costs { ..costs, shortage: 99.0 }, 0)]).0
+  expect dearer.propose() == [Transfer { from: :pool, to: :store(2), units: 5 }]
+}
+
+test "no trip is made for too few units to pay for it" {
+  expect taught(2, [(costs, 0)]).0.propose().is_empty()
+  expect taught(3, [(costs, 0)]).0.propose().size == 1
 }

@@ -1,0 +1,31 @@
+// Decides how much of the pool one store gets.
+
+import ./ledger { Units }
+import ./tuning { Costs }
+
+// A store's `need` would take it to its return level, and `to_floor` would take it to its floor.
+pub data Request { need: Units, to_floor: Units, costs: Costs }
+
+// `total_need` is the need of this store and of all those that are still to be served. If the pool
+// can't cover that, a store gets its proportion, or more if that wouldn't reach its floor or pay
+// for the trip. It gets nothing if even the rest of the pool wouldn't pay for the trip.
+pub fn share(request: Request, pool: Units, total_need: i128) -> Units {
+  claim result <= pool and result <= request.need
+  claim if request.need <= total_need <= pool { result == request.need }
+
+  if total_need <= pool { return min(request.need, pool) }
+
+  least = least_load(request)
+  if pool < least { return 0 }
+  proportion = Int(i128(request.need) * pool / total_need)
+  min(max(proportion, max(least, request.to_floor)), min(request.need, pool))
+}
+
+// A unit can save at most one shortage, so a part load has to have enough of them to beat the cost
+// of its trip. A full load is always worth it, since the band was tuned for that.
+fn least_load(request: Request) -> Units {
+  Costs { trip, shortage, .. } = request.costs
+  if F64(request.need) * shortage <= trip { return request.need }
+  break_even = (trip / shortage).floor().to_int(0, request.need) else panic("it's under the need")
+  min(break_even + 1, request.need)
+}

@@ -1,0 +1,14 @@
+// It takes 11 units to be worth a trip.
+const costs = Costs { trip: 50.0, holding: 0.1, shortage: 5.0 }
+
+expect share(Request { need: 100, to_floor: 5, costs }, 300, 300) == 100
+expect share(Request { need: 100, to_floor: 5, costs }, 150, 300) == 50
+expect share(Request { need: 100, to_floor: 70, costs }, 150, 300) == 70
+expect share(Request { need: 100, to_floor: 70, costs }, 40, 300) == 40
+expect share(Request { need: 100, to_floor: 5, costs }, 15, 300) == 11
+expect share(Request { need: 100, to_floor: 5, costs }, 10, 300) == 0
+expect share(Request { need: 8, to_floor: 5, costs }, 10, 300) == 8
+
+test "any costs give a share" (request: Request, pool: Units, others: Units) {
+  expect share(request, pool, i128(request.need) + others) <= pool
+}
