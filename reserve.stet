@@ -26,6 +26,7 @@ pub type Memory = flow.Memory
 pub type Periods = tuning.Periods
 pub type Place = ledger.Place
 pub type Problem = ledger.Problem
+pub type Route = store.Route
 pub type ShipmentId = ledger.ShipmentId
 pub type Stock = ledger.Stock
 pub type Transfer = ledger.Transfer
@@ -73,6 +74,25 @@ pub fn Reserve.set_costs(edit self, place: Place, costs: Costs) fails Problem {
 
   edit found = @stores.get(place) else fail :no_such_store(place)
   found.set_costs(costs)
+}
+
+// Lets two stores send to each other directly, in either direction. It replaces any route that was
+// between them.
+pub fn Reserve.connect(edit self, one: Place, other: Place, route: Route) fails Problem {
+  claim if fails { identical(self, old self) } else { identical(@ledger, old @ledger) }
+
+  @check_ends(one, other)
+  @stores[one].routes[other] = route
+  @stores[other].routes[one] = route
+}
+
+// Closes the route between two stores, if there is one. Shipments that are on it still arrive.
+pub fn Reserve.disconnect(edit self, one: Place, other: Place) fails Problem {
+  claim if fails { identical(self, old self) } else { identical(@ledger, old @ledger) }
+
+  @check_ends(one, other)
+  _ = @stores[one].routes.swap_remove(other)
+  _ = @stores[other].routes.swap_remove(one)
 }
 
 // Reports that units came into a store, or into the pool, from outside.
@@ -166,4 +186,10 @@ pub fn Reserve.total(self) -> Units {
 
 fn Reserve.store_at(self, place: Place) -> read Store fails Problem {
   @stores.get(place) else fail :no_such_store(place)
+}
+
+fn Reserve.check_ends(self, one: Place, other: Place) fails Problem {
+  _ = @store_at(one)
+  _ = @store_at(other)
+  if one == other { fail :same_place }
 }

@@ -57,6 +57,16 @@ pub fn Draft.need(self, place: Place) -> Units {
   if expected < band.floor { band.return_level - expected } else { 0 }
 }
 
+// The most that can go from a full store to a low one without pushing either through its band.
+pub fn Draft.most_between(self, from: Place, to: Place) -> Units {
+  if @surplus(from) == 0 or @need(to) == 0 { return 0 }
+
+  // A store that has no ceiling yet would otherwise look like a free place to leave anything.
+  receiver = @store(to)
+  top = if receiver.is_warming_up() { receiver.band.return_level } else { receiver.band.ceiling }
+  min(@left(from) - @store(from).band.floor, top - @expected(to))
+}
+
 pub fn Draft.total_need(self) -> i128 {
   var total: i128 = 0
   for place, _ in @stores { total += @need(place) }

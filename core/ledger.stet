@@ -19,6 +19,7 @@ pub type ShipmentId = distinct Int
 pub type Problem =
   | no_such_store(Place)
   | too_many_units
+  | same_place
   | moves_nothing
   | not_enough(available: Units)
   | not_in_transit(ShipmentId)
@@ -28,7 +29,8 @@ pub Problem is Shown {
     match self {
       :no_such_store(place) => "{place} isn't one of this reserve's stores"
       :too_many_units => "a reserve can't hold more than {max_units} units in all"
-      :moves_nothing => "a transfer needs at least one unit, and two different places"
+      :same_place => "the two ends have to be different places"
+      :moves_nothing => "a transfer needs at least one unit"
       :not_enough(available) => "the sender has only {available.with_noun("unit", "units")}"
       :not_in_transit(id) => "shipment {Int(id)} isn't in transit"
     }
@@ -120,7 +122,8 @@ pub fn Ledger.send(edit self, transfer: Transfer) -> ShipmentId fails Problem {
 
   available = @stock(transfer.from).level
   _ = @stock(transfer.to)
-  if transfer.units == 0 or transfer.from == transfer.to { fail :moves_nothing }
+  if transfer.from == transfer.to { fail :same_place }
+  if transfer.units == 0 { fail :moves_nothing }
   if transfer.units > available { fail :not_enough(available) }
 
   @last_shipment += 1

@@ -41,7 +41,7 @@ test "a transfer has to move units that its sender has" {
   till = ledger.open_store(1)
   expect ledger.send(Transfer { from: till, to: :pool, units: 2 }) fails :not_enough(1)
   expect ledger.send(Transfer { from: till, to: :pool, units: 0 }) fails :moves_nothing
-  expect ledger.send(Transfer { from: till, to: till, units: 1 }) fails :moves_nothing
+  expect ledger.send(Transfer { from: till, to: till, units: 1 }) fails :same_place
 }
 
 expect "{Problem.no_such_store(:store(7))}" == "store(7) isn't one of this reserve's stores"

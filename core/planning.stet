@@ -1,10 +1,11 @@
 // Chooses the transfers that bring stores back into their bands.
 
 import ./draft { Draft }
-import ./ledger { Ledger, Place, Transfer }
+import ./ledger { Ledger, Place, Transfer, Units }
+import ./pairing { End, Pair }
 import ./rationing
 import ./rules { does_no_harm, each_is_called_for, left_at }
-import ./store { Store }
+import ./store { Route, Store }
 
 pub fn plan(ledger: Ledger, stores: Map<Place, Store>) -> List<Transfer> {
   proved require every place, _ in stores { place != :pool and ledger.stocks.has(place) }
@@ -13,9 +14,64 @@ pub fn plan(ledger: Ledger, stores: Map<Place, Store>) -> List<Transfer> {
   claim every place, store in stores { left_at(ledger, result, place) <= store.band.ceiling }
 
   var draft = Draft(ledger, stores)
+  add_pairs(edit draft)
   add_refills(edit draft)
   add_returns(edit draft)
   copy draft.transfers
+}
+
+data Link { from: Place, to: Place, route: Route, pool_can_help: Bool }
+data Offer { units: Units, saving: F64 }
+
+// Takes the links that save most first. Each is priced again when its turn comes, since an earlier
+// one may have served one of its ends.
+fn add_pairs(edit draft: Draft) {
+  var ranked = links(draft).map(link => (link, best_offer(draft, link).saving))
+  ranked.sort_by(((_, saving)) => -saving)
+
+  for (link, _) in ranked {
+    offer = best_offer(draft, link)
+    if offer.units > 0 and offer.saving > 0.0 {
+      draft.add(Transfer { from: link.from, to: link.to, units: offer.units })
+    }
+  }
+}
+
+// The routes that lead from a full store to a low one.
+fn links(draft: Draft) -> List<Link> {
+  total_need = draft.total_need()
+  var found = List<Link>()
+  for from, store in draft.stores {
+    if draft.surplus(from) == 0 { continue }
+    for to, route in store.routes {
+      request = draft.request(to)
+      if request.need == 0 { continue }
+      share = rationing.share(request, draft.left(:pool), total_need)
+      found.push(Link { from, to, route, pool_can_help: share >= request.to_floor })
+    }
+  }
+
+  found
+}
+
+// The trips that are saved peak where one end or the other lands on its return level, so those are
+// the two amounts to compare.
+fn best_offer(draft: Draft, link: Link) -> Offer {
+  most = draft.most_between(link.from, link.to)
+  if most == 0 { return Offer { units: 0, saving: 0.0 } }
+
+  pair = Pair {
+    sender: End { store: draft.store(link.from), expected: draft.expected(link.from) },
+    receiver: End { store: draft.store(link.to), expected: draft.expected(link.to) },
+    route: link.route,
+    pool_can_help: link.pool_can_help,
+  }
+
+  need = min(draft.need(link.to), most)
+  surplus = min(draft.surplus(link.from), most)
+  for_receiver = Offer { units: need, saving: pair.saving(need) }
+  for_sender = Offer { units: surplus, saving: pair.saving(surplus) }
+  if for_receiver.saving >= for_sender.saving { for_receiver } else { for_sender }
 }
 
 // The stores with the most to lose are served first, in case the pool runs out.

@@ -1,10 +1,10 @@
-// What's known about one store, apart from its units: its costs, its flows and its band.
+// What's known about one store, apart from its units: its costs, flows, band and routes.
 
 import ./band { Band }
 import ./exposure { Exposure }
 import ./flow { Learner, Memory }
-import ./ledger { Units, max_units }
-import ./tuning { Costs, Periods, tune }
+import ./ledger { Place, Units, max_units }
+import ./tuning { Cost, Costs, Periods, tune }
 
 pub data Learning {
   // About how many periods are remembered. Fewer follow a change sooner, and more are steadier.
@@ -14,15 +14,19 @@ pub data Learning {
   warm_up: Periods = 10,
 }
 
+// A way between two stores that doesn't pass through the pool. `cost` is for one trip.
+pub data Route { cost: Cost, lead_time: Periods = 0 }
+
 pub type Store {
   pub readonly costs: Costs,
   pub readonly learner: Learner,
   pub readonly band: Band,
+  pub routes: Map<Place, Route>,
   learning: Learning,
 }
 
 pub fn Store.new(costs: Costs, learning: Learning) -> Store {
-  Store { costs, learner: Learner.new(), band: Band(0, 0, max_units), learning }
+  Store { costs, learner: Learner.new(), band: Band(0, 0, max_units), routes: Map(), learning }
 }
 
 pub fn Store.note_deposit(edit self, units: Units) { @learner.note_deposit(units) }
@@ -44,9 +48,9 @@ pub fn Store.shortage_cost(self, level: Int, periods: F64) -> F64 {
   @costs.shortage * Exposure(@learner.pattern, periods).shortfall(F64(level))
 }
 
+pub fn Store.is_warming_up(self) -> Bool { @learner.periods < @learning.warm_up }
+
 fn Store.retune(edit self) {
   @band = tune(@learner.pattern, @costs)
-  if @learner.periods < @learning.warm_up {
-    @band = Band(@band.floor, @band.return_level, max_units)
-  }
+  if @is_warming_up() { @band = Band(@band.floor, @band.return_level, max_units) }
 }

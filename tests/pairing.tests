@@ -1,0 +1,102 @@
+import reserve { Costs, Learning, Place, Reserve, Route, Transfer, Units }
+import ./helpers { costs, taught }
+
+const a = Place.store(1)
+const b = Place.store(2)
+const c = Place.store(3)
+
+// The tests below are worked out for this band.
+expect "{taught(0, [(costs, 0)]).0.band(a)}" == "floor 8, return level 39, ceiling 100"
+
+fn linked(pool: Units, levels: [Units], route: Route, each_costs: Costs = costs) -> Reserve {
+  var network = taught(pool, levels.map(level => (each_costs, level))).0
+  for other in 2..=levels.size { network.connect(a, :store(other), route) }
+  network
+}
+
+fn has_pair(network: Reserve) -> Bool {
+  network.propose().any(transfer => transfer.from != :pool and transfer.to != :pool)
+}
+
+test "one direct trip replaces two to the pool, in either direction" {
+  route = Route { cost: 30.0 }
+  expect linked(1000, [101, 0], route).propose() == [Transfer { from: a, to: b, units: 39 }]
+  expect linked(1000, [0, 101], route).propose() == [Transfer { from: b, to: a, units: 39 }]
+}
+
+test "a pair is charged for leaving a store away from its return level" {
+  // The sender ends up 23 of the 62 units toward its next trip, so 50 + 31.45 is saved.
+  expect has_pair(linked(1000, [101, 0], Route { cost: 81.4 }))
+  expect not has_pair(linked(1000, [101, 0], Route { cost: 81.5 }))
+}
+
+test "the store whose trips cost more is the one that lands on its return level" {
+  var network = taught(1000, [(Costs { ..costs, trip: 80.0 }, 120), (costs, 0)]).0
+  network.connect(a, b, Route { cost: 30.0 })
+  expect network.propose()
+    == [Transfer { from: a, to: b, units: 120 - network.band(a).return_level }]
+}
+
+test "a sender that's still too full returns the rest, so only one trip is saved" {
+  expect linked(1000, [500, 0], Route { cost: 49.0 }).propose()
+    == [Transfer { from: a, to: b, units: 39 }, Transfer { from: a, to: :pool, units: 422 }]
+
+  // A tie goes to the pool.
+  expect not has_pair(linked(1000, [500, 0], Route { cost: 50.0 }))
+}
+
+test "one store can serve several low ones, for as long as it's still full" {
+  expect linked(1000, [117, 0, 0], Route { cost: 10.0 }).propose()
+    == [Transfer { from: a, to: b, units: 39 }, Transfer { from: :pool, to: c, units: 39 }]
+
+  expect linked(1000, [500, 0, 0], Route { cost: 10.0 }).propose().map(each => each.to)
+    == [b, c, :pool]
+}
+
+test "a store that's inside its band is never paired, even for free" {
+  expect not has_pair(linked(1000, [100, 0], Route { cost: 0.0 }))
+  expect not has_pair(linked(1000, [500, 10], Route { cost: 0.0 }))
+}
+
+test "of two routes, the one that saves more is used" {
+  var network = linked(1000, [0, 101, 101], Route { cost: 20.0 })
+  network.connect(c, a, Route { cost: 19.0 })
+  expect network.propose()
+    == [Transfer { from: c, to: a, units: 39 }, Transfer { from: b, to: :pool, units: 62 }]
+}
+
+test "a cheap route isn't used if the receiver would run dry waiting" {
+  expect not has_pair(linked(1000, [101, 0], Route { cost: 1.0, lead_time: 5 }))
+}
+
+test "a dear route is used if it's much faster than the pool" {
+  far = Costs { ..costs, shortage: 100.0, lead_time: 5 }
+  expect has_pair(linked(1000, [500, 0], Route { cost: 150.0 }, far))
+  expect not has_pair(linked(1000, [500, 0], Route { cost: 150.0, lead_time: 5 }, far))
+}
+
+test "a dear route is used if the pool has nothing to give" {
+  expect has_pair(linked(0, [101, 0], Route { cost: 120.0 }))
+  expect not has_pair(linked(1000, [101, 0], Route { cost: 120.0 }))
+}
+
+test "a store that's warming up is given only what it needs" {
+  var network = taught(1000, [(costs, 5000)]).0
+  new = network.add_store(costs)
+  _ = network.withdraw(new, 10)
+  network.end_period()
+  network.connect(a, new, Route { cost: 1.0 })
+  expect network.propose()[0]
+    == Transfer { from: a, to: new, units: network.band(new).return_level }
+}
+
+test "a route joins two different stores, until it's closed" {
+  var network = linked(1000, [101, 0], Route { cost: 1.0 })
+  expect network.connect(a, a, Route { cost: 1.0 }) fails :same_place
+  expect network.connect(a, :pool, Route { cost: 1.0 }) fails :no_such_store(:pool)
+  expect network.disconnect(c, a) fails :no_such_store(_)
+  expect has_pair(network)
+
+  network.disconnect(b, a)
+  expect not has_pair(network)
+}
