@@ -68,6 +68,19 @@ pub fn Reserve.add_store(
   place
 }
 
+// Removes a store and its routes. It has to be empty, with no shipment in transit to it or from it.
+// Its place is never used again.
+pub fn Reserve.remove_store(edit self, place: Place) fails Problem {
+  claim if fails { identical(self, old self) } else { @total() == (old self).total() }
+
+  @ledger.close_store(place)
+  removed = @stores.swap_remove(place) else panic("the ledger had it")
+  for neighbor, _ in removed.routes {
+    edit found = @stores.get(neighbor) else panic("a route is kept at both of its ends")
+    _ = found.routes.swap_remove(place)
+  }
+}
+
 // Changes a store's costs, and tunes its band to them at once.
 pub fn Reserve.set_costs(edit self, place: Place, costs: Costs) fails Problem {
   claim if fails { identical(self, old self) } else { identical(@ledger, old @ledger) }

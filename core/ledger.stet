@@ -18,6 +18,7 @@ pub type ShipmentId = distinct Int
 
 pub type Problem =
   | no_such_store(Place)
+  | still_in_use(Place)
   | too_many_units
   | same_place
   | moves_nothing
@@ -28,6 +29,7 @@ pub Problem is Shown {
   fn text(self) -> Text {
     match self {
       :no_such_store(place) => "{place} isn't one of this reserve's stores"
+      :still_in_use(place) => "{place} still has units, or shipments in transit"
       :too_many_units => "a reserve can't hold more than {max_units} units in all"
       :same_place => "the two ends have to be different places"
       :moves_nothing => "a transfer needs at least one unit"
@@ -76,6 +78,22 @@ pub fn Ledger.open_store(edit self, level: Units) -> Place fails Problem {
   @last_store += 1
   @stocks[:store(@last_store)] = Stock { level }
   :store(@last_store)
+}
+
+// A shipment that has left a store keeps it open too, since it may turn back.
+pub fn Ledger.close_store(edit self, place: Place) fails Problem {
+  claim if fails { identical(self, old self) } else { @total == old @total }
+  claim if succeeds {
+    not @stocks.has(place) and only_changes(old self, self, place, 0)
+  }
+
+  if place == :pool { fail :no_such_store(place) }
+  if @stock(place).level > 0
+      or @in_transit.any((_, sent) => sent.from == place or sent.to == place) {
+    fail :still_in_use(place)
+  }
+
+  _ = @stocks.swap_remove(place)
 }
 
 pub fn Ledger.stock(self, place: Place) -> Stock fails Problem {
