@@ -1,0 +1,190 @@
+// Runs a reserve beside plain books that are kept from the spec's words, and checks every rule
+// after every step.
+
+import random
+import reserve {
+  Band, Costs, Learning, Place, Reserve, Route, ShipmentId, Transfer, Units, max_units,
+}
+
+type Slot = Int where 0 <= it <= 4  // The pool, and then four stores.
+
+type Step =
+  | deposit(Slot, Units)
+  | withdraw(Slot, Units)
+  | send(Slot, Slot, Units)
+  | set_costs(Slot, Costs)
+  | connect(Slot, Slot, Route)
+  | end_period
+  | send_proposed
+  | receive(u8)
+  | cancel(u8)
+
+type World {
+  network: Reserve,
+  levels: List<Int>,
+  costs: List<Costs>,
+  routes: Map<(Int, Int), Route> = Map(),
+  moving: List<(ShipmentId, Transfer)> = [],
+  pairs_seen: Int = 0,
+}
+
+fn place_of(slot: Int) -> Place {
+  if slot == 0 { :pool } else { :store(slot) }
+}
+
+fn slot_of(place: Place) -> Int {
+  if place is :store(slot) { slot } else { 0 }
+}
+
+fn World.new(pool: Units) -> World {
+  costs = Costs { trip: 20.0, holding: 0.2, shortage: 10.0 }
+  var network = Reserve(pool)
+  for _ in 1..=4 {
+    _ = network.add_store(costs, learning: Learning { memory: 30, warm_up: 1 })
+  }
+
+  World { network, levels: [pool, 0, 0, 0, 0], costs: List.filled(5, costs) }
+}
+
+fn World.total(self) -> Int {
+  @levels.sum() + @moving.sum(((_, transfer)) => Int(transfer.units))
+}
+
+fn World.incoming(self, slot: Int) -> Int {
+  @moving.sum(((_, transfer)) => if transfer.to == place_of(slot) {
+    Int(transfer.units)
+  } else {
+    0
+  })
+}
+
+fn World.send(edit self, transfer: Transfer) {
+  @moving.push((@network.send(transfer), transfer))
+  @levels[slot_of(transfer.from)] -= transfer.units
+}
+
+fn World.take_step(edit self, step: Step) {
+  match step {
+    :deposit(slot, units) => if @total() + units > max_units {
+      expect @network.deposit(place_of(slot), units) fails :too_many_units
+    } else {
+      @network.deposit(place_of(slot), units)
+      @levels[slot] += units
+    }
+    :withdraw(slot, wanted) => {
+      expect @network.withdraw(place_of(slot), wanted) == min(wanted, @levels[slot])
+      @levels[slot] = max(@levels[slot] - wanted, 0)
+    }
+    :send(from, to, units) => {
+      transfer = Transfer { from: place_of(from), to: place_of(to), units }
+      if from != to and 0 < units <= @levels[from] {
+        @send(transfer)
+      } else {
+        expect @network.send(transfer) fails _
+      }
+    }
+    :set_costs(slot, costs) => if slot > 0 {
+      @network.set_costs(place_of(slot), costs)
+      @costs[slot] = costs
+    }
+    :connect(one, other, route) => if one > 0 and other > 0 and one != other {
+      @network.connect(place_of(one), place_of(other), route)
+      @routes[(min(one, other), max(one, other))] = route
+    }
+    :end_period => @network.end_period()
+    :send_proposed => @send_proposed()
+    :receive(pick) => if not @moving.is_empty() {
+      (id, transfer) = @moving.remove(Int(pick) % @moving.size)
+      @network.receive(id)
+      @levels[slot_of(transfer.to)] += transfer.units
+    }
+    :cancel(pick) => if not @moving.is_empty() {
+      (id, transfer) = @moving.remove(Int(pick) % @moving.size)
+      @network.cancel(id)
+      @levels[slot_of(transfer.from)] += transfer.units
+    }
+  }
+
+  expect @network.total() == @total()
+  for slot, level in @levels {
+    stock = @network.stock(place_of(slot))
+    expect stock.level == level and stock.incoming == @incoming(slot)
+  }
+}
+
+fn World.band(self, slot: Int) -> Band { @network.band(place_of(slot)) }
+
+fn World.expected(self, slot: Int) -> Int { @levels[slot] + @incoming(slot) }
+
+fn World.send_proposed(edit self) {
+  needs = [1, 2, 3, 4].filter(slot => @expected(slot) < @band(slot).floor)
+  pool_is_ample = @levels[0] >= needs.sum(slot => @band(slot).return_level - @expected(slot))
+
+  for transfer in @network.propose() {
+    from = slot_of(transfer.from)
+    to = slot_of(transfer.to)
+    expect from == 0 or @expected(from) > @band(from).ceiling
+    expect to == 0 or @expected(to) < @band(to).floor
+    if from > 0 and to > 0 { @check_pair(from, to, pool_is_ample) }
+
+    @send(transfer)
+    expect from == 0 or @levels[from] >= @band(from).floor
+    expect to == 0 or @expected(to) <= @band(to).ceiling
+    if from == 0 and pool_is_ample { expect @expected(to) == @band(to).return_level }
+  }
+
+  for slot in 1..=4 {
+    band = @band(slot)
+    expect band.floor <= band.return_level <= band.ceiling and @levels[slot] <= band.ceiling
+    if pool_is_ample { expect @expected(slot) >= band.floor }
+  }
+
+  if pool_is_ample { expect @network.propose().is_empty() }
+}
+
+// A direct trip that's no faster than the pool has to cost less than the two that it stands for.
+fn World.check_pair(edit self, from: Int, to: Int, pool_is_ample: Bool) {
+  route = @routes.get((min(from, to), max(from, to))) else panic("a pair needs a route")
+  if pool_is_ample and route.lead_time >= @costs[to].lead_time {
+    expect route.cost < @costs[from].trip + @costs[to].trip
+  }
+
+  @pairs_seen += 1
+}
+
+test "any steps keep the rules" (pool: Units, steps: List<Step>) {
+  var world = World(pool)
+  for step in steps + [:end_period, :send_proposed] { world.take_step(step) }
+}
+
+// Generated steps seldom run long enough for stores to pair up or to drain the pool.
+test "a long, busy run keeps the rules" {
+  var rng = random.new(each(1, 2, 3)), world = World(each(0, 150, 100_000))
+  for _ in 0..1000 {
+    (one, other) = (rng.between(1, 4), rng.between(1, 4))
+    costs = Costs {
+      trip: 40.0 * rng.float(),
+      holding: 0.2,
+      shortage: 30.0 * rng.float(),
+      lead_time: rng.below(3),
+    }
+
+    world.take_step(:set_costs(one, costs))
+    world.take_step(:connect(one, other, Route {
+      cost: 80.0 * rng.float(),
+      lead_time: rng.below(3),
+    }))
+
+    for slot in 1..=4 {
+      world.take_step(:withdraw(slot, rng.below(10 * slot)))
+      world.take_step(:deposit(slot, rng.below(50 - 10 * slot)))
+    }
+
+    world.take_step(:end_period)
+    world.take_step(:send_proposed)
+    if rng.chance(0.1) { world.take_step(:cancel(u8(rng.below(256)))) }
+    for _ in 0..rng.below(6) { world.take_step(:receive(u8(rng.below(256)))) }
+  }
+
+  expect world.pairs_seen > 20
+}
