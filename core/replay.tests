@@ -1,7 +1,9 @@
 // Measures tuned bands against the best that a search by replay can find. The replay is written
 // from the meaning of a band, and shares nothing with the tuner's formulas.
 
+import ./band { Band }
 import ./samples { Shape, pattern_of }
+import ./store { Learning, Store }
 import ./tuning { Costs, tune }
 
 data Period { net: Int, lowest: Int }
@@ -17,11 +19,20 @@ fn period_of(flows: [Int]) -> Period {
   Period { net, lowest }
 }
 
-// What a store with an endless pool pays over these periods.
+fn levels_of(band: Band) -> Levels {
+  Levels { floor: band.floor, back: band.return_level, ceiling: band.ceiling }
+}
+
 fn replay(periods: [Period], costs: Costs, band: Levels) -> F64 {
-  var level = band.back, incoming = 0, trips = 0, held = 0, turned_away = 0
+  replay_changing(periods, costs, _ => band)
+}
+
+// What a store with an endless pool pays over these periods.
+fn replay_changing(periods: [Period], costs: Costs, band_at: fn(Int) -> Levels) -> F64 {
+  var level = band_at(0).back, incoming = 0, trips = 0, held = 0, turned_away = 0
   var due = List.filled(costs.lead_time + 1, 0)
   for now, period in periods {
+    band = band_at(now)
     if level + incoming < band.floor {
       due[(now + costs.lead_time) % due.size] = band.back - level - incoming
       incoming = band.back - level
@@ -74,10 +85,8 @@ fn least_cost_near(start: Levels, periods: [Period], costs: Costs) -> F64 {
   least
 }
 
-// How much more the tuned band costs than the best one found, as a fraction.
-fn excess_cost(history: [List<Int>], costs: Costs) -> F64 {
-  band = tune(pattern_of(history), costs)
-  tuned = Levels { floor: band.floor, back: band.return_level, ceiling: band.ceiling }
+// The least that any fixed band is found to cost, searching from three very different ones.
+fn least_cost(tuned: Levels, periods: [Period], costs: Costs) -> F64 {
   never_refilled = Levels { floor: 0, back: 0, ceiling: tuned.ceiling - tuned.back }
   cautious = Levels {
     floor: tuned.ceiling / 2 + 1,
@@ -85,13 +94,38 @@ fn excess_cost(history: [List<Int>], costs: Costs) -> F64 {
     ceiling: 2 * tuned.ceiling + 1,
   }
 
-  periods = history.map(flows => period_of(flows))
   var least = F64.infinity()
   for start in [tuned, never_refilled, cautious] {
     least = min(least, least_cost_near(start, periods, costs))
   }
 
-  replay(periods, costs, tuned) / least - 1.0
+  least
+}
+
+// The band that a store has at the start of each period, when it knows only the earlier ones.
+fn bands_while_learning(history: [List<Int>], costs: Costs) -> List<Levels> {
+  var store = Store(costs, Learning {}), bands = List<Levels>()
+  for flows in history {
+    bands.push(levels_of(store.band))
+    for flow in flows {
+      if flow > 0 { store.note_deposit(flow) } else { store.note_withdrawal(-flow) }
+    }
+
+    store.end_period()
+  }
+
+  bands
+}
+
+// How much more than the best fixed band is paid, as a fraction: first with a band that's tuned to
+// the whole history, and then by a store that learns as it goes.
+fn excess_costs(history: [List<Int>], costs: Costs) -> (F64, F64) {
+  periods = history.map(flows => period_of(flows))
+  tuned = levels_of(tune(pattern_of(history), costs))
+  least = least_cost(tuned, periods, costs)
+  bands = bands_while_learning(history, costs)
+  learning = replay_changing(periods, costs, now => bands[now])
+  (replay(periods, costs, tuned) / least - 1.0, learning / least - 1.0)
 }
 
 const shapes: List<Shape> = [
@@ -109,12 +143,9 @@ const shapes: List<Shape> = [
 test "a tuned band costs little more than the best in hindsight" {
   set_time_limit(120s)
   history = each(shapes).history(20_000, seed: 7)
-  var excesses = List<F64>()
-  for (trip, shortage) in [(50.0, 5.0), (50.0, 100.0), (500.0, 20.0)] {
-    for lead_time in [0, 3] {
-      excesses.push(excess_cost(history, Costs { trip, holding: 0.1, shortage, lead_time }))
-    }
-  }
-
-  expect excesses.all(excess => excess < 0.08)
+  (trip, shortage) = each((50.0, 5.0), (50.0, 100.0), (500.0, 20.0))
+  costs = Costs { trip, holding: 0.1, shortage, lead_time: each(0, 3) }
+  (tuned, learning) = excess_costs(history, costs)
+  expect tuned < 0.08
+  expect learning < 0.2
 }
