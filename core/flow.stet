@@ -34,6 +34,25 @@ pub data Pattern {
   dip: Average = Average {},
 }
 
+// Whether two patterns differ by too little to be worth a new band. These margins are smaller than
+// the noise in a few hundred periods of flows.
+pub fn Pattern.is_like(self, other: Pattern) -> Bool {
+  @net.is_like(other.net)
+    and @dip.is_like(other.dip)
+    and @rise.is_like(other.rise)
+    and @fall.is_like(other.fall)
+}
+
+fn Average.is_like(self, other: Average) -> Bool {
+  @mean.is_near(other.mean, 0.02 * @variance.sqrt()) and is_close(@variance, other.variance)
+}
+
+fn Powers.is_like(self, other: Powers) -> Bool {
+  is_close(@mean, other.mean) and is_close(@square, other.square) and is_close(@cube, other.cube)
+}
+
+fn is_close(one: F64, other: F64) -> Bool { one.is_near(other, 0.05 * one) }
+
 // About how many periods are remembered. It takes two to see any variability.
 pub type Memory = Int where it >= 2
 

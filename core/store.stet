@@ -2,7 +2,7 @@
 
 import ./band { Band }
 import ./exposure { Exposure }
-import ./flow { Learner, Memory }
+import ./flow { Learner, Memory, Pattern }
 import ./ledger { Place, Units, max_units }
 import ./tuning { Cost, Costs, Periods, tune }
 
@@ -23,6 +23,7 @@ pub type Store {
   pub readonly band: Band,
   pub routes: Map<Place, Route>,
   learning: Learning,
+  tuned_for: Pattern = Pattern {},
 }
 
 pub fn Store.new(costs: Costs, learning: Learning) -> Store {
@@ -34,8 +35,12 @@ pub fn Store.note_deposit(edit self, units: Units) { @learner.note_deposit(units
 pub fn Store.note_withdrawal(edit self, wanted: Units) { @learner.note_withdrawal(wanted) }
 
 pub fn Store.end_period(edit self) {
+  was_warming_up = @is_warming_up()
   @learner.end_period(@learning.memory)
-  @retune()
+
+  // Tuning takes far longer than learning, so a band is kept until the flows have changed.
+  is_first = @learner.periods == 1
+  if is_first or was_warming_up or not @learner.pattern.is_like(@tuned_for) { @retune() }
 }
 
 pub fn Store.set_costs(edit self, costs: Costs) {
@@ -51,6 +56,7 @@ pub fn Store.shortage_cost(self, level: Int, periods: F64) -> F64 {
 pub fn Store.is_warming_up(self) -> Bool { @learner.periods < @learning.warm_up }
 
 fn Store.retune(edit self) {
-  @band = tune(@learner.pattern, @costs)
+  @tuned_for = @learner.pattern
+  @band = tune(@tuned_for, @costs)
   if @is_warming_up() { @band = Band(@band.floor, @band.return_level, max_units) }
 }
