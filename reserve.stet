@@ -178,7 +178,12 @@ pub fn Reserve.cancel(edit self, id: ShipmentId) fails Problem {
 // The units that are at a store or in the pool, and those on their way there.
 pub fn Reserve.stock(self, place: Place) -> Stock fails Problem { @ledger.stock(place) }
 
-pub fn Reserve.band(self, place: Place) -> Band fails Problem { @store_at(place).band }
+pub fn Reserve.band(self, place: Place) -> Band fails Problem {
+  // This is the band that the claims of `propose` speak of.
+  claim if @stores.get(place) is some(found) { succeeds and result == found.band } else { fails }
+
+  @store_at(place).band
+}
 
 pub fn Reserve.estimate(self, place: Place) -> Estimate fails Problem {
   learner = @store_at(place).learner
