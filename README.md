@@ -1,2 +1,82 @@
 # reserve
-Tunes when a local store should refill from or return to a central pool, and by how much.
+Tunes when a local store should refill from or return to a central pool, and by how much, as deposits and withdrawals push it both ways. A store might be a thread's spare buffers, a shop's change drawer or a depot's empty crates.
+
+You report the flows and the costs. The package learns each store's drift and variability, and sets its *band*: a floor, a ceiling and a level to return to. It then proposes transfers, and pairs a full store with a low one when that's cheaper than the pool.
+
+## Start here
+Add the package to your project with `stet add PATH/TO/THIS/FOLDER local/reserve`.
+
+```stet
+import local/reserve { Costs, Reserve }
+
+fn main() {
+  var coins = Reserve(pool: 5000)
+  drawer = coins.add_store(Costs { trip: 20.0, holding: 0.05, shortage: 5.0 }, level: 100)
+
+  for hour in 0..50 {
+    coins.deposit(drawer, hour % 7)
+    _ = coins.withdraw(drawer, 8)  // This returns how many there were to hand out.
+    coins.end_period()
+
+    for transfer in coins.propose() {
+      Console.print("hour {hour}: {transfer.units} from {transfer.from} to {transfer.to}")
+      shipment = coins.send(transfer)
+      coins.receive(shipment)  // Call this when the units really arrive.
+    }
+  }
+
+  Console.print("{coins.band(drawer)}")
+}
+```
+
+demo/main.stet runs three depots for a year, with lead times and a direct route.
+
+## Periods and costs
+You choose what a period is, such as an hour or a thousand requests. Call `end_period` at the end of each, even a quiet one, and then `propose`. Choose one that's short beside the time between trips.
+
+| In `Costs` | What it means |
+|-|-|
+| `trip` | One trip to or from the pool, whatever it carries. |
+| `holding` | Keeping one unit for one period at the store, or on its way there. It has to be above 0. |
+| `shortage` | Each unit that's asked for when the store is dry. |
+| `lead_time` | How many periods a trip takes. The default is 0. |
+
+A cost is a finite float that isn't negative, and a count of units is a whole number from 0 to 2^53. Passing anything else panics, so check outside input with `Cost.of`, `HoldingCost.of` and `Units.of`.
+
+## The calls
+A `Place` is `:pool`, or a store that `add_store` returned. A call that's refused fails with a `Problem`, and changes nothing.
+
+| Call | What it does |
+|-|-|
+| `add_store(costs, level, learning)` | Adds a store. `Learning` says how many periods it remembers (200), and how many pass before anything is taken from it (10). |
+| `set_costs(store, costs)` | Changes its costs, and tunes its band at once. |
+| `remove_store(store)` | Removes one that's empty, and has no shipments in transit. |
+| `connect(one, other, route)`, `disconnect(one, other)` | Opens or closes a direct `Route`, which has a cost and a lead time. Only connected stores are paired. |
+| `deposit(place, units)` | Reports units that came in from outside. |
+| `withdraw(place, wanted)` | Reports a demand, and returns how much of it was met. The rest is lost, and is learned from too. |
+| `end_period()` | Learns from the period's flows, and keeps the bands tuned. |
+| `propose()` | Returns the transfers that are worth making. It changes nothing, so send or drop one list before you ask for the next. |
+| `send(transfer)` | Puts a transfer in transit, whether it was proposed or is your own. |
+| `receive(shipment)`, `cancel(shipment)` | Gives its units to the receiver, or back to the sender. |
+| `band(store)`, `estimate(store)`, `stock(place)`, `in_transit()`, `total()` | Say how things stand. |
+
+A Reserve is a plain value in memory, with no clock, files or locks. Tasks that share one need to keep it in a shared type.
+
+## How it decides
+- **A band** is the one with the least expected cost per period, taking the level as a random walk with drift. That's the cash model of Miller and Orr, extended for drift, lead times, lumpy flows and dips within a period. If running dry is cheaper than refilling, the floor is 0. The model doesn't learn seasons or weekdays, and sees them as variability.
+- **A pair** is proposed if its route costs less than it saves. That counts the trips to the pool that each store is spared, less a part for leaving one away from its return level, and the change in the risk of running dry during the wait. The best pair is taken first, so the whole set isn't always the cheapest possible.
+
+With 10,000 stores and ten routes each, bench/main.stet measures about 25 ns to report a flow, 0.2 s to end a period and 2 ms to propose.
+
+## What's proved
+- Transfers never create or lose a unit. The units in the pool, in the stores and in transit always add up to what was put in, less what was handed out.
+- A return level always lies between its floor and its ceiling.
+- No transfer is proposed for a store that will be inside its band once pending transfers arrive. That also holds if the earlier proposals in the same list count as pending.
+- Proposals never take more than a place holds, take a store below its floor or fill one past its ceiling. They leave no store holding more than its ceiling.
+- A call that fails changes nothing.
+
+## What's only tested
+- That a store under its floor gets a refill, and how a short pool is shared.
+- That a pair is cheaper than the pool, and that it follows a route.
+- The learning, and how good the bands are. Over nine kinds of flow and six sets of costs, a band that's tuned to a long history costs under 8% more than the best fixed band that a search finds in hindsight. A store that learns as it goes pays under 20% more, and typically 4%. Bands can be further off when a trip is so cheap that there's one nearly every period.
+- That the floating-point work gives a number for any flows and costs. If it didn't, tuning would panic instead of setting a band.
