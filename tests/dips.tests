@@ -1,0 +1,69 @@
+// Stores whose units go out and come back within a period, run as a caller would run them.
+
+import reserve { Costs, Reserve, ShipmentId }
+
+const costs = Costs { trip: 50.0, holding: 0.05, shortage: 40.0 }
+
+// What a store pays in periods 201 to 1,200. `deposit` is given what was wanted and what was met.
+fn cost_of(prices: Costs, demand: fn(Int) -> Int, deposit: fn(Int, Int) -> Int) -> F64 {
+  var network = Reserve(1_000_000), moving = List<(ShipmentId, Int)>(), paid = 0.0
+  store = network.add_store(prices, level: 200)
+  for period in 1..=1200 {
+    wanted = demand(period)
+    met = network.withdraw(store, wanted)
+    network.deposit(store, deposit(wanted, met))
+    network.end_period()
+
+    proposals = network.propose()
+    for transfer in proposals {
+      moving.push((network.send(transfer), period + prices.lead_time))
+    }
+
+    for (id, due) in moving {
+      if due == period { network.receive(id) }
+    }
+
+    if period <= 200 { continue }
+    stock = network.stock(store)
+    paid += prices.holding * F64(stock.level + stock.incoming)
+      + prices.trip * F64(proposals.size)
+      + prices.shortage * F64(wanted - met)
+  }
+
+  paid
+}
+
+fn all_wanted(wanted: Int, _met: Int) -> Int { wanted }
+
+fn burst(period: Int, apart: Int = 20) -> Int {
+  if period % apart == 0 { 200 } else { 3 }
+}
+
+test "the deeper of two dips is covered" {
+  expect cost_of(costs, period => if period % 2 == 1 { 10 } else { 90 }, all_wanted) <= 6750.0
+}
+
+test "a burst in every twentieth period is covered" {
+  expect cost_of(costs, period => burst(period), all_wanted) <= 15_000.0
+}
+
+test "uneven dips are covered" {
+  expect cost_of(costs, period => 37 * period % 101, all_wanted) <= 7500.0
+}
+
+test "a burst is covered when only what was handed out comes back" {
+  expect cost_of(costs, period => burst(period), (_, met) => met) <= 20_000.0
+}
+
+test "a burst is covered in a store that drains, and waits for its refills" {
+  slow = Costs { ..costs, lead_time: 2 }
+  expect cost_of(slow, period => burst(period) + 2, (wanted, _) => wanted - 2) <= 20_000.0
+}
+
+test "a burst isn't covered if running dry is cheaper" {
+  expect cost_of(Costs { ..costs, shortage: 0.2 }, period => burst(period), all_wanted) <= 6930.0
+}
+
+test "a dip that never varies is covered with little to spare" {
+  expect cost_of(costs, _ => 50, all_wanted) <= 2750.0
+}
