@@ -2,7 +2,7 @@
 // from the meaning of a band, and shares nothing with the tuner's formulas.
 
 import ./band { Band }
-import ./samples { Shape, pattern_of }
+import ./samples { Dipping, Shape, pattern_of }
 import ./store { Learning, Store }
 import ./tuning { Costs, tune }
 
@@ -148,4 +148,69 @@ test "a tuned band costs little more than the best in hindsight" {
   (tuned, learning) = excess_costs(history, costs)
   expect tuned < 0.08
   expect learning < 0.2
+}
+
+// What a store that learns as it goes pays after its first 400 periods, and the least that a fixed
+// band is found to cost there. The search starts from keeping nothing and from covering every dip,
+// so that it doesn't depend on the tuner's being near the mark.
+fn paid_and_least(history: [List<Int>], costs: Costs) -> (F64, F64) {
+  periods = history[400..].map(flows => period_of(flows))
+  bands = bands_while_learning(history, costs)
+  deepest = periods.map(period => -period.lowest).max() else 0
+
+  var least = least_cost_near(bands[400], periods, costs)
+  for (floor, back) in [(0, 0), (0, deepest), (deepest, deepest + 20)] {
+    least = min(least, least_cost_near(Levels { floor, back, ceiling: back + 40 }, periods, costs))
+  }
+
+  (replay_changing(periods, costs, now => bands[400 + now]), least)
+}
+
+const dippings: List<Dipping> = [
+  :by_turns([10, 90]),
+  :up_to(100),
+  :long_tailed(30.0),
+  :timed_bursts(20, 200),
+  :bursts(0.05, 200),
+  :bursts(0.01, 200),
+]
+
+test "a store with deep dips pays little more than the best in hindsight" {
+  set_time_limit(120s)
+  net = each(Shape.bell(0.0, 0.0), :bell(-2.0, 1.0), :bell(2.0, 1.0), :bell(0.0, 10.0))
+  history = each(dippings).history(net, 4000, seed: 7)
+  (trip, shortage) = each((50.0, 0.2), (50.0, 5.0), (50.0, 40.0), (500.0, 40.0))
+  costs = Costs { trip, holding: 0.05, shortage, lead_time: each(0, 3) }
+  (paid, least) = paid_and_least(history, costs)
+  expect paid < 1.4 * least
+}
+
+type Depths = List<u8> where 1 <= it.size <= 30
+type Drift = Int where -5 <= it <= 5
+type Deviation = Int where 0 <= it <= 10
+type LeadTime = Int where 0 <= it <= 5
+type Trip = Int where 20 <= it <= 500
+type Doublings = Int where 0 <= it <= 13
+
+// The shortage costs run from a fifth of a period's holding to 1,600 periods of it.
+test "no store goes on running dry, or keeps stock for dips, when the other is far cheaper" (
+  depths: Depths,
+  drift: Drift,
+  deviation: Deviation,
+  lead_time: LeadTime,
+  trip: Trip,
+  doublings: Doublings,
+) {
+  set_time_limit(120s)
+  net = Shape.bell(F64(drift), F64(deviation))
+  history = Dipping.any_of(depths.map(depth => Int(depth))).history(net, 3000, seed: 7)
+  costs = Costs {
+    trip: F64(trip),
+    holding: 0.05,
+    shortage: 0.01 * (2.0).powi(doublings),
+    lead_time,
+  }
+
+  (paid, least) = paid_and_least(history, costs)
+  expect paid <= 2.0 * least
 }

@@ -36,6 +36,36 @@ pub fn Shape.history(self, periods: Size, seed: Int) -> List<List<Int>> {
   List.filled_by(periods, _ => @draw(edit rng))
 }
 
+// How many units go out and come back in a period. Between bursts, it's 3.
+pub type Dipping =
+  | by_turns(List<Int>)
+  | any_of(List<Int>)
+  | up_to(Int)
+  | long_tailed(mean: F64)
+  | bursts(chance: F64, depth: Int)
+  | timed_bursts(apart: Int, depth: Int)
+
+fn Dipping.draw(self, period: Int, edit rng: random.Rng) -> Int {
+  match self {
+    :by_turns(depths) => depths[period % depths.size]
+    :any_of(depths) => depths[rng.below(depths.size)]
+    :up_to(most) => rng.between(0, most)
+    :long_tailed(mean) => whole(-mean * (1.0 - rng.float()).ln())
+    :bursts(chance, depth) => if rng.chance(chance) { depth } else { 3 }
+    :timed_bursts(apart, depth) => if (period + 1) % apart == 0 { depth } else { 3 }
+  }
+}
+
+// In each period the units go out, and come back with a net flow of the given shape.
+pub fn Dipping.history(self, net: Shape, periods: Size, seed: Int) -> List<List<Int>> {
+  var rng = random.new(seed)
+  List.filled_by(periods, period => {
+    depth = @draw(period, edit rng)
+    change = net.draw(edit rng).sum()
+    [min(change, 0) - depth, max(change, 0) + depth]
+  })
+}
+
 // What a learner makes of a history, if it forgets nothing.
 pub fn pattern_of(history: [List<Int>]) -> Pattern {
   var learner = Learner.new()
