@@ -1,0 +1,99 @@
+// Learns how often a store's level dips to each depth within a period.
+//
+// A mean and a variance won't do for this. What matters is the deepest few dips in a hundred, and
+// they may be nothing like the rest.
+
+// A depth, and the chance of a dip that's that deep and no deeper.
+pub data Dip { depth: F64, chance: F64 }
+
+// The deepest mark comes first.
+pub type Dips { marks: List<Mark> }
+
+// A depth that dips have reached. A deeper dip reaches it too.
+data Mark {
+  depth: F64,
+  // The share of recent periods that reached it. This jumps at each burst and fades until the next,
+  // so a band that followed it would give up its stock just before that was needed.
+  recent: F64,
+  // The chance that a period reaches it, as that stood when the last one did.
+  settled: F64 = 0.0,
+  // The periods for which it has been overdue. It's negative until then.
+  overdue: F64 = 0.0,
+}
+
+// A depth is forgotten when its chance is under this part of one period's weight.
+const negligible = 1e-6
+
+pub fn Dips.new() -> Dips { Dips { marks: [] } }
+
+// Learns from one period, which counts for `weight` of all that's known.
+pub fn Dips.add(edit self, depth: F64, weight: F64, memory: Int) {
+  if depth > 0.0 { @mark(depth) }
+
+  for edit mark in @marks {
+    mark.recent *= 1.0 - weight
+    mark.overdue += 1.0
+    if grade(mark.depth) <= grade(depth) { mark.note_reached(weight, memory) }
+  }
+
+  @marks.retain(mark => mark.chance() >= negligible * weight)
+}
+
+// The chance that each depth is the deepest dip in some periods, from the deepest down to 0.
+pub fn Dips.deepest_in(self, periods: F64) -> List<Dip> {
+  var dips = List<Dip>(), deeper = 0.0
+  for mark in @marks {
+    reached = 1.0 - (1.0 - mark.chance()).pow(periods)
+    if reached <= deeper { continue }
+    dips.push(Dip { depth: mark.depth, chance: reached - deeper })
+    deeper = reached
+  }
+
+  dips.push(Dip { depth: 0.0, chance: 1.0 - deeper })
+  dips
+}
+
+// Whether both have the same depths, and each one's chance is the same to within a tenth.
+pub fn Dips.is_like(self, other: Dips) -> Bool {
+  if @marks.size != other.marks.size { return false }
+  for i, mark in @marks {
+    twin = other.marks[i]
+    chance = mark.chance()
+    if mark.depth != twin.depth or not chance.is_near(twin.chance(), 0.1 * chance) { return false }
+  }
+
+  true
+}
+
+// Makes sure that there's a mark for this depth.
+fn Dips.mark(edit self, depth: F64) {
+  at = @marks.partition_point(mark => grade(mark.depth) > grade(depth))
+  if edit @marks.get(at) is some(near) and grade(near.depth) == grade(depth) {
+    near.depth = max(near.depth, depth)
+    return
+  }
+
+  recent = @marks[..at].last()?.recent else 0.0
+  @marks.insert(at, Mark { depth, recent })
+}
+
+// Depths of one grade share a mark, at the deepest of them. A grade is a float's exponent and the
+// first four bits of its fraction, so they differ by less than a sixteenth.
+fn grade(depth: F64) -> u64 { depth.bits() >> 48 }
+
+fn Mark.note_reached(edit self, weight: F64, memory: Int) {
+  // A period that's one memory old still has over a third of its weight. A depth that's been
+  // reached twice in about that time is expected again, and any other may have been a freak.
+  is_repeat = @recent > weight / 3.0
+  @overdue = if is_repeat { -F64(memory) } else { 0.0 }
+
+  // The middle of the jump is a fairer estimate than its top.
+  @settled = @recent + weight / 2.0
+  @recent += weight
+}
+
+// An overdue depth's chance is cut by the odds against so long a wait. So frequent dips that stop
+// are soon forgotten, and rare ones are given longer.
+fn Mark.chance(self) -> F64 {
+  if @overdue <= 0.0 { @settled } else { @settled * (-@settled * @overdue).exp() }
+}
