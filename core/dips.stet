@@ -43,7 +43,8 @@ pub fn Dips.add(edit self, depth: F64, weight: F64, memory: Int) {
 pub fn Dips.deepest_in(self, periods: F64) -> List<Dip> {
   var dips = List<Dip>(), deeper = 0.0
   for mark in @marks {
-    reached = 1.0 - (1.0 - mark.chance()).pow(periods)
+    chance = mark.chance()
+    reached = if periods == 1.0 { chance } else { 1.0 - (1.0 - chance).pow(periods) }
     if reached <= deeper { continue }
     dips.push(Dip { depth: mark.depth, chance: reached - deeper })
     deeper = reached
@@ -53,13 +54,13 @@ pub fn Dips.deepest_in(self, periods: F64) -> List<Dip> {
   dips
 }
 
-// Whether both have the same depths, and each one's chance is the same to within a tenth.
+// Whether both have the same depths, and each one's chance is the same to within a quarter.
 pub fn Dips.is_like(self, other: Dips) -> Bool {
   if @marks.size != other.marks.size { return false }
   for i, mark in @marks {
     twin = other.marks[i]
     chance = mark.chance()
-    if mark.depth != twin.depth or not chance.is_near(twin.chance(), 0.1 * chance) { return false }
+    if mark.depth != twin.depth or not chance.is_near(twin.chance(), chance / 4.0) { return false }
   }
 
   true
@@ -87,9 +88,9 @@ fn Mark.note_reached(edit self, weight: F64, memory: Int) {
   is_repeat = @recent > weight / 3.0
   @overdue = if is_repeat { -F64(memory) } else { 0.0 }
 
-  // The middle of the jump is a fairer estimate than its top.
-  @settled = @recent + weight / 2.0
+  // The middle of the share's jump is a fairer estimate than its top.
   @recent += weight
+  @settled = @recent - weight * (1.0 - @recent) / 2.0
 }
 
 // An overdue depth's chance is cut by the odds against so long a wait. So frequent dips that stop

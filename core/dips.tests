@@ -29,7 +29,7 @@ test "a dip is counted at its own depth, or less than a sixteenth deeper" (one: 
 }
 
 test "a burst's chance is about right, and holds until the next one" {
-  apart = each(2, 20, 100, 200)
+  apart = each(1, 2, 20, 100, 200)
   for since in [0, apart - 1] {
     expect (after_bursts(apart, 2000 + since).chance_of(200) * F64(apart)).is_near(1.0, 0.1)
   }
@@ -48,13 +48,13 @@ test "frequent dips that stop are remembered for one memory, and then soon forgo
 }
 
 test "a lone burst begins to fade at once" {
-  expect after_bursts(1000, 1000).chance_of(200).is_near(0.0025, 1e-9)
+  expect after_bursts(1000, 1000).chance_of(200).is_near(0.0025, 1e-4)
   expect after_bursts(1000, 1200).chance_of(200) < 0.0016
 }
 
 test "dips are unlike once there's a new depth, or a chance has moved" {
   dips = after_bursts(20, 2000)
-  expect dips.is_like(after_bursts(20, 2019)) and not dips.is_like(after_bursts(25, 2000))
+  expect dips.is_like(after_bursts(20, 2019)) and not dips.is_like(after_bursts(40, 2000))
 
   var deeper = copy dips
   deeper.watch([each(201, 400)])

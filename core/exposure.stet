@@ -25,7 +25,7 @@ pub fn Overshoot.new(side: Powers) -> Overshoot {
   Overshoot { mean: mean + 0.5, variance: max(variance, 0.0) }
 }
 
-// The mean and variance of the furthest that a store sinks during a wait.
+// The mean and variance of the furthest that a store's net flow takes it down during a wait.
 pub data Exposure { mean: F64, variance: F64 }
 
 pub fn Exposure.new(pattern: Pattern, periods: F64) -> Exposure {
@@ -38,10 +38,7 @@ pub fn Exposure.new(pattern: Pattern, periods: F64) -> Exposure {
   }
 
   fall_variance = max(pattern.fall.square - pattern.fall.mean * pattern.fall.mean, 0.0)
-  Exposure {
-    mean: drop + pattern.dip.mean,
-    variance: periods * fall_variance + pattern.dip.variance,
-  }
+  Exposure { mean: drop, variance: periods * fall_variance }
 }
 
 // The depth is taken to be logistic, which is like a normal curve with longer tails. Each step of
@@ -53,4 +50,11 @@ pub fn Exposure.shortfall(self, level: F64) -> F64 {
   lack = @mean - level
   scale = @scale()
   max(lack, 0.0) + scale * (-lack.abs() / scale).exp().log1p()
+}
+
+// The same, counting the deepest dip that's likely to come during the wait.
+pub fn shortfall_with_dips(pattern: Pattern, periods: F64, level: F64) -> F64 {
+  exposure = Exposure(pattern, periods)
+  dips = pattern.dips.deepest_in(max(periods, 1.0))
+  dips.sum(dip => dip.chance * exposure.shortfall(level - dip.depth))
 }

@@ -7,15 +7,15 @@ test "a steady outflow is short by what it needs beyond its level" {
 }
 
 test "with no wait, only the dip within a period matters" {
-  expect Exposure(pattern_of([[-30, 20]]), 0.0).shortfall(5.0).is_near(15.0, 0.001)
+  expect shortfall_with_dips(pattern_of([[-30, 20]]), 0.0, 5.0).is_near(15.0, 0.001)
 }
 
 test "the shortfall is near what stores that are run through a wait turn away" {
   shape = each(Shape.bell(0.0, 10.0), :bell(-8.0, 10.0), :singles(0.3, 0.4, 50))
   wait = each(2, 8)
   history = shape.history(8000, seed: 1)
-  exposure = Exposure(pattern_of(history), F64(wait))
-  start = exposure.mean.to_int_clamped()
+  pattern = pattern_of(history)
+  start = shortfall_with_dips(pattern, F64(wait), 0.0).to_int_clamped()
 
   var turned_away = 0
   for periods in history.chunks(wait) {
@@ -27,7 +27,7 @@ test "the shortfall is near what stores that are run through a wait turn away" {
   }
 
   measured = F64(turned_away * wait) / F64(history.size)
-  expect (exposure.shortfall(F64(start)) / measured).is_near(1.0, 0.3)
+  expect (shortfall_with_dips(pattern, F64(wait), F64(start)) / measured).is_near(1.0, 0.3)
 }
 
 test "single units overshoot by one, and batches by about half a batch" {

@@ -1,5 +1,6 @@
 // Learns how a store's level moves by itself, from its deposits and withdrawals.
 
+import ./dips { Dips }
 import ./ledger { Units }
 
 // The mean and variance of a series of numbers, in which recent ones count for more.
@@ -31,14 +32,14 @@ pub data Pattern {
   // How far the level sinks during a period, below both where it began and where it ended. A
   // drawer that pays out all morning and takes it back in the afternoon has no net flow, but it
   // still needs stock.
-  dip: Average = Average {},
+  dips: Dips = Dips.new(),
 }
 
 // Whether two patterns differ by too little to be worth a new band. These margins are smaller than
 // the noise in a few hundred periods of flows.
 pub fn Pattern.is_like(self, other: Pattern) -> Bool {
   @net.is_like(other.net)
-    and @dip.is_like(other.dip)
+    and @dips.is_like(other.dips)
     and @rise.is_like(other.rise)
     and @fall.is_like(other.fall)
 }
@@ -80,7 +81,7 @@ pub fn Learner.end_period(edit self, memory: Memory) {
   @pattern.net.add(@running, weight)
   @pattern.rise.add(max(@running, 0.0), weight)
   @pattern.fall.add(max(-@running, 0.0), weight)
-  @pattern.dip.add(min(@running, 0.0) - @lowest, weight)
+  @pattern.dips.add(min(@running, 0.0) - @lowest, weight, memory)
   @running = 0.0
   @lowest = 0.0
 }

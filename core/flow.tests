@@ -32,7 +32,7 @@ test "an old pattern is forgotten" {
 fn dip_of(flows: [Int]) -> F64 {
   var learner = Learner.new()
   learner.watch(flows)
-  learner.pattern.dip.mean
+  learner.pattern.dips.deepest_in(1.0)[0].depth
 }
 
 expect dip_of([-30, 30]) == 30.0

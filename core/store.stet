@@ -1,7 +1,7 @@
 // What's known about one store, apart from its units: its costs, flows, band and routes.
 
 import ./band { Band }
-import ./exposure { Exposure }
+import ./exposure { shortfall_with_dips }
 import ./flow { Learner, Memory, Pattern }
 import ./ledger { Place, Units, max_units }
 import ./tuning { Cost, Costs, Periods, tune }
@@ -50,7 +50,7 @@ pub fn Store.set_costs(edit self, costs: Costs) {
 
 // The expected cost of running dry, if the store starts at this level and gets nothing for a time.
 pub fn Store.shortage_cost(self, level: Int, periods: F64) -> F64 {
-  @costs.shortage * Exposure(@learner.pattern, periods).shortfall(F64(level))
+  @costs.shortage * shortfall_with_dips(@learner.pattern, periods, F64(level))
 }
 
 pub fn Store.is_warming_up(self) -> Bool { @learner.periods < @learning.warm_up }

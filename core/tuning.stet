@@ -2,8 +2,11 @@
 //
 // A store's life is a series of cycles, each of which starts at the return level and ends with a
 // trip. So a band's cost per period is a cycle's expected cost over its expected length.
+//
+// That gives a band for the net flow. It's then raised by whatever cover the dips are worth.
 
 import ./band { Band }
+import ./cover { Spare, Stakes, best_cover }
 import ./exposure { Exposure, Overshoot, walk_of }
 import ./flow { Pattern }
 import ./ledger { Units, max_units }
@@ -50,11 +53,15 @@ pub fn tune(pattern: Pattern, costs: Costs) -> Band {
   })
 
   unaided = search.lowest(most_rise, rise => model.cost_without_refills(rise))
-  if unaided.value <= margin.value { return band_of(0.0, model.dip + unaided.at, model.headroom) }
+  if unaided.value <= margin.value {
+    cover = model.cover(pattern, model.spare_without_refills(unaided.at))
+    return band_of(0.0, cover + unaided.at, model.headroom)
+  }
 
   floor = least_floor + margin.at
   rise = search.lowest(most_rise, rise => model.cost_with_refills(floor, rise))
-  band_of(floor, rise.at, model.headroom)
+  cover = model.cover(pattern, model.spare_with_refills(floor, rise.at))
+  band_of(cover + floor, rise.at, model.headroom)
 }
 
 type Model {
@@ -64,12 +71,13 @@ type Model {
   shortage: F64,
   walk: Walk,
   mean_fall: F64,
-  dip: F64,
   // How far past the floor and the ceiling a store is when a trip begins.
   undershoot: F64,
   overshoot: F64,
   // How much further it sinks before a refill arrives.
   exposure: Exposure,
+  // How far it sinks in any period and the wait before it.
+  sinking: Exposure,
   // From the return level to the ceiling.
   headroom: F64,
 }
@@ -93,13 +101,13 @@ fn Model.new(pattern: Pattern, costs: Costs) -> Model {
     shortage: costs.shortage / largest,
     walk,
     mean_fall: pattern.fall.mean,
-    dip: pattern.dip.mean,
     undershoot: under.mean,
     overshoot: over.mean,
     exposure: Exposure {
       ..waiting,
       variance: waiting.variance + overshoot_caution * under.variance,
     },
+    sinking: Exposure(pattern, F64(costs.lead_time) + 1.0),
     headroom: max(gap - over.mean, 0.0).round(),
   }
 }
@@ -126,9 +134,17 @@ fn Model.cost_with_refills(self, floor: F64, rise: F64) -> F64 {
   @holding * (start + cycle.mean_offset) + per_cycle / max(cycle.periods, 1.0)
 }
 
-// The cost per period of a band whose floor is 0, and whose return level is `rise` above the usual
-// dip. When such a store runs dry, it turns some withdrawals away and starts again from there.
+// The cost per period of a band whose floor is 0, and whose return level is `rise`.
 fn Model.cost_without_refills(self, rise: F64) -> F64 {
+  usual = @without_refills(rise)
+  @holding * usual.level + @trip * usual.trips + @shortage * usual.turned_away
+}
+
+// What's expected of one period, in the long run.
+data Outlook { level: F64, trips: F64, turned_away: F64 }
+
+// With no refills, a store that runs dry turns some withdrawals away and starts again from there.
+fn Model.without_refills(self, rise: F64) -> Outlook {
   from_return = @cycle(rise, @headroom)
   from_dry = @cycle(0.0, rise + @headroom)
 
@@ -142,8 +158,32 @@ fn Model.cost_without_refills(self, rise: F64) -> F64 {
 
   // A walk can sink where the real flow never does, but no more is turned away than is asked for.
   turned_away = min(dry_spells * @undershoot / periods, @mean_fall)
-  @holding * (@dip + held / periods) + @trip * returns / periods + @shortage * turned_away
+  Outlook { level: held / periods, trips: returns / periods, turned_away }
 }
+
+fn Model.cover(self, pattern: Pattern, spare: Spare) -> F64 {
+  stakes = Stakes { trip: @trip, holding: @holding, shortage: @shortage, headroom: @headroom }
+  best_cover(pattern.dips.deepest_in(1.0), spare, stakes)
+}
+
+fn Model.spare_with_refills(self, floor: F64, rise: F64) -> Spare {
+  cycle = @cycle(rise, @headroom)
+  above_floor = rise + cycle.mean_offset
+
+  // A level that may leave by either edge spends less of its time near them. One that drains has to
+  // be taken as even: with too little cover, its dips would hold it above its floor, always dry.
+  bunching = 1.0 - 2.0 * cycle.ends_low * cycle.ends_high
+  variance = bunching * @even_variance(above_floor) + @sinking.variance
+  Spare(floor + above_floor - @sinking.mean, variance)
+}
+
+fn Model.spare_without_refills(self, rise: F64) -> Spare {
+  level = @without_refills(rise).level
+  Spare(level, @even_variance(level))
+}
+
+// The variance of a level that goes evenly between 0 and twice its mean, in steps of the drift.
+fn Model.even_variance(self, mean: F64) -> F64 { mean * (mean + @walk.drift.abs()) / 3.0 }
 
 // No level is ever above max_units, so a band stops there too.
 fn band_of(floor: F64, rise: F64, headroom: F64) -> Band {
