@@ -1,6 +1,6 @@
 // Stores whose units go out and come back within a period, run as a caller would run them.
 
-import reserve { Costs, Reserve, ShipmentId }
+import reserve { Costs, Learning, Reserve, ShipmentId }
 
 const costs = Costs { trip: 50.0, holding: 0.05, shortage: 40.0 }
 
@@ -66,4 +66,35 @@ test "a burst isn't covered if running dry is cheaper" {
 
 test "a dip that never varies is covered with little to spare" {
   expect cost_of(costs, _ => 50, all_wanted) <= 2750.0
+}
+
+// What a store turns away at its fifth burst, when they come this far apart.
+fn missed_at_fifth_burst(apart: Int, learning: Learning) -> Int {
+  var network = Reserve(1_000_000), missed = 0
+  store = network.add_store(costs, learning: learning)
+  for period in 1..=5 * apart {
+    wanted = burst(period, apart)
+    missed = wanted - network.withdraw(store, wanted)
+    network.deposit(store, wanted)
+    network.end_period()
+    for transfer in network.propose() { network.receive(network.send(transfer)) }
+  }
+
+  missed
+}
+
+test "bursts are learned if they come once in a store's memory, but not if they're much rarer" {
+  expect missed_at_fifth_burst(200, Learning {}) == 0
+  expect missed_at_fifth_burst(600, Learning {}) == 197
+  expect missed_at_fifth_burst(600, Learning { memory: 600 }) == 0
+}
+
+// Keeping 3 costs 150, and keeping 200 costs about 10 more in each period.
+test "the stock for bursts is given up once they've stopped" {
+  stopping = cost_of(costs, period => if period <= 200 { burst(period) } else { 3 }, all_wanted)
+  expect 2000.0 < stopping < 3200.0
+
+  // This one is turned away, for 7,880.
+  lone = cost_of(costs, period => if period == 300 { 200 } else { 3 }, all_wanted)
+  expect lone - 7880.0 < 4000.0
 }
