@@ -1,7 +1,7 @@
 # reserve
 Tunes when a local store should refill from or return to a central pool, and by how much, as deposits and withdrawals push it both ways. A store might be a thread's spare buffers, a shop's change drawer or a depot's empty crates.
 
-You report the flows and the costs. The package learns each store's drift and variability, and sets its *band*: a floor, a ceiling and a level to return to. It then proposes transfers, and pairs a full store with a low one when that's cheaper than the pool.
+You report the flows and the costs. The package learns each store's drift, variability and dips, and sets its *band*: a floor, a ceiling and a level to return to. It then proposes transfers, and pairs a full store with a low one when that's cheaper than the pool.
 
 ## Start here
 Add the package to your project with `stet add PATH/TO/THIS/FOLDER local/reserve`.
@@ -63,10 +63,18 @@ A `Place` is `:pool`, or a store that `add_store` returned. A call that's refuse
 A Reserve is a plain value in memory, with no clock, files or locks. Tasks that share one need to keep it in a shared type.
 
 ## How it decides
-- **A band** is the one with the least expected cost per period, taking the level as a random walk with drift. That's the cash model of Miller and Orr, extended for drift, lead times, lumpy flows and dips within a period. If running dry is cheaper than refilling, the floor is 0. The model doesn't learn seasons or weekdays, and sees them as variability.
+- **A band** is the one with the least expected cost per period, taking the level as a random walk with drift. That's the cash model of Miller and Orr, extended for drift, lead times and lumpy flows. If refills wouldn't pay, the floor is 0. The model doesn't learn seasons or weekdays, and sees them as variability.
+- **A dip** is units that go out and come back within a period. A store learns how often its dips reach each depth, and its band is raised to cover them as far as that's cheaper than running dry and then returning what comes back.
 - **A pair** is proposed if its route costs less than it saves. That counts the trips to the pool that each store is spared, less a part for leaving one away from its return level, and the change in the risk of running dry during the wait. The best pair is taken first, so the whole set isn't always the cheapest possible.
 
-With 10,000 stores and ten routes each, bench/main.stet measures about 25 ns to report a flow, 0.2 s to end a period and 2 ms to propose.
+With 10,000 stores and ten routes each, bench/main.stet measures about 25 ns to report a flow, 0.2 s to end a period and 4 ms to propose.
+
+## Bursts that are too rare to learn
+**A burst has to come at least once in every `memory` periods,** which is 200 by default. A rarer one may be forgotten before the next, and the store then runs dry each time, after holding stock for a while in vain. For those, give the store a longer memory. A dip that's deeper than any it remembers is never foreseen.
+
+Stock for bursts that have stopped is kept for one memory, and then given up as they become overdue: sooner if they were frequent, and later if a shortage is dear. A lone burst begins to fade at once. If a shortage costs 800 periods of holding, either is given up after about 200 to 400 periods.
+
+If you deposit only what a withdrawal handed out, what was turned away looks like a drain until a refill has covered it. So if trips are too dear to refill such a drain, the burst is never learned.
 
 ## What's proved
 - Transfers never create or lose a unit. The units in the pool, in the stores and in transit always add up to what was put in, less what was handed out.
@@ -78,5 +86,8 @@ With 10,000 stores and ten routes each, bench/main.stet measures about 25 ns to 
 ## What's only tested
 - That a store under its floor gets a refill, and how a short pool is shared.
 - That a pair is cheaper than the pool, and that it follows a route.
-- The learning, and how good the bands are. Over nine kinds of flow and six sets of costs, a band that's tuned to a long history costs under 8% more than the best fixed band that a search finds in hindsight. A store that learns as it goes pays under 20% more, and typically 4%. Bands can be further off when a trip is so cheap that there's one nearly every period.
+- The learning, and how good the bands are. Over nine kinds of flow and six sets of costs, a band that's tuned to a long history costs under 8% more than the best fixed band that a search finds in hindsight. A store that learns as it goes pays under 20% more, and typically 3%. Bands can be further off when a trip is so cheap that there's one nearly every period.
+- How good the bands are for deep dips. The tests replay six kinds that are regular, uneven or in bursts, with four net flows and eight sets of costs and lead times. After its first 400 periods, a store pays under 40% more than the best fixed band that a search finds in hindsight, and typically 2%. With generated dips and costs, it never pays more than double. Side experiments found two things that cost more:
+  - Dips with no upper limit, when a shortage costs thousands of periods of holding. Each new record is dear, and a store paid up to 3.5 times the best.
+  - Rare bursts that come like clockwork in a store with a steady drift. A band can be timed to those in hindsight, and a store paid up to 2.5 times as much.
 - That the floating-point work gives a number for any flows and costs. If it didn't, tuning would panic instead of setting a band.
