@@ -9,7 +9,7 @@ must only panic explicitly
 
 import ./core/band
 import ./core/flow
-import ./core/ledger { Ledger }
+import ./core/ledger { Ledger, keeps_other_shipments, only_changes, units_to }
 import ./core/planning
 import ./core/rules { does_no_harm, each_is_called_for, expected_at, is_inside, left_at }
 import ./core/store { Store }
@@ -49,7 +49,7 @@ pub type Reserve { ledger: Ledger, stores: Map<Place, Store> }
 
 // Makes a reserve with no stores, and with this many units in its pool.
 pub fn Reserve.new(pool: Units = 0) -> Reserve {
-  claim result.total() == pool
+  claim result.total() == pool and result.ledger.held(:pool) == pool and result.stores.is_empty()
 
   Reserve { ledger: Ledger(pool), stores: Map() }
 }
@@ -61,7 +61,11 @@ pub fn Reserve.add_store(
   level: Units = 0,
   learning: Learning = Learning {},
 ) -> Place fails Problem {
+  claim fails == ((old self).total() + level > max_units)
   claim if fails { identical(self, old self) } else { @total() == (old self).total() + level }
+  claim if succeeds { not (old @ledger).stocks.has(result) and @stores.has(result) }
+  claim if succeeds { only_changes(old @ledger, @ledger, result, level) }
+  claim identical(@in_transit(), (old self).in_transit())
 
   place = @ledger.open_store(level)
   @stores[place] = Store(costs, learning)
@@ -71,7 +75,13 @@ pub fn Reserve.add_store(
 // Removes a store and its routes. It has to be empty, with no shipment in transit to it or from it.
 // Its place is never used again.
 pub fn Reserve.remove_store(edit self, place: Place) fails Problem {
+  claim succeeds == ((old @stores).has(place) and (old @ledger).is_idle(place))
   claim if fails { identical(self, old self) } else { @total() == (old self).total() }
+  claim if succeeds {
+    not @stores.has(place) and only_changes(old @ledger, @ledger, place, 0)
+  }
+
+  claim identical(@in_transit(), (old self).in_transit())
 
   @ledger.close_store(place)
   removed = @stores.swap_remove(place) else panic("the ledger had it")
@@ -110,7 +120,10 @@ pub fn Reserve.disconnect(edit self, one: Place, other: Place) fails Problem {
 
 // Reports that units came into a store, or into the pool, from outside.
 pub fn Reserve.deposit(edit self, place: Place, units: Units) fails Problem {
+  claim succeeds == ((old @ledger).stocks.has(place) and (old self).total() + units <= max_units)
   claim if fails { identical(self, old self) } else { @total() == (old self).total() + units }
+  claim if succeeds { only_changes(old @ledger, @ledger, place, units) }
+  claim identical(@in_transit(), (old self).in_transit())
 
   @ledger.deposit(place, units)
   if edit @stores.get(place) is some(found) { found.note_deposit(units) }
@@ -119,8 +132,11 @@ pub fn Reserve.deposit(edit self, place: Place, units: Units) fails Problem {
 // Reports that units were asked of a store or of the pool, and returns how many it could hand out.
 // Pass all that was wanted, since a store learns from what it turns away too.
 pub fn Reserve.withdraw(edit self, place: Place, wanted: Units) -> Units fails Problem {
+  claim succeeds == (old @ledger).stocks.has(place)
   claim if fails { identical(self, old self) } else { @total() == (old self).total() - result }
   claim if succeeds { result == min(wanted, (old @ledger).held(place)) }
+  claim if succeeds { only_changes(old @ledger, @ledger, place, -result) }
+  claim identical(@in_transit(), (old self).in_transit())
 
   units = @ledger.withdraw(place, wanted)
   if edit @stores.get(place) is some(found) { found.note_withdrawal(wanted) }
@@ -157,26 +173,59 @@ pub fn Reserve.propose(self) -> List<Transfer> {
 pub fn Reserve.send(edit self, transfer: Transfer) -> ShipmentId fails Problem {
   claim succeeds == (old @ledger).can_send(transfer)
   claim if fails { identical(self, old self) } else { @total() == (old self).total() }
+  claim if succeeds {
+    only_changes(old @ledger, @ledger, transfer.from, -transfer.units)
+  }
+
+  claim if succeeds {
+    not (old self).in_transit().has(result) and @in_transit().get(result) == transfer
+  }
+
+  claim if succeeds { keeps_other_shipments(old @ledger, @ledger, result) }
+
+  // Nothing is learned from a transfer, here or when it ends.
+  claim identical(@stores, old @stores)
 
   @ledger.send(transfer)
 }
 
 // Reports that a shipment has arrived.
 pub fn Reserve.receive(edit self, id: ShipmentId) fails Problem {
+  claim succeeds == (old self).in_transit().has(id)
   claim if fails { identical(self, old self) } else { @total() == (old self).total() }
+  claim if (old self).in_transit().get(id) is some(sent) {
+    only_changes(old @ledger, @ledger, sent.to, sent.units)
+  }
+
+  claim not @in_transit().has(id) and keeps_other_shipments(old @ledger, @ledger, id)
+  claim identical(@stores, old @stores)
 
   @ledger.settle(id, :arrived)
 }
 
 // Reports that a shipment is back with its sender, or never left.
 pub fn Reserve.cancel(edit self, id: ShipmentId) fails Problem {
+  claim succeeds == (old self).in_transit().has(id)
   claim if fails { identical(self, old self) } else { @total() == (old self).total() }
+  claim if (old self).in_transit().get(id) is some(sent) {
+    only_changes(old @ledger, @ledger, sent.from, sent.units)
+  }
+
+  claim not @in_transit().has(id) and keeps_other_shipments(old @ledger, @ledger, id)
+  claim identical(@stores, old @stores)
 
   @ledger.settle(id, :turned_back)
 }
 
 // The units that are at a store or in the pool, and those on their way there.
-pub fn Reserve.stock(self, place: Place) -> Stock fails Problem { @ledger.stock(place) }
+pub fn Reserve.stock(self, place: Place) -> Stock fails Problem {
+  // This is the level that the other calls' claims speak of.
+  claim succeeds == (place == :pool or @stores.has(place))
+  claim if succeeds { result.level == @ledger.held(place) }
+  claim if succeeds { result.incoming == units_to(@in_transit().values(), place) }
+
+  @ledger.stock(place)
+}
 
 pub fn Reserve.band(self, place: Place) -> Band fails Problem {
   // This is the band that the claims of `propose` speak of.
@@ -192,7 +241,11 @@ pub fn Reserve.estimate(self, place: Place) -> Estimate fails Problem {
 }
 
 // The shipments that have been sent, and haven't been received or canceled.
-pub fn Reserve.in_transit(self) -> read Map<ShipmentId, Transfer> { @ledger.in_transit }
+pub fn Reserve.in_transit(self) -> read Map<ShipmentId, Transfer> {
+  claim identical(result, @ledger.in_transit)
+
+  @ledger.in_transit
+}
 
 // All the units in the pool, in the stores and in transit.
 pub fn Reserve.total(self) -> Units {

@@ -61,7 +61,8 @@ pub type Ledger {
   }
 
 pub fn Ledger.new(pool: Units) -> Ledger {
-  claim result.total == pool and result.held(:pool) == pool
+  claim result.total == pool and result.held(:pool) == pool and result.in_transit.is_empty()
+  claim every place: Place { result.stocks.has(place) == (place == :pool) }
 
   stocks = Map.of_pairs([(Place.pool, Stock { level: pool })])
   Ledger { total: pool, stocks, in_transit: Map(), last_store: 0, last_shipment: 0 }
@@ -82,6 +83,7 @@ pub fn Ledger.open_store(edit self, level: Units) -> Place fails Problem {
 
 // A shipment that has left a store keeps it open too, since it may turn back.
 pub fn Ledger.close_store(edit self, place: Place) fails Problem {
+  claim succeeds == (place != :pool and (old @stocks).has(place) and (old self).is_idle(place))
   claim if fails { identical(self, old self) } else { @total == old @total }
   claim if succeeds {
     not @stocks.has(place) and only_changes(old self, self, place, 0)
@@ -134,9 +136,7 @@ pub fn Ledger.send(edit self, transfer: Transfer) -> ShipmentId fails Problem {
     not (old @in_transit).has(result) and @in_transit.get(result) == transfer
   }
 
-  claim if succeeds {
-    every id, sent in old @in_transit { @in_transit.get(id) == sent }
-  }
+  claim if succeeds { keeps_other_shipments(old self, self, result) }
 
   available = @stock(transfer.from).level
   _ = @stock(transfer.to)
@@ -159,7 +159,7 @@ pub fn Ledger.settle(edit self, id: ShipmentId, outcome: Outcome) fails Problem 
   claim succeeds == (old @in_transit).has(id)
   claim if fails { identical(self, old self) } else { @total == old @total }
   claim not @in_transit.has(id)
-  claim every other, sent in old @in_transit { other == id or @in_transit.get(other) == sent }
+  claim keeps_other_shipments(old self, self, id)
   claim if (old @in_transit).get(id) is some(sent) {
     match outcome {
       :arrived => only_changes(old self, self, sent.to, sent.units)
@@ -188,9 +188,21 @@ pub spec fn Ledger.can_send(self, transfer: Transfer) -> Bool {
     and 0 < transfer.units <= @held(transfer.from)
 }
 
+// Whether a place has no units, and no shipment is in transit to it or from it.
+pub spec fn Ledger.is_idle(self, place: Place) -> Bool {
+  @held(place) == 0 and every _, sent in @in_transit { sent.from != place and sent.to != place }
+}
+
 // Whether one place's level has moved by `change`, and every other level is as it was.
-spec fn only_changes(before: Ledger, after: Ledger, place: Place, change: Int) -> Bool {
+pub spec fn only_changes(before: Ledger, after: Ledger, place: Place, change: Int) -> Bool {
   every other: Place {
     after.held(other) == before.held(other) + if other == place { change } else { 0 }
+  }
+}
+
+// Whether every shipment but this one is as it was, and no other has appeared.
+pub spec fn keeps_other_shipments(before: Ledger, after: Ledger, id: ShipmentId) -> Bool {
+  every other: ShipmentId {
+    other == id or after.in_transit.get(other) == before.in_transit.get(other)
   }
 }
