@@ -11,7 +11,9 @@ import ./core/band
 import ./core/flow
 import ./core/ledger { Ledger, keeps_other_shipments, only_changes, units_to }
 import ./core/planning
-import ./core/rules { does_no_harm, each_is_called_for, expected_at, is_inside, left_at }
+import ./core/rules {
+  does_no_harm, each_is_called_for, expected_at, is_inside, left_at, pool_is_ample,
+}
 import ./core/store { Store }
 import ./core/tuning
 
@@ -165,6 +167,11 @@ pub fn Reserve.propose(self) -> List<Transfer> {
 
   // No store is left holding more than its ceiling.
   claim every place, store in @stores { left_at(@ledger, result, place) <= store.band.ceiling }
+
+  // No store is left to end up under its floor, if the pool can meet every need.
+  claim if pool_is_ample(@ledger, @stores) {
+    every place, store in @stores { expected_at(@ledger, result, place) >= store.band.floor }
+  }
 
   planning.plan(@ledger, @stores)
 }

@@ -3,7 +3,10 @@
 
 import ./ledger { Ledger, Place, Stock, Transfer, Units, units_to }
 import ./rationing { Request }
-import ./rules { does_no_harm, each_is_called_for, expected_at, is_called_for, left_at, units_from }
+import ./rules {
+  all_needs, does_no_harm, each_is_called_for, expected_at, is_called_for, left_at, need_at,
+  need_is_counted, needs_shrink, pool_is_ample, units_from,
+}
 import ./store { Store }
 
 pub type Draft {
@@ -20,6 +23,9 @@ pub type Draft {
   claim every place: Place { left_at(@ledger, @transfers, place) >= 0 }
   claim each_is_called_for(@ledger, @stores, @transfers)
   claim every place, store in @stores { does_no_harm(@ledger, @transfers, place, store.band) }
+  claim if pool_is_ample(@ledger, @stores) {
+    all_needs(@ledger, @stores, @transfers) <= left_at(@ledger, @transfers, :pool)
+  }
 
 pub fn Draft.new(ledger: Ledger, stores: Map<Place, Store>) -> Draft {
   proved require every place, _ in stores { place != :pool and ledger.stocks.has(place) }
@@ -52,6 +58,9 @@ pub fn Draft.surplus(self, place: Place) -> Units {
 
 // What would bring a store up to its return level, or 0 if it won't be under its floor.
 pub fn Draft.need(self, place: Place) -> Units {
+  claim result == need_at(@ledger, @stores, @transfers, place)
+  claim result <= @all_needs() by { need_is_counted(@ledger, @stores, @transfers, place) }
+
   band = @store(place).band
   expected = @expected(place)
   if expected < band.floor { band.return_level - expected } else { 0 }
@@ -68,6 +77,8 @@ pub fn Draft.most_between(self, from: Place, to: Place) -> Units {
 }
 
 pub fn Draft.total_need(self) -> i128 {
+  claim result == @all_needs()
+
   var total: i128 = 0
   for place, _ in @stores { total += @need(place) }
   total
@@ -82,7 +93,9 @@ pub fn Draft.request(self, place: Place) -> Request {
 pub fn Draft.add(edit self, transfer: Transfer) {
   proved require is_called_for(@ledger, @stores, @transfers, transfer)
   claim @transfers == old @transfers + [transfer]
+  claim if transfer.from == :pool { @all_needs() <= (old self).all_needs() - transfer.units }
 
+  proof needs_shrink(@ledger, @stores, @transfers, transfer)
   @transfers.push(transfer)
   @taken.get_or_insert(transfer.from, 0) += transfer.units
   if transfer.to != :pool { @brought.get_or_insert(transfer.to, 0) += transfer.units }
@@ -94,4 +107,14 @@ pub fn Draft.store(self, place: Place) -> read Store {
 
 fn Draft.stock(self, place: Place) -> Stock {
   @ledger.stocks.get(place) else panic("a draft is only asked about its ledger's places")
+}
+
+// The claims of the code that chooses transfers are written in terms of these.
+
+pub spec fn Draft.all_needs(self) -> Int { all_needs(@ledger, @stores, @transfers) }
+
+pub spec fn Draft.began_ample(self) -> Bool { pool_is_ample(@ledger, @stores) }
+
+pub spec fn Draft.meets_every_need(self) -> Bool {
+  every place, store in @stores { expected_at(@ledger, @transfers, place) >= store.band.floor }
 }

@@ -4,7 +4,7 @@ import ./draft { Draft }
 import ./ledger { Ledger, Place, Transfer, Units }
 import ./pairing { End, Pair }
 import ./rationing
-import ./rules { does_no_harm, each_is_called_for, left_at }
+import ./rules { does_no_harm, each_is_called_for, expected_at, left_at, pool_is_ample }
 import ./store { Route, Store }
 
 pub fn plan(ledger: Ledger, stores: Map<Place, Store>) -> List<Transfer> {
@@ -12,6 +12,9 @@ pub fn plan(ledger: Ledger, stores: Map<Place, Store>) -> List<Transfer> {
   claim each_is_called_for(ledger, stores, result)
   claim every place, store in stores { does_no_harm(ledger, result, place, store.band) }
   claim every place, store in stores { left_at(ledger, result, place) <= store.band.ceiling }
+  claim if pool_is_ample(ledger, stores) {
+    every place, store in stores { expected_at(ledger, result, place) >= store.band.floor }
+  }
 
   var draft = Draft(ledger, stores)
   add_pairs(edit draft)
@@ -74,18 +77,50 @@ fn best_offer(draft: Draft, link: Link) -> Offer {
   if for_receiver.saving >= for_sender.saving { for_receiver } else { for_sender }
 }
 
-// The stores with the most to lose are served first, in case the pool runs out.
 fn add_refills(edit draft: Draft) {
-  var low = draft.stores.keys().filter(place => draft.need(place) > 0)
-  low.sort_by(place => -urgency(draft, place))
+  claim if draft.began_ample() { draft.meets_every_need() }
 
+  low = low_stores(draft)
   var total_need = draft.total_need()
-  for place in low {
+  for at, place in low {
+    invariant if draft.began_ample() {
+      draft.all_needs() <= total_need <= left_at(draft.ledger, draft.transfers, :pool)
+    }
+
+    invariant if draft.began_ample() {
+      every other, store in draft.stores {
+        low[at..].has(other)
+          or expected_at(draft.ledger, draft.transfers, other) >= store.band.floor
+      }
+    }
+
     request = draft.request(place)
     units = rationing.share(request, draft.left(:pool), total_need)
+    prove if draft.began_ample() { units == request.need }
     total_need -= request.need
     if units > 0 { draft.add(Transfer { from: :pool, to: place, units }) }
   }
+}
+
+// The stores with the most to lose come first, in case the pool runs out.
+fn low_stores(draft: Draft) -> List<Place> {
+  claim every place, store in draft.stores {
+    result.has(place) == (expected_at(draft.ledger, draft.transfers, place) < store.band.floor)
+  }
+
+  var low = List<Place>()
+  for place, _ in draft.stores {
+    invariant every other, store in draft.stores {
+      low.has(other)
+        == (not _rest.has(other)
+          and expected_at(draft.ledger, draft.transfers, other) < store.band.floor)
+    }
+
+    if draft.need(place) > 0 { low.push(place) }
+  }
+
+  low.sort_by(place => -urgency(draft, place))
+  low
 }
 
 // What a store stands to lose if its refill is put off for a period.
@@ -95,6 +130,7 @@ fn urgency(draft: Draft, place: Place) -> F64 {
 }
 
 fn add_returns(edit draft: Draft) {
+  claim if (old draft).meets_every_need() { draft.meets_every_need() }
   claim every place, store in draft.stores {
     left_at(draft.ledger, draft.transfers, place) <= store.band.ceiling
   }

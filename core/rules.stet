@@ -43,6 +43,35 @@ pub spec fn is_called_for(
     and 0 < next.units <= left
     and (next.from == :pool or can_spare)
     and (next.to == :pool or has_need)
+    and (next.from != :pool or is_right_refill(ledger, stores, earlier, next))
+    and (next.to != :pool or is_right_return(ledger, stores, earlier, next))
+}
+
+// A refill brings a store up to its return level, and stops short only if the pool isn't ample.
+spec fn is_right_refill(
+  ledger: Ledger,
+  stores: Map<Place, Store>,
+  earlier: [Transfer],
+  next: Transfer,
+) -> Bool {
+  store = stores.get(next.to) else return false
+  after = expected_at(ledger, earlier, next.to) + next.units
+  after == store.band.return_level
+    or after < store.band.return_level and not pool_is_ample(ledger, stores)
+}
+
+// A return brings a store down to its return level. It stops short only to leave the store its
+// floor until pending transfers arrive.
+spec fn is_right_return(
+  ledger: Ledger,
+  stores: Map<Place, Store>,
+  earlier: [Transfer],
+  next: Transfer,
+) -> Bool {
+  store = stores.get(next.from) else return false
+  after = expected_at(ledger, earlier, next.from) - next.units
+  keeps_just_its_floor = left_at(ledger, earlier, next.from) - next.units == store.band.floor
+  after == store.band.return_level or after > store.band.return_level and keeps_just_its_floor
 }
 
 pub spec fn each_is_called_for(
@@ -62,4 +91,58 @@ pub spec fn does_no_harm(ledger: Ledger, proposals: [Transfer], place: Place, ba
 
   (not gives or without > band.ceiling and left_at(ledger, proposals, place) >= band.floor)
     and (not gets or without < band.floor and expected_at(ledger, proposals, place) <= band.ceiling)
+}
+
+// What would bring a store up to its return level, or 0 if it won't be under its floor.
+pub spec fn need_at(
+  ledger: Ledger,
+  stores: Map<Place, Store>,
+  proposals: [Transfer],
+  place: Place,
+) -> Int {
+  store = stores.get(place) else return 0
+  expected = expected_at(ledger, proposals, place)
+  if expected < store.band.floor { store.band.return_level - expected } else { 0 }
+}
+
+pub spec fn all_needs(ledger: Ledger, stores: Map<Place, Store>, proposals: [Transfer]) -> Int {
+  stores.keys().sum(place => need_at(ledger, stores, proposals, place))
+}
+
+// Whether the pool can meet every need, before anything is proposed.
+pub spec fn pool_is_ample(ledger: Ledger, stores: Map<Place, Store>) -> Bool {
+  all_needs(ledger, stores, []) <= ledger.held(:pool)
+}
+
+// A transfer that's called for makes no new need, and one from the pool meets as much as it takes.
+pub proof fn needs_shrink(
+  ledger: Ledger,
+  stores: Map<Place, Store>,
+  earlier: [Transfer],
+  next: Transfer,
+) {
+  require is_called_for(ledger, stores, earlier, next), not stores.has(:pool)
+  claim all_needs(ledger, stores, earlier + [next])
+    <= all_needs(ledger, stores, earlier) - if next.from == :pool { next.units } else { 0 }
+
+  prove every place: Place {
+    need_at(ledger, stores, earlier + [next], place)
+      <= need_at(ledger, stores, earlier, place)
+        - if next.from == :pool and place == next.to { next.units } else { 0 }
+  }
+}
+
+pub proof fn need_is_counted(
+  ledger: Ledger,
+  stores: Map<Place, Store>,
+  proposals: [Transfer],
+  place: Place,
+) {
+  claim need_at(ledger, stores, proposals, place) <= all_needs(ledger, stores, proposals)
+
+  prove every other: Place { need_at(ledger, stores, proposals, other) >= 0 }
+
+  if stores.keys().find(place) is some(at) {
+    sum_without(stores.keys(), at, other => need_at(ledger, stores, proposals, other))
+  }
 }
