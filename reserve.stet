@@ -14,7 +14,7 @@ import ./core/planning
 import ./core/rules {
   does_no_harm, each_is_called_for, expected_at, is_inside, left_at, pool_is_ample,
 }
-import ./core/store { Store }
+import ./core/store { Store, only_rejoins, route_between }
 import ./core/tuning
 
 pub const max_units = ledger.max_units
@@ -48,6 +48,13 @@ pub type Reserve { ledger: Ledger, stores: Map<Place, Store> }
   claim every place: Place {
     @stores.has(place) == (place != :pool and @ledger.stocks.has(place))
   }
+  // A route is the same at both of its ends, so it never leads to a store that's gone.
+  claim every from: Place {
+    every to: Place {
+      identical(route_between(@stores, from, to), route_between(@stores, to, from))
+    }
+  }
+  claim every place: Place { route_between(@stores, place, place) is none }
 
 // Makes a reserve with no stores, and with this many units in its pool.
 pub fn Reserve.new(pool: Units = 0) -> Reserve {
@@ -84,10 +91,34 @@ pub fn Reserve.remove_store(edit self, place: Place) fails Problem {
   }
 
   claim identical(@in_transit(), (old self).in_transit())
+  claim never panics
+
+  // Only its own routes go with it.
+  claim every from: Place {
+    every to: Place {
+      from == place
+        or to == place
+        or identical(route_between(@stores, from, to), route_between(old @stores, from, to))
+    }
+  }
 
   @ledger.close_store(place)
   removed = @stores.swap_remove(place) else panic("the ledger had it")
   for neighbor, _ in removed.routes {
+    invariant every other: Place {
+      @stores.has(other) == (other != place and (old @stores).has(other))
+    }
+
+    invariant every from: Place {
+      every to: Place {
+        is_gone = from == place or to == place and not _rest.has(from)
+        identical(
+          route_between(@stores, from, to),
+          if is_gone { none } else { route_between(old @stores, from, to) },
+        )
+      }
+    }
+
     edit found = @stores.get(neighbor) else panic("a route is kept at both of its ends")
     _ = found.routes.swap_remove(place)
   }
@@ -95,7 +126,9 @@ pub fn Reserve.remove_store(edit self, place: Place) fails Problem {
 
 // Changes a store's costs, and tunes its band to them at once.
 pub fn Reserve.set_costs(edit self, place: Place, costs: Costs) fails Problem {
+  claim succeeds == (old @stores).has(place)
   claim if fails { identical(self, old self) } else { identical(@ledger, old @ledger) }
+  claim if succeeds { identical(@stores[place].costs, costs) }
 
   edit found = @stores.get(place) else fail :no_such_store(place)
   found.set_costs(costs)
@@ -104,7 +137,9 @@ pub fn Reserve.set_costs(edit self, place: Place, costs: Costs) fails Problem {
 // Lets two stores send to each other directly, in either direction. It replaces any route that was
 // between them.
 pub fn Reserve.connect(edit self, one: Place, other: Place, route: Route) fails Problem {
+  claim succeeds == (one != other and (old @stores).has(one) and (old @stores).has(other))
   claim if fails { identical(self, old self) } else { identical(@ledger, old @ledger) }
+  claim if succeeds { only_rejoins(old @stores, @stores, one, other, route) }
 
   @check_ends(one, other)
   @stores[one].routes[other] = route
@@ -113,7 +148,9 @@ pub fn Reserve.connect(edit self, one: Place, other: Place, route: Route) fails 
 
 // Closes the route between two stores, if there is one. Shipments that are on it still arrive.
 pub fn Reserve.disconnect(edit self, one: Place, other: Place) fails Problem {
+  claim succeeds == (one != other and (old @stores).has(one) and (old @stores).has(other))
   claim if fails { identical(self, old self) } else { identical(@ledger, old @ledger) }
+  claim if succeeds { only_rejoins(old @stores, @stores, one, other, none) }
 
   @check_ends(one, other)
   _ = @stores[one].routes.swap_remove(other)

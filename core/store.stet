@@ -60,3 +60,29 @@ fn Store.retune(edit self) {
   @band = tune(@tuned_for, @costs)
   if @is_warming_up() { @band = Band(@band.floor, @band.return_level, max_units) }
 }
+
+// The claims are written in terms of these definitions.
+
+pub spec fn route_between(stores: Map<Place, Store>, from: Place, to: Place) -> Route? {
+  store = stores.get(from) else return none
+  store.routes.get(to)
+}
+
+// Whether the two stores are now joined by `route`, both ways, and every other route is as it was.
+pub spec fn only_rejoins(
+  before: Map<Place, Store>,
+  after: Map<Place, Store>,
+  one: Place,
+  other: Place,
+  route: Route?,
+) -> Bool {
+  every from: Place {
+    every to: Place {
+      is_theirs = from == one and to == other or from == other and to == one
+      identical(
+        route_between(after, from, to),
+        if is_theirs { route } else { route_between(before, from, to) },
+      )
+    }
+  }
+}

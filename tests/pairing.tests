@@ -100,3 +100,13 @@ test "a route joins two different stores, until it's closed" {
   network.disconnect(b, a)
   expect not has_pair(network)
 }
+
+test "a route is the same in both directions, and the last one that was opened counts" {
+  var network = linked(1000, each([101, 0], [0, 101]), Route { cost: 1.0 })
+  network.connect(b, a, Route { cost: 200.0 })
+  expect not has_pair(network)
+  network.connect(b, a, Route { cost: 1.0 })
+  expect has_pair(network)
+  network.disconnect(a, b)
+  expect not has_pair(network)
+}
