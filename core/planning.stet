@@ -23,7 +23,7 @@ pub fn plan(ledger: Ledger, stores: Map<Place, Store>) -> List<Transfer> {
   copy draft.transfers
 }
 
-data Link { from: Place, to: Place, route: Route, pool_can_help: Bool }
+data Link { from: Place, to: Place, route: Route }
 data Offer { units: Units, saving: F64 }
 
 // Takes the links that save most first. Each is priced again when its turn comes, since an earlier
@@ -42,15 +42,11 @@ fn add_pairs(edit draft: Draft) {
 
 // The routes that lead from a full store to a low one.
 fn links(draft: Draft) -> List<Link> {
-  total_need = draft.total_need()
   var found = List<Link>()
   for from, store in draft.stores {
     if draft.surplus(from) == 0 { continue }
     for to, route in store.routes {
-      request = draft.request(to)
-      if request.need == 0 { continue }
-      share = rationing.share(request, draft.left(:pool), total_need)
-      found.push(Link { from, to, route, pool_can_help: share >= request.to_floor })
+      if draft.need(to) > 0 { found.push(Link { from, to, route }) }
     }
   }
 
@@ -67,7 +63,7 @@ fn best_offer(draft: Draft, link: Link) -> Offer {
     sender: End { store: draft.store(link.from), expected: draft.expected(link.from) },
     receiver: End { store: draft.store(link.to), expected: draft.expected(link.to) },
     route: link.route,
-    pool_can_help: link.pool_can_help,
+    pool_can_help: rationing.can_reach_floor(draft.request(link.to), draft.left(:pool)),
   }
 
   need = min(draft.need(link.to), most)

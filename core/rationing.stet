@@ -21,6 +21,11 @@ pub fn share(request: Request, pool: Units, total_need: i128) -> Units {
   min(max(proportion, max(least, request.to_floor)), min(request.need, pool))
 }
 
+// Whether the pool would get this store up to its floor, if no other store were served first.
+pub fn can_reach_floor(request: Request, pool: Units) -> Bool {
+  share(request, pool, request.need) >= request.to_floor
+}
+
 // A unit can save at most one shortage, so a part load has to have enough of them to beat the cost
 // of its trip. A full load is always worth it, since the band was tuned for that.
 fn least_load(request: Request) -> Units {

@@ -9,6 +9,10 @@ expect share(Request { need: 100, to_floor: 5, costs }, 15, 300) == 11
 expect share(Request { need: 100, to_floor: 5, costs }, 10, 300) == 0
 expect share(Request { need: 8, to_floor: 5, costs }, 10, 300) == 8
 
+expect can_reach_floor(Request { need: 100, to_floor: 70, costs }, 70)
+expect not can_reach_floor(Request { need: 100, to_floor: 70, costs }, 69)
+expect not can_reach_floor(Request { need: 100, to_floor: 5, costs }, 10)
+
 test "any costs give a share" (request: Request, pool: Units, others: Units) {
   expect share(request, pool, i128(request.need) + others) <= pool
 }

@@ -80,6 +80,19 @@ test "a dear route is used if the pool has nothing to give" {
   expect not has_pair(linked(1000, [101, 0], Route { cost: 120.0 }))
 }
 
+test "a dear route isn't used once another pair has left the pool able to do the rest" {
+  far = Costs { ..costs, trip: 5.0, shortage: 1000.0, lead_time: 5 }
+  small = Costs { ..costs, trip: 0.5, shortage: 0.01 }
+  var network = taught(40, [(far, 0), (small, 45), (costs, 500)]).0
+  expect network.band(a).floor == 62 and network.band(a).return_level == 80
+
+  // The second route is no faster than the pool, and costs ten times as much.
+  network.connect(a, b, Route { cost: 0.0 })
+  network.connect(a, c, Route { cost: 50.0, lead_time: 5 })
+  expect network.propose()[..2]
+    == [Transfer { from: b, to: a, units: 45 }, Transfer { from: :pool, to: a, units: 35 }]
+}
+
 test "a store that's warming up is given only what it needs" {
   var network = taught(1000, [(costs, 5000)]).0
   new = network.add_store(costs)
