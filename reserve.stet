@@ -199,6 +199,7 @@ pub fn Reserve.propose(self) -> List<Transfer> {
     }
   }
 
+  // Each proposal can be sent and is the right size, and a pair is cheaper than the pool.
   claim each_is_called_for(@ledger, @stores, result)
   claim every place, store in @stores { does_no_harm(@ledger, result, place, store.band) }
 

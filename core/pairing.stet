@@ -1,7 +1,9 @@
 // Prices a transfer straight from a full store to a low one, against each going to the pool.
 
 import ./ledger { Units }
+import ./rules { beats_pool, trip_spared }
 import ./store { Route, Store }
+import ./tuning { Cost }
 
 // One end of a possible transfer. `expected` counts pending transfers.
 pub data End { store: read Store, expected: Units }
@@ -16,28 +18,65 @@ pub data Pair {
 
 // What's saved by sending these units along the route. It's negative if the pool is cheaper.
 pub fn Pair.saving(self, units: Units) -> F64 {
+  spec sender_spared = trip_spared(@sender.store, @sender.expected - units)
+  spec spared = sender_spared + trip_spared(@receiver.store, @receiver.expected + units)
+  claim if result > 0.0 {
+    beats_pool(@route, spared, @receiver.store, @receiver.expected, @pool_wait())
+  }
+
   sender = @sender.store
   receiver = @receiver.store
   start = @receiver.expected
   trips = trip_saved(sender, @sender.expected - units) + trip_saved(receiver, start + units)
+  prove trips <= sender_spared + trip_saved(receiver, start + units)
+  prove trips <= spared
 
-  // If the pool has to get the units from the sender first, they go out at a later proposal.
-  delay = if @pool_can_help { 0 } else { max(sender.costs.lead_time, 1) }
-  pool_wait = F64(delay) + F64(receiver.costs.lead_time)
+  wait = F64(@route.lead_time)
+  pool_wait = @pool_wait()
   risk_by_pool = receiver.shortage_cost(start, pool_wait)
+  risk_of_wait = receiver.shortage_cost(start, wait)
 
-  var risk = receiver.shortage_cost(start, F64(@route.lead_time))
+  // The risks are estimates, and rounding mustn't make a wait that's no shorter look safer.
+  var risk = if wait >= pool_wait { max(risk_of_wait, risk_by_pool) } else { risk_of_wait }
   if start + units < receiver.band.floor {
     risk = max(risk, receiver.shortage_cost(start + units, pool_wait))
   }
 
+  proof saving_is_bounded(trips, spared, @route.cost, risk_by_pool, risk, risk_of_wait)
   trips - @route.cost + (risk_by_pool - risk)
+}
+
+// If the pool has to get the units from the sender first, they go out at a later proposal.
+fn Pair.pool_wait(self) -> F64 {
+  refill = F64(@receiver.store.costs.lead_time)
+  if @pool_can_help { refill } else { F64(max(@sender.store.costs.lead_time, 1)) + refill }
 }
 
 // A store that ends up at its return level is spared a whole trip to the pool, and one that's still
 // outside its band is spared none. In between, its next trip comes that much sooner.
 fn trip_saved(store: Store, level: Int) -> F64 {
+  claim 0.0 <= result <= trip_spared(store, level)
+
   band = store.band
-  outside = if level < band.return_level { band.floor - 1 } else { band.ceiling + 1 }
-  store.costs.trip * max((F64(outside) - F64(level)) / F64(outside - band.return_level), 0.0)
+  if not band.floor <= level <= band.ceiling { return 0.0 }
+  edge = if level < band.return_level { band.floor } else { band.ceiling }
+  part = F64((edge - level).abs() + 1) / F64((edge - band.return_level).abs() + 1)
+  prove 0.0 <= part <= 1.0
+  store.costs.trip * part
+}
+
+// A saving is still one with dearer trips or a smaller risk, however the floats round.
+proof fn saving_is_bounded(
+  trips: F64,
+  spared: F64,
+  cost: Cost,
+  by_pool: F64,
+  risk: F64,
+  least_risk: F64,
+) {
+  require trips <= spared
+  claim if trips - cost + (by_pool - risk) > 0.0 and risk >= by_pool { cost < spared }
+  claim if trips - cost + (by_pool - risk) > 0.0 and risk >= least_risk {
+    spared - cost + (by_pool - least_risk) > 0.0
+  }
 }

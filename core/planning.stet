@@ -1,11 +1,13 @@
 // Chooses the transfers that bring stores back into their bands.
 
 import ./draft { Draft }
-import ./ledger { Ledger, Place, Transfer, Units }
+import ./ledger { Ledger, Place, Transfer, Units, max_units }
 import ./pairing { End, Pair }
 import ./rationing
-import ./rules { does_no_harm, each_is_called_for, expected_at, left_at, pool_is_ample }
-import ./store { Route, Store }
+import ./rules {
+  does_no_harm, each_is_called_for, expected_at, is_right_pair, left_at, need_at, pool_is_ample,
+}
+import ./store { Route, Store, route_between }
 
 pub fn plan(ledger: Ledger, stores: Map<Place, Store>) -> List<Transfer> {
   proved require every place, _ in stores { place != :pool and ledger.stocks.has(place) }
@@ -42,6 +44,8 @@ fn add_pairs(edit draft: Draft) {
 
 // The routes that lead from a full store to a low one.
 fn links(draft: Draft) -> List<Link> {
+  claim every link in result { is_route(draft, link) }
+
   var found = List<Link>()
   for from, store in draft.stores {
     if draft.surplus(from) == 0 { continue }
@@ -56,8 +60,22 @@ fn links(draft: Draft) -> List<Link> {
 // The trips that are saved peak where one end or the other lands on its return level, so those are
 // the two amounts to compare.
 fn best_offer(draft: Draft, link: Link) -> Offer {
+  proved require is_route(draft, link)
+  claim if result.saving > 0.0 { may_pair(draft, link, result.units) }
+
   most = draft.most_between(link.from, link.to)
   if most == 0 { return Offer { units: 0, saving: 0.0 } }
+
+  for_receiver = offer_of(draft, link, min(draft.need(link.to), most))
+  for_sender = offer_of(draft, link, min(draft.surplus(link.from), most))
+  if for_receiver.saving >= for_sender.saving { for_receiver } else { for_sender }
+}
+
+fn offer_of(draft: Draft, link: Link, units: Units) -> Offer {
+  proved require is_route(draft, link) and draft.need(link.to) > 0
+  proved require 0 <= draft.expected(link.from) <= max_units
+  claim result.units == units
+  claim if result.saving > 0.0 { may_pair(draft, link, units) }
 
   pair = Pair {
     sender: End { store: draft.store(link.from), expected: draft.expected(link.from) },
@@ -66,11 +84,22 @@ fn best_offer(draft: Draft, link: Link) -> Offer {
     pool_can_help: rationing.can_reach_floor(draft.request(link.to), draft.left(:pool)),
   }
 
-  need = min(draft.need(link.to), most)
-  surplus = min(draft.surplus(link.from), most)
-  for_receiver = Offer { units: need, saving: pair.saving(need) }
-  for_sender = Offer { units: surplus, saving: pair.saving(surplus) }
-  if for_receiver.saving >= for_sender.saving { for_receiver } else { for_sender }
+  prove pair.pool_can_help
+    or left_at(draft.ledger, draft.transfers, :pool)
+      < need_at(draft.ledger, draft.stores, draft.transfers, link.to)
+  Offer { units, saving: pair.saving(units) }
+}
+
+spec fn is_route(draft: Draft, link: Link) -> Bool {
+  identical(route_between(draft.stores, link.from, link.to), link.route)
+}
+
+spec fn may_pair(draft: Draft, link: Link, units: Units) -> Bool {
+  is_right_pair(draft.ledger, draft.stores, draft.transfers, Transfer {
+    from: link.from,
+    to: link.to,
+    units,
+  })
 }
 
 fn add_refills(edit draft: Draft) {

@@ -1,8 +1,8 @@
 // The rules that a list of proposals has to keep. Only claims use these, and none of them runs.
 
 import ./band { Band }
-import ./ledger { Ledger, Place, Transfer, units_to }
-import ./store { Store }
+import ./ledger { Ledger, Place, Transfer, Units, units_to }
+import ./store { Route, Store, route_between }
 
 pub spec fn units_from(transfers: [Transfer], place: Place) -> Int {
   transfers.sum(transfer => if transfer.from == place { transfer.units } else { 0 })
@@ -23,7 +23,7 @@ pub spec fn is_inside(band: Band, level: Int) -> Bool { band.floor <= level <= b
 
 // Whether `next` may follow the earlier proposals. It can be sent, it takes only from a store
 // that's over its ceiling, it brings only to one that will be under its floor, and it moves neither
-// past the far side of its band.
+// past the far side of its band. Refills, returns and pairs then each have a rule of their own.
 pub spec fn is_called_for(
   ledger: Ledger,
   stores: Map<Place, Store>,
@@ -45,6 +45,7 @@ pub spec fn is_called_for(
     and (next.to == :pool or has_need)
     and (next.from != :pool or is_right_refill(ledger, stores, earlier, next))
     and (next.to != :pool or is_right_return(ledger, stores, earlier, next))
+    and (next.from == :pool or next.to == :pool or is_right_pair(ledger, stores, earlier, next))
 }
 
 // A refill brings a store up to its return level, and stops short only if the pool isn't ample.
@@ -72,6 +73,56 @@ spec fn is_right_return(
   after = expected_at(ledger, earlier, next.from) - next.units
   keeps_just_its_floor = left_at(ledger, earlier, next.from) - next.units == store.band.floor
   after == store.band.return_level or after > store.band.return_level and keeps_just_its_floor
+}
+
+// A pair follows a route, and is cheaper than the pool. It may count the wait for the sender's
+// units to reach the pool only if the pool has less than the receiver needs.
+pub spec fn is_right_pair(
+  ledger: Ledger,
+  stores: Map<Place, Store>,
+  earlier: [Transfer],
+  next: Transfer,
+) -> Bool {
+  opaque
+
+  route = route_between(stores, next.from, next.to) else return false
+  sender = stores.get(next.from) else return false
+  receiver = stores.get(next.to) else return false
+  start = Units.of(expected_at(ledger, earlier, next.to)) else return false
+  trips = trip_spared(sender, expected_at(ledger, earlier, next.from) - next.units)
+    + trip_spared(receiver, start + next.units)
+  refill = F64(receiver.costs.lead_time)
+  return_and_refill = F64(max(sender.costs.lead_time, 1)) + refill
+  pool_is_short = left_at(ledger, earlier, :pool) < need_at(ledger, stores, earlier, next.to)
+
+  beats_pool(route, trips, receiver, start, refill)
+    or pool_is_short and beats_pool(route, trips, receiver, start, return_and_refill)
+}
+
+// The most that's saved by leaving a store at this level. Outside its band, it still needs a trip.
+pub spec fn trip_spared(store: Store, level: Int) -> F64 {
+  if is_inside(store.band, level) { store.costs.trip } else { 0.0 }
+}
+
+// Whether a route costs less than the trips that it spares. Only one that's faster than the pool
+// may add the shortages that the receiver is expected to avoid. Those estimates always return, as
+// `shortage_cost` claims.
+pub spec fn beats_pool(
+  route: Route,
+  trips: F64,
+  receiver: Store,
+  start: Units,
+  pool_wait: F64,
+) -> Bool {
+  opaque
+
+  wait = F64(route.lead_time)
+  if wait >= pool_wait { return route.cost < trips }
+  if receiver.shortage_cost(start, pool_wait) returns by_pool {
+    if receiver.shortage_cost(start, wait) returns direct {
+      trips - route.cost + (by_pool - direct) > 0.0
+    }
+  }
 }
 
 pub spec fn each_is_called_for(

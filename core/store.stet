@@ -50,6 +50,9 @@ pub fn Store.set_costs(edit self, costs: Costs) {
 
 // The expected cost of running dry, if the store starts at this level and gets nothing for a time.
 pub fn Store.shortage_cost(self, level: Int, periods: F64) -> F64 {
+  claim never panics
+  claim terminates
+
   @costs.shortage * shortfall_with_dips(@learner.pattern, periods, F64(level))
 }
 
