@@ -211,6 +211,8 @@ pub fn Reserve.propose(self) -> List<Transfer> {
     every place, store in @stores { expected_at(@ledger, result, place) >= store.band.floor }
   }
 
+  claim never panics
+
   planning.plan(@ledger, @stores)
 }
 

@@ -4,8 +4,8 @@
 import ./ledger { Ledger, Place, Stock, Transfer, Units, units_to }
 import ./rationing { Request }
 import ./rules {
-  all_needs, does_no_harm, each_is_called_for, expected_at, is_called_for, left_at, need_at,
-  need_is_counted, needs_shrink, pool_is_ample, units_from,
+  all_needs, does_no_harm, each_is_called_for, expected_at, is_called_for, is_whole, left_at,
+  need_at, need_is_counted, needs_shrink, pool_is_ample, units_from,
 }
 import ./store { Store }
 
@@ -19,7 +19,7 @@ pub type Draft {
 }
   claim every place: Place { (@taken.get(place) else 0) == units_from(@transfers, place) }
   claim every place, _ in @stores { (@brought.get(place) else 0) == units_to(@transfers, place) }
-  claim every place, _ in @stores { place != :pool and @ledger.stocks.has(place) }
+  claim is_whole(@ledger, @stores)
   claim every place: Place { left_at(@ledger, @transfers, place) >= 0 }
   claim each_is_called_for(@ledger, @stores, @transfers)
   claim every place, store in @stores { does_no_harm(@ledger, @transfers, place, store.band) }
@@ -28,13 +28,14 @@ pub type Draft {
   }
 
 pub fn Draft.new(ledger: Ledger, stores: Map<Place, Store>) -> Draft {
-  proved require every place, _ in stores { place != :pool and ledger.stocks.has(place) }
+  proved require is_whole(ledger, stores)
 
   Draft { ledger, stores, transfers: [], taken: Map(), brought: Map() }
 }
 
 // What a place has left once the proposals so far have been sent.
 pub fn Draft.left(self, place: Place) -> Units {
+  proved require @ledger.stocks.has(place)
   claim result == left_at(@ledger, @transfers, place)
 
   @stock(place).level - (@taken.get(place) else 0)
@@ -42,7 +43,8 @@ pub fn Draft.left(self, place: Place) -> Units {
 
 // What a store will have once those, and all that's in transit, have arrived.
 pub fn Draft.expected(self, place: Place) -> Int {
-  claim if @stores.has(place) { result == expected_at(@ledger, @transfers, place) }
+  proved require @stores.has(place)
+  claim result == expected_at(@ledger, @transfers, place)
 
   @left(place) + @stock(place).incoming + (@brought.get(place) else 0)
 }
@@ -50,6 +52,8 @@ pub fn Draft.expected(self, place: Place) -> Int {
 // What would bring a store down to its return level, or 0 if it isn't over its ceiling. Units that
 // are still on their way can't be sent on, so it keeps its floor until they come.
 pub fn Draft.surplus(self, place: Place) -> Units {
+  proved require @stores.has(place)
+
   band = @store(place).band
   left = @left(place)
   if left <= band.ceiling { return 0 }
@@ -58,6 +62,7 @@ pub fn Draft.surplus(self, place: Place) -> Units {
 
 // What would bring a store up to its return level, or 0 if it won't be under its floor.
 pub fn Draft.need(self, place: Place) -> Units {
+  proved require @stores.has(place)
   claim result == need_at(@ledger, @stores, @transfers, place)
   claim result <= @all_needs() by { need_is_counted(@ledger, @stores, @transfers, place) }
 
@@ -68,6 +73,8 @@ pub fn Draft.need(self, place: Place) -> Units {
 
 // The most that can go from a full store to a low one without pushing either through its band.
 pub fn Draft.most_between(self, from: Place, to: Place) -> Units {
+  proved require @stores.has(from) and @stores.has(to)
+
   if @surplus(from) == 0 or @need(to) == 0 { return 0 }
 
   // A store that has no ceiling yet would otherwise look like a free place to leave anything.
@@ -85,6 +92,8 @@ pub fn Draft.total_need(self) -> i128 {
 }
 
 pub fn Draft.request(self, place: Place) -> Request {
+  proved require @stores.has(place)
+
   store = @store(place)
   to_floor = max(store.band.floor - @expected(place), 0)
   Request { need: @need(place), to_floor, costs: store.costs }
@@ -102,11 +111,15 @@ pub fn Draft.add(edit self, transfer: Transfer) {
 }
 
 pub fn Draft.store(self, place: Place) -> read Store {
-  @stores.get(place) else panic("a draft is only asked about its own stores")
+  proved require @stores.has(place)
+
+  @stores[place]
 }
 
 fn Draft.stock(self, place: Place) -> Stock {
-  @ledger.stocks.get(place) else panic("a draft is only asked about its ledger's places")
+  proved require @ledger.stocks.has(place)
+
+  @ledger.stocks[place]
 }
 
 // The claims of the code that chooses transfers are written in terms of these.
@@ -115,6 +128,10 @@ pub spec fn Draft.all_needs(self) -> Int { all_needs(@ledger, @stores, @transfer
 
 pub spec fn Draft.began_ample(self) -> Bool { pool_is_ample(@ledger, @stores) }
 
+pub spec fn Draft.will_reach_floor(self, place: Place) -> Bool {
+  @stores.get(place) is some(store) and expected_at(@ledger, @transfers, place) >= store.band.floor
+}
+
 pub spec fn Draft.meets_every_need(self) -> Bool {
-  every place, store in @stores { expected_at(@ledger, @transfers, place) >= store.band.floor }
+  every place, _ in @stores { @will_reach_floor(place) }
 }

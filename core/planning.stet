@@ -5,12 +5,13 @@ import ./ledger { Ledger, Place, Transfer, Units, max_units }
 import ./pairing { End, Pair }
 import ./rationing
 import ./rules {
-  does_no_harm, each_is_called_for, expected_at, is_right_pair, left_at, need_at, pool_is_ample,
+  does_no_harm, each_is_called_for, expected_at, is_right_pair, is_whole, left_at, need_at,
+  pool_is_ample,
 }
 import ./store { Route, Store, route_between }
 
 pub fn plan(ledger: Ledger, stores: Map<Place, Store>) -> List<Transfer> {
-  proved require every place, _ in stores { place != :pool and ledger.stocks.has(place) }
+  proved require is_whole(ledger, stores)
   claim each_is_called_for(ledger, stores, result)
   claim every place, store in stores { does_no_harm(ledger, result, place, store.band) }
   claim every place, store in stores { left_at(ledger, result, place) <= store.band.ceiling }
@@ -33,6 +34,8 @@ data Offer { units: Units, saving: F64 }
 fn add_pairs(edit draft: Draft) {
   var ranked = links(draft).map(link => (link, best_offer(draft, link).saving))
   ranked.sort_by(((_, saving)) => -saving)
+
+  prove every (link, _) in ranked { is_route(draft, link) }
 
   for (link, _) in ranked {
     offer = best_offer(draft, link)
@@ -91,7 +94,8 @@ fn offer_of(draft: Draft, link: Link, units: Units) -> Offer {
 }
 
 spec fn is_route(draft: Draft, link: Link) -> Bool {
-  identical(route_between(draft.stores, link.from, link.to), link.route)
+  draft.stores.has(link.to)
+    and identical(route_between(draft.stores, link.from, link.to), link.route)
 }
 
 spec fn may_pair(draft: Draft, link: Link, units: Units) -> Bool {
@@ -102,54 +106,58 @@ spec fn may_pair(draft: Draft, link: Link, units: Units) -> Bool {
   })
 }
 
+data Low { place: Place, urgency: F64 }
+
 fn add_refills(edit draft: Draft) {
   claim if draft.began_ample() { draft.meets_every_need() }
 
-  low = low_stores(draft)
+  lows = low_stores(draft)
   var total_need = draft.total_need()
-  for at, place in low {
+  for at, low in lows {
+    invariant total_need >= -at * max_units
     invariant if draft.began_ample() {
       draft.all_needs() <= total_need <= left_at(draft.ledger, draft.transfers, :pool)
     }
 
     invariant if draft.began_ample() {
-      every other, store in draft.stores {
-        low[at..].has(other)
-          or expected_at(draft.ledger, draft.transfers, other) >= store.band.floor
+      every place, _ in draft.stores {
+        draft.will_reach_floor(place) or is_among(place, lows[at..])
       }
     }
 
-    request = draft.request(place)
+    request = draft.request(low.place)
     units = rationing.share(request, draft.left(:pool), total_need)
     prove if draft.began_ample() { units == request.need }
     total_need -= request.need
-    if units > 0 { draft.add(Transfer { from: :pool, to: place, units }) }
+    if units > 0 { draft.add(Transfer { from: :pool, to: low.place, units }) }
   }
 }
 
 // The stores with the most to lose come first, in case the pool runs out.
-fn low_stores(draft: Draft) -> List<Place> {
-  claim every place, store in draft.stores {
-    result.has(place) == (expected_at(draft.ledger, draft.transfers, place) < store.band.floor)
-  }
+fn low_stores(draft: Draft) -> List<Low> {
+  claim every low in result { draft.stores.has(low.place) }
+  claim every place, _ in draft.stores { draft.will_reach_floor(place) or is_among(place, result) }
 
-  var low = List<Place>()
+  var found = List<Low>()
   for place, _ in draft.stores {
-    invariant every other, store in draft.stores {
-      low.has(other)
-        == (not _rest.has(other)
-          and expected_at(draft.ledger, draft.transfers, other) < store.band.floor)
+    invariant every low in found { draft.stores.has(low.place) }
+    invariant every other, _ in draft.stores {
+      _rest.has(other) or draft.will_reach_floor(other) or is_among(other, found)
     }
 
-    if draft.need(place) > 0 { low.push(place) }
+    if draft.need(place) > 0 { found.push(Low { place, urgency: urgency(draft, place) }) }
   }
 
-  low.sort_by(place => -urgency(draft, place))
-  low
+  found.sort_by(low => -low.urgency)
+  found
 }
+
+spec fn is_among(place: Place, lows: [Low]) -> Bool { lows.any(low => low.place == place) }
 
 // What a store stands to lose if its refill is put off for a period.
 fn urgency(draft: Draft, place: Place) -> F64 {
+  proved require draft.stores.has(place)
+
   store = draft.store(place)
   store.shortage_cost(draft.expected(place), F64(store.costs.lead_time) + 1.0)
 }

@@ -29,8 +29,9 @@ pub fn can_reach_floor(request: Request, pool: Units) -> Bool {
 // A unit can save at most one shortage, so a part load has to have enough of them to beat the cost
 // of its trip. A full load is always worth it, since the band was tuned for that.
 fn least_load(request: Request) -> Units {
+  claim never panics
+
   Costs { trip, shortage, .. } = request.costs
-  if F64(request.need) * shortage <= trip { return request.need }
-  break_even = (trip / shortage).floor().to_int(0, request.need) else panic("it's under the need")
-  min(break_even + 1, request.need)
+  if shortage == 0.0 or trip / shortage >= F64(request.need) { return request.need }
+  min(Int(trip / shortage) + 1, request.need)
 }

@@ -4,6 +4,13 @@ import ./band { Band }
 import ./ledger { Ledger, Place, Transfer, Units, units_to }
 import ./store { Route, Store, route_between }
 
+// Whether every store is in the ledger, and every route leads to a store.
+pub spec fn is_whole(ledger: Ledger, stores: Map<Place, Store>) -> Bool {
+  every place, store in stores {
+    place != :pool and ledger.stocks.has(place) and every to, _ in store.routes { stores.has(to) }
+  }
+}
+
 pub spec fn units_from(transfers: [Transfer], place: Place) -> Int {
   transfers.sum(transfer => if transfer.from == place { transfer.units } else { 0 })
 }
