@@ -34,7 +34,8 @@ pub fn Exposure.new(pattern: Pattern, periods: F64) -> Exposure {
   drop = if periods == 0.0 {
     0.0
   } else {
-    pattern.fall.mean + walk.deepest_drop(periods + 0.5) - walk.deepest_drop(1.5)
+    // Waiting longer can't make the drop shallower, though rounding can make it seem to.
+    pattern.fall.mean + max(walk.deepest_drop(periods + 0.5) - walk.deepest_drop(1.5), 0.0)
   }
 
   fall_variance = max(pattern.fall.square - pattern.fall.mean * pattern.fall.mean, 0.0)

@@ -1,0 +1,88 @@
+// Flows, costs and lead times at the ends of their ranges, where the floats are hardest pressed.
+
+import random
+import reserve { Costs, Learning, Place, Reserve, Transfer, Units, max_units }
+import sim
+import ./helpers { costs }
+
+// Deposits the units and takes them out through the pool, so that a period's flow has no limit.
+fn pass_through(edit network: Reserve, store: Place, units: Units) {
+  network.deposit(store, units)
+  level = network.stock(store).level
+  if level > 0 {
+    network.receive(network.send(Transfer { from: store, to: :pool, units: level }))
+  }
+
+  _ = network.withdraw(:pool, max_units)
+}
+
+// The expected drop during a wait is a difference of two huge numbers here, and came out negative.
+test "a store that only fills, by more than a reserve can hold in each period, gets a band" {
+  var network = Reserve()
+  store = network.add_store(Costs { ..costs, shortage: 0.0, lead_time: each(2, 4, 100) })
+  for period in 0..50 {
+    for _ in 0..if period % 5 == 0 { 200 } else { 240 } {
+      pass_through(edit network, store, max_units)
+    }
+
+    network.end_period()
+  }
+
+  expect network.band(store).floor < 10
+}
+
+fn any_units(edit rng: random.Rng) -> Units {
+  match rng.below(6) {
+    0 => rng.below(4)
+    1 => max_units
+    else => rng.below(1 << rng.between(0, 53))
+  }
+}
+
+fn any_cost(edit rng: random.Rng) -> F64 {
+  match rng.below(8) {
+    0 => 0.0
+    1 => 5e-324
+    2 => F64.max_value()
+    3 => (10.0).pow(600.0 * rng.float() - 300.0)
+    else => (10.0).pow(8.0 * rng.float() - 4.0)
+  }
+}
+
+fn any_periods(edit rng: random.Rng) -> Int {
+  match rng.below(5) {
+    0 => Int.max_value()
+    1 => rng.below(1 << rng.between(1, 62))
+    else => rng.below(6)
+  }
+}
+
+fn any_costs(edit rng: random.Rng) -> Costs {
+  Costs {
+    trip: any_cost(edit rng),
+    holding: max(any_cost(edit rng), 5e-324),
+    shortage: any_cost(edit rng),
+    lead_time: any_periods(edit rng),
+  }
+}
+
+// A long quiet spell fades a short memory to the least floats that there are.
+test "any spells of flows and any costs give a band and an estimate" (seed: Int) {
+  set_time_limit(120s)
+  var rng = random.new(seed), network = Reserve()
+  learning = Learning { memory: max(any_periods(edit rng), 2), warm_up: rng.below(3) }
+  store = network.add_store(any_costs(edit rng), learning: learning)
+  for _ in 0..rng.between(1, 6) {
+    (wanted, deposited) = (any_units(edit rng), any_units(edit rng))
+    (times, periods) = sim.one_of([(0, 1500), (1, 1), (1, 20), (300, 20), (300, 20)])
+    for _ in 0..periods {
+      for _ in 0..rng.between(times * 3 / 4, times) { _ = network.withdraw(store, wanted) }
+      for _ in 0..rng.between(times * 3 / 4, times) { pass_through(edit network, store, deposited) }
+      network.end_period()
+      if rng.chance(0.1) { network.set_costs(store, any_costs(edit rng)) }
+
+      estimate = network.estimate(store)
+      expect estimate.drift.is_finite() and estimate.variability.is_finite()
+    }
+  }
+}
