@@ -129,6 +129,7 @@ pub fn Reserve.set_costs(edit self, place: Place, costs: Costs) fails Problem {
   claim succeeds == (old @stores).has(place)
   claim if fails { identical(self, old self) } else { identical(@ledger, old @ledger) }
   claim if succeeds { identical(@stores[place].costs, costs) }
+  claim never panics except [tuning.drop_is_not_a_number]
 
   edit found = @stores.get(place) else fail :no_such_store(place)
   found.set_costs(costs)
@@ -163,6 +164,7 @@ pub fn Reserve.deposit(edit self, place: Place, units: Units) fails Problem {
   claim if fails { identical(self, old self) } else { @total() == (old self).total() + units }
   claim if succeeds { only_changes(old @ledger, @ledger, place, units) }
   claim identical(@in_transit(), (old self).in_transit())
+  claim never panics
 
   @ledger.deposit(place, units)
   if edit @stores.get(place) is some(found) { found.note_deposit(units) }
@@ -176,6 +178,7 @@ pub fn Reserve.withdraw(edit self, place: Place, wanted: Units) -> Units fails P
   claim if succeeds { result == min(wanted, (old @ledger).held(place)) }
   claim if succeeds { only_changes(old @ledger, @ledger, place, -result) }
   claim identical(@in_transit(), (old self).in_transit())
+  claim never panics
 
   units = @ledger.withdraw(place, wanted)
   if edit @stores.get(place) is some(found) { found.note_withdrawal(wanted) }
@@ -185,6 +188,7 @@ pub fn Reserve.withdraw(edit self, place: Place, wanted: Units) -> Units fails P
 // Learns from the flows since the last call, and tunes every band. Call it for quiet periods too.
 pub fn Reserve.end_period(edit self) {
   claim identical(@ledger, old @ledger)
+  claim never panics except [tuning.drop_is_not_a_number, flow.too_many_periods]
 
   for _, edit each in @stores { each.end_period() }
 }

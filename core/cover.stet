@@ -1,5 +1,6 @@
 // Decides how much stock to keep for dips, on top of the band that a store's net flow calls for.
 
+import ./amount { Distance }
 import ./dips { Dip }
 import ./search { Lowest }
 
@@ -27,9 +28,10 @@ fn Spare.shortfall(self, depth: F64) -> F64 {
 pub data Stakes { trip: F64, holding: F64, shortage: F64, headroom: F64 }
 
 // The cover that costs least. `dips` run from the deepest down to 0.
-pub fn best_cover(dips: [Dip], spare: Spare, stakes: Stakes) -> F64 {
-  deepest = dips.first() else panic("there's always a chance for no dip")
-  var best = search.lowest(deepest.depth, cover => {
+pub fn best_cover(dips: [Dip], spare: Spare, stakes: Stakes) -> Distance {
+  proved require not dips.is_empty()
+
+  var best = search.lowest(dips[0].depth, cover => {
     stakes.holding * cover + loss(cover, dips, spare, stakes)
   })
 

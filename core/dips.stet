@@ -3,15 +3,17 @@
 // A mean and a variance won't do for this. What matters is the deepest few dips in a hundred, and
 // they may be nothing like the rest.
 
+import ./amount { Distance }
+
 // A depth, and the chance of a dip that's that deep and no deeper.
-pub data Dip { depth: F64, chance: F64 }
+pub data Dip { depth: Distance, chance: F64 }
 
 // The deepest mark comes first.
 pub type Dips { marks: List<Mark> }
 
 // A depth that dips have reached. A deeper dip reaches it too.
 data Mark {
-  depth: F64,
+  depth: Distance,
   // The share of recent periods that reached it. This jumps at each burst and fades until the next,
   // so a band that followed it would give up its stock just before that was needed.
   recent: F64,
@@ -41,6 +43,8 @@ pub fn Dips.add(edit self, depth: F64, weight: F64, memory: Int) {
 
 // The chance that each depth is the deepest dip in some periods, from the deepest down to 0.
 pub fn Dips.deepest_in(self, periods: F64) -> List<Dip> {
+  claim not result.is_empty()
+
   var dips = List<Dip>(), deeper = 0.0
   for mark in @marks {
     chance = mark.chance()
@@ -67,7 +71,7 @@ pub fn Dips.is_like(self, other: Dips) -> Bool {
 }
 
 // Makes sure that there's a mark for this depth.
-fn Dips.mark(edit self, depth: F64) {
+fn Dips.mark(edit self, depth: Distance) {
   at = @marks.partition_point(mark => grade(mark.depth) > grade(depth))
   if edit @marks.get(at) is some(near) and grade(near.depth) == grade(depth) {
     near.depth = max(near.depth, depth)

@@ -1,7 +1,9 @@
 // Estimates how many withdrawals a store turns away while it waits for a delivery.
 
 import math { pi }
+import ./amount { Distance }
 import ./flow { Pattern, Powers }
+import ./ledger { max_units }
 import ./walk { Walk }
 
 // Stands in for a variance of 0, which the formulas would divide by.
@@ -13,15 +15,21 @@ pub fn walk_of(pattern: Pattern) -> Walk {
 
 // A store is looked at once a period, so by the time that it's seen to cross a line, it's some way
 // past. This is the mean and variance of that distance, from the last whole level inside the line.
-pub data Overshoot { mean: F64, variance: F64 }
+pub data Overshoot { mean: Distance, variance: Distance }
 
 // `side` is the pattern's rise for a line above, and its fall for one below.
 pub fn Overshoot.new(side: Powers) -> Overshoot {
   if side.mean <= 0.0 { return Overshoot { mean: 1.0, variance: 0.0 } }
 
   // These are renewal theory's formulas. The half and the twelfth are because units are whole.
-  mean = max(side.square / (2.0 * side.mean), 0.5)
-  variance = side.cube / (3.0 * side.mean) - mean * mean - 1.0 / 12.0
+  second = side.square / side.mean
+  third = side.cube / side.mean
+  prove second >= 0.0 and third >= 0.0
+  mean = (second / 2.0).clamp(0.5, F64(max_units))
+  prove 0.5 <= mean <= 1e16
+  prove 0.0 <= mean * mean <= 1e33
+  variance = third / 3.0 - mean * mean - 1.0 / 12.0
+  prove not variance.is_nan()
   Overshoot { mean: mean + 0.5, variance: max(variance, 0.0) }
 }
 
@@ -29,6 +37,9 @@ pub fn Overshoot.new(side: Powers) -> Overshoot {
 pub data Exposure { mean: F64, variance: F64 }
 
 pub fn Exposure.new(pattern: Pattern, periods: F64) -> Exposure {
+  claim result.mean >= 0.0 or periods != 0.0 and result.mean.is_nan()
+  claim if 0.0 <= periods <= 1e19 { result.variance >= 0.0 }
+
   // The first period's drop is known from the flows, and the walk adds what the later ones do.
   walk = walk_of(pattern)
   drop = if periods == 0.0 {
@@ -44,7 +55,11 @@ pub fn Exposure.new(pattern: Pattern, periods: F64) -> Exposure {
 
 // The depth is taken to be logistic, which is like a normal curve with longer tails. Each step of
 // this size into the tail cuts the risk by a factor of e.
-pub fn Exposure.scale(self) -> F64 { (3.0 * max(@variance, least_variance)).sqrt() / pi }
+pub fn Exposure.scale(self) -> F64 {
+  claim if @variance >= 0.0 { result >= 0.0 }
+
+  (3.0 * max(@variance, least_variance)).sqrt() / pi
+}
 
 // The units that are expected to be turned away, if the wait begins at this level.
 pub fn Exposure.shortfall(self, level: F64) -> F64 {

@@ -1,5 +1,6 @@
 // Learns how a store's level moves by itself, from its deposits and withdrawals.
 
+import ./amount { Amount, Fraction, part_way }
 import ./dips { Dips }
 import ./ledger { Units }
 
@@ -13,13 +14,25 @@ fn Average.add(edit self, value: F64, weight: F64) {
 }
 
 // The means of a number that's never negative, of its square and of its cube.
-pub data Powers { mean: F64 = 0.0, square: F64 = 0.0, cube: F64 = 0.0 }
+pub data Powers { mean: Amount = 0.0, square: Amount = 0.0, cube: Amount = 0.0 }
 
-fn Powers.add(edit self, value: F64, weight: F64) {
-  @mean += weight * (value - @mean)
-  @square += weight * (value * value - @square)
-  @cube += weight * (value * value * value - @cube)
+fn Powers.add(edit self, value: NetFlow, weight: Fraction) {
+  proved require value >= 0.0
+
+  square = value * value
+  prove 0.0 <= square <= 1e34 * value
+  prove 1e34 * value <= 1e34 * 1e34
+  prove square <= 1e69
+  prove 0.0 <= square * value <= 1e69 * value
+  prove 1e69 * value <= 1e69 * 1e34
+  @mean = part_way(@mean, value, weight)
+  @square = part_way(@square, square, weight)
+  @cube = part_way(@cube, square * value, weight)
 }
+
+// A float that's this large is unchanged by adding `max_units` to it, so no flows can take a total
+// any further.
+type NetFlow = F64 where -1e34 <= it <= 1e34
 
 // What has been learned about one period at a store.
 pub data Pattern {
@@ -59,24 +72,30 @@ pub type Memory = Int where it >= 2
 
 pub type Learner {
   pub readonly pattern: Pattern = Pattern {},
-  pub readonly periods: Int = 0,
+  pub readonly periods: Size = 0,
   // The net flow so far in this period, and the lowest that it has been.
-  running: F64 = 0.0,
-  lowest: F64 = 0.0,
+  running: NetFlow = 0.0,
+  lowest: NetFlow = 0.0,
 }
 
 pub fn Learner.new() -> Learner { Learner {} }
 
-pub fn Learner.note_deposit(edit self, units: Units) { @running += F64(units) }
+pub fn Learner.note_deposit(edit self, units: Units) {
+  prove @running + F64(units) <= 1e34 + F64(units)
+  prove 1e34 + F64(units) <= 1e34 + 1e16
+  @running += F64(units)
+}
 
 pub fn Learner.note_withdrawal(edit self, wanted: Units) {
+  prove @running - F64(wanted) >= -1e34 - F64(wanted)
+  prove -1e34 - F64(wanted) >= -1e34 - 1e16
   @running -= F64(wanted)
   @lowest = min(@lowest, @running)
 }
 
 // The first periods count equally. After `memory` of them, the older ones fade.
 pub fn Learner.end_period(edit self, memory: Memory) {
-  @periods += 1
+  @periods = Size.of(@periods + 1) else too_many_periods()
   weight = 1.0 / F64(min(@periods, memory))
   @pattern.net.add(@running, weight)
   @pattern.rise.add(max(@running, 0.0), weight)
@@ -85,3 +104,5 @@ pub fn Learner.end_period(edit self, memory: Memory) {
   @running = 0.0
   @lowest = 0.0
 }
+
+pub fn too_many_periods() -> never { panic("a store can't count more than 2^56 periods") }

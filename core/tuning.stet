@@ -5,6 +5,7 @@
 //
 // That gives a band for the net flow. It's then raised by whatever cover the dips are worth.
 
+import ./amount { Distance }
 import ./band { Band }
 import ./cover { Spare, Stakes, best_cover }
 import ./exposure { Exposure, Overshoot, walk_of }
@@ -40,13 +41,16 @@ const overshoot_caution = 1.5
 const safe_scales = 40.0
 
 pub fn tune(pattern: Pattern, costs: Costs) -> Band {
+  claim never panics except [drop_is_not_a_number]
+
   model = Model(pattern, costs)
 
   // Covering less than the usual demand during a delivery pays for trips and still runs dry. The
   // model of refills doesn't hold there, and the band without any is the alternative.
-  least_floor = (model.exposure.mean + model.undershoot).round()
-  most_margin = safe_scales * model.exposure.scale() + model.undershoot
-  most_rise = 2.0 * (model.headroom + model.overshoot) + most_margin
+  if model.exposure.mean.is_nan() { drop_is_not_a_number(costs) }
+  least_floor: Distance = (model.exposure.mean + model.undershoot).round()
+  most_margin: Distance = safe_scales * model.exposure.scale() + model.undershoot
+  most_rise: Distance = 2.0 * (model.headroom + model.overshoot) + most_margin
 
   margin = search.lowest(most_margin, margin => {
     search.lowest(most_rise, rise => model.cost_with_refills(least_floor + margin, rise)).value
@@ -58,7 +62,7 @@ pub fn tune(pattern: Pattern, costs: Costs) -> Band {
     return band_of(0.0, cover + unaided.at, model.headroom)
   }
 
-  floor = least_floor + margin.at
+  floor: Distance = least_floor + margin.at
   rise = search.lowest(most_rise, rise => model.cost_with_refills(floor, rise))
   cover = model.cover(pattern, model.spare_with_refills(floor, rise.at))
   band_of(cover + floor, rise.at, model.headroom)
@@ -72,17 +76,20 @@ type Model {
   walk: Walk,
   mean_fall: F64,
   // How far past the floor and the ceiling a store is when a trip begins.
-  undershoot: F64,
-  overshoot: F64,
+  undershoot: Distance,
+  overshoot: Distance,
   // How much further it sinks before a refill arrives.
   exposure: Exposure,
   // How far it sinks in any period and the wait before it.
   sinking: Exposure,
   // From the return level to the ceiling.
-  headroom: F64,
+  headroom: Distance,
 }
 
 fn Model.new(pattern: Pattern, costs: Costs) -> Model {
+  claim result.exposure.mean >= 0.0 or costs.lead_time > 0 and result.exposure.mean.is_nan()
+  claim result.exposure.variance >= 0.0
+
   largest = max(costs.holding, max(costs.trip, costs.shortage))
   trip = costs.trip / largest
   holding = costs.holding / largest
@@ -161,7 +168,7 @@ fn Model.without_refills(self, rise: F64) -> Outlook {
   Outlook { level: held / periods, trips: returns / periods, turned_away }
 }
 
-fn Model.cover(self, pattern: Pattern, spare: Spare) -> F64 {
+fn Model.cover(self, pattern: Pattern, spare: Spare) -> Distance {
   stakes = Stakes { trip: @trip, holding: @holding, shortage: @shortage, headroom: @headroom }
   best_cover(pattern.dips.deepest_in(1.0), spare, stakes)
 }
@@ -186,13 +193,20 @@ fn Model.spare_without_refills(self, rise: F64) -> Spare {
 fn Model.even_variance(self, mean: F64) -> F64 { mean * (mean + @walk.drift.abs()) / 3.0 }
 
 // No level is ever above max_units, so a band stops there too.
-fn band_of(floor: F64, rise: F64, headroom: F64) -> Band {
+fn band_of(floor: Distance, rise: Distance, headroom: Distance) -> Band {
   lowest = units_of(floor)
   return_level = min(lowest + units_of(rise), max_units)
   Band(lowest, return_level, min(return_level + units_of(headroom), max_units))
 }
 
-fn units_of(distance: F64) -> Units {
-  if distance > F64(max_units) { return max_units }
-  distance.round().to_int(0, max_units) else panic("a distance in a band is a number from 0 up")
+fn units_of(distance: Distance) -> Units {
+  if distance > F64(max_units) { max_units } else { Int(distance.round()) }
+}
+
+// The prover can't follow `exp` and `erf`, so it's only tested that `Walk.deepest_drop` gives a
+// number. That's the one way in which tuning could panic, and it takes a lead time.
+pub fn drop_is_not_a_number(costs: Costs) -> never {
+  proved require costs.lead_time > 0
+
+  panic("the expected drop during a lead time of {costs.lead_time} isn't a number")
 }

@@ -65,3 +65,19 @@ test "nothing jumps where a drift stops being slight" {
 
 // Using 5 units a period, at 40 a trip and 1 to hold, the economic order quantity is 20.
 expect Walk { drift: -5.0, variance: 1e-12 }.holding_saved(20.0).is_near(40.0, 1e-6)
+
+// Tuning relies on this, and it isn't proved. A learner's net flows are within 1e34 of 0, and a
+// lead time is an Int.
+test "the deepest drop is a number, at every scale of drift, variance and wait" {
+  var drifts: List<F64> = [0.0, 5e-324, 1e-300, 1e-160]
+  for power in -60..=120 by 3 { drifts.push((2.0).powi(power)) }
+
+  for drift in drifts.flat_map(size => [size, -size]) {
+    for power in -40..=230 by 5 {
+      walk = Walk { drift, variance: (2.0).powi(power) }
+      for periods in [1.5, 2.5, 100.5, 1e6, 1e12, 1e19] {
+        expect walk.deepest_drop(periods).is_finite()
+      }
+    }
+  }
+}
