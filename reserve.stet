@@ -203,7 +203,12 @@ pub fn Reserve.propose(self) -> List<Transfer> {
     }
   }
 
-  // Each proposal can be sent and is the right size, and a pair is cheaper than the pool.
+  // `send` accepts each one, and together they take no more than a place holds, so any of them can
+  // be sent in any order.
+  claim every transfer in result { @ledger.can_send(transfer) }
+  claim every place: Place { left_at(@ledger, result, place) >= 0 }
+
+  // Each is needed and is the right size, and a pair follows a route and is cheaper than the pool.
   claim each_is_called_for(@ledger, @stores, result)
   claim every place, store in @stores { does_no_harm(@ledger, result, place, store.band) }
 

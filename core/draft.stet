@@ -21,6 +21,7 @@ pub type Draft {
   claim every place, _ in @stores { (@brought.get(place) else 0) == units_to(@transfers, place) }
   claim is_whole(@ledger, @stores)
   claim every place: Place { left_at(@ledger, @transfers, place) >= 0 }
+  claim every transfer in @transfers { @ledger.can_send(transfer) }
   claim each_is_called_for(@ledger, @stores, @transfers)
   claim every place, store in @stores { does_no_harm(@ledger, @transfers, place, store.band) }
   claim if pool_is_ample(@ledger, @stores) {

@@ -12,6 +12,8 @@ import ./store { Route, Store, route_between }
 
 pub fn plan(ledger: Ledger, stores: Map<Place, Store>) -> List<Transfer> {
   proved require is_whole(ledger, stores)
+  claim every transfer in result { ledger.can_send(transfer) }
+  claim every place: Place { left_at(ledger, result, place) >= 0 }
   claim each_is_called_for(ledger, stores, result)
   claim every place, store in stores { does_no_harm(ledger, result, place, store.band) }
   claim every place, store in stores { left_at(ledger, result, place) <= store.band.ceiling }
