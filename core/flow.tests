@@ -40,3 +40,32 @@ expect dip_of([30, -30]) == 0.0
 expect dip_of([-30, 10]) == 10.0
 expect dip_of([-30, 50]) == 30.0
 expect dip_of([-30]) == 0.0
+
+const usual_side = Powers { mean: 4.0, square: 50.0, cube: 800.0 }
+const usual_net = Average { mean: 1.0, variance: 100.0 }
+
+fn usual_pattern() -> Pattern {
+  Pattern { net: usual_net, rise: usual_side, fall: usual_side }
+}
+
+test "patterns are alike until the drift has moved by 2% of the variability" {
+  (change, is_like) = each((0.19, true), (-0.19, true), (0.21, false), (-0.21, false))
+  moved = Pattern { ..usual_pattern(), net: Average { ..usual_net, mean: 1.0 + change } }
+  expect moved.is_like(usual_pattern()) == is_like
+}
+
+test "patterns are alike until any other measure of the net flow has moved by 5%" {
+  (factor, is_like) = each((1.04, true), (0.96, true), (1.06, false), (0.94, false))
+  var moved = usual_pattern()
+  match each(0..7) {
+    0 => moved.net.variance *= factor
+    1 => moved.rise.mean *= factor
+    2 => moved.rise.square *= factor
+    3 => moved.rise.cube *= factor
+    4 => moved.fall.mean *= factor
+    5 => moved.fall.square *= factor
+    else => moved.fall.cube *= factor
+  }
+
+  expect moved.is_like(usual_pattern()) == is_like
+}

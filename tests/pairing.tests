@@ -93,6 +93,16 @@ test "a dear route isn't used once another pair has left the pool able to do the
     == [Transfer { from: b, to: a, units: 45 }, Transfer { from: :pool, to: a, units: 35 }]
 }
 
+test "a fast route for a few units is worth no more than the shortages that they can prevent" {
+  far = Costs { ..costs, trip: 5.0, shortage: 1000.0, lead_time: 5 }
+  small = Costs { ..costs, trip: 0.5, shortage: 0.01 }
+  var network = taught(1000, [(far, 0), (small, 10)]).0
+  network.connect(a, b, Route { cost: 5000.0 })
+  expect network.propose()[0] == Transfer { from: b, to: a, units: 10 }
+  network.connect(a, b, Route { cost: 10_001.0 })
+  expect not has_pair(network)
+}
+
 test "a store that's warming up is given only what it needs" {
   var network = taught(1000, [(costs, 5000)]).0
   new = network.add_store(costs)

@@ -1,4 +1,4 @@
-import reserve { Costs, Place, Reserve, Transfer }
+import reserve { Costs, Learning, Place, Reserve, Transfer }
 import ./helpers { costs, taught }
 
 test "a store is left alone up to the edges of its band, and brought back from just past them" {
@@ -49,7 +49,10 @@ test "a store doesn't give away what it needs until a large shipment comes" {
 
 test "nothing is proposed before anything has been learned" {
   var network = Reserve(1000)
-  _ = network.add_store(costs, level: each(0, 1_000_000))
+  learning = Learning { warm_up: each(0, 10) }
+  till = network.add_store(costs, level: each(0, 1_000_000), learning: learning)
+  expect network.propose().is_empty()
+  network.set_costs(till, costs)
   expect network.propose().is_empty()
 }
 
@@ -70,6 +73,9 @@ test "the last of the pool goes to the store with the most to lose" {
 
   dearer = taught(5, [(costs, 0), (Costs { ..costs, shortage: 99.0 }, 0)]).0
   expect dearer.propose() == [Transfer { from: :pool, to: :store(2), units: 5 }]
+
+  further = taught(5, [(costs, 0), (Costs { ..costs, lead_time: 3 }, 0)]).0
+  expect further.propose() == [Transfer { from: :pool, to: :store(2), units: 5 }]
 }
 
 test "no trip is made for too few units to pay for it" {
