@@ -19,6 +19,7 @@ pub data Powers { mean: Amount = 0.0, square: Amount = 0.0, cube: Amount = 0.0 }
 fn Powers.add(edit self, value: NetFlow, weight: Fraction) {
   proved require value >= 0.0
 
+  // The prover bounds a float this large only one factor at a time.
   square = value * value
   prove 0.0 <= square <= 1e34 * value
   prove 1e34 * value <= 1e34 * 1e34

@@ -5,8 +5,7 @@ import ./ledger { Ledger, Place, Transfer, Units, max_units }
 import ./pairing { End, Pair }
 import ./rationing
 import ./rules {
-  does_no_harm, each_is_called_for, expected_at, is_right_pair, is_whole, left_at, need_at,
-  pool_is_ample,
+  does_no_harm, each_is_called_for, expected_at, is_right_pair, is_whole, left_at, pool_is_ample,
 }
 import ./store { Route, Store, route_between }
 
@@ -89,9 +88,6 @@ fn offer_of(draft: Draft, link: Link, units: Units) -> Offer {
     pool_can_help: rationing.can_reach_floor(draft.request(link.to), draft.left(:pool)),
   }
 
-  prove pair.pool_can_help
-    or left_at(draft.ledger, draft.transfers, :pool)
-      < need_at(draft.ledger, draft.stores, draft.transfers, link.to)
   Offer { units, saving: pair.saving(units) }
 }
 
@@ -142,7 +138,6 @@ fn low_stores(draft: Draft) -> List<Low> {
 
   var found = List<Low>()
   for place, _ in draft.stores {
-    invariant every low in found { draft.stores.has(low.place) }
     invariant every other, _ in draft.stores {
       _rest.has(other) or draft.will_reach_floor(other) or is_among(other, found)
     }

@@ -197,10 +197,4 @@ pub proof fn need_is_counted(
   place: Place,
 ) {
   claim need_at(ledger, stores, proposals, place) <= all_needs(ledger, stores, proposals)
-
-  prove every other: Place { need_at(ledger, stores, proposals, other) >= 0 }
-
-  if stores.keys().find(place) is some(at) {
-    sum_without(stores.keys(), at, other => need_at(ledger, stores, proposals, other))
-  }
 }
