@@ -1,7 +1,8 @@
 # Notes
 
 ## Open questions about the spec
-- **Would units that were turned away have come back?** If a caller deposits only what was handed out, the rest of a burst looks just like a drain, and here it's taken as one. It's learned as a dip once a refill has covered it. So where refills wouldn't pay for a drain of that size, the store stays dry, even if keeping the burst would be cheaper. Telling the two apart would take a trial refill or a new call.
+- **Would units that were turned away have come back?** If a caller deposits only what was handed out, the rest of a burst looks just like a drain, and here it's taken as one. It's learned as a dip once a refill has covered it. So where refills wouldn't pay for a drain of that size, the store stays dry, even if keeping the burst would be cheaper. That breaks rule 8. Telling the two apart would take a trial refill or a new call.
+- **Should such a caller's dips be covered to save returns?** A missed dip is taken to leave a surplus that has to be returned, which isn't so for that caller. So a store that's asked for 20 in each period and has them, with a trip of 50, holding of 0.05 and a shortage of 0.01, keeps them and pays 5 times what running dry would. That breaks rule 9, and a new call would settle both questions.
 
 ## Rules that must always hold
 1. Transfers never create or lose a unit, counting those in transit.
@@ -25,6 +26,7 @@
 - A store that will be over its ceiling only because of units in transit waits for them. One that's over it already gives no more than leaves it its floor.
 - Units that are on their way to the pool aren't offered to a store until they arrive.
 - A short pool serves first the stores with the most to lose. Each gets its proportion, or enough to reach its floor if that's more. A part load goes only if the shortages that it could prevent cost more than its trip.
+- A pair is priced as if the pool served its receiver before any other store.
 - If a pair would cost the same as the pool, the pool is used.
 - A band is kept until the drift has moved by 2% of the variability, or another measure of the net flow by 5%, or until there's a new depth of dip, or a depth's chance has moved by a quarter.
 - Dips that differ by less than a sixteenth may all be counted as the deepest of them.

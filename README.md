@@ -74,20 +74,33 @@ With 10,000 stores and ten routes each, bench/main.stet measures about 25 ns to 
 
 Stock for bursts that have stopped is kept for one memory, and then given up as they become overdue: sooner if they were frequent, and later if a shortage is dear. A lone burst begins to fade at once. If a shortage costs 800 periods of holding, either is given up after about 200 to 400 periods.
 
-If you deposit only what a withdrawal handed out, what was turned away looks like a drain until a refill has covered it. So if trips are too dear to refill such a drain, the burst is never learned.
+## If you give back only what you were handed
+That's how a thread uses its buffers. The store can't tell that what it turned away would have come back, which has three effects:
+- What was turned away looks like a drain until a refill has covered it. If trips are too dear to refill such a drain, the store stays dry. An empty store that's asked for 20 in each period, with a trip of 50, holding of 0.05 and a shortage of 0.5, pays 10 times what keeping 20 would. It keeps the 20 if it starts with them.
+- A dip that's covered stays covered if that would save returns to the pool, though you'd cause none. So where a shortage costs less than a period's holding, a store may keep stock that isn't worth keeping.
+- Units that come back in a later period aren't a dip, and are learned as variability. The store then keeps too much, and in side experiments paid up to 15 times the best. So choose a period that's longer than most loans.
 
 ## What's proved
 - Transfers never create or lose a unit. The units in the pool, in the stores and in transit always add up to what was put in, less what was handed out.
+- Units go where the call says, and no other level or shipment changes. `deposit` and `withdraw` change the place that they name, `send` takes from the sender, `receive` gives to the receiver, and `cancel` gives back to the sender. `stock` reports those levels, and what's on its way.
+- A call that fails changes nothing, and each call that changes a reserve is refused only if it names a place or a shipment that it can't use, moves no units or more than the sender has, or would pass `max_units`. Which `Problem` it gives is only tested.
 - A return level always lies between its floor and its ceiling.
 - No transfer is proposed for a store that will be inside its band once pending transfers arrive. That also holds if the earlier proposals in the same list count as pending.
-- Proposals never take more than a place holds, take a store below its floor or fill one past its ceiling. They leave no store holding more than its ceiling.
-- A call that fails changes nothing.
+- Proposals can all be sent. They never take more than a place holds, take a store below its floor or fill one past its ceiling.
+- They leave no store holding more than its ceiling. A return takes a store to its return level, or keeps just its floor there until pending transfers arrive.
+- If the pool has enough to bring every low store to its return level, they leave no store to end up under its floor, and each refill reaches the return level.
+- A pair follows a route that's open. If that's no faster than the pool, it costs less than the pool trips of the stores that it brings inside their bands. A faster one may also count the shortages that it's estimated to prevent. How good that estimate is, and that a pair is proposed when it would pay, are only tested.
+- `propose`, `deposit`, `withdraw` and `remove_store` never panic, given arguments of their types.
+- Tuning never panics for a store with no lead time, unless it has run for 2^56 periods. With a lead time there's one more way, which is next.
+
+## What's checked at run time
+- With a lead time, tuning needs the expected drop during a delivery. Its formula uses `exp` and `erf`, which the prover can't follow. If that ever gave no number, `end_period` or `set_costs` would panic instead of setting a band. It's tested at scales from the least float to the largest flows, and through generated spells of extreme flows and costs.
 
 ## What's only tested
-- That a store under its floor gets a refill, and how a short pool is shared.
-- That a pair is cheaper than the pool, and that it follows a route.
+- How a short pool is shared, and which of several pairs is taken.
+- That a store isn't left dry if you give back only what you were handed. With generated requests, loans, costs and lead times, running dry costs at most twice all that the best fixed stock does, unless it's under 1.25 times the cost of refilling what's turned away. For six kinds of dip that come back within the period, and four sets of costs at which refills clearly pay, a store's whole cost after 600 periods is under twice the best.
 - The learning, and how good the bands are. Over nine kinds of flow and six sets of costs, a band that's tuned to a long history costs under 8% more than the best fixed band that a search finds in hindsight. A store that learns as it goes pays under 20% more, and typically 3%. Bands can be further off when a trip is so cheap that there's one nearly every period.
-- How good the bands are for deep dips. The tests replay six kinds that are regular, uneven or in bursts, with four net flows and eight sets of costs and lead times. After its first 400 periods, a store pays under 40% more than the best fixed band that a search finds in hindsight, and typically 2%. With generated dips and costs, it never pays more than double. Side experiments found two things that cost more:
+- How good the bands are for deep dips, when the deposits come whatever was turned away. The tests replay six kinds that are regular, uneven or in bursts, with four net flows and eight sets of costs and lead times. After its first 400 periods, a store pays under 40% more than the best fixed band that a search finds in hindsight, and typically 2%. With generated dips and costs, it never pays more than double. Side experiments found two things that cost more:
   - Dips with no upper limit, when a shortage costs thousands of periods of holding. Each new record is dear, and a store paid up to 3.5 times the best.
   - Rare bursts that come like clockwork in a store with a steady drift. A band can be timed to those in hindsight, and a store paid up to 2.5 times as much.
-- That the floating-point work gives a number for any flows and costs. If it didn't, tuning would panic instead of setting a band.
+- That estimates and the costs that a search compares are numbers, for any flows and costs. If one weren't, a band could be poor, but would still be in order.
