@@ -103,4 +103,4 @@ That's how a thread uses its buffers. The store can't tell that what it turned a
 - How good the bands are for deep dips, when the deposits come whatever was turned away. The tests replay six kinds that are regular, uneven or in bursts, with four net flows and eight sets of costs and lead times. After its first 400 periods, a store pays under 40% more than the best fixed band that a search finds in hindsight, and typically 2%. With generated dips and costs, it never pays more than double. Side experiments found two things that cost more:
   - Dips with no upper limit, when a shortage costs thousands of periods of holding. Each new record is dear, and a store paid up to 3.5 times the best.
   - Rare bursts that come like clockwork in a store with a steady drift. A band can be timed to those in hindsight, and a store paid up to 2.5 times as much.
-- That estimates and the costs that a search compares are numbers, for any flows and costs. If one weren't, a band could be poor, but would still be in order.
+- That a store's estimate and its band's expected cost are numbers, for any flows and costs. If one weren't, a band could be poor, but would still be in order.
