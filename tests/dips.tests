@@ -1,37 +1,9 @@
 // Stores whose units go out and come back within a period, run as a caller would run them.
 
-import reserve { Costs, Learning, Reserve, ShipmentId }
+import reserve { Costs, Learning, Reserve }
+import ./helpers { cost_of }
 
 const costs = Costs { trip: 50.0, holding: 0.05, shortage: 40.0 }
-
-// What a store pays in periods 201 to 1,200. `deposit` is given what was wanted and what was met.
-fn cost_of(prices: Costs, demand: fn(Int) -> Int, deposit: fn(Int, Int) -> Int) -> F64 {
-  var network = Reserve(1_000_000), moving = List<(ShipmentId, Int)>(), paid = 0.0
-  store = network.add_store(prices, level: 200)
-  for period in 1..=1200 {
-    wanted = demand(period)
-    met = network.withdraw(store, wanted)
-    network.deposit(store, deposit(wanted, met))
-    network.end_period()
-
-    proposals = network.propose()
-    for transfer in proposals {
-      moving.push((network.send(transfer), period + prices.lead_time))
-    }
-
-    for (id, due) in moving {
-      if due == period { network.receive(id) }
-    }
-
-    if period <= 200 { continue }
-    stock = network.stock(store)
-    paid += prices.holding * F64(stock.level + stock.incoming)
-      + prices.trip * F64(proposals.size)
-      + prices.shortage * F64(wanted - met)
-  }
-
-  paid
-}
 
 fn all_wanted(wanted: Int, _met: Int) -> Int { wanted }
 
