@@ -2,7 +2,7 @@
 // from the meaning of a band, and shares nothing with the tuner's formulas.
 
 import ./band { Band }
-import ./samples { Dipping, Shape, pattern_of }
+import ./samples { Batches, Dipping, Shape, pattern_of }
 import ./store { Learning, Store }
 import ./tuning { Costs, tune }
 
@@ -213,4 +213,58 @@ test "no store goes on running dry, or keeps stock for dips, when the other is f
 
   (paid, least) = paid_and_least(history, costs)
   expect paid <= 2.0 * least
+}
+
+type Halvings = Int where 0 <= it <= 4
+type Quarters = Int where 0 <= it <= 12
+type Quadruplings = Int where 1 <= it <= 5
+
+table TripCost | cost: F64 {
+  free         | 0.0
+  cheap        | 100.0
+  fair         | 1000.0
+  dear         | 10_000.0
+}
+
+table Wait  | periods: Int {
+  nil       | 0
+  short     | 1
+  long      | 8
+  very_long | 27
+}
+
+// Withdrawals come to 100 a period, and deposits to between none and three times that. Each side
+// comes in every period, or as seldom as once in 16. A shortage costs 4 to 1,024 periods of
+// holding.
+test "no store goes on running dry, whatever its batches, trips and lead time" (
+  deposits: Halvings,
+  withdrawals: Halvings,
+  inflow: Quarters,
+  trip: TripCost,
+  wait: Wait,
+  shortage: Quadruplings,
+) {
+  set_time_limit(120s)
+  shape = Shape.batches(
+    Batches { chance: (0.5).powi(deposits), per_period: 25.0 * F64(inflow) },
+    Batches { chance: (0.5).powi(withdrawals), per_period: 100.0 },
+  )
+
+  costs = Costs {
+    trip: trip.cost,
+    holding: 1.0,
+    shortage: (4.0).powi(shortage),
+    lead_time: wait.periods,
+  }
+
+  history = shape.history(3000, seed: 7)
+  periods = history[400..].map(flows => period_of(flows))
+  bands = bands_while_learning(history, costs)
+  paid = replay_changing(periods, costs, now => bands[400 + now])
+  if_dry_were_free =
+    replay_changing(periods, Costs { ..costs, shortage: 0.0 }, now => bands[400 + now])
+
+  least = least_cost(bands[400], periods, costs)
+  expect paid - if_dry_were_free <= 2.0 * least
+  expect paid <= 4.0 * least
 }

@@ -8,6 +8,14 @@ pub type Shape =
   | singles(deposit_chance: F64, withdrawal_chance: F64, tries: Int)
   | lumps(deposit_chance: F64, withdrawal_chance: F64, mean_size: F64)
   | out_and_back(mean: F64, deviation: F64)
+  | batches(deposits: Batches, withdrawals: Batches)
+
+// A batch comes in a period with this chance, and its size varies by a tenth either way.
+pub data Batches { chance: F64, per_period: F64 }
+
+fn Batches.draw(self, edit rng: random.Rng) -> Int {
+  if rng.chance(@chance) { whole(@per_period / @chance * (0.9 + 0.2 * rng.float())) } else { 0 }
+}
 
 // One period's flows, in order.
 pub fn Shape.draw(self, edit rng: random.Rng) -> List<Int> {
@@ -25,6 +33,10 @@ pub fn Shape.draw(self, edit rng: random.Rng) -> List<Int> {
     :out_and_back(mean, deviation) => {
       flows.push(-whole(mean + deviation * rng.normal()))
       flows.push(whole(mean + deviation * rng.normal()))
+    }
+    :batches(deposits, withdrawals) => {
+      flows.push(deposits.draw(edit rng))
+      flows.push(-withdrawals.draw(edit rng))
     }
   }
 
