@@ -136,9 +136,11 @@ fn Model.cost_with_refills(self, floor: F64, rise: F64) -> F64 {
   high_risk = @exposure.shortfall(start + @headroom + @overshoot)
   added = cycle.ends_low * low_risk + cycle.ends_high * high_risk - @exposure.shortfall(start)
 
-  // However narrow the band, there's at most one trip a period.
-  per_cycle = @trip + @shortage * max(added, 0.0)
-  @holding * (start + cycle.mean_offset) + per_cycle / max(cycle.periods, 1.0)
+  // However narrow the band, there's at most one trip a period. The walk may leave it many times in
+  // one, and the risk of every such cycle counts.
+  trips = 1.0 / max(cycle.periods, 1.0)
+  turned_away = max(added, 0.0) / cycle.periods
+  @holding * (start + cycle.mean_offset) + @trip * trips + @shortage * turned_away
 }
 
 // The cost per period of a band whose floor is 0, and whose return level is `rise`.
