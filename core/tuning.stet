@@ -80,6 +80,8 @@ type Model {
   overshoot: Distance,
   // How much further it sinks before a refill arrives.
   exposure: Exposure,
+  // How far it sinks during a wait that begins at a known level.
+  waiting: Exposure,
   // How far it sinks in any period and the wait before it.
   sinking: Exposure,
   // From the return level to the ceiling.
@@ -114,6 +116,7 @@ fn Model.new(pattern: Pattern, costs: Costs) -> Model {
       ..waiting,
       variance: waiting.variance + overshoot_caution * under.variance,
     },
+    waiting,
     sinking: Exposure(pattern, F64(costs.lead_time) + 1.0),
     headroom: max(gap - over.mean, 0.0).round(),
   }
@@ -132,8 +135,10 @@ fn Model.cost_with_refills(self, floor: F64, rise: F64) -> F64 {
   cycle = @cycle(rise, @headroom)
 
   // Waits can overlap, so a cycle is charged only for the risk that it adds to what it began with.
+  // A return adds some too, since its units are gone at once and would take a wait to get back.
+  full = start + @headroom + @overshoot
   low_risk = @exposure.shortfall(floor - @undershoot)
-  high_risk = @exposure.shortfall(start + @headroom + @overshoot)
+  high_risk = @exposure.shortfall(full) + @waiting.shortfall(start) - @waiting.shortfall(full)
   added = cycle.ends_low * low_risk + cycle.ends_high * high_risk - @exposure.shortfall(start)
 
   // However narrow the band, there's at most one trip a period. The walk may leave it many times in
