@@ -108,7 +108,7 @@ fn Model.new(pattern: Pattern, costs: Costs) -> Model {
     trip,
     holding,
     shortage: costs.shortage / largest,
-    walk,
+    walk: widened_for_falls(walk, pattern, under),
     mean_fall: pattern.fall.mean,
     undershoot: under.mean,
     overshoot: over.mean,
@@ -120,6 +120,19 @@ fn Model.new(pattern: Pattern, costs: Costs) -> Model {
     sinking: Exposure(pattern, F64(costs.lead_time) + 1.0),
     headroom: max(gap - over.mean, 0.0).round(),
   }
+}
+
+// A store that fills runs dry when large withdrawals come close together, which is far likelier
+// than a walk of the same variance makes it. This one reaches a given depth about as often as the
+// store does, by De Vylder's approximation from the skew.
+fn widened_for_falls(walk: Walk, pattern: Pattern, under: Overshoot) -> Walk {
+  Walk { drift, variance } = walk
+  if drift <= 0.0 { return walk }
+
+  // Where the flow is steady, the skew is all rounding, so the falls that were seen set a limit.
+  skew = pattern.fall.cube - pattern.rise.cube + drift * (3.0 * variance + drift * drift)
+  lump = min(max(skew, 0.0) / (3.0 * variance), under.mean - 1.0)
+  Walk { drift, variance: variance + 2.0 * drift * lump }
 }
 
 // A stay in a band that reaches `below` and `above` where the stay begins.
