@@ -50,7 +50,12 @@ pub fn Exposure.new(pattern: Pattern, periods: F64) -> Exposure {
   }
 
   fall_variance = max(pattern.fall.square - pattern.fall.mean * pattern.fall.mean, 0.0)
-  Exposure { mean: drop, variance: periods * fall_variance }
+
+  // Even steady falls give an uncertain drop, if they're offset by rises that may not come. That's
+  // limited by the walk's spread, and by the drop's lying between 0 and the sum of the falls.
+  offset = max(periods * pattern.fall.mean - drop, 0.0)
+  from_rises = min(drop * offset, periods * walk.variance) / 2.0
+  Exposure { mean: drop, variance: max(periods * fall_variance, from_rises) }
 }
 
 // The depth is taken to be logistic, which is like a normal curve with longer tails. Each step of
