@@ -133,3 +133,27 @@ test "a route is the same in both directions, and the last one that was opened c
   network.disconnect(a, b)
   expect not has_pair(network)
 }
+
+// An empty store that pays out 102 and takes in 100 in each period, and a full one.
+fn with_dips(pool_wait: Int, route: Route) -> Reserve {
+  var network = taught(1000, [(costs, 5000)]).0
+  _ = network.add_store(Costs { ..costs, lead_time: pool_wait })
+  for _ in 0..20 {
+    _ = network.withdraw(b, 102)
+    network.deposit(b, 100)
+    network.end_period()
+  }
+
+  network.receive(network.send(Transfer { from: b, to: :pool, units: 100 }))
+  network.connect(a, b, route)
+  network
+}
+
+// Waiting a period costs 2,040 in shortages, and a trip to the pool costs 50.
+test "a route isn't used if the receiver would miss a dip that the pool is in time for" {
+  expect not has_pair(with_dips(0, Route { cost: 1.0, lead_time: 1 }))
+}
+
+test "a dear route is used if it's in time for a dip that the pool would miss" {
+  expect has_pair(with_dips(1, Route { cost: 500.0 }))
+}
