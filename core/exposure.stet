@@ -75,7 +75,10 @@ pub fn Exposure.shortfall(self, level: F64) -> F64 {
 
 // The same, counting the deepest dip that's likely to come during the wait.
 pub fn shortfall_with_dips(pattern: Pattern, periods: F64, level: F64) -> F64 {
+  // What takes no time arrives before anything more is asked for.
+  if periods == 0.0 { return 0.0 }
+
   exposure = Exposure(pattern, periods)
-  dips = pattern.dips.deepest_in(max(periods, 1.0))
+  dips = pattern.dips.deepest_in(periods)
   dips.sum(dip => dip.chance * exposure.shortfall(level - dip.depth))
 }

@@ -6,8 +6,9 @@ test "a steady outflow is short by what it needs beyond its level" {
   expect exposure.shortfall(31.0).is_near(0.0, 0.001)
 }
 
-test "with no wait, only the dip within a period matters" {
-  expect shortfall_with_dips(pattern_of([[-30, 20]]), 0.0, 5.0).is_near(15.0, 0.001)
+test "a dip counts in a wait of one period, and nothing does if there's no wait" {
+  expect shortfall_with_dips(pattern_of([[-30, 20]]), 1.0, 5.0).is_near(25.0, 0.001)
+  expect shortfall_with_dips(pattern_of([[-30, 20]]), 0.0, 5.0) == 0.0
 }
 
 test "the shortfall is near what stores that are run through a wait turn away" {
