@@ -157,3 +157,14 @@ test "a route isn't used if the receiver would miss a dip that the pool is in ti
 test "a dear route is used if it's in time for a dip that the pool would miss" {
   expect has_pair(with_dips(1, Route { cost: 500.0 }))
 }
+
+// The pool is empty, and is 30 periods from the sender. The third store can restock it at once.
+test "a dear route isn't used if another store's return will let the pool help soon" {
+  var network = taught(0, [(Costs { ..costs, lead_time: 30 }, 5000), (costs, 0), (costs, 500)]).0
+  network.connect(a, b, Route { cost: 500.0 })
+  if each(false, true) {
+    _ = network.send(Transfer { from: c, to: :pool, units: 450 })
+  }
+
+  expect not has_pair(network)
+}
