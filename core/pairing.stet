@@ -3,7 +3,7 @@
 import ./ledger { Units }
 import ./rules { beats_pool, trip_spared }
 import ./store { Route, Store }
-import ./tuning { Cost }
+import ./tuning { Cost, Periods }
 
 // One end of a possible transfer. `expected` counts pending transfers.
 pub data End { store: read Store, expected: Units }
@@ -12,8 +12,8 @@ pub data Pair {
   sender: End,
   receiver: End,
   route: Route,
-  // Whether the pool has enough now to get the receiver up to its floor.
-  pool_can_help: Bool,
+  // The periods before the pool has enough to get the receiver up to its floor.
+  pool_delay: Periods,
 }
 
 // What's saved by sending these units along the route. It's negative if the pool is cheaper.
@@ -46,11 +46,7 @@ pub fn Pair.saving(self, units: Units) -> F64 {
   trips - @route.cost + (risk_by_pool - risk)
 }
 
-// If the pool has to get the units from the sender first, they go out at a later proposal.
-fn Pair.pool_wait(self) -> F64 {
-  refill = F64(@receiver.store.costs.lead_time)
-  if @pool_can_help { refill } else { F64(max(@sender.store.costs.lead_time, 1)) + refill }
-}
+fn Pair.pool_wait(self) -> F64 { F64(@pool_delay) + F64(@receiver.store.costs.lead_time) }
 
 // A store that ends up at its return level is spared a whole trip to the pool, and one that's still
 // outside its band is spared none. In between, its next trip comes that much sooner.

@@ -4,10 +4,12 @@ import ./draft { Draft }
 import ./ledger { Ledger, Place, Transfer, Units, max_units }
 import ./pairing { End, Pair }
 import ./rationing
+import ./restocking
 import ./rules {
   does_no_harm, each_is_called_for, expected_at, is_right_pair, is_whole, left_at, pool_is_ample,
 }
 import ./store { Route, Store, route_between }
+import ./tuning { Periods }
 
 pub fn plan(ledger: Ledger, stores: Map<Place, Store>) -> List<Transfer> {
   proved require is_whole(ledger, stores)
@@ -33,13 +35,14 @@ data Offer { units: Units, saving: F64 }
 // Takes the links that save most first. Each is priced again when its turn comes, since an earlier
 // one may have served one of its ends.
 fn add_pairs(edit draft: Draft) {
-  var ranked = links(draft).map(link => (link, best_offer(draft, link).saving))
+  restock = restocking.periods_until_enough(draft)
+  var ranked = links(draft).map(link => (link, best_offer(draft, link, restock).saving))
   ranked.sort_by(((_, saving)) => -saving)
 
   prove every (link, _) in ranked { is_route(draft, link) }
 
   for (link, _) in ranked {
-    offer = best_offer(draft, link)
+    offer = best_offer(draft, link, restock)
     if offer.units > 0 and offer.saving > 0.0 {
       draft.add(Transfer { from: link.from, to: link.to, units: offer.units })
     }
@@ -63,19 +66,19 @@ fn links(draft: Draft) -> List<Link> {
 
 // The trips that are saved peak where one end or the other lands on its return level, so those are
 // the two amounts to compare.
-fn best_offer(draft: Draft, link: Link) -> Offer {
+fn best_offer(draft: Draft, link: Link, restock: Periods?) -> Offer {
   proved require is_route(draft, link)
   claim if result.saving > 0.0 { may_pair(draft, link, result.units) }
 
   most = draft.most_between(link.from, link.to)
   if most == 0 { return Offer { units: 0, saving: 0.0 } }
 
-  for_receiver = offer_of(draft, link, min(draft.need(link.to), most))
-  for_sender = offer_of(draft, link, min(draft.surplus(link.from), most))
+  for_receiver = offer_of(draft, link, restock, min(draft.need(link.to), most))
+  for_sender = offer_of(draft, link, restock, min(draft.surplus(link.from), most))
   if for_receiver.saving >= for_sender.saving { for_receiver } else { for_sender }
 }
 
-fn offer_of(draft: Draft, link: Link, units: Units) -> Offer {
+fn offer_of(draft: Draft, link: Link, restock: Periods?, units: Units) -> Offer {
   proved require is_route(draft, link) and draft.need(link.to) > 0
   proved require 0 <= draft.expected(link.from) <= max_units
   claim result.units == units
@@ -85,10 +88,20 @@ fn offer_of(draft: Draft, link: Link, units: Units) -> Offer {
     sender: End { store: draft.store(link.from), expected: draft.expected(link.from) },
     receiver: End { store: draft.store(link.to), expected: draft.expected(link.to) },
     route: link.route,
-    pool_can_help: rationing.can_reach_floor(draft.request(link.to), draft.left(:pool)),
+    pool_delay: pool_delay(draft, link, restock),
   }
 
   Offer { units, saving: pair.saving(units) }
+}
+
+// A short pool has to wait for the sender's return, unless others restock it sooner. Either way,
+// the refill goes out at a later proposal.
+fn pool_delay(draft: Draft, link: Link, restock: Periods?) -> Periods {
+  proved require is_route(draft, link)
+
+  if rationing.can_reach_floor(draft.request(link.to), draft.left(:pool)) { return 0 }
+  by_sender = draft.store(link.from).costs.lead_time
+  max(min(by_sender, restock else by_sender), 1)
 }
 
 spec fn is_route(draft: Draft, link: Link) -> Bool {

@@ -26,6 +26,11 @@ pub fn can_reach_floor(request: Request, pool: Units) -> Bool {
   share(request, pool, request.need) >= request.to_floor
 }
 
+// The smallest load that gets a store up to its floor and pays for its trip.
+pub fn load_to_floor(request: Request) -> Units {
+  min(max(least_load(request), request.to_floor), request.need)
+}
+
 // A unit can save at most one shortage, so a part load has to have enough of them to beat the cost
 // of its trip. A full load is always worth it, since the band was tuned for that.
 fn least_load(request: Request) -> Units {

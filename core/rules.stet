@@ -82,8 +82,9 @@ spec fn is_right_return(
   after == store.band.return_level or after > store.band.return_level and keeps_just_its_floor
 }
 
-// A pair follows a route, and is cheaper than the pool. It may count the wait for the sender's
-// units to reach the pool only if the pool has less than the receiver needs.
+// A pair follows a route, and is cheaper than the pool. It may count a wait for the pool to be
+// restocked only if the pool has less than the receiver needs, and no longer than the sender's
+// units would take to get there.
 pub spec fn is_right_pair(
   ledger: Ledger,
   stores: Map<Place, Store>,
@@ -99,11 +100,12 @@ pub spec fn is_right_pair(
   trips = trip_spared(sender, expected_at(ledger, earlier, next.from) - next.units)
     + trip_spared(receiver, start + next.units)
   refill = F64(receiver.costs.lead_time)
-  return_and_refill = F64(max(sender.costs.lead_time, 1)) + refill
   pool_is_short = left_at(ledger, earlier, :pool) < need_at(ledger, stores, earlier, next.to)
+  longest_delay = if pool_is_short { max(sender.costs.lead_time, 1) } else { 0 }
 
-  beats_pool(route, trips, receiver, start, refill)
-    or pool_is_short and beats_pool(route, trips, receiver, start, return_and_refill)
+  any delay in 0..=longest_delay {
+    beats_pool(route, trips, receiver, start, F64(delay) + refill)
+  }
 }
 
 // The most that's saved by leaving a store at this level. Outside its band, it still needs a trip.
