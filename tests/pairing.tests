@@ -168,3 +168,8 @@ test "a dear route isn't used if another store's return will let the pool help s
 
   expect not has_pair(network)
 }
+
+test "a free route is used even if a shortage has the highest cost that there is" {
+  never_dry = Costs { ..costs, shortage: F64.max_value(), lead_time: 1 }
+  expect has_pair(linked(1_000_000, [100_000, 0], Route { cost: 0.0, lead_time: 1 }, never_dry))
+}
