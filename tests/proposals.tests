@@ -1,4 +1,4 @@
-import reserve { Costs, Learning, Place, Reserve, Transfer }
+import reserve { Costs, Learning, Place, Reserve, Route, Transfer, Units }
 import ./helpers { costs, taught }
 
 test "a store is left alone up to the edges of its band, and brought back from just past them" {
@@ -81,4 +81,45 @@ test "the last of the pool goes to the store with the most to lose" {
 test "no trip is made for too few units to pay for it" {
   expect taught(2, [(costs, 0)]).0.propose().is_empty()
   expect taught(3, [(costs, 0)]).0.propose().size == 1
+}
+
+type Wait = Int where 0 <= it <= 3
+type Price = Int where 0 <= it <= 200
+data Shop { level: u8, shortage: Price, lead_time: Wait }
+
+// The first store is full, and has a route to the second.
+fn proposals_in(
+  currency: F64,
+  pool: u8,
+  shops: [Shop],
+  price: Price,
+  wait: Wait,
+) -> List<Transfer> {
+  stores = shops.map(
+    shop => (
+      Costs {
+        trip: 50.0 * currency,
+        holding: 0.125 * currency,
+        shortage: F64(shop.shortage) * currency,
+        lead_time: shop.lead_time,
+      },
+      Units(shop.level / 8),
+    )
+  )
+
+  var network = taught(pool, stores).0
+  network.deposit(:store(1), 300)
+  network.connect(:store(1), :store(2), Route { cost: F64(price) * currency, lead_time: wait })
+  network.propose()
+}
+
+// A power of two changes no float's rounding, and this one takes the dearest cost near the limit.
+test "the currency makes no difference to what's proposed" (
+  pool: u8,
+  shops: [Shop; 4],
+  price: Price,
+  wait: Wait,
+) {
+  expect proposals_in((2.0).powi(1016), pool, shops, price, wait)
+    == proposals_in(1.0, pool, shops, price, wait)
 }
