@@ -33,17 +33,19 @@ pub fn Pair.saving(self, units: Units) -> F64 {
 
   wait = F64(@route.lead_time)
   pool_wait = @pool_wait()
-  risk_by_pool = receiver.shortage_cost(start, pool_wait)
-  risk_of_wait = receiver.shortage_cost(start, wait)
+  risk_by_pool = receiver.shortfall(start, pool_wait)
+  risk_of_wait = receiver.shortfall(start, wait)
 
   // The risks are estimates, and rounding mustn't make a wait that's no shorter look safer.
   var risk = if wait >= pool_wait { max(risk_of_wait, risk_by_pool) } else { risk_of_wait }
   if start + units < receiver.band.floor {
-    risk = max(risk, receiver.shortage_cost(start + units, pool_wait))
+    risk = max(risk, receiver.shortfall(start + units, pool_wait))
   }
 
-  proof saving_is_bounded(trips, spared, @route.cost, risk_by_pool, risk, risk_of_wait)
-  trips - @route.cost + (risk_by_pool - risk)
+  // The risks are compared in units, since the cost of each might overflow.
+  shortage = receiver.costs.shortage
+  proof saving_is_bounded(trips, spared, @route.cost, shortage, risk_by_pool, risk, risk_of_wait)
+  trips - @route.cost + shortage * (risk_by_pool - risk)
 }
 
 fn Pair.pool_wait(self) -> F64 { F64(@pool_delay) + F64(@receiver.store.costs.lead_time) }
@@ -66,13 +68,14 @@ proof fn saving_is_bounded(
   trips: F64,
   spared: F64,
   cost: Cost,
+  shortage: Cost,
   by_pool: F64,
   risk: F64,
   least_risk: F64,
 ) {
   require trips <= spared
-  claim if trips - cost + (by_pool - risk) > 0.0 and risk >= by_pool { cost < spared }
-  claim if trips - cost + (by_pool - risk) > 0.0 and risk >= least_risk {
-    spared - cost + (by_pool - least_risk) > 0.0
+  claim if trips - cost + shortage * (by_pool - risk) > 0.0 and risk >= by_pool { cost < spared }
+  claim if trips - cost + shortage * (by_pool - risk) > 0.0 and risk >= least_risk {
+    spared - cost + shortage * (by_pool - least_risk) > 0.0
   }
 }

@@ -164,12 +164,14 @@ fn low_stores(draft: Draft) -> List<Low> {
 
 spec fn is_among(place: Place, lows: [Low]) -> Bool { lows.any(low => low.place == place) }
 
-// What a store stands to lose if its refill is put off for a period.
+// What a store stands to lose if its refill is put off for a period. Only the order matters, so
+// it's the square root of that, which can't overflow.
 fn urgency(draft: Draft, place: Place) -> F64 {
   proved require draft.stores.has(place)
 
   store = draft.store(place)
-  store.shortage_cost(draft.expected(place), F64(store.costs.lead_time) + 1.0)
+  units = store.shortfall(draft.expected(place), F64(store.costs.lead_time) + 1.0)
+  store.costs.shortage.sqrt() * units.sqrt()
 }
 
 fn add_returns(edit draft: Draft) {

@@ -115,7 +115,7 @@ pub spec fn trip_spared(store: Store, level: Int) -> F64 {
 
 // Whether a route costs less than the trips that it spares. Only one that's faster than the pool
 // may add the shortages that the receiver is expected to avoid. Those estimates always return, as
-// `shortage_cost` claims.
+// `shortfall` claims.
 pub spec fn beats_pool(
   route: Route,
   trips: F64,
@@ -127,9 +127,9 @@ pub spec fn beats_pool(
 
   wait = F64(route.lead_time)
   if wait >= pool_wait { return route.cost < trips }
-  if receiver.shortage_cost(start, pool_wait) returns by_pool {
-    if receiver.shortage_cost(start, wait) returns direct {
-      trips - route.cost + (by_pool - direct) > 0.0
+  if receiver.shortfall(start, pool_wait) returns by_pool {
+    if receiver.shortfall(start, wait) returns direct {
+      trips - route.cost + receiver.costs.shortage * (by_pool - direct) > 0.0
     }
   }
 }

@@ -48,12 +48,13 @@ pub fn Store.set_costs(edit self, costs: Costs) {
   if @learner.periods > 0 { @retune() }
 }
 
-// The expected cost of running dry, if the store starts at this level and gets nothing for a time.
-pub fn Store.shortage_cost(self, level: Int, periods: F64) -> F64 {
+// The units that the store is expected to turn away, if it starts at this level and gets nothing
+// for a time.
+pub fn Store.shortfall(self, level: Int, periods: F64) -> F64 {
   claim never panics
   claim terminates
 
-  @costs.shortage * shortfall_with_dips(@learner.pattern, periods, F64(level))
+  shortfall_with_dips(@learner.pattern, periods, F64(level))
 }
 
 pub fn Store.is_warming_up(self) -> Bool { @learner.periods < @learning.warm_up }

@@ -43,5 +43,5 @@ test "the cost of a wait is near what dips turn away during one" {
   }
 
   measured = costs.shortage * F64(turned_away * wait) / F64(history.size)
-  expect (store.shortage_cost(level, F64(wait)) / measured).is_near(1.0, 0.25)
+  expect (costs.shortage * store.shortfall(level, F64(wait)) / measured).is_near(1.0, 0.25)
 }
