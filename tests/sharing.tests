@@ -43,3 +43,44 @@ test "a store isn't left under its floor so that another can go far above its ow
   expect network.band(a).floor + network.band(b).floor < 300
   expect units_for(b, network.propose()) >= network.band(b).floor
 }
+
+type Trip = Int where 0 <= it <= 2000
+type Shortage = Int where 1 <= it <= 100
+type Wait = Int where 0 <= it <= 9
+type Percent = Int where 0 <= it <= 100
+data Drawn { trip: Trip, shortage: Shortage, lead_time: Wait, drain: u8 }
+
+test "a short pool wastes nothing, and puts floors first" (drawn: [Drawn; 4], percent: Percent) {
+  var network = network_of(drawn[..].map(each => Shop {
+    costs: Costs {
+      trip: F64(each.trip),
+      holding: 0.05,
+      shortage: F64(each.shortage),
+      lead_time: each.lead_time,
+    },
+    drain: each.drain,
+  }))
+
+  lows = [1, 2, 3, 4].filter(number => network.band(:store(number)).floor > 0)
+  pool = lows.sum(number => Int(network.band(:store(number)).return_level)) * percent / 100
+  network.deposit(:pool, pool)
+  proposals = network.propose()
+  idle = pool - proposals.sum(transfer => Int(transfer.units))
+
+  // `spare` is what could go to another store without taking one under its floor or making its trip
+  // a loss.
+  var spare = idle, lacks = List<Int>()
+  for number in lows {
+    Drawn { trip, shortage, .. } = drawn[number - 1]
+    band = network.band(:store(number))
+    units = units_for(:store(number), proposals)
+    least_paying = min(trip / shortage + 1, band.return_level)
+    expect units == 0 or units >= least_paying
+    if 0 < units < band.return_level { expect idle == 0 }
+
+    spare += max(units - max(band.floor, least_paying), 0)
+    if units < band.floor { lacks.push(max(least_paying - units, 1)) }
+  }
+
+  expect lacks.all(lack => spare < lack)
+}
