@@ -84,14 +84,6 @@ pub fn Draft.most_between(self, from: Place, to: Place) -> Units {
   min(@left(from) - @store(from).band.floor, top - @expected(to))
 }
 
-pub fn Draft.total_need(self) -> i128 {
-  claim result == @all_needs()
-
-  var total: i128 = 0
-  for place, _ in @stores { total += @need(place) }
-  total
-}
-
 pub fn Draft.request(self, place: Place) -> Request {
   proved require @stores.has(place)
 

@@ -123,24 +123,11 @@ fn add_refills(edit draft: Draft) {
   claim if draft.began_ample() { draft.meets_every_need() }
 
   lows = low_stores(draft)
-  var total_need = draft.total_need()
-  for at, low in lows {
-    invariant total_need >= -at * max_units
-    invariant if draft.began_ample() {
-      draft.all_needs() <= total_need <= left_at(draft.ledger, draft.transfers, :pool)
+  shares = rationing.shares(lows.map(low => draft.request(low.place)), draft.left(:pool))
+  for at, units in shares {
+    if units > 0 {
+      draft.add(Transfer { from: :pool, to: lows[at].place, units })
     }
-
-    invariant if draft.began_ample() {
-      every place, _ in draft.stores {
-        draft.will_reach_floor(place) or is_among(place, lows[at..])
-      }
-    }
-
-    request = draft.request(low.place)
-    units = rationing.share(request, draft.left(:pool), total_need)
-    prove if draft.began_ample() { units == request.need }
-    total_need -= request.need
-    if units > 0 { draft.add(Transfer { from: :pool, to: low.place, units }) }
   }
 }
 

@@ -1,4 +1,4 @@
-// Decides how much of the pool one store gets.
+// Decides how much of the pool each low store gets.
 
 import ./ledger { Units }
 import ./tuning { Costs }
@@ -6,29 +6,60 @@ import ./tuning { Costs }
 // A store's `need` would take it to its return level, and `to_floor` would take it to its floor.
 pub data Request { need: Units, to_floor: Units, costs: Costs }
 
-// `total_need` is the need of this store and of all those that are still to be served. If the pool
-// can't cover that, a store gets its proportion, or more if that wouldn't reach its floor or pay
-// for the trip. It gets nothing if even the rest of the pool wouldn't pay for the trip.
-pub fn share(request: Request, pool: Units, total_need: i128) -> Units {
-  claim result <= pool and result <= request.need
-  claim if request.need <= total_need <= pool { result == request.need }
+// Each store in turn gets enough to reach its floor and pay for its trip, while the pool lasts. The
+// rest goes to those that are getting a trip, in proportion to what they still need.
+pub fn shares(requests: [Request], pool: Units) -> List<Units> {
+  claim result.size == requests.size and result.sum() <= pool
+  claim every i, units in result { units <= requests[i].need }
+  claim if requests.sum(request => request.need) <= pool {
+    every i, units in result { units == requests[i].need }
+  }
 
-  if total_need <= pool { return min(request.need, pool) }
+  if requests.sum(request => i128(request.need)) <= pool {
+    return requests.map(request => request.need)
+  }
 
-  least = least_load(request)
-  if pool < least { return 0 }
-  proportion = Int(i128(request.need) * pool / total_need)
-  min(max(proportion, max(least, request.to_floor)), min(request.need, pool))
+  var loads = List<Units>(), spare = pool, all_room: i128 = 0
+  for request in requests {
+    load = first_load(request, spare)
+    loads.push(load)
+    spare -= load
+    all_room += room(request, load)
+  }
+
+  for i, request in requests {
+    its_room = room(request, loads[i])
+    extra = part_of(spare, its_room, all_room)
+    loads[i] += extra
+    spare -= extra
+    all_room -= its_room
+  }
+
+  loads
 }
 
 // Whether the pool would get this store up to its floor, if no other store were served first.
 pub fn can_reach_floor(request: Request, pool: Units) -> Bool {
-  share(request, pool, request.need) >= request.to_floor
+  first_load(request, pool) >= request.to_floor
 }
 
 // The smallest load that gets a store up to its floor and pays for its trip.
 pub fn load_to_floor(request: Request) -> Units {
   min(max(least_load(request), request.to_floor), request.need)
+}
+
+fn first_load(request: Request, pool: Units) -> Units {
+  if pool < least_load(request) { 0 } else { min(load_to_floor(request), pool) }
+}
+
+// What could be added to a load. A store that's getting no trip can't be given a little more.
+fn room(request: Request, load: Units) -> Units {
+  if load == 0 { 0 } else { request.need - load }
+}
+
+// One load's part of the spare units. `all_room` is its own and that of the loads after it.
+fn part_of(spare: Units, its_room: Units, all_room: i128) -> Units {
+  if all_room <= spare { its_room } else { Int(i128(spare) * its_room / all_room) }
 }
 
 // A unit can save at most one shortage, so a part load has to have enough of them to beat the cost

@@ -1,20 +1,26 @@
 // It takes 11 units to be worth a trip.
 const costs = Costs { trip: 50.0, holding: 0.1, shortage: 5.0 }
 
-expect share(Request { need: 100, to_floor: 5, costs }, 300, 300) == 100
-expect share(Request { need: 100, to_floor: 5, costs }, 150, 300) == 50
-expect share(Request { need: 100, to_floor: 70, costs }, 150, 300) == 70
-expect share(Request { need: 100, to_floor: 70, costs }, 40, 300) == 40
-expect share(Request { need: 100, to_floor: 5, costs }, 15, 300) == 11
-expect share(Request { need: 100, to_floor: 5, costs }, 10, 300) == 0
-expect share(Request { need: 8, to_floor: 5, costs }, 10, 300) == 8
+const shallow = Request { need: 100, to_floor: 5, costs }
+const deep = Request { need: 100, to_floor: 70, costs }
+const other = Request { need: 200, to_floor: 5, costs }
+
+expect shares([shallow, other], 300) == [100, 200]
+expect shares([shallow, other], 150) == [51, 99]
+expect shares([deep, other], 150) == [79, 71]
+expect shares([other, deep], 81) == [11, 70]
+expect shares([deep, other], 40) == [40, 0]
+expect shares([shallow, other], 22) == [11, 11]
+expect shares([shallow, other], 15) == [15, 0]
+expect shares([shallow, other], 10) == [0, 0]
+expect shares([Request { ..shallow, need: 8 }, other], 10) == [8, 0]
 
 expect can_reach_floor(Request { need: 100, to_floor: 70, costs }, 70)
 expect not can_reach_floor(Request { need: 100, to_floor: 70, costs }, 69)
 expect not can_reach_floor(Request { need: 100, to_floor: 5, costs }, 10)
 
-test "any costs give a share" (request: Request, pool: Units, others: Units) {
-  expect share(request, pool, i128(request.need) + others) <= pool
+test "any costs give shares" (requests: List<Request>, pool: Units) {
+  expect shares(requests, pool).sum() <= pool
 }
 
 test "a part load goes only if the shortages that it could prevent cost more than its trip" (
@@ -27,9 +33,8 @@ test "a part load goes only if the shortages that it could prevent cost more tha
 ) {
   prices = Costs { trip: F64(trip), holding: 0.1, shortage: F64(shortage) }
   request = Request { need, to_floor: min(to_floor, need), costs: prices }
-  units = share(request, pool, i128(need) + others)
+  units = shares([request, Request { need: others, to_floor: 0, costs }], pool)[0]
   expect units == 0 or units == need or units * shortage > trip
 }
 
-expect share(Request { need: 100, to_floor: 5, costs: Costs { ..costs, shortage: 0.0 } }, 99, 100)
-  == 0
+expect shares([Request { ..shallow, costs: Costs { ..costs, shortage: 0.0 } }], 99) == [0]
