@@ -121,6 +121,10 @@ pub spec fn Draft.all_needs(self) -> Int { all_needs(@ledger, @stores, @transfer
 
 pub spec fn Draft.began_ample(self) -> Bool { pool_is_ample(@ledger, @stores) }
 
+pub spec fn Draft.has_need(self, place: Place, need: Int) -> Bool {
+  @stores.has(place) and need_at(@ledger, @stores, @transfers, place) == need
+}
+
 pub spec fn Draft.will_reach_floor(self, place: Place) -> Bool {
   @stores.get(place) is some(store) and expected_at(@ledger, @transfers, place) >= store.band.floor
 }

@@ -55,7 +55,8 @@ pub fn Exposure.new(pattern: Pattern, periods: F64) -> Exposure {
   // limited by the walk's spread, and by the drop's lying between 0 and the sum of the falls.
   offset = max(periods * pattern.fall.mean - drop, 0.0)
   from_rises = min(drop * offset, periods * walk.variance) / 2.0
-  Exposure { mean: drop, variance: max(periods * fall_variance, from_rises) }
+  from_falls = periods * fall_variance
+  Exposure { mean: drop, variance: if from_rises > from_falls { from_rises } else { from_falls } }
 }
 
 // The depth is taken to be logistic, which is like a normal curve with longer tails. Each step of

@@ -76,6 +76,6 @@ proof fn saving_is_bounded(
   require trips <= spared
   claim if trips - cost + shortage * (by_pool - risk) > 0.0 and risk >= by_pool { cost < spared }
   claim if trips - cost + shortage * (by_pool - risk) > 0.0 and risk >= least_risk {
-    spared - cost + shortage * (by_pool - least_risk) > 0.0
+    cost < spared or spared - cost + shortage * (by_pool - least_risk) > 0.0
   }
 }

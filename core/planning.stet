@@ -3,7 +3,7 @@
 import ./draft { Draft }
 import ./ledger { Ledger, Place, Transfer, Units, max_units }
 import ./pairing { End, Pair }
-import ./rationing
+import ./rationing { Request }
 import ./restocking
 import ./rules {
   does_no_harm, each_is_called_for, expected_at, is_right_pair, is_whole, left_at, pool_is_ample,
@@ -117,24 +117,38 @@ spec fn may_pair(draft: Draft, link: Link, units: Units) -> Bool {
   })
 }
 
-data Low { place: Place, urgency: F64 }
+data Low { place: Place, request: Request, urgency: F64 }
 
 fn add_refills(edit draft: Draft) {
   claim if draft.began_ample() { draft.meets_every_need() }
 
   lows = low_stores(draft)
-  shares = rationing.shares(lows.map(low => draft.request(low.place)), draft.left(:pool))
-  for at, units in shares {
-    if units > 0 {
-      draft.add(Transfer { from: :pool, to: lows[at].place, units })
+  shares = rationing.shares(lows.map(low => low.request), draft.left(:pool))
+  for at, low in lows {
+    invariant shares[at..].sum() <= left_at(draft.ledger, draft.transfers, :pool)
+    invariant every i in at..lows.size { draft.has_need(lows[i].place, lows[i].request.need) }
+    invariant if draft.began_ample() {
+      every place, _ in draft.stores {
+        draft.will_reach_floor(place) or is_among(place, lows[at..])
+      }
     }
+
+    units = shares[at]
+    prove units <= low.request.need and draft.has_need(low.place, low.request.need)
+    prove if draft.began_ample() { units == low.request.need }
+    if units > 0 { draft.add(Transfer { from: :pool, to: low.place, units }) }
   }
 }
 
 // The stores with the most to lose come first, in case the pool runs out.
 fn low_stores(draft: Draft) -> List<Low> {
-  claim every low in result { draft.stores.has(low.place) }
+  claim every low in result { draft.has_need(low.place, low.request.need) }
   claim every place, _ in draft.stores { draft.will_reach_floor(place) or is_among(place, result) }
+  claim every i, one in result {
+    every j, other in result { i == j or one.place != other.place }
+  }
+
+  claim result.sum(low => low.request.need) == draft.all_needs()
 
   var found = List<Low>()
   for place, _ in draft.stores {
@@ -142,7 +156,11 @@ fn low_stores(draft: Draft) -> List<Low> {
       _rest.has(other) or draft.will_reach_floor(other) or is_among(other, found)
     }
 
-    if draft.need(place) > 0 { found.push(Low { place, urgency: urgency(draft, place) }) }
+    invariant every low in found { not _rest.has(low.place) }
+
+    if draft.need(place) > 0 {
+      found.push(Low { place, request: draft.request(place), urgency: urgency(draft, place) })
+    }
   }
 
   found.sort_by(low => -low.urgency)

@@ -19,20 +19,31 @@ pub fn shares(requests: [Request], pool: Units) -> List<Units> {
     return requests.map(request => request.need)
   }
 
-  var loads = List<Units>(), spare = pool, all_room: i128 = 0
+  // A store that's getting no trip has no room for a little more.
+  var loads = List<Units>(), rooms = List<Units>(), spare = pool
   for request in requests {
+    invariant loads.sum() + spare == pool
+    invariant rooms.size == loads.size
+    invariant every i, load in loads { load + rooms[i] <= requests[i].need }
+
     load = first_load(request, spare)
     loads.push(load)
+    rooms.push(if load == 0 { 0 } else { request.need - load })
     spare -= load
-    all_room += room(request, load)
   }
 
-  for i, request in requests {
-    its_room = room(request, loads[i])
-    extra = part_of(spare, its_room, all_room)
-    loads[i] += extra
+  var all_room = rooms.sum(room => i128(room))
+  for at, room in rooms {
+    invariant loads.sum() + spare == pool and loads.size == requests.size
+    invariant all_room == rooms[at..].sum()
+    invariant every i, load in loads {
+      load + (if i < at { 0 } else { rooms[i] }) <= requests[i].need
+    }
+
+    extra = part_of(spare, room, all_room)
+    loads[at] += extra
     spare -= extra
-    all_room -= its_room
+    all_room -= room
   }
 
   loads
@@ -52,14 +63,12 @@ fn first_load(request: Request, pool: Units) -> Units {
   if pool < least_load(request) { 0 } else { min(load_to_floor(request), pool) }
 }
 
-// What could be added to a load. A store that's getting no trip can't be given a little more.
-fn room(request: Request, load: Units) -> Units {
-  if load == 0 { 0 } else { request.need - load }
-}
+// One load's part of the spare units. `all_room` is its own room and that of the loads after it.
+fn part_of(spare: Units, room: Units, all_room: i128) -> Units {
+  proved require room <= all_room
+  claim result <= spare and result <= room
 
-// One load's part of the spare units. `all_room` is its own and that of the loads after it.
-fn part_of(spare: Units, its_room: Units, all_room: i128) -> Units {
-  if all_room <= spare { its_room } else { Int(i128(spare) * its_room / all_room) }
+  if all_room <= spare { room } else { Int(i128(spare) * room / all_room) }
 }
 
 // A unit can save at most one shortage, so a part load has to have enough of them to beat the cost
