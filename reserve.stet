@@ -14,7 +14,7 @@ import ./core/planning
 import ./core/rules {
   does_no_harm, each_is_called_for, expected_at, is_inside, left_at, pool_is_ample,
 }
-import ./core/store { Store, only_rejoins, route_between }
+import ./core/store { Store, keeps_prices, only_rejoins, route_between }
 import ./core/tuning
 
 pub const max_units = ledger.max_units
@@ -75,6 +75,9 @@ pub fn Reserve.add_store(
   claim if succeeds { not (old @ledger).stocks.has(result) and @stores.has(result) }
   claim if succeeds { only_changes(old @ledger, @ledger, result, level) }
   claim identical(@in_transit(), (old self).in_transit())
+  claim if succeeds {
+    identical(@stores[result].costs, costs) and @stores[result].routes.is_empty()
+  }
 
   place = @ledger.open_store(level)
   @stores[place] = Store(costs, learning)
@@ -164,6 +167,7 @@ pub fn Reserve.deposit(edit self, place: Place, units: Units) fails Problem {
   claim if fails { identical(self, old self) } else { @total() == (old self).total() + units }
   claim if succeeds { only_changes(old @ledger, @ledger, place, units) }
   claim identical(@in_transit(), (old self).in_transit())
+  claim keeps_prices(old @stores, @stores)
   claim never panics
 
   @ledger.deposit(place, units)
@@ -178,6 +182,7 @@ pub fn Reserve.withdraw(edit self, place: Place, wanted: Units) -> Units fails P
   claim if succeeds { result == min(wanted, (old @ledger).held(place)) }
   claim if succeeds { only_changes(old @ledger, @ledger, place, -result) }
   claim identical(@in_transit(), (old self).in_transit())
+  claim keeps_prices(old @stores, @stores)
   claim never panics
 
   units = @ledger.withdraw(place, wanted)
@@ -188,6 +193,7 @@ pub fn Reserve.withdraw(edit self, place: Place, wanted: Units) -> Units fails P
 // Learns from the flows since the last call, and tunes every band. Call it for quiet periods too.
 pub fn Reserve.end_period(edit self) {
   claim identical(@ledger, old @ledger)
+  claim keeps_prices(old @stores, @stores)
   claim never panics except [tuning.drop_is_not_a_number, flow.too_many_periods]
 
   for _, edit each in @stores { each.end_period() }

@@ -90,3 +90,12 @@ pub spec fn only_rejoins(
     }
   }
 }
+
+// Whether every store still has the costs and the routes that the caller gave it.
+pub spec fn keeps_prices(before: Map<Place, Store>, after: Map<Place, Store>) -> Bool {
+  every place, was in before {
+    after.get(place) is some(now)
+      and identical(now.costs, was.costs)
+      and identical(now.routes, was.routes)
+  }
+}
