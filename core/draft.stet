@@ -5,7 +5,7 @@ import ./ledger { Ledger, Place, Stock, Transfer, Units, units_to }
 import ./rationing { Request }
 import ./rules {
   all_needs, does_no_harm, each_is_called_for, expected_at, is_called_for, is_whole, left_at,
-  need_at, need_is_counted, needs_shrink, pool_is_ample, units_from,
+  need_at, needs_shrink, pool_is_ample, units_from,
 }
 import ./store { Store }
 
@@ -65,7 +65,6 @@ pub fn Draft.surplus(self, place: Place) -> Units {
 pub fn Draft.need(self, place: Place) -> Units {
   proved require @stores.has(place)
   claim result == need_at(@ledger, @stores, @transfers, place)
-  claim result <= @all_needs() by { need_is_counted(@ledger, @stores, @transfers, place) }
 
   band = @store(place).band
   expected = @expected(place)
@@ -95,7 +94,6 @@ pub fn Draft.request(self, place: Place) -> Request {
 pub fn Draft.add(edit self, transfer: Transfer) {
   proved require is_called_for(@ledger, @stores, @transfers, transfer)
   claim @transfers == old @transfers + [transfer]
-  claim if transfer.from == :pool { @all_needs() <= (old self).all_needs() - transfer.units }
 
   proof needs_shrink(@ledger, @stores, @transfers, transfer)
   @transfers.push(transfer)

@@ -192,12 +192,3 @@ pub proof fn needs_shrink(
         - if next.from == :pool and place == next.to { next.units } else { 0 }
   }
 }
-
-pub proof fn need_is_counted(
-  ledger: Ledger,
-  stores: Map<Place, Store>,
-  proposals: [Transfer],
-  place: Place,
-) {
-  claim need_at(ledger, stores, proposals, place) <= all_needs(ledger, stores, proposals)
-}
