@@ -35,7 +35,11 @@ pub fn shares(requests: [Request], pool: Units) -> List<Units> {
   var all_room = rooms.sum(room => i128(room))
   for at, room in rooms {
     invariant loads.sum() + spare == pool and loads.size == requests.size
+
+    // The last load with any room therefore gets all that's still spare.
     invariant all_room == rooms[at..].sum()
+
+    // A load that hasn't had its turn still has all of its room.
     invariant every i, load in loads {
       load + (if i < at { 0 } else { rooms[i] }) <= requests[i].need
     }
