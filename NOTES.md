@@ -1,8 +1,11 @@
 # Notes
 
 ## Open questions about the spec
-- **Would units that were turned away have come back?** If a caller deposits only what was handed out, the rest of a burst looks just like a drain, and here it's taken as one. It's learned as a dip once a refill has covered it. So where refills wouldn't pay for a drain of that size, the store stays dry, even if keeping the burst would be cheaper. That breaks rule 8. Telling the two apart would take a trial refill or a new call.
+- **Would units that were turned away have come back?** If a caller deposits only what was handed out, the rest of a burst looks just like a drain, and here it's taken as one. It's learned as a dip once a refill has covered it. So where refills wouldn't pay for a drain of that size, the store stays dry, even if keeping the burst would be cheaper. That breaks rule 8, and has no limit: a thread that borrows one buffer a period, with a trip of 50, holding of 0.05 and a shortage of 2, never gets it and pays 40 times the best. Telling the two apart would take a trial refill or a new call.
 - **Should such a caller's dips be covered to save returns?** A missed dip is taken to leave a surplus that has to be returned, which isn't so for that caller. So a store that's asked for 20 in each period and has them, with a trip of 50, holding of 0.05 and a shortage of 0.01, keeps them and pays 5 times what running dry would. That breaks rule 9, and a new call would settle both questions.
+- **Should cycles that last several periods be learned?** They're seen as variability, which breaks rule 8. A drawer that pays out 100 an hour for 12 hours and takes it back over the next 12 runs dry every day, and pays 12 times the best (trip 500, holding 0.05, shortage 50, lead time 5). Loans that outlast a period err the other way. Today the caller has to choose a longer period. The alternative is to learn dips across periods.
+- **Should a store that a short pool won't reach use a dear route?** A pair is priced as if the pool served its receiver before any other store, which keeps rule 6 safe. So if another store gets the pool's last units, the receiver waits for a return even where a route was cheaper. Pricing by the real shares would mend that, but could make a dear pair that an earlier pair had made needless.
+- **Must the set of pairs be the cheapest?** The best pair is taken first. With two full stores and two low ones, that can cost 101 where 4 would do. The alternative is a matching, which is slower.
 
 ## Rules that must always hold
 1. Transfers never create or lose a unit, counting those in transit.
@@ -25,8 +28,8 @@
 - A store that nobody uses is emptied once it has warmed up.
 - A store that will be over its ceiling only because of units in transit waits for them. One that's over it already gives no more than leaves it its floor.
 - Units that are on their way to the pool aren't offered to a store until they arrive.
-- A short pool serves first the stores with the most to lose. Each gets its proportion, or enough to reach its floor if that's more. A part load goes only if the shortages that it could prevent cost more than its trip.
-- A pair is priced as if the pool served its receiver before any other store.
+- A short pool takes stores to their floors first, starting with those that have the most to lose. A part load goes only if the shortages that it could prevent cost more than its trip. The rest goes to the stores that are getting a trip, in proportion to what they still need.
+- If the pool can't get a pair's receiver to its floor, it's taken to wait for the sender's return, or less if other returns are sure to give it enough for every low store. A return that's in transit is taken to need its whole lead time.
 - If a pair would cost the same as the pool, the pool is used.
 - A band is kept until the drift has moved by 2% of the variability, or another measure of the net flow by 5%, or until there's a new depth of dip, or a depth's chance has moved by a quarter.
 - Dips that differ by less than a sixteenth may all be counted as the deepest of them.

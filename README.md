@@ -60,14 +60,14 @@ A `Place` is `:pool`, or a store that `add_store` returned. A call that's refuse
 | `receive(shipment)`, `cancel(shipment)` | Gives its units to the receiver, or back to the sender. |
 | `band(store)`, `estimate(store)`, `stock(place)`, `in_transit()`, `total()` | Say how things stand. |
 
-A Reserve is a plain value in memory, with no clock, files or locks. Tasks that share one need to keep it in a shared type.
+A Reserve is a plain value in memory, with no clock, files or locks. Tasks that share one need to keep it in a shared type. Places and shipment ids are numbered within one reserve, so another reserve would take them for its own.
 
 ## How it decides
-- **A band** is the one with the least expected cost per period, taking the level as a random walk with drift. That's the cash model of Miller and Orr, extended for drift, lead times and lumpy flows. If refills wouldn't pay, the floor is 0. The model doesn't learn seasons or weekdays, and sees them as variability.
+- **A band** is the one with the least expected cost per period, taking the level as a random walk with drift. That's the cash model of Miller and Orr, extended for drift, lead times and lumpy flows. If refills wouldn't pay, the floor is 0. The model doesn't learn seasons or weekdays, and sees them as variability. A store whose flow goes out for many periods and then comes back can run dry in every cycle, so choose a period that holds a whole one.
 - **A dip** is units that go out and come back within a period. A store learns how often its dips reach each depth, and its band is raised to cover them as far as that's cheaper than running dry and then returning what comes back.
 - **A pair** is proposed if its route costs less than it saves. That counts the trips to the pool that each store is spared, less a part for leaving one away from its return level, and the change in the risk of running dry during the wait. The best pair is taken first, so the whole set isn't always the cheapest possible.
 
-With 10,000 stores and ten routes each, bench/main.stet measures about 25 ns to report a flow, 0.2 s to end a period and 4 ms to propose.
+With 10,000 stores and ten routes each, bench/main.stet measures about 45 ns to report a flow, 0.4 s to end a period and 5 ms to propose.
 
 ## Bursts that are too rare to learn
 **A burst has to come at least once in every `memory` periods,** which is 200 by default. A rarer one may be forgotten before the next, and the store then runs dry each time, after holding stock for a while in vain. For those, give the store a longer memory. A dip that's deeper than any it remembers is never foreseen.
@@ -84,12 +84,12 @@ That's how a thread uses its buffers. The store can't tell that what it turned a
 - Transfers never create or lose a unit. The units in the pool, in the stores and in transit always add up to what was put in, less what was handed out.
 - Units go where the call says, and no other level or shipment changes. `deposit` and `withdraw` change the place that they name, `send` takes from the sender, `receive` gives to the receiver, and `cancel` gives back to the sender. `stock` reports those levels, and what's on its way.
 - A call that fails changes nothing, and each call that changes a reserve is refused only if it names a place or a shipment that it can't use, moves no units or more than the sender has, or would pass `max_units`. Which `Problem` it gives is only tested.
-- A return level always lies between its floor and its ceiling.
+- A return level always lies between its floor and its ceiling. Nothing else about a band is proved.
 - No transfer is proposed for a store that will be inside its band once pending transfers arrive. That also holds if the earlier proposals in the same list count as pending.
 - Proposals can all be sent. They never take more than a place holds, take a store below its floor or fill one past its ceiling.
 - They leave no store holding more than its ceiling. A return takes a store to its return level, or keeps just its floor there until pending transfers arrive.
 - If the pool has enough to bring every low store to its return level, they leave no store to end up under its floor, and each refill reaches the return level.
-- A pair follows a route that's open. If that's no faster than the pool, it costs less than the pool trips of the stores that it brings inside their bands. A faster one may also count the shortages that it's estimated to prevent. How good that estimate is, and that a pair is proposed when it would pay, are only tested.
+- A pair follows a route that's open, and costs less than the pool trips of the stores that it brings inside their bands. A route that's faster than the pool may also count the shortages that it's estimated to prevent. That proof leaves out what a slower route loses in shortages, how good the estimate is, how soon a short pool is restocked, and whether a pair is proposed when it would pay. Those are only tested.
 - `propose`, `deposit`, `withdraw` and `remove_store` never panic, given arguments of their types.
 - Tuning never panics for a store with no lead time, unless it has run for 2^56 periods. With a lead time there's one more way, which is next.
 
@@ -97,9 +97,13 @@ That's how a thread uses its buffers. The store can't tell that what it turned a
 - With a lead time, tuning needs the expected drop during a delivery. Its formula uses `exp` and `erf`, which the prover can't follow. If that ever gave no number, `end_period` or `set_costs` would panic instead of setting a band. It's tested at scales from the least float to the largest flows, and through generated spells of extreme flows and costs.
 
 ## What's only tested
-- How a short pool is shared, and which of several pairs is taken.
+- How a short pool is shared: floors come first, and no unit sits idle while a load has room for it.
+- That a pair is proposed just when it turns out cheaper than the pool, for one low store with steady flows, and which of several pairs is taken.
 - That a store isn't left dry if you give back only what you were handed. With generated requests, loans, costs and lead times, running dry costs at most twice all that the best fixed stock does, unless it's under 1.25 times the cost of refilling what's turned away. For six kinds of dip that come back within the period, and four sets of costs at which refills clearly pay, a store's whole cost after 600 periods is under twice the best.
-- The learning, and how good the bands are. Over nine kinds of flow and six sets of costs, a band that's tuned to a long history costs under 8% more than the best fixed band that a search finds in hindsight. A store that learns as it goes pays under 20% more, and typically 3%. Bands can be further off when a trip is so cheap that there's one nearly every period.
+- The learning, and how good the bands are. Over nine kinds of flow and six sets of costs, a band that's tuned to a long history costs under 8% more than the best fixed band that a search finds in hindsight. A store that learns as it goes pays under 20% more, and typically 3%.
+- How good the bands are for flows that come in batches, with trips from free to dear, lead times up to 27 and shortages that cost up to 1,024 periods of holding. Running dry costs at most twice all that the best fixed band does. The whole cost is at most 4 times the best, and typically 8% over it. It's furthest off when trips are nearly free, where a store keeps more than it needs. Side experiments found two things that cost more than is typical:
+  - Withdrawals with no upper limit, when a shortage costs 10,000 periods of holding. A store paid up to 8 times the best.
+  - Rare large withdrawals, when a shortage costs less than a period's holding. The ceiling is too high, and a store paid up to 3 times the best.
 - How good the bands are for deep dips, when the deposits come whatever was turned away. The tests replay six kinds that are regular, uneven or in bursts, with four net flows and eight sets of costs and lead times. After its first 400 periods, a store pays under 40% more than the best fixed band that a search finds in hindsight, and typically 2%. With generated dips and costs, it never pays more than double. Side experiments found two things that cost more:
   - Dips with no upper limit, when a shortage costs thousands of periods of holding. Each new record is dear, and a store paid up to 3.5 times the best.
   - Rare bursts that come like clockwork in a store with a steady drift. A band can be timed to those in hindsight, and a store paid up to 2.5 times as much.
