@@ -8,11 +8,11 @@
 - **Must the set of pairs be the cheapest?** The best pair is taken first. With two full stores and two low ones, that can cost 101 where 4 would do. The alternative is a matching, which is slower.
 
 ## Rules that must always hold
-1. Transfers never create or lose a unit, counting those in transit.
+1. No unit is created or lost, counting those in transit and on loan.
 2. A store's return level lies between its floor and its ceiling.
 3. No transfer is proposed for a store that will be inside its band once pending transfers arrive.
 4. Whatever is proposed can be sent, and doesn't push a store out of the other side of its band.
-5. A store that holds more than its ceiling gets a proposal, and so does one that will be under its floor, if the pool can meet every need.
+5. A store that holds more than its ceiling gets a proposal if it has any units on hand, and so does one that will be under its floor, if the pool can meet every need.
 6. Two stores are paired only when that's cheaper than going through the pool.
 7. A call that's refused changes nothing.
 8. A store doesn't go on running dry, in a way that it has seen many times, when keeping more would cost far less.
@@ -20,6 +20,8 @@
 
 ## Other rules
 - A withdrawal that can't be met is lost, so a level is never negative.
+- Units on loan are still their store's, and count toward its band. So a store that's over its ceiling may give them up in several trips, as they come back.
+- A loan may ask for no units, and is open like any other.
 - A transfer is pending once it's sent, so the user may turn a proposal down.
 - The pool is finite, so a store below its floor may get less than it needs, or nothing.
 - Both ends of a pair must be outside their bands: one will be under its floor, and the other holds more than its ceiling.

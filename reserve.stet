@@ -1,7 +1,7 @@
 // Tunes when a local store should refill from or return to a central pool, and by how much.
 //
-// Report each deposit and withdrawal, and call `end_period` at a steady pace, such as once an hour.
-// Every rate and every lead time is in those periods.
+// Report each deposit, withdrawal and loan, and call `end_period` at a steady pace, such as once an
+// hour. Every rate and every lead time is in those periods.
 
 pub module
 
@@ -9,10 +9,10 @@ must only panic explicitly
 
 import ./core/band
 import ./core/flow
-import ./core/ledger { Ledger, keeps_other_shipments, only_changes, units_to }
+import ./core/ledger { Ledger, keeps_other_loans, keeps_other_shipments, only_changes, units_to }
 import ./core/planning
 import ./core/rules {
-  does_no_harm, each_is_called_for, expected_at, is_inside, left_at, pool_is_ample,
+  does_no_harm, each_is_called_for, expected_at, is_inside, left_at, owned_at, pool_is_ample,
 }
 import ./core/store { Store, keeps_prices, only_rejoins, route_between }
 import ./core/tuning
@@ -24,6 +24,8 @@ pub type Cost = tuning.Cost
 pub type Costs = tuning.Costs
 pub type HoldingCost = tuning.HoldingCost
 pub type Learning = store.Learning
+pub type Loan = ledger.Loan
+pub type LoanId = ledger.LoanId
 pub type Memory = flow.Memory
 pub type Periods = tuning.Periods
 pub type Place = ledger.Place
@@ -75,6 +77,7 @@ pub fn Reserve.add_store(
   claim if succeeds { not (old @ledger).stocks.has(result) and @stores.has(result) }
   claim if succeeds { only_changes(old @ledger, @ledger, result, level) }
   claim identical(@in_transit(), (old self).in_transit())
+  claim identical(@ledger.loans, old @ledger.loans)
   claim if succeeds {
     identical(@stores[result].costs, costs) and @stores[result].routes.is_empty()
   }
@@ -84,8 +87,8 @@ pub fn Reserve.add_store(
   place
 }
 
-// Removes a store and its routes. It has to be empty, with no shipment in transit to it or from it.
-// Its place is never used again.
+// Removes a store and its routes. It has to be empty, with no open loan, and no shipment in transit
+// to it or from it. Its place is never used again.
 pub fn Reserve.remove_store(edit self, place: Place) fails Problem {
   claim succeeds == ((old @stores).has(place) and (old @ledger).is_idle(place))
   claim if fails { identical(self, old self) } else { @total() == (old self).total() }
@@ -94,6 +97,7 @@ pub fn Reserve.remove_store(edit self, place: Place) fails Problem {
   }
 
   claim identical(@in_transit(), (old self).in_transit())
+  claim identical(@ledger.loans, old @ledger.loans)
   claim never panics
 
   // Only its own routes go with it.
@@ -167,6 +171,7 @@ pub fn Reserve.deposit(edit self, place: Place, units: Units) fails Problem {
   claim if fails { identical(self, old self) } else { @total() == (old self).total() + units }
   claim if succeeds { only_changes(old @ledger, @ledger, place, units) }
   claim identical(@in_transit(), (old self).in_transit())
+  claim identical(@ledger.loans, old @ledger.loans)
   claim keeps_prices(old @stores, @stores)
   claim never panics
 
@@ -182,12 +187,50 @@ pub fn Reserve.withdraw(edit self, place: Place, wanted: Units) -> Units fails P
   claim if succeeds { result == min(wanted, (old @ledger).held(place)) }
   claim if succeeds { only_changes(old @ledger, @ledger, place, -result) }
   claim identical(@in_transit(), (old self).in_transit())
+  claim identical(@ledger.loans, old @ledger.loans)
   claim keeps_prices(old @stores, @stores)
   claim never panics
 
   units = @ledger.withdraw(place, wanted)
   if edit @stores.get(place) is some(found) { found.note_withdrawal(wanted) }
   units
+}
+
+// Reports that units were asked of a store and will come back. The loan says how many were handed
+// out, and is open even if that's none. They're still the store's, but aren't on hand.
+pub fn Reserve.lend(edit self, place: Place, wanted: Units) -> Loan fails Problem {
+  claim succeeds == (old @stores).has(place)
+  claim if fails { identical(self, old self) } else { @total() == (old self).total() }
+  claim if succeeds {
+    result.store == place and result.units == min(wanted, (old @ledger).held(place))
+  }
+
+  claim if succeeds { only_changes(old @ledger, @ledger, place, -result.units) }
+  claim if succeeds {
+    not (old @ledger.loans).has(result.id) and @ledger.loans.get(result.id) == result
+  }
+
+  claim if succeeds { keeps_other_loans(old @ledger, @ledger, result.id) }
+  claim identical(@in_transit(), (old self).in_transit())
+  claim keeps_prices(old @stores, @stores)
+
+  @ledger.lend(place, wanted)
+}
+
+// Reports that a loan's units are back, or would have been if it had got any. Just those that were
+// handed out go back to its store.
+pub fn Reserve.end_loan(edit self, id: LoanId) fails Problem {
+  claim succeeds == (old @ledger.loans).has(id)
+  claim if fails { identical(self, old self) } else { @total() == (old self).total() }
+  claim if (old @ledger.loans).get(id) is some(loan) {
+    only_changes(old @ledger, @ledger, loan.store, loan.units)
+  }
+
+  claim not @ledger.loans.has(id) and keeps_other_loans(old @ledger, @ledger, id)
+  claim identical(@in_transit(), (old self).in_transit())
+  claim keeps_prices(old @stores, @stores)
+
+  _ = @ledger.end_loan(id)
 }
 
 // Learns from the flows since the last call, and tunes every band. Call it for quiet periods too.
@@ -218,8 +261,10 @@ pub fn Reserve.propose(self) -> List<Transfer> {
   claim each_is_called_for(@ledger, @stores, result)
   claim every place, store in @stores { does_no_harm(@ledger, result, place, store.band) }
 
-  // No store is left holding more than its ceiling.
-  claim every place, store in @stores { left_at(@ledger, result, place) <= store.band.ceiling }
+  // No store is left over its ceiling, unless all that it has left is on loan.
+  claim every place, store in @stores {
+    owned_at(@ledger, result, place) <= max(store.band.ceiling, @ledger.lent(place))
+  }
 
   // No store is left to end up under its floor, if the pool can meet every need.
   claim if pool_is_ample(@ledger, @stores) {
@@ -247,6 +292,7 @@ pub fn Reserve.send(edit self, transfer: Transfer) -> ShipmentId fails Problem {
 
   // Nothing is learned from a transfer, here or when it ends.
   claim identical(@stores, old @stores)
+  claim identical(@ledger.loans, old @ledger.loans)
 
   @ledger.send(transfer)
 }
@@ -261,6 +307,7 @@ pub fn Reserve.receive(edit self, id: ShipmentId) fails Problem {
 
   claim not @in_transit().has(id) and keeps_other_shipments(old @ledger, @ledger, id)
   claim identical(@stores, old @stores)
+  claim identical(@ledger.loans, old @ledger.loans)
 
   @ledger.settle(id, :arrived)
 }
@@ -275,16 +322,18 @@ pub fn Reserve.cancel(edit self, id: ShipmentId) fails Problem {
 
   claim not @in_transit().has(id) and keeps_other_shipments(old @ledger, @ledger, id)
   claim identical(@stores, old @stores)
+  claim identical(@ledger.loans, old @ledger.loans)
 
   @ledger.settle(id, :turned_back)
 }
 
-// The units that are at a store or in the pool, and those on their way there.
+// The units that a store or the pool has on hand, on their way to it and on loan.
 pub fn Reserve.stock(self, place: Place) -> Stock fails Problem {
   // This is the level that the other calls' claims speak of.
   claim succeeds == (place == :pool or @stores.has(place))
   claim if succeeds { result.level == @ledger.held(place) }
   claim if succeeds { result.incoming == units_to(@in_transit().values(), place) }
+  claim if succeeds { result.on_loan == @ledger.lent(place) }
 
   @ledger.stock(place)
 }
@@ -309,10 +358,12 @@ pub fn Reserve.in_transit(self) -> read Map<ShipmentId, Transfer> {
   @ledger.in_transit
 }
 
-// All the units in the pool, in the stores and in transit.
+// All the units in the pool, in the stores, in transit and on loan.
 pub fn Reserve.total(self) -> Units {
   claim result
-    == @ledger.stocks.values().sum(at => at.level) + @in_transit().values().sum(sent => sent.units)
+    == @ledger.stocks.values().sum(at => at.level)
+      + @in_transit().values().sum(sent => sent.units)
+      + @ledger.loans.values().sum(loan => loan.units)
 
   @ledger.total
 }

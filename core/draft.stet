@@ -5,7 +5,7 @@ import ./ledger { Ledger, Place, Stock, Transfer, Units, units_to }
 import ./rationing { Request }
 import ./rules {
   all_needs, does_no_harm, each_is_called_for, expected_at, is_called_for, is_whole, left_at,
-  need_at, needs_shrink, pool_is_ample, units_from,
+  need_at, needs_shrink, owned_at, pool_is_ample, units_from,
 }
 import ./store { Store }
 
@@ -34,7 +34,7 @@ pub fn Draft.new(ledger: Ledger, stores: Map<Place, Store>) -> Draft {
   Draft { ledger, stores, transfers: [], taken: Map(), brought: Map() }
 }
 
-// What a place has left once the proposals so far have been sent.
+// What a place has left on hand once the proposals so far have been sent.
 pub fn Draft.left(self, place: Place) -> Units {
   proved require @ledger.stocks.has(place)
   claim result == left_at(@ledger, @transfers, place)
@@ -42,23 +42,37 @@ pub fn Draft.left(self, place: Place) -> Units {
   @stock(place).level - (@taken.get(place) else 0)
 }
 
-// What a store will have once those, and all that's in transit, have arrived.
+// The same, with what it has on loan.
+pub fn Draft.owned(self, place: Place) -> Units {
+  proved require @ledger.stocks.has(place)
+  claim result == owned_at(@ledger, @transfers, place)
+
+  @left(place) + @stock(place).on_loan
+}
+
+// What a store will own once those, and all that's in transit, have arrived.
 pub fn Draft.expected(self, place: Place) -> Int {
   proved require @stores.has(place)
   claim result == expected_at(@ledger, @transfers, place)
 
-  @left(place) + @stock(place).incoming + (@brought.get(place) else 0)
+  @owned(place) + @stock(place).incoming + (@brought.get(place) else 0)
 }
 
-// What would bring a store down to its return level, or 0 if it isn't over its ceiling. Units that
-// are still on their way can't be sent on, so it keeps its floor until they come.
+// What would bring a store down to its return level, or 0 if it isn't over its ceiling.
 pub fn Draft.surplus(self, place: Place) -> Units {
   proved require @stores.has(place)
 
   band = @store(place).band
-  left = @left(place)
-  if left <= band.ceiling { return 0 }
-  min(@expected(place) - band.return_level, left - band.floor)
+  if @owned(place) <= band.ceiling { return 0 }
+  min(@expected(place) - band.return_level, @most_from(place))
+}
+
+// Units on loan can't be sent. Nor can those that are on their way, so a store keeps its floor
+// until they come.
+fn Draft.most_from(self, place: Place) -> Int {
+  proved require @stores.has(place)
+
+  min(@left(place), @owned(place) - @store(place).band.floor)
 }
 
 // What would bring a store up to its return level, or 0 if it won't be under its floor.
@@ -80,7 +94,7 @@ pub fn Draft.most_between(self, from: Place, to: Place) -> Units {
   // A store that has no ceiling yet would otherwise look like a free place to leave anything.
   receiver = @store(to)
   top = if receiver.is_warming_up() { receiver.band.return_level } else { receiver.band.ceiling }
-  min(@left(from) - @store(from).band.floor, top - @expected(to))
+  min(@most_from(from), top - @expected(to))
 }
 
 pub fn Draft.request(self, place: Place) -> Request {

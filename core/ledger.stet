@@ -1,5 +1,5 @@
-// Counts where every unit is: in the pool, in a store or in transit. No other module can change a
-// count.
+// Counts where every unit is: in the pool, in a store, in transit or on loan. No other module can
+// change a count.
 
 must only panic explicitly
 
@@ -16,6 +16,12 @@ pub data Transfer { from: Place, to: Place, units: Units }
 // Names a transfer that has been sent. A ledger never issues the same one twice.
 pub type ShipmentId = distinct Int
 
+// Names a loan. A ledger never issues the same one twice.
+pub type LoanId = distinct Int
+
+// `units` is how many the store handed out, which may be none.
+pub data Loan { id: LoanId, store: Place, units: Units }
+
 pub type Problem =
   | no_such_store(Place)
   | still_in_use(Place)
@@ -24,40 +30,51 @@ pub type Problem =
   | moves_nothing
   | not_enough(available: Units)
   | not_in_transit(ShipmentId)
+  | not_open(LoanId)
 
 pub Problem is Shown {
   fn text(self) -> Text {
     match self {
       :no_such_store(place) => "{place} isn't one of this reserve's stores"
-      :still_in_use(place) => "{place} still has units, or shipments in transit"
+      :still_in_use(place) => "{place} still has units, open loans or shipments in transit"
       :too_many_units => "a reserve can't hold more than {max_units} units in all"
       :same_place => "the two ends have to be different places"
       :moves_nothing => "a transfer needs at least one unit"
       :not_enough(available) => "the sender has only {available.with_noun("unit", "units")}"
       :not_in_transit(id) => "shipment {Int(id)} isn't in transit"
+      :not_open(id) => "loan {Int(id)} isn't open"
     }
   }
 }
 
-// `level` is the units that are at a place now, and `incoming` is those in transit to it.
-pub data Stock { level: Units, incoming: Units = 0 }
+// `level` is the units that a place has on hand, `incoming` is those in transit to it, and
+// `on_loan` is those that it has lent.
+pub data Stock { level: Units, incoming: Units = 0, on_loan: Units = 0 }
 
-// `total` is what has been put in, less what has been handed out.
+// `total` is what has been put in, less what has been withdrawn.
 pub type Ledger {
   pub readonly total: Units,
   pub readonly stocks: Map<Place, Stock>,
   pub readonly in_transit: Map<ShipmentId, Transfer>,
+  pub readonly loans: Map<LoanId, Loan>,
   last_store: Int,
   last_shipment: Int,
+  last_loan: Int,
 }
   // No unit is ever created or lost.
   claim @total
-    == @stocks.values().sum(stock => stock.level) + @in_transit.values().sum(sent => sent.units)
+    == @stocks.values().sum(stock => stock.level)
+      + @in_transit.values().sum(sent => sent.units)
+      + @loans.values().sum(loan => loan.units)
   claim every place, stock in @stocks { stock.incoming == units_to(@in_transit.values(), place) }
+  claim every place, stock in @stocks { stock.on_loan == units_lent(@loans.values(), place) }
   claim @stocks.has(:pool)
   claim every place, _ in @stocks { place is not :store(number) or number <= @last_store }
   claim every id, sent in @in_transit {
     Int(id) <= @last_shipment and @stocks.has(sent.from) and @stocks.has(sent.to)
+  }
+  claim every id, loan in @loans {
+    loan.id == id and Int(id) <= @last_loan and loan.store != :pool and @stocks.has(loan.store)
   }
 
 pub fn Ledger.new(pool: Units) -> Ledger {
@@ -65,7 +82,15 @@ pub fn Ledger.new(pool: Units) -> Ledger {
   claim every place: Place { result.stocks.has(place) == (place == :pool) }
 
   stocks = Map.of_pairs([(Place.pool, Stock { level: pool })])
-  Ledger { total: pool, stocks, in_transit: Map(), last_store: 0, last_shipment: 0 }
+  Ledger {
+    total: pool,
+    stocks,
+    in_transit: Map(),
+    loans: Map(),
+    last_store: 0,
+    last_shipment: 0,
+    last_loan: 0,
+  }
 }
 
 pub fn Ledger.open_store(edit self, level: Units) -> Place fails Problem {
@@ -91,7 +116,8 @@ pub fn Ledger.close_store(edit self, place: Place) fails Problem {
 
   if place == :pool { fail :no_such_store(place) }
   if @stock(place).level > 0
-      or @in_transit.any((_, sent) => sent.from == place or sent.to == place) {
+      or @in_transit.any((_, sent) => sent.from == place or sent.to == place)
+      or @loans.any((_, loan) => loan.store == place) {
     fail :still_in_use(place)
   }
 
@@ -125,6 +151,47 @@ pub fn Ledger.withdraw(edit self, place: Place, wanted: Units) -> Units fails Pr
   stock.level -= units
   @total -= units
   units
+}
+
+// Opens a loan of as many of the wanted units as a store has on hand.
+pub fn Ledger.lend(edit self, place: Place, wanted: Units) -> Loan fails Problem {
+  claim succeeds == (place != :pool and (old @stocks).has(place))
+  claim if fails { identical(self, old self) } else { @total == old @total }
+  claim if succeeds {
+    result.store == place and result.units == min(wanted, (old self).held(place))
+  }
+
+  claim if succeeds { only_changes(old self, self, place, -result.units) }
+  claim if succeeds {
+    not (old @loans).has(result.id) and @loans.get(result.id) == result
+  }
+
+  claim if succeeds { keeps_other_loans(old self, self, result.id) }
+
+  if place == :pool { fail :no_such_store(place) }
+  edit stock = @stocks.get(place) else fail :no_such_store(place)
+  @last_loan += 1
+  loan = Loan { id: LoanId(@last_loan), store: place, units: min(stock.level, wanted) }
+  stock.level -= loan.units
+  stock.on_loan += loan.units
+  @loans[loan.id] = loan
+  loan
+}
+
+// Gives a loan's units back to its store, and returns the loan.
+pub fn Ledger.end_loan(edit self, id: LoanId) -> Loan fails Problem {
+  claim succeeds == (old @loans).has(id)
+  claim if fails { identical(self, old self) } else { @total == old @total }
+  claim not @loans.has(id) and keeps_other_loans(old self, self, id)
+  claim if succeeds {
+    (old @loans).get(id) == result and only_changes(old self, self, result.store, result.units)
+  }
+
+  loan = @loans.swap_remove(id) else fail :not_open(id)
+  edit stock = @stocks[loan.store]
+  stock.on_loan -= loan.units
+  stock.level += loan.units
+  loan
 }
 
 // Takes a transfer's units from its sender, and puts them in transit.
@@ -179,7 +246,14 @@ pub spec fn units_to(transfers: [Transfer], place: Place) -> Int {
   transfers.sum(transfer => if transfer.to == place { transfer.units } else { 0 })
 }
 
-// The units that are at a place now, or 0 if there's no such place.
+pub spec fn units_lent(loans: [Loan], place: Place) -> Int {
+  loans.sum(loan => if loan.store == place { loan.units } else { 0 })
+}
+
+// The units that a place has on loan.
+pub spec fn Ledger.lent(self, place: Place) -> Int { units_lent(@loans.values(), place) }
+
+// The units that a place has on hand, or 0 if there's no such place.
 pub spec fn Ledger.held(self, place: Place) -> Int { @stocks.get(place)?.level else 0 }
 
 pub spec fn Ledger.can_send(self, transfer: Transfer) -> Bool {
@@ -188,9 +262,11 @@ pub spec fn Ledger.can_send(self, transfer: Transfer) -> Bool {
     and 0 < transfer.units <= @held(transfer.from)
 }
 
-// Whether a place has no units, and no shipment is in transit to it or from it.
+// Whether a place has no units or open loans, and no shipment is in transit to it or from it.
 pub spec fn Ledger.is_idle(self, place: Place) -> Bool {
-  @held(place) == 0 and every _, sent in @in_transit { sent.from != place and sent.to != place }
+  @held(place) == 0
+    and every _, sent in @in_transit { sent.from != place and sent.to != place }
+    and every _, loan in @loans { loan.store != place }
 }
 
 // Whether one place's level has moved by `change`, and every other level is as it was.
@@ -204,5 +280,12 @@ pub spec fn only_changes(before: Ledger, after: Ledger, place: Place, change: In
 pub spec fn keeps_other_shipments(before: Ledger, after: Ledger, id: ShipmentId) -> Bool {
   every other: ShipmentId {
     other == id or after.in_transit.get(other) == before.in_transit.get(other)
+  }
+}
+
+// Whether every loan but this one is as it was, and no other has appeared.
+pub spec fn keeps_other_loans(before: Ledger, after: Ledger, id: LoanId) -> Bool {
+  every other: LoanId {
+    other == id or after.loans.get(other) == before.loans.get(other)
   }
 }

@@ -6,7 +6,8 @@ import ./pairing { End, Pair }
 import ./rationing { Request }
 import ./restocking
 import ./rules {
-  does_no_harm, each_is_called_for, expected_at, is_right_pair, is_whole, left_at, pool_is_ample,
+  does_no_harm, each_is_called_for, expected_at, is_right_pair, is_whole, left_at, owned_at,
+  pool_is_ample,
 }
 import ./store { Route, Store, route_between }
 import ./tuning { Periods }
@@ -17,7 +18,10 @@ pub fn plan(ledger: Ledger, stores: Map<Place, Store>) -> List<Transfer> {
   claim every place: Place { left_at(ledger, result, place) >= 0 }
   claim each_is_called_for(ledger, stores, result)
   claim every place, store in stores { does_no_harm(ledger, result, place, store.band) }
-  claim every place, store in stores { left_at(ledger, result, place) <= store.band.ceiling }
+  claim every place, store in stores {
+    owned_at(ledger, result, place) <= max(store.band.ceiling, ledger.lent(place))
+  }
+
   claim if pool_is_ample(ledger, stores) {
     every place, store in stores { expected_at(ledger, result, place) >= store.band.floor }
   }
@@ -182,12 +186,15 @@ fn urgency(draft: Draft, place: Place) -> F64 {
 fn add_returns(edit draft: Draft) {
   claim if (old draft).meets_every_need() { draft.meets_every_need() }
   claim every place, store in draft.stores {
-    left_at(draft.ledger, draft.transfers, place) <= store.band.ceiling
+    owned_at(draft.ledger, draft.transfers, place)
+      <= max(store.band.ceiling, draft.ledger.lent(place))
   }
 
   for place, _ in draft.stores {
     invariant every done, its in draft.stores {
-      _rest.has(done) or left_at(draft.ledger, draft.transfers, done) <= its.band.ceiling
+      _rest.has(done)
+        or owned_at(draft.ledger, draft.transfers, done)
+          <= max(its.band.ceiling, draft.ledger.lent(done))
     }
 
     units = draft.surplus(place)

@@ -52,7 +52,7 @@ fn sure_surplus(draft: Draft, place: Place) -> Int {
   var paired = 0
   for to, _ in store.routes {
     paired += draft.most_between(place, to)
-    if draft.left(place) - paired <= store.band.ceiling { return 0 }
+    if draft.owned(place) - paired <= store.band.ceiling or paired >= surplus { return 0 }
   }
 
   surplus - paired

@@ -15,15 +15,20 @@ pub spec fn units_from(transfers: [Transfer], place: Place) -> Int {
   transfers.sum(transfer => if transfer.from == place { transfer.units } else { 0 })
 }
 
-// What a place has left once the proposals have been sent.
+// What a place has left on hand once the proposals have been sent.
 pub spec fn left_at(ledger: Ledger, proposals: [Transfer], place: Place) -> Int {
   ledger.held(place) - units_from(proposals, place)
 }
 
-// What a place will have once those, and all that's in transit, have arrived.
+// The same, with what it has on loan. That counts toward its band.
+pub spec fn owned_at(ledger: Ledger, proposals: [Transfer], place: Place) -> Int {
+  left_at(ledger, proposals, place) + ledger.lent(place)
+}
+
+// What a place will own once those, and all that's in transit, have arrived.
 pub spec fn expected_at(ledger: Ledger, proposals: [Transfer], place: Place) -> Int {
   pending = units_to(ledger.in_transit.values(), place) + units_to(proposals, place)
-  left_at(ledger, proposals, place) + pending
+  owned_at(ledger, proposals, place) + pending
 }
 
 pub spec fn is_inside(band: Band, level: Int) -> Bool { band.floor <= level <= band.ceiling }
@@ -37,17 +42,17 @@ pub spec fn is_called_for(
   earlier: [Transfer],
   next: Transfer,
 ) -> Bool {
-  left = left_at(ledger, earlier, next.from)
+  owned = owned_at(ledger, earlier, next.from)
   expected = expected_at(ledger, earlier, next.to)
   can_spare = stores.get(next.from) is some(sender)
-    and left > sender.band.ceiling
-    and left - next.units >= sender.band.floor
+    and owned > sender.band.ceiling
+    and owned - next.units >= sender.band.floor
   has_need = stores.get(next.to) is some(receiver)
     and expected < receiver.band.floor
     and expected + next.units <= receiver.band.ceiling
 
   next.from != next.to
-    and 0 < next.units <= left
+    and 0 < next.units <= left_at(ledger, earlier, next.from)
     and (next.from == :pool or can_spare)
     and (next.to == :pool or has_need)
     and (next.from != :pool or is_right_refill(ledger, stores, earlier, next))
@@ -69,7 +74,7 @@ spec fn is_right_refill(
 }
 
 // A return brings a store down to its return level. It stops short only to leave the store its
-// floor until pending transfers arrive.
+// floor until pending transfers arrive, or because the rest is on loan.
 spec fn is_right_return(
   ledger: Ledger,
   stores: Map<Place, Store>,
@@ -78,8 +83,10 @@ spec fn is_right_return(
 ) -> Bool {
   store = stores.get(next.from) else return false
   after = expected_at(ledger, earlier, next.from) - next.units
-  keeps_just_its_floor = left_at(ledger, earlier, next.from) - next.units == store.band.floor
-  after == store.band.return_level or after > store.band.return_level and keeps_just_its_floor
+  keeps_just_its_floor = owned_at(ledger, earlier, next.from) - next.units == store.band.floor
+  gives_all_on_hand = next.units == left_at(ledger, earlier, next.from)
+  after == store.band.return_level
+    or after > store.band.return_level and (keeps_just_its_floor or gives_all_on_hand)
 }
 
 // A pair follows a route, and is cheaper than the pool. It may count a wait for the pool to be
@@ -150,7 +157,7 @@ pub spec fn does_no_harm(ledger: Ledger, proposals: [Transfer], place: Place, ba
   gets = units_to(proposals, place) > 0
   without = expected_at(ledger, [], place)
 
-  (not gives or without > band.ceiling and left_at(ledger, proposals, place) >= band.floor)
+  (not gives or without > band.ceiling and owned_at(ledger, proposals, place) >= band.floor)
     and (not gets or without < band.floor and expected_at(ledger, proposals, place) <= band.ceiling)
 }
 

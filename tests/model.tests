@@ -3,7 +3,7 @@
 
 import random
 import reserve {
-  Band, Costs, Learning, Place, Reserve, Route, ShipmentId, Transfer, Units, max_units,
+  Band, Costs, Learning, LoanId, Place, Reserve, Route, ShipmentId, Transfer, Units, max_units,
 }
 
 type Slot = Int where 0 <= it <= 4  // The pool, and then four stores.
@@ -11,6 +11,8 @@ type Slot = Int where 0 <= it <= 4  // The pool, and then four stores.
 type Step =
   | deposit(Slot, Units)
   | withdraw(Slot, Units)
+  | lend(Slot, Units)
+  | end_loan(u8)
   | send(Slot, Slot, Units)
   | set_costs(Slot, Costs)
   | connect(Slot, Slot, Route)
@@ -19,12 +21,15 @@ type Step =
   | receive(u8)
   | cancel(u8)
 
+data Lent { id: LoanId, slot: Int, units: Int }
+
 type World {
   network: Reserve,
   levels: List<Int>,
   costs: List<Costs>,
   routes: Map<(Int, Int), Route> = Map(),
   moving: List<(ShipmentId, Transfer)> = [],
+  loans: List<Lent> = [],
   pairs_seen: Int = 0,
 }
 
@@ -47,7 +52,13 @@ fn World.new(pool: Units) -> World {
 }
 
 fn World.total(self) -> Int {
-  @levels.sum() + @moving.sum(((_, transfer)) => Int(transfer.units))
+  @levels.sum()
+    + @moving.sum(((_, transfer)) => Int(transfer.units))
+    + @loans.sum(loan => loan.units)
+}
+
+fn World.on_loan(self, slot: Int) -> Int {
+  @loans.filter(loan => loan.slot == slot).sum(loan => loan.units)
 }
 
 fn World.incoming(self, slot: Int) -> Int {
@@ -74,6 +85,19 @@ fn World.take_step(edit self, step: Step) {
     :withdraw(slot, wanted) => {
       expect @network.withdraw(place_of(slot), wanted) == min(wanted, @levels[slot])
       @levels[slot] = max(@levels[slot] - wanted, 0)
+    }
+    :lend(0, wanted) => expect @network.lend(:pool, wanted) fails :no_such_store(:pool)
+    :lend(slot, wanted) => {
+      loan = @network.lend(place_of(slot), wanted)
+      expect loan.units == min(wanted, @levels[slot])
+      @levels[slot] -= loan.units
+      @loans.push(Lent { id: loan.id, slot, units: loan.units })
+    }
+    :end_loan(pick) => if not @loans.is_empty() {
+      loan = @loans.remove(Int(pick) % @loans.size)
+      @network.end_loan(loan.id)
+      expect @network.end_loan(loan.id) fails :not_open(_)
+      @levels[loan.slot] += loan.units
     }
     :send(from, to, units) => {
       transfer = Transfer { from: place_of(from), to: place_of(to), units }
@@ -109,12 +133,15 @@ fn World.take_step(edit self, step: Step) {
   for slot, level in @levels {
     stock = @network.stock(place_of(slot))
     expect stock.level == level and stock.incoming == @incoming(slot)
+    expect stock.on_loan == @on_loan(slot)
   }
 }
 
 fn World.band(self, slot: Int) -> Band { @network.band(place_of(slot)) }
 
-fn World.expected(self, slot: Int) -> Int { @levels[slot] + @incoming(slot) }
+fn World.owned(self, slot: Int) -> Int { @levels[slot] + @on_loan(slot) }
+
+fn World.expected(self, slot: Int) -> Int { @owned(slot) + @incoming(slot) }
 
 fn World.send_proposed(edit self) {
   needs = [1, 2, 3, 4].filter(slot => @expected(slot) < @band(slot).floor)
@@ -128,14 +155,15 @@ fn World.send_proposed(edit self) {
     if from > 0 and to > 0 { @check_pair(from, to, pool_is_ample) }
 
     @send(transfer)
-    expect from == 0 or @levels[from] >= @band(from).floor
+    expect from == 0 or @owned(from) >= @band(from).floor
     expect to == 0 or @expected(to) <= @band(to).ceiling
     if from == 0 and pool_is_ample { expect @expected(to) == @band(to).return_level }
   }
 
   for slot in 1..=4 {
     band = @band(slot)
-    expect band.floor <= band.return_level <= band.ceiling and @levels[slot] <= band.ceiling
+    expect band.floor <= band.return_level <= band.ceiling
+    expect @owned(slot) <= band.ceiling or @levels[slot] == 0
     if pool_is_ample { expect @expected(slot) >= band.floor }
   }
 
@@ -160,6 +188,7 @@ test "any steps keep the rules" (pool: Units, steps: List<Step>) {
 // Generated steps seldom run long enough for stores to pair up or to drain the pool.
 test "a long, busy run keeps the rules" {
   var rng = random.new(each(1, 2, 3)), world = World(each(0, 150, 100_000))
+  has_loans = each(false, true)
   for _ in 0..1000 {
     (one, other) = (rng.between(1, 4), rng.between(1, 4))
     costs = Costs {
@@ -178,6 +207,10 @@ test "a long, busy run keeps the rules" {
     for slot in 1..=4 {
       world.take_step(:withdraw(slot, rng.below(10 * slot)))
       world.take_step(:deposit(slot, rng.below(50 - 10 * slot)))
+      if has_loans {
+        world.take_step(:lend(slot, rng.below(30)))
+        if world.loans.size > 12 { world.take_step(:end_loan(u8(rng.below(256)))) }
+      }
     }
 
     world.take_step(:end_period)
