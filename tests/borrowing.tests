@@ -1,0 +1,39 @@
+// Rules 8 and 9 of NOTES.md, for callers who report their loans.
+
+import reserve { Costs }
+import ./borrowers { Borrower, Call }
+
+fn costs_with(shortage: F64) -> Costs { Costs { trip: 50.0, holding: 0.05, shortage } }
+
+// Keeping 1 costs 50.
+test "a thread that borrows one buffer in each period gets it" {
+  expect Borrower(_ => [:lend(1, 0)]).cost(costs_with(2.0)) <= 100.0
+}
+
+// Keeping nothing costs 200.
+test "stock isn't kept for loans that are cheaper to turn away" {
+  expect Borrower(_ => [:lend(20, 0)], level: 20).cost(costs_with(0.01)) <= 400.0
+}
+
+// Keeping 3 costs 150.
+test "each loan that's turned away is a shortage, however many the same units could serve" {
+  expect Borrower(_ => List.filled(100, Call.lend(3, 0))).cost(costs_with(0.01)) <= 300.0
+}
+
+// Keeping 121 costs 6,050.
+test "loans that overlap and outlast periods are covered, and aren't learned as flows" {
+  costs = costs_with(20.0)
+  run = Borrower(period => [:lend(if period % 40 == 0 { 100 } else { period % 3 }, 20)]).run(costs)
+  expect run.bill.cost(costs) <= 9075.0
+  estimate = run.network.estimate(:store(1))
+  expect estimate.drift == 0.0 and estimate.variability == 0.0
+}
+
+// Refilling to 82 whenever it's under 22 costs 4,197.
+test "loans are covered in a store that drains" {
+  costs = costs_with(40.0)
+  run = Borrower(_ => [:withdraw(2), :lend(20, 0)]).run(costs)
+  expect run.bill.cost(costs) <= 6300.0
+  estimate = run.network.estimate(:store(1))
+  expect estimate.drift == -2.0 and estimate.variability == 0.0
+}
