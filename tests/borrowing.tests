@@ -1,7 +1,7 @@
 // Rules 8 and 9 of NOTES.md, for callers who report their loans.
 
 import reserve { Costs }
-import ./borrowers { Borrower, Call }
+import ./borrowers { Borrower, Call, Flows, Habit }
 
 fn costs_with(shortage: F64) -> Costs { Costs { trip: 50.0, holding: 0.05, shortage } }
 
@@ -36,4 +36,31 @@ test "loans are covered in a store that drains" {
   expect run.bill.cost(costs) <= 6300.0
   estimate = run.network.estimate(:store(1))
   expect estimate.drift == -2.0 and estimate.variability == 0.0
+}
+
+type Habits = List<Habit> where 1 <= it.size <= 2
+type LeadTime = Int where 0 <= it <= 3
+type Trip = Int where 0 <= it <= 500
+type Doublings = Int where 0 <= it <= 13
+
+// The shortage costs run from a fifth of a period's holding to 1,600 periods of it. A store that's
+// still settling may make a few trips that a fixed band wouldn't.
+test "no store goes on turning loans away, or keeps stock for them, when the other is far cheaper" (
+  habits: Habits,
+  flows: Flows,
+  lead_time: LeadTime,
+  trip: Trip,
+  doublings: Doublings,
+  level: u8,
+) {
+  set_time_limit(120s)
+  borrower = Borrower.with_habits(habits, flows, level)
+  costs = Costs {
+    trip: F64(trip),
+    holding: 0.05,
+    shortage: 0.01 * (2.0).powi(doublings),
+    lead_time,
+  }
+
+  expect borrower.cost(costs) <= 3.0 * (borrower.least_cost(costs) + costs.trip)
 }
