@@ -4,6 +4,7 @@
 // they may be nothing like the rest.
 
 import ./amount { Distance }
+import ./frequency { Frequency }
 
 // A depth, and the chance of a dip that's that deep and no deeper.
 pub data Dip { depth: Distance, chance: F64 }
@@ -12,19 +13,7 @@ pub data Dip { depth: Distance, chance: F64 }
 pub type Dips { marks: List<Mark> }
 
 // A depth that dips have reached. A deeper dip reaches it too.
-data Mark {
-  depth: Distance,
-  // The share of recent periods that reached it. This jumps at each burst and fades until the next,
-  // so a band that followed it would give up its stock just before that was needed.
-  recent: F64,
-  // The chance that a period reaches it, as that stood when the last one did.
-  settled: F64 = 0.0,
-  // The periods for which it has been overdue. It's negative until then.
-  overdue: F64 = 0.0,
-}
-
-// A depth is forgotten when its chance is under this part of one period's weight.
-const negligible = 1e-6
+data Mark { depth: Distance, reached: Frequency }
 
 pub fn Dips.new() -> Dips { Dips { marks: [] } }
 
@@ -33,12 +22,10 @@ pub fn Dips.add(edit self, depth: F64, weight: F64, memory: Int) {
   if depth > 0.0 { @mark(depth) }
 
   for edit mark in @marks {
-    mark.recent *= 1.0 - weight
-    mark.overdue += 1.0
-    if grade(mark.depth) <= grade(depth) { mark.note_reached(weight, memory) }
+    mark.reached.add(grade(mark.depth) <= grade(depth), weight, memory)
   }
 
-  @marks.retain(mark => mark.chance() >= negligible * weight)
+  @marks.retain(mark => mark.reached.is_remembered(weight))
 }
 
 // The chance that each depth is the deepest dip in some periods, from the deepest down to 0.
@@ -47,7 +34,7 @@ pub fn Dips.deepest_in(self, periods: F64) -> List<Dip> {
 
   var dips = List<Dip>(), deeper = 0.0
   for mark in @marks {
-    chance = mark.chance()
+    chance = mark.reached.chance()
     reached = if periods == 1.0 { chance } else { 1.0 - (1.0 - chance).pow(periods) }
     if reached <= deeper { continue }
     dips.push(Dip { depth: mark.depth, chance: reached - deeper })
@@ -63,8 +50,10 @@ pub fn Dips.is_like(self, other: Dips) -> Bool {
   if @marks.size != other.marks.size { return false }
   for i, mark in @marks {
     twin = other.marks[i]
-    chance = mark.chance()
-    if mark.depth != twin.depth or not chance.is_near(twin.chance(), chance / 4.0) { return false }
+    chance = mark.reached.chance()
+    if mark.depth != twin.depth or not chance.is_near(twin.reached.chance(), chance / 4.0) {
+      return false
+    }
   }
 
   true
@@ -78,27 +67,10 @@ fn Dips.mark(edit self, depth: Distance) {
     return
   }
 
-  recent = @marks[..at].last()?.recent else 0.0
-  @marks.insert(at, Mark { depth, recent })
+  recent = @marks[..at].last()?.reached.recent else 0.0
+  @marks.insert(at, Mark { depth, reached: Frequency(recent) })
 }
 
 // Depths of one grade share a mark, at the deepest of them. A grade is a float's exponent and the
 // first four bits of its fraction, so they differ by less than a sixteenth.
 fn grade(depth: F64) -> u64 { depth.bits() >> 48 }
-
-fn Mark.note_reached(edit self, weight: F64, memory: Int) {
-  // A period that's one memory old still has over a third of its weight. A depth that's been
-  // reached twice in about that time is expected again, and any other may have been a freak.
-  is_repeat = @recent > weight / 3.0
-  @overdue = if is_repeat { -F64(memory) } else { 0.0 }
-
-  // The middle of the share's jump is a fairer estimate than its top.
-  @recent += weight
-  @settled = @recent - weight * (1.0 - @recent) / 2.0
-}
-
-// An overdue depth's chance is cut by the odds against so long a wait. So frequent dips that stop
-// are soon forgotten, and rare ones are given longer.
-fn Mark.chance(self) -> F64 {
-  if @overdue <= 0.0 { @settled } else { @settled * (-@settled * @overdue).exp() }
-}
