@@ -1,0 +1,60 @@
+// Learns how many units are asked for at each depth in a period. A unit's depth is the level at
+// which a store has to begin the period in order to hand it out.
+
+import ./frequency { Frequency }
+import ./ledger { Units }
+import ./tiers { Span, span_of, tier_of }
+
+// Units that are all counted at the deepest of them.
+pub data Layer { depth: Units, units: F64 }
+
+// There's a mark for each tier, as far as the deepest that's remembered.
+pub type Demand { marks: List<Mark> }
+
+data Mark {
+  depth: Units = 0,
+  reached: Frequency = Frequency.new(),
+  // The mean of the units that are asked for, in the periods when any are.
+  usual: F64 = 0.0,
+  this_period: F64 = 0.0,
+}
+
+pub fn Demand.new() -> Demand { Demand { marks: [] } }
+
+pub fn Demand.note(edit self, span: Span) {
+  if span.size() <= 0 { return }
+
+  last = tier_of(span.to - 1)
+  @marks.grow_to(last + 1, Mark {})
+  for tier in tier_of(span.from)..=last {
+    whole = span_of(tier)
+    to = min(span.to, whole.to)
+    edit mark = @marks[tier]
+    mark.depth = max(mark.depth, to)
+    mark.this_period += F64(to - max(span.from, whole.from))
+  }
+}
+
+// Learns from a period, which counts for `weight` of all that's known.
+pub fn Demand.end_period(edit self, weight: F64, memory: Int) {
+  for edit mark in @marks {
+    units = replace(edit mark.this_period, 0.0)
+    mark.reached.add(units > 0.0, weight, memory)
+    if units > 0.0 { mark.usual += (units - mark.usual) * weight / mark.reached.recent }
+    if not mark.reached.is_remembered(weight) { mark = Mark {} }
+  }
+
+  while @marks.last()?.depth == 0 { _ = @marks.pop() }
+}
+
+// What's expected in one period, from the deepest down.
+pub fn Demand.layers(self) -> List<Layer> {
+  var layers = List<Layer>()
+  for _, mark in reverse @marks {
+    if mark.depth > 0 {
+      layers.push(Layer { depth: mark.depth, units: mark.reached.chance() * mark.usual })
+    }
+  }
+
+  layers
+}
