@@ -214,7 +214,9 @@ pub fn Reserve.lend(edit self, place: Place, wanted: Units) -> Loan fails Proble
   claim identical(@in_transit(), (old self).in_transit())
   claim keeps_prices(old @stores, @stores)
 
-  @ledger.lend(place, wanted)
+  loan = @ledger.lend(place, wanted)
+  @stores[place].note_loan(loan, wanted)
+  loan
 }
 
 // Reports that a loan's units are back, or would have been if it had got any. Just those that were
@@ -230,7 +232,8 @@ pub fn Reserve.end_loan(edit self, id: LoanId) fails Problem {
   claim identical(@in_transit(), (old self).in_transit())
   claim keeps_prices(old @stores, @stores)
 
-  _ = @ledger.end_loan(id)
+  loan = @ledger.end_loan(id)
+  @stores[loan.store].note_loan_end(id)
 }
 
 // Learns from the flows since the last call, and tunes every band. Call it for quiet periods too.

@@ -2,11 +2,21 @@
 // which a store has to begin the period in order to hand it out.
 
 import ./frequency { Frequency }
-import ./ledger { Units }
+import ./ledger { Units, max_units }
 import ./tiers { Span, span_of, tier_of }
 
-// Units that are all counted at the deepest of them.
-pub data Layer { depth: Units, units: F64 }
+// Some units of one tier, the depth of the deepest, and the chance that a period has any.
+pub data Layer { depth: Depth, units: F64, chance: F64 = 1.0 }
+
+type Depth = Int where 1 <= it <= max_units
+
+// The units that are no deeper than a level, if each layer's are spread evenly.
+pub fn units_within(level: F64, layers: [Layer]) -> F64 {
+  layers.sum(layer => {
+    top = F64(span_of(tier_of(layer.depth - 1)).from)
+    layer.units * ((level - top) / (F64(layer.depth) - top)).clamp(0.0, 1.0)
+  })
+}
 
 // There's a mark for each tier, as far as the deepest that's remembered.
 pub type Demand { marks: List<Mark> }
@@ -40,7 +50,10 @@ pub fn Demand.end_period(edit self, weight: F64, memory: Int) {
   for edit mark in @marks {
     units = replace(edit mark.this_period, 0.0)
     mark.reached.add(units > 0.0, weight, memory)
-    if units > 0.0 { mark.usual += (units - mark.usual) * weight / mark.reached.recent }
+    if units > 0.0 {
+      mark.usual += (units - mark.usual) * weight / mark.reached.recent
+    }
+
     if not mark.reached.is_remembered(weight) { mark = Mark {} }
   }
 
@@ -52,7 +65,8 @@ pub fn Demand.layers(self) -> List<Layer> {
   var layers = List<Layer>()
   for _, mark in reverse @marks {
     if mark.depth > 0 {
-      layers.push(Layer { depth: mark.depth, units: mark.reached.chance() * mark.usual })
+      chance = mark.reached.chance()
+      layers.push(Layer { depth: mark.depth, units: chance * mark.usual, chance })
     }
   }
 

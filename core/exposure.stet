@@ -9,6 +9,9 @@ import ./walk { Walk }
 // Stands in for a variance of 0, which the formulas would divide by.
 const least_variance = 1e-12
 
+// This many of an exposure's scales above its mean, the risk is too small for a float to notice.
+pub const safe_scales = 40.0
+
 pub fn walk_of(pattern: Pattern) -> Walk {
   Walk { drift: pattern.net.mean, variance: max(pattern.net.variance, least_variance) }
 }

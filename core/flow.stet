@@ -75,7 +75,7 @@ pub type Learner {
   pub readonly pattern: Pattern = Pattern {},
   pub readonly periods: Size = 0,
   // The net flow so far in this period, and the lowest that it has been.
-  running: NetFlow = 0.0,
+  pub readonly running: NetFlow = 0.0,
   lowest: NetFlow = 0.0,
 }
 
@@ -94,16 +94,23 @@ pub fn Learner.note_withdrawal(edit self, wanted: Units) {
   @lowest = min(@lowest, @running)
 }
 
-// The first periods count equally. After `memory` of them, the older ones fade.
 pub fn Learner.end_period(edit self, memory: Memory) {
   @periods = Size.of(@periods + 1) else too_many_periods()
-  weight = 1.0 / F64(min(@periods, memory))
+  weight = @weight(memory)
   @pattern.net.add(@running, weight)
   @pattern.rise.add(max(@running, 0.0), weight)
   @pattern.fall.add(max(-@running, 0.0), weight)
   @pattern.dips.add(min(@running, 0.0) - @lowest, weight, memory)
   @running = 0.0
   @lowest = 0.0
+}
+
+// How much the latest period counts for. The first periods count equally, and after `memory` of
+// them the older ones fade.
+pub fn Learner.weight(self, memory: Memory) -> Fraction {
+  proved require @periods > 0
+
+  1.0 / F64(min(@periods, memory))
 }
 
 pub fn too_many_periods() -> never { panic("a store can't count more than 2^56 periods") }

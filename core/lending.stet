@@ -7,16 +7,21 @@ import ./tiers { Span, span_of, tier_of }
 
 // What has been learned about one period's loans. Each list runs from the deepest down.
 pub data Usage {
-  // What loans ask for, and what withdrawals do while loans are open, since those may have taken
-  // the units that they need.
+  // What loans ask for.
   asked: List<Layer> = [],
+  // What withdrawals ask for while loans are open, since those may have taken their units.
+  withdrawn: List<Layer> = [],
   // What the same withdrawals would have asked for with no loans.
   regardless: List<Layer> = [],
+  // What's out on loan as a period ends.
+  lent: List<Layer> = [],
   // A loan that has been open for a whole memory may never end, so it's taken out of the shadow.
   // These are the units that such loans had there, which would still be costing their holding.
   overstayed: List<Layer> = [],
   // The units that they really have, which are no use to any other loan.
   tied_up: Int = 0,
+  // The mean of a period's deposits.
+  deposits: F64 = 0.0,
 }
 
 pub type Lending {
@@ -24,7 +29,13 @@ pub type Lending {
   shadow: Shadow = Shadow.new(),
   open: Map<LoanId, OpenLoan> = Map(),
   asked: Demand = Demand.new(),
+  withdrawn: Demand = Demand.new(),
   regardless: Demand = Demand.new(),
+  lent: Demand = Demand.new(),
+  // The net flow since the last loan. No loan can have taken what that has added.
+  fresh: F64 = 0.0,
+  // This period's deposits so far.
+  deposited: F64 = 0.0,
 }
 
 // `spans` are what it got from the shadow, and `handed` is what it really got.
@@ -37,6 +48,7 @@ pub fn Lending.note_loan(edit self, loan: Loan, wanted: Units, net_flow: F64) {
   spans = @shadow.lend(wanted)
   for span in spans { @asked.note(from_start(span, net_flow)) }
   @open[loan.id] = OpenLoan { spans, handed: loan.units }
+  @fresh = 0.0
 }
 
 pub fn Lending.note_end(edit self, id: LoanId) {
@@ -44,16 +56,28 @@ pub fn Lending.note_end(edit self, id: LoanId) {
   if not loan.has_overstayed { @shadow.take_back(loan.spans) }
 }
 
+pub fn Lending.note_deposit(edit self, units: Units) {
+  @fresh += F64(units)
+  @deposited += F64(units)
+}
+
 pub fn Lending.note_withdrawal(edit self, wanted: Units, net_flow: F64) {
+  safe = @fresh.to_int_clamped(0, wanted)
+  @fresh -= F64(wanted)
   if @open.is_empty() { return }
 
-  for span in @shadow.first_free(wanted) { @asked.note(from_start(span, net_flow)) }
-  @regardless.note(from_start(Span { from: 0, to: wanted }, net_flow))
+  flow = net_flow - F64(safe)
+  for span in @shadow.first_free(wanted - safe) { @withdrawn.note(from_start(span, flow)) }
+  @regardless.note(from_start(Span { from: 0, to: wanted - safe }, flow))
 }
 
 pub fn Lending.end_period(edit self, weight: F64, memory: Int) {
+  @fresh = max(@fresh, 0.0)
   @asked.end_period(weight, memory)
+  @withdrawn.end_period(weight, memory)
   @regardless.end_period(weight, memory)
+  for span in @shadow.all_lent() { @lent.note(span) }
+  @lent.end_period(weight, memory)
 
   var overstayed = List<F64>(), tied_up = 0
   for _, edit loan in @open {
@@ -73,9 +97,12 @@ pub fn Lending.end_period(edit self, weight: F64, memory: Int) {
 
   @usage = Usage {
     asked: @asked.layers(),
+    withdrawn: @withdrawn.layers(),
     regardless: @regardless.layers(),
+    lent: @lent.layers(),
     overstayed: layers_of(overstayed),
     tied_up,
+    deposits: @usage.deposits + weight * (replace(edit @deposited, 0.0) - @usage.deposits),
   }
 }
 

@@ -32,7 +32,7 @@ test "a withdrawal needs more stock while a loan is open" {
   lending.note_loan(loan(1), 20, 0.0)
   lending.note_withdrawal(3, 0.0)
   lending.end_period(1.0, 200)
-  expect units_deeper_than(lending.usage.asked, 20) == 3.0
+  expect units_deeper_than(lending.usage.withdrawn, 20) == 3.0
   expect units_deeper_than(lending.usage.regardless, 0) == 3.0
 }
 

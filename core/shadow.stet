@@ -41,3 +41,10 @@ pub fn Shadow.lend(edit self, wanted: Units) -> List<Span> {
 pub fn Shadow.take_back(edit self, spans: [Span]) {
   for span in spans { @lent[tier_of(span.from)] -= span.size() }
 }
+
+pub fn Shadow.all_lent(self) -> List<Span> {
+  List.filled_by(@lent.size, tier => {
+    from = span_of(tier).from
+    Span { from, to: from + @lent[tier] }
+  })
+}

@@ -3,8 +3,10 @@
 import ./band { Band }
 import ./exposure { shortfall_with_dips }
 import ./flow { Learner, Memory, Pattern }
-import ./ledger { Place, Units, max_units }
-import ./tuning { Cost, Costs, Periods, tune }
+import ./ledger { Loan, LoanId, Place, Units, max_units }
+import ./lending { Lending }
+import ./stocking { Stocking }
+import ./tuning { Cost, Costs, Periods, plans_for, tune }
 
 pub data Learning {
   // About how many periods are remembered. Fewer follow a change sooner, and more are steadier.
@@ -24,23 +26,58 @@ pub type Store {
   pub routes: Map<Place, Route>,
   learning: Learning,
   tuned_for: Pattern = Pattern {},
+  // These are none until the first loan, and until its period has ended.
+  lending: Lending? = none,
+  stocking: Stocking? = none,
 }
 
 pub fn Store.new(costs: Costs, learning: Learning) -> Store {
   Store { costs, learner: Learner.new(), band: Band(0, 0, max_units), routes: Map(), learning }
 }
 
-pub fn Store.note_deposit(edit self, units: Units) { @learner.note_deposit(units) }
+pub fn Store.note_deposit(edit self, units: Units) {
+  if edit @lending is some(lending) { lending.note_deposit(units) }
+  @learner.note_deposit(units)
+}
 
-pub fn Store.note_withdrawal(edit self, wanted: Units) { @learner.note_withdrawal(wanted) }
+pub fn Store.note_withdrawal(edit self, wanted: Units) {
+  if edit @lending is some(lending) { lending.note_withdrawal(wanted, @learner.running) }
+  @learner.note_withdrawal(wanted)
+}
+
+pub fn Store.note_loan(edit self, loan: Loan, wanted: Units) {
+  if @lending is none { @lending = Lending() }
+  if edit @lending is some(lending) { lending.note_loan(loan, wanted, @learner.running) }
+}
+
+pub fn Store.note_loan_end(edit self, id: LoanId) {
+  edit lending = @lending else panic("the loan was noted")
+  lending.note_end(id)
+}
 
 pub fn Store.end_period(edit self) {
   was_warming_up = @is_warming_up()
   @learner.end_period(@learning.memory)
+  if edit @lending is some(lending) {
+    lending.end_period(@learner.weight(@learning.memory), @learning.memory)
+  }
+
+  is_first = @learner.periods == 1 or @lending is not none and @stocking is none
+  if is_first or was_warming_up { return @retune() }
 
   // Tuning takes far longer than learning, so a band is kept until the flows have changed.
-  is_first = @learner.periods == 1
-  if is_first or was_warming_up or not @learner.pattern.is_like(@tuned_for) { @retune() }
+  has_changed = not @learner.pattern.is_like(@tuned_for)
+  if @lending is some(lending) and edit @stocking is some(stocking) {
+    if has_changed {
+      @tuned_for = @learner.pattern
+      stocking.set_plans(plans_for(@tuned_for, @costs))
+    }
+
+    stocking.end_period(lending.usage)
+    @band = stocking.band(lending.usage)
+  } else if has_changed {
+    @retune()
+  }
 }
 
 pub fn Store.set_costs(edit self, costs: Costs) {
@@ -61,7 +98,14 @@ pub fn Store.is_warming_up(self) -> Bool { @learner.periods < @learning.warm_up 
 
 fn Store.retune(edit self) {
   @tuned_for = @learner.pattern
-  @band = tune(@tuned_for, @costs)
+  if @lending is some(lending) {
+    stocking = Stocking(plans_for(@tuned_for, @costs), lending.usage)
+    @band = stocking.band(lending.usage)
+    @stocking = stocking
+  } else {
+    @band = tune(@tuned_for, @costs)
+  }
+
   if @is_warming_up() { @band = Band(@band.floor, @band.return_level, max_units) }
 }
 

@@ -8,10 +8,11 @@
 import ./amount { Distance }
 import ./band { Band }
 import ./cover { Spare, Stakes, best_cover }
-import ./exposure { Exposure, Overshoot, walk_of }
+import ./exposure { Exposure, Overshoot, safe_scales, walk_of }
 import ./flow { Pattern }
 import ./ledger { Units, max_units }
-import ./search
+import ./levels { Levels }
+import ./search { Lowest }
 import ./walk { Excursion, Walk }
 
 // Any currency will do, as long as all of a reserve's costs are in the same one.
@@ -37,10 +38,62 @@ pub data Costs {
 // one that's too high. Widening its variance by this much did best in simulations.
 const overshoot_caution = 1.5
 
-// This many of an exposure's scales above its mean, the risk is too small for a float to notice.
-const safe_scales = 40.0
-
 pub fn tune(pattern: Pattern, costs: Costs) -> Band {
+  claim never panics except [drop_is_not_a_number]
+
+  found = Search(pattern, costs)
+  if found.unaided.value <= found.margin.value {
+    found.unaided_plan(pattern).band
+  } else {
+    found.refilled_plan(pattern).band
+  }
+}
+
+// A band, its net flow's cost per period, and the levels that it keeps a
+// store at.
+pub data Plan { band: Band, cost: F64, levels: Levels }
+
+pub fn Plan.headroom(self) -> F64 { F64(@band.ceiling - @band.return_level) }
+
+// The best band without refills and the best with them, and the costs in the plans' own currency.
+pub data Plans {
+  unaided: Plan,
+  refilled: Plan,
+  trip: F64,
+  holding: F64,
+  shortage: F64,
+  drift: F64,
+  // How far past its ceiling a store is when a return begins.
+  overshoot: F64,
+}
+
+// Both of the bands that `tune` chooses between, for a store whose loans may tip the balance.
+pub fn plans_for(pattern: Pattern, costs: Costs) -> Plans {
+  claim never panics except [drop_is_not_a_number]
+
+  found = Search(pattern, costs)
+  Plans {
+    unaided: found.unaided_plan(pattern),
+    refilled: found.refilled_plan(pattern),
+    trip: found.model.trip,
+    holding: found.model.holding,
+    shortage: found.model.shortage,
+    drift: pattern.net.mean,
+    overshoot: found.model.overshoot,
+  }
+}
+
+// `margin` is how far the best floor is above the least, and `unaided` is the best return level for
+// a store that's never refilled.
+type Search {
+  model: Model,
+  least_floor: Distance,
+  most_rise: Distance,
+  margin: Lowest,
+  unaided: Lowest,
+}
+
+fn Search.new(pattern: Pattern, costs: Costs) -> Search {
   claim never panics except [drop_is_not_a_number]
 
   model = Model(pattern, costs)
@@ -57,15 +110,27 @@ pub fn tune(pattern: Pattern, costs: Costs) -> Band {
   })
 
   unaided = search.lowest(most_rise, rise => model.cost_without_refills(rise))
-  if unaided.value <= margin.value {
-    cover = model.cover(pattern, model.spare_without_refills(unaided.at))
-    return band_of(0.0, cover + unaided.at, model.headroom)
-  }
+  Search { model, least_floor, most_rise, margin, unaided }
+}
 
-  floor: Distance = least_floor + margin.at
-  rise = search.lowest(most_rise, rise => model.cost_with_refills(floor, rise))
-  cover = model.cover(pattern, model.spare_with_refills(floor, rise.at))
-  band_of(cover + floor, rise.at, model.headroom)
+fn Search.unaided_plan(self, pattern: Pattern) -> Plan {
+  cover = @model.cover(pattern, @model.spare_without_refills(@unaided.at))
+  Plan {
+    band: band_of(0.0, cover + @unaided.at, @model.headroom),
+    cost: @unaided.value,
+    levels: @model.levels_without_refills(@unaided.at).raised(cover),
+  }
+}
+
+fn Search.refilled_plan(self, pattern: Pattern) -> Plan {
+  floor: Distance = @least_floor + @margin.at
+  rise = search.lowest(@most_rise, rise => @model.cost_with_refills(floor, rise))
+  cover = @model.cover(pattern, @model.spare_with_refills(floor, rise.at))
+  Plan {
+    band: band_of(cover + floor, rise.at, @model.headroom),
+    cost: @margin.value,
+    levels: @model.levels_with_refills(floor, rise.at).raised(cover),
+  }
 }
 
 type Model {
@@ -209,6 +274,15 @@ fn Model.spare_without_refills(self, rise: F64) -> Spare {
   Spare(level, @even_variance(level))
 }
 
+fn Model.levels_with_refills(self, floor: F64, rise: F64) -> Levels {
+  above_floor = max(rise + @cycle(rise, @headroom).mean_offset, 0.0)
+  Levels { low: floor, high: floor + 2.0 * above_floor, sinking: @waiting }
+}
+
+fn Model.levels_without_refills(self, rise: F64) -> Levels {
+  Levels { low: 0.0, high: 2.0 * max(@without_refills(rise).level, 0.0) }
+}
+
 // The variance of a level that goes evenly between 0 and twice its mean, in steps of the drift.
 fn Model.even_variance(self, mean: F64) -> F64 { mean * (mean + @walk.drift.abs()) / 3.0 }
 
@@ -217,6 +291,16 @@ fn band_of(floor: Distance, rise: Distance, headroom: Distance) -> Band {
   lowest = units_of(floor)
   return_level = min(lowest + units_of(rise), max_units)
   Band(lowest, return_level, min(return_level + units_of(headroom), max_units))
+}
+
+// A band whose floor is higher by one distance, and whose other levels are by another.
+pub fn raised(band: Band, floor: Distance, rest: Distance) -> Band {
+  return_level = min(band.return_level + units_of(rest), max_units)
+  Band(
+    min(band.floor + units_of(floor), return_level),
+    return_level,
+    min(band.ceiling + units_of(rest), max_units),
+  )
 }
 
 fn units_of(distance: Distance) -> Units {

@@ -11,7 +11,11 @@ pub type Call = lend(wanted: Int, periods: Int) | withdraw(Int) | deposit(Int)
 pub data Borrower { history: List<List<Call>>, level: Int, unpaid: Int = 200 }
 
 // Periods are numbered from 1.
-pub fn Borrower.new(calls: fn(Int) -> List<Call>, level: Int = 0, periods: Size = 1200) -> Borrower {
+pub fn Borrower.new(
+  calls: fn(Int) -> List<Call>,
+  level: Int = 0,
+  periods: Size = 1200,
+) -> Borrower {
   Borrower { history: List.filled_by(periods, i => calls(i + 1)), level }
 }
 
@@ -21,15 +25,22 @@ pub fn Bill.cost(self, costs: Costs) -> F64 {
   costs.holding * F64(@held) + costs.trip * F64(@trips) + costs.shortage * F64(@turned_away)
 }
 
-pub data Run { bill: Bill, network: Reserve }
+// `forced` is the part of the bill for units that were on loan when the store wanted to return
+// them: their holding, and the returns that had to go without them.
+pub data Run { bill: Bill, forced: Bill, network: Reserve }
 
 // Follows every proposal. The store is the reserve's first.
-pub fn Borrower.run(self, costs: Costs, pool: Int = 1_000_000, learning: Learning = Learning {}) -> Run {
-  var network = Reserve(pool), bill = Bill {}
+pub fn Borrower.run(
+  self,
+  costs: Costs,
+  pool: Int = 1_000_000,
+  learning: Learning = Learning {},
+) -> Run {
+  var network = Reserve(pool), bill = Bill {}, forced = Bill {}
   var ending = Map<Int, List<LoanId>>(), arriving = Map<Int, List<ShipmentId>>()
   store = network.add_store(costs, @level, learning)
   for now, calls in @history {
-    if now == @unpaid { bill = Bill {} }
+    if now == @unpaid { (bill, forced) = (Bill {}, Bill {}) }
     for id in ending.swap_remove(now) else [] { network.end_loan(id) }
     for call in calls {
       match call {
@@ -48,9 +59,12 @@ pub fn Borrower.run(self, costs: Costs, pool: Int = 1_000_000, learning: Learnin
     }
 
     network.end_period()
+    beyond = max(network.stock(store).on_loan - network.band(store).return_level, 0)
+    forced.held += beyond
     for transfer in network.propose() {
       arriving.get_or_insert(now + costs.lead_time, []).push(network.send(transfer))
       bill.trips += 1
+      if beyond > 0 { forced.trips += 1 }
     }
 
     for id in arriving.swap_remove(now) else [] { network.receive(id) }
@@ -58,7 +72,7 @@ pub fn Borrower.run(self, costs: Costs, pool: Int = 1_000_000, learning: Learnin
     bill.held += stock.level + stock.on_loan + stock.incoming
   }
 
-  Run { bill, network }
+  Run { bill, forced, network }
 }
 
 pub fn Borrower.cost(self, costs: Costs) -> F64 { @run(costs).bill.cost(costs) }
@@ -153,24 +167,24 @@ pub fn Borrower.least_cost(self, costs: Costs) -> F64 {
 pub data Habit { size: LoanSize, pace: Pace, length: Length, is_steady: Bool }
 
 pub table LoanSize | units: Int {
-  single | 1
-  few | 4
-  many | 30
-  huge | 500
+  single           | 1
+  few              | 4
+  many             | 30
+  huge             | 500
 }
 
 pub table Pace | apart: Int | together: Int {
-  rare | 40 | 1
-  occasional | 5 | 1
-  regular | 1 | 1
-  busy | 1 | 12
+  rare         | 40         | 1
+  occasional   | 5          | 1
+  regular      | 1          | 1
+  busy         | 1          | 12
 }
 
 pub table Length | periods: Int {
-  instant | 0
-  brief | 2
-  long | 20
-  very_long | 80
+  instant        | 0
+  brief          | 2
+  long           | 20
+  very_long      | 80
 }
 
 fn Habit.calls(self, period: Int, edit rng: random.Rng) -> List<Call> {
@@ -184,7 +198,7 @@ fn Habit.calls(self, period: Int, edit rng: random.Rng) -> List<Call> {
   List.filled_by(count, _ => Call.lend(rng.between(1, 2 * units - 1), rng.between(0, 2 * periods)))
 }
 
-// The withdrawals that come before a period's loans, and the deposits that come after them.
+// A period's withdrawal, and the deposit that follows it.
 pub type Flows = still | draining | draining_fast | filling | wandering | dipping
 
 fn Flows.draw(self, edit rng: random.Rng) -> (Int, Int) {
@@ -198,12 +212,17 @@ fn Flows.draw(self, edit rng: random.Rng) -> (Int, Int) {
   }
 }
 
-pub fn Borrower.with_habits(habits: [Habit], flows: Flows, level: Int) -> Borrower {
+// When a period's loans are asked for, beside its withdrawal and its deposit.
+pub type Timing = before | between | after
+
+// The loans repeat within a store's memory, so by the time that it's charged it has seen them all.
+pub fn Borrower.with_habits(habits: [Habit], flows: Flows, timing: Timing, level: Int) -> Borrower {
   var rng = random.new(7)
+  loans = List.filled_by(160, period => habits.flat_map(habit => habit.calls(period, edit rng)))
   history = List.filled_by(1600, period => {
     (wanted, deposited) = flows.draw(edit rng)
-    loans = habits.flat_map(habit => habit.calls(period, edit rng))
-    [Call.withdraw(wanted)] + loans + [Call.deposit(deposited)]
+    calls = [Call.withdraw(wanted), Call.deposit(deposited)]
+    copy calls[..Int(timing)] + loans[period % loans.size] + calls[Int(timing)..]
   })
 
   Borrower { history, level, unpaid: 600 }

@@ -1,7 +1,7 @@
 // Rules 8 and 9 of NOTES.md, for callers who report their loans.
 
 import reserve { Costs }
-import ./borrowers { Borrower, Call, Flows, Habit }
+import ./borrowers { Borrower, Call, Flows, Habit, Timing }
 
 fn costs_with(shortage: F64) -> Costs { Costs { trip: 50.0, holding: 0.05, shortage } }
 
@@ -48,13 +48,14 @@ type Doublings = Int where 0 <= it <= 13
 test "no store goes on turning loans away, or keeps stock for them, when the other is far cheaper" (
   habits: Habits,
   flows: Flows,
+  timing: Timing,
   lead_time: LeadTime,
   trip: Trip,
   doublings: Doublings,
   level: u8,
 ) {
   set_time_limit(120s)
-  borrower = Borrower.with_habits(habits, flows, level)
+  borrower = Borrower.with_habits(habits, flows, timing, level)
   costs = Costs {
     trip: F64(trip),
     holding: 0.05,
@@ -62,5 +63,13 @@ test "no store goes on turning loans away, or keeps stock for them, when the oth
     lead_time,
   }
 
-  expect borrower.cost(costs) <= 3.0 * (borrower.least_cost(costs) + costs.trip)
+  run = borrower.run(costs)
+  expect run.bill.cost(costs) - run.forced.cost(costs)
+    <= 3.0 * (borrower.least_cost(costs) + costs.trip)
+}
+
+// Each period's loan is short of what the withdrawal will need, which then causes a return.
+test "loans that aren't worth keeping stock for still get it, if they'd take a dip's" {
+  borrower = Borrower(_ => [:withdraw(50), :deposit(50), :lend(1, 20)])
+  expect borrower.cost(costs_with(0.04)) <= 4000.0
 }

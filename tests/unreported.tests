@@ -1,5 +1,5 @@
-// Rule 8 of NOTES.md, for callers that give back only what they were handed, as a thread does with
-// its buffers. What such a caller was refused never comes back, so to the store it's a drain.
+// Borrowers who don't report their loans, but withdraw, and then deposit what they were handed.
+// What such a caller was refused never comes back, so to the store it's a drain.
 
 import reserve { Costs, Reserve, ShipmentId }
 import ../core/samples { Dipping }
@@ -102,8 +102,8 @@ fn cost_of_refilling(periods: [Period], costs: Costs) -> F64 {
     + costs.holding * (drain * wait + (max(variance, 0.0) * wait).sqrt())
 }
 
-// Running dry costs no more than twice all that the best stock does. The one way out is the open
-// question in NOTES.md: it would cost about as much to refill what's turned away, or more.
+// Running dry costs no more than twice all that the best stock does. The one way out is that it
+// would cost about as much to refill what's turned away, or more.
 fn expect_not_left_dry(borrower: Borrower, costs: Costs, level: Int) {
   periods = borrower.with_reserve(costs, level)
   expect shortage_cost_of(periods, costs)
@@ -174,7 +174,7 @@ test "a borrower whose drain is only just too dear to refill is within the limit
   expect_not_left_dry(Borrower(:any_of([62, 4])), costs, 0)
 }
 
-// The two below record the open question in NOTES.md, and should change when it's answered.
+// The two below record the limits that README.md gives for such a caller.
 
 test "a borrower is left dry where trips are too dear to refill a drain" {
   borrower = Borrower(:by_turns([20]))
