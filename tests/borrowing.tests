@@ -1,6 +1,6 @@
 // Rules 8 and 9 of NOTES.md, for callers who report their loans.
 
-import reserve { Costs }
+import reserve { Costs, Stock }
 import ./borrowers { Borrower, Call, Flows, Habit, Timing }
 
 fn costs_with(shortage: F64) -> Costs { Costs { trip: 50.0, holding: 0.05, shortage } }
@@ -72,4 +72,46 @@ test "no store goes on turning loans away, or keeps stock for them, when the oth
 test "loans that aren't worth keeping stock for still get it, if they'd take a dip's" {
   borrower = Borrower(_ => [:withdraw(50), :deposit(50), :lend(1, 20)])
   expect borrower.cost(costs_with(0.04)) <= 4000.0
+}
+
+// The first loan gets nothing, so keeping 1 serves all the others for 50.
+test "a loan that never ends doesn't hide the others for good" {
+  borrower = Borrower(period => [:lend(if period == 1 { 1000 } else { 0 }, 5000), :lend(1, 0)])
+  expect Borrower { ..borrower, unpaid: 500 }.cost(costs_with(each(2.0, 100.0))) <= 100.0
+}
+
+// Its 30 units stay out, and are no use to the others.
+test "a store keeps stock beside a loan that never ends" {
+  borrower =
+    Borrower(period => [:lend(if period == 1 { 30 } else { 0 }, 5000), :lend(1, 0)], level: 30)
+
+  expect borrower.run(costs_with(0.5)).network.stock(:store(1)) == Stock { level: 1, on_loan: 30 }
+}
+
+// Each unit that's lent costs 30 to hold. A loan ends a period before the next, or its units would
+// never be on hand to be returned.
+test "loans that outlast the memory get stock only if they're worth their whole holding" {
+  every_other = Borrower(period => [:lend(2 * (period % 2), 599)], periods: 4000)
+  borrower = Borrower { ..every_other, unpaid: 2000 }
+  costs = Costs { ..costs_with(each(12.0, 100.0)), trip: 5.0 }
+  expect borrower.cost(costs) <= 1.5 * 2000.0 * min(costs.shortage, 30.0)
+}
+
+// Keeping 1 takes one trip, and saves 1.95 in each period.
+test "stock for loans is fetched in the end, however dear the trip" {
+  borrower = Borrower(period => if period > 20 { [:lend(1, 0)] } else { [] })
+  run = borrower.run(Costs { ..costs_with(2.0), trip: 1000.0 })
+  expect run.network.stock(:store(1)).level == 1 and run.bill.trips == 1
+}
+
+test "the stock for loans is given up once they've stopped" {
+  borrower = Borrower(period => if period <= 200 { [:lend(50, 3)] } else { [] })
+  expect Borrower { ..borrower, unpaid: 450 }.cost(costs_with(40.0)) == 0.0
+}
+
+test "new costs change the stock for loans at once" {
+  var network = Borrower(_ => [:lend(20, 0)], periods: 50).run(costs_with(2.0)).network
+  expect network.band(:store(1)).floor == 20
+  network.set_costs(:store(1), costs_with(0.01))
+  expect network.band(:store(1)).ceiling == 0
 }

@@ -1,7 +1,7 @@
 // Flows, costs and lead times at the ends of their ranges, where the floats are hardest pressed.
 
 import random
-import reserve { Costs, Learning, Place, Reserve, Transfer, Units, max_units }
+import reserve { Costs, Learning, LoanId, Place, Reserve, Transfer, Units, max_units }
 import sim
 import ./helpers { costs }
 
@@ -84,5 +84,29 @@ test "any spells of flows and any costs give a band and an estimate" (seed: Int)
       estimate = network.estimate(store)
       expect estimate.drift.is_finite() and estimate.variability.is_finite()
     }
+  }
+}
+
+test "any loans among any flows and costs give a band and proposals" (seed: Int) {
+  set_time_limit(120s)
+  var rng = random.new(seed), network = Reserve(), open = List<LoanId>()
+  learning = Learning { memory: max(any_periods(edit rng), 2), warm_up: rng.below(3) }
+  store = network.add_store(any_costs(edit rng), learning: learning)
+  for _ in 0..12 {
+    for _ in 0..rng.below(6) {
+      units = any_units(edit rng)
+      match rng.below(4) {
+        0 => open.push(network.lend(store, units).id)
+        1 => if not open.is_empty() { network.end_loan(open.swap_remove(rng.below(open.size))) }
+        2 => _ = network.withdraw(store, units)
+        else => network.deposit(store, min(units, max_units - network.total()))
+      }
+    }
+
+    network.end_period()
+    if rng.chance(0.1) { network.set_costs(store, any_costs(edit rng)) }
+    for transfer in network.propose() { network.receive(network.send(transfer)) }
+    stock = network.stock(store)
+    expect stock.level == 0 or stock.level + stock.on_loan <= network.band(store).ceiling
   }
 }
