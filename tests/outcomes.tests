@@ -1,0 +1,114 @@
+// Rule 6 of NOTES.md for a pool of any size, judged by what happens when every proposal is
+// followed. A village is dry, and has a route from a far store that's full.
+
+import reserve { Costs, Place, Reserve, Route, ShipmentId, Transfer }
+
+const village = Place.store(1)
+const far = Place.store(2)
+const costs = Costs { trip: 50.0, holding: 0.05, shortage: 20.0 }
+
+type Drain = Int where 1 <= it <= 200
+type Wait = Int where 0 <= it <= 30
+type ShortWait = Int where 0 <= it <= 3
+type Percent = Int where 0 <= it <= 250
+
+// The pool has a percentage of the village's floor.
+data Setting {
+  drain: Drain,
+  pool: Percent,
+  far_wait: Wait,
+  village_wait: ShortWait,
+  route_wait: ShortWait,
+}
+
+data World { network: Reserve, setting: Setting, now: Int = 0, due: List<(ShipmentId, Int)> = [] }
+
+fn World.new(setting: Setting) -> World {
+  var world = World { network: Reserve(), setting }
+  _ = world.network.add_store(Costs { ..costs, lead_time: setting.village_wait })
+  _ = world.network.add_store(Costs { ..costs, lead_time: setting.far_wait })
+  for _ in 0..12 { _ = world.run_period() }
+
+  world.network.deposit(far, 100_000)
+  world.network.deposit(:pool, world.network.band(village).floor * setting.pool / 100)
+  world
+}
+
+// Returns what the village turned away.
+fn World.run_period(edit self) -> Int {
+  met = @network.withdraw(village, @setting.drain)
+  @network.end_period()
+  @now += 1
+  @receive()
+  @setting.drain - met
+}
+
+fn World.send(edit self, transfer: Transfer) {
+  wait = if transfer.from == far and transfer.to == village {
+    @setting.route_wait
+  } else if transfer.from == far {
+    @setting.far_wait
+  } else {
+    @setting.village_wait
+  }
+
+  @due.push((@network.send(transfer), @now + wait))
+  @receive()
+}
+
+fn World.receive(edit self) {
+  for (id, at) in @due {
+    if at <= @now { @network.receive(id) }
+  }
+
+  now = @now
+  @due.retain(((_, at)) => at > now)
+}
+
+// The periods until the pool has taken the village to its floor.
+fn World.wait_for_pool(take self) -> Int {
+  start = @now
+  loop {
+    for transfer in @network.propose() { @send(transfer) }
+    stock = @network.stock(village)
+    if stock.level + stock.incoming >= @network.band(village).floor {
+      return @now - start + @setting.village_wait
+    }
+
+    _ = @run_period()
+  }
+}
+
+// What the village's shortages cost in some periods. Any route is used only in the first.
+fn World.loss_in(take self, periods: Int) -> F64 {
+  var turned_away = 0
+  for _ in 0..periods {
+    for transfer in @network.propose() { @send(transfer) }
+    @network.disconnect(far, village)
+    turned_away += @run_period()
+  }
+
+  costs.shortage * F64(turned_away)
+}
+
+fn World.with_route(take self, cost: F64) -> World {
+  @network.connect(far, village, Route { cost, lead_time: @setting.route_wait })
+  self
+}
+
+fn World.is_paired(self) -> Bool {
+  @network.propose().any(transfer => transfer.from == far and transfer.to == village)
+}
+
+// Trips and holding come to less than this, either way.
+const margin = 4.0 * costs.trip
+
+test "a route is used when it costs clearly less than it spares, and not when it costs more" (
+  setting: Setting,
+) {
+  world = World(setting)
+  periods = max(world.wait_for_pool(), setting.route_wait)
+  spared = world.loss_in(periods) - world.with_route(0.0).loss_in(periods)
+  expect not world.with_route(max(spared + costs.trip + 1.0, 0.0)).is_paired()
+  if spared > margin { expect world.with_route(spared - margin).is_paired() }
+}
