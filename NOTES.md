@@ -31,6 +31,7 @@ Rules 8 and 9 don't cover a borrower who doesn't report loans, or withdrawals an
 - Units that are on their way to the pool aren't offered to a store until they arrive.
 - A short pool takes stores to their floors first, starting with those that have the most to lose. A part load goes only if the shortages that it could prevent cost more than its trip. The rest goes to the stores that are getting a trip, in proportion to what they still need.
 - If the pool can't get a pair's receiver to its floor, it's taken to wait for the sender's return, or less if other returns are sure to give it enough for every low store. A return that's in transit is taken to need its whole lead time.
+- While the pool is short, a pair is credited only with the shortages that its load prevents, beyond what a part load from the pool would. It's charged for holding its load during the wait, and for what its sender may then turn away.
 - If a pair would cost the same as the pool, the pool is used.
 - Stock for loans raises a store's whole band, floor and all. It changes once the change would have saved a trip's cost in the time since the last one, or at once while the store warms up, after its first loan and on `set_costs`.
 - A loan that has been open for a whole memory may never end. The band is raised by just what it was handed, and what it asked for counts against keeping stock for more like it.

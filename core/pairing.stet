@@ -1,5 +1,6 @@
 // Prices a transfer straight from a full store to a low one, against each going to the pool.
 
+import ./amount { Distance }
 import ./ledger { Units }
 import ./rules { beats_pool, trip_spared }
 import ./store { Route, Store }
@@ -8,12 +9,16 @@ import ./tuning { Cost, Periods }
 // One end of a possible transfer. `expected` counts pending transfers.
 pub data End { store: read Store, expected: Units }
 
-pub data Pair {
-  sender: End,
-  receiver: End,
-  route: Route,
-  // The periods before the pool has enough to get the receiver up to its floor.
-  pool_delay: Periods,
+pub data Pair { sender: End, receiver: End, route: Route, pool: Prospect }
+
+// What the receiver can expect of the pool.
+pub data Prospect {
+  // The periods before the pool can get it up to its floor.
+  delay: Periods = 0,
+  // The part load that it gets in the meantime.
+  part: Units = 0,
+  // Whether another low store might take that, if the receiver no longer asked for it.
+  has_rival: Bool = false,
 }
 
 // What's saved by sending these units along the route. It's negative if the pool is cheaper.
@@ -24,23 +29,28 @@ pub fn Pair.saving(self, units: Units) -> F64 {
     beats_pool(@route, spared, @receiver.store, @receiver.expected, @pool_wait())
   }
 
-  sender = @sender.store
   receiver = @receiver.store
   start = @receiver.expected
-  trips = trip_saved(sender, @sender.expected - units) + trip_saved(receiver, start + units)
-  prove trips <= sender_spared + trip_saved(receiver, start + units)
-  prove trips <= spared
+  by_sender = trip_saved(@sender.store, @sender.expected - units)
+  by_receiver = if @runs_low(units) { 0.0 } else { trip_saved(receiver, start + units) }
+  prove by_sender + by_receiver <= sender_spared + by_receiver
+  prove by_sender + by_receiver <= spared
+  trips = by_sender + by_receiver - @side_costs(units)
 
   wait = F64(@route.lead_time)
   pool_wait = @pool_wait()
-  risk_by_pool = receiver.shortfall(start, pool_wait)
   risk_of_wait = receiver.shortfall(start, wait)
+  risk_with_nothing = receiver.shortfall(start, pool_wait)
+
+  var risk_by_pool = risk_with_nothing
+  if @pool.part > 0 {
+    risk_by_pool =
+      min(risk_by_pool, receiver.shortfall_with_load(start, @pool.part, @refill_wait(), pool_wait))
+  }
 
   // The risks are estimates, and rounding mustn't make a wait that's no shorter look safer.
   var risk = if wait >= pool_wait { max(risk_of_wait, risk_by_pool) } else { risk_of_wait }
-  if start + units < receiver.band.floor {
-    risk = max(risk, receiver.shortfall(start + units, pool_wait))
-  }
+  if @pool.delay > 0 or start + units < receiver.band.floor { risk = max(risk, @risk_with(units)) }
 
   // The risks are compared in units, since the cost of each might overflow.
   shortage = receiver.costs.shortage
@@ -48,7 +58,58 @@ pub fn Pair.saving(self, units: Units) -> F64 {
   trips - @route.cost + shortage * (risk_by_pool - risk)
 }
 
-fn Pair.pool_wait(self) -> F64 { F64(@pool_delay) + F64(@receiver.store.costs.lead_time) }
+fn Pair.refill_wait(self) -> F64 { F64(@receiver.store.costs.lead_time) }
+
+fn Pair.pool_wait(self) -> F64 { F64(@pool.delay) + @refill_wait() }
+
+// What the receiver turns away in spite of the route's load, before the pool can refill it.
+fn Pair.risk_with(self, units: Units) -> F64 {
+  End { store, expected } = @receiver
+  wait = F64(@route.lead_time)
+  lack = max(store.band.floor - expected - units, 0)
+  part = if @pool.has_rival { min(@pool.part, lack) } else { @pool.part }
+
+  // The pool's part can't help until it has had time to arrive.
+  max(
+    store.shortfall_with_load(expected, units, wait, @refill_wait()),
+    store.shortfall_with_load(expected, units + part, wait, @pool_wait()),
+  )
+}
+
+// Whether the receiver will be back under its floor by the time that the pool can refill it. It
+// then isn't spared that trip.
+fn Pair.runs_low(self, units: Units) -> Bool {
+  End { store, expected } = @receiver
+  @pool.delay > 0 and F64(expected + units - store.band.floor) < store.drain() * F64(@pool.delay)
+}
+
+// What else a pair costs while the pool is short. Its load is held for the whole delay or until
+// it's used up, and a sender that's left under its return level may run dry itself.
+fn Pair.side_costs(self, units: Units) -> Distance {
+  if @pool.delay == 0 { return 0.0 }
+
+  var cost = @receiver.store.costs.holding * @held(F64(units))
+  End { store, expected } = @sender
+  if expected - units < store.band.return_level {
+    wait = F64(@pool.delay) + F64(store.costs.lead_time)
+    added = store.shortfall(expected - units, wait) - store.shortfall(store.band.return_level, wait)
+    cost += store.costs.shortage * added
+  }
+
+  if cost > 0.0 { cost } else { 0.0 }
+}
+
+// The units times periods for which a load is held during the pool's delay. It's drawn on once it
+// has arrived, and what the receiver had is gone.
+fn Pair.held(self, units: F64) -> F64 {
+  delay = F64(@pool.delay)
+  drain = @receiver.store.drain()
+  if drain == 0.0 { return units * delay }
+
+  idle = min(max(F64(@route.lead_time), F64(@receiver.expected) / drain), delay)
+  drawn = min(units / drain, delay - idle)
+  units * (idle + drawn) - drain * drawn * max(drawn - 1.0, 0.0) / 2.0
+}
 
 // A store that ends up at its return level is spared a whole trip to the pool, and one that's still
 // outside its band is spared none. In between, its next trip comes that much sooner.

@@ -2,7 +2,7 @@
 
 import ./draft { Draft }
 import ./ledger { Ledger, Place, Transfer, Units, max_units }
-import ./pairing { End, Pair }
+import ./pairing { End, Pair, Prospect }
 import ./rationing { Request }
 import ./restocking
 import ./rules {
@@ -34,19 +34,24 @@ pub fn plan(ledger: Ledger, stores: Map<Place, Store>) -> List<Transfer> {
 }
 
 data Link { from: Place, to: Place, route: Route }
+data Outlook { restock: Periods?, has_rivals: Bool }
 data Offer { units: Units, saving: F64 }
 
 // Takes the links that save most first. Each is priced again when its turn comes, since an earlier
 // one may have served one of its ends.
 fn add_pairs(edit draft: Draft) {
-  restock = restocking.periods_until_enough(draft)
-  var ranked = links(draft).map(link => (link, best_offer(draft, link, restock).saving))
+  outlook = Outlook {
+    restock: restocking.periods_until_enough(draft),
+    has_rivals: draft.stores.count((place, _) => draft.need(place) > 0) > 1,
+  }
+
+  var ranked = links(draft).map(link => (link, best_offer(draft, link, outlook).saving))
   ranked.sort_by(((_, saving)) => -saving)
 
   prove every (link, _) in ranked { is_route(draft, link) }
 
   for (link, _) in ranked {
-    offer = best_offer(draft, link, restock)
+    offer = best_offer(draft, link, outlook)
     if offer.units > 0 and offer.saving > 0.0 {
       draft.add(Transfer { from: link.from, to: link.to, units: offer.units })
     }
@@ -70,19 +75,19 @@ fn links(draft: Draft) -> List<Link> {
 
 // The trips that are saved peak where one end or the other lands on its return level, so those are
 // the two amounts to compare.
-fn best_offer(draft: Draft, link: Link, restock: Periods?) -> Offer {
+fn best_offer(draft: Draft, link: Link, outlook: Outlook) -> Offer {
   proved require is_route(draft, link)
   claim if result.saving > 0.0 { may_pair(draft, link, result.units) }
 
   most = draft.most_between(link.from, link.to)
   if most == 0 { return Offer { units: 0, saving: 0.0 } }
 
-  for_receiver = offer_of(draft, link, restock, min(draft.need(link.to), most))
-  for_sender = offer_of(draft, link, restock, min(draft.surplus(link.from), most))
+  for_receiver = offer_of(draft, link, outlook, min(draft.need(link.to), most))
+  for_sender = offer_of(draft, link, outlook, min(draft.surplus(link.from), most))
   if for_receiver.saving >= for_sender.saving { for_receiver } else { for_sender }
 }
 
-fn offer_of(draft: Draft, link: Link, restock: Periods?, units: Units) -> Offer {
+fn offer_of(draft: Draft, link: Link, outlook: Outlook, units: Units) -> Offer {
   proved require is_route(draft, link) and draft.need(link.to) > 0
   proved require 0 <= draft.expected(link.from) <= max_units
   claim result.units == units
@@ -92,7 +97,7 @@ fn offer_of(draft: Draft, link: Link, restock: Periods?, units: Units) -> Offer 
     sender: End { store: draft.store(link.from), expected: draft.expected(link.from) },
     receiver: End { store: draft.store(link.to), expected: draft.expected(link.to) },
     route: link.route,
-    pool_delay: pool_delay(draft, link, restock),
+    pool: prospect(draft, link, outlook),
   }
 
   Offer { units, saving: pair.saving(units) }
@@ -100,12 +105,15 @@ fn offer_of(draft: Draft, link: Link, restock: Periods?, units: Units) -> Offer 
 
 // A short pool has to wait for the sender's return, unless others restock it sooner. Either way,
 // the refill goes out at a later proposal.
-fn pool_delay(draft: Draft, link: Link, restock: Periods?) -> Periods {
+fn prospect(draft: Draft, link: Link, outlook: Outlook) -> Prospect {
   proved require is_route(draft, link)
 
-  if rationing.can_reach_floor(draft.request(link.to), draft.left(:pool)) { return 0 }
+  request = draft.request(link.to)
+  part = rationing.first_load(request, draft.left(:pool))
+  if part >= request.to_floor { return Prospect {} }
   by_sender = draft.store(link.from).costs.lead_time
-  max(min(by_sender, restock else by_sender), 1)
+  delay = max(min(by_sender, outlook.restock else by_sender), 1)
+  Prospect { delay, part, has_rival: outlook.has_rivals }
 }
 
 spec fn is_route(draft: Draft, link: Link) -> Bool {

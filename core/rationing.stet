@@ -53,17 +53,13 @@ pub fn shares(requests: [Request], pool: Units) -> List<Units> {
   loads
 }
 
-// Whether the pool would get this store up to its floor, if no other store were served first.
-pub fn can_reach_floor(request: Request, pool: Units) -> Bool {
-  first_load(request, pool) >= request.to_floor
-}
-
 // The smallest load that gets a store up to its floor and pays for its trip.
 pub fn load_to_floor(request: Request) -> Units {
   min(max(least_load(request), request.to_floor), request.need)
 }
 
-fn first_load(request: Request, pool: Units) -> Units {
+// What a store gets before any is taken beyond its floor, if this much is left at its turn.
+pub fn first_load(request: Request, pool: Units) -> Units {
   if pool < least_load(request) { 0 } else { min(load_to_floor(request), pool) }
 }
 

@@ -15,9 +15,9 @@ expect shares([shallow, other], 15) == [15, 0]
 expect shares([shallow, other], 10) == [0, 0]
 expect shares([Request { ..shallow, need: 8 }, other], 10) == [8, 0]
 
-expect can_reach_floor(Request { need: 100, to_floor: 70, costs }, 70)
-expect not can_reach_floor(Request { need: 100, to_floor: 70, costs }, 69)
-expect not can_reach_floor(Request { need: 100, to_floor: 5, costs }, 10)
+expect first_load(deep, 70) == 70
+expect first_load(deep, 69) == 69
+expect first_load(shallow, 10) == 0
 
 test "any costs give shares" (requests: List<Request>, pool: Units) {
   expect shares(requests, pool).sum() <= pool

@@ -94,6 +94,14 @@ pub fn Store.shortfall(self, level: Int, periods: F64) -> F64 {
   shortfall_with_dips(@learner.pattern, periods, F64(level))
 }
 
+// The same, if a load arrives after some of those periods.
+pub fn Store.shortfall_with_load(self, level: Int, load: Int, arrives: F64, periods: F64) -> F64 {
+  max(@shortfall(level, arrives), @shortfall(level + load, periods))
+}
+
+// The units by which the level falls in a period, on average, or 0 if it rises.
+pub fn Store.drain(self) -> F64 { max(-@learner.pattern.net.mean, 0.0) }
+
 pub fn Store.is_warming_up(self) -> Bool { @learner.periods < @learning.warm_up }
 
 fn Store.retune(edit self) {

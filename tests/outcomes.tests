@@ -79,16 +79,20 @@ fn World.wait_for_pool(take self) -> Int {
   }
 }
 
-// What the village's shortages cost in some periods. Any route is used only in the first.
+// What the village's shortages and stock cost in some periods. Any route is used only in the first.
+// The pool's refill is on its way in the last few, and is stock for later, so those aren't charged
+// holding.
 fn World.loss_in(take self, periods: Int) -> F64 {
-  var turned_away = 0
-  for _ in 0..periods {
+  var turned_away = 0, held = 0
+  for period in 0..periods {
     for transfer in @network.propose() { @send(transfer) }
     @network.disconnect(far, village)
+    stock = @network.stock(village)
+    if period < periods - @setting.village_wait { held += stock.level + stock.incoming }
     turned_away += @run_period()
   }
 
-  costs.shortage * F64(turned_away)
+  costs.shortage * F64(turned_away) + costs.holding * F64(held)
 }
 
 fn World.with_route(take self, cost: F64) -> World {
@@ -100,8 +104,8 @@ fn World.is_paired(self) -> Bool {
   @network.propose().any(transfer => transfer.from == far and transfer.to == village)
 }
 
-// Trips and holding come to less than this, either way.
-const margin = 4.0 * costs.trip
+// A pair may also spare a trip, or leave the next one nearer.
+const margin = 2.0 * costs.trip
 
 test "a route is used when it costs clearly less than it spares, and not when it costs more" (
   setting: Setting,
@@ -109,6 +113,10 @@ test "a route is used when it costs clearly less than it spares, and not when it
   world = World(setting)
   periods = max(world.wait_for_pool(), setting.route_wait)
   spared = world.loss_in(periods) - world.with_route(0.0).loss_in(periods)
-  expect not world.with_route(max(spared + costs.trip + 1.0, 0.0)).is_paired()
-  if spared > margin { expect world.with_route(spared - margin).is_paired() }
+  expect not world.with_route(max(spared + margin, 0.0)).is_paired()
+
+  // The route may only put off a part load from the pool, so it isn't credited with that holding.
+  part = min(world.network.stock(:pool).level, world.network.band(village).floor)
+  clearly_less = spared - margin - costs.holding * F64(part * periods)
+  if clearly_less > 0.0 { expect world.with_route(clearly_less).is_paired() }
 }

@@ -26,10 +26,12 @@ fn is_paired(network: Reserve) -> Bool {
   network.propose().any(transfer => transfer.from == far and transfer.to == village)
 }
 
-// The route brings 554 units, which spare 11,080 and cost 64 to hold.
+// The village has room for 1,000 units, which spare 20,000 and cost 275 to hold.
+expect dry_village(0.0).band(village).ceiling == 1000
+
 test "a route is worth no more than its load can spare, however long the pool takes" {
-  expect not is_paired(dry_village(each(30_000.0, 25_000.0, 11_050.0)))
-  expect is_paired(dry_village(each(500.0, 5000.0, 11_000.0)))
+  expect not is_paired(dry_village(each(30_000.0, 25_000.0, 19_750.0)))
+  expect is_paired(dry_village(each(500.0, 5000.0, 19_700.0)))
 }
 
 // The pool's 99 are one short of lasting until the far store's return.

@@ -104,5 +104,9 @@ test "a pair is proposed just when it turns out cheaper than the pool" (
   var network = setting.world().network
   network.connect(full, low, Route { cost: F64(price), lead_time: route_wait })
   is_paired = network.propose().any(transfer => transfer.from == full and transfer.to == low)
-  if direct != by_pool { expect is_paired == (direct < by_pool) }
+  if direct > by_pool { expect not is_paired }
+
+  // The route's load is also held for as long as a short pool would have sent nothing.
+  held = network.band(low).return_level * setting.periods_to_refill()
+  if direct + costs.holding * F64(held) < by_pool { expect is_paired }
 }
