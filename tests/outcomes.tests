@@ -1,16 +1,22 @@
 // Rule 6 of NOTES.md for a pool of any size, judged by what happens when every proposal is
-// followed. A village is dry, and has a route from a far store that's full.
+// followed. A village is dry, and has a route from a far store that's full. A town may want the
+// pool's units too.
 
 import reserve { Costs, Place, Reserve, Route, ShipmentId, Transfer }
 
 const village = Place.store(1)
 const far = Place.store(2)
+const town = Place.store(3)
 const costs = Costs { trip: 50.0, holding: 0.05, shortage: 20.0 }
 
 type Drain = Int where 1 <= it <= 200
 type Wait = Int where 0 <= it <= 30
 type ShortWait = Int where 0 <= it <= 3
-type Percent = Int where 0 <= it <= 250
+type Percent = Int where 0 <= it <= 400
+
+type Shortage = Int where 5 <= it <= 50
+
+data Town { drain: Drain, shortage: Shortage }
 
 // The pool has a percentage of the village's floor.
 data Setting {
@@ -19,6 +25,7 @@ data Setting {
   far_wait: Wait,
   village_wait: ShortWait,
   route_wait: ShortWait,
+  town: Town?,
 }
 
 data World { network: Reserve, setting: Setting, now: Int = 0, due: List<(ShipmentId, Int)> = [] }
@@ -27,6 +34,10 @@ fn World.new(setting: Setting) -> World {
   var world = World { network: Reserve(), setting }
   _ = world.network.add_store(Costs { ..costs, lead_time: setting.village_wait })
   _ = world.network.add_store(Costs { ..costs, lead_time: setting.far_wait })
+  if setting.town is some(its) {
+    _ = world.network.add_store(Costs { ..costs, shortage: F64(its.shortage) })
+  }
+
   for _ in 0..12 { _ = world.run_period() }
 
   world.network.deposit(far, 100_000)
@@ -37,6 +48,7 @@ fn World.new(setting: Setting) -> World {
 // Returns what the village turned away.
 fn World.run_period(edit self) -> Int {
   met = @network.withdraw(village, @setting.drain)
+  if @setting.town is some(its) { _ = @network.withdraw(town, its.drain) }
   @network.end_period()
   @now += 1
   @receive()
@@ -48,6 +60,8 @@ fn World.send(edit self, transfer: Transfer) {
     @setting.route_wait
   } else if transfer.from == far {
     @setting.far_wait
+  } else if transfer.to == town {
+    0
   } else {
     @setting.village_wait
   }
@@ -116,7 +130,9 @@ test "a route is used when it costs clearly less than it spares, and not when it
   expect not world.with_route(max(spared + margin, 0.0)).is_paired()
 
   // The route may only put off a part load from the pool, so it isn't credited with that holding.
+  // It may also lose that load to the town.
   part = min(world.network.stock(:pool).level, world.network.band(village).floor)
-  clearly_less = spared - margin - costs.holding * F64(part * periods)
+  at_stake = costs.holding * F64(periods) + if setting.town is none { 0.0 } else { costs.shortage }
+  clearly_less = spared - margin - at_stake * F64(part)
   if clearly_less > 0.0 { expect world.with_route(clearly_less).is_paired() }
 }
