@@ -1,8 +1,6 @@
 # Notes
 
 ## Open questions about the spec
-- **Should a store that a short pool won't reach use a dear route?** A pair is priced as if the pool served its receiver before any other store, which keeps rule 6 safe. So if another store gets the pool's last units, the receiver waits for a return even where a route was cheaper. Pricing by the real shares would mend that, but could make a dear pair that an earlier pair had made needless.
-- **Must the set of pairs be the cheapest?** The best pair is taken first. With two full stores and two low ones, that can cost 101 where 4 would do. The alternative is a matching, which is slower.
 
 ## Rules that must always hold
 1. No unit is created or lost, counting those in transit and on loan.
@@ -10,7 +8,7 @@
 3. No transfer is proposed for a store that will be inside its band once pending transfers arrive.
 4. Whatever is proposed can be sent, and doesn't push a store out of the other side of its band.
 5. A store that holds more than its ceiling gets a proposal if it has any units on hand, and so does one that will be under its floor, if the pool can meet every need.
-6. Two stores are paired only when that's cheaper than going through the pool.
+6. Two stores are paired only when that's cheaper than going through the pool, however short the pool is. A store that the pool's shares leave under its floor is paired whenever that's cheaper than its wait.
 7. A call that's refused changes nothing.
 8. A store doesn't go on running dry, in a way that it has seen many times, when keeping more would cost far less. That includes turning away loans that it's told of.
 9. A store doesn't keep stock for dips or loans when running dry would cost far less.
@@ -30,7 +28,7 @@ Rules 8 and 9 don't cover a borrower who doesn't report loans, or withdrawals an
 - A store that will be over its ceiling only because of units in transit waits for them. One that's over it already gives no more than leaves it its floor.
 - Units that are on their way to the pool aren't offered to a store until they arrive.
 - A short pool takes stores to their floors first, starting with those that have the most to lose. A part load goes only if the shortages that it could prevent cost more than its trip. The rest goes to the stores that are getting a trip, in proportion to what they still need.
-- If the pool can't get a pair's receiver to its floor, it's taken to wait for the sender's return, or less if other returns are sure to give it enough for every low store. A return that's in transit is taken to need its whole lead time.
+- A pair's receiver is taken to wait until its own share of the pool, and of the returns to come, gets it to its floor, and no longer than the sender's return takes. It then counts as served, even if the pool is empty. A return that's in transit is taken to need its whole lead time.
 - While the pool is short, a pair is credited only with the shortages that its load prevents, beyond what a part load from the pool would. It's charged for holding its load during the wait, and for what its sender may then turn away.
 - If a pair would cost the same as the pool, the pool is used.
 - Stock for loans raises a store's whole band, floor and all. It changes once the change would have saved a trip's cost in the time since the last one, or at once while the store warms up, after its first loan and on `set_costs`.

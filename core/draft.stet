@@ -85,6 +85,13 @@ pub fn Draft.need(self, place: Place) -> Units {
   if expected < band.floor { band.return_level - expected } else { 0 }
 }
 
+// Whether what's left of the pool can't meet every need.
+pub fn Draft.is_short(self) -> Bool {
+  claim result == (@all_needs() > left_at(@ledger, @transfers, :pool))
+
+  @stores.keys().sum(place => i128(@need(place))) > @left(:pool)
+}
+
 // The most that can go from a full store to a low one without pushing either through its band.
 pub fn Draft.most_between(self, from: Place, to: Place) -> Units {
   proved require @stores.has(from) and @stores.has(to)

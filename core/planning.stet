@@ -4,7 +4,7 @@ import ./draft { Draft }
 import ./ledger { Ledger, Place, Transfer, Units, max_units }
 import ./pairing { End, Pair, Prospect }
 import ./rationing { Request }
-import ./restocking
+import ./restocking { Line, Supply }
 import ./rules {
   does_no_harm, each_is_called_for, expected_at, is_right_pair, is_whole, left_at, owned_at,
   pool_is_ample,
@@ -34,16 +34,53 @@ pub fn plan(ledger: Ledger, stores: Map<Place, Store>) -> List<Transfer> {
 }
 
 data Link { from: Place, to: Place, route: Route }
-data Outlook { restock: Periods?, has_rivals: Bool }
 data Offer { units: Units, saving: F64 }
+
+// What the pool will have for each low store. It's empty if the pool can meet every need.
+data Outlook { left_for: Map<Place, List<Supply>> = Map(), has_rivals: Bool = false }
+
+// A short pool's outlook counts on pairs and returns that may not all be made. So the stores that
+// are still low are looked at again, until that brings no more pairs.
+fn add_pairs(edit draft: Draft) {
+  while draft.is_short() {
+    before = draft.transfers.size
+    add_best_first(edit draft, short_outlook(draft))
+    if draft.transfers.size == before { return }
+  }
+
+  add_best_first(edit draft, Outlook {})
+}
+
+// The low stores take their turns at the pool as they will for refills. One with a route that pays
+// is taken to leave its share, so that no pair is made which that one would make needless.
+fn short_outlook(draft: Draft) -> Outlook {
+  proved require not draft.began_ample()
+
+  lows = low_stores(draft)
+  var line = Line(draft), outlook = Outlook { has_rivals: lows.size > 1 }
+  for low in lows {
+    outlook.left_for[low.place] = line.left_for(low.request)
+    if not has_paying_route(draft, low.place, outlook) { line.serve(low.request) }
+  }
+
+  outlook
+}
+
+fn has_paying_route(draft: Draft, to: Place, outlook: Outlook) -> Bool {
+  proved require draft.stores.has(to) and not draft.began_ample()
+
+  for from, _ in draft.store(to).routes {
+    route = draft.store(from).routes.get(to) else panic("a route is kept at both of its ends")
+    if best_offer(draft, Link { from, to, route }, outlook).saving > 0.0 { return true }
+  }
+
+  false
+}
 
 // Takes the links that save most first. Each is priced again when its turn comes, since an earlier
 // one may have served one of its ends.
-fn add_pairs(edit draft: Draft) {
-  outlook = Outlook {
-    restock: restocking.periods_until_enough(draft),
-    has_rivals: draft.stores.count((place, _) => draft.need(place) > 0) > 1,
-  }
+fn add_best_first(edit draft: Draft, outlook: Outlook) {
+  proved require fits_pool(draft, outlook)
 
   var ranked = links(draft).map(link => (link, best_offer(draft, link, outlook).saving))
   ranked.sort_by(((_, saving)) => -saving)
@@ -73,23 +110,28 @@ fn links(draft: Draft) -> List<Link> {
   found
 }
 
-// The trips that are saved peak where one end or the other lands on its return level, so those are
-// the two amounts to compare.
+// The trips that are saved peak where one end or the other lands on its return level. A receiver
+// that faces a wait may do better still with all that there's room for.
 fn best_offer(draft: Draft, link: Link, outlook: Outlook) -> Offer {
-  proved require is_route(draft, link)
+  proved require is_route(draft, link) and fits_pool(draft, outlook)
   claim if result.saving > 0.0 { may_pair(draft, link, result.units) }
 
   most = draft.most_between(link.from, link.to)
   if most == 0 { return Offer { units: 0, saving: 0.0 } }
 
-  for_receiver = offer_of(draft, link, outlook, min(draft.need(link.to), most))
-  for_sender = offer_of(draft, link, outlook, min(draft.surplus(link.from), most))
-  if for_receiver.saving >= for_sender.saving { for_receiver } else { for_sender }
+  pool = prospect(draft, link, outlook)
+  for_receiver = offer_of(draft, link, pool, min(draft.need(link.to), most))
+  for_sender = offer_of(draft, link, pool, min(draft.surplus(link.from), most))
+  best = if for_receiver.saving >= for_sender.saving { for_receiver } else { for_sender }
+  if pool.delay == 0 or for_sender.units == most { return best }
+
+  largest = offer_of(draft, link, pool, most)
+  if largest.saving > best.saving { largest } else { best }
 }
 
-fn offer_of(draft: Draft, link: Link, outlook: Outlook, units: Units) -> Offer {
-  proved require is_route(draft, link) and draft.need(link.to) > 0
-  proved require 0 <= draft.expected(link.from) <= max_units
+fn offer_of(draft: Draft, link: Link, pool: Prospect, units: Units) -> Offer {
+  proved require is_route(draft, link) and may_wait(draft, link, pool.delay)
+  proved require draft.need(link.to) > 0 and 0 <= draft.expected(link.from) <= max_units
   claim result.units == units
   claim if result.saving > 0.0 { may_pair(draft, link, units) }
 
@@ -97,23 +139,32 @@ fn offer_of(draft: Draft, link: Link, outlook: Outlook, units: Units) -> Offer {
     sender: End { store: draft.store(link.from), expected: draft.expected(link.from) },
     receiver: End { store: draft.store(link.to), expected: draft.expected(link.to) },
     route: link.route,
-    pool: prospect(draft, link, outlook),
+    pool,
   }
 
   Offer { units, saving: pair.saving(units) }
 }
 
-// A short pool has to wait for the sender's return, unless others restock it sooner. Either way,
-// the refill goes out at a later proposal.
+// At worst the receiver waits for the sender's return. If other stores would take even that, they
+// need the units more.
 fn prospect(draft: Draft, link: Link, outlook: Outlook) -> Prospect {
-  proved require is_route(draft, link)
+  proved require is_route(draft, link) and fits_pool(draft, outlook)
+  claim may_wait(draft, link, result.delay)
 
-  request = draft.request(link.to)
-  part = rationing.first_load(request, draft.left(:pool))
-  if part >= request.to_floor { return Prospect {} }
-  by_sender = draft.store(link.from).costs.lead_time
-  delay = max(min(by_sender, outlook.restock else by_sender), 1)
-  Prospect { delay, part, has_rival: outlook.has_rivals }
+  left = outlook.left_for.get(link.to) else return Prospect {}
+  by_sender = max(draft.store(link.from).costs.lead_time, 1)
+  restocking.prospect(left, draft.request(link.to), by_sender, outlook.has_rivals)
+}
+
+spec fn fits_pool(draft: Draft, outlook: Outlook) -> Bool {
+  outlook.left_for.is_empty() or not draft.began_ample()
+}
+
+spec fn may_wait(draft: Draft, link: Link, delay: Periods) -> Bool {
+  delay == 0
+    or not draft.began_ample()
+      and draft.stores.get(link.from) is some(sender)
+      and delay <= max(sender.costs.lead_time, 1)
 }
 
 spec fn is_route(draft: Draft, link: Link) -> Bool {

@@ -54,7 +54,7 @@ pub fn shares(requests: [Request], pool: Units) -> List<Units> {
 }
 
 // The smallest load that gets a store up to its floor and pays for its trip.
-pub fn load_to_floor(request: Request) -> Units {
+fn load_to_floor(request: Request) -> Units {
   min(max(least_load(request), request.to_floor), request.need)
 }
 

@@ -1,59 +1,71 @@
-// Works out how soon returns will let a short pool refill the stores that are low.
+// Works out what a short pool will have for each low store, now and as returns reach it.
 
 import ./draft { Draft }
-import ./ledger { Place }
-import ./rationing
+import ./ledger { Units }
+import ./pairing { Prospect }
+import ./rationing { Request }
 import ./tuning { Periods }
 
-// Units that are sure to reach the pool, and the most periods that they can take.
-data Return { units: Int, periods: Periods }
+// All that the pool will have had by the time that some periods have ended.
+pub data Supply { periods: Periods, units: Int }
 
-// The periods until the pool has enough to get every low store to its floor, or none if it may
-// never.
-pub fn periods_until_enough(draft: Draft) -> Periods? {
-  var lack = -i128(draft.left(:pool))
-  for place, _ in draft.stores {
-    if draft.need(place) > 0 { lack += rationing.load_to_floor(draft.request(place)) }
-  }
+// What's left of the pool for the next low store in line, from now on.
+pub type Line { left: List<Supply> }
 
-  if lack <= 0 { return 0 }
-  for next in sure_returns(draft).sorted_by(each => each.periods) {
-    lack -= next.units
-    if lack <= 0 { return next.periods }
-  }
-
-  none
-}
-
-fn sure_returns(draft: Draft) -> List<Return> {
-  var found = List<Return>()
+// Every surplus is counted, though a pair may yet take it. That can only make the pool look better.
+pub fn Line.new(draft: Draft) -> Line {
+  var returns = List<Supply>()
   for _, sent in draft.ledger.in_transit {
     if sent.to == :pool and draft.stores.get(sent.from) is some(sender) {
-      found.push(Return { units: sent.units, periods: sender.costs.lead_time })
+      returns.push(Supply { periods: sender.costs.lead_time, units: sent.units })
     }
   }
 
   for place, store in draft.stores {
-    units = sure_surplus(draft, place)
-    if units > 0 { found.push(Return { units, periods: store.costs.lead_time }) }
+    units = draft.surplus(place)
+    if units > 0 { returns.push(Supply { periods: store.costs.lead_time, units }) }
+  }
+
+  // Even a return that takes no time is only offered at a later proposal.
+  var left = List<Supply>(), latest = Supply { periods: 0, units: draft.left(:pool) }
+  for next in returns.sorted_by(each => each.periods) {
+    periods = max(next.periods, 1)
+    if periods > latest.periods { left.push(latest) }
+    latest = Supply { periods, units: latest.units + next.units }
+  }
+
+  Line { left: left + [latest] }
+}
+
+// What's there for the next store, each time that it changes, until it's enough.
+pub fn Line.left_for(self, request: Request) -> List<Supply> {
+  var found = List<Supply>()
+  for supply in @left {
+    if supply.units != (found.last()?.units else 0) { found.push(supply) }
+    if supply.load_for(request) >= request.to_floor { break }
   }
 
   found
 }
 
-// What a store will return even if it's paired with every low store that it has a route to.
-fn sure_surplus(draft: Draft, place: Place) -> Int {
-  proved require draft.stores.has(place)
+// Takes out what the next store gets. While a later one is under its floor, that's all it gets.
+pub fn Line.serve(edit self, request: Request) {
+  for edit supply in @left { supply.units -= supply.load_for(request) }
+}
 
-  surplus = draft.surplus(place)
-  if surplus == 0 { return 0 }
+fn Supply.load_for(self, request: Request) -> Units { rationing.first_load(request, @units) }
 
-  store = draft.store(place)
-  var paired = 0
-  for to, _ in store.routes {
-    paired += draft.most_between(place, to)
-    if draft.owned(place) - paired <= store.band.ceiling or paired >= surplus { return 0 }
+// What a store can expect, given what's left for it. It's taken to wait no longer than `longest`.
+pub fn prospect(left: [Supply], request: Request, longest: Periods, has_rival: Bool) -> Prospect {
+  claim result.delay <= longest
+
+  var part: Units = 0
+  for supply in left {
+    if supply.periods >= longest { break }
+    load = supply.load_for(request)
+    if load >= request.to_floor { return Prospect { delay: supply.periods, part, has_rival } }
+    part = load
   }
 
-  surplus - paired
+  Prospect { delay: longest, part, has_rival }
 }

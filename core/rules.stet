@@ -90,7 +90,7 @@ spec fn is_right_return(
 }
 
 // A pair follows a route, and is cheaper than the pool. It may count a wait for the pool to be
-// restocked only if the pool has less than the receiver needs, and no longer than the sender's
+// restocked only if the pool can't meet every need, and no longer than the sender's
 // units would take to get there.
 pub spec fn is_right_pair(
   ledger: Ledger,
@@ -107,8 +107,7 @@ pub spec fn is_right_pair(
   trips = trip_spared(sender, expected_at(ledger, earlier, next.from) - next.units)
     + trip_spared(receiver, start + next.units)
   refill = F64(receiver.costs.lead_time)
-  pool_is_short = left_at(ledger, earlier, :pool) < need_at(ledger, stores, earlier, next.to)
-  longest_delay = if pool_is_short { max(sender.costs.lead_time, 1) } else { 0 }
+  longest_delay = if pool_is_ample(ledger, stores) { 0 } else { max(sender.costs.lead_time, 1) }
 
   any delay in 0..=longest_delay {
     beats_pool(route, trips, receiver, start, F64(delay) + refill)
