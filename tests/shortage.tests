@@ -111,3 +111,17 @@ test "of two stores that the pool won't reach, the one that saves more gets the 
   network.connect(far, town, Route { cost: 19_000.0 })
   expect network.propose() == [Transfer { from: far, to: village, units: 500 }]
 }
+
+// Waiting one more period costs 2,000.
+test "a dear route isn't used when a slow return is about to reach the pool" {
+  var network = dry_village(5000.0)
+  _ = network.send(Transfer { from: far, to: :pool, units: 5000 })
+  (periods, should_pair) = each((20, true), (29, false), (40, false))
+  for _ in 0..periods {
+    _ = network.withdraw(village, 100)
+    network.end_period()
+  }
+
+  network.deposit(far, 50_000)
+  expect is_paired(network) == should_pair
+}
