@@ -26,6 +26,8 @@ data Setting {
   village_wait: ShortWait,
   route_wait: ShortWait,
   town: Town?,
+  // How long ago the far store sent an earlier return, if that's still in transit.
+  returned: Wait?,
 }
 
 data World { network: Reserve, setting: Setting, now: Int = 0, due: List<(ShipmentId, Int)> = [] }
@@ -39,6 +41,12 @@ fn World.new(setting: Setting) -> World {
   }
 
   for _ in 0..12 { _ = world.run_period() }
+
+  if setting.returned is some(ago) and ago < setting.far_wait {
+    world.network.deposit(far, 5000)
+    world.send(Transfer { from: far, to: :pool, units: 5000 })
+    for _ in 0..ago { _ = world.run_period() }
+  }
 
   world.network.deposit(far, 100_000)
   world.network.deposit(:pool, world.network.band(village).floor * setting.pool / 100)
