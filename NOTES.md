@@ -28,7 +28,7 @@ Rules 8 and 9 don't cover a borrower who doesn't report loans, or withdrawals an
 - A store that will be over its ceiling only because of units in transit waits for them. One that's over it already gives no more than leaves it its floor.
 - Units that are on their way to the pool aren't offered to a store until they arrive.
 - A short pool takes stores to their floors first, starting with those that have the most to lose. A part load goes only if the shortages that it could prevent cost more than its trip. The rest goes to the stores that are getting a trip, in proportion to what they still need.
-- A pair's receiver is taken to wait until its own share of the pool, and of the returns to come, gets it to its floor, and no longer than the sender's return takes. It then counts as served, even if the pool is empty. A return that's in transit is taken to need its whole lead time.
+- A pair's receiver is taken to wait until its own share of the pool, and of the returns to come, gets it to its floor, and no longer than the sender's return takes. It then counts as served, even if the pool is empty. A return that's in transit is taken to need the rest of its lead time, or one period if it's late.
 - While the pool is short, a pair is credited only with the shortages that its load prevents, beyond what a part load from the pool would. It's charged for holding its load during the wait, and for what its sender may then turn away.
 - If a pair would cost the same as the pool, the pool is used.
 - Stock for loans raises a store's whole band, floor and all. It changes once the change would have saved a trip's cost in the time since the last one, or at once while the store warms up, after its first loan and on `set_costs`.

@@ -11,6 +11,7 @@ import ./core/band
 import ./core/flow
 import ./core/ledger { Ledger, keeps_other_loans, keeps_other_shipments, only_changes, units_to }
 import ./core/planning
+import ./core/restocking { UnderWay, a_period_later }
 import ./core/rules {
   does_no_harm, each_is_called_for, expected_at, is_inside, left_at, owned_at, pool_is_ample,
 }
@@ -46,7 +47,7 @@ pub data Estimate {
 }
 
 // A central pool, its stores and the shipments between them. A call that fails changes nothing.
-pub type Reserve { ledger: Ledger, stores: Map<Place, Store> }
+pub type Reserve { ledger: Ledger, stores: Map<Place, Store>, under_way: UnderWay = Map() }
   claim every place: Place {
     @stores.has(place) == (place != :pool and @ledger.stocks.has(place))
   }
@@ -243,6 +244,7 @@ pub fn Reserve.end_period(edit self) {
   claim never panics except [tuning.drop_is_not_a_number, flow.too_many_periods]
 
   for _, edit each in @stores { each.end_period() }
+  @under_way = a_period_later(@under_way, @ledger)
 }
 
 // Returns the transfers that are worth making now. Nothing changes until you `send` one, so the
@@ -276,7 +278,7 @@ pub fn Reserve.propose(self) -> List<Transfer> {
 
   claim never panics
 
-  planning.plan(@ledger, @stores)
+  planning.plan(@ledger, @stores, @under_way)
 }
 
 // Takes a transfer's units from its sender, and counts them as in transit until they're received.

@@ -4,7 +4,7 @@ import ./draft { Draft }
 import ./ledger { Ledger, Place, Transfer, Units, max_units }
 import ./pairing { End, Pair, Prospect }
 import ./rationing { Request }
-import ./restocking { Line, Supply }
+import ./restocking { Line, Supply, UnderWay }
 import ./rules {
   does_no_harm, each_is_called_for, expected_at, is_right_pair, is_whole, left_at, owned_at,
   pool_is_ample,
@@ -12,7 +12,7 @@ import ./rules {
 import ./store { Route, Store, route_between }
 import ./tuning { Periods }
 
-pub fn plan(ledger: Ledger, stores: Map<Place, Store>) -> List<Transfer> {
+pub fn plan(ledger: Ledger, stores: Map<Place, Store>, under_way: UnderWay) -> List<Transfer> {
   proved require is_whole(ledger, stores)
   claim every transfer in result { ledger.can_send(transfer) }
   claim every place: Place { left_at(ledger, result, place) >= 0 }
@@ -27,7 +27,7 @@ pub fn plan(ledger: Ledger, stores: Map<Place, Store>) -> List<Transfer> {
   }
 
   var draft = Draft(ledger, stores)
-  add_pairs(edit draft)
+  add_pairs(edit draft, under_way)
   add_refills(edit draft)
   add_returns(edit draft)
   copy draft.transfers
@@ -41,10 +41,10 @@ data Outlook { left_for: Map<Place, List<Supply>> = Map(), has_rivals: Bool = fa
 
 // A short pool's outlook counts on pairs and returns that may not all be made. So the stores that
 // are still low are looked at again, until that brings no more pairs.
-fn add_pairs(edit draft: Draft) {
+fn add_pairs(edit draft: Draft, under_way: UnderWay) {
   while draft.is_short() {
     before = draft.transfers.size
-    add_best_first(edit draft, short_outlook(draft))
+    add_best_first(edit draft, short_outlook(draft, under_way))
     if draft.transfers.size == before { return }
   }
 
@@ -53,11 +53,11 @@ fn add_pairs(edit draft: Draft) {
 
 // The low stores take their turns at the pool as they will for refills. One with a route that pays
 // is taken to leave its share, so that no pair is made which that one would make needless.
-fn short_outlook(draft: Draft) -> Outlook {
+fn short_outlook(draft: Draft, under_way: UnderWay) -> Outlook {
   proved require not draft.began_ample()
 
   lows = low_stores(draft)
-  var line = Line(draft), outlook = Outlook { has_rivals: lows.size > 1 }
+  var line = Line(draft, under_way), outlook = Outlook { has_rivals: lows.size > 1 }
   for low in lows {
     outlook.left_for[low.place] = line.left_for(low.request)
     if not has_paying_route(draft, low.place, outlook) { line.serve(low.request) }

@@ -1,10 +1,23 @@
 // Works out what a short pool will have for each low store, now and as returns reach it.
 
 import ./draft { Draft }
-import ./ledger { Units }
+import ./flow { too_many_periods }
+import ./ledger { Ledger, ShipmentId, Units }
 import ./pairing { Prospect }
 import ./rationing { Request }
 import ./tuning { Periods }
+
+// The periods that have ended since each return was sent. One that isn't here has just left.
+pub type UnderWay = Map<ShipmentId, Size>
+
+pub fn a_period_later(under_way: UnderWay, ledger: Ledger) -> UnderWay {
+  var later = Map<ShipmentId, Size>()
+  for id, sent in ledger.in_transit {
+    if sent.to == :pool { later[id] = Size.of((under_way.get(id) else 0) + 1) else too_many_periods() }
+  }
+
+  later
+}
 
 // All that the pool will have had by the time that some periods have ended.
 pub data Supply { periods: Periods, units: Int }
@@ -13,11 +26,12 @@ pub data Supply { periods: Periods, units: Int }
 pub type Line { left: List<Supply> }
 
 // Every surplus is counted, though a pair may yet take it. That can only make the pool look better.
-pub fn Line.new(draft: Draft) -> Line {
+pub fn Line.new(draft: Draft, under_way: UnderWay) -> Line {
   var returns = List<Supply>()
-  for _, sent in draft.ledger.in_transit {
+  for id, sent in draft.ledger.in_transit {
     if sent.to == :pool and draft.stores.get(sent.from) is some(sender) {
-      returns.push(Supply { periods: sender.costs.lead_time, units: sent.units })
+      periods = max(sender.costs.lead_time - (under_way.get(id) else 0), 0)
+      returns.push(Supply { periods, units: sent.units })
     }
   }
 
