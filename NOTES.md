@@ -27,13 +27,13 @@ Rules 8 and 9 don't cover a borrower who doesn't report loans, or withdrawals an
 - A store that nobody uses is emptied once it has warmed up.
 - A store that will be over its ceiling only because of units in transit waits for them. One that's over it already gives no more than leaves it its floor.
 - Units that are on their way to the pool aren't offered to a store until they arrive.
-- A short pool takes stores to their floors first, starting with those that have the most to lose. A part load goes only if the shortages that it could prevent cost more than its trip. The rest goes to the stores that are getting a trip, in proportion to what they still need.
+- A short pool takes stores to their floors first, starting with those that have the most to lose. A part load goes only if the shortages that it could prevent cost more than its trip, taking a store's loans to go on for as many periods again as it has been watched. The rest goes to the stores that are getting a trip, in proportion to what they still need.
 - A pair's receiver is taken to wait until its own share of the pool, and of the returns to come, gets it to its floor, and no longer than the sender's return takes. It then counts as served, even if the pool is empty. A return that's in transit is taken to need the rest of its lead time, or one period if it's late.
 - While the pool is short, a pair is credited only with the shortages that its load prevents, beyond what a part load from the pool would. It's charged for holding its load during the wait, and for what its sender may then turn away.
 - If a pair would cost the same as the pool, the pool is used.
 - Stock for loans raises a store's whole band, floor and all. It changes once the change would have saved a trip's cost in the time since the last one, or at once while the store warms up, after its first loan and on `set_costs`.
 - A loan that has been open for a whole memory may never end. The band is raised by just what it was handed, and what it asked for counts against keeping stock for more like it.
 - The rest of a band is kept until the drift has moved by 2% of the variability, or another measure of the net flow by 5%, or until there's a new depth of dip, or a depth's chance has moved by a quarter.
-- Dips, or depths of loans, that differ by less than a sixteenth may all be counted as the deepest of them.
+- Dips that differ by less than a sixteenth may all be counted as the deepest of them. Stock for loans may be off by as much.
 - Transfers aren't flows, and nothing is learned from them.
 - A reserve holds at most 2^53 units in all.

@@ -10,11 +10,13 @@ pub data Layer { depth: Depth, units: F64, chance: F64 = 1.0 }
 
 type Depth = Int where 1 <= it <= max_units
 
-// The units that are no deeper than a level, if each layer's are spread evenly.
+// A layer's units are taken to be spread evenly over this many depths, down to its deepest.
+pub fn Layer.thickness(self) -> F64 { F64(@depth - span_of(tier_of(@depth - 1)).from) }
+
+// The units that are no deeper than a level.
 pub fn units_within(level: F64, layers: [Layer]) -> F64 {
   layers.sum(layer => {
-    top = F64(span_of(tier_of(layer.depth - 1)).from)
-    layer.units * ((level - top) / (F64(layer.depth) - top)).clamp(0.0, 1.0)
+    layer.units * (1.0 - (F64(layer.depth) - level) / layer.thickness()).clamp(0.0, 1.0)
   })
 }
 

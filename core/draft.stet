@@ -109,7 +109,8 @@ pub fn Draft.request(self, place: Place) -> Request {
 
   store = @store(place)
   to_floor = max(store.band.floor - @expected(place), 0)
-  Request { need: @need(place), to_floor, costs: store.costs }
+  need = @need(place)
+  Request { need, to_floor, costs: store.costs, uses: store.uses_of(need, @expected(place)) }
 }
 
 pub fn Draft.add(edit self, transfer: Transfer) {

@@ -3,6 +3,7 @@
 import ./amount { Distance }
 import ./demand { Layer }
 import ./exposure { Exposure, safe_scales }
+import ./flow { Average }
 import ./ledger { Units }
 
 // What a store has as a period begins. It's anywhere from `low` to `high`, less the `sinking`.
@@ -10,6 +11,17 @@ pub data Levels { low: F64, high: F64, sinking: Exposure = Exposure { mean: 0.0,
 
 pub fn Levels.raised(self, units: F64) -> Levels {
   Levels { ..self, low: @low + units, high: @high + units }
+}
+
+// Where the periods of a wait begin, if the first begins at this level.
+pub fn Levels.during_wait(level: F64, net: Average, periods: F64) -> Levels {
+  later = max(periods - 1.0, 0.0)
+  last = level + net.mean * later
+  Levels {
+    low: min(level, last),
+    high: max(level, last),
+    sinking: Exposure { mean: 0.0, variance: net.variance * later / 2.0 },
+  }
 }
 
 // How much higher the levels would have to be for the lowest to reach this depth, as a rule.
@@ -25,14 +37,14 @@ pub fn Levels.rise_to_be_safe(self, depth: Units) -> Distance {
 // The units that a period is expected to turn away, and about the chance that it turns any away.
 pub data Missing { units: F64 = 0.0, chance: F64 = 0.0 }
 
-// The layers run from the deepest down, and each one's units are counted at its deepest.
+// The layers run from the deepest down.
 pub fn Levels.missing(self, layers: [Layer]) -> Missing {
   claim never panics
   claim terminates
 
   var missing = Missing {}
   for layer in layers {
-    chance = @chance_under(F64(layer.depth))
+    chance = @chance_of_missing(layer)
     if chance < 1e-15 { break }
     missing.units += chance * layer.units
     missing.chance = max(missing.chance, chance * layer.chance)
@@ -41,11 +53,13 @@ pub fn Levels.missing(self, layers: [Layer]) -> Missing {
   missing
 }
 
-// The chance that the level is under this depth, taking each whole level as a range that's one
-// wide.
-fn Levels.chance_under(self, depth: F64) -> F64 {
-  if depth + @sinking.mean - @high - 1.0 > safe_scales * @sinking.scale() { return 1.0 }
+// The chance that one of a layer's units is out of reach. A thicker layer has about the same effect
+// as a level that varies more.
+fn Levels.chance_of_missing(self, layer: Layer) -> F64 {
+  least_spare = @low - F64(layer.depth)
+  spread = @high - @low + layer.thickness()
+  if @sinking.mean - least_spare - spread > safe_scales * @sinking.scale() { return 1.0 }
 
-  lack = @sinking.shortfall(@low - depth) - @sinking.shortfall(@high + 1.0 - depth)
-  min(lack / (@high - @low + 1.0), 1.0)
+  lack = @sinking.shortfall(least_spare) - @sinking.shortfall(least_spare + spread)
+  min(lack / spread, 1.0)
 }

@@ -4,7 +4,10 @@ import ./ledger { Units }
 import ./tuning { Costs }
 
 // A store's `need` would take it to its return level, and `to_floor` would take it to its floor.
-pub data Request { need: Units, to_floor: Units, costs: Costs }
+pub data Request { need: Units, to_floor: Units, costs: Costs, uses: Uses = 1.0 }
+
+// How many shortages one unit could prevent.
+pub type Uses = F64 where it.is_finite() and it >= 1.0
 
 // Each store in turn gets enough to reach its floor and pay for its trip, while the pool lasts. The
 // rest goes to those that are getting a trip, in proportion to what they still need.
@@ -71,12 +74,14 @@ fn part_of(spare: Units, room: Units, all_room: i128) -> Units {
   if all_room <= spare { room } else { Int(i128(spare) * room / all_room) }
 }
 
-// A unit can save at most one shortage, so a part load has to have enough of them to beat the cost
-// of its trip. A full load is always worth it, since the band was tuned for that.
+// A part load has to have enough units for the shortages that they could prevent to cost more than
+// its trip. A full load is always worth it, since the band was tuned for that.
 fn least_load(request: Request) -> Units {
   claim never panics
 
   Costs { trip, shortage, .. } = request.costs
-  if shortage == 0.0 or trip / shortage >= F64(request.need) { return request.need }
-  min(Int(trip / shortage) + 1, request.need)
+  if shortage == 0.0 { return request.need }
+  break_even = trip / shortage / request.uses
+  if break_even >= F64(request.need) { return request.need }
+  min(Int(break_even) + 1, request.need)
 }

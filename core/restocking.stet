@@ -13,7 +13,9 @@ pub type UnderWay = Map<ShipmentId, Size>
 pub fn a_period_later(under_way: UnderWay, ledger: Ledger) -> UnderWay {
   var later = Map<ShipmentId, Size>()
   for id, sent in ledger.in_transit {
-    if sent.to == :pool { later[id] = Size.of((under_way.get(id) else 0) + 1) else too_many_periods() }
+    if sent.to == :pool {
+      later[id] = Size.of((under_way.get(id) else 0) + 1) else too_many_periods()
+    }
   }
 
   later
@@ -37,7 +39,9 @@ pub fn Line.new(draft: Draft, under_way: UnderWay) -> Line {
 
   for place, store in draft.stores {
     units = draft.surplus(place)
-    if units > 0 { returns.push(Supply { periods: store.costs.lead_time, units }) }
+    if units > 0 {
+      returns.push(Supply { periods: store.costs.lead_time, units })
+    }
   }
 
   // Even a return that takes no time is only offered at a later proposal.

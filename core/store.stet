@@ -5,6 +5,8 @@ import ./exposure { shortfall_with_dips }
 import ./flow { Learner, Memory, Pattern }
 import ./ledger { Loan, LoanId, Place, Units, max_units }
 import ./lending { Lending }
+import ./levels { Levels }
+import ./rationing { Uses }
 import ./stocking { Stocking }
 import ./tuning { Cost, Costs, Periods, plans_for, tune }
 
@@ -91,12 +93,37 @@ pub fn Store.shortfall(self, level: Int, periods: F64) -> F64 {
   claim never panics
   claim terminates
 
-  shortfall_with_dips(@learner.pattern, periods, F64(level))
+  @flow_shortfall(level, periods) + @loan_shortfall(level, periods)
 }
 
 // The same, if a load arrives after some of those periods.
 pub fn Store.shortfall_with_load(self, level: Int, load: Int, arrives: F64, periods: F64) -> F64 {
-  max(@shortfall(level, arrives), @shortfall(level + load, periods))
+  // Withdrawals that are turned away early leave more for later, but loans don't.
+  max(@flow_shortfall(level, arrives), @flow_shortfall(level + load, periods))
+    + @loan_shortfall(level, arrives)
+    + max(@loan_shortfall(level + load, periods) - @loan_shortfall(level + load, arrives), 0.0)
+}
+
+// How many shortages each unit of a load could prevent. It's withdrawn once, but may be lent many
+// times first, and the loans are taken to go on for as long again as the store has been watched.
+pub fn Store.uses_of(self, load: Units, level: Int) -> Uses {
+  if load == 0 { return 1.0 }
+  periods = F64(@learner.periods)
+  loans = (@loan_shortfall(level, periods) - @loan_shortfall(level + load, periods)) / F64(load)
+  if loans > 0.0 { min(1.0 + loans, F64.max_value()) } else { 1.0 }
+}
+
+fn Store.flow_shortfall(self, level: Int, periods: F64) -> F64 {
+  shortfall_with_dips(@learner.pattern, periods, F64(level))
+}
+
+// What loans add to that, counting the withdrawals whose units they take.
+fn Store.loan_shortfall(self, level: Int, periods: F64) -> F64 {
+  lending = @lending else return 0.0
+  usage = lending.usage
+  levels = Levels.during_wait(F64(level) - F64(usage.tied_up), @learner.pattern.net, periods)
+  withdrawals = levels.missing(usage.withdrawn).units - levels.missing(usage.regardless).units
+  periods * (levels.missing(usage.asked).units + max(withdrawals, 0.0))
 }
 
 // The units by which the level falls in a period, on average, or 0 if it rises.

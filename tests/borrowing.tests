@@ -1,7 +1,7 @@
 // Rules 8 and 9 of NOTES.md, for callers who report their loans.
 
 import reserve { Costs, Stock }
-import ./borrowers { Borrower, Call, Flows, Habit, Timing }
+import ./borrowers { Bill, Borrower, Call, Flows, Habit, Timing }
 
 fn costs_with(shortage: F64) -> Costs { Costs { trip: 50.0, holding: 0.05, shortage } }
 
@@ -114,4 +114,10 @@ test "new costs change the stock for loans at once" {
   expect network.band(:store(1)).floor == 20
   network.set_costs(:store(1), costs_with(0.01))
   expect network.band(:store(1)).ceiling == 0
+}
+
+// The pool's 2 units save 2 in each period, though they could never pay for a trip by one use each.
+test "a short pool sends a part load that many loans will use" {
+  borrower = Borrower(_ => List.filled(100, Call.lend(3, 0)))
+  expect borrower.run(costs_with(0.01), pool: 2).bill == Bill { held: 2000, turned_away: 100_000 }
 }

@@ -21,6 +21,8 @@ data Town { drain: Drain, shortage: Shortage }
 // The pool has a percentage of the village's floor.
 data Setting {
   drain: Drain,
+  // Whether the village is asked for loans that end at once, in place of withdrawals.
+  is_borrower: Bool,
   pool: Percent,
   far_wait: Wait,
   village_wait: ShortWait,
@@ -55,7 +57,14 @@ fn World.new(setting: Setting) -> World {
 
 // Returns what the village turned away.
 fn World.run_period(edit self) -> Int {
-  met = @network.withdraw(village, @setting.drain)
+  met = if @setting.is_borrower {
+    loan = @network.lend(village, @setting.drain)
+    @network.end_loan(loan.id)
+    loan.units
+  } else {
+    @network.withdraw(village, @setting.drain)
+  }
+
   if @setting.town is some(its) { _ = @network.withdraw(town, its.drain) }
   @network.end_period()
   @now += 1

@@ -125,3 +125,13 @@ test "a dear route isn't used when a slow return is about to reach the pool" {
   network.deposit(far, 50_000)
   expect is_paired(network) == should_pair
 }
+
+test "the last of the pool goes to a borrower, if that has the most to lose" {
+  var network = Reserve(3)
+  shop = network.add_store(Costs { ..costs, trip: 1.0 })
+  thread = network.add_store(Costs { ..costs, trip: 1.0 })
+  _ = network.withdraw(shop, 10)
+  for _ in 0..100 { network.end_loan(network.lend(thread, 3).id) }
+  network.end_period()
+  expect network.propose() == [Transfer { from: :pool, to: thread, units: 3 }]
+}
