@@ -14,3 +14,9 @@ pub fn part_way(from: Amount, to: Amount, part: Fraction) -> Amount {
 
   (from + part * (to - from)).clamp(min(from, to), max(from, to))
 }
+
+// How far one number is beyond another, or 0 if it isn't.
+pub fn excess(one: F64, other: F64) -> Distance {
+  difference = one - other
+  if difference > 0.0 { difference } else { 0.0 }
+}

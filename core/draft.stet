@@ -110,7 +110,8 @@ pub fn Draft.request(self, place: Place) -> Request {
   store = @store(place)
   to_floor = max(store.band.floor - @expected(place), 0)
   need = @need(place)
-  Request { need, to_floor, costs: store.costs, uses: store.uses_of(need, @expected(place)) }
+  uses = if need == 0 { 1.0 } else { store.uses_of(need, @expected(place)) }
+  Request { need, to_floor, costs: store.costs, uses }
 }
 
 pub fn Draft.add(edit self, transfer: Transfer) {

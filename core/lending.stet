@@ -1,9 +1,10 @@
 // Learns what a store's loans ask of its stock.
 
+import ./amount { Distance }
 import ./demand { Demand, Layer }
 import ./ledger { Loan, LoanId, Units, max_units }
-import ./shadow { Shadow }
-import ./tiers { Span, span_of, tier_of }
+import ./shadow { Part, Shadow }
+import ./tiers { Span, span_of, tier_count }
 
 // What has been learned about one period's loans. Each list runs from the deepest down.
 pub data Usage {
@@ -19,7 +20,7 @@ pub data Usage {
   // These are the units that such loans had there, which would still be costing their holding.
   overstayed: List<Layer> = [],
   // The units that they really have, which are no use to any other loan.
-  tied_up: Int = 0,
+  tied_up: Distance = 0.0,
   // The mean of a period's deposits.
   deposits: F64 = 0.0,
 }
@@ -38,22 +39,24 @@ pub type Lending {
   deposited: F64 = 0.0,
 }
 
-// `spans` are what it got from the shadow, and `handed` is what it really got.
-data OpenLoan { spans: List<Span>, handed: Units, age: Int = 0, has_overstayed: Bool = false }
+// `overstayed` is what it had in the shadow, once it has been taken out.
+data OpenLoan { handed: Units, age: Int = 0, overstayed: List<Part> = [] }
 
 pub fn Lending.new() -> Lending { Lending {} }
 
 // `net_flow` is the period's deposits less its withdrawals so far.
 pub fn Lending.note_loan(edit self, loan: Loan, wanted: Units, net_flow: F64) {
-  spans = @shadow.lend(wanted)
-  for span in spans { @asked.note(from_start(span, net_flow)) }
-  @open[loan.id] = OpenLoan { spans, handed: loan.units }
+  for part in @shadow.lend(loan.id, wanted) {
+    @asked.note(from_start(part.from, part.units, net_flow))
+  }
+
+  @open[loan.id] = OpenLoan { handed: loan.units }
   @fresh = 0.0
 }
 
 pub fn Lending.note_end(edit self, id: LoanId) {
-  loan = @open.swap_remove(id) else panic("each loan that the ledger opens is noted")
-  if not loan.has_overstayed { @shadow.take_back(loan.spans) }
+  _ = @open.swap_remove(id) else panic("each loan that the ledger opens is noted")
+  _ = @shadow.take_back(id)
 }
 
 pub fn Lending.note_deposit(edit self, units: Units) {
@@ -67,8 +70,11 @@ pub fn Lending.note_withdrawal(edit self, wanted: Units, net_flow: F64) {
   if @open.is_empty() { return }
 
   flow = net_flow - F64(safe)
-  for span in @shadow.first_free(wanted - safe) { @withdrawn.note(from_start(span, flow)) }
-  @regardless.note(from_start(Span { from: 0, to: wanted - safe }, flow))
+  for part in @shadow.first_free(wanted - safe) {
+    @withdrawn.note(from_start(part.from, part.units, flow))
+  }
+
+  @regardless.note(from_start(0, wanted - safe, flow))
 }
 
 pub fn Lending.end_period(edit self, weight: F64, memory: Int) {
@@ -76,22 +82,21 @@ pub fn Lending.end_period(edit self, weight: F64, memory: Int) {
   @asked.end_period(weight, memory)
   @withdrawn.end_period(weight, memory)
   @regardless.end_period(weight, memory)
-  for span in @shadow.all_lent() { @lent.note(span) }
+  for part in @shadow.all_lent() { @lent.note(from_start(part.from, part.units, 0.0)) }
   @lent.end_period(weight, memory)
 
-  var overstayed = List<F64>(), tied_up = 0
-  for _, edit loan in @open {
+  var overstayed = List<F64>(), tied_up: Distance = 0.0
+  for id, edit loan in @open {
     if loan.age < memory {
       loan.age += 1
       continue
     }
 
-    if not replace(edit loan.has_overstayed, true) { @shadow.take_back(loan.spans) }
-    tied_up += loan.handed
-    for span in loan.spans {
-      tier = tier_of(span.from)
-      overstayed.grow_to(tier + 1, 0.0)
-      overstayed[tier] += F64(span.size())
+    loan.overstayed.append(@shadow.take_back(id))
+    tied_up += F64(loan.handed)
+    for part in loan.overstayed {
+      overstayed.grow_to(part.tier + 1, 0.0)
+      overstayed[part.tier] += F64(part.units)
     }
   }
 
@@ -107,6 +112,8 @@ pub fn Lending.end_period(edit self, weight: F64, memory: Int) {
 }
 
 fn layers_of(by_tier: [F64]) -> List<Layer> {
+  proved require by_tier.size <= tier_count
+
   var layers = List<Layer>()
   for tier, units in reverse by_tier {
     if units > 0.0 { layers.push(Layer { depth: span_of(tier).from + 1, units }) }
@@ -117,7 +124,7 @@ fn layers_of(by_tier: [F64]) -> List<Layer> {
 
 // Where some units lie in the stock that the period began with. Those that its deposits supply are
 // left out, and so are those beyond what any store can hold.
-fn from_start(span: Span, net_flow: F64) -> Span {
-  rise = net_flow.to_int_clamped(-max_units, max_units)
-  Span { from: (span.from - rise).clamp(0, max_units), to: (span.to - rise).clamp(0, max_units) }
+fn from_start(first: Size, units: Units, net_flow: F64) -> Span {
+  from = first - net_flow.to_int_clamped(-max_units, max_units)
+  Span { from: from.clamp(0, max_units), to: (from + units).clamp(0, max_units) }
 }

@@ -40,12 +40,12 @@ test "a loan that has been open for a whole memory counts for just what it was h
   var lending = Lending()
   lending.note_loan(loan(1, units: 4), 1000, 0.0)
   for _ in 0..=10 { lending.end_period(0.1, 10) }
-  expect lending.usage.tied_up == 4 and units_deeper_than(lending.usage.overstayed, 0) == 1000.0
-  expect lending.shadow.first_free(1) == [Span { from: 0, to: 1 }]
+  expect lending.usage.tied_up == 4.0 and units_deeper_than(lending.usage.overstayed, 0) == 1000.0
+  expect lending.shadow.first_free(1) == [Part { tier: 0, from: 0, units: 1 }]
 
   lending.note_end(LoanId(1))
   lending.end_period(0.1, 10)
-  expect lending.usage.tied_up == 0 and lending.usage.overstayed.is_empty()
+  expect lending.usage.tied_up == 0.0 and lending.usage.overstayed.is_empty()
 }
 
 test "loans that have stopped are forgotten" {

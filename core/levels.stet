@@ -1,6 +1,6 @@
 // Estimates how much of a demand is turned away by a store whose level varies.
 
-import ./amount { Distance }
+import ./amount { Distance, excess }
 import ./demand { Layer }
 import ./exposure { Exposure, safe_scales }
 import ./flow { Average }
@@ -26,12 +26,12 @@ pub fn Levels.during_wait(level: F64, net: Average, periods: F64) -> Levels {
 
 // How much higher the levels would have to be for the lowest to reach this depth, as a rule.
 pub fn Levels.rise_to_reach(self, depth: Units) -> Distance {
-  max(F64(depth) - @low + @sinking.mean.round(), 0.0)
+  excess(F64(depth) + @sinking.mean.round(), @low)
 }
 
 // How much higher they would have to be for no risk to be left.
 pub fn Levels.rise_to_be_safe(self, depth: Units) -> Distance {
-  @rise_to_reach(depth) + safe_scales * @sinking.scale()
+  excess(F64(depth) + @sinking.mean + safe_scales * @sinking.scale(), @low)
 }
 
 // The units that a period is expected to turn away, and about the chance that it turns any away.

@@ -1,6 +1,5 @@
 // Prices a transfer straight from a full store to a low one, against each going to the pool.
 
-import ./amount { Distance }
 import ./ledger { Units }
 import ./rules { beats_pool, trip_spared }
 import ./store { Route, Store }
@@ -35,7 +34,8 @@ pub fn Pair.saving(self, units: Units) -> F64 {
   by_receiver = if @runs_low(units) { 0.0 } else { trip_saved(receiver, start + units) }
   prove by_sender + by_receiver <= sender_spared + by_receiver
   prove by_sender + by_receiver <= spared
-  trips = by_sender + by_receiver - @side_costs(units)
+  trips = less(by_sender + by_receiver, @side_costs(units))
+  prove trips <= spared
 
   wait = F64(@route.lead_time)
   pool_wait = @pool_wait()
@@ -55,6 +55,13 @@ pub fn Pair.saving(self, units: Units) -> F64 {
   // The risks are compared in units, since the cost of each might overflow.
   shortage = receiver.costs.shortage
   proof saving_is_bounded(trips, spared, @route.cost, shortage, risk_by_pool, risk, risk_of_wait)
+  proof wait_is_bounded(
+    spared - @route.cost,
+    shortage,
+    risk_by_pool,
+    risk_with_nothing,
+    risk_of_wait,
+  )
   trips - @route.cost + shortage * (risk_by_pool - risk)
 }
 
@@ -85,7 +92,7 @@ fn Pair.runs_low(self, units: Units) -> Bool {
 
 // What else a pair costs while the pool is short. Its load is held for the whole delay or until
 // it's used up, and a sender that's left under its return level may run dry itself.
-fn Pair.side_costs(self, units: Units) -> Distance {
+fn Pair.side_costs(self, units: Units) -> F64 {
   if @pool.delay == 0 { return 0.0 }
 
   var cost = @receiver.store.costs.holding * @held(F64(units))
@@ -96,7 +103,7 @@ fn Pair.side_costs(self, units: Units) -> Distance {
     cost += store.costs.shortage * added
   }
 
-  if cost > 0.0 { cost } else { 0.0 }
+  cost
 }
 
 // The units times periods for which a load is held during the pool's delay. It's drawn on once it
@@ -124,6 +131,14 @@ fn trip_saved(store: Store, level: Int) -> F64 {
   store.costs.trip * part
 }
 
+// A saving less a cost. One that's only an estimate may come out under 0, and then counts as none.
+fn less(saving: F64, cost: F64) -> F64 {
+  proved require saving >= 0.0
+  claim result <= saving
+
+  if cost > 0.0 and saving - cost < saving { saving - cost } else { saving }
+}
+
 // A saving is still one with dearer trips or a smaller risk, however the floats round.
 proof fn saving_is_bounded(
   trips: F64,
@@ -138,5 +153,12 @@ proof fn saving_is_bounded(
   claim if trips - cost + shortage * (by_pool - risk) > 0.0 and risk >= by_pool { cost < spared }
   claim if trips - cost + shortage * (by_pool - risk) > 0.0 and risk >= least_risk {
     cost < spared or spared - cost + shortage * (by_pool - least_risk) > 0.0
+  }
+}
+
+// It's also still one if the pool's part load is left out.
+proof fn wait_is_bounded(base: F64, shortage: Cost, by_pool: F64, with_nothing: F64, risk: F64) {
+  claim if base <= 0.0 and base + shortage * (by_pool - risk) > 0.0 and by_pool <= with_nothing {
+    base + shortage * (with_nothing - risk) > 0.0
   }
 }

@@ -1,7 +1,7 @@
 // Chooses the transfers that bring stores back into their bands.
 
 import ./draft { Draft }
-import ./ledger { Ledger, Place, Transfer, Units, max_units }
+import ./ledger { Ledger, Place, Transfer, Units, counts_within_total, max_units }
 import ./pairing { End, Pair, Prospect }
 import ./rationing { Request }
 import ./restocking { Line, Supply, UnderWay }
@@ -70,8 +70,10 @@ fn has_paying_route(draft: Draft, to: Place, outlook: Outlook) -> Bool {
   proved require draft.stores.has(to) and not draft.began_ample()
 
   for from, _ in draft.store(to).routes {
-    route = draft.store(from).routes.get(to) else panic("a route is kept at both of its ends")
-    if best_offer(draft, Link { from, to, route }, outlook).saving > 0.0 { return true }
+    if draft.store(from).routes.get(to) is some(route)
+        and best_offer(draft, Link { from, to, route }, outlook).saving > 0.0 {
+      return true
+    }
   }
 
   false
@@ -119,6 +121,7 @@ fn best_offer(draft: Draft, link: Link, outlook: Outlook) -> Offer {
   most = draft.most_between(link.from, link.to)
   if most == 0 { return Offer { units: 0, saving: 0.0 } }
 
+  proof counts_within_total(draft.ledger, link.from)
   pool = prospect(draft, link, outlook)
   for_receiver = offer_of(draft, link, pool, min(draft.need(link.to), most))
   for_sender = offer_of(draft, link, pool, min(draft.surplus(link.from), most))

@@ -2,7 +2,7 @@
 
 import ./draft { Draft }
 import ./flow { too_many_periods }
-import ./ledger { Ledger, ShipmentId, Units }
+import ./ledger { Ledger, ShipmentId, Units, max_units }
 import ./pairing { Prospect }
 import ./rationing { Request }
 import ./tuning { Periods }
@@ -21,32 +21,38 @@ pub fn a_period_later(under_way: UnderWay, ledger: Ledger) -> UnderWay {
   later
 }
 
+// Units that will reach the pool, and the periods that they'll take.
+data Return { periods: Periods, units: Units }
+
 // All that the pool will have had by the time that some periods have ended.
-pub data Supply { periods: Periods, units: Int }
+pub data Supply { periods: Periods, units: i128 } where units >= 0
 
 // What's left of the pool for the next low store in line, from now on.
 pub type Line { left: List<Supply> }
 
 // Every surplus is counted, though a pair may yet take it. That can only make the pool look better.
 pub fn Line.new(draft: Draft, under_way: UnderWay) -> Line {
-  var returns = List<Supply>()
+  var returns = List<Return>()
   for id, sent in draft.ledger.in_transit {
     if sent.to == :pool and draft.stores.get(sent.from) is some(sender) {
       periods = max(sender.costs.lead_time - (under_way.get(id) else 0), 0)
-      returns.push(Supply { periods, units: sent.units })
+      returns.push(Return { periods, units: sent.units })
     }
   }
 
   for place, store in draft.stores {
     units = draft.surplus(place)
     if units > 0 {
-      returns.push(Supply { periods: store.costs.lead_time, units })
+      returns.push(Return { periods: store.costs.lead_time, units })
     }
   }
 
   // Even a return that takes no time is only offered at a later proposal.
   var left = List<Supply>(), latest = Supply { periods: 0, units: draft.left(:pool) }
-  for next in returns.sorted_by(each => each.periods) {
+  returns.sort_by(each => each.periods)
+  for at, next in returns {
+    invariant latest.units <= (at + 1) * max_units
+
     periods = max(next.periods, 1)
     if periods > latest.periods { left.push(latest) }
     latest = Supply { periods, units: latest.units + next.units }
@@ -71,7 +77,9 @@ pub fn Line.serve(edit self, request: Request) {
   for edit supply in @left { supply.units -= supply.load_for(request) }
 }
 
-fn Supply.load_for(self, request: Request) -> Units { rationing.first_load(request, @units) }
+fn Supply.load_for(self, request: Request) -> Units {
+  rationing.first_load(request, Int(min(@units, i128(request.need))))
+}
 
 // What a store can expect, given what's left for it. It's taken to wait no longer than `longest`.
 pub fn prospect(left: [Supply], request: Request, longest: Periods, has_rival: Bool) -> Prospect {

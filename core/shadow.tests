@@ -6,20 +6,20 @@ test "the lowest units are lent just as in a store that has only those" (
   steps: List<Step>,
 ) {
   size = span_of(tier).from
-  var shadow = Shadow(), on_hand = size, open = List<(List<Span>, Int)>()
-  for step in steps {
+  var shadow = Shadow(), on_hand = size, open = List<(LoanId, Int)>()
+  for number, step in steps {
     match step {
       :lend(wanted) => {
-        spans = shadow.lend(wanted)
+        parts = shadow.lend(LoanId(number), wanted)
         handed = min(Int(wanted), on_hand)
-        expect spans.sum(span => span.size()) == wanted
-        expect spans.filter(span => span.to <= size).sum(span => span.size()) == handed
+        expect parts.sum(part => part.units) == wanted
+        expect parts.filter(part => part.from < size).sum(part => part.units) == handed
         on_hand -= handed
-        open.push((spans, handed))
+        open.push((LoanId(number), handed))
       }
       :end(pick) => if not open.is_empty() {
-        (spans, handed) = open.remove(Int(pick) % open.size)
-        shadow.take_back(spans)
+        (id, handed) = open.remove(Int(pick) % open.size)
+        _ = shadow.take_back(id)
         on_hand += handed
       }
     }
@@ -28,7 +28,7 @@ test "the lowest units are lent just as in a store that has only those" (
 
 test "what no store could hand out isn't lent" {
   var shadow = Shadow()
-  _ = shadow.lend((1 << 53) - 1)
-  expect shadow.lend(5).sum(span => span.size()) == 1
-  expect shadow.lend(5).is_empty()
+  _ = shadow.lend(LoanId(1), (1 << 53) - 1)
+  expect shadow.lend(LoanId(2), 5).sum(part => part.units) == 1
+  expect shadow.lend(LoanId(3), 5).is_empty()
 }

@@ -1,6 +1,6 @@
 // Decides how much stock to keep for loans, on top of what deposits and withdrawals call for.
 
-import ./amount { Distance }
+import ./amount { Distance, excess }
 import ./band { Band }
 import ./demand { units_within }
 import ./lending { Usage }
@@ -16,7 +16,7 @@ pub type Stocking {
   plans: Plans,
   choice: Choice,
   // The units that were tied up when that was chosen, and the periods since.
-  tied_up: Int,
+  tied_up: Distance,
   age: F64 = 0.0,
 }
 
@@ -32,15 +32,15 @@ pub fn Stocking.set_plans(edit self, plans: Plans) { @plans = plans }
 pub fn Stocking.end_period(edit self, usage: Usage) {
   @age += 1.0
   best = Stocking(@plans, usage)
-  excess = cost_of(@standing(usage), @plans, usage) - cost_of(best.choice, @plans, usage)
-  if excess * @age > @plans.trip { self = best }
+  regret = cost_of(@standing(usage), @plans, usage) - cost_of(best.choice, @plans, usage)
+  if regret * @age > @plans.trip { self = best }
 }
 
 pub fn Stocking.band(self, usage: Usage) -> Band {
   match @standing(usage) {
-    :unaided => raised(@plans.unaided.band, 0.0, F64(usage.tied_up))
+    :unaided => raised(@plans.unaided.band, 0.0, usage.tied_up)
     :refilled(cover) => {
-      lift = cover + F64(usage.tied_up)
+      lift = cover + usage.tied_up
       raised(@plans.refilled.band, lift, lift)
     }
   }
@@ -49,7 +49,7 @@ pub fn Stocking.band(self, usage: Usage) -> Band {
 // Units that have been tied up since the choice come out of its cover, so the band stays put.
 fn Stocking.standing(self, usage: Usage) -> Choice {
   :refilled(cover) = @choice else return :unaided
-  :refilled(max(cover + F64(@tied_up) - F64(usage.tied_up), 0.0))
+  :refilled(excess(cover + @tied_up, usage.tied_up))
 }
 
 fn best_choice(plans: Plans, usage: Usage) -> Choice {

@@ -97,7 +97,13 @@ pub fn Store.shortfall(self, level: Int, periods: F64) -> F64 {
 }
 
 // The same, if a load arrives after some of those periods.
-pub fn Store.shortfall_with_load(self, level: Int, load: Int, arrives: F64, periods: F64) -> F64 {
+pub fn Store.shortfall_with_load(
+  self,
+  level: Units,
+  load: Size,
+  arrives: F64,
+  periods: F64,
+) -> F64 {
   // Withdrawals that are turned away early leave more for later, but loans don't.
   max(@flow_shortfall(level, arrives), @flow_shortfall(level + load, periods))
     + @loan_shortfall(level, arrives)
@@ -106,8 +112,7 @@ pub fn Store.shortfall_with_load(self, level: Int, load: Int, arrives: F64, peri
 
 // How many shortages each unit of a load could prevent. It's withdrawn once, but may be lent many
 // times first, and the loans are taken to go on for as long again as the store has been watched.
-pub fn Store.uses_of(self, load: Units, level: Int) -> Uses {
-  if load == 0 { return 1.0 }
+pub fn Store.uses_of(self, load: Units, level: Units) -> Uses {
   periods = F64(@learner.periods)
   loans = (@loan_shortfall(level, periods) - @loan_shortfall(level + load, periods)) / F64(load)
   if loans > 0.0 { min(1.0 + loans, F64.max_value()) } else { 1.0 }
@@ -121,7 +126,7 @@ fn Store.flow_shortfall(self, level: Int, periods: F64) -> F64 {
 fn Store.loan_shortfall(self, level: Int, periods: F64) -> F64 {
   lending = @lending else return 0.0
   usage = lending.usage
-  levels = Levels.during_wait(F64(level) - F64(usage.tied_up), @learner.pattern.net, periods)
+  levels = Levels.during_wait(F64(level) - usage.tied_up, @learner.pattern.net, periods)
   withdrawals = levels.missing(usage.withdrawn).units - levels.missing(usage.regardless).units
   periods * (levels.missing(usage.asked).units + max(withdrawals, 0.0))
 }
