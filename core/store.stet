@@ -28,9 +28,10 @@ pub type Store {
   pub routes: Map<Place, Route>,
   learning: Learning,
   tuned_for: Pattern = Pattern {},
-  // These are none until the first loan, and until its period has ended.
-  lending: Lending? = none,
-  stocking: Stocking? = none,
+  // These are none until the first loan, and until its period has ended. They're boxed because a
+  // larger store makes every deposit and withdrawal slower.
+  lending: Box<Lending>? = none,
+  stocking: Box<Stocking>? = none,
 }
 
 pub fn Store.new(costs: Costs, learning: Learning) -> Store {
@@ -48,7 +49,7 @@ pub fn Store.note_withdrawal(edit self, wanted: Units) {
 }
 
 pub fn Store.note_loan(edit self, loan: Loan, wanted: Units) {
-  if @lending is none { @lending = Lending() }
+  if @lending is none { @lending = Box.of(Lending()) }
   if edit @lending is some(lending) { lending.note_loan(loan, wanted, @learner.running) }
 }
 
@@ -141,7 +142,7 @@ fn Store.retune(edit self) {
   if @lending is some(lending) {
     stocking = Stocking(plans_for(@tuned_for, @costs), lending.usage)
     @band = stocking.band(lending.usage)
-    @stocking = stocking
+    @stocking = Box.of(stocking)
   } else {
     @band = tune(@tuned_for, @costs)
   }
