@@ -1,6 +1,8 @@
 # Notes
 
 ## Open questions about the spec
+- **Should a store that's over its ceiling go on lending?** A loan gets all that's on hand, as the ticket says. So if units are lent again as soon as they're back, they're never on hand to be returned, and the store pays for stock that its band has given up. That cost up to 200 times the best, where a shortage was nearly free. The alternative is to hold such units back for the pool.
+- **Should a pair count what it takes from other stores?** It's priced for its two ends. While the pool is short, its units might have reached a store that needs them more, by way of the sender's return.
 
 ## Rules that must always hold
 1. No unit is created or lost, counting those in transit and on loan.

@@ -29,6 +29,8 @@ fn main() {
 }
 ```
 
+If units are borrowed and given back, use `lend` and `end_loan` in place of `withdraw` and `deposit`. See [Borrowers](#borrowers).
+
 demo/main.stet runs three depots for a year, with lead times and a direct route.
 
 ## Periods and costs
@@ -37,8 +39,8 @@ You choose what a period is, such as an hour or a thousand requests. Call `end_p
 | In `Costs` | What it means |
 |-|-|
 | `trip` | One trip to or from the pool, whatever it carries. |
-| `holding` | Keeping one unit for one period at the store, or on its way there. It has to be above 0. |
-| `shortage` | Each unit that's asked for when the store is dry. |
+| `holding` | Keeping one unit for one period at the store, on its way there or on loan from it. It has to be above 0. |
+| `shortage` | Each unit of a withdrawal or a loan that's turned away. |
 | `lead_time` | How many periods a trip takes. The default is 0. |
 
 A cost is a finite float that isn't negative, and a count of units is a whole number from 0 to 2^53. Passing anything else panics, so check outside input with `Cost.of`, `HoldingCost.of` and `Units.of`.
@@ -50,46 +52,61 @@ A `Place` is `:pool`, or a store that `add_store` returned. A call that's refuse
 |-|-|
 | `add_store(costs, level, learning)` | Adds a store. `Learning` says how many periods it remembers (200), and how many pass before anything is taken from it (10). |
 | `set_costs(store, costs)` | Changes its costs, and tunes its band at once. |
-| `remove_store(store)` | Removes one that's empty, and has no shipments in transit. |
+| `remove_store(store)` | Removes one that's empty, and has no open loans or shipments in transit. |
 | `connect(one, other, route)`, `disconnect(one, other)` | Opens or closes a direct `Route`, which has a cost and a lead time. Only connected stores are paired. |
 | `deposit(place, units)` | Reports units that came in from outside. |
 | `withdraw(place, wanted)` | Reports a demand, and returns how much of it was met. The rest is lost, and is learned from too. |
+| `lend(store, wanted)` | Opens a `Loan` of as many as are on hand, even if that's none. The pool can't lend. |
+| `end_loan(id)` | Gives just the units that were handed out back to their store. |
 | `end_period()` | Learns from the period's flows, and keeps the bands tuned. |
 | `propose()` | Returns the transfers that are worth making. It changes nothing, so send or drop one list before you ask for the next. |
 | `send(transfer)` | Puts a transfer in transit, whether it was proposed or is your own. |
 | `receive(shipment)`, `cancel(shipment)` | Gives its units to the receiver, or back to the sender. |
-| `band(store)`, `estimate(store)`, `stock(place)`, `in_transit()`, `total()` | Say how things stand. |
+| `band(store)`, `estimate(store)`, `stock(place)`, `in_transit()`, `total()` | Say how things stand. A `Stock` has the units on hand (`level`), `incoming` and `on_loan`. |
 
-A Reserve is a plain value in memory, with no clock, files or locks. Tasks that share one need to keep it in a shared type. Places and shipment ids are numbered within one reserve, so another reserve would take them for its own.
+A Reserve is a plain value in memory, with no clock, files or locks. Tasks that share one need to keep it in a shared type. Places, loan ids and shipment ids are numbered within one reserve, so another reserve would take them for its own.
 
 ## How it decides
 - **A band** is the one with the least expected cost per period, taking the level as a random walk with drift. That's the cash model of Miller and Orr, extended for drift, lead times and lumpy flows. If refills wouldn't pay, the floor is 0. The model doesn't learn seasons or weekdays, and sees them as variability. A store whose flow goes out for many periods and then comes back can run dry in every cycle, so choose a period that holds a whole one.
 - **A dip** is units that go out and come back within a period. A store learns how often its dips reach each depth, and its band is raised to cover them as far as that's cheaper than running dry and then returning what comes back.
+- **For loans,** a store learns what each size of stock would have turned away. Its band is raised as far as that's cheaper than the shortages, and moves once that would have paid for a trip.
 - **A pair** is proposed if its route costs less than it saves. That counts the trips to the pool that each store is spared, less a part for leaving one away from its return level, and the change in the risk of running dry during the wait. The best pair is taken first, so the whole set isn't always the cheapest possible.
+- **When the pool is short,** the wait lasts until the receiver's own share gets it to its floor, or at most until the sender's return arrives. A pair is credited only with the shortages that its load prevents, and is charged for holding it. A store that the pool takes to its floor counts as served, even if the pool is then empty and it soon runs dry again. Each store is taken to draw on the pool once, so the wait is longer than estimated if one that's ahead runs low again.
 
-With 10,000 stores and ten routes each, bench/main.stet measures about 45 ns to report a flow, 0.4 s to end a period and 5 ms to propose.
+With 10,000 stores and ten routes each, bench/main.stet measures about 45 ns to report a flow, 0.4 s to end a period and 5 ms to propose. In side experiments, a loan took about 2 µs from start to end, and a short pool made proposing two or three times as slow.
 
 ## Bursts that are too rare to learn
 **A burst has to come at least once in every `memory` periods,** which is 200 by default. A rarer one may be forgotten before the next, and the store then runs dry each time, after holding stock for a while in vain. For those, give the store a longer memory. A dip that's deeper than any it remembers is never foreseen.
 
 Stock for bursts that have stopped is kept for one memory, and then given up as they become overdue: sooner if they were frequent, and later if a shortage is dear. A lone burst begins to fade at once. If a shortage costs 800 periods of holding, either is given up after about 200 to 400 periods.
 
-## If you give back only what you were handed
-That's how a thread uses its buffers. The store can't tell that what it turned away would have come back, which has three effects:
-- What was turned away looks like a drain until a refill has covered it. If trips are too dear to refill such a drain, the store stays dry. An empty store that's asked for 20 in each period, with a trip of 50, holding of 0.05 and a shortage of 0.5, pays 10 times what keeping 20 would. It keeps the 20 if it starts with them.
-- A dip that's covered stays covered if that would save returns to the pool, though you'd cause none. So where a shortage costs less than a period's holding, a store may keep stock that isn't worth keeping.
-- Units that come back in a later period aren't a dip, and are learned as variability. The store then keeps too much, and in side experiments paid up to 15 times the best. So choose a period that's longer than most loans.
+## Borrowers
+**If units come back, as a thread's buffers do, report a loan.** A withdrawal and a deposit can't say that what was turned away would have come back.
+
+```stet
+loan = buffers.lend(thread, 3)  // loan.units is how many there were to hand out.
+buffers.end_loan(loan.id)  // Call this when they're back, or would have been.
+```
+
+Units on loan are still the store's. They count in the total and toward its band, and cost holding, but can't be sent, withdrawn or lent. Loans may overlap, outlast periods and mix with other flows, and are no part of the drift or the variability.
+
+**A store with loans typically pays within 1% of the best fixed band in hindsight.** In 20,000 drawn mixes of loans, flows and costs, nine in ten paid under 5% more, and 99 in 100 under 30% more. Five paid over 3 times the best, and the worst 4.6 times. Those figures allow it one extra trip, and leave out the first two of these limits:
+- **Only units on hand can be returned.** If they're always lent again before you call `propose`, a store keeps paying for them, whatever its band says. If they come back a few at a time, each few take a trip. Counting that, one mix in 30 paid over twice the best, and the worst 200 times. It helps to call `propose` after loans have ended and before new ones begin.
+- **A peak that's higher than any it remembers is never foreseen.** With loans that never repeat and a shortage that costs 1,600 periods of holding, a store paid up to 9 times the best.
+- **Give a store a memory that's longer than its loans.** A loan that never ends can mislead it for about two memories, and until loans have lasted a while it can't tell how dear they are to hold.
+
+If you report a borrower's flows as withdrawals and deposits, what was turned away looks like a drain. The store can then stay dry for good, or keep stock that isn't worth keeping, and has paid 50 times the best.
 
 ## What's proved
-- Transfers never create or lose a unit. The units in the pool, in the stores and in transit always add up to what was put in, less what was handed out.
-- Units go where the call says, and no other level or shipment changes. `deposit` and `withdraw` change the place that they name, `send` takes from the sender, `receive` gives to the receiver, and `cancel` gives back to the sender. `stock` reports those levels, and what's on its way.
-- A call that fails changes nothing, and each call that changes a reserve is refused only if it names a place or a shipment that it can't use, moves no units or more than the sender has, or would pass `max_units`. Which `Problem` it gives is only tested.
+- No unit is created or lost. The units in the pool, in the stores, in transit and on loan always add up to what was put in, less what was withdrawn.
+- Units go where the call says, and no other level, shipment or loan changes. `deposit` and `withdraw` change the place that they name, `send` takes from the sender, `receive` gives to the receiver, and `cancel` gives back to the sender. `lend` takes as many as are wanted and on hand, and `end_loan` gives just those back to that store. `stock` reports those levels, what's on its way and what's on loan.
+- A call that fails changes nothing, and each call that changes a reserve is refused only if it names a place, a shipment or a loan that it can't use, moves no units or more than the sender has, or would pass `max_units`. Which `Problem` it gives is only tested.
 - A return level always lies between its floor and its ceiling. Nothing else about a band is proved.
-- No transfer is proposed for a store that will be inside its band once pending transfers arrive. That also holds if the earlier proposals in the same list count as pending.
-- Proposals can all be sent. They never take more than a place holds, take a store below its floor or fill one past its ceiling.
-- They leave no store holding more than its ceiling. A return takes a store to its return level, or keeps just its floor there until pending transfers arrive.
+- No transfer is proposed for a store that will be inside its band once pending transfers arrive, counting its units on loan. That also holds if the earlier proposals in the same list count as pending.
+- Proposals can all be sent. They never take more than a place has on hand, take a store below its floor or fill one past its ceiling.
+- They leave no store over its ceiling, unless all that it has left is on loan. A return takes a store to its return level, or takes all that's on hand, or keeps just its floor there until pending transfers arrive.
 - If the pool has enough to bring every low store to its return level, they leave no store to end up under its floor, and each refill reaches the return level.
-- A pair follows a route that's open, and costs less than the pool trips of the stores that it brings inside their bands. A route that's faster than the pool may also count the shortages that it's estimated to prevent. That proof leaves out what a slower route loses in shortages, how good the estimate is, how soon a short pool is restocked, and whether a pair is proposed when it would pay. Those are only tested.
+- A pair follows a route that's open, and costs less than the pool trips of the stores that it brings inside their bands. A route that's faster than the pool may also count the shortages that are estimated for the time between their arrivals, and the pool counts as delayed only if it can't meet every need. That proof leaves out how many of those shortages the load can prevent, what a slower route loses in shortages, how good the estimate is, how soon a short pool is restocked, and whether a pair is proposed when it would pay. Those are only tested.
 - `propose`, `deposit`, `withdraw` and `remove_store` never panic, given arguments of their types.
 - Tuning never panics for a store with no lead time, unless it has run for 2^56 periods. With a lead time there's one more way, which is next.
 
@@ -98,8 +115,9 @@ That's how a thread uses its buffers. The store can't tell that what it turned a
 
 ## What's only tested
 - How a short pool is shared: floors come first, and no unit sits idle while a load has room for it.
-- That a pair is proposed just when it turns out cheaper than the pool, for one low store with steady flows, and which of several pairs is taken.
-- That a store isn't left dry if you give back only what you were handed. With generated requests, loans, costs and lead times, running dry costs at most twice all that the best fixed stock does, unless it's under 1.25 times the cost of refilling what's turned away. For six kinds of dip that come back within the period, and four sets of costs at which refills clearly pay, a store's whole cost after 600 periods is under twice the best.
+- That a pair is proposed just when it turns out cheaper than the pool, and which of several pairs is taken. The tests have steady withdrawals or loans, one or two low stores and a pool of any size. With a short pool the price is right to within two trips, except that a pair may be passed over if it wins by less than a part load from the pool is worth.
+- How good the bands are for loans. With generated loans, flows and costs, a store pays at most 3 times the best fixed band, leaving out what Borrowers does. That section has the few exceptions that a longer search found. That loans are no part of the drift or the variability is only tested too.
+- That a store isn't left dry if you don't report loans, and deposit only what you were handed. With generated requests, loans, costs and lead times, running dry costs at most twice all that the best fixed stock does, unless it's under 1.25 times the cost of refilling what's turned away. For six kinds of dip that come back within the period, and four sets of costs at which refills clearly pay, a store's whole cost after 600 periods is under twice the best.
 - The learning, and how good the bands are. Over nine kinds of flow and six sets of costs, a band that's tuned to a long history costs under 8% more than the best fixed band that a search finds in hindsight. A store that learns as it goes pays under 20% more, and typically 3%.
 - How good the bands are for flows that come in batches, with trips from free to dear, lead times up to 27 and shortages that cost up to 1,024 periods of holding. Running dry costs at most twice all that the best fixed band does. The whole cost is at most 4 times the best, and typically 8% over it. It's furthest off when trips are nearly free, where a store keeps more than it needs. Side experiments found two things that cost more than is typical:
   - Withdrawals with no upper limit, when a shortage costs 10,000 periods of holding. A store paid up to 8 times the best.
