@@ -293,9 +293,4 @@ pub spec fn keeps_other_loans(before: Ledger, after: Ledger, id: LoanId) -> Bool
 pub proof fn counts_within_total(ledger: Ledger, place: Place) {
   claim ledger.held(place) + units_to(ledger.in_transit.values(), place) + ledger.lent(place)
     <= ledger.total
-
-  prove ledger.held(place) <= ledger.stocks.values().sum(stock => stock.level)
-  prove units_to(ledger.in_transit.values(), place)
-    <= ledger.in_transit.values().sum(sent => sent.units)
-  prove ledger.lent(place) <= ledger.loans.values().sum(loan => loan.units)
 }

@@ -2,7 +2,7 @@
 
 import ./draft { Draft }
 import ./flow { too_many_periods }
-import ./ledger { Ledger, ShipmentId, Units, max_units }
+import ./ledger { Ledger, ShipmentId, Units }
 import ./pairing { Prospect }
 import ./rationing { Request }
 import ./tuning { Periods }
@@ -50,9 +50,7 @@ pub fn Line.new(draft: Draft, under_way: UnderWay) -> Line {
   // Even a return that takes no time is only offered at a later proposal.
   var left = List<Supply>(), latest = Supply { periods: 0, units: draft.left(:pool) }
   returns.sort_by(each => each.periods)
-  for at, next in returns {
-    invariant latest.units <= (at + 1) * max_units
-
+  for next in returns {
     periods = max(next.periods, 1)
     if periods > latest.periods { left.push(latest) }
     latest = Supply { periods, units: latest.units + next.units }
