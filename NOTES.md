@@ -14,6 +14,7 @@
 7. A call that's refused changes nothing.
 8. A store doesn't go on running dry, in a way that it has seen many times, when keeping more would cost far less. That includes turning away loans that it's told of.
 9. A store doesn't keep stock for dips or loans when running dry would cost far less.
+10. A newcomer can follow README.md's first steps in an empty project, and meet no error.
 
 Rules 8 and 9 don't cover a borrower who doesn't report loans, or withdrawals and deposits whose cycle is longer than a period.
 

@@ -4,7 +4,7 @@ Tunes when a local store should refill from or return to a central pool, and by 
 You report the flows and the costs. The package learns each store's drift, variability and dips, and sets its *band*: a floor, a ceiling and a level to return to. It then proposes transfers, and pairs a full store with a low one when that's cheaper than the pool.
 
 ## Start here
-Add the package to your project with `stet add PATH/TO/THIS/FOLDER local/reserve`.
+Add the package to your project with `stet add PATH/TO/THIS/FOLDER local/reserve`. That can take a minute the first time, while Stet proves the package's guards.
 
 ```stet
 import local/reserve { Costs, Reserve }
@@ -126,3 +126,9 @@ If you report a borrower's flows as withdrawals and deposits, what was turned aw
   - Dips with no upper limit, when a shortage costs thousands of periods of holding. Each new record is dear, and a store paid up to 3.5 times the best.
   - Rare bursts that come like clockwork in a store with a steady drift. A band can be timed to those in hindsight, and a store paid up to 2.5 times as much.
 - That a store's estimate and its band's expected cost are numbers, for any flows and costs. If one weren't, a band could be poor, but would still be in order.
+- That you can follow Start here in an empty project, and meet no error.
+
+## Checking a change
+Run `stet prove --thorough`, and then `stet test --thorough --scripts`. The second includes test/first_steps.sh, which follows Start here in an empty project, since `stet add` can refuse code that `stet prove` accepts. You can run that script by itself, and it takes seconds once the cache is warm.
+
+If you changed a claim or a proof, also run slow/empty_cache.sh. It takes the same steps with an empty cache, and then proves all the claims in the user's copy, in about two minutes.

@@ -123,6 +123,9 @@ fn Search.unaided_plan(self, pattern: Pattern) -> Plan {
 }
 
 fn Search.refilled_plan(self, pattern: Pattern) -> Plan {
+  // It takes this claim to prove that the floor is a Distance. `stet add` won't use a caller's.
+  claim never panics
+
   floor: Distance = @least_floor + @margin.at
   rise = search.lowest(@most_rise, rise => @model.cost_with_refills(floor, rise))
   cover = @model.cover(pattern, @model.spare_with_refills(floor, rise.at))
