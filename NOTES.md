@@ -1,8 +1,7 @@
 # Notes
 
 ## Open questions about the spec
-- **Should a store that's over its ceiling go on lending?** A loan gets all that's on hand, as the ticket says. So if units are lent again as soon as they're back, they're never on hand to be returned, and the store pays for stock that its band has given up. That cost up to 200 times the best, where a shortage was nearly free. The alternative is to hold such units back for the pool.
-- **Should a pair count what it takes from other stores?** It's priced for its two ends. While the pool is short, its units might have reached a store that needs them more, by way of the sender's return.
+None.
 
 ## Rules that must always hold
 1. No unit is created or lost, counting those in transit and on loan.
@@ -10,13 +9,14 @@
 3. No transfer is proposed for a store that will be inside its band once pending transfers arrive.
 4. Whatever is proposed can be sent, and doesn't push a store out of the other side of its band.
 5. A store that holds more than its ceiling gets a proposal if it has any units on hand, and so does one that will be under its floor, if the pool can meet every need.
-6. Two stores are paired only when that's cheaper than going through the pool, however short the pool is. A store that the pool's shares leave under its floor is paired whenever that's cheaper than its wait.
+6. Two stores are paired only when that's cheaper than going through the pool, however short the pool is. A store that the pool's shares leave under its floor is paired whenever that's cheaper than its wait. Both go by the pair's price for its two ends alone.
 7. A call that's refused changes nothing.
 8. A store doesn't go on running dry, in a way that it has seen many times, when keeping more would cost far less. That includes turning away loans that it's told of.
 9. A store doesn't keep stock for dips or loans when running dry would cost far less.
 10. A newcomer can follow README.md's first steps in an empty project, and meet no error.
+11. Nobody is turned away while there are units on hand, even at a store that's over its ceiling.
 
-Rules 8 and 9 don't cover a borrower who doesn't report loans, or withdrawals and deposits whose cycle is longer than a period.
+Rules 8 and 9 don't cover a borrower who doesn't report loans, or withdrawals and deposits whose cycle is longer than a period. Rule 9 doesn't cover units that are out on loan whenever proposals are asked for.
 
 ## Other rules
 - A withdrawal that can't be met is lost, so a level is never negative.

@@ -71,6 +71,7 @@ A Reserve is a plain value in memory, with no clock, files or locks. Tasks that 
 - **A dip** is units that go out and come back within a period. A store learns how often its dips reach each depth, and its band is raised to cover them as far as that's cheaper than running dry and then returning what comes back.
 - **For loans,** a store learns what each size of stock would have turned away. Its band is raised as far as that's cheaper than the shortages, and moves once that would have paid for a trip.
 - **A pair** is proposed if its route costs less than it saves. That counts the trips to the pool that each store is spared, less a part for leaving one away from its return level, and the change in the risk of running dry during the wait. The best pair is taken first, so the whole set isn't always the cheapest possible.
+- **A pair is priced for its two ends alone,** and "cheaper than the pool" means that price. While the pool is short, the sender's return might have reached another store that needs the units more. What that store loses isn't counted.
 - **When the pool is short,** the wait lasts until the receiver's own share gets it to its floor, or at most until the sender's return arrives. A pair is credited only with the shortages that its load prevents, and is charged for holding it. A store that the pool takes to its floor counts as served, even if the pool is then empty and it soon runs dry again. Each store is taken to draw on the pool once, so the wait is longer than estimated if one that's ahead runs low again.
 
 With 10,000 stores and ten routes each, bench/main.stet measures about 45 ns to report a flow, 0.4 s to end a period and 5 ms to propose. In side experiments, a loan took about 2 µs from start to end, and a short pool made proposing two or three times as slow.
@@ -91,7 +92,7 @@ buffers.end_loan(loan.id)  // Call this when they're back, or would have been.
 Units on loan are still the store's. They count in the total and toward its band, and cost holding, but can't be sent, withdrawn or lent. Loans may overlap, outlast periods and mix with other flows, and are no part of the drift or the variability.
 
 **A store with loans typically pays within 1% of the best fixed band in hindsight.** In 20,000 drawn mixes of loans, flows and costs, nine in ten paid under 5% more, and 99 in 100 under 30% more. Five paid over 3 times the best, and the worst 4.6 times. Those figures allow it one extra trip, and leave out the first two of these limits:
-- **Only units on hand can be returned.** If they're always lent again before you call `propose`, a store keeps paying for them, whatever its band says. If they come back a few at a time, each few take a trip. Counting that, one mix in 30 paid over twice the best, and the worst 200 times. It helps to call `propose` after loans have ended and before new ones begin.
+- **Only units on hand can be returned.** A store that's over its ceiling goes on lending, since nobody is turned away while there are units on hand. So if they're out on loan whenever you call `propose`, it keeps paying for them, whatever its band says. If they come back a few at a time, each few take a trip. Counting that, one mix in 30 paid over twice the best, and the worst 200 times. It helps to call `propose` after loans have ended and before new ones begin.
 - **A peak that's higher than any it remembers is never foreseen.** With loans that never repeat and a shortage that costs 1,600 periods of holding, a store paid up to 9 times the best.
 - **Give a store a memory that's longer than its loans.** A loan that never ends can mislead it for about two memories, and until loans have lasted a while it can't tell how dear they are to hold.
 

@@ -1,6 +1,6 @@
 // Where a loan's units are, and what can be done with them.
 
-import reserve { Place, Reserve, Route, Stock, Transfer }
+import reserve { Costs, LoanId, Place, Reserve, Route, Stock, Transfer }
 import ./helpers { costs, taught }
 
 const a = Place.store(1)
@@ -55,4 +55,42 @@ test "a store that's over its ceiling gives no more than it has on hand" {
 
   network.end_loan(loan.id)
   expect network.propose().last() == Transfer { from: a, to: :pool, units: 461 }
+}
+
+// It's far cheaper to turn a loan away than to hold its units.
+const cheap_shortage = Costs { trip: 50.0, holding: 0.05, shortage: 0.01 }
+
+test "a store that's over its ceiling goes on lending, and keeps units that are always out" {
+  var network = Reserve(1_000_000), open: LoanId? = none
+  store = network.add_store(cheap_shortage, level: 20)
+  for _ in 1..=1200 {
+    if open is some(id) { network.end_loan(id) }
+    loan = network.lend(store, 20)
+    open = loan.id
+    network.end_period()
+    expect loan.units == 20 and network.propose().is_empty()
+  }
+
+  expect network.band(store).ceiling == 0
+  network.end_loan(open else panic("a loan is open"))
+  expect network.propose() == [Transfer { from: store, to: :pool, units: 20 }]
+}
+
+test "units that aren't worth keeping are returned, if proposals are asked for between loans" {
+  var network = Reserve(1_000_000), open: LoanId? = none, proposed = List<(Int, Transfer)>()
+  store = network.add_store(cheap_shortage, level: 20)
+  for period in 1..=1200 {
+    if open is some(id) { network.end_loan(id) }
+    for transfer in network.propose() {
+      proposed.push((period, transfer))
+      network.receive(network.send(transfer))
+    }
+
+    loan = network.lend(store, 20)
+    open = loan.id
+    network.end_period()
+    expect loan.units == (if period <= 10 { 20 } else { 0 })
+  }
+
+  expect proposed == [(11, Transfer { from: store, to: :pool, units: 20 })]
 }

@@ -173,3 +173,16 @@ test "a free route is used even if a shortage has the highest cost that there is
   never_dry = Costs { ..costs, shortage: F64.max_value(), lead_time: 1 }
   expect has_pair(linked(1_000_000, [100_000, 0], Route { cost: 0.0, lead_time: 1 }, never_dry))
 }
+
+test "a pair is priced for its two ends, though another store has more to lose" {
+  dear = Costs { ..costs, shortage: 2000.0 }
+  var network = taught(0, [(costs, 101), (costs, 0), (dear, 0)]).0
+
+  // With no route, the sender's return reaches that store first.
+  var unpaired = copy network
+  unpaired.receive(unpaired.send(unpaired.propose()[0]))
+  expect unpaired.propose().first() == Transfer { from: :pool, to: c, units: 35 }
+
+  network.connect(a, b, Route { cost: 30.0 })
+  expect network.propose() == [Transfer { from: a, to: b, units: 39 }]
+}
