@@ -5,7 +5,7 @@ None.
 
 ## Rules that must always hold
 1. No unit is created or lost, counting those in transit and on loan.
-2. A store's return level lies between its floor and its ceiling.
+2. A store's return level lies between its floor and its ceiling, in every band of its schedule.
 3. No transfer is proposed for a store that will be inside its band once pending transfers arrive.
 4. Whatever is proposed can be sent, and doesn't push a store out of the other side of its band.
 5. A store that holds more than its ceiling gets a proposal if it has any units on hand, and so does one that will be under its floor, if the pool can meet every need.
@@ -15,8 +15,10 @@ None.
 9. A store doesn't keep stock for dips or loans when running dry would cost far less.
 10. A newcomer can follow README.md's first steps in an empty project, and meet no error.
 11. Nobody is turned away while there are units on hand, even at a store that's over its ceiling.
+12. Declaring a cycle is safe. If the flows don't follow it, or follow another, the store pays little more over many cycles than it would with none.
+13. Reporting a flow, or asking for proposals or a schedule, never moves a band.
 
-Rules 8 and 9 don't cover a borrower who doesn't report loans, or withdrawals and deposits whose cycle is longer than a period. Rule 9 doesn't cover units that are out on loan whenever proposals are asked for.
+A store's band is the one that's in force now. Rules 8 and 9 cover flows that follow a declared cycle. They don't cover a borrower who doesn't report loans, or withdrawals and deposits whose cycle is longer than a period and isn't declared. Rule 9 doesn't cover units that are out on loan whenever proposals are asked for.
 
 ## Other rules
 - A withdrawal that can't be met is lost, so a level is never negative.
@@ -38,5 +40,8 @@ Rules 8 and 9 don't cover a borrower who doesn't report loans, or withdrawals an
 - A loan that has been open for a whole memory may never end. The band is raised by just what it was handed, and what it asked for counts against keeping stock for more like it.
 - The rest of a band is kept until the drift has moved by 2% of the variability, or another measure of the net flow by 5%, or until there's a new depth of dip, or a depth's chance has moved by a quarter.
 - Dips that differ by less than a sixteenth may all be counted as the deepest of them. Stock for loans may be off by as much.
+- A cycle begins with the period that's under way, counting what has been reported in it so far. Declaring one forgets any earlier one, and until two whole cycles have ended the store has just the band that it would have with none.
+- A cycle's steps are remembered for the store's memory or for eight cycles, whichever is longer.
+- What a store with a cycle stands to lose by waiting is what its cycle brings in the periods of that wait. That prices its pairs, and gives its turn at a short pool.
 - Transfers aren't flows, and nothing is learned from them.
 - A reserve holds at most 2^53 units in all.
