@@ -12,6 +12,7 @@ import ./core/flow
 import ./core/ledger { Ledger, keeps_other_loans, keeps_other_shipments, only_changes, units_to }
 import ./core/planning
 import ./core/restocking { UnderWay, a_period_later }
+import ./core/rhythm
 import ./core/rules {
   does_no_harm, each_is_called_for, expected_at, is_inside, left_at, owned_at, pool_is_ample,
 }
@@ -23,6 +24,7 @@ pub const max_units = ledger.max_units
 pub type Band = band.Band
 pub type Cost = tuning.Cost
 pub type Costs = tuning.Costs
+pub type CycleLength = rhythm.CycleLength
 pub type HoldingCost = tuning.HoldingCost
 pub type Learning = store.Learning
 pub type Loan = ledger.Loan
@@ -141,6 +143,18 @@ pub fn Reserve.set_costs(edit self, place: Place, costs: Costs) fails Problem {
 
   edit found = @stores.get(place) else fail :no_such_store(place)
   found.set_costs(costs)
+}
+
+// Declares how many periods it takes for a store's flows to repeat, beginning with the one that's
+// under way. It forgets any earlier cycle, and a length of 1 means none.
+pub fn Reserve.set_cycle(edit self, place: Place, length: CycleLength) fails Problem {
+  claim succeeds == (old @stores).has(place)
+  claim if fails { identical(self, old self) } else { identical(@ledger, old @ledger) }
+  claim keeps_prices(old @stores, @stores)
+  claim never panics
+
+  edit found = @stores.get(place) else fail :no_such_store(place)
+  found.set_cycle(length)
 }
 
 // Lets two stores send to each other directly, in either direction. It replaces any route that was

@@ -76,7 +76,7 @@ pub type Learner {
   pub readonly periods: Size = 0,
   // The net flow so far in this period, and the lowest that it has been.
   pub readonly running: NetFlow = 0.0,
-  lowest: NetFlow = 0.0,
+  pub readonly lowest: NetFlow = 0.0,
 }
 
 pub fn Learner.new() -> Learner { Learner {} }

@@ -87,7 +87,8 @@ fn Pair.risk_with(self, units: Units) -> F64 {
 // then isn't spared that trip.
 fn Pair.runs_low(self, units: Units) -> Bool {
   End { store, expected } = @receiver
-  @pool.delay > 0 and F64(expected + units - store.band.floor) < store.drain() * F64(@pool.delay)
+  delay = @pool.delay
+  delay > 0 and F64(expected + units - store.band.floor) < store.drain(delay) * F64(delay)
 }
 
 // What else a pair costs while the pool is short. Its load is held for the whole delay or until
@@ -110,7 +111,7 @@ fn Pair.side_costs(self, units: Units) -> F64 {
 // has arrived, and what the receiver had is gone.
 fn Pair.held(self, units: F64) -> F64 {
   delay = F64(@pool.delay)
-  drain = @receiver.store.drain()
+  drain = @receiver.store.drain(@pool.delay)
   if drain == 0.0 { return units * delay }
 
   idle = min(max(F64(@route.lead_time), F64(@receiver.expected) / drain), delay)

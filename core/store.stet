@@ -7,7 +7,9 @@ import ./ledger { Loan, LoanId, Place, Units, max_units }
 import ./lending { Lending }
 import ./levels { Levels }
 import ./rationing { Uses }
+import ./rhythm { CycleLength, Rhythm }
 import ./stocking { Stocking }
+import ./stretch { Stretch }
 import ./tuning { Cost, Costs, Periods, plans_for, tune }
 
 pub data Learning {
@@ -32,6 +34,8 @@ pub type Store {
   // larger store makes every deposit and withdrawal slower.
   lending: Box<Lending>? = none,
   stocking: Box<Stocking>? = none,
+  // This is none unless a cycle has been declared.
+  rhythm: Box<Rhythm>? = none,
 }
 
 pub fn Store.new(costs: Costs, learning: Learning) -> Store {
@@ -59,6 +63,10 @@ pub fn Store.note_loan_end(edit self, id: LoanId) {
 }
 
 pub fn Store.end_period(edit self) {
+  if edit @rhythm is some(rhythm) {
+    rhythm.add(Stretch { net: @learner.running, depth: -@learner.lowest })
+  }
+
   was_warming_up = @is_warming_up()
   @learner.end_period(@learning.memory)
   if edit @lending is some(lending) {
@@ -86,6 +94,10 @@ pub fn Store.end_period(edit self) {
 pub fn Store.set_costs(edit self, costs: Costs) {
   @costs = costs
   if @learner.periods > 0 { @retune() }
+}
+
+pub fn Store.set_cycle(edit self, length: CycleLength) {
+  @rhythm = if length == 1 { none } else { Box.of(Rhythm(length, @learning.memory)) }
 }
 
 // The units that the store is expected to turn away, if it starts at this level and gets nothing
@@ -120,6 +132,10 @@ pub fn Store.uses_of(self, load: Units, level: Units) -> Uses {
 }
 
 fn Store.flow_shortfall(self, level: Int, periods: F64) -> F64 {
+  if @known_rhythm() is some(rhythm) {
+    return rhythm.expected(whole(periods), stretch => stretch.flow_shortfall(F64(level)))
+  }
+
   shortfall_with_dips(@learner.pattern, periods, F64(level))
 }
 
@@ -132,8 +148,23 @@ fn Store.loan_shortfall(self, level: Int, periods: F64) -> F64 {
   periods * (levels.missing(usage.asked).units + max(withdrawals, 0.0))
 }
 
-// The units by which the level falls in a period, on average, or 0 if it rises.
-pub fn Store.drain(self) -> F64 { max(-@learner.pattern.net.mean, 0.0) }
+// The units by which the level falls in each of the next periods, on average, or 0 if it rises.
+pub fn Store.drain(self, periods: Periods) -> F64 {
+  if periods > 0 and @known_rhythm() is some(rhythm) {
+    return max(-rhythm.expected(periods, stretch => stretch.net) / F64(periods), 0.0)
+  }
+
+  max(-@learner.pattern.net.mean, 0.0)
+}
+
+// The store's cycle, if that's a better guide to a wait than its averages.
+fn Store.known_rhythm(self) -> read Rhythm? {
+  rhythm = try @rhythm
+  if rhythm.is_learned() { rhythm } else { none }
+}
+
+// A wait is a float because two lead times may add up to more than an Int can hold.
+fn whole(periods: F64) -> Periods { periods.to_int_clamped(0) }
 
 pub fn Store.is_warming_up(self) -> Bool { @learner.periods < @learning.warm_up }
 
