@@ -4,6 +4,7 @@ import ./amount { Distance }
 import ./demand { Demand, Layer }
 import ./ledger { Loan, LoanId, Units, max_units }
 import ./shadow { Part, Shadow }
+import ./stretch { Asked, Loans }
 import ./tiers { Span, span_of, tier_count }
 
 // What has been learned about one period's loans. Each list runs from the deepest down.
@@ -27,6 +28,8 @@ pub data Usage {
 
 pub type Lending {
   pub readonly usage: Usage = Usage {},
+  // What this period's loans have asked for so far, for a store that has a cycle or is given one.
+  pub readonly this_period: Loans = Loans {},
   shadow: Shadow = Shadow.new(),
   open: Map<LoanId, OpenLoan> = Map(),
   asked: Demand = Demand.new(),
@@ -46,6 +49,7 @@ pub fn Lending.new() -> Lending { Lending {} }
 
 // `net_flow` is the period's deposits less its withdrawals so far.
 pub fn Lending.note_loan(edit self, loan: Loan, wanted: Units, net_flow: F64) {
+  @this_period = @this_period.plus(@beside_loans(wanted, net_flow))
   for part in @shadow.lend(loan.id, wanted) {
     @asked.note(from_start(part.from, part.units, net_flow))
   }
@@ -75,10 +79,21 @@ pub fn Lending.note_withdrawal(edit self, wanted: Units, net_flow: F64) {
   }
 
   @regardless.note(from_start(0, wanted - safe, flow))
+  @this_period = @this_period.plus_withdrawn(@beside_loans(wanted - safe, flow))
+}
+
+// The units that would be out on loan, if none had been turned away.
+fn Lending.out(self) -> F64 { @shadow.units_lent() + @usage.tied_up }
+
+// Where some units lie in a store that serves every loan. The shadow's numbers won't do for a store
+// whose stock changes from step to step, since it doesn't always keep the lowest.
+fn Lending.beside_loans(self, units: Units, net_flow: F64) -> Asked {
+  Asked(F64(units), @out() + F64(units)).after(net_flow)
 }
 
 pub fn Lending.end_period(edit self, weight: F64, memory: Int) {
   @fresh = max(@fresh, 0.0)
+  @this_period = Loans {}
   @asked.end_period(weight, memory)
   @withdrawn.end_period(weight, memory)
   @regardless.end_period(weight, memory)

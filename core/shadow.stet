@@ -72,6 +72,8 @@ pub fn Shadow.all_lent(self) -> List<Part> {
   List.filled_by(@lent.size, tier => Part { tier, from: span_of(tier).from, units: @lent[tier] })
 }
 
+pub fn Shadow.units_lent(self) -> F64 { @lent.sum(units => F64(units)) }
+
 fn free_in(lent: [Units], tier: Tier, wanted: Units) -> Part {
   whole = span_of(tier)
   from = whole.from + (lent.get(tier) else 0)

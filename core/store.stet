@@ -63,9 +63,7 @@ pub fn Store.note_loan_end(edit self, id: LoanId) {
 }
 
 pub fn Store.end_period(edit self) {
-  if edit @rhythm is some(rhythm) {
-    rhythm.add(Stretch { net: @learner.running, depth: -@learner.lowest })
-  }
+  if edit @rhythm is some(rhythm) { rhythm.add(period_of(@learner, @lending)) }
 
   was_warming_up = @is_warming_up()
   @learner.end_period(@learning.memory)
@@ -89,6 +87,12 @@ pub fn Store.end_period(edit self) {
   } else if has_changed {
     @retune()
   }
+}
+
+// What has been reported in the period that's under way.
+fn period_of(learner: Learner, lending: Box<Lending>?) -> Stretch {
+  flows = Stretch { net: learner.running, depth: -learner.lowest }
+  if lending is some(found) { Stretch { ..flows, loans: found.this_period } } else { flows }
 }
 
 pub fn Store.set_costs(edit self, costs: Costs) {
@@ -142,6 +146,10 @@ fn Store.flow_shortfall(self, level: Int, periods: F64) -> F64 {
 // What loans add to that, counting the withdrawals whose units they take.
 fn Store.loan_shortfall(self, level: Int, periods: F64) -> F64 {
   lending = @lending else return 0.0
+  if @known_rhythm() is some(rhythm) {
+    return rhythm.expected(whole(periods), stretch => stretch.loan_shortfall(F64(level)))
+  }
+
   usage = lending.usage
   levels = Levels.during_wait(F64(level) - usage.tied_up, @learner.pattern.net, periods)
   withdrawals = levels.missing(usage.withdrawn).units - levels.missing(usage.regardless).units

@@ -53,6 +53,15 @@ test "a cheaper pair isn't made when quiet periods come next" {
   expect not is_paired(withdrawing(707), 300.0)
 }
 
+test "loans count in the periods that have them" {
+  lending = after(each(705, 707), (edit network, step) => {
+    network.end_loan(network.lend(first, weekend[step]).id)
+  })
+
+  is_before_rush = lending.estimate(first).periods == 705
+  expect is_paired(lending, if is_before_rush { 3000.0 } else { 300.0 }) == is_before_rush
+}
+
 // The second store is asked for more on average, and the first for more in the next two periods.
 test "a short pool goes to the store whose rush is about to come" {
   var network = after(705, (edit each, step) => {
