@@ -33,6 +33,13 @@ pub fn Stretch.loan_shortfall(self, level: F64) -> F64 {
   @loans.deepest.beyond(level) + @loans.rest.beyond(level) + withdrawals
 }
 
+pub fn Stretch.shortfall(self, level: F64) -> F64 {
+  @flow_shortfall(level) + @loan_shortfall(level)
+}
+
+// The least level at which nothing is turned away.
+pub fn Stretch.need(self) -> F64 { max(@depth, max(@loans.deepest.to, @loans.withdrawn.to)) }
+
 pub data Loans {
   // What the deepest loan asked for, and all the others lumped together.
   deepest: Asked = Asked {},
