@@ -364,6 +364,14 @@ pub fn Reserve.band(self, place: Place) -> Band fails Problem {
   @store_at(place).band
 }
 
+// The band that a store would have some periods from now, on what it has learned so far.
+pub fn Reserve.band_ahead(self, place: Place, periods: Periods) -> Band fails Problem {
+  claim succeeds == @stores.has(place)
+  claim never panics
+
+  @store_at(place).band_ahead(periods)
+}
+
 pub fn Reserve.estimate(self, place: Place) -> Estimate fails Problem {
   learner = @store_at(place).learner
   net = learner.pattern.net

@@ -1,6 +1,7 @@
 // What's known about one store, apart from its units: its costs, flows, band and routes.
 
 import ./band { Band }
+import ./cycle { Cycle }
 import ./exposure { shortfall_with_dips }
 import ./flow { Learner, Memory, Pattern }
 import ./ledger { Loan, LoanId, Place, Units, max_units }
@@ -26,20 +27,24 @@ pub data Route { cost: Cost, lead_time: Periods = 0 }
 pub type Store {
   pub readonly costs: Costs,
   pub readonly learner: Learner,
+  // The band that's in force now.
   pub readonly band: Band,
   pub routes: Map<Place, Route>,
   learning: Learning,
+  // The band that it would have with no cycle, and what that was tuned for.
+  plain: Band,
   tuned_for: Pattern = Pattern {},
   // These are none until the first loan, and until its period has ended. They're boxed because a
   // larger store makes every deposit and withdrawal slower.
   lending: Box<Lending>? = none,
   stocking: Box<Stocking>? = none,
   // This is none unless a cycle has been declared.
-  rhythm: Box<Rhythm>? = none,
+  cycle: Box<Cycle>? = none,
 }
 
 pub fn Store.new(costs: Costs, learning: Learning) -> Store {
-  Store { costs, learner: Learner.new(), band: Band(0, 0, max_units), routes: Map(), learning }
+  band = Band(0, 0, max_units)
+  Store { costs, learner: Learner.new(), band, routes: Map(), learning, plain: band }
 }
 
 pub fn Store.note_deposit(edit self, units: Units) {
@@ -63,8 +68,12 @@ pub fn Store.note_loan_end(edit self, id: LoanId) {
 }
 
 pub fn Store.end_period(edit self) {
-  if edit @rhythm is some(rhythm) { rhythm.add(period_of(@learner, @lending)) }
+  if edit @cycle is some(cycle) { cycle.end_period(period_of(@learner, @lending), @costs) }
+  @end_plain_period()
+  @band = @band_ahead(0)
+}
 
+fn Store.end_plain_period(edit self) {
   was_warming_up = @is_warming_up()
   @learner.end_period(@learning.memory)
   if edit @lending is some(lending) {
@@ -83,7 +92,7 @@ pub fn Store.end_period(edit self) {
     }
 
     stocking.end_period(lending.usage)
-    @band = stocking.band(lending.usage)
+    @plain = stocking.band(lending.usage)
   } else if has_changed {
     @retune()
   }
@@ -98,10 +107,20 @@ fn period_of(learner: Learner, lending: Box<Lending>?) -> Stretch {
 pub fn Store.set_costs(edit self, costs: Costs) {
   @costs = costs
   if @learner.periods > 0 { @retune() }
+  if edit @cycle is some(cycle) { cycle.set_costs(costs) }
+  @band = @band_ahead(0)
 }
 
 pub fn Store.set_cycle(edit self, length: CycleLength) {
-  @rhythm = if length == 1 { none } else { Box.of(Rhythm(length, @learning.memory)) }
+  @cycle = if length == 1 { none } else { Box.of(Cycle(length, @learning.memory)) }
+  @band = @band_ahead(0)
+}
+
+// The band that it would have some periods from now, if it learned nothing more.
+pub fn Store.band_ahead(self, periods: Periods) -> Band {
+  var band = @plain
+  if @cycle is some(cycle) and cycle.band(periods) is some(scheduled) { band = scheduled }
+  if @is_warming_up() { Band(band.floor, band.return_level, max_units) } else { band }
 }
 
 // The units that the store is expected to turn away, if it starts at this level and gets nothing
@@ -167,8 +186,8 @@ pub fn Store.drain(self, periods: Periods) -> F64 {
 
 // The store's cycle, if that's a better guide to a wait than its averages.
 fn Store.known_rhythm(self) -> read Rhythm? {
-  rhythm = try @rhythm
-  if rhythm.is_learned() { rhythm } else { none }
+  cycle = try @cycle
+  if cycle.rhythm.is_learned() { cycle.rhythm } else { none }
 }
 
 // A wait is a float because two lead times may add up to more than an Int can hold.
@@ -180,13 +199,11 @@ fn Store.retune(edit self) {
   @tuned_for = @learner.pattern
   if @lending is some(lending) {
     stocking = Stocking(plans_for(@tuned_for, @costs), lending.usage)
-    @band = stocking.band(lending.usage)
+    @plain = stocking.band(lending.usage)
     @stocking = Box.of(stocking)
   } else {
-    @band = tune(@tuned_for, @costs)
+    @plain = tune(@tuned_for, @costs)
   }
-
-  if @is_warming_up() { @band = Band(@band.floor, @band.return_level, max_units) }
 }
 
 // The claims are written in terms of these definitions.

@@ -1,14 +1,19 @@
 // Made-up callers who report their loans, and what they pay.
 
 import random
-import reserve { Costs, Learning, LoanId, Reserve, ShipmentId }
+import reserve { Costs, CycleLength, Learning, LoanId, Reserve, ShipmentId }
 
 // A loan of 0 periods ends at once. Any other ends at the start of a later period.
 pub type Call = lend(wanted: Int, periods: Int) | withdraw(Int) | deposit(Int)
 
-// A store's calls in each period, and the level that it starts at. Nothing is charged for the first
-// `unpaid` periods.
-pub data Borrower { history: List<List<Call>>, level: Int, unpaid: Int = 200 }
+// A store's calls in each period, the level that it starts at and the cycle that's declared for it.
+// Nothing is charged for the first `unpaid` periods.
+pub data Borrower {
+  history: List<List<Call>>,
+  level: Int,
+  unpaid: Int = 200,
+  cycle: CycleLength = 1,
+}
 
 // Periods are numbered from 1.
 pub fn Borrower.new(
@@ -39,6 +44,7 @@ pub fn Borrower.run(
   var network = Reserve(pool), bill = Bill {}, forced = Bill {}
   var ending = Map<Int, List<LoanId>>(), arriving = Map<Int, List<ShipmentId>>()
   store = network.add_store(costs, @level, learning)
+  network.set_cycle(store, @cycle)
   for now, calls in @history {
     if now == @unpaid { (bill, forced) = (Bill {}, Bill {}) }
     for id in ending.swap_remove(now) else [] { network.end_loan(id) }

@@ -1,0 +1,177 @@
+// Finds the band that costs least at each step of a store's cycle.
+//
+// It works backward through the cycle. The outlook is what it costs to go on from each level. Given
+// the next step's, it's plain which level is best now, and from where that's worth a trip. That
+// gives this step's band and outlook. It goes round and round until the outlook has settled.
+
+import arrays
+import math { pi }
+import ./band { Band }
+import ./ladder { Curve, Ladder, Rung, Spline, rungs, units_at }
+import ./rhythm { Rhythm }
+import ./risk { Risks }
+import ./stretch { Stretch }
+import ./tuning { Costs }
+
+// The first band is for the period that was under way when it was tuned, and so is the outlook.
+pub type Schedule { pub readonly bands: List<Band>, outlook: Spline }
+
+// How many periods a new schedule looks ahead, unless it settles sooner.
+const first_horizon = 600
+
+// The same for one that carries on from an earlier outlook, and so sees further each time.
+const later_horizon = 60
+
+// `earlier` has to be for the same costs, and from a whole number of cycles ago.
+pub fn Schedule.new(rhythm: Rhythm, costs: Costs, earlier: read Schedule?) -> Schedule {
+  model = Model(rhythm, costs)
+  var outlook = copy model.steps[0].waiting, horizon = first_horizon
+  if earlier is some(found) {
+    outlook = found.outlook.at(model.ladder.levels)
+    horizon = later_horizon
+  }
+
+  var bands = List<Band>()
+  for round in 0..max(horizon / rhythm.length, 2) {
+    before = outlook
+    bands = model.go_round(edit outlook)
+    if round > 0 and has_settled(before, outlook) { break }
+  }
+
+  // Only the differences matter, and the rest would otherwise grow for ever.
+  least = lowest(outlook)
+  Schedule { bands, outlook: Spline(model.ladder, arrays.map(outlook, cost => cost - least)) }
+}
+
+// The best schedule's cost for a cycle lies between the least and the most that a round adds.
+fn has_settled(before: Curve, after: Curve) -> Bool {
+  added = curve_of(rung => after[rung] - before[rung])
+  most = 1.02 * lowest(added)
+  added.all(cost => cost <= most)
+}
+
+// The costs are divided by the largest, so that no product overflows.
+type Model { ladder: Ladder, trip: F64, steps: List<Step> }
+
+data Step {
+  // The holding and the shortages of a period that begins at each level.
+  cost: Curve,
+  // The shortages of a lead time that does.
+  waiting: Curve,
+  moves: List<Move>,
+}
+
+// One way that a period may go.
+data Move { chance: F64, net: F64, depth: F64 }
+
+fn Model.new(rhythm: Rhythm, costs: Costs) -> Model {
+  largest = max(costs.holding, max(costs.trip, costs.shortage))
+  (holding, shortage) = (costs.holding / largest, costs.shortage / largest)
+  (period, wait) = (Risks(rhythm, 1), Risks(rhythm, costs.lead_time))
+  moves = List.filled_by(rhythm.length, ahead => moves_of(rhythm.samples(ahead, 1)))
+
+  // No ceiling is much above what a wait needs and the economic load for the fastest flow.
+  var fastest = 1.0
+  for each in moves {
+    for move in each { fastest = max(fastest, move.net.abs()) }
+  }
+
+  load = (2.0 * fastest * costs.trip / costs.holding).sqrt()
+  ladder = Ladder(1.5 * (wait.reach() + period.reach()) + 2.0 * load + fastest)
+
+  (in_period, in_wait) = (period.curves(ladder), wait.curves(ladder))
+  steps = List.filled_by(rhythm.length, at => Step {
+    cost: curve_of(rung => holding * ladder.levels[rung] + shortage * in_period[at][rung]),
+    waiting: curve_of(rung => shortage * in_wait[at][rung]),
+    moves: moves[at],
+  })
+
+  Model { ladder, trip: costs.trip / largest, steps }
+}
+
+// A step's samples are averaged in this many groups, which are smallest at the two extremes.
+const groups = 7
+
+fn moves_of(take samples: List<Stretch>) -> List<Move> {
+  samples.sort_by(sample => sample.net)
+  var moves = List<Move>(), from = 0
+  for group in 1..=groups {
+    share = (1.0 - (pi * F64(group) / F64(groups)).cos()) / 2.0
+    to = (share * F64(samples.size)).round().to_int_clamped(from, samples.size)
+    if to == from { continue }
+    (alike, count) = (samples[from..to], F64(to - from))
+    moves.push(Move {
+      chance: count / F64(samples.size),
+      net: alike.sum(sample => sample.net) / count,
+      depth: alike.sum(sample => sample.depth) / count,
+    })
+
+    from = to
+  }
+
+  moves
+}
+
+// Takes the outlook back by one cycle, and returns each step's band.
+fn Model.go_round(self, edit outlook: Curve) -> List<Band> {
+  var bands = List<Band>()
+  for _, step in reverse @steps {
+    outlook = @without_trip(step, outlook)
+    bands.push(@choose_band(step, edit outlook))
+  }
+
+  bands.reverse()
+  bands
+}
+
+// The outlook of a store that makes no trip before this step.
+fn Model.without_trip(self, step: Step, next: Curve) -> Curve {
+  later = Spline(@ladder, next)
+  var outlook = step.cost
+  for move in step.moves {
+    after = later.at(arrays.map(@ladder.levels, level => max(level, move.depth) + move.net))
+    for rung in 0..rungs { outlook[rung] += move.chance * after[rung] }
+  }
+
+  outlook
+}
+
+// Returns the best band, and puts its trips into the outlook.
+fn Model.choose_band(self, step: Step, edit outlook: Curve) -> Band {
+  var best: Rung = 0
+  for rung in 0..rungs {
+    if outlook[rung] < outlook[best] { best = rung }
+  }
+
+  // A return's units leave at once. A refill's can't prevent the shortages of its own lead time.
+  gain = curve_of(rung => {
+    too_late = if rung < best { step.waiting[rung] - step.waiting[best] } else { 0.0 }
+    outlook[rung] - outlook[best] - @trip - too_late
+  })
+
+  return_level = units_at(@ladder.levels[best])
+  var floor = 0, ceiling = return_level
+  if gain[..best].find_last_where(saved => saved > 0.0) is some(last) {
+    floor = units_at(@ladder.crossing(gain, last).ceil())
+    for rung in 0..=last { outlook[rung] -= gain[rung] }
+  }
+
+  if gain.find_last_where(saved => saved <= 0.0) is some(last) {
+    ceiling = units_at(@ladder.crossing(gain, last).floor())
+    for rung in last + 1..rungs { outlook[rung] -= gain[rung] }
+  }
+
+  Band(min(floor, return_level), return_level, max(ceiling, return_level))
+}
+
+fn curve_of(value: fn(Rung) -> F64) -> Curve {
+  var curve: Curve = [0.0; rungs]
+  for rung in 0..rungs { curve[rung] = value(rung) }
+  curve
+}
+
+fn lowest(curve: Curve) -> F64 {
+  var least = curve[0]
+  for value in curve { least = min(least, value) }
+  least
+}

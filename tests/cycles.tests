@@ -1,0 +1,70 @@
+// What a store pays when its flows follow the cycle that's declared. "Fixed" is the cost of the
+// best fixed band in hindsight.
+
+import reserve { Costs, CycleLength }
+import ./borrowers { Borrower, Call }
+
+fn wobble(period: Int) -> Int { period * period * period % 23 }
+
+// `calls` is given the step, from 0, and the period, from 1.
+fn cycling(
+  cycle: CycleLength,
+  calls: fn(Int, Int) -> List<Call>,
+  periods: Size = 1200,
+) -> Borrower {
+  Borrower { ..Borrower(period => calls((period - 1) % cycle, period), periods: periods), cycle }
+}
+
+// Fixed is 29,940.
+test "a drawer that pays out all morning keeps what it takes in all afternoon" {
+  drawer = cycling(24, (step, _) => if step < 12 { [:withdraw(100)] } else { [:deposit(100)] })
+  expect drawer.cost(Costs { trip: 500.0, holding: 0.05, shortage: 50.0, lead_time: 5 }) <= 45_000.0
+}
+
+const weekly = Costs { trip: 60.0, holding: 0.1, shortage: 15.0, lead_time: 2 }
+
+// Fixed is 17,898.
+test "a week's deposits are kept for its withdrawals" {
+  (wanted, deposited) = ([0, 0, 0, 10, 110, 140, 0], [140, 90, 40, 20, 20, 20, 10])
+  shop = cycling(7, (step, period) => {
+    [:withdraw(wanted[step] + wobble(period)), :deposit(deposited[step])]
+  })
+
+  expect shop.cost(weekly) <= 27_000.0
+}
+
+const weekend = [20, 20, 20, 20, 400, 500, 20]
+
+// Fixed is 102,900.
+test "a weekend's stock isn't held all week" {
+  machine = cycling(7, (step, period) => [:withdraw(weekend[step] + wobble(period))])
+  expect machine.cost(Costs { ..weekly, trip: 30.0 }) <= 85_000.0
+}
+
+// Fixed is 30,838.
+test "a rush that moves is followed" {
+  moved = [400, 500, 20, 20, 20, 20, 20]
+  machine = cycling(7, (step, period) => {
+    [:withdraw((if period < 204 { weekend[step] } else { moved[step] }) + wobble(period))]
+  })
+
+  expect Borrower { ..machine, unpaid: 900 }.cost(Costs { ..weekly, trip: 30.0 }) <= 29_000.0
+}
+
+// Fixed is 11,060.
+test "stock for a rush of loans is fetched in time, and given back" {
+  lender = cycling(24, (step, period) => {
+    [:lend(wobble(period) + if step is 8 | 9 { 200 } else { 0 }, 0)]
+  })
+
+  expect lender.cost(Costs { trip: 20.0, holding: 0.05, shortage: 5.0, lead_time: 1 }) <= 7000.0
+}
+
+// Fixed is 86,599.
+test "a depot follows its summer" {
+  depot = cycling(365, periods: 2190, calls: (step, period) => {
+    [:withdraw(wobble(period) + if 150 <= step < 240 { 80 } else { 5 }), :deposit(10)]
+  })
+
+  expect Borrower { ..depot, unpaid: 1095 }.cost(Costs { ..weekly, lead_time: 7 }) <= 65_000.0
+}
