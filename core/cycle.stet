@@ -5,12 +5,14 @@ import ./flow { Memory }
 import ./rhythm { CycleLength, Rhythm }
 import ./schedule { Schedule }
 import ./stretch { Stretch }
+import ./trial { Trial }
 import ./tuning { Costs, Periods }
 
 pub type Cycle {
-  pub readonly rhythm: Rhythm,
-  // This is none until the cycle has been learned.
+  rhythm: Rhythm,
+  // This is none until the cycle has been learned, and while the flows show no sign of it.
   schedule: Schedule? = none,
+  trial: Trial = Trial(),
   // The periods that have ended since it was last tuned, or else since it was declared.
   age: Size = 0,
 }
@@ -22,7 +24,13 @@ pub fn Cycle.new(length: CycleLength, memory: Memory) -> Cycle {
   Cycle { rhythm: Rhythm(length, memory) }
 }
 
-pub fn Cycle.end_period(edit self, period: Stretch, costs: Costs) {
+// `plain` is the band that the store would have had in this period, with no cycle.
+pub fn Cycle.end_period(edit self, period: Stretch, plain: Band, costs: Costs) {
+  // The trial remembers for longer than the steps do, so that a costly surprise isn't soon
+  // forgiven.
+  memory = 2.0 * F64(@rhythm.cycles) * F64(@rhythm.length)
+  @trial.add(period, @scheduled(0) else plain, plain, costs, memory)
+
   @rhythm.add(period)
   @age += 1
   if @age % @rhythm.length == 0 and @age / @rhythm.length >= @rhythm.whole_cycles() / staleness {
@@ -37,12 +45,21 @@ pub fn Cycle.set_costs(edit self, costs: Costs) {
 
 // The band some periods from now, or none if the store should keep to its plain one.
 pub fn Cycle.band(self, ahead: Periods) -> Band? {
+  if @trial.trusts_schedule { @scheduled(ahead) } else { none }
+}
+
+// What the steps have brought, if that's a better guide to a wait than the store's averages.
+pub fn Cycle.known_rhythm(self) -> read Rhythm? {
+  if @schedule is none { none } else { @rhythm }
+}
+
+fn Cycle.scheduled(self, ahead: Periods) -> Band? {
   schedule = try @schedule
   schedule.bands[(@age + ahead % @rhythm.length) % @rhythm.length]
 }
 
 fn Cycle.retune(edit self, costs: Costs) {
   if not @rhythm.is_learned() { return }
-  @schedule = Schedule(@rhythm, costs, @schedule)
+  @schedule = if @rhythm.is_evident() { Schedule(@rhythm, costs, @schedule) } else { none }
   @age = 0
 }

@@ -14,7 +14,11 @@ pub type CycleLength = Int where 1 <= it <= 1000
 const least_cycles = 8
 
 // `past` has the latest `cycles` cycles, with the oldest period first.
-pub type Rhythm { pub readonly length: CycleLength, cycles: Periods, past: Deque<Stretch> }
+pub type Rhythm {
+  pub readonly length: CycleLength,
+  pub readonly cycles: Periods,
+  past: Deque<Stretch>,
+}
 
 pub fn Rhythm.new(length: CycleLength, memory: Memory) -> Rhythm {
   Rhythm { length, cycles: max(memory.ceil_div(length), least_cycles), past: Deque() }
@@ -29,6 +33,33 @@ pub fn Rhythm.whole_cycles(self) -> Size { @past.size / @length }
 
 // It takes two cycles to see how much a step varies.
 pub fn Rhythm.is_learned(self) -> Bool { @whole_cycles() >= 2 }
+
+// Whether the steps differ from each other by more than chance would make them.
+pub fn Rhythm.is_evident(self) -> Bool {
+  steps = List.filled_by(@length, ahead => @runs(ahead, 1))
+  differ(steps, period => period.net)
+    or differ(steps, period => period.need())
+    or differ(steps, period => period.shortfall(0.0))
+}
+
+// This is an analysis of variance. By chance alone, the ratio of the variance between the steps to
+// that within them is about 1, give or take `spread`.
+fn differ(steps: [List<Stretch>], measure: fn(Stretch) -> F64) -> Bool {
+  var total = 0.0, within = 0.0, cycles = 0.0, means = List<F64>()
+  for samples in steps {
+    cycles = F64(samples.size)
+    mean = samples.sum(measure) / cycles
+    within += samples.sum(sample => (measure(sample) - mean).powi(2))
+    total += mean
+    means.push(mean)
+  }
+
+  length = F64(steps.size)
+  between = cycles * means.sum(mean => (mean - total / length).powi(2))
+  (free_between, free_within) = (length - 1.0, length * (cycles - 1.0))
+  spread = (2.0 / free_between + 2.0 / free_within).sqrt()
+  between / free_between > (1.0 + 3.0 * spread) * within / free_within
+}
 
 // The mean of some measure of the periods that come next.
 pub fn Rhythm.expected(self, periods: Periods, measure: fn(Stretch) -> F64) -> F64 {

@@ -1,3 +1,6 @@
+import random
+import ./stretch { Asked, Loans }
+
 fn period_of(wanted: Int, deposited: Int) -> Stretch {
   Stretch { net: F64(deposited - wanted), depth: F64(wanted) }
 }
@@ -39,4 +42,33 @@ test "a period is remembered for the memory or for eight cycles, whichever is lo
 
   rhythm.add(Stretch {})
   expect rhythm.expected(length, stretch => stretch.depth) == 0.0
+}
+
+fn rhythm_of(length: CycleLength, cycles: Int, period: fn(Int) -> Stretch) -> Rhythm {
+  var rhythm = Rhythm(length, 200)
+  for at in 0..cycles * length { rhythm.add(period(at % length)) }
+  rhythm
+}
+
+test "noise is seldom taken for a rhythm" {
+  var rng = random.new(1), taken = 0
+  (length, cycles) = each((7, 20), (24, 8), (100, 2))
+  for _ in 0..100 {
+    noise = rhythm_of(length, cycles, _ => period_of(rng.below(50), rng.below(50)))
+    if noise.is_evident() { taken += 1 }
+  }
+
+  expect taken <= 5
+}
+
+test "two cycles show a rhythm in deposits, in dips or in how many loans there are" {
+  loans = Loans {}.plus(Asked(3.0, 3.0))
+  (usual, busy) = each(
+    (Stretch {}, period_of(0, 10)),
+    (Stretch {}, period_of(10, 10)),
+    (Stretch { loans }, Stretch { loans: loans.plus(Asked(3.0, 3.0)) }),
+  )
+
+  expect rhythm_of(24, 2, step => if step == 5 { busy } else { usual }).is_evident()
+  expect not rhythm_of(24, 2, _ => busy).is_evident()
 }

@@ -11,7 +11,7 @@ import ./ladder { Curve, Ladder, Rung, Spline, rungs, units_at }
 import ./rhythm { Rhythm }
 import ./risk { Risks }
 import ./stretch { Stretch }
-import ./tuning { Costs }
+import ./tuning { Costs, Prices }
 
 // The first band is for the period that was under way when it was tuned, and so is the outlook.
 pub type Schedule { pub readonly bands: List<Band>, outlook: Spline }
@@ -50,7 +50,6 @@ fn has_settled(before: Curve, after: Curve) -> Bool {
   added.all(cost => cost <= most)
 }
 
-// The costs are divided by the largest, so that no product overflows.
 type Model { ladder: Ladder, trip: F64, steps: List<Step> }
 
 data Step {
@@ -65,8 +64,7 @@ data Step {
 data Move { chance: F64, net: F64, depth: F64 }
 
 fn Model.new(rhythm: Rhythm, costs: Costs) -> Model {
-  largest = max(costs.holding, max(costs.trip, costs.shortage))
-  (holding, shortage) = (costs.holding / largest, costs.shortage / largest)
+  Prices { trip, holding, shortage } = Prices(costs)
   (period, wait) = (Risks(rhythm, 1), Risks(rhythm, costs.lead_time))
   moves = List.filled_by(rhythm.length, ahead => moves_of(rhythm.samples(ahead, 1)))
 
@@ -86,7 +84,7 @@ fn Model.new(rhythm: Rhythm, costs: Costs) -> Model {
     moves: moves[at],
   })
 
-  Model { ladder, trip: costs.trip / largest, steps }
+  Model { ladder, trip, steps }
 }
 
 // A step's samples are averaged in this many groups, which are smallest at the two extremes.

@@ -68,7 +68,10 @@ pub fn Store.note_loan_end(edit self, id: LoanId) {
 }
 
 pub fn Store.end_period(edit self) {
-  if edit @cycle is some(cycle) { cycle.end_period(period_of(@learner, @lending), @costs) }
+  if edit @cycle is some(cycle) {
+    cycle.end_period(period_of(@learner, @lending), @plain, @costs)
+  }
+
   @end_plain_period()
   @band = @band_ahead(0)
 }
@@ -184,10 +187,9 @@ pub fn Store.drain(self, periods: Periods) -> F64 {
   max(-@learner.pattern.net.mean, 0.0)
 }
 
-// The store's cycle, if that's a better guide to a wait than its averages.
 fn Store.known_rhythm(self) -> read Rhythm? {
   cycle = try @cycle
-  if cycle.rhythm.is_learned() { cycle.rhythm } else { none }
+  cycle.known_rhythm()
 }
 
 // A wait is a float because two lead times may add up to more than an Int can hold.

@@ -37,6 +37,8 @@ pub fn Stretch.shortfall(self, level: F64) -> F64 {
   @flow_shortfall(level) + @loan_shortfall(level)
 }
 
+pub fn Stretch.level_after(self, level: F64) -> F64 { max(level, @depth) + @net }
+
 // The least level at which nothing is turned away.
 pub fn Stretch.need(self) -> F64 { max(@depth, max(@loans.deepest.to, @loans.withdrawn.to)) }
 

@@ -34,6 +34,18 @@ pub data Costs {
   lead_time: Periods = 0,
 }
 
+// The costs, divided by the largest so that no product overflows.
+pub data Prices { trip: F64, holding: F64, shortage: F64 }
+
+pub fn Prices.new(costs: Costs) -> Prices {
+  largest = max(costs.holding, max(costs.trip, costs.shortage))
+  Prices {
+    trip: costs.trip / largest,
+    holding: costs.holding / largest,
+    shortage: costs.shortage / largest,
+  }
+}
+
 // An overshoot's tail is longer than a logistic one, and a floor that's too low costs more than
 // one that's too high. Widening its variance by this much did best in simulations.
 const overshoot_caution = 1.5
@@ -137,7 +149,7 @@ fn Search.refilled_plan(self, pattern: Pattern) -> Plan {
 }
 
 type Model {
-  // The costs, divided by the largest so that no product overflows.
+  // The costs, as prices.
   trip: F64,
   holding: F64,
   shortage: F64,
@@ -160,9 +172,7 @@ fn Model.new(pattern: Pattern, costs: Costs) -> Model {
   claim result.exposure.mean >= 0.0 or costs.lead_time > 0 and result.exposure.mean.is_nan()
   claim result.exposure.variance >= 0.0
 
-  largest = max(costs.holding, max(costs.trip, costs.shortage))
-  trip = costs.trip / largest
-  holding = costs.holding / largest
+  Prices { trip, holding, shortage } = Prices(costs)
   walk = walk_of(pattern)
   under = Overshoot(pattern.fall)
   over = Overshoot(pattern.rise)
@@ -175,7 +185,7 @@ fn Model.new(pattern: Pattern, costs: Costs) -> Model {
   Model {
     trip,
     holding,
-    shortage: costs.shortage / largest,
+    shortage,
     walk: widened_for_falls(walk, pattern, under),
     mean_fall: pattern.fall.mean,
     undershoot: under.mean,

@@ -68,3 +68,32 @@ test "a depot follows its summer" {
 
   expect Borrower { ..depot, unpaid: 1095 }.cost(Costs { ..weekly, lead_time: 7 }) <= 65_000.0
 }
+
+// With no cycle it's 25,262.
+test "a cycle that the flows don't have does no harm" {
+  steady = cycling(24, (_, period) => [:withdraw(20 + wobble(period)), :deposit(10)])
+  expect steady.cost(weekly) <= 29_000.0
+}
+
+// With no cycle it's 152,004.
+test "a cycle of the wrong length does no harm" {
+  machine = cycling(7, (step, period) => [:withdraw(weekend[step] + wobble(period))])
+  expect Borrower { ..machine, cycle: 5 }.cost(Costs { ..weekly, trip: 30.0 }) <= 175_000.0
+}
+
+// These flows seem to follow the cycle, but have always moved on from where they last were.
+test "a cycle that's nearly right does little harm" {
+  (declared, real, busy) = each((24, 25, 12), (24, 23, 4), (365, 7, 2), (7, 365, 90))
+  shop = Borrower(period => [:withdraw(if period % real < busy { 100 } else { 5 })], periods: 2400)
+  costs = each(weekly, Costs { trip: 5.0, holding: 0.05, shortage: 80.0 })
+  expect Borrower { ..shop, cycle: declared }.cost(costs) <= 1.1 * shop.cost(costs)
+}
+
+test "a rhythm that begins late is followed, though the cycle did badly until then" {
+  shop = cycling(24, periods: 2400, calls: (step, period) => {
+    [:withdraw(if (if period <= 1000 { period % 23 } else { step }) < 4 { 300 } else { 10 })]
+  })
+
+  late = Borrower { ..shop, unpaid: 1600 }
+  expect late.cost(weekly) <= 0.5 * Borrower { ..late, cycle: 1 }.cost(weekly)
+}
