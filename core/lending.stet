@@ -93,7 +93,6 @@ fn Lending.beside_loans(self, units: Units, net_flow: F64) -> Asked {
 
 pub fn Lending.end_period(edit self, weight: F64, memory: Int) {
   @fresh = max(@fresh, 0.0)
-  @this_period = Loans {}
   @asked.end_period(weight, memory)
   @withdrawn.end_period(weight, memory)
   @regardless.end_period(weight, memory)
@@ -124,6 +123,8 @@ pub fn Lending.end_period(edit self, weight: F64, memory: Int) {
     tied_up,
     deposits: @usage.deposits + weight * (replace(edit @deposited, 0.0) - @usage.deposits),
   }
+
+  @this_period = Loans { open: @out() }
 }
 
 fn layers_of(by_tier: [F64]) -> List<Layer> {

@@ -4,7 +4,7 @@
 // expected of it shows how its periods really went together.
 
 import ./flow { Memory }
-import ./stretch { Stretch }
+import ./stretch { Stretch, mean }
 import ./tuning { Periods }
 
 // How many periods it takes for a store's flows to repeat.
@@ -48,14 +48,14 @@ fn differ(steps: [List<Stretch>], measure: fn(Stretch) -> F64) -> Bool {
   var total = 0.0, within = 0.0, cycles = 0.0, means = List<F64>()
   for samples in steps {
     cycles = F64(samples.size)
-    mean = samples.sum(measure) / cycles
-    within += samples.sum(sample => (measure(sample) - mean).powi(2))
-    total += mean
-    means.push(mean)
+    usual = mean(samples, measure)
+    within += samples.sum(sample => (measure(sample) - usual).powi(2))
+    total += usual
+    means.push(usual)
   }
 
   length = F64(steps.size)
-  between = cycles * means.sum(mean => (mean - total / length).powi(2))
+  between = cycles * means.sum(usual => (usual - total / length).powi(2))
   (free_between, free_within) = (length - 1.0, length * (cycles - 1.0))
   spread = (2.0 / free_between + 2.0 / free_within).sqrt()
   between / free_between > (1.0 + 3.0 * spread) * within / free_within
@@ -63,8 +63,7 @@ fn differ(steps: [List<Stretch>], measure: fn(Stretch) -> F64) -> Bool {
 
 // The mean of some measure of the periods that come next.
 pub fn Rhythm.expected(self, periods: Periods, measure: fn(Stretch) -> F64) -> F64 {
-  samples = @samples(0, periods)
-  samples.sum(measure) / F64(samples.size)
+  mean(@samples(0, periods), measure)
 }
 
 // What some periods in a row brought in each cycle that's remembered. They begin with the step

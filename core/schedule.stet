@@ -10,7 +10,7 @@ import ./band { Band }
 import ./ladder { Curve, Ladder, Rung, Spline, rungs, units_at }
 import ./rhythm { Rhythm }
 import ./risk { Risks }
-import ./stretch { Stretch }
+import ./stretch { Asked, Loans, Stretch, mean }
 import ./tuning { Costs, Prices }
 
 // The first band is for the period that was under way when it was tuned, and so is the outlook.
@@ -58,10 +58,12 @@ data Step {
   // The shortages of a lead time that does.
   waiting: Curve,
   moves: List<Move>,
+  // What's usually out on loan as it begins, and so can't be returned.
+  on_loan: F64,
 }
 
 // One way that a period may go.
-data Move { chance: F64, net: F64, depth: F64 }
+data Move { chance: F64, period: Stretch }
 
 fn Model.new(rhythm: Rhythm, costs: Costs) -> Model {
   Prices { trip, holding, shortage } = Prices(costs)
@@ -71,7 +73,7 @@ fn Model.new(rhythm: Rhythm, costs: Costs) -> Model {
   // No ceiling is much above what a wait needs and the economic load for the fastest flow.
   var fastest = 1.0
   for each in moves {
-    for move in each { fastest = max(fastest, move.net.abs()) }
+    for move in each { fastest = max(fastest, move.period.net.abs()) }
   }
 
   load = (2.0 * fastest * costs.trip / costs.holding).sqrt()
@@ -82,6 +84,7 @@ fn Model.new(rhythm: Rhythm, costs: Costs) -> Model {
     cost: curve_of(rung => holding * ladder.levels[rung] + shortage * in_period[at][rung]),
     waiting: curve_of(rung => shortage * in_wait[at][rung]),
     moves: moves[at],
+    on_loan: moves[at].sum(move => move.chance * move.period.loans.open),
   })
 
   Model { ladder, trip, steps }
@@ -97,17 +100,29 @@ fn moves_of(take samples: List<Stretch>) -> List<Move> {
     share = (1.0 - (pi * F64(group) / F64(groups)).cos()) / 2.0
     to = (share * F64(samples.size)).round().to_int_clamped(from, samples.size)
     if to == from { continue }
-    (alike, count) = (samples[from..to], F64(to - from))
     moves.push(Move {
-      chance: count / F64(samples.size),
-      net: alike.sum(sample => sample.net) / count,
-      depth: alike.sum(sample => sample.depth) / count,
+      chance: F64(to - from) / F64(samples.size),
+      period: typical(samples[from..to]),
     })
 
     from = to
   }
 
   moves
+}
+
+// A period that moves a store's level as these do on average.
+fn typical(periods: [Stretch]) -> Stretch {
+  withdrawn = Asked(
+    mean(periods, period => period.loans.withdrawn.units),
+    mean(periods, period => period.loans.withdrawn.to),
+  )
+
+  Stretch {
+    net: mean(periods, period => period.net),
+    depth: mean(periods, period => period.depth),
+    loans: Loans { withdrawn, open: mean(periods, period => period.loans.open) },
+  }
 }
 
 // Takes the outlook back by one cycle, and returns each step's band.
@@ -127,7 +142,7 @@ fn Model.without_trip(self, step: Step, next: Curve) -> Curve {
   later = Spline(@ladder, next)
   var outlook = step.cost
   for move in step.moves {
-    after = later.at(arrays.map(@ladder.levels, level => max(level, move.depth) + move.net))
+    after = later.at(arrays.map(@ladder.levels, level => move.period.level_after(level)))
     for rung in 0..rungs { outlook[rung] += move.chance * after[rung] }
   }
 
@@ -141,10 +156,17 @@ fn Model.choose_band(self, step: Step, edit outlook: Curve) -> Band {
     if outlook[rung] < outlook[best] { best = rung }
   }
 
-  // A return's units leave at once. A refill's can't prevent the shortages of its own lead time.
+  // A refill can't prevent the shortages of its own lead time. A return's units leave at once, but
+  // only those that are on hand.
+  kept = max(best, @ladder.levels.find_last_where(level => level <= step.on_loan) else 0)
   gain = curve_of(rung => {
-    too_late = if rung < best { step.waiting[rung] - step.waiting[best] } else { 0.0 }
-    outlook[rung] - outlook[best] - @trip - too_late
+    after = if rung < best {
+      outlook[best] + step.waiting[rung] - step.waiting[best]
+    } else {
+      outlook[min(rung, kept)]
+    }
+
+    outlook[rung] - after - @trip
   })
 
   return_level = units_at(@ladder.levels[best])

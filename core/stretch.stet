@@ -17,7 +17,7 @@ pub fn Stretch.then(self, next: Stretch) -> Stretch {
   Stretch {
     net: @net + next.net,
     depth: max(@depth, next.depth - @net),
-    loans: @loans
+    loans: Loans { ..@loans, open: max(@loans.open, next.loans.open) }
       .plus(next.loans.deepest.after(@net))
       .plus(next.loans.rest.after(@net))
       .plus_withdrawn(next.loans.withdrawn.after(@net)),
@@ -37,7 +37,10 @@ pub fn Stretch.shortfall(self, level: F64) -> F64 {
   @flow_shortfall(level) + @loan_shortfall(level)
 }
 
-pub fn Stretch.level_after(self, level: F64) -> F64 { max(level, @depth) + @net }
+// The deposits come regardless, so a store gains the withdrawals that it turns away.
+pub fn Stretch.level_after(self, level: F64) -> F64 {
+  level + @net + max(@flow_shortfall(level), @loans.withdrawn.beyond(level))
+}
 
 // The least level at which nothing is turned away.
 pub fn Stretch.need(self) -> F64 { max(@depth, max(@loans.deepest.to, @loans.withdrawn.to)) }
@@ -48,6 +51,8 @@ pub data Loans {
   rest: Asked = Asked {},
   // What withdrawals asked for while loans were open.
   withdrawn: Asked = Asked {},
+  // The most that was out on loan as a period began, if none was turned away.
+  open: F64 = 0.0,
 }
 
 // Loans use the same units again and again, so each one that's out of reach is another shortage.
@@ -96,4 +101,8 @@ fn Asked.merged(self, other: Asked) -> Asked {
   middle = (@units * (@from + @to) + other.units * (other.from + other.to)) / (2.0 * units)
   half = min(middle - min(@from, other.from), max(@to, other.to) - middle)
   Asked { units, from: middle - half, to: middle + half }
+}
+
+pub fn mean(stretches: [Stretch], measure: fn(Stretch) -> F64) -> F64 {
+  stretches.sum(measure) / F64(stretches.size)
 }

@@ -41,6 +41,8 @@ pub fn Trial.add(
 type Runner {
   level: F64 = 0.0,
   incoming: F64 = 0.0,
+  // What the last period's loans could draw on.
+  lendable: F64 = 0.0,
   refills: Deque<Refill> = Deque(),
   now: F64 = 0.0,
   // These aren't priced until they're compared, since the costs may change.
@@ -52,7 +54,7 @@ type Runner {
 data Refill { sent: F64, units: F64 }
 
 fn Runner.run(edit self, period: Stretch, band: Band, lead_time: Periods, kept: F64) {
-  trips = if @make_trip(band) { 1.0 } else { 0.0 }
+  trips = if @make_trip(band, min(period.loans.open, @lendable)) { 1.0 } else { 0.0 }
   while @refills.first() is some(next) and @now - next.sent >= F64(lead_time) {
     @level += next.units
     @incoming -= next.units
@@ -62,12 +64,13 @@ fn Runner.run(edit self, period: Stretch, band: Band, lead_time: Periods, kept: 
   @trips = kept * @trips + trips
   @held = kept * @held + @level + @incoming
   @turned_away = kept * @turned_away + period.shortfall(@level)
+  @lendable = @level
   @level = period.level_after(@level)
   @now += 1.0
 }
 
 // Does what would be proposed, and returns whether there was anything.
-fn Runner.make_trip(edit self, band: Band) -> Bool {
+fn Runner.make_trip(edit self, band: Band, on_loan: F64) -> Bool {
   (floor, return_level) = (F64(band.floor), F64(band.return_level))
   if @level + @incoming < floor {
     units = return_level - @level - @incoming
@@ -76,8 +79,8 @@ fn Runner.make_trip(edit self, band: Band) -> Bool {
     return true
   }
 
-  if @level <= F64(band.ceiling) { return false }
-  @level = max(return_level - @incoming, floor)
+  if @level <= max(F64(band.ceiling), on_loan) { return false }
+  @level = max(max(return_level - @incoming, floor), on_loan)
   true
 }
 

@@ -97,3 +97,13 @@ test "a rhythm that begins late is followed, though the cycle did badly until th
   late = Borrower { ..shop, unpaid: 1600 }
   expect late.cost(weekly) <= 0.5 * Borrower { ..late, cycle: 1 }.cost(weekly)
 }
+
+// Each dip is turned away while loans have the stock, and leaves a few units over to be returned.
+test "a store doesn't keep making trips to return units that are out on loan" {
+  lender = cycling(24, (step, period) => {
+    [:lend(if step < 22 { 20 + wobble(period) } else { 0 }, 4), :withdraw(30), :deposit(30)]
+  })
+
+  costs = Costs { trip: 500.0, holding: 0.05, shortage: 0.04 }
+  expect lender.cost(costs) <= 1.5 * lender.least_cost(costs)
+}
