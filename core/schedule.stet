@@ -50,7 +50,8 @@ fn has_settled(before: Curve, after: Curve) -> Bool {
   added.all(cost => cost <= most)
 }
 
-type Model { ladder: Ladder, trip: F64, steps: List<Step> }
+// `loan_length` is how many periods a loan usually lasts, if it outlasts its own.
+type Model { ladder: Ladder, prices: Prices, loan_length: F64, steps: List<Step> }
 
 data Step {
   // The holding and the shortages of a period that begins at each level.
@@ -58,7 +59,7 @@ data Step {
   // The shortages of a lead time that does.
   waiting: Curve,
   moves: List<Move>,
-  // What's usually out on loan as it begins, and so can't be returned.
+  // What's usually out on loan as it begins, and so can't be returned at once.
   on_loan: F64,
 }
 
@@ -66,7 +67,8 @@ data Step {
 data Move { chance: F64, period: Stretch }
 
 fn Model.new(rhythm: Rhythm, costs: Costs) -> Model {
-  Prices { trip, holding, shortage } = Prices(costs)
+  prices = Prices(costs)
+  Prices { holding, shortage, .. } = prices
   (period, wait) = (Risks(rhythm, 1), Risks(rhythm, costs.lead_time))
   moves = List.filled_by(rhythm.length, ahead => moves_of(rhythm.samples(ahead, 1)))
 
@@ -87,7 +89,10 @@ fn Model.new(rhythm: Rhythm, costs: Costs) -> Model {
     on_loan: moves[at].sum(move => move.chance * move.period.loans.open),
   })
 
-  Model { ladder, trip, steps }
+  // This is Little's law.
+  lent = rhythm.expected(rhythm.length, cycle => cycle.loans.units())
+  loan_length = max(steps.sum(step => step.on_loan) / max(lent, 1.0), 1.0)
+  Model { ladder, prices, loan_length, steps }
 }
 
 // A step's samples are averaged in this many groups, which are smallest at the two extremes.
@@ -156,19 +161,7 @@ fn Model.choose_band(self, step: Step, edit outlook: Curve) -> Band {
     if outlook[rung] < outlook[best] { best = rung }
   }
 
-  // A refill can't prevent the shortages of its own lead time. A return's units leave at once, but
-  // only those that are on hand.
-  kept = max(best, @ladder.levels.find_last_where(level => level <= step.on_loan) else 0)
-  gain = curve_of(rung => {
-    after = if rung < best {
-      outlook[best] + step.waiting[rung] - step.waiting[best]
-    } else {
-      outlook[min(rung, kept)]
-    }
-
-    outlook[rung] - after - @trip
-  })
-
+  gain = @gains(step, outlook, best)
   return_level = units_at(@ladder.levels[best])
   var floor = 0, ceiling = return_level
   if gain[..best].find_last_where(saved => saved > 0.0) is some(last) {
@@ -182,6 +175,24 @@ fn Model.choose_band(self, step: Step, edit outlook: Curve) -> Band {
   }
 
   Band(min(floor, return_level), return_level, max(ceiling, return_level))
+}
+
+// What a trip to the best level saves, from each level.
+fn Model.gains(self, step: Step, outlook: Curve, best: Rung) -> Curve {
+  on_loan = max(best, @ladder.levels.find_last_where(level => level <= step.on_loan) else 0)
+  curve_of(rung => {
+    after = if rung < best {
+      // A refill can't prevent the shortages of its own lead time.
+      outlook[best] + step.waiting[rung] - step.waiting[best]
+    } else {
+      // Units on loan either stay, or go back a few at a time as their loans end.
+      stuck = min(rung, on_loan)
+      each_period = @prices.trip + @prices.holding * @ladder.levels[stuck]
+      min(outlook[stuck], outlook[best] + @loan_length * each_period)
+    }
+
+    outlook[rung] - after - @prices.trip
+  })
 }
 
 fn curve_of(value: fn(Rung) -> F64) -> Curve {

@@ -55,6 +55,8 @@ pub data Loans {
   open: F64 = 0.0,
 }
 
+pub fn Loans.units(self) -> F64 { @deepest.units + @rest.units }
+
 // Loans use the same units again and again, so each one that's out of reach is another shortage.
 pub fn Loans.plus(self, more: Asked) -> Loans {
   if more.units == 0.0 { return self }

@@ -107,3 +107,15 @@ test "a store doesn't keep making trips to return units that are out on loan" {
   costs = Costs { trip: 500.0, holding: 0.05, shortage: 0.04 }
   expect lender.cost(costs) <= 1.5 * lender.least_cost(costs)
 }
+
+// Some of the loans are always open, though the units of others are on hand.
+test "stock for long loans is given up when shortages become cheap" {
+  lender = cycling(7, periods: 203, calls: (step, _) => [:lend(if step < 4 { 50 } else { 0 }, 5)])
+  var network = lender.run(weekly).network
+  expect network.band(:store(1)).ceiling >= 200
+
+  network.set_costs(:store(1), Costs { ..weekly, shortage: 0.01 })
+  week = List.filled_by(7, ahead => network.band_ahead(:store(1), ahead))
+  expect week.all(band => band.return_level == 0)
+  expect week.any(band => band.ceiling < 25)
+}
