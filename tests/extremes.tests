@@ -1,7 +1,7 @@
 // Flows, costs and lead times at the ends of their ranges, where the floats are hardest pressed.
 
 import random
-import reserve { Costs, Learning, LoanId, Place, Reserve, Transfer, Units, max_units }
+import reserve { Costs, Learning, LoanId, Place, Reserve, Route, Transfer, Units, max_units }
 import sim
 import ./helpers { costs }
 
@@ -109,4 +109,48 @@ test "any loans among any flows and costs give a band and proposals" (seed: Int)
     stock = network.stock(store)
     expect stock.level == 0 or stock.level + stock.on_loan <= network.band(store).ceiling
   }
+}
+
+test "any cycle of flows and loans, with any costs, gives a schedule and proposals" (seed: Int) {
+  set_time_limit(120s)
+  var rng = random.new(seed), network = Reserve(), open = List<LoanId>()
+  learning = Learning { memory: max(any_periods(edit rng), 2), warm_up: rng.below(3) }
+  store = network.add_store(any_costs(edit rng), learning: learning)
+  full = network.add_store(any_costs(edit rng), 1000, learning)
+  network.connect(store, full, Route { cost: any_cost(edit rng), lead_time: any_periods(edit rng) })
+  steps = List.filled_by(rng.between(2, 4), _ => List.filled_by(3, _ => any_units(edit rng)))
+  network.set_cycle(store, steps.size)
+  for period in 0..14 {
+    [wanted, lent, deposited] = steps[period % steps.size] else panic("there are three")
+    if rng.chance(0.9) { open.push(network.lend(store, lent).id) }
+    if rng.chance(0.9) { _ = network.withdraw(store, wanted) }
+    network.deposit(store, min(deposited, max_units - network.total()))
+    if open.size > rng.below(3) { network.end_loan(open.remove(0)) }
+
+    network.end_period()
+    if rng.chance(0.1) { network.set_costs(store, any_costs(edit rng)) }
+    for transfer in network.propose() {
+      if transfer.from != full { network.receive(network.send(transfer)) }
+    }
+
+    band = network.band_ahead(store, any_periods(edit rng))
+    expect band.floor <= band.return_level <= band.ceiling
+    expect network.band_ahead(store, steps.size) == network.band(store)
+  }
+}
+
+test "a rush is stocked for at any scale of units or of costs" {
+  (units, money) = (each(1, 1000, 1 << 45), each(1e-280, 1.0, 1e280))
+  var network = Reserve()
+  prices = Costs { trip: money * F64(units), holding: money, shortage: 100.0 * money, lead_time: 1 }
+  store = network.add_store(prices)
+  network.set_cycle(store, 7)
+  for period in 0..28 {
+    if period % 7 == 3 { _ = network.withdraw(store, 10 * units) }
+    network.end_period()
+  }
+
+  week = List.filled_by(7, ahead => network.band_ahead(store, ahead))
+  expect week[2].floor > 9 * units and 10 * units <= week[2].return_level <= 11 * units
+  expect week[1].floor == 0 and week[4].return_level == 0
 }

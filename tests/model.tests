@@ -3,7 +3,8 @@
 
 import random
 import reserve {
-  Band, Costs, Learning, LoanId, Place, Reserve, Route, ShipmentId, Transfer, Units, max_units,
+  Band, Costs, CycleLength, Learning, LoanId, Place, Reserve, Route, ShipmentId, Transfer, Units,
+  max_units,
 }
 
 type Slot = Int where 0 <= it <= 4  // The pool, and then four stores.
@@ -15,6 +16,7 @@ type Step =
   | end_loan(u8)
   | send(Slot, Slot, Units)
   | set_costs(Slot, Costs)
+  | set_cycle(Slot, CycleLength)
   | connect(Slot, Slot, Route)
   | end_period
   | send_proposed
@@ -111,6 +113,8 @@ fn World.take_step(edit self, step: Step) {
       @network.set_costs(place_of(slot), costs)
       @costs[slot] = costs
     }
+    :set_cycle(0, length) => expect @network.set_cycle(:pool, length) fails :no_such_store(:pool)
+    :set_cycle(slot, length) => @network.set_cycle(place_of(slot), length)
     :connect(one, other, route) => if one > 0 and other > 0 and one != other {
       @network.connect(place_of(one), place_of(other), route)
       @routes[(min(one, other), max(one, other))] = route
@@ -163,6 +167,7 @@ fn World.send_proposed(edit self) {
   for slot in 1..=4 {
     band = @band(slot)
     expect band.floor <= band.return_level <= band.ceiling
+    expect @network.band_ahead(place_of(slot), 0) == band
     expect @owned(slot) <= band.ceiling or @levels[slot] == 0
     if pool_is_ample { expect @expected(slot) >= band.floor }
   }
@@ -220,4 +225,32 @@ test "a long, busy run keeps the rules" {
   }
 
   expect world.pairs_seen > 20
+}
+
+// Each store is busy at one step of its own cycle.
+test "stores with different cycles keep the rules" {
+  var rng = random.new(1), world = World(each(0, 150, 100_000))
+  for one in 1..=4 {
+    world.take_step(:set_cycle(one, 2 * one - 1))
+    world.take_step(:set_costs(one, Costs { ..world.costs[one], lead_time: one % 3 }))
+    for other in 1..one { world.take_step(:connect(one, other, Route { cost: 25.0 })) }
+  }
+
+  for period in 0..300 {
+    if period == 150 { world.take_step(:set_cycle(4, 14)) }
+    for slot in 1..=4 {
+      is_busy = period % (2 * slot - 1) == 0
+      world.take_step(:withdraw(slot, if is_busy { 30 * slot + rng.below(10) } else { 0 }))
+      world.take_step(:deposit(slot, rng.below(45)))
+      world.take_step(:lend(slot, rng.below(if is_busy { 30 } else { 5 })))
+      if world.loans.size > 6 { world.take_step(:end_loan(u8(rng.below(256)))) }
+    }
+
+    world.take_step(:end_period)
+    world.take_step(:send_proposed)
+    for _ in 0..rng.below(6) { world.take_step(:receive(u8(rng.below(256)))) }
+  }
+
+  expect world.pairs_seen > 20
+  expect world.network.band_ahead(place_of(3), 1) != world.band(3)
 }
