@@ -16,7 +16,7 @@ import ./core/rhythm
 import ./core/rules {
   does_no_harm, each_is_called_for, expected_at, is_inside, left_at, owned_at, pool_is_ample,
 }
-import ./core/store { Store, keeps_prices, only_rejoins, route_between }
+import ./core/store { Store, keeps_bands, keeps_prices, only_rejoins, route_between }
 import ./core/tuning
 
 pub const max_units = ledger.max_units
@@ -188,6 +188,7 @@ pub fn Reserve.deposit(edit self, place: Place, units: Units) fails Problem {
   claim identical(@in_transit(), (old self).in_transit())
   claim identical(@ledger.loans, old @ledger.loans)
   claim keeps_prices(old @stores, @stores)
+  claim keeps_bands(old @stores, @stores)
   claim never panics
 
   @ledger.deposit(place, units)
@@ -204,6 +205,7 @@ pub fn Reserve.withdraw(edit self, place: Place, wanted: Units) -> Units fails P
   claim identical(@in_transit(), (old self).in_transit())
   claim identical(@ledger.loans, old @ledger.loans)
   claim keeps_prices(old @stores, @stores)
+  claim keeps_bands(old @stores, @stores)
   claim never panics
 
   units = @ledger.withdraw(place, wanted)
@@ -228,6 +230,7 @@ pub fn Reserve.lend(edit self, place: Place, wanted: Units) -> Loan fails Proble
   claim if succeeds { keeps_other_loans(old @ledger, @ledger, result.id) }
   claim identical(@in_transit(), (old self).in_transit())
   claim keeps_prices(old @stores, @stores)
+  claim keeps_bands(old @stores, @stores)
 
   loan = @ledger.lend(place, wanted)
   @stores[place].note_loan(loan, wanted)
@@ -246,6 +249,7 @@ pub fn Reserve.end_loan(edit self, id: LoanId) fails Problem {
   claim not @ledger.loans.has(id) and keeps_other_loans(old @ledger, @ledger, id)
   claim identical(@in_transit(), (old self).in_transit())
   claim keeps_prices(old @stores, @stores)
+  claim keeps_bands(old @stores, @stores)
 
   loan = @ledger.end_loan(id)
   @stores[loan.store].note_loan_end(id)

@@ -1,7 +1,7 @@
 // Keeps the bands of a store that has a cycle.
 
 import ./band { Band }
-import ./flow { Memory }
+import ./flow { Memory, too_many_periods }
 import ./rhythm { CycleLength, Rhythm }
 import ./schedule { Schedule }
 import ./stretch { Stretch }
@@ -32,7 +32,7 @@ pub fn Cycle.end_period(edit self, period: Stretch, plain: Band, costs: Costs) {
   @trial.add(period, @scheduled(0) else plain, plain, costs, memory)
 
   @rhythm.add(period)
-  @age += 1
+  @age = Size.of(@age + 1) else too_many_periods()
   if @age % @rhythm.length == 0 and @age / @rhythm.length >= @rhythm.whole_cycles() / staleness {
     @retune(costs)
   }
@@ -55,7 +55,7 @@ pub fn Cycle.known_rhythm(self) -> read Rhythm? {
 
 fn Cycle.scheduled(self, ahead: Periods) -> Band? {
   schedule = try @schedule
-  schedule.bands[(@age + ahead % @rhythm.length) % @rhythm.length]
+  schedule.band(@age + ahead % @rhythm.length)
 }
 
 fn Cycle.retune(edit self, costs: Costs) {

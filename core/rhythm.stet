@@ -69,6 +69,8 @@ pub fn Rhythm.expected(self, periods: Periods, measure: fn(Stretch) -> F64) -> F
 // What some periods in a row brought in each cycle that's remembered. They begin with the step
 // that's `ahead` of the one under way. Those that run past the latest period go on from the oldest.
 pub fn Rhythm.samples(self, ahead: Size, periods: Periods) -> List<Stretch> {
+  claim result.size == @whole_cycles()
+
   rest = @runs(ahead, periods % @length)
   laps = periods / @length
   if laps == 0 { return rest }
@@ -100,6 +102,8 @@ fn Rhythm.runs(self, ahead: Size, periods: Size) -> List<Stretch> {
 
 // Each cycle's first stretch, followed by the second stretch of the one that's `apart` after it.
 fn joined(firsts: [Stretch], seconds: [Stretch], apart: Periods) -> List<Stretch> {
+  proved require firsts.size == seconds.size
+
   List.filled_by(firsts.size, at => {
     firsts[at].then(seconds[(at + apart % seconds.size) % seconds.size])
   })

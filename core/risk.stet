@@ -28,14 +28,19 @@ data Step {
 const worst = 3
 
 pub fn Risks.new(rhythm: Rhythm, periods: Periods) -> Risks {
+  proved require rhythm.is_learned()
+  claim result.steps.size == rhythm.length
+
   steps = List.filled_by(rhythm.length, ahead => Step(rhythm.samples(ahead, periods)))
   bursts = steps.filter(step => step.is_freak).map(step => step.record - step.runner_up)
   Risks { steps, bursts: bursts.sorted_by(burst => -burst) }
 }
 
 fn Step.new(take samples: List<Stretch>) -> Step {
+  proved require samples.size >= 2
+
   needs = samples.map(sample => sample.need()).sorted_by(need => -need)
-  [record, runner_up, ..] = needs else panic("two cycles have been seen")
+  (record, runner_up) = (needs[0], needs[1])
   count = min(worst, needs.size - 1)
   Step {
     samples,
@@ -55,6 +60,8 @@ pub fn Risks.reach(self) -> F64 {
 
 // The units that are expected to be turned away, for each step and each level that it may begin at.
 pub fn Risks.curves(self, ladder: Ladder) -> List<Curve> {
+  claim result.size == @steps.size
+
   @steps.map(step => @curve(step, ladder))
 }
 

@@ -11,10 +11,11 @@ import ./ladder { Curve, Ladder, Rung, Spline, rungs, units_at }
 import ./rhythm { Rhythm }
 import ./risk { Risks }
 import ./stretch { Asked, Loans, Stretch, mean }
-import ./tuning { Costs, Prices }
+import ./tuning { Costs, Periods, Prices }
 
 // The first band is for the period that was under way when it was tuned, and so is the outlook.
-pub type Schedule { pub readonly bands: List<Band>, outlook: Spline }
+pub type Schedule { bands: List<Band>, outlook: Spline }
+  claim not @bands.is_empty()
 
 // How many periods a new schedule looks ahead, unless it settles sooner.
 const first_horizon = 600
@@ -24,6 +25,8 @@ const later_horizon = 60
 
 // `earlier` has to be for the same costs, and from a whole number of cycles ago.
 pub fn Schedule.new(rhythm: Rhythm, costs: Costs, earlier: read Schedule?) -> Schedule {
+  proved require rhythm.is_learned()
+
   model = Model(rhythm, costs)
   var outlook = copy model.steps[0].waiting, horizon = first_horizon
   if earlier is some(found) {
@@ -42,6 +45,9 @@ pub fn Schedule.new(rhythm: Rhythm, costs: Costs, earlier: read Schedule?) -> Sc
   least = lowest(outlook)
   Schedule { bands, outlook: Spline(model.ladder, arrays.map(outlook, cost => cost - least)) }
 }
+
+// The band some periods after it was tuned.
+pub fn Schedule.band(self, periods: Periods) -> Band { @bands[periods % @bands.size] }
 
 // The best schedule's cost for a cycle lies between the least and the most that a round adds.
 fn has_settled(before: Curve, after: Curve) -> Bool {
@@ -67,6 +73,9 @@ data Step {
 data Move { chance: F64, period: Stretch }
 
 fn Model.new(rhythm: Rhythm, costs: Costs) -> Model {
+  proved require rhythm.is_learned()
+  claim result.steps.size == rhythm.length
+
   prices = Prices(costs)
   Prices { holding, shortage, .. } = prices
   (period, wait) = (Risks(rhythm, 1), Risks(rhythm, costs.lead_time))
@@ -132,6 +141,8 @@ fn typical(periods: [Stretch]) -> Stretch {
 
 // Takes the outlook back by one cycle, and returns each step's band.
 fn Model.go_round(self, edit outlook: Curve) -> List<Band> {
+  claim result.size == @steps.size
+
   var bands = List<Band>()
   for _, step in reverse @steps {
     outlook = @without_trip(step, outlook)

@@ -242,3 +242,8 @@ pub spec fn keeps_prices(before: Map<Place, Store>, after: Map<Place, Store>) ->
       and identical(now.routes, was.routes)
   }
 }
+
+// Whether every store still has the band that it had.
+pub spec fn keeps_bands(before: Map<Place, Store>, after: Map<Place, Store>) -> Bool {
+  every place, was in before { after.get(place) is some(now) and now.band == was.band }
+}

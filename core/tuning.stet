@@ -149,7 +149,7 @@ fn Search.refilled_plan(self, pattern: Pattern) -> Plan {
 }
 
 type Model {
-  // The costs, as prices.
+  // The costs, divided by the largest so that no product overflows.
   trip: F64,
   holding: F64,
   shortage: F64,
@@ -172,7 +172,9 @@ fn Model.new(pattern: Pattern, costs: Costs) -> Model {
   claim result.exposure.mean >= 0.0 or costs.lead_time > 0 and result.exposure.mean.is_nan()
   claim result.exposure.variance >= 0.0
 
-  Prices { trip, holding, shortage } = Prices(costs)
+  largest = max(costs.holding, max(costs.trip, costs.shortage))
+  trip = costs.trip / largest
+  holding = costs.holding / largest
   walk = walk_of(pattern)
   under = Overshoot(pattern.fall)
   over = Overshoot(pattern.rise)
@@ -185,7 +187,7 @@ fn Model.new(pattern: Pattern, costs: Costs) -> Model {
   Model {
     trip,
     holding,
-    shortage,
+    shortage: costs.shortage / largest,
     walk: widened_for_falls(walk, pattern, under),
     mean_fall: pattern.fall.mean,
     undershoot: under.mean,
