@@ -45,3 +45,15 @@ test "the cost of a wait is near what dips turn away during one" {
   measured = costs.shortage * F64(turned_away * wait) / F64(history.size)
   expect (costs.shortage * store.shortfall(level, F64(wait)) / measured).is_near(1.0, 0.25)
 }
+
+// A pair's load is held and used up at this rate, while the pool is short.
+test "a store with a cycle drains as its next steps do" {
+  var store = Store(costs, Learning {})
+  store.set_cycle(7)
+  for period in 0..25 {
+    if period % 7 >= 5 { store.note_withdrawal(350) }
+    store.end_period()
+  }
+
+  expect [1, 2, 7, 7000].map(periods => store.drain(periods)) == [0.0, 175.0, 100.0, 100.0]
+}
