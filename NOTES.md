@@ -1,7 +1,7 @@
 # Notes
 
 ## Open questions about the spec
-None.
+- Should a store be paired in a rush that the pool is too late for, if a faster route could still help? Today it isn't. Its floor is 0 then, so that it asks for no useless refill, and rule 3 allows no transfer to a store that's inside its band.
 
 ## Rules that must always hold
 1. No unit is created or lost, counting those in transit and on loan.
@@ -28,7 +28,7 @@ A store's band is the one that's in force now. Rules 8 and 9 cover flows that fo
 - The pool is finite, so a store below its floor may get less than it needs, or nothing.
 - Both ends of a pair must be outside their bands: one will be under its floor, and the other holds more than its ceiling.
 - The floor and the ceiling are both inside the band.
-- A store gets no proposal before its first period has ended. While it warms up, its ceiling is `max_units`, and a pair fills it no higher than its return level.
+- A store gets no proposal before its first period has ended. While it warms up, its ceiling is `max_units` at every step of its schedule, and a pair fills it no higher than its return level.
 - A store that nobody uses is emptied once it has warmed up.
 - A store that will be over its ceiling only because of units in transit waits for them. One that's over it already gives no more than leaves it its floor.
 - Units that are on their way to the pool aren't offered to a store until they arrive.
@@ -36,12 +36,14 @@ A store's band is the one that's in force now. Rules 8 and 9 cover flows that fo
 - A pair's receiver is taken to wait until its own share of the pool, and of the returns to come, gets it to its floor, and no longer than the sender's return takes. It then counts as served, even if the pool is empty. A return that's in transit is taken to need the rest of its lead time, or one period if it's late.
 - While the pool is short, a pair is credited only with the shortages that its load prevents, beyond what a part load from the pool would. It's charged for holding its load during the wait, and for what its sender may then turn away.
 - If a pair would cost the same as the pool, the pool is used.
-- Stock for loans raises a store's whole band, floor and all. It changes once the change would have saved a trip's cost in the time since the last one, or at once while the store warms up, after its first loan and on `set_costs`.
+- Stock for loans raises a store's whole plain band, floor and all. It changes once the change would have saved a trip's cost in the time since the last one, or at once while the store warms up, after its first loan and on `set_costs`.
 - A loan that has been open for a whole memory may never end. The band is raised by just what it was handed, and what it asked for counts against keeping stock for more like it.
-- The rest of a band is kept until the drift has moved by 2% of the variability, or another measure of the net flow by 5%, or until there's a new depth of dip, or a depth's chance has moved by a quarter.
+- The rest of a plain band is kept until the drift has moved by 2% of the variability, or another measure of the net flow by 5%, or until there's a new depth of dip, or a depth's chance has moved by a quarter.
 - Dips that differ by less than a sixteenth may all be counted as the deepest of them. Stock for loans may be off by as much.
 - A cycle begins with the period that's under way, counting what has been reported in it so far. Declaring one forgets any earlier one, and until two whole cycles have ended the store has just the band that it would have with none.
-- A cycle's steps are remembered for the store's memory or for eight cycles, whichever is longer.
-- What a store with a cycle stands to lose by waiting is what its cycle brings in the periods of that wait. That prices its pairs, and gives its turn at a short pool.
+- A cycle's steps are remembered for the store's memory, rounded up to whole cycles, or for eight cycles, whichever is longer. Older periods count for nothing.
+- A schedule is tuned at the end of each cycle, and on `set_costs`. If 64 or more cycles are remembered, it's kept until about one in 32 is new.
+- A store changes between its schedule and its plain band once the other leads by a trip and 3% of the plain band's cost. It starts with the schedule, and that count fades over twice the time for which steps are remembered. New costs reprice the count, and don't clear it.
+- What a store with a cycle stands to lose by waiting is what its cycle brings in the periods of that wait, even while it keeps to its plain band. Its averages are used only until two cycles have ended, and while its steps differ by no more than chance.
 - Transfers aren't flows, and nothing is learned from them.
 - A reserve holds at most 2^53 units in all.

@@ -29,7 +29,7 @@ fn main() {
 }
 ```
 
-If units are borrowed and given back, use `lend` and `end_loan` in place of `withdraw` and `deposit`. See [Borrowers](#borrowers).
+If units are borrowed and given back, use `lend` and `end_loan` in place of `withdraw` and `deposit`. See [Borrowers](#borrowers). If a store has a daily, weekly or yearly rhythm, see [Cycles](#cycles).
 
 demo/main.stet runs three depots for a year, with lead times and a direct route.
 
@@ -43,7 +43,7 @@ You choose what a period is, such as an hour or a thousand requests. Call `end_p
 | `shortage` | Each unit of a withdrawal or a loan that's turned away. |
 | `lead_time` | How many periods a trip takes. The default is 0. |
 
-A cost is a finite float that isn't negative, and a count of units is a whole number from 0 to 2^53. Passing anything else panics, so check outside input with `Cost.of`, `HoldingCost.of` and `Units.of`.
+A cost is a finite float that isn't negative, and a count of units is a whole number from 0 to 2^53. A cycle's length is a whole number from 1 to 1,000, and a number of periods isn't negative. Passing anything else panics, so check outside input with `Cost.of`, `HoldingCost.of`, `Units.of`, `CycleLength.of` and `Periods.of`.
 
 ## The calls
 A `Place` is `:pool`, or a store that `add_store` returned. A call that's refused fails with a `Problem`, and changes nothing.
@@ -51,7 +51,8 @@ A `Place` is `:pool`, or a store that `add_store` returned. A call that's refuse
 | Call | What it does |
 |-|-|
 | `add_store(costs, level, learning)` | Adds a store. `Learning` says how many periods it remembers (200), and how many pass before anything is taken from it (10). |
-| `set_costs(store, costs)` | Changes its costs, and tunes its band at once. |
+| `set_costs(store, costs)` | Changes its costs, and tunes its band at once, at every step of any cycle. |
+| `set_cycle(store, length)` | Declares how many periods it takes for its flows to repeat, and starts learning that afresh. A length of 1 means no cycle, which is the default. |
 | `remove_store(store)` | Removes one that's empty, and has no open loans or shipments in transit. |
 | `connect(one, other, route)`, `disconnect(one, other)` | Opens or closes a direct `Route`, which has a cost and a lead time. Only connected stores are paired. |
 | `deposit(place, units)` | Reports units that came in from outside. |
@@ -62,19 +63,51 @@ A `Place` is `:pool`, or a store that `add_store` returned. A call that's refuse
 | `propose()` | Returns the transfers that are worth making. It changes nothing, so send or drop one list before you ask for the next. |
 | `send(transfer)` | Puts a transfer in transit, whether it was proposed or is your own. |
 | `receive(shipment)`, `cancel(shipment)` | Gives its units to the receiver, or back to the sender. |
+| `band_ahead(store, periods)` | Returns the band that it would have that many periods from now, on what it has learned so far. |
 | `band(store)`, `estimate(store)`, `stock(place)`, `in_transit()`, `total()` | Say how things stand. A `Stock` has the units on hand (`level`), `incoming` and `on_loan`. |
 
 A Reserve is a plain value in memory, with no clock, files or locks. Tasks that share one need to keep it in a shared type. Places, loan ids and shipment ids are numbered within one reserve, so another reserve would take them for its own.
 
 ## How it decides
-- **A band** is the one with the least expected cost per period, taking the level as a random walk with drift. That's the cash model of Miller and Orr, extended for drift, lead times and lumpy flows. If refills wouldn't pay, the floor is 0. The model doesn't learn seasons or weekdays, and sees them as variability. A store whose flow goes out for many periods and then comes back can run dry in every cycle, so choose a period that holds a whole one.
+- **A band** is the one with the least expected cost per period, taking the level as a random walk with drift. That's the cash model of Miller and Orr, extended for drift, lead times and lumpy flows. If refills wouldn't pay, the floor is 0. The model sees seasons and weekdays as variability, so a store that has them can run dry in every cycle unless you declare it.
 - **A dip** is units that go out and come back within a period. A store learns how often its dips reach each depth, and its band is raised to cover them as far as that's cheaper than running dry and then returning what comes back.
 - **For loans,** a store learns what each size of stock would have turned away. Its band is raised as far as that's cheaper than the shortages, and moves once that would have paid for a trip.
+- **With a cycle,** each step has its own band. They're found together, by working backward through what the steps have brought. [Cycles](#cycles) says when they're used.
 - **A pair** is proposed if its route costs less than it saves. That counts the trips to the pool that each store is spared, less a part for leaving one away from its return level, and the change in the risk of running dry during the wait. The best pair is taken first, so the whole set isn't always the cheapest possible.
 - **A pair is priced for its two ends alone,** and "cheaper than the pool" means that price. While the pool is short, the sender's return might have reached another store that needs the units more. What that store loses isn't counted.
 - **When the pool is short,** the wait lasts until the receiver's own share gets it to its floor, or at most until the sender's return arrives. A pair is credited only with the shortages that its load prevents, and is charged for holding it. A store that the pool takes to its floor counts as served, even if the pool is then empty and it soon runs dry again. Each store is taken to draw on the pool once, so the wait is longer than estimated if one that's ahead runs low again.
 
 With 10,000 stores and ten routes each, bench/main.stet measures about 45 ns to report a flow, 0.4 s to end a period and 5 ms to propose. In side experiments, a loan took about 2 µs from start to end, and a short pool made proposing two or three times as slow.
+
+## Cycles
+**If a store's flows repeat, say how many periods that takes.** The package learns the rest. Here a period is a day, and a cash machine is emptied at weekends:
+
+```stet
+machine = cash.add_store(Costs { trip: 30.0, holding: 0.1, shortage: 15.0, lead_time: 1 })
+cash.set_cycle(machine, 7)
+
+// Report flows, end periods and send proposals as usual. After two weeks, you can book vans ahead.
+for days in 0..7 {
+  Console.print("in {days} days: {cash.band_ahead(machine, days)}")
+}
+```
+
+A cycle begins with the period that's under way. Until two whole cycles have ended, the store has its *plain* band, which is the one that it would have with no cycle. From then on it goes by the withdrawals, deposits, dips and loans of each step, over its memory or eight cycles, whichever is longer. Its floor rises in time for a refill to arrive before a rush, and its ceiling falls afterward if a return pays. Its pairs, and its turn at a short pool, go by what the periods of the wait usually bring. `estimate` is the same as with no cycle.
+
+**A wrong cycle does little harm.** While the steps differ by no more than chance, the store acts as if it had none. It also keeps count of what its schedule and its plain band would each have cost, and goes by the plain one while that's clearly cheaper. `band_ahead` then gives the same band for every number.
+
+These figures are from 3,600 drawn mixes of flows, costs and cycles, and allow a store one extra trip:
+- Whether the cycle was right or wrong, 99 stores in 100 paid at most 10% more than with none. The worst paid 1.9 times as much, where the plain band happened to be timed to flows that came like clockwork.
+- With the right cycle, a store paid 12% less than the best fixed band in hindsight on average, and 97 in 100 paid under 25% more. The worst paid 2.9 times as much, or 5 times counting units that were on loan when it wanted to return them.
+
+**A cycle adds about 20 µs to each of a store's periods,** which roughly doubles the time of `end_period`. Most of that comes at once, when the schedule is tuned at the end of a cycle. bench/cycles.stet measures up to 0.5 ms then for a cycle of 24, 6 ms for 365 and 13 ms for 1,000, or 130 ms if the lead time is 1,999 too. `set_costs` tunes from scratch, which takes 4 to 17 ms. Reporting a flow is no slower. Each period that's remembered takes about 100 bytes, so a memory with no end grows without one.
+
+Its limits are:
+- **A store has one cycle, of up to 1,000 periods.** For hours of the day and days of the week together, declare 168. A holiday or a month of uneven length isn't foreseen.
+- **A step is learned from few samples,** such as two to eight for a year of days. So a store keeps a margin over each step's record, and expects a burst that came once at one step to come at any. If a step's demand is rare and large, it may still miss the first, or keep stock out of season.
+- **A rush that moves is missed once or twice,** and its old place is stocked for until that's forgotten. If you know that a rhythm has changed, declare it again.
+- **A band counts on the pool's lead time.** A floor may be 0 in a rush that a refill would be too late for. The store is then inside its band, and isn't paired even by a faster route.
+- **A step's return level is one of 128 levels,** so it may be a few percent more than is needed, and more than that at steps that are very quiet beside the rush.
 
 ## Bursts that are too rare to learn
 **A burst has to come at least once in every `memory` periods,** which is 200 by default. A rarer one may be forgotten before the next, and the store then runs dry each time, after holding stock for a while in vain. For those, give the store a longer memory. A dip that's deeper than any it remembers is never foreseen.
@@ -102,13 +135,14 @@ If you report a borrower's flows as withdrawals and deposits, what was turned aw
 - No unit is created or lost. The units in the pool, in the stores, in transit and on loan always add up to what was put in, less what was withdrawn.
 - Units go where the call says, and no other level, shipment or loan changes. `deposit` and `withdraw` change the place that they name, `send` takes from the sender, `receive` gives to the receiver, and `cancel` gives back to the sender. `lend` takes as many as are wanted and on hand, and `end_loan` gives just those back to that store. `stock` reports those levels, what's on its way and what's on loan.
 - A call that fails changes nothing, and each call that changes a reserve is refused only if it names a place, a shipment or a loan that it can't use, moves no units or more than the sender has, or would pass `max_units`. Which `Problem` it gives is only tested.
-- A return level always lies between its floor and its ceiling. Nothing else about a band is proved.
+- A return level always lies between its floor and its ceiling, in a schedule too.
+- Reporting a deposit, a withdrawal, a loan or its end never moves a band that's in force. Nothing else about a band is proved.
 - No transfer is proposed for a store that will be inside its band once pending transfers arrive, counting its units on loan. That also holds if the earlier proposals in the same list count as pending.
 - Proposals can all be sent. They never take more than a place has on hand, take a store below its floor or fill one past its ceiling.
 - They leave no store over its ceiling, unless all that it has left is on loan. A return takes a store to its return level, or takes all that's on hand, or keeps just its floor there until pending transfers arrive.
 - If the pool has enough to bring every low store to its return level, they leave no store to end up under its floor, and each refill reaches the return level.
 - A pair follows a route that's open, and costs less than the pool trips of the stores that it brings inside their bands. A route that's faster than the pool may also count the shortages that are estimated for the time between their arrivals, and the pool counts as delayed only if it can't meet every need. That proof leaves out how many of those shortages the load can prevent, what a slower route loses in shortages, how good the estimate is, how soon a short pool is restocked, and whether a pair is proposed when it would pay. Those are only tested.
-- `propose`, `deposit`, `withdraw` and `remove_store` never panic, given arguments of their types.
+- `propose`, `deposit`, `withdraw`, `remove_store`, `set_cycle` and `band_ahead` never panic, given arguments of their types.
 - Tuning never panics for a store with no lead time, unless it has run for 2^56 periods. With a lead time there's one more way, which is next.
 
 ## What's checked at run time
@@ -126,10 +160,11 @@ If you report a borrower's flows as withdrawals and deposits, what was turned aw
 - How good the bands are for deep dips, when the deposits come whatever was turned away. The tests replay six kinds that are regular, uneven or in bursts, with four net flows and eight sets of costs and lead times. After its first 400 periods, a store pays under 40% more than the best fixed band that a search finds in hindsight, and typically 2%. With generated dips and costs, it never pays more than double. Side experiments found two things that cost more:
   - Dips with no upper limit, when a shortage costs thousands of periods of holding. Each new record is dear, and a store paid up to 3.5 times the best.
   - Rare bursts that come like clockwork in a store with a steady drift. A band can be timed to those in hindsight, and a store paid up to 2.5 times as much.
+- All that a cycle does to bands and waits, and that a schedule begins with the band in force and repeats. In 50 drawn mixes, a store with the right cycle pays at most twice the best fixed band, leaving out units that it can't return. With a cycle that's right or wrong, it pays at most 20% more than with none. Both allow two extra trips, and Cycles has the exceptions that a longer search found.
 - That a store's estimate and its band's expected cost are numbers, for any flows and costs. If one weren't, a band could be poor, but would still be in order.
 - That you can follow Start here in an empty project, and meet no error.
 
 ## Checking a change
 Run `stet prove --thorough`, and then `stet test --thorough --scripts`. The second includes test/first_steps.sh, which follows Start here in an empty project, since `stet add` can refuse code that `stet prove` accepts. You can run that script by itself, and it takes seconds once the cache is warm.
 
-If you changed a claim or a proof, also run slow/empty_cache.sh. It takes the same steps with an empty cache, and then proves all the claims in the user's copy, in about two minutes.
+If you changed a claim or a proof, also run slow/empty_cache.sh. It takes the same steps with an empty cache, and then proves all the claims in the user's copy, in about three minutes.
