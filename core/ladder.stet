@@ -7,6 +7,12 @@ pub const rungs = 128
 pub type Rung = Int where 0 <= it < rungs
 pub type Curve = [F64; rungs]
 
+pub fn curve_of(value: fn(Rung) -> F64) -> Curve {
+  var curve: Curve = [0.0; rungs]
+  for rung in 0..rungs { curve[rung] = value(rung) }
+  curve
+}
+
 // The levels are whole numbers from 0. They're closest at the bottom, so that a quiet step isn't
 // tuned as coarsely as a rush.
 pub type Ladder { pub readonly levels: Curve }
@@ -15,11 +21,10 @@ pub type Ladder { pub readonly levels: Curve }
 pub fn Ladder.new(top: F64) -> Ladder {
   last = F64(rungs - 1)
   extra = max(min(top, F64(max_units)) - last, 0.0)
-  var levels: Curve = [0.0; rungs]
-  for rung in 0..rungs {
+  levels = curve_of(rung => {
     part = F64(rung) / last
-    levels[rung] = F64(rung) + (extra * part * part).floor()
-  }
+    F64(rung) + (extra * part * part).floor()
+  })
 
   Ladder { levels }
 }

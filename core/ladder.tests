@@ -1,5 +1,3 @@
-import arrays
-
 test "a ladder rises from 0 by whole units, as far as it's asked to or any level can" (top: F64) {
   if top.is_nan() { return }
   levels = Ladder(top).levels
@@ -12,9 +10,9 @@ test "a ladder rises from 0 by whole units, as far as it's asked to or any level
 
 test "a smooth curve keeps its shape, however often it's moved along" {
   ladder = Ladder(5000.0)
-  var curve = arrays.map(ladder.levels, level => (level - 1500.0) * (level - 1500.0))
+  var curve = curve_of(rung => (ladder.levels[rung] - 1500.0).powi(2))
   for _ in 0..100 {
-    curve = Spline(ladder, curve).at(arrays.map(ladder.levels, level => level + 7.0))
+    curve = Spline(ladder, curve).at(curve_of(rung => ladder.levels[rung] + 7.0))
   }
 
   // Straight lines would raise its lowest point by over 20,000. The rungs there are 30 apart.
@@ -24,8 +22,8 @@ test "a smooth curve keeps its shape, however often it's moved along" {
 
 test "a spline stays between the values of the rungs on either side" (values: [u8; rungs]) {
   ladder = Ladder(5000.0)
-  curve = arrays.map(values, value => F64(value))
-  found = Spline(ladder, curve).at(arrays.map(ladder.levels, level => level + 0.9))
+  curve = curve_of(rung => F64(values[rung]))
+  found = Spline(ladder, curve).at(curve_of(rung => ladder.levels[rung] + 0.9))
   for rung in 0..rungs - 1 {
     expect found[rung] >= min(curve[rung], curve[rung + 1]) - 1e-9
     expect found[rung] <= max(curve[rung], curve[rung + 1]) + 1e-9

@@ -4,10 +4,9 @@
 // the next step's, it's plain which level is best now, and from where that's worth a trip. That
 // gives this step's band and outlook. It goes round and round until the outlook has settled.
 
-import arrays
 import math { pi }
 import ./band { Band }
-import ./ladder { Curve, Ladder, Rung, Spline, rungs, units_at }
+import ./ladder { Curve, Ladder, Rung, Spline, curve_of, rungs, units_at }
 import ./rhythm { Rhythm }
 import ./risk { Risks }
 import ./stretch { Asked, Loans, Stretch, mean }
@@ -43,7 +42,7 @@ pub fn Schedule.new(rhythm: Rhythm, costs: Costs, earlier: read Schedule?) -> Sc
 
   // Only the differences matter, and the rest would otherwise grow for ever.
   least = lowest(outlook)
-  Schedule { bands, outlook: Spline(model.ladder, arrays.map(outlook, cost => cost - least)) }
+  Schedule { bands, outlook: Spline(model.ladder, curve_of(rung => outlook[rung] - least)) }
 }
 
 // The band some periods after it was tuned.
@@ -158,7 +157,7 @@ fn Model.without_trip(self, step: Step, next: Curve) -> Curve {
   later = Spline(@ladder, next)
   var outlook = step.cost
   for move in step.moves {
-    after = later.at(arrays.map(@ladder.levels, level => move.period.level_after(level)))
+    after = later.at(curve_of(rung => move.period.level_after(@ladder.levels[rung])))
     for rung in 0..rungs { outlook[rung] += move.chance * after[rung] }
   }
 
@@ -204,12 +203,6 @@ fn Model.gains(self, step: Step, outlook: Curve, best: Rung) -> Curve {
 
     outlook[rung] - after - @prices.trip
   })
-}
-
-fn curve_of(value: fn(Rung) -> F64) -> Curve {
-  var curve: Curve = [0.0; rungs]
-  for rung in 0..rungs { curve[rung] = value(rung) }
-  curve
 }
 
 fn lowest(curve: Curve) -> F64 {
