@@ -100,7 +100,7 @@ These figures are from 3,600 drawn mixes of flows, costs and cycles, and allow a
 - Whether the cycle was right or wrong, 99 stores in 100 paid at most 10% more than with none. The worst paid 1.9 times as much, where the plain band happened to be timed to flows that came like clockwork.
 - With the right cycle, a store paid 12% less than the best fixed band in hindsight on average, and 97 in 100 paid under 25% more. The worst paid 2.9 times as much, or 5 times counting units that were on loan when it wanted to return them.
 
-**A cycle adds 5 to 20 µs to each of a store's periods,** which can double the time of `end_period`. Most of that comes at once, when the schedule is tuned at the end of a cycle. bench/cycles.stet measures up to 0.5 ms then for a cycle of 24, 6 ms for 365 and 13 ms for 1,000, or 130 ms if the lead time is 1,999 too. `set_costs` tunes from scratch, which takes 4 to 17 ms. Reporting a flow is no slower. Each period that's remembered takes about 100 bytes, so a memory with no end grows without one.
+**A cycle adds 5 to 20 µs to each of a store's periods,** which can double the time of `end_period`. Most of that comes at once, when the schedule is tuned at the end of a cycle. bench/cycles.stet measures about 0.5 ms then for a cycle of 24, 7 ms for 365 and 15 ms for 1,000, or 0.2 s if the lead time is 1,999 too. `set_costs` tunes from scratch, which takes 4 to 17 ms. Reporting a flow is no slower. Each period that's remembered takes about 100 bytes, so a memory with no end grows without one.
 
 Its limits are:
 - **A store has one cycle, of up to 1,000 periods.** For hours of the day and days of the week together, declare 168. A holiday or a month of uneven length isn't foreseen.
