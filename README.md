@@ -4,7 +4,7 @@ Tunes when a local store should refill from or return to a central pool, and by 
 You report the flows and the costs. The package learns each store's drift, variability and dips, and sets its *band*: a floor, a ceiling and a level to return to. It then proposes transfers, and pairs a full store with a low one when that's cheaper than the pool.
 
 ## Start here
-Add the package to your project with `stet add PATH/TO/THIS/FOLDER local/reserve`. That can take a minute the first time, while Stet proves the package's guards.
+Add the package to your project with `stet add PATH/TO/THIS/FOLDER local/reserve`. That can take two minutes the first time, while Stet proves the package's guards.
 
 ```stet
 import local/reserve { Costs, Reserve }
