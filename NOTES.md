@@ -1,7 +1,7 @@
 # Notes
 
 ## Open questions about the spec
-- Should a store be paired in a rush that the pool is too late for, if a faster route could still help? Today it isn't. Its floor is 0 then, so that it asks for no useless refill, and rule 3 allows no transfer to a store that's inside its band.
+None.
 
 ## Rules that must always hold
 1. No unit is created or lost, counting those in transit and on loan.
@@ -17,8 +17,10 @@
 11. Nobody is turned away while there are units on hand, even at a store that's over its ceiling.
 12. Declaring a cycle is safe. If the flows don't follow it, or follow another, the store pays little more over many cycles than it would with none.
 13. Reporting a flow, or asking for proposals or a schedule, never moves a band.
+14. Once its first period has ended, no store's ceiling is above its capacity, in any band of its schedule.
+15. A store with no capacity gets just the bands and proposals that it would if there were no capacities.
 
-A store's band is the one that's in force now. Rules 8 and 9 cover flows that follow a declared cycle. They don't cover a borrower who doesn't report loans, or withdrawals and deposits whose cycle is longer than a period and isn't declared. Rule 9 doesn't cover units that are out on loan whenever proposals are asked for.
+A store's band is the one that's in force now. Rules 8 and 9 cover flows that follow a declared cycle. They don't cover a borrower who doesn't report loans, or withdrawals and deposits whose cycle is longer than a period and isn't declared. Rule 9 doesn't cover units that are out on loan whenever proposals are asked for. For a store with a capacity, rules 8, 9 and 12 compare it only with what it could do within that.
 
 ## Other rules
 - A withdrawal that can't be met is lost, so a level is never negative.
@@ -28,7 +30,7 @@ A store's band is the one that's in force now. Rules 8 and 9 cover flows that fo
 - The pool is finite, so a store below its floor may get less than it needs, or nothing.
 - Both ends of a pair must be outside their bands: one will be under its floor, and the other holds more than its ceiling.
 - The floor and the ceiling are both inside the band.
-- A store gets no proposal before its first period has ended. While it warms up, its ceiling is `max_units` at every step of its schedule, and a pair fills it no higher than its return level.
+- A store gets no proposal before its first period has ended. While it warms up, its ceiling is its capacity, or `max_units` if it has none, at every step of its schedule, and a pair fills it no higher than its return level.
 - A store that nobody uses is emptied once it has warmed up.
 - A store that will be over its ceiling only because of units in transit waits for them. One that's over it already gives no more than leaves it its floor.
 - Units that are on their way to the pool aren't offered to a store until they arrive.
@@ -45,5 +47,8 @@ A store's band is the one that's in force now. Rules 8 and 9 cover flows that fo
 - A schedule is tuned at the end of each cycle, and on `set_costs`. If 64 or more cycles are remembered, it's kept until about one in 32 is new.
 - A store changes between its schedule and its plain band once the other leads by a trip and 3% of the plain band's cost. It starts with the schedule, and that count fades over twice the time for which steps are remembered. New costs reprice the count, and don't clear it.
 - What a store with a cycle stands to lose by waiting is what its cycle brings in the periods of that wait, even while it keeps to its plain band. Its averages are used only until two cycles have ended, and while its steps differ by no more than chance.
+- A capacity limits only the band, so a store may hold more until its proposal is sent. A capacity of 0 is allowed.
+- A store whose bands would all fit in its capacity has just those bands. Otherwise it has the ones that cost least within it, whose floors and return levels may differ too.
+- A store goes on tuning the bands that it would have with no capacity, and gets them back when that's removed. Setting the capacity that it already has changes nothing.
 - Transfers aren't flows, and nothing is learned from them.
 - A reserve holds at most 2^53 units in all.
