@@ -157,6 +157,26 @@ pub fn Reserve.set_cycle(edit self, place: Place, length: CycleLength) fails Pro
   found.set_cycle(length)
 }
 
+// Keeps a store's ceiling at or under this many units, from now or from the end of its first
+// period. It limits only the band, so nothing that comes to the store is turned away.
+pub fn Reserve.set_capacity(edit self, place: Place, capacity: Units) fails Problem {
+  claim succeeds == (old @stores).has(place)
+  claim if fails { identical(self, old self) } else { identical(@ledger, old @ledger) }
+  claim keeps_prices(old @stores, @stores)
+
+  edit found = @stores.get(place) else fail :no_such_store(place)
+  found.set_capacity(capacity)
+}
+
+// Takes away a store's capacity, if it has one.
+pub fn Reserve.remove_capacity(edit self, place: Place) fails Problem {
+  claim succeeds == (old @stores).has(place)
+  claim if fails { identical(self, old self) } else { identical(@ledger, old @ledger) }
+  claim keeps_prices(old @stores, @stores)
+
+  @set_capacity(place, max_units)
+}
+
 // Lets two stores send to each other directly, in either direction. It replaces any route that was
 // between them.
 pub fn Reserve.connect(edit self, one: Place, other: Place, route: Route) fails Problem {

@@ -17,6 +17,11 @@ internal fn Band.new(floor: Units, return_level: Units, ceiling: Units) -> Band 
   Band { floor, return_level, ceiling }
 }
 
+// The same band, with any level that's above a capacity brought down to it.
+internal fn Band.cut_to(self, capacity: Units) -> Band {
+  Band(min(@floor, capacity), min(@return_level, capacity), min(@ceiling, capacity))
+}
+
 pub Band is Shown {
   fn text(self) -> Text {
     "floor {@floor}, return level {@return_level}, ceiling {@ceiling}"

@@ -16,8 +16,8 @@ import ./tuning { Cost, Costs, Periods, plans_for, tune }
 pub data Learning {
   // About how many periods are remembered. Fewer follow a change sooner, and more are steadier.
   memory: Memory = 200,
-  // A store has no ceiling until it has been watched for this many periods, so that a quiet start
-  // doesn't cost it its stock.
+  // A store has no ceiling but its capacity until it has been watched for this many periods, so
+  // that a quiet start doesn't cost it its stock.
   warm_up: Periods = 10,
 }
 
@@ -40,6 +40,7 @@ pub type Store {
   stocking: Box<Stocking>? = none,
   // This is none unless a cycle has been declared.
   cycle: Box<Cycle>? = none,
+  capacity: Units = max_units,
 }
 
 pub fn Store.new(costs: Costs, learning: Learning) -> Store {
@@ -119,11 +120,20 @@ pub fn Store.set_cycle(edit self, length: CycleLength) {
   @band = @band_ahead(0)
 }
 
+// No level is ever above `max_units`, so that's the same as having no capacity.
+pub fn Store.set_capacity(edit self, capacity: Units) {
+  @capacity = capacity
+  @band = @band_ahead(0)
+}
+
 // The band that it would have some periods from now, if it learned nothing more.
 pub fn Store.band_ahead(self, periods: Periods) -> Band {
+  if @learner.periods == 0 { return @plain }
+
   var band = @plain
   if @cycle is some(cycle) and cycle.band(periods) is some(scheduled) { band = scheduled }
-  if @is_warming_up() { Band(band.floor, band.return_level, max_units) } else { band }
+  if @is_warming_up() { band = Band(band.floor, band.return_level, max_units) }
+  band.cut_to(@capacity)
 }
 
 // The units that the store is expected to turn away, if it starts at this level and gets nothing

@@ -1,18 +1,19 @@
 // Made-up callers who report their loans, and what they pay.
 
 import random
-import reserve { Costs, CycleLength, Learning, LoanId, Reserve, ShipmentId }
+import reserve { Costs, CycleLength, Learning, LoanId, Reserve, ShipmentId, Units }
 
 // A loan of 0 periods ends at once. Any other ends at the start of a later period.
 pub type Call = lend(wanted: Int, periods: Int) | withdraw(Int) | deposit(Int)
 
-// A store's calls in each period, the level that it starts at and the cycle that's declared for it.
-// Nothing is charged for the first `unpaid` periods.
+// A store's calls in each period, the level that it starts at, and the cycle and the capacity that
+// are declared for it. Nothing is charged for the first `unpaid` periods.
 pub data Borrower {
   history: List<List<Call>>,
   level: Int,
   unpaid: Int = 200,
   cycle: CycleLength = 1,
+  capacity: Units? = none,
 }
 
 // Periods are numbered from 1.
@@ -34,7 +35,8 @@ pub fn Bill.cost(self, costs: Costs) -> F64 {
 // them: their holding, and the returns that had to go without them.
 pub data Run { bill: Bill, forced: Bill, network: Reserve }
 
-// Follows every proposal. The store is the reserve's first.
+// Follows every proposal, and checks that they keep the store within any capacity. The store is the
+// reserve's first.
 pub fn Borrower.run(
   self,
   costs: Costs,
@@ -45,6 +47,7 @@ pub fn Borrower.run(
   var ending = Map<Int, List<LoanId>>(), arriving = Map<Int, List<ShipmentId>>()
   store = network.add_store(costs, @level, learning)
   network.set_cycle(store, @cycle)
+  if @capacity is some(capacity) { network.set_capacity(store, capacity) }
   for now, calls in @history {
     if now == @unpaid { (bill, forced) = (Bill {}, Bill {}) }
     for id in ending.swap_remove(now) else [] { network.end_loan(id) }
@@ -75,6 +78,10 @@ pub fn Borrower.run(
 
     for id in arriving.swap_remove(now) else [] { network.receive(id) }
     stock = network.stock(store)
+    if @capacity is some(capacity) {
+      expect network.band(store).ceiling <= capacity and stock.level <= capacity
+    }
+
     bill.held += stock.level + stock.on_loan + stock.incoming
   }
 

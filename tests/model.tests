@@ -17,6 +17,8 @@ type Step =
   | send(Slot, Slot, Units)
   | set_costs(Slot, Costs)
   | set_cycle(Slot, CycleLength)
+  | set_capacity(Slot, Units)
+  | remove_capacity(Slot)
   | connect(Slot, Slot, Route)
   | end_period
   | send_proposed
@@ -29,6 +31,8 @@ type World {
   network: Reserve,
   levels: List<Int>,
   costs: List<Costs>,
+  capacities: Map<Int, Int> = Map(),
+  has_begun: Bool = false,
   routes: Map<(Int, Int), Route> = Map(),
   moving: List<(ShipmentId, Transfer)> = [],
   loans: List<Lent> = [],
@@ -115,11 +119,25 @@ fn World.take_step(edit self, step: Step) {
     }
     :set_cycle(0, length) => expect @network.set_cycle(:pool, length) fails :no_such_store(:pool)
     :set_cycle(slot, length) => @network.set_cycle(place_of(slot), length)
+    :set_capacity(0, units) =>
+      expect @network.set_capacity(:pool, units) fails :no_such_store(:pool)
+    :set_capacity(slot, units) => {
+      @network.set_capacity(place_of(slot), units)
+      @capacities[slot] = units
+    }
+    :remove_capacity(0) => expect @network.remove_capacity(:pool) fails :no_such_store(:pool)
+    :remove_capacity(slot) => {
+      @network.remove_capacity(place_of(slot))
+      _ = @capacities.swap_remove(slot)
+    }
     :connect(one, other, route) => if one > 0 and other > 0 and one != other {
       @network.connect(place_of(one), place_of(other), route)
       @routes[(min(one, other), max(one, other))] = route
     }
-    :end_period => @network.end_period()
+    :end_period => {
+      @network.end_period()
+      @has_begun = true
+    }
     :send_proposed => @send_proposed()
     :receive(pick) => if not @moving.is_empty() {
       (id, transfer) = @moving.remove(Int(pick) % @moving.size)
@@ -138,6 +156,13 @@ fn World.take_step(edit self, step: Step) {
     stock = @network.stock(place_of(slot))
     expect stock.level == level and stock.incoming == @incoming(slot)
     expect stock.on_loan == @on_loan(slot)
+  }
+
+  for slot, capacity in @capacities {
+    for ahead in 0..14 {
+      ceiling = @network.band_ahead(place_of(slot), ahead).ceiling
+      expect if @has_begun { ceiling <= capacity } else { ceiling == max_units }
+    }
   }
 }
 
@@ -253,4 +278,30 @@ test "stores with different cycles keep the rules" {
 
   expect world.pairs_seen > 20
   expect world.network.band_ahead(place_of(3), 1) != world.band(3)
+}
+
+test "stores whose capacities come and go keep the rules" {
+  var rng = random.new(1), world = World(each(0, 150, 100_000))
+  for one in 1..=4 {
+    world.take_step(:set_cycle(one, if one % 2 == 0 { 7 } else { 1 }))
+    world.take_step(:set_costs(one, Costs { ..world.costs[one], lead_time: one % 3 }))
+    for other in 1..one { world.take_step(:connect(one, other, Route { cost: 25.0 })) }
+  }
+
+  for period in 0..300 {
+    for slot in 1..=4 {
+      if rng.chance(0.1) { world.take_step(:set_capacity(slot, rng.below(200))) }
+      if rng.chance(0.02) { world.take_step(:remove_capacity(slot)) }
+      world.take_step(:withdraw(slot, rng.below(if period % 7 == slot { 40 * slot } else { 30 })))
+      world.take_step(:deposit(slot, rng.below(45)))
+      if slot > 2 { world.take_step(:lend(slot, rng.below(20))) }
+      if world.loans.size > 4 { world.take_step(:end_loan(u8(rng.below(256)))) }
+    }
+
+    world.take_step(:end_period)
+    world.take_step(:send_proposed)
+    for _ in 0..rng.below(8) { world.take_step(:receive(u8(rng.below(256)))) }
+  }
+
+  expect world.pairs_seen > 20
 }

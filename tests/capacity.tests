@@ -1,0 +1,185 @@
+// Setting, changing and removing a store's capacity.
+
+import reserve { Band, Costs, Learning, Place, Reserve, Transfer, Units, max_units }
+import ./borrowers { Borrower, Call }
+
+const costs = Costs { trip: 60.0, holding: 0.1, shortage: 15.0, lead_time: 2 }
+const store = Place.store(1)
+
+fn wobble(period: Int) -> Int { period * period * period % 23 }
+
+fn till(periods: Size = 1200) -> Borrower {
+  Borrower(period => [:withdraw(10), :deposit(20 + wobble(period))], periods: periods)
+}
+
+const weekend = [20, 20, 20, 20, 400, 500, 20]
+
+fn machine(periods: Size = 1200) -> Borrower {
+  calls = Borrower(period => [:withdraw(weekend[(period - 1) % 7] + wobble(period))], 0, periods)
+  Borrower { ..calls, cycle: 7 }
+}
+
+fn lender(periods: Size) -> Borrower {
+  Borrower(period => [:withdraw(5), :lend(40 + wobble(period), 3)], periods: periods)
+}
+
+fn week(network: Reserve) -> List<Band> {
+  List.filled_by(7, ahead => network.band_ahead(store, ahead))
+}
+
+// Plays one period's calls, and receives what's proposed at once. It returns those proposals.
+fn play(edit network: Reserve, calls: [Call]) -> List<Transfer> {
+  for call in calls {
+    match call {
+      :lend(wanted, _) => network.end_loan(network.lend(store, wanted).id)
+      :withdraw(wanted) => _ = network.withdraw(store, wanted)
+      :deposit(units) => network.deposit(store, units)
+    }
+  }
+
+  network.end_period()
+  proposals = network.propose()
+  for transfer in proposals { network.receive(network.send(transfer)) }
+  proposals
+}
+
+fn expect_return_to_level(network: Reserve) {
+  units = network.stock(store).level - network.band(store).return_level
+  expect network.propose() == [Transfer { from: store, to: :pool, units }]
+}
+
+test "a capacity takes effect at once, moves nothing, outlasts new costs and can be removed" {
+  var network = till().run(costs).network
+  expect network.band(store).ceiling == 158 and network.stock(store).level == 38
+
+  before = copy network
+  network.set_capacity(store, 100)
+  expect network.band(store).ceiling <= 100
+  expect network.stock(store) == before.stock(store) and network.total() == before.total()
+  expect network.estimate(store) == before.estimate(store)
+
+  network.deposit(store, 500)
+  expect network.stock(store).level == 538
+  expect_return_to_level(network)
+
+  network.set_costs(store, Costs { ..costs, trip: 600.0 })
+  expect network.band(store).ceiling <= 100
+  network.remove_capacity(store)
+  expect network.band(store).ceiling > 158
+}
+
+test "a capacity waits for the first period's end, and is the ceiling of a store that's warming up" {
+  var network = Reserve(1_000_000)
+  _ = network.add_store(costs, 500)
+  has_capacity = each(true, false)
+  if has_capacity { network.set_capacity(store, 300) }
+  expect network.propose().is_empty() and network.band(store).ceiling == max_units
+
+  _ = network.withdraw(store, 10)
+  network.deposit(store, 21)
+  network.end_period()
+  if has_capacity {
+    expect network.band(store).ceiling == 300
+    expect_return_to_level(network)
+  } else {
+    expect network.propose().is_empty()
+  }
+}
+
+test "nothing brings a capacity into force before the first period's end" {
+  var network = Reserve()
+  _ = network.add_store(costs, 500, Learning { warm_up: each(0, 10) })
+  network.set_capacity(store, 0)
+  network.set_costs(store, costs)
+  network.set_cycle(store, 7)
+  expect network.propose().is_empty()
+
+  network.end_period()
+  expect network.propose() == [Transfer { from: store, to: :pool, units: 500 }]
+}
+
+test "a capacity holds at every step of a schedule, and outlasts the cycle" {
+  var network = machine().run(Costs { ..costs, trip: 30.0 }).network
+  expect week(network)[..2].map(band => band.ceiling) == [1195, 1177]
+
+  network.set_capacity(store, 1150)
+  expect week(network).all(band => band.ceiling <= 1150)
+  expect week(network).any(band => band.floor != network.band(store).floor)
+
+  network.set_cycle(store, each(1, 7))
+  for calls in machine(21).history {
+    expect week(network).all(band => band.ceiling <= 1150)
+    _ = play(edit network, calls)
+  }
+}
+
+test "a capacity that's never reached changes only the ceiling while the store warms up" {
+  caller = each(till(), machine(200), lender(200))
+  var twin = Reserve(1_000_000)
+  _ = twin.add_store(costs)
+  twin.set_cycle(store, caller.cycle)
+  var network = copy twin
+  network.set_capacity(store, 100_000)
+  for at, calls in caller.history {
+    expect play(edit network, calls) == play(edit twin, calls)
+    expect if at < 9 { network.band(store).ceiling == 100_000 } else { week(network) == week(twin) }
+  }
+}
+
+test "a store whose capacity is removed has the bands of one that never had it" {
+  caller = each(till(150), machine(150), lender(150))
+  var twin = caller.run(costs).network
+  var network = copy twin
+  for at, calls in caller.history {
+    if at == 0 { network.set_capacity(store, 30) }
+    if at == 100 { network.remove_capacity(store) }
+    expect (week(network) == week(twin)) == (at >= 100)
+    _ = play(edit network, calls)
+    _ = play(edit twin, calls)
+  }
+}
+
+test "removing no capacity, or setting the same one again, changes nothing" {
+  caller = Borrower { ..each(till(100), machine(100), lender(100)), capacity: each(none, 70) }
+  var twin = caller.run(costs).network
+  var network = copy twin
+  for calls in caller.history[..30] {
+    if caller.capacity is some(same) {
+      network.set_capacity(store, same)
+    } else {
+      network.remove_capacity(store)
+    }
+
+    expect week(network) == week(twin)
+    expect play(edit network, calls) == play(edit twin, calls)
+  }
+}
+
+test "the pool and a store that's gone have no capacity" {
+  var network = till(50).run(costs).network
+  gone = network.add_store(costs)
+  network.remove_store(gone)
+  before = copy network
+  place = each(:pool, gone)
+  expect network.set_capacity(place, 10) fails :no_such_store(_)
+  expect network.remove_capacity(place) fails :no_such_store(_)
+  expect week(network) == week(before) and network.stock(:pool) == before.stock(:pool)
+}
+
+test "a full store takes all that comes, and counts its loans but waits for its shipments" {
+  var network = Reserve(1000)
+  _ = network.add_store(costs, 100)
+  network.set_capacity(store, 100)
+  network.end_period()
+  shipment = network.send(Transfer { from: :pool, to: store, units: 400 })
+  loan = network.lend(store, 60)
+  expect network.propose().is_empty()
+
+  network.deposit(store, 1)
+  expect network.propose() == [Transfer { from: store, to: :pool, units: 41 }]
+
+  network.receive(shipment)
+  network.end_loan(loan.id)
+  expect network.stock(store).level == 501
+  expect_return_to_level(network)
+}
