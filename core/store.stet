@@ -9,6 +9,7 @@ import ./lending { Lending }
 import ./levels { Levels }
 import ./rationing { Uses }
 import ./rhythm { CycleLength, Rhythm }
+import ./room { Room }
 import ./stocking { Stocking }
 import ./stretch { Stretch }
 import ./tuning { Cost, Costs, Periods, plans_for, tune }
@@ -31,7 +32,7 @@ pub type Store {
   pub readonly band: Band,
   pub routes: Map<Place, Route>,
   learning: Learning,
-  // The band that it would have with no cycle, and what that was tuned for.
+  // The band that it would have with no cycle and no capacity, and what that was tuned for.
   plain: Band,
   tuned_for: Pattern = Pattern {},
   // These are none until the first loan, and until its period has ended. They're boxed because a
@@ -40,7 +41,8 @@ pub type Store {
   stocking: Box<Stocking>? = none,
   // This is none unless a cycle has been declared.
   cycle: Box<Cycle>? = none,
-  capacity: Units = max_units,
+  // This is none unless it has a capacity.
+  room: Box<Room>? = none,
 }
 
 pub fn Store.new(costs: Costs, learning: Learning) -> Store {
@@ -74,6 +76,7 @@ pub fn Store.end_period(edit self) {
   }
 
   @end_plain_period()
+  @refit()
   @band = @band_ahead(0)
 }
 
@@ -112,6 +115,7 @@ pub fn Store.set_costs(edit self, costs: Costs) {
   @costs = costs
   if @learner.periods > 0 { @retune() }
   if edit @cycle is some(cycle) { cycle.set_costs(costs) }
+  @refit()
   @band = @band_ahead(0)
 }
 
@@ -122,18 +126,26 @@ pub fn Store.set_cycle(edit self, length: CycleLength) {
 
 // No level is ever above `max_units`, so that's the same as having no capacity.
 pub fn Store.set_capacity(edit self, capacity: Units) {
-  @capacity = capacity
+  if capacity == @capacity() { return }
+  @room = if capacity == max_units { none } else { Box.of(Room(capacity)) }
+  @refit()
   @band = @band_ahead(0)
+}
+
+pub fn Store.capacity(self) -> Units { @room?.capacity else max_units }
+
+fn Store.refit(edit self) {
+  if edit @room is some(room) { room.refit(@plain, @tuned_for, @costs) }
 }
 
 // The band that it would have some periods from now, if it learned nothing more.
 pub fn Store.band_ahead(self, periods: Periods) -> Band {
   if @learner.periods == 0 { return @plain }
 
-  var band = @plain
+  var band = @room?.plain else @plain
   if @cycle is some(cycle) and cycle.band(periods) is some(scheduled) { band = scheduled }
   if @is_warming_up() { band = Band(band.floor, band.return_level, max_units) }
-  band.cut_to(@capacity)
+  band.cut_to(@capacity())
 }
 
 // The units that the store is expected to turn away, if it starts at this level and gets nothing

@@ -5,7 +5,7 @@
 //
 // That gives a band for the net flow. It's then raised by whatever cover the dips are worth.
 
-import ./amount { Distance }
+import ./amount { Distance, excess }
 import ./band { Band }
 import ./cover { Spare, Stakes, best_cover }
 import ./exposure { Exposure, Overshoot, safe_scales, walk_of }
@@ -59,6 +59,24 @@ pub fn tune(pattern: Pattern, costs: Costs) -> Band {
   } else {
     found.refilled_plan(pattern).band
   }
+}
+
+// A band that keeps as much of this one's floor as a capacity has room for, with the return level
+// that then costs least. One that was just cut down could end up returning to its ceiling.
+pub fn squeezed(band: Band, capacity: Units, pattern: Pattern, costs: Costs) -> Band {
+  model = Model(pattern, costs)
+  cut = band.cut_to(capacity)
+  floor = F64(cut.floor)
+  best = search.lowest(excess(F64(cut.return_level), floor), rise => {
+    narrow = Model { ..model, headroom: excess(F64(cut.ceiling), floor + rise) }
+    if floor > 0.0 {
+      narrow.cost_with_refills(floor, rise)
+    } else {
+      narrow.cost_without_refills(rise)
+    }
+  })
+
+  Band(cut.floor, min(cut.floor + units_of(best.at), cut.return_level), cut.ceiling)
 }
 
 // A band, its net flow's cost per period, and the levels that it keeps a

@@ -1,7 +1,7 @@
 // Made-up callers who report their loans, and what they pay.
 
 import random
-import reserve { Costs, CycleLength, Learning, LoanId, Reserve, ShipmentId, Units }
+import reserve { Costs, CycleLength, Learning, LoanId, Reserve, ShipmentId, Units, max_units }
 
 // A loan of 0 periods ends at once. Any other ends at the start of a later period.
 pub type Call = lend(wanted: Int, periods: Int) | withdraw(Int) | deposit(Int)
@@ -140,13 +140,19 @@ fn Borrower.with_band(self, band: Levels, lead_time: Int) -> Bill {
 
 const moves = [(1, 0, 0), (0, 1, 0), (0, 0, 1), (1, 1, 0), (0, 1, 1), (1, 1, 1)]
 
-// The least that a fixed band is found to cost in hindsight. The search tries stocks of every
-// scale, and then moves the best band's levels while that helps.
+// The least that a fixed band is found to cost in hindsight, within any capacity. The search tries
+// stocks of every scale, and then moves the best band's levels while that helps.
 pub fn Borrower.least_cost(self, costs: Costs) -> F64 {
+  most = @capacity else max_units
   var band = Levels { floor: 0, back: 0, ceiling: 0 }, least = F64.infinity()
   for stock in [0] + List.filled_by(18, doublings => 1 << doublings) {
     for room in [0, 100] {
-      start = Levels { floor: stock, back: stock + room, ceiling: stock + 2 * room }
+      start = Levels {
+        floor: min(stock, most),
+        back: min(stock + room, most),
+        ceiling: min(stock + 2 * room, most),
+      }
+
       cost = @with_band(start, costs.lead_time).cost(costs)
       if cost < least { (band, least) = (start, cost) }
     }
@@ -163,7 +169,7 @@ pub fn Borrower.least_cost(self, costs: Costs) -> F64 {
           ceiling: band.ceiling + by * ceiling,
         }
 
-        if not 0 <= moved.floor <= moved.back <= moved.ceiling { continue }
+        if not 0 <= moved.floor <= moved.back <= moved.ceiling <= most { continue }
         cost = @with_band(moved, costs.lead_time).cost(costs)
         if cost < least { (band, least) = (moved, cost) }
       }
