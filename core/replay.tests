@@ -2,6 +2,7 @@
 // from the meaning of a band, and shares nothing with the tuner's formulas.
 
 import ./band { Band }
+import ./ledger { Units, max_units }
 import ./samples { Batches, Dipping, Shape, pattern_of }
 import ./store { Learning, Store }
 import ./tuning { Costs, tune }
@@ -58,7 +59,12 @@ fn replay_changing(periods: [Period], costs: Costs, band_at: fn(Int) -> Levels) 
 const moves = [(1, 0, 0), (0, 1, 0), (0, 0, 1), (1, 1, 0), (0, 1, 1), (1, 1, 1)]
 
 // Moves a band's levels while that helps, in steps that get smaller, and returns the cost there.
-fn least_cost_near(start: Levels, periods: [Period], costs: Costs) -> F64 {
+fn least_cost_near(
+  start: Levels,
+  periods: [Period],
+  costs: Costs,
+  capacity: Units = max_units,
+) -> F64 {
   var band = start, least = replay(periods, costs, start), step = max(start.ceiling / 4, 1)
   while step > 0 {
     before = least
@@ -70,7 +76,7 @@ fn least_cost_near(start: Levels, periods: [Period], costs: Costs) -> F64 {
           ceiling: band.ceiling + by * ceiling,
         }
 
-        if not 0 <= moved.floor <= moved.back <= moved.ceiling { continue }
+        if not 0 <= moved.floor <= moved.back <= moved.ceiling <= capacity { continue }
         cost = replay(periods, costs, moved)
         if cost < least {
           least = cost
@@ -103,8 +109,13 @@ fn least_cost(tuned: Levels, periods: [Period], costs: Costs) -> F64 {
 }
 
 // The band that a store has at the start of each period, when it knows only the earlier ones.
-fn bands_while_learning(history: [List<Int>], costs: Costs) -> List<Levels> {
+fn bands_while_learning(
+  history: [List<Int>],
+  costs: Costs,
+  capacity: Units = max_units,
+) -> List<Levels> {
   var store = Store(costs, Learning {}), bands = List<Levels>()
+  store.set_capacity(capacity)
   for flows in history {
     bands.push(levels_of(store.band))
     for flow in flows {
@@ -267,4 +278,38 @@ test "no store goes on running dry, whatever its batches, trips and lead time" (
   least = least_cost(bands[400], periods, costs)
   expect paid - if_dry_were_free <= 2.0 * least
   expect paid <= 4.0 * least
+}
+
+// What a store pays after its first 400 periods, over the least that a fixed band is found to cost
+// there. Its capacity is this percentage of the ceiling that it would have with none.
+fn cost_ratio_within(percent: Int, history: [List<Int>], costs: Costs) -> F64 {
+  capacity = tune(pattern_of(history), costs).ceiling * percent / 100
+  periods = history[400..].map(flows => period_of(flows))
+  bands = bands_while_learning(history, costs, capacity)
+
+  var least = least_cost_near(bands[400], periods, costs, capacity)
+  for (floor, back) in [(0, 0), (0, capacity), (capacity / 2, capacity), (capacity, capacity)] {
+    start = Levels { floor, back, ceiling: capacity }
+    least = min(least, least_cost_near(start, periods, costs, capacity))
+  }
+
+  replay_changing(periods, costs, now => bands[400 + now]) / least
+}
+
+const cramped_costs = [
+  Costs { trip: 50.0, holding: 0.1, shortage: 5.0 },
+  Costs { trip: 500.0, holding: 0.1, shortage: 20.0, lead_time: 3 },
+]
+
+// A shorter history has so few bursts that hindsight wins by more, with no capacity too.
+test "a store pays little more than the best in hindsight within its capacity" {
+  set_time_limit(120s)
+  history = each(shapes).history(4000, seed: 7)
+  expect cost_ratio_within(each(25, 70), history, each(cramped_costs)) < 1.2
+}
+
+test "a store with deep dips pays little more than the best in hindsight within its capacity" {
+  set_time_limit(120s)
+  history = each(dippings).history(each(Shape.bell(-2.0, 1.0), :bell(2.0, 5.0)), 4000, seed: 7)
+  expect cost_ratio_within(each(25, 70), history, each(cramped_costs)) < 1.2
 }

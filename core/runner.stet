@@ -8,11 +8,11 @@ pub type Runner {
   level: F64 = 0.0,
   incoming: F64 = 0.0,
   // What the last period's loans could draw on.
-  lendable: F64 = 0.0,
+  pub readonly lendable: F64 = 0.0,
   refills: Deque<Refill> = Deque(),
   now: F64 = 0.0,
   // These aren't priced until they're compared, since the costs may change.
-  trips: F64 = 0.0,
+  pub readonly trips: F64 = 0.0,
   held: F64 = 0.0,
   turned_away: F64 = 0.0,
 }

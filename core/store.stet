@@ -75,6 +75,7 @@ pub fn Store.end_period(edit self) {
     cycle.end_period(period_of(@learner, @lending), @plain, @costs)
   }
 
+  if edit @room is some(room) { room.end_period() }
   @end_plain_period()
   @refit()
   @band = @band_ahead(0)
@@ -115,6 +116,7 @@ pub fn Store.set_costs(edit self, costs: Costs) {
   @costs = costs
   if @learner.periods > 0 { @retune() }
   if edit @cycle is some(cycle) { cycle.set_costs(costs) }
+  if edit @room is some(room) { room.set_costs() }
   @refit()
   @band = @band_ahead(0)
 }
@@ -135,7 +137,9 @@ pub fn Store.set_capacity(edit self, capacity: Units) {
 pub fn Store.capacity(self) -> Units { @room?.capacity else max_units }
 
 fn Store.refit(edit self) {
-  if edit @room is some(room) { room.refit(@plain, @tuned_for, @costs) }
+  if @learner.periods > 0 and edit @room is some(room) {
+    room.refit(@plain, @tuned_for, @costs, min(@learner.periods, @learning.memory))
+  }
 }
 
 // The band that it would have some periods from now, if it learned nothing more.

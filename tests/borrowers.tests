@@ -76,12 +76,12 @@ pub fn Borrower.run(
       if beyond > 0 { forced.trips += 1 }
     }
 
-    for id in arriving.swap_remove(now) else [] { network.receive(id) }
-    stock = network.stock(store)
     if @capacity is some(capacity) {
-      expect network.band(store).ceiling <= capacity and stock.level <= capacity
+      expect network.band(store).ceiling <= capacity and network.stock(store).level <= capacity
     }
 
+    for id in arriving.swap_remove(now) else [] { network.receive(id) }
+    stock = network.stock(store)
     bill.held += stock.level + stock.on_loan + stock.incoming
   }
 

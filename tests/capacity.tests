@@ -68,6 +68,13 @@ test "a capacity takes effect at once, moves nothing, outlasts new costs and can
   expect network.band(store).ceiling > 158
 }
 
+test "new costs change a band within its capacity at once" {
+  var network = Borrower { ..machine(200), cycle: 1, capacity: 70 }.run(costs).network
+  expect network.band(store).floor > 0
+  network.set_costs(store, Costs { ..costs, shortage: 1.0, trip: 6000.0 })
+  expect network.band(store).floor == 0
+}
+
 test "a capacity waits for the first period's end, and is the ceiling of a store that's warming up" {
   var network = Reserve(1_000_000)
   _ = network.add_store(costs, 500)

@@ -6,11 +6,19 @@ import ./borrowers { Borrower, Call }
 
 const costs = Costs { trip: 60.0, holding: 0.1, shortage: 15.0, lead_time: 2 }
 
+fn wobble(period: Int) -> Int { period * period * period % 23 }
+
 // From 0 to 40, in no order.
 fn scatter(period: Int) -> Int { period * period * period % 1013 % 41 }
 
 fn within(capacity: Units, calls: fn(Int) -> List<Call>) -> Borrower {
   Borrower { ..Borrower(calls), capacity }
+}
+
+// Fixed is 17,701.
+test "a till that fills is emptied before it's over its capacity" {
+  till = within(100, period => [:withdraw(10), :deposit(20 + wobble(period))])
+  expect till.cost(costs) <= 21_000.0
 }
 
 // Fixed is 11,522.
@@ -25,4 +33,33 @@ test "a store whose trips are far apart keeps them so" {
   depot = Borrower { ..drawer, capacity: 300 }
   cheap_to_hold = Costs { ..costs, holding: 0.001 }
   expect depot.cost(cheap_to_hold) <= 1.5 * depot.least_cost(cheap_to_hold)
+}
+
+// Each load of 50 is worth its trip if a shortage costs 15, and none is if it costs 1.
+test "a store with no room for a lead time's withdrawals is refilled just when that pays" {
+  shop = within(50, period => [:withdraw(10 + wobble(period))])
+  slow = Costs { ..costs, shortage: each(1.0, 15.0), lead_time: 5 }
+  run = shop.run(slow)
+  expect run.bill.cost(slow) <= 1.05 * shop.least_cost(slow)
+  expect (run.bill.trips == 0) == (slow.shortage == 1.0)
+}
+
+test "a store with no room for its bursts doesn't make a trip in every period" {
+  shop = within(180, period => {
+    dip = if period % 20 == 0 { 200 } else { 3 }
+    [:withdraw(dip), :deposit(dip + period % 5)]
+  })
+
+  dear_trips = Costs { ..costs, trip: 500.0 }
+  expect shop.cost(dear_trips) <= 1.25 * shop.least_cost(dear_trips)
+}
+
+test "a capacity that's set late gives at once about the band that it would have from the start" {
+  calls = Borrower(period => [:withdraw(scatter(period)), :deposit(15)], periods: 300)
+  early = Borrower { ..calls, capacity: 80 }.run(costs).network
+  var late = calls.run(costs).network
+  late.set_capacity(:store(1), 80)
+  (got, wanted) = (late.band(:store(1)), early.band(:store(1)))
+  expect (got.floor - wanted.floor).abs() <= 5
+    and (got.return_level - wanted.return_level).abs() <= 5
 }
