@@ -8,15 +8,16 @@ import ./amount { excess }
 import ./band { Band }
 import ./flow { Pattern, Powers }
 import ./ledger { Units }
+import ./lending { Usage }
 import ./rehearsal { Outcome, Rehearsal, longest_lead_time }
 import ./tuning { Costs, Prices, squeezed }
 
 // `free` is the band that the store would have with no capacity.
-pub fn fit(free: Band, capacity: Units, pattern: Pattern, costs: Costs) -> Band {
+pub fn fit(free: Band, capacity: Units, pattern: Pattern, usage: Usage, costs: Costs) -> Band {
   band = squeezed(free, capacity, pattern, costs)
   if costs.lead_time > longest_lead_time { return band }
 
-  rehearsal = Rehearsal(pattern, costs, capacity)
+  rehearsal = Rehearsal(pattern, usage, costs, capacity)
   first = rehearsal.play(band)
   best = best_played(rehearsal, first, capacity)
   if first.cost - best.cost > luck(first, pattern.fall, Prices(costs)) { best.band } else { band }

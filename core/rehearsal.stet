@@ -6,12 +6,14 @@
 import random
 import ./amount { excess }
 import ./band { Band }
+import ./demand { Layer, units_within }
 import ./dips { Dip }
 import ./flow { Pattern, Powers }
 import ./ladder { Curve, curve_of, rungs }
 import ./ledger { Units }
+import ./lending { Usage }
 import ./runner { Runner }
-import ./stretch { Stretch }
+import ./stretch { Loans, Stretch }
 import ./tuning { Costs, Periods, Prices }
 
 const length = 1024
@@ -21,14 +23,17 @@ pub const longest_lead_time = 2 * length
 
 pub type Rehearsal {
   periods: List<Stretch>,
-  // What a period is expected to turn away besides, from the level at which it begins.
+  // What a period is expected to turn away besides, from the level at which it begins. The first is
+  // loans and dips that are too rare to play, and the second is withdrawals whose units are on
+  // loan.
   unplayed: Table,
+  displaced: Table,
   prices: Prices,
   lead_time: Periods,
 }
   claim @periods.size == length and @lead_time <= longest_lead_time
 
-pub fn Rehearsal.new(pattern: Pattern, costs: Costs, capacity: Units) -> Rehearsal {
+pub fn Rehearsal.new(pattern: Pattern, usage: Usage, costs: Costs, capacity: Units) -> Rehearsal {
   proved require costs.lead_time <= longest_lead_time
 
   var rng = random.new(1)
@@ -40,14 +45,26 @@ pub fn Rehearsal.new(pattern: Pattern, costs: Costs, capacity: Units) -> Rehears
   var depths = List.filled_by(length, at => depth_at(dips, F64(at + 1) / F64(length)))
   rng.shuffle(edit depths)
 
+  var lent = List.filled_by(length, at => units_at(usage.lent, (F64(at) + 0.5) / F64(length)))
+  rng.shuffle(edit lent)
+
+  tied_up = usage.tied_up
   deepest_played = depth_at(dips, 1.0 / F64(length))
   rare = dips.filter(dip => dip.depth > deepest_played)
   Rehearsal {
     periods: List.filled_by(length, at => Stretch {
       net: nets[at],
-      depth: excess(0.0, nets[at]) + depths[at],
+      depth: tied_up + excess(0.0, nets[at]) + depths[at],
+      loans: Loans { open: tied_up + lent[at] },
     }),
-    unplayed: Table(capacity, level => rare.sum(dip => dip.chance * excess(dip.depth, level))),
+    unplayed: Table(capacity, level => {
+      usable = excess(level, tied_up)
+      units_beyond(usable, usage.asked) + rare.sum(dip => dip.chance * excess(dip.depth, usable))
+    }),
+    displaced: Table(capacity, level => {
+      usable = excess(level, tied_up)
+      excess(units_beyond(usable, usage.withdrawn), units_beyond(usable, usage.regardless))
+    }),
     prices: Prices(costs),
     lead_time: costs.lead_time,
   }
@@ -58,11 +75,16 @@ pub data Outcome { band: Band, cost: F64, trips: F64 }
 pub fn Rehearsal.play(self, band: Band) -> Outcome {
   // The first periods aren't counted, since they depend on how the store began.
   settling = max(length / 8, @lead_time)
-  var runner = Runner(F64(band.return_level)), unplayed = 0.0
+  var runner = Runner(F64(band.return_level)), unplayed = 0.0, gained = 0.0
   for now in 0..9 * settling {
     kept = if now <= settling { 0.0 } else { 1.0 }
-    runner.run(@periods[now % length], band, @lead_time, kept)
-    unplayed = kept * unplayed + @unplayed.at(runner.lendable)
+    period = @periods[now % length]
+    runner.run(Stretch { ..period, net: period.net + gained.floor() }, band, @lead_time, kept)
+
+    // A store gains the withdrawals that it turns away, here in whole units and a period late.
+    displaced = @displaced.at(runner.lendable)
+    gained += displaced - gained.floor()
+    unplayed = kept * unplayed + @unplayed.at(runner.lendable) + displaced
   }
 
   Outcome { band, cost: runner.cost(@prices) + @prices.shortage * unplayed, trips: runner.trips }
@@ -107,6 +129,15 @@ fn depth_at(dips: [Dip], chance: F64) -> F64 {
   }
 
   0.0
+}
+
+// The units in the layers that have any with at least this chance.
+fn units_at(layers: [Layer], chance: F64) -> F64 {
+  layers.sum(layer => if layer.chance >= chance { layer.units / layer.chance } else { 0.0 })
+}
+
+fn units_beyond(level: F64, layers: [Layer]) -> F64 {
+  excess(layers.sum(layer => layer.units), units_within(level, layers))
 }
 
 // A function's values at evenly spaced levels, from 0 to at least a capacity.

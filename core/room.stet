@@ -5,6 +5,7 @@ import ./band { Band }
 import ./fitting { fit }
 import ./flow { Pattern }
 import ./ledger { Units }
+import ./lending { Usage }
 import ./tuning { Costs }
 
 pub type Room {
@@ -27,12 +28,19 @@ pub fn Room.set_costs(edit self) { @kept_for = 0 }
 
 // `free` is the plain band that the store would have with no capacity, and `periods` is how many
 // its pattern was learned from.
-pub fn Room.refit(edit self, free: Band, pattern: Pattern, costs: Costs, periods: Size) {
+pub fn Room.refit(
+  edit self,
+  free: Band,
+  pattern: Pattern,
+  usage: Usage,
+  costs: Costs,
+  periods: Size,
+) {
   if free.ceiling <= @capacity {
     @plain = free
     @kept_for = 0
   } else if @kept_for == 0 {
-    @plain = fit(free, @capacity, pattern, costs)
+    @plain = fit(free, @capacity, pattern, usage, costs)
     @kept_for = min(periods / 8, longest_kept)
   }
 }

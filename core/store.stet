@@ -5,7 +5,7 @@ import ./cycle { Cycle }
 import ./exposure { shortfall_with_dips }
 import ./flow { Learner, Memory, Pattern }
 import ./ledger { Loan, LoanId, Place, Units, max_units }
-import ./lending { Lending }
+import ./lending { Lending, Usage }
 import ./levels { Levels }
 import ./rationing { Uses }
 import ./rhythm { CycleLength, Rhythm }
@@ -138,7 +138,8 @@ pub fn Store.capacity(self) -> Units { @room?.capacity else max_units }
 
 fn Store.refit(edit self) {
   if @learner.periods > 0 and edit @room is some(room) {
-    room.refit(@plain, @tuned_for, @costs, min(@learner.periods, @learning.memory))
+    usage = @lending?.usage else Usage {}
+    room.refit(@plain, @tuned_for, usage, @costs, min(@learner.periods, @learning.memory))
   }
 }
 

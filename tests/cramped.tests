@@ -2,7 +2,7 @@
 // fixed band within the capacity, in hindsight.
 
 import reserve { Costs, Units }
-import ./borrowers { Borrower, Call }
+import ./borrowers { Borrower, Call, Flows, Habit }
 
 const costs = Costs { trip: 60.0, holding: 0.1, shortage: 15.0, lead_time: 2 }
 
@@ -62,4 +62,36 @@ test "a capacity that's set late gives at once about the band that it would have
   (got, wanted) = (late.band(:store(1)), early.band(:store(1)))
   expect (got.floor - wanted.floor).abs() <= 5
     and (got.return_level - wanted.return_level).abs() <= 5
+}
+
+// With its floor at its capacity too, it would make a trip for every 2 units that are withdrawn.
+test "a store with no room for all its loans still makes its trips in loads" {
+  lender = within(60, _ => [:withdraw(2), :lend(100, 0)])
+  dear_trips = Costs { ..costs, trip: 500.0, shortage: 1.0 }
+  expect lender.cost(dear_trips) <= 1.05 * lender.least_cost(dear_trips)
+}
+
+// Its 30 units stay out, and leave room for 40 others.
+test "a loan that never ends takes up room" {
+  calls = within(70, period => [:lend(if period == 1 { 30 } else { 0 }, 5000), :withdraw(10)])
+  run = Borrower { ..calls, level: 30, unpaid: 400 }.run(costs)
+  expect run.bill.turned_away == 0 and run.bill.trips <= 800 / 2
+}
+
+const habits = [
+  Habit { size: :many, pace: :regular, length: :instant, is_steady: false },
+  Habit { size: :few, pace: :busy, length: :brief, is_steady: false },
+  Habit { size: :many, pace: :occasional, length: :long, is_steady: true },
+]
+
+test "a store with loans pays little more than the best in hindsight within its capacity" {
+  set_time_limit(120s)
+  calls = Borrower.with_habits([each(habits)], each(Flows.all), :between, 0)
+  lender = Borrower { ..calls, capacity: each(50, 110) }
+  cheap_shortages = Costs { ..costs, shortage: 1.0 }
+  run = lender.run(cheap_shortages)
+
+  // As with no capacity, units that are lent again as soon as they're back can't be returned.
+  expect run.bill.cost(cheap_shortages) - run.forced.cost(cheap_shortages)
+    <= 1.2 * lender.least_cost(cheap_shortages)
 }
