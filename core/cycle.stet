@@ -2,6 +2,7 @@
 
 import ./band { Band }
 import ./flow { Memory, too_many_periods }
+import ./ledger { Units, max_units }
 import ./rhythm { CycleLength, Rhythm }
 import ./schedule { Schedule }
 import ./stretch { Stretch }
@@ -15,6 +16,8 @@ pub type Cycle {
   trial: Trial = Trial(),
   // The periods that have ended since it was last tuned, or else since it was declared.
   age: Size = 0,
+  // No ceiling in the schedule is above this.
+  pub readonly capacity: Units = max_units,
 }
 
 // A short cycle isn't tuned again until one in this many of the periods that it remembers is new.
@@ -43,9 +46,22 @@ pub fn Cycle.set_costs(edit self, costs: Costs) {
   @retune(costs)
 }
 
+// The same cycle, tuned for a capacity. It carries on the trial of one that was for another.
+pub fn Cycle.within(self, capacity: Units, costs: Costs, earlier: read Cycle?) -> Cycle {
+  trial = earlier?.trial else @trial
+  var cycle = Cycle { rhythm: @rhythm.within(F64(capacity)), trial, age: @age, capacity }
+  cycle.retune(costs)
+  cycle
+}
+
 // The band some periods from now, or none if the store should keep to its plain one.
 pub fn Cycle.band(self, ahead: Periods) -> Band? {
   if @trial.trusts_schedule { @scheduled(ahead) } else { none }
+}
+
+// The highest ceiling among those bands.
+pub fn Cycle.highest_ceiling(self) -> Units? {
+  if @trial.trusts_schedule { @schedule?.highest_ceiling } else { none }
 }
 
 // What the steps have brought, if that's a better guide to a wait than the store's averages.
@@ -60,6 +76,11 @@ fn Cycle.scheduled(self, ahead: Periods) -> Band? {
 
 fn Cycle.retune(edit self, costs: Costs) {
   if not @rhythm.is_learned() { return }
-  @schedule = if @rhythm.is_evident() { Schedule(@rhythm, costs, @schedule) } else { none }
+  @schedule = if @rhythm.is_evident() {
+    Schedule(@rhythm, costs, @capacity, @schedule)
+  } else {
+    none
+  }
+
   @age = 0
 }

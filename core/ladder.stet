@@ -29,6 +29,15 @@ pub fn Ladder.new(top: F64) -> Ladder {
   Ladder { levels }
 }
 
+// The same, but it stops just above a capacity and has a rung at that, since a store may keep the
+// one and not the other.
+pub fn Ladder.within(top: F64, capacity: Units) -> Ladder {
+  most = F64(capacity)
+  var levels = Ladder(min(top, most + 1.0)).levels
+  if levels[rungs - 2] < most < levels[rungs - 1] { levels[rungs - 2] = most }
+  Ladder { levels }
+}
+
 // The level between a rung and the next at which a curve passes 0.
 pub fn Ladder.crossing(self, curve: Curve, rung: Rung) -> F64 {
   if rung == rungs - 1 { return @levels[rung] }

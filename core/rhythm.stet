@@ -29,6 +29,13 @@ pub fn Rhythm.add(edit self, period: Stretch) {
   @past.push_back(period)
 }
 
+// What the same periods would have brought a store with this capacity.
+pub fn Rhythm.within(self, capacity: F64) -> Rhythm {
+  var past = Deque<Stretch>()
+  for period in @past { past.push_back(period.within(capacity)) }
+  Rhythm { length: @length, cycles: @cycles, past }
+}
+
 pub fn Rhythm.whole_cycles(self) -> Size { @past.size / @length }
 
 // It takes two cycles to see how much a step varies.

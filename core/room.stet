@@ -2,29 +2,53 @@
 // with none, so it has nothing to learn again when its capacity changes.
 
 import ./band { Band }
+import ./cycle { Cycle }
 import ./fitting { fit }
 import ./flow { Pattern }
 import ./ledger { Units }
 import ./lending { Usage }
-import ./tuning { Costs }
+import ./stretch { Stretch }
+import ./tuning { Costs, Periods }
 
 pub type Room {
   pub readonly capacity: Units,
   // The band that the store would have with no cycle.
-  pub readonly plain: Band,
+  plain: Band,
   // The periods for which that will be kept, if it had to be fitted.
   kept_for: Size = 0,
+  // A copy of the store's cycle, whose schedule and trial keep within the capacity.
+  cycle: Cycle?,
 }
 
 // A fit is slow. So one is kept for an eighth of the periods that it went by, and at most this
 // many.
 const longest_kept = 16
 
-pub fn Room.new(capacity: Units) -> Room { Room { capacity, plain: Band(0, 0, capacity) } }
+// `earlier` is the room that this replaces.
+pub fn Room.new(capacity: Units, cycle: read Cycle?, costs: Costs, earlier: read Room?) -> Room {
+  Room {
+    capacity,
+    plain: Band(0, 0, capacity),
+    cycle: cycle?.within(capacity, costs, earlier?.cycle),
+  }
+}
 
-pub fn Room.end_period(edit self) { @kept_for = max(@kept_for - 1, 0) }
+pub fn Room.set_costs(edit self, costs: Costs) {
+  @kept_for = 0
+  if edit @cycle is some(cycle) { cycle.set_costs(costs) }
+}
 
-pub fn Room.set_costs(edit self) { @kept_for = 0 }
+pub fn Room.set_cycle(edit self, cycle: read Cycle?, costs: Costs) {
+  @cycle = cycle?.within(@capacity, costs, none)
+}
+
+pub fn Room.end_period(edit self, period: Stretch, costs: Costs) {
+  if edit @cycle is some(cycle) {
+    cycle.end_period(period.within(F64(@capacity)), @plain, costs)
+  }
+
+  @kept_for = max(@kept_for - 1, 0)
+}
 
 // `free` is the plain band that the store would have with no capacity, and `periods` is how many
 // its pattern was learned from.
@@ -44,3 +68,6 @@ pub fn Room.refit(
     @kept_for = min(periods / 8, longest_kept)
   }
 }
+
+// The band some periods from now.
+pub fn Room.band(self, ahead: Periods) -> Band { @cycle?.band(ahead) else @plain }

@@ -7,13 +7,14 @@
 import math { pi }
 import ./band { Band }
 import ./ladder { Curve, Ladder, Rung, Spline, curve_of, rungs, units_at }
+import ./ledger { Units }
 import ./rhythm { Rhythm }
 import ./risk { Risks }
 import ./stretch { Asked, Loans, Stretch, mean }
 import ./tuning { Costs, Periods, Prices }
 
 // The first band is for the period that was under way when it was tuned, and so is the outlook.
-pub type Schedule { bands: List<Band>, outlook: Spline }
+pub type Schedule { bands: List<Band>, outlook: Spline, pub readonly highest_ceiling: Units }
   claim not @bands.is_empty()
 
 // How many periods a new schedule looks ahead, unless it settles sooner.
@@ -22,11 +23,16 @@ const first_horizon = 600
 // The same for one that carries on from an earlier outlook, and so sees further each time.
 const later_horizon = 60
 
-// `earlier` has to be for the same costs, and from a whole number of cycles ago.
-pub fn Schedule.new(rhythm: Rhythm, costs: Costs, earlier: read Schedule?) -> Schedule {
+// `earlier` has to be for the same costs and capacity, and from a whole number of cycles ago.
+pub fn Schedule.new(
+  rhythm: Rhythm,
+  costs: Costs,
+  capacity: Units,
+  earlier: read Schedule?,
+) -> Schedule {
   proved require rhythm.is_learned()
 
-  model = Model(rhythm, costs)
+  model = Model(rhythm, costs, capacity)
   var outlook = copy model.steps[0].waiting, horizon = first_horizon
   if earlier is some(found) {
     outlook = found.outlook.at(model.ladder.levels)
@@ -42,7 +48,11 @@ pub fn Schedule.new(rhythm: Rhythm, costs: Costs, earlier: read Schedule?) -> Sc
 
   // Only the differences matter, and the rest would otherwise grow for ever.
   least = lowest(outlook)
-  Schedule { bands, outlook: Spline(model.ladder, curve_of(rung => outlook[rung] - least)) }
+  Schedule {
+    bands,
+    outlook: Spline(model.ladder, curve_of(rung => outlook[rung] - least)),
+    highest_ceiling: bands.map(band => band.ceiling).max() else panic("a cycle has a step"),
+  }
 }
 
 // The band some periods after it was tuned.
@@ -56,7 +66,7 @@ fn has_settled(before: Curve, after: Curve) -> Bool {
 }
 
 // `loan_length` is how many periods a loan usually lasts, if it outlasts its own.
-type Model { ladder: Ladder, prices: Prices, loan_length: F64, steps: List<Step> }
+type Model { ladder: Ladder, capacity: Units, prices: Prices, loan_length: F64, steps: List<Step> }
 
 data Step {
   // The holding and the shortages of a period that begins at each level.
@@ -71,7 +81,7 @@ data Step {
 // One way that a period may go.
 data Move { chance: F64, period: Stretch }
 
-fn Model.new(rhythm: Rhythm, costs: Costs) -> Model {
+fn Model.new(rhythm: Rhythm, costs: Costs, capacity: Units) -> Model {
   proved require rhythm.is_learned()
   claim result.steps.size == rhythm.length
 
@@ -87,7 +97,7 @@ fn Model.new(rhythm: Rhythm, costs: Costs) -> Model {
   }
 
   load = (2.0 * fastest * costs.trip / costs.holding).sqrt()
-  ladder = Ladder(1.5 * (wait.reach() + period.reach()) + 2.0 * load + fastest)
+  ladder = Ladder.within(1.5 * (wait.reach() + period.reach()) + 2.0 * load + fastest, capacity)
 
   (in_period, in_wait) = (period.curves(ladder), wait.curves(ladder))
   steps = List.filled_by(rhythm.length, at => Step {
@@ -100,7 +110,7 @@ fn Model.new(rhythm: Rhythm, costs: Costs) -> Model {
   // This is Little's law.
   lent = rhythm.expected(rhythm.length, cycle => cycle.loans.units())
   loan_length = max(steps.sum(step => step.on_loan) / max(lent, 1.0), 1.0)
-  Model { ladder, prices, loan_length, steps }
+  Model { ladder, capacity, prices, loan_length, steps }
 }
 
 // A step's samples are averaged in this many groups, which are smallest at the two extremes.
@@ -166,8 +176,9 @@ fn Model.without_trip(self, step: Step, next: Curve) -> Curve {
 
 // Returns the best band, and puts its trips into the outlook.
 fn Model.choose_band(self, step: Step, edit outlook: Curve) -> Band {
+  top: Rung = @ladder.levels.find_last_where(level => level <= F64(@capacity)) else 0
   var best: Rung = 0
-  for rung in 0..rungs {
+  for rung in 0..=top {
     if outlook[rung] < outlook[best] { best = rung }
   }
 
@@ -179,8 +190,10 @@ fn Model.choose_band(self, step: Step, edit outlook: Curve) -> Band {
     for rung in 0..=last { outlook[rung] -= gain[rung] }
   }
 
-  if gain.find_last_where(saved => saved <= 0.0) is some(last) {
-    ceiling = units_at(@ladder.crossing(gain, last).floor())
+  // A store that's over its capacity makes a return, whether that pays or not.
+  if gain[..=top].find_last_where(saved => saved <= 0.0) is some(last) {
+    ceiling =
+      units_at(if last == top { @ladder.levels[top] } else { @ladder.crossing(gain, last).floor() })
     for rung in last + 1..rungs { outlook[rung] -= gain[rung] }
   }
 

@@ -75,7 +75,7 @@ pub fn Store.end_period(edit self) {
     cycle.end_period(period_of(@learner, @lending), @plain, @costs)
   }
 
-  if edit @room is some(room) { room.end_period() }
+  if edit @room is some(room) { room.end_period(period_of(@learner, @lending), @costs) }
   @end_plain_period()
   @refit()
   @band = @band_ahead(0)
@@ -116,20 +116,26 @@ pub fn Store.set_costs(edit self, costs: Costs) {
   @costs = costs
   if @learner.periods > 0 { @retune() }
   if edit @cycle is some(cycle) { cycle.set_costs(costs) }
-  if edit @room is some(room) { room.set_costs() }
+  if edit @room is some(room) { room.set_costs(costs) }
   @refit()
   @band = @band_ahead(0)
 }
 
 pub fn Store.set_cycle(edit self, length: CycleLength) {
   @cycle = if length == 1 { none } else { Box.of(Cycle(length, @learning.memory)) }
+  if edit @room is some(room) { room.set_cycle(@cycle?.value, @costs) }
   @band = @band_ahead(0)
 }
 
 // No level is ever above `max_units`, so that's the same as having no capacity.
 pub fn Store.set_capacity(edit self, capacity: Units) {
   if capacity == @capacity() { return }
-  @room = if capacity == max_units { none } else { Box.of(Room(capacity)) }
+  @room = if capacity == max_units {
+    none
+  } else {
+    Box.of(Room(capacity, @cycle?.value, @costs, @room?.value))
+  }
+
   @refit()
   @band = @band_ahead(0)
 }
@@ -147,11 +153,18 @@ fn Store.refit(edit self) {
 pub fn Store.band_ahead(self, periods: Periods) -> Band {
   if @learner.periods == 0 { return @plain }
 
-  var band = @room?.plain else @plain
-  if @cycle is some(cycle) and cycle.band(periods) is some(scheduled) { band = scheduled }
-  if @is_warming_up() { band = Band(band.floor, band.return_level, max_units) }
-  band.cut_to(@capacity())
+  var band = @plain
+  if @room is some(room) and @highest_ceiling() > room.capacity {
+    band = room.band(periods)
+  } else if @cycle is some(cycle) and cycle.band(periods) is some(scheduled) {
+    band = scheduled
+  }
+
+  if @is_warming_up() { Band(band.floor, band.return_level, @capacity()) } else { band }
 }
+
+// The highest of the ceilings that it would have with no capacity.
+fn Store.highest_ceiling(self) -> Units { @cycle?.highest_ceiling() else @plain.ceiling }
 
 // The units that the store is expected to turn away, if it starts at this level and gets nothing
 // for a time.

@@ -45,6 +45,22 @@ pub fn Stretch.level_after(self, level: F64) -> F64 {
 // The least level at which nothing is turned away.
 pub fn Stretch.need(self) -> F64 { max(@depth, max(@loans.deepest.to, @loans.withdrawn.to)) }
 
+// The same, for a store that can have no more than this out on loan. It would have handed out only
+// a part of each loan, and could have lent those units again. The rest is short at any level.
+pub fn Stretch.within(self, capacity: F64) -> Stretch {
+  if @loans.open <= capacity { return self }
+
+  part = capacity / @loans.open
+  loans = Loans {
+    deepest: @loans.deepest.scaled(part),
+    rest: @loans.rest.scaled(part),
+    withdrawn: Asked(@loans.withdrawn.units, part * @loans.withdrawn.to),
+    open: capacity,
+  }
+
+  Stretch { ..self, loans }
+}
+
 pub data Loans {
   // What the deepest loan asked for, and all the others lumped together.
   deepest: Asked = Asked {},
@@ -86,6 +102,10 @@ pub fn Asked.new(units: F64, deepest: F64) -> Asked {
 pub fn Asked.after(self, net: F64) -> Asked {
   if @units == 0.0 or @to <= net { return Asked {} }
   Asked { units: @beyond(net), from: excess(@from, net), to: @to - net }
+}
+
+fn Asked.scaled(self, part: F64) -> Asked {
+  Asked { units: part * @units, from: part * @from, to: part * @to }
 }
 
 // How many are deeper than a level.

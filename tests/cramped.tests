@@ -95,3 +95,38 @@ test "a store with loans pays little more than the best in hindsight within its 
   expect run.bill.cost(cheap_shortages) - run.forced.cost(cheap_shortages)
     <= 1.2 * lender.least_cost(cheap_shortages)
 }
+
+fn machine_within(capacity: Units) -> Borrower {
+  weekend = [20, 20, 20, 20, 400, 500, 20]
+  calls = within(capacity, period => [:withdraw(weekend[(period - 1) % 7] + wobble(period))])
+  Borrower { ..calls, cycle: 7 }
+}
+
+const cheap_trips = Costs { ..costs, trip: 30.0 }
+
+test "a weekend's stock isn't held all week, though there's barely room for it" {
+  machine = machine_within(each(1000, 1150))
+  expect machine.cost(cheap_trips) < 0.9 * machine.least_cost(cheap_trips)
+}
+
+// Its schedule asks for no refill that's too late for the rush, so it keeps to its plain band.
+test "a store with no room for its weekend does as well as a fixed band" {
+  machine = machine_within(each(300, 700))
+  expect machine.cost(cheap_trips) <= 1.03 * machine.least_cost(cheap_trips)
+}
+
+// Cutting each band down would leave the busy steps returning to their ceiling.
+test "a schedule keeps room for deposits, as well as for a rush" {
+  shop = within(150, period => {
+    [:withdraw(if period % 7 == 0 { 120 + wobble(period) } else { 0 }), :deposit(scatter(period))]
+  })
+
+  dear_trips = Costs { ..costs, trip: 500.0 }
+  expect Borrower { ..shop, cycle: 7 }.cost(dear_trips) <= shop.least_cost(dear_trips)
+}
+
+// With room for them all, at least 600 units would always be out.
+test "a store with a cycle keeps stock for loans that overlap beyond its capacity" {
+  lender = within(500, period => [:lend(if period % 3 == 0 { 0 } else { 300 }, 4)])
+  expect Borrower { ..lender, cycle: 3 }.cost(costs) <= 1.05 * lender.least_cost(costs)
+}

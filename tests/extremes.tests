@@ -139,6 +139,53 @@ test "any cycle of flows and loans, with any costs, gives a schedule and proposa
   }
 }
 
+test "any capacity holds, with any flows, loans, cycle and costs" (seed: Int) {
+  set_time_limit(120s)
+  var rng = random.new(seed), network = Reserve(), open = List<LoanId>()
+  learning = Learning { memory: max(any_periods(edit rng), 2), warm_up: rng.below(12) }
+  store = network.add_store(any_costs(edit rng), learning: learning)
+  steps = List.filled_by(rng.between(1, 3), _ => List.filled_by(3, _ => any_units(edit rng)))
+  network.set_cycle(store, steps.size)
+  var capacity: Units = 0
+  for period in 0..9 {
+    if period % 4 == 0 {
+      capacity = any_units(edit rng)
+      network.set_capacity(store, capacity)
+    }
+
+    [wanted, lent, deposited] = steps[period % steps.size] else panic("there are three")
+    if rng.chance(0.7) { open.push(network.lend(store, lent).id) }
+    if rng.chance(0.9) { _ = network.withdraw(store, wanted) }
+    network.deposit(store, min(deposited, max_units - network.total()))
+    if open.size > rng.below(3) { network.end_loan(open.remove(0)) }
+
+    network.end_period()
+    if rng.chance(0.1) { network.set_costs(store, any_costs(edit rng)) }
+    for transfer in network.propose() { network.receive(network.send(transfer)) }
+    stock = network.stock(store)
+    expect stock.level == 0 or stock.level + stock.on_loan <= capacity
+    for ahead in 0..3 { expect network.band_ahead(store, ahead).ceiling <= capacity }
+  }
+}
+
+test "a capacity is used in the same way at any scale of units or of costs" {
+  (units, money) = (each(1, 1000, 1 << 40), each(1e-280, 1.0, 1e280))
+  var network = Reserve()
+  prices = Costs { trip: 5000.0 * money * F64(units), holding: money, shortage: 400.0 * money }
+  store = network.add_store(prices)
+  for period in 0..40 {
+    _ = network.withdraw(store, (1 + period % 3) * units)
+    network.end_period()
+  }
+
+  // A load of 50 prevents shortages that cost four times its trip, and one of 10 doesn't pay.
+  network.set_capacity(store, 50 * units)
+  band = network.band(store)
+  expect 0 < band.floor <= 5 * units and band.return_level >= 48 * units
+  network.set_capacity(store, 10 * units)
+  expect network.band(store).floor == 0
+}
+
 test "a rush is stocked for at any scale of units or of costs" {
   (units, money) = (each(1, 1000, 1 << 45), each(1e-280, 1.0, 1e280))
   var network = Reserve()

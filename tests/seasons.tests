@@ -81,3 +81,15 @@ test "a store pays little more for declaring a cycle, whichever its flows follow
   expect declared.cost(costs)
     <= 1.2 * Borrower { ..borrower, cycle: 1 }.cost(costs) + 2.0 * costs.trip
 }
+
+test "a store with a capacity pays near the best within it, and little more for its cycle" {
+  set_time_limit(120s)
+  var rng = random.new(each(0..30))
+  (free, costs) = draw(edit rng)
+  borrower = Borrower { ..free, capacity: pick(edit rng, [20, 100, 500]) }
+  run = borrower.run(costs)
+  expect run.bill.cost(costs) - run.forced.cost(costs)
+    <= 1.3 * borrower.least_cost(costs) + 2.0 * costs.trip
+  expect run.bill.cost(costs)
+    <= 1.2 * Borrower { ..borrower, cycle: 1 }.cost(costs) + 2.0 * costs.trip
+}
