@@ -16,7 +16,9 @@ import ./core/rhythm
 import ./core/rules {
   does_no_harm, each_is_called_for, expected_at, is_inside, left_at, owned_at, pool_is_ample,
 }
-import ./core/store { Store, keeps_bands, keeps_prices, only_rejoins, route_between }
+import ./core/store {
+  Store, keeps_bands, keeps_capacities, keeps_prices, only_rejoins, route_between,
+}
 import ./core/tuning
 
 pub const max_units = ledger.max_units
@@ -60,6 +62,13 @@ pub type Reserve { ledger: Ledger, stores: Map<Place, Store>, under_way: UnderWa
     }
   }
   claim every place: Place { route_between(@stores, place, place) is none }
+  // Once its first period has ended, no store's ceiling is above its capacity.
+  claim every _, store in @stores {
+    store.learner.periods == 0 or store.band.ceiling <= store.capacity()
+  }
+  claim every pub method except [set_capacity, remove_capacity] {
+    keeps_capacities(old @stores, @stores, none)
+  }
 
 // Makes a reserve with no stores, and with this many units in its pool.
 pub fn Reserve.new(pool: Units = 0) -> Reserve {
@@ -162,7 +171,13 @@ pub fn Reserve.set_cycle(edit self, place: Place, length: CycleLength) fails Pro
 pub fn Reserve.set_capacity(edit self, place: Place, capacity: Units) fails Problem {
   claim succeeds == (old @stores).has(place)
   claim if fails { identical(self, old self) } else { identical(@ledger, old @ledger) }
-  claim keeps_prices(old @stores, @stores)
+  claim if succeeds { @stores[place].capacity() == capacity }
+  claim if succeeds {
+    identical(@stores[place].learner, (old @stores)[place].learner)
+  }
+
+  claim keeps_capacities(old @stores, @stores, place) and keeps_prices(old @stores, @stores)
+  claim never panics
 
   edit found = @stores.get(place) else fail :no_such_store(place)
   found.set_capacity(capacity)
@@ -172,7 +187,13 @@ pub fn Reserve.set_capacity(edit self, place: Place, capacity: Units) fails Prob
 pub fn Reserve.remove_capacity(edit self, place: Place) fails Problem {
   claim succeeds == (old @stores).has(place)
   claim if fails { identical(self, old self) } else { identical(@ledger, old @ledger) }
-  claim keeps_prices(old @stores, @stores)
+  claim if succeeds { @stores[place].capacity() == max_units }
+  claim if succeeds {
+    identical(@stores[place].learner, (old @stores)[place].learner)
+  }
+
+  claim keeps_capacities(old @stores, @stores, place) and keeps_prices(old @stores, @stores)
+  claim never panics
 
   @set_capacity(place, max_units)
 }
@@ -279,6 +300,7 @@ pub fn Reserve.end_loan(edit self, id: LoanId) fails Problem {
 pub fn Reserve.end_period(edit self) {
   claim identical(@ledger, old @ledger)
   claim keeps_prices(old @stores, @stores)
+  claim every _, store in @stores { store.learner.periods > 0 }
   claim never panics except [tuning.drop_is_not_a_number, flow.too_many_periods]
 
   for _, edit each in @stores { each.end_period() }
@@ -391,6 +413,10 @@ pub fn Reserve.band(self, place: Place) -> Band fails Problem {
 // The band that a store would have some periods from now, on what it has learned so far.
 pub fn Reserve.band_ahead(self, place: Place, periods: Periods) -> Band fails Problem {
   claim succeeds == @stores.has(place)
+  claim if @stores.get(place) is some(found) and found.learner.periods > 0 {
+    succeeds and result.ceiling <= found.capacity()
+  }
+
   claim never panics
 
   @store_at(place).band_ahead(periods)

@@ -16,9 +16,9 @@ pub type Cycle {
   trial: Trial = Trial(),
   // The periods that have ended since it was last tuned, or else since it was declared.
   age: Size = 0,
-  // No ceiling in the schedule is above this.
   pub readonly capacity: Units = max_units,
 }
+  claim if @schedule is some(schedule) { schedule.highest_ceiling <= @capacity }
 
 // A short cycle isn't tuned again until one in this many of the periods that it remembers is new.
 const staleness = 32
@@ -48,6 +48,8 @@ pub fn Cycle.set_costs(edit self, costs: Costs) {
 
 // The same cycle, tuned for a capacity. It carries on the trial of one that was for another.
 pub fn Cycle.within(self, capacity: Units, costs: Costs, earlier: read Cycle?) -> Cycle {
+  claim result.capacity == capacity
+
   trial = earlier?.trial else @trial
   var cycle = Cycle { rhythm: @rhythm.within(F64(capacity)), trial, age: @age, capacity }
   cycle.retune(costs)

@@ -14,6 +14,8 @@ import ./tuning { Costs, Prices, squeezed }
 
 // `free` is the band that the store would have with no capacity.
 pub fn fit(free: Band, capacity: Units, pattern: Pattern, usage: Usage, costs: Costs) -> Band {
+  claim result.ceiling <= capacity
+
   band = squeezed(free, capacity, pattern, costs)
   if costs.lead_time > longest_lead_time { return band }
 
@@ -37,6 +39,8 @@ const moves = [(1, 0), (-1, 0), (0, 1), (0, -1), (1, 1), (-1, -1)]
 
 // Tries bands all over the room, and then moves the best one while that helps, in smaller steps.
 fn best_played(rehearsal: Rehearsal, first: Outcome, capacity: Units) -> Outcome {
+  claim result.band == first.band or result.band.ceiling == capacity
+
   var best = first
   for floor in 0..=4 {
     for back in floor..=4 {

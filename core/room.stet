@@ -19,6 +19,8 @@ pub type Room {
   // A copy of the store's cycle, whose schedule and trial keep within the capacity.
   cycle: Cycle?,
 }
+  claim @plain.ceiling <= @capacity
+  claim if @cycle is some(cycle) { cycle.capacity == @capacity }
 
 // A fit is slow. So one is kept for an eighth of the periods that it went by, and at most this
 // many.
@@ -70,4 +72,8 @@ pub fn Room.refit(
 }
 
 // The band some periods from now.
-pub fn Room.band(self, ahead: Periods) -> Band { @cycle?.band(ahead) else @plain }
+pub fn Room.band(self, ahead: Periods) -> Band {
+  claim result.ceiling <= @capacity
+
+  @cycle?.band(ahead) else @plain
+}

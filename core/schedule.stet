@@ -16,6 +16,7 @@ import ./tuning { Costs, Periods, Prices }
 // The first band is for the period that was under way when it was tuned, and so is the outlook.
 pub type Schedule { bands: List<Band>, outlook: Spline, pub readonly highest_ceiling: Units }
   claim not @bands.is_empty()
+  claim every band in @bands { band.ceiling <= @highest_ceiling }
 
 // How many periods a new schedule looks ahead, unless it settles sooner.
 const first_horizon = 600
@@ -31,6 +32,7 @@ pub fn Schedule.new(
   earlier: read Schedule?,
 ) -> Schedule {
   proved require rhythm.is_learned()
+  claim result.highest_ceiling <= capacity
 
   model = Model(rhythm, costs, capacity)
   var outlook = copy model.steps[0].waiting, horizon = first_horizon
@@ -41,6 +43,9 @@ pub fn Schedule.new(
 
   var bands = List<Band>()
   for round in 0..max(horizon / rhythm.length, 2) {
+    invariant round == 0 or not bands.is_empty()
+    invariant every band in bands { band.ceiling <= capacity }
+
     before = outlook
     bands = model.go_round(edit outlook)
     if round > 0 and has_settled(before, outlook) { break }
@@ -48,10 +53,11 @@ pub fn Schedule.new(
 
   // Only the differences matter, and the rest would otherwise grow for ever.
   least = lowest(outlook)
+  highest = bands.max_by(band => band.ceiling) else panic("a cycle has a step")
   Schedule {
     bands,
     outlook: Spline(model.ladder, curve_of(rung => outlook[rung] - least)),
-    highest_ceiling: bands.map(band => band.ceiling).max() else panic("a cycle has a step"),
+    highest_ceiling: highest.ceiling,
   }
 }
 
@@ -83,7 +89,7 @@ data Move { chance: F64, period: Stretch }
 
 fn Model.new(rhythm: Rhythm, costs: Costs, capacity: Units) -> Model {
   proved require rhythm.is_learned()
-  claim result.steps.size == rhythm.length
+  claim result.steps.size == rhythm.length and result.capacity == capacity
 
   prices = Prices(costs)
   Prices { holding, shortage, .. } = prices
@@ -151,6 +157,7 @@ fn typical(periods: [Stretch]) -> Stretch {
 // Takes the outlook back by one cycle, and returns each step's band.
 fn Model.go_round(self, edit outlook: Curve) -> List<Band> {
   claim result.size == @steps.size
+  claim every band in result { band.ceiling <= @capacity }
 
   var bands = List<Band>()
   for _, step in reverse @steps {
@@ -176,6 +183,8 @@ fn Model.without_trip(self, step: Step, next: Curve) -> Curve {
 
 // Returns the best band, and puts its trips into the outlook.
 fn Model.choose_band(self, step: Step, edit outlook: Curve) -> Band {
+  claim result.ceiling <= @capacity
+
   top: Rung = @ladder.levels.find_last_where(level => level <= F64(@capacity)) else 0
   var best: Rung = 0
   for rung in 0..=top {
@@ -197,7 +206,8 @@ fn Model.choose_band(self, step: Step, edit outlook: Curve) -> Band {
     for rung in last + 1..rungs { outlook[rung] -= gain[rung] }
   }
 
-  Band(min(floor, return_level), return_level, max(ceiling, return_level))
+  // The levels are floats, and rounding mustn't put them out of order or past the capacity.
+  Band(min(floor, return_level), return_level, max(ceiling, return_level)).cut_to(@capacity)
 }
 
 // What a trip to the best level saves, from each level.

@@ -71,6 +71,8 @@ pub fn Store.note_loan_end(edit self, id: LoanId) {
 }
 
 pub fn Store.end_period(edit self) {
+  claim @learner.periods > 0
+
   if edit @cycle is some(cycle) {
     cycle.end_period(period_of(@learner, @lending), @plain, @costs)
   }
@@ -151,6 +153,9 @@ fn Store.refit(edit self) {
 
 // The band that it would have some periods from now, if it learned nothing more.
 pub fn Store.band_ahead(self, periods: Periods) -> Band {
+  claim if @learner.periods > 0 { result.ceiling <= @capacity() }
+  claim if @learner.periods > 0 and @is_warming_up() { result.ceiling == @capacity() }
+
   if @learner.periods == 0 { return @plain }
 
   var band = @plain
@@ -286,4 +291,15 @@ pub spec fn keeps_prices(before: Map<Place, Store>, after: Map<Place, Store>) ->
 // Whether every store still has the band that it had.
 pub spec fn keeps_bands(before: Map<Place, Store>, after: Map<Place, Store>) -> Bool {
   every place, was in before { after.get(place) is some(now) and now.band == was.band }
+}
+
+// Whether every store that's left still has the capacity that it had, apart from any at one place.
+pub spec fn keeps_capacities(
+  before: Map<Place, Store>,
+  after: Map<Place, Store>,
+  apart_from: Place?,
+) -> Bool {
+  every place, was in before {
+    if place != apart_from and after.get(place) is some(now) { now.capacity() == was.capacity() }
+  }
 }
