@@ -1,6 +1,6 @@
 // Setting, changing and removing a store's capacity.
 
-import reserve { Band, Costs, Learning, Place, Reserve, Transfer, Units, max_units }
+import reserve { Band, Costs, Learning, Place, Reserve, ShipmentId, Transfer, max_units }
 import ./borrowers { Borrower, Call }
 
 const costs = Costs { trip: 60.0, holding: 0.1, shortage: 15.0, lead_time: 2 }
@@ -27,8 +27,8 @@ fn week(network: Reserve) -> List<Band> {
   List.filled_by(7, ahead => network.band_ahead(store, ahead))
 }
 
-// Plays one period's calls, and receives what's proposed at once. It returns those proposals.
-fn play(edit network: Reserve, calls: [Call]) -> List<Transfer> {
+// Reports one period's calls, and ends it.
+fn report(edit network: Reserve, calls: [Call]) {
   for call in calls {
     match call {
       :lend(wanted, _) => network.end_loan(network.lend(store, wanted).id)
@@ -38,6 +38,11 @@ fn play(edit network: Reserve, calls: [Call]) -> List<Transfer> {
   }
 
   network.end_period()
+}
+
+// The same, and then receives what's proposed at once. It returns those proposals.
+fn play(edit network: Reserve, calls: [Call]) -> List<Transfer> {
+  report(edit network, calls)
   proposals = network.propose()
   for transfer in proposals { network.receive(network.send(transfer)) }
   proposals
@@ -125,10 +130,23 @@ test "a capacity that's never reached changes only the ceiling while the store w
   var twin = Reserve(1_000_000)
   _ = twin.add_store(costs)
   twin.set_cycle(store, caller.cycle)
-  var network = copy twin
+  var network = copy twin, sent = List<List<(ShipmentId, ShipmentId)>>()
   network.set_capacity(store, 100_000)
   for at, calls in caller.history {
-    expect play(edit network, calls) == play(edit twin, calls)
+    report(edit network, calls)
+    report(edit twin, calls)
+    expect network.propose() == twin.propose()
+    var shipments = List<(ShipmentId, ShipmentId)>()
+    for transfer in twin.propose() {
+      shipments.push((network.send(transfer), twin.send(transfer)))
+    }
+
+    sent.push(shipments)
+    for (ours, twins) in sent.get(at - costs.lead_time) else [] {
+      network.receive(ours)
+      twin.receive(twins)
+    }
+
     expect if at < 9 { network.band(store).ceiling == 100_000 } else { week(network) == week(twin) }
   }
 }
