@@ -49,6 +49,8 @@ A store's band is the one that's in force now. Rules 8 and 9 cover flows that fo
 - What a store with a cycle stands to lose by waiting is what its cycle brings in the periods of that wait, even while it keeps to its plain band. Its averages are used only until two cycles have ended, and while its steps differ by no more than chance.
 - A capacity limits only the band, so a store may hold more until its proposal is sent. A capacity of 0 is allowed.
 - A store whose bands would all fit in its capacity has just those bands. Otherwise it has the ones that cost least within it, whose floors and return levels may differ too.
+- A plain band that doesn't fit is fitted again once in every eighth of the periods that are remembered, and at least once in 16, or at once on `set_costs` or a new capacity. Its ceiling is the capacity. With a lead time over 2,048, its floor is only cut down to fit.
+- Within a capacity, a store keeps a second count of what its schedule and its plain band would cost. That starts from the first, and a new capacity doesn't clear it.
 - A store goes on tuning the bands that it would have with no capacity, and gets them back when that's removed. Setting the capacity that it already has changes nothing.
 - Transfers aren't flows, and nothing is learned from them.
 - A reserve holds at most 2^53 units in all.

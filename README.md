@@ -29,7 +29,7 @@ fn main() {
 }
 ```
 
-If units are borrowed and given back, use `lend` and `end_loan` in place of `withdraw` and `deposit`. See [Borrowers](#borrowers). If a store has a daily, weekly or yearly rhythm, see [Cycles](#cycles).
+If units are borrowed and given back, use `lend` and `end_loan` in place of `withdraw` and `deposit`. See [Borrowers](#borrowers). If a store has a daily, weekly or yearly rhythm, see [Cycles](#cycles). If it has room for only so much, see [Capacity](#capacity).
 
 demo/main.stet runs three depots for a year, with lead times and a direct route.
 
@@ -53,6 +53,7 @@ A `Place` is `:pool`, or a store that `add_store` returned. A call that's refuse
 | `add_store(costs, level, learning)` | Adds a store. `Learning` says how many periods it remembers (200), and how many pass before anything is taken from it (10). |
 | `set_costs(store, costs)` | Changes its costs, and tunes its band at once, at every step of any cycle. |
 | `set_cycle(store, length)` | Declares how many periods it takes for its flows to repeat, and starts learning that afresh. A length of 1 means no cycle, which is the default. |
+| `set_capacity(store, units)`, `remove_capacity(store)` | Keeps its ceiling at or under that many units, or takes that limit away. A store has none by default. |
 | `remove_store(store)` | Removes one that's empty, and has no open loans or shipments in transit. |
 | `connect(one, other, route)`, `disconnect(one, other)` | Opens or closes a direct `Route`, which has a cost and a lead time. Only connected stores are paired. |
 | `deposit(place, units)` | Reports units that came in from outside. |
@@ -73,6 +74,7 @@ A Reserve is a plain value in memory, with no clock, files or locks. Tasks that 
 - **A dip** is units that go out and come back within a period. A store learns how often its dips reach each depth, and its band is raised to cover them as far as that's cheaper than running dry and then returning what comes back.
 - **For loans,** a store learns what each size of stock would have turned away. Its band is raised as far as that's cheaper than the shortages, and moves once that would have paid for a trip.
 - **With a cycle,** each step has its own band. They're found together, by working backward through what the steps have brought. [Cycles](#cycles) says when they're used.
+- **Within a capacity,** a band that doesn't fit keeps its floor as far as it can, and gets a new return level. Other bands are then tried on 1,024 made-up periods that are like the store's, and one is taken if it's clearly cheaper.
 - **A pair** is proposed if its route costs less than it saves. That counts the trips to the pool that each store is spared, less a part for leaving one away from its return level, and the change in the risk of running dry during the wait. The best pair is taken first, so the whole set isn't always the cheapest possible.
 - **A pair is priced for its two ends alone,** and "cheaper than the pool" means that price. While the pool is short, the sender's return might have reached another store that needs the units more. What that store loses isn't counted.
 - **When the pool is short,** the wait lasts until the receiver's own share gets it to its floor, or at most until the sender's return arrives. A pair is credited only with the shortages that its load prevents, and is charged for holding it. A store that the pool takes to its floor counts as served, even if the pool is then empty and it soon runs dry again. Each store is taken to draw on the pool once, so the wait is longer than estimated if one that's ahead runs low again.
@@ -109,6 +111,36 @@ Its limits are:
 - **A band counts on the pool's lead time.** A floor may be 0 in a rush that a refill would be too late for. The store is then inside its band, and isn't paired even by a faster route.
 - **A step's return level is one of 128 levels,** so it may be a few percent more than is needed, and more than that at steps that are very quiet beside the rush.
 
+## Capacity
+**If a store has room for only so much, say how much.** Here a till is insured for 100:
+
+```stet
+till = cash.add_store(Costs { trip: 60.0, holding: 0.1, shortage: 15.0, lead_time: 2 })
+cash.set_capacity(till, 100)
+
+cash.deposit(till, 130)  // All of it is accepted.
+cash.end_period()
+Console.print("{cash.band(till).ceiling}")  // 100
+Console.print("{cash.propose()[0].units}")  // A return of 130.
+
+cash.remove_capacity(till)
+```
+
+No ceiling is then above the capacity, at any step of a schedule. While the store warms up, its ceiling is just its capacity. A change takes effect at once, or when the store's first period ends if that's later, and the capacity stays when the costs or the cycle change.
+
+**A capacity limits the band, and turns nobody away.** Deposits, loans that end, shipments and your own transfers are all accepted in full, so a store can hold more until you send its next proposal. Units on loan and on their way count as they do for any ceiling. If you must never pass a limit, leave room for a period's deposits.
+
+A store whose bands already fit keeps them. Otherwise its floor and its return level are tuned for the room that it has, so it may keep less for shortages, or stop asking for refills that are too small to pay. It goes on tuning the bands that it would have with no capacity, and has those again as soon as you remove it.
+
+In 5,600 drawn mixes of flows, loans, cycles and costs, a store was given a capacity of 10% to 95% of its ceiling. It typically paid the same as the best fixed band within that in hindsight. Nine in ten paid under 6% more, 99 in 100 under 30% more, and the worst 2.6 times as much. Those figures allow it one extra trip.
+
+**A capacity that's less than a store would like adds about 0.1 ms to each of its periods,** which makes `end_period` up to six times as slow for that store. bench/capacity.stet measures 1 to 2 ms to fit a band. That's done on `set_capacity` and `set_costs`, in each of a store's first 16 periods, and then less often, down to once in 16. A store with a capacity and a cycle also keeps that cycle twice, which doubles the time and memory that Cycles gives.
+
+Its limits are:
+- **A fitted band may follow a change in the flows up to 16 periods late.**
+- **A schedule asks for no refill in a rush whose lead time would use up the whole capacity,** though one might serve the rest of that rush. The store goes by its plain band if that's cheaper, and has paid 1.5 times the best fixed band.
+- **With a lead time over 2,048, only the return level is tuned.** The floor is just cut down to the capacity.
+
 ## Bursts that are too rare to learn
 **A burst has to come at least once in every `memory` periods,** which is 200 by default. A rarer one may be forgotten before the next, and the store then runs dry each time, after holding stock for a while in vain. For those, give the store a longer memory. A dip that's deeper than any it remembers is never foreseen.
 
@@ -136,13 +168,14 @@ If you report a borrower's flows as withdrawals and deposits, what was turned aw
 - Units go where the call says, and no other level, shipment or loan changes. `deposit` and `withdraw` change the place that they name, `send` takes from the sender, `receive` gives to the receiver, and `cancel` gives back to the sender. `lend` takes as many as are wanted and on hand, and `end_loan` gives just those back to that store. `stock` reports those levels, what's on its way and what's on loan.
 - A call that fails changes nothing, and each call that changes a reserve is refused only if it names a place, a shipment or a loan that it can't use, moves no units or more than the sender has, or would pass `max_units`. Which `Problem` it gives is only tested.
 - A return level always lies between its floor and its ceiling, in a schedule too.
-- Reporting a deposit, a withdrawal, a loan or its end never moves a band that's in force. Nothing else about a band is proved.
+- Reporting a deposit, a withdrawal, a loan or its end never moves a band that's in force.
+- Once its first period has ended, no store's ceiling is above its capacity, now or any number of periods ahead. Only `set_capacity` and `remove_capacity` change a capacity, and only for the store that they name. They move no units, and change no costs or routes, or that store's estimate. Nothing else about a band is proved.
 - No transfer is proposed for a store that will be inside its band once pending transfers arrive, counting its units on loan. That also holds if the earlier proposals in the same list count as pending.
 - Proposals can all be sent. They never take more than a place has on hand, take a store below its floor or fill one past its ceiling.
 - They leave no store over its ceiling, unless all that it has left is on loan. A return takes a store to its return level, or takes all that's on hand, or keeps just its floor there until pending transfers arrive.
 - If the pool has enough to bring every low store to its return level, they leave no store to end up under its floor, and each refill reaches the return level.
 - A pair follows a route that's open, and costs less than the pool trips of the stores that it brings inside their bands. A route that's faster than the pool may also count the shortages that are estimated for the time between their arrivals, and the pool counts as delayed only if it can't meet every need. That proof leaves out how many of those shortages the load can prevent, what a slower route loses in shortages, how good the estimate is, how soon a short pool is restocked, and whether a pair is proposed when it would pay. Those are only tested.
-- `propose`, `deposit`, `withdraw`, `remove_store`, `set_cycle` and `band_ahead` never panic, given arguments of their types.
+- `propose`, `deposit`, `withdraw`, `remove_store`, `set_cycle`, `set_capacity`, `remove_capacity` and `band_ahead` never panic, given arguments of their types.
 - Tuning never panics for a store with no lead time, unless it has run for 2^56 periods. With a lead time there's one more way, which is next.
 
 ## What's checked at run time
@@ -161,6 +194,7 @@ If you report a borrower's flows as withdrawals and deposits, what was turned aw
   - Dips with no upper limit, when a shortage costs thousands of periods of holding. Each new record is dear, and a store paid up to 3.5 times the best.
   - Rare bursts that come like clockwork in a store with a steady drift. A band can be timed to those in hindsight, and a store paid up to 2.5 times as much.
 - All that a cycle does to bands and waits, and that a schedule begins with the band in force and repeats. In 50 drawn mixes, a store with the right cycle pays at most twice the best fixed band, leaving out units that it can't return. With a cycle that's right or wrong, it pays at most 20% more than with none. Both allow two extra trips, and Cycles has the exceptions that a longer search found.
+- How good the bands are within a capacity. For the kinds of flow, dip and loan that the tests replay, a store pays at most 20% more than the best fixed band that fits, and in 30 drawn cycles at most 30% more and two trips. That leaves out units that it can't return, and Capacity has the figures from a longer search. It's also only tested that a capacity waits for the first period's end and is the ceiling while a store warms up, and that one which isn't reached or has been removed changes no other band.
 - That a store's estimate and its band's expected cost are numbers, for any flows and costs. If one weren't, a band could be poor, but would still be in order.
 - That you can follow Start here in an empty project, and meet no error.
 
