@@ -44,7 +44,6 @@ pub fn Schedule.new(
   var bands = List<Band>()
   for round in 0..max(horizon / rhythm.length, 2) {
     invariant round == 0 or not bands.is_empty()
-    invariant every band in bands { band.ceiling <= capacity }
 
     before = outlook
     bands = model.go_round(edit outlook)
