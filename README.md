@@ -201,4 +201,4 @@ If you report a borrower's flows as withdrawals and deposits, what was turned aw
 ## Checking a change
 Run `stet prove --thorough`, and then `stet test --thorough --scripts`. The second includes test/first_steps.sh, which follows Start here in an empty project, since `stet add` can refuse code that `stet prove` accepts. You can run that script by itself, and it takes seconds once the cache is warm.
 
-If you changed a claim or a proof, also run slow/empty_cache.sh. It takes the same steps with an empty cache, and then proves all the claims in the user's copy, in about three minutes.
+If you changed a claim or a proof, also run slow/empty_cache.sh. It takes the same steps with an empty cache, and then proves all the claims in the user's copy, in about four minutes.
