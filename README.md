@@ -164,17 +164,27 @@ Units on loan are still the store's. They count in the total and toward its band
 If you report a borrower's flows as withdrawals and deposits, what was turned away looks like a drain. The store can then stay dry for good, or keep stock that isn't worth keeping, and has paid 50 times the best.
 
 ## What's proved
+**Units.**
 - No unit is created or lost. The units in the pool, in the stores, in transit and on loan always add up to what was put in, less what was withdrawn.
 - Units go where the call says, and no other level, shipment or loan changes. `deposit` and `withdraw` change the place that they name, `send` takes from the sender, `receive` gives to the receiver, and `cancel` gives back to the sender. `lend` takes as many as are wanted and on hand, and `end_loan` gives just those back to that store. `stock` reports those levels, what's on its way and what's on loan.
 - A call that fails changes nothing, and each call that changes a reserve is refused only if it names a place, a shipment or a loan that it can't use, moves no units or more than the sender has, or would pass `max_units`. Which `Problem` it gives is only tested.
+
+**Bands.** Only these things are proved about a band, and not that it's a good one:
 - A return level always lies between its floor and its ceiling, in a schedule too.
 - Reporting a deposit, a withdrawal, a loan or its end never moves a band that's in force.
-- Once its first period has ended, no store's ceiling is above its capacity, now or any number of periods ahead. Only `set_capacity` and `remove_capacity` change a capacity, and only for the store that they name. They move no units, and change no costs or routes, or that store's estimate. Nothing else about a band is proved.
-- No transfer is proposed for a store that will be inside its band once pending transfers arrive, counting its units on loan. That also holds if the earlier proposals in the same list count as pending.
+- Once its first period has ended, no store's ceiling is above its capacity, now or any number of periods ahead. That goes by the store's own count of its periods. It's only tested that new costs or a new cycle don't restart that count.
+- Only `set_capacity` and `remove_capacity` change a capacity, and only for the store that they name. They move no units, and change no costs, no routes and nothing in that store's estimate.
+
+**Proposals.** Units on loan count as their store's in these rules, so a store that's at its floor may have nothing on hand.
+- No transfer is proposed for a store that will be inside its band once pending transfers arrive. That also holds if the earlier proposals in the same list count as pending.
 - Proposals can all be sent. They never take more than a place has on hand, take a store below its floor or fill one past its ceiling.
-- They leave no store over its ceiling, unless all that it has left is on loan. A return takes a store to its return level, or takes all that's on hand, or keeps just its floor there until pending transfers arrive.
-- If the pool has enough to bring every low store to its return level, they leave no store to end up under its floor, and each refill reaches the return level.
-- A pair follows a route that's open, and costs less than the pool trips of the stores that it brings inside their bands. A route that's faster than the pool may also count the shortages that are estimated for the time between their arrivals, and the pool counts as delayed only if it can't meet every need. That proof leaves out how many of those shortages the load can prevent, what a slower route loses in shortages, how good the estimate is, how soon a short pool is restocked, and whether a pair is proposed when it would pay. Those are only tested.
+- Once they're sent, no store is over its ceiling, unless all that it has left is on loan. That leaves out units on their way to it, which may take it past its ceiling and its capacity when they arrive.
+- A return takes a store to its return level, counting units on their way to it. It stops short only if the rest is on loan, or to leave the store its floor until those units arrive. If that floor is 0, the store may be empty while it waits.
+- If the pool has enough to bring every low store to its return level, each refill does so, and no store will be under its floor once all transfers arrive.
+- A pair follows a route that's open, and the route costs less than the most that it could save. That's one trip to the pool for each store that it brings inside its band. A route that's faster than the pool may add the shortages that are estimated between its arrival and the pool's. The pool counts as delayed only if it can't meet every need.
+- Whether a pair really is cheaper is only tested, and so is whether one is proposed when it would pay. The proof leaves out how good that estimate is, how many of those shortages the load can prevent, what a slower route loses in shortages, and how soon a short pool is restocked.
+
+**Panics.**
 - `propose`, `deposit`, `withdraw`, `remove_store`, `set_cycle`, `set_capacity`, `remove_capacity` and `band_ahead` never panic, given arguments of their types.
 - Tuning never panics for a store with no lead time, unless it has run for 2^56 periods. With a lead time there's one more way, which is next.
 
