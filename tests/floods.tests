@@ -1,5 +1,6 @@
 // Stores that get a rare large deposit or withdrawal, beside their everyday flows and loans.
 
+import random
 import reserve { Costs }
 import ./borrowers { Bill, Borrower, Call }
 
@@ -38,4 +39,69 @@ test "a depot whose opening stock is reported as a deposit is still refilled" {
   bill = bill_of(Borrower { ..depot, unpaid: 10 }, usual)
   expect bill.turned_away <= 200
   expect bill.cost(usual) <= 50_000.0
+}
+
+// What a store is asked for in every period.
+type Everyday = steady | uneven | borrowed | both | wandering | dipping
+
+fn Everyday.calls(self, edit rng: random.Rng) -> List<Call> {
+  match self {
+    :steady => [:withdraw(10)]
+    :uneven => [:withdraw(rng.below(21))]
+    :borrowed => [:lend(10, 0)]
+    :both => [:withdraw(5), :lend(5, 3)]
+    :wandering => [:withdraw(rng.below(21)), :deposit(rng.below(21))]
+    :dipping => [:withdraw(20), :deposit(20)]
+  }
+}
+
+type Timing = at_first | once_later | often | seldom
+
+fn Timing.is_now(self, period: Int, edit rng: random.Rng) -> Bool {
+  match self {
+    :at_first => period == 1
+    :once_later => period == 300
+    :often => rng.below(30) == 0
+    :seldom => rng.below(100) == 0
+  }
+}
+
+type Doublings = Int where 0 <= it <= 14
+type Trip = Int where 5 <= it <= 300
+type Shortage = Int where 10 <= it <= 200
+type LeadTime = Int where 0 <= it <= 10
+
+// The rare flows are of about 50 to 800,000 units. At all of these costs, it's far cheaper to serve
+// the everyday customers than to turn them away.
+data Setting {
+  everyday: Everyday,
+  timing: Timing,
+  doublings: Doublings,
+  trip: Trip,
+  shortage: Shortage,
+  lead_time: LeadTime,
+}
+
+fn Setting.costs(self) -> Costs {
+  Costs { trip: F64(@trip), holding: 0.1, shortage: F64(@shortage), lead_time: @lead_time }
+}
+
+// The units of each period's rare flow, or 0 if it has none.
+fn Setting.rare_flows(self) -> List<Int> {
+  var rng = random.new(1)
+  List.filled_by(1200, at => {
+    if @timing.is_now(at + 1, edit rng) { rng.between(25, 75) << @doublings } else { 0 }
+  })
+}
+
+fn Setting.borrower(self, rare: fn(Int) -> Call) -> Borrower {
+  var rng = random.new(2)
+  flows = @rare_flows()
+  Borrower(period => [rare(flows[period - 1])] + @everyday.calls(edit rng))
+}
+
+test "no rare deposit makes a store pay far more than the best fixed band" (setting: Setting) {
+  set_time_limit(120s)
+  (borrower, costs) = (setting.borrower(units => :deposit(units)), setting.costs())
+  expect bill_of(borrower, costs).cost(costs) <= 2.5 * (borrower.least_cost(costs) + costs.trip)
 }
