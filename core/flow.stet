@@ -3,6 +3,7 @@
 import ./amount { Amount, Fraction, part_way }
 import ./dips { Dips }
 import ./ledger { Units }
+import ./sizes { Sizes }
 
 // The mean and variance of a series of numbers, in which recent ones count for more.
 pub data Average { mean: F64 = 0.0, variance: F64 = 0.0 }
@@ -16,7 +17,7 @@ fn Average.add(edit self, value: F64, weight: F64) {
 // The means of a number that's never negative, of its square and of its cube.
 pub data Powers { mean: Amount = 0.0, square: Amount = 0.0, cube: Amount = 0.0 }
 
-fn Powers.add(edit self, value: NetFlow, weight: Fraction) {
+pub fn Powers.add(edit self, value: NetFlow, weight: Fraction) {
   proved require value >= 0.0
 
   // The prover bounds a float this large only one factor at a time.
@@ -33,7 +34,7 @@ fn Powers.add(edit self, value: NetFlow, weight: Fraction) {
 
 // A float that's this large is unchanged by adding `max_units` to it, so no flows can take a total
 // any further.
-type NetFlow = F64 where -1e34 <= it <= 1e34
+pub type NetFlow = F64 where -1e34 <= it <= 1e34
 
 // What has been learned about one period at a store.
 pub data Pattern {
@@ -73,6 +74,9 @@ pub type Memory = Int where it >= 2
 
 pub type Learner {
   pub readonly pattern: Pattern = Pattern {},
+  // The pattern's two sides again, by size.
+  pub readonly rises: Sizes = Sizes.new(),
+  pub readonly falls: Sizes = Sizes.new(),
   pub readonly periods: Size = 0,
   // The net flow so far in this period, and the lowest that it has been.
   pub readonly running: NetFlow = 0.0,
@@ -97,9 +101,12 @@ pub fn Learner.note_withdrawal(edit self, wanted: Units) {
 pub fn Learner.end_period(edit self, memory: Memory) {
   @periods = Size.of(@periods + 1) else too_many_periods()
   weight = @weight(memory)
+  (rise, fall) = (max(@running, 0.0), max(-@running, 0.0))
+  @rises.add(rise, weight, @pattern.rise)
+  @falls.add(fall, weight, @pattern.fall)
   @pattern.net.add(@running, weight)
-  @pattern.rise.add(max(@running, 0.0), weight)
-  @pattern.fall.add(max(-@running, 0.0), weight)
+  @pattern.rise.add(rise, weight)
+  @pattern.fall.add(fall, weight)
   @pattern.dips.add(min(@running, 0.0) - @lowest, weight, memory)
   @running = 0.0
   @lowest = 0.0

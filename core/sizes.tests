@@ -1,0 +1,32 @@
+import ./flow { Learner }
+
+fn falls_after(flows: [Int], memory: Int) -> Sizes {
+  var learner = Learner.new()
+  for units in flows {
+    learner.note_withdrawal(units)
+    learner.end_period(memory)
+  }
+
+  learner.falls
+}
+
+test "each mark splits the flows at a power of two, in whatever order they came" (units: List<u8>) {
+  flows = units.map(each => Int(each))
+  marks = falls_after(flows, flows.size + 2).marks
+  expect flows.all(flow => flow == 0 or marks.any(mark => flow <= Int(mark.size) < 2 * flow))
+
+  count = F64(flows.size)
+  for mark in marks {
+    line = 1 << (Int(mark.size).bit_width() - 1)
+    (smaller, reaching) = (flows.filter(flow => flow < line), flows.filter(flow => flow >= line))
+    expect mark.chance.is_near(F64(reaching.size) / count, 1e-9)
+    expect mark.smaller.square.is_near(F64(smaller.sum(flow => flow * flow)) / count, 1e-6)
+    expect mark.reaching.mean.is_near(F64(reaching.sum()) / count, 1e-6)
+  }
+}
+
+test "a huge flow leaves no trace in what's known of the smaller ones, and is forgotten" {
+  flows = [1 << 50] + List.filled(2000, 3)
+  expect falls_after(flows[..200], 10).marks.last()?.smaller.cube.is_near(27.0, 1e-6) == true
+  expect falls_after(flows, 10).marks.map(mark => mark.size) == [3.0]
+}
