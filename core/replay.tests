@@ -3,9 +3,9 @@
 
 import ./band { Band }
 import ./ledger { Units, max_units }
-import ./samples { Batches, Dipping, Shape, pattern_of }
+import ./samples { Batches, Dipping, Shape, pattern_of, tune }
 import ./store { Learning, Store }
-import ./tuning { Costs, tune }
+import ./tuning { Costs }
 
 data Period { net: Int, lowest: Int }
 data Levels { floor: Int, back: Int, ceiling: Int }

@@ -1,7 +1,9 @@
 // Made-up flows for the tests. A positive flow is a deposit, and a negative one is a withdrawal.
 
 import random
+import ./band { Band }
 import ./flow { Learner, Pattern }
+import ./tuning { Costs, plans_for }
 
 pub type Shape =
   | bell(mean: F64, deviation: F64)
@@ -91,5 +93,7 @@ pub fn pattern_of(history: [List<Int>]) -> Pattern {
 
   learner.pattern
 }
+
+pub fn tune(pattern: Pattern, costs: Costs) -> Band { plans_for(pattern, costs).band() }
 
 fn whole(x: F64) -> Int { x.round().to_int() else panic("a sample is small") }

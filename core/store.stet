@@ -3,6 +3,7 @@
 import ./band { Band }
 import ./cycle { Cycle }
 import ./exposure { shortfall_with_dips }
+import ./floods
 import ./flow { Learner, Memory, Pattern }
 import ./ledger { Loan, LoanId, Place, Units, max_units }
 import ./lending { Lending, Usage }
@@ -12,7 +13,7 @@ import ./rhythm { CycleLength, Rhythm }
 import ./room { Room }
 import ./stocking { Stocking }
 import ./stretch { Stretch }
-import ./tuning { Cost, Costs, Periods, plans_for, tune }
+import ./tuning { Cost, Costs, Periods, Plans, plans_for }
 
 pub data Learning {
   // About how many periods are remembered. Fewer follow a change sooner, and more are steadier.
@@ -35,6 +36,8 @@ pub type Store {
   // The band that it would have with no cycle and no capacity, and what that was tuned for.
   plain: Band,
   tuned_for: Pattern = Pattern {},
+  // The same without its floods, if it has any.
+  everyday: Box<Pattern>? = none,
   // These are none until the first loan, and until its period has ended. They're boxed because a
   // larger store makes every deposit and withdrawal slower.
   lending: Box<Lending>? = none,
@@ -94,17 +97,14 @@ fn Store.end_plain_period(edit self) {
   if is_first or was_warming_up { return @retune() }
 
   // Tuning takes far longer than learning, so a band is kept until the flows have changed.
-  has_changed = not @learner.pattern.is_like(@tuned_for)
-  if @lending is some(lending) and edit @stocking is some(stocking) {
-    if has_changed {
-      @tuned_for = @learner.pattern
-      stocking.set_plans(plans_for(@tuned_for, @costs))
-    }
+  if not @learner.pattern.is_like(@tuned_for) {
+    plans = @new_plans()
+    if edit @stocking is some(stocking) { stocking.set_plans(plans) } else { @plain = plans.band() }
+  }
 
+  if @lending is some(lending) and edit @stocking is some(stocking) {
     stocking.end_period(lending.usage)
     @plain = stocking.band(lending.usage)
-  } else if has_changed {
-    @retune()
   }
 }
 
@@ -147,7 +147,8 @@ pub fn Store.capacity(self) -> Units { @room?.capacity else max_units }
 fn Store.refit(edit self) {
   if @learner.periods > 0 and edit @room is some(room) {
     usage = @lending?.usage else Usage {}
-    room.refit(@plain, @tuned_for, usage, @costs, min(@learner.periods, @learning.memory))
+    pattern = @everyday?.value else @tuned_for
+    room.refit(@plain, pattern, usage, @costs, min(@learner.periods, @learning.memory))
   }
 }
 
@@ -243,15 +244,24 @@ fn whole(periods: F64) -> Periods { periods.to_int_clamped(0) }
 pub fn Store.is_warming_up(self) -> Bool { @learner.periods < @learning.warm_up }
 
 fn Store.retune(edit self) {
-  @tuned_for = @learner.pattern
+  plans = @new_plans()
   if @lending is some(lending) {
-    stocking = Stocking(plans_for(@tuned_for, @costs), lending.usage)
+    stocking = Stocking(plans, lending.usage)
     @plain = stocking.band(lending.usage)
     @stocking = Box.of(stocking)
   } else {
-    @plain = tune(@tuned_for, @costs)
+    @plain = plans.band()
   }
 }
+
+fn Store.new_plans(edit self) -> Plans {
+  @tuned_for = @learner.pattern
+  @everyday = floods.everyday(@learner, @costs).map(pattern => Box.of(pattern))
+  plans_for(@flows(), @costs)
+}
+
+// What it has learned of the flows that it stocks for.
+fn Store.flows(self) -> read Pattern { @everyday?.value else @learner.pattern }
 
 // The claims are written in terms of these definitions.
 

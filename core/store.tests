@@ -1,4 +1,4 @@
-import ./samples { Dipping, Shape }
+import ./samples { Dipping, Shape, tune }
 
 const costs = Costs { trip: 50.0, holding: 0.1, shortage: 20.0, lead_time: 2 }
 

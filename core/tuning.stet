@@ -50,17 +50,6 @@ pub fn Prices.new(costs: Costs) -> Prices {
 // one that's too high. Widening its variance by this much did best in simulations.
 const overshoot_caution = 1.5
 
-pub fn tune(pattern: Pattern, costs: Costs) -> Band {
-  claim never panics except [drop_is_not_a_number]
-
-  found = Search(pattern, costs)
-  if found.unaided.value <= found.margin.value {
-    found.unaided_plan(pattern).band
-  } else {
-    found.refilled_plan(pattern).band
-  }
-}
-
 // A band that keeps as much of this one's floor as a capacity has room for, with the return level
 // that then costs least. One that was just cut down could end up returning to its ceiling.
 pub fn squeezed(band: Band, capacity: Units, pattern: Pattern, costs: Costs) -> Band {
@@ -97,7 +86,11 @@ pub data Plans {
   overshoot: F64,
 }
 
-// Both of the bands that `tune` chooses between, for a store whose loans may tip the balance.
+// The band that costs least, for a store with no loans to tip the balance.
+pub fn Plans.band(self) -> Band {
+  if @unaided.cost <= @refilled.cost { @unaided.band } else { @refilled.band }
+}
+
 pub fn plans_for(pattern: Pattern, costs: Costs) -> Plans {
   claim never panics except [drop_is_not_a_number]
 

@@ -1,5 +1,5 @@
 import ./flow { Learner }
-import ./samples { Shape, pattern_of }
+import ./samples { Shape, pattern_of, tune }
 
 const usual = Costs { trip: 50.0, holding: 0.1, shortage: 5.0 }
 
