@@ -41,6 +41,16 @@ test "a depot whose opening stock is reported as a deposit is still refilled" {
   expect bill.cost(usual) <= 50_000.0
 }
 
+// These deposits are worth collecting for one trip, so they still count toward the band.
+test "a store that only gains keeps enough for its loans when it returns, and no more" {
+  (apart, units) = each((8, 50), (30, 100))
+  costs = Costs { ..usual, trip: 500.0, shortage: each(15.0, 1000.0), lead_time: each(0, 40) }
+  borrower = Borrower(period => once_in(apart, period, :deposit(units)) + [:lend(1, 0)])
+  bill = bill_of(borrower, costs)
+  expect bill.turned_away == 0
+  expect bill.cost(costs) <= 1.2 * borrower.least_cost(costs)
+}
+
 // What a store is asked for in every period.
 type Everyday = steady | uneven | borrowed | both | wandering | dipping
 
