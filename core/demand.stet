@@ -1,6 +1,7 @@
 // Learns how many units are asked for at each depth in a period. A unit's depth is the level at
 // which a store has to begin the period in order to hand it out.
 
+import ./amount { excess }
 import ./frequency { Frequency }
 import ./ledger { Units, max_units }
 import ./tiers { Span, span_of, tier_of }
@@ -18,6 +19,10 @@ pub fn units_within(level: F64, layers: [Layer]) -> F64 {
   layers.sum(layer => {
     layer.units * (1.0 - (F64(layer.depth) - level) / layer.thickness()).clamp(0.0, 1.0)
   })
+}
+
+pub fn units_beyond(level: F64, layers: [Layer]) -> F64 {
+  excess(layers.sum(layer => layer.units), units_within(level, layers))
 }
 
 // There's a mark for each tier, as far as the deepest that's remembered.

@@ -1,7 +1,7 @@
 // Estimates how many withdrawals a store turns away while it waits for a delivery.
 
 import math { pi }
-import ./amount { Distance }
+import ./amount { Distance, excess }
 import ./flow { Pattern, Powers }
 import ./ledger { max_units }
 import ./walk { Walk }
@@ -48,8 +48,10 @@ pub fn Exposure.new(pattern: Pattern, periods: F64) -> Exposure {
   drop = if periods == 0.0 {
     0.0
   } else {
-    // Waiting longer can't make the drop shallower, though rounding can make it seem to.
-    pattern.fall.mean + max(walk.deepest_drop(periods + 0.5) - walk.deepest_drop(1.5), 0.0)
+    // Waiting longer can't make the drop shallower, though rounding can make it seem to. Nor can it
+    // be more than all the falls, though a walk whose variance comes from rises would make it so.
+    later = max(walk.deepest_drop(periods + 0.5) - walk.deepest_drop(1.5), 0.0)
+    pattern.fall.mean + min(later, excess(periods * pattern.fall.mean, pattern.fall.mean))
   }
 
   fall_variance = max(pattern.fall.square - pattern.fall.mean * pattern.fall.mean, 0.0)

@@ -6,7 +6,7 @@
 import random
 import ./amount { excess }
 import ./band { Band }
-import ./demand { Layer, units_within }
+import ./demand { Layer, units_beyond }
 import ./dips { Dip }
 import ./flow { Pattern, Powers }
 import ./ladder { Curve, curve_of, rungs }
@@ -134,10 +134,6 @@ fn depth_at(dips: [Dip], chance: F64) -> F64 {
 // The units in the layers that have any with at least this chance.
 fn units_at(layers: [Layer], chance: F64) -> F64 {
   layers.sum(layer => if layer.chance >= chance { layer.units / layer.chance } else { 0.0 })
-}
-
-fn units_beyond(level: F64, layers: [Layer]) -> F64 {
-  excess(layers.sum(layer => layer.units), units_within(level, layers))
 }
 
 // A function's values at evenly spaced levels, from 0 to at least a capacity.

@@ -2,7 +2,7 @@
 
 import ./amount { Distance, excess }
 import ./band { Band }
-import ./demand { units_within }
+import ./demand { units_beyond, units_within }
 import ./lending { Usage }
 import ./levels { Missing }
 import ./search { Lowest }
@@ -103,8 +103,9 @@ fn Pricing.lacking(self, cover: F64) -> F64 {
   load = min(max(full - units_within(full, @usage.lent), 0.0), @plan.headroom())
 
   levels = @plan.levels.raised(cover)
-  @plans.shortage * levels.missing(@usage.asked).units
-    + @cost_of_flows(levels.missing(@usage.withdrawn), load)
+  at_rest = units_beyond(F64(@plan.band.return_level) + cover, @usage.asked)
+  loans = (1.0 - @plan.resting) * levels.missing(@usage.asked).units + @plan.resting * at_rest
+  @plans.shortage * loans + @cost_of_flows(levels.missing(@usage.withdrawn), load)
 }
 
 // The cost of the withdrawals that are turned away, and of returning what the store gains in loads

@@ -68,9 +68,9 @@ pub fn squeezed(band: Band, capacity: Units, pattern: Pattern, costs: Costs) -> 
   Band(cut.floor, min(cut.floor + units_of(best.at), cut.return_level), cut.ceiling)
 }
 
-// A band, its net flow's cost per period, and the levels that it keeps a
-// store at.
-pub data Plan { band: Band, cost: F64, levels: Levels }
+// A band, its net flow's cost per period, and the levels that it keeps a store at. It spends the
+// `resting` part of its periods at its return level instead, because nothing has moved it yet.
+pub data Plan { band: Band, cost: F64, levels: Levels, resting: F64 = 0.0 }
 
 pub fn Plan.headroom(self) -> F64 { F64(@band.ceiling - @band.return_level) }
 
@@ -95,9 +95,11 @@ pub fn plans_for(pattern: Pattern, costs: Costs) -> Plans {
   claim never panics except [drop_is_not_a_number]
 
   found = Search(pattern, costs)
+  (unaided, refilled) = (found.unaided_plan(pattern), found.refilled_plan(pattern))
+  topped_up = found.topped_up(unaided)
   Plans {
-    unaided: found.unaided_plan(pattern),
-    refilled: found.refilled_plan(pattern),
+    unaided,
+    refilled: if topped_up.cost < refilled.cost { topped_up } else { refilled },
     trip: found.model.trip,
     holding: found.model.holding,
     shortage: found.model.shortage,
@@ -142,7 +144,16 @@ fn Search.unaided_plan(self, pattern: Pattern) -> Plan {
     band: band_of(0.0, cover + @unaided.at, @model.headroom),
     cost: @unaided.value,
     levels: @model.levels_without_refills(@unaided.at).raised(cover),
+    resting: resting(@model.without_refills(@unaided.at).trips, pattern),
   }
+}
+
+// The part of its periods that a store spends where a return left it, waiting for its next flow.
+fn resting(returns: F64, pattern: Pattern) -> F64 {
+  // This is the chance that a period has a net flow, if they're all of one size.
+  mean = pattern.rise.mean + pattern.fall.mean
+  moves = mean * mean / (pattern.rise.square + pattern.fall.square)
+  if moves > 0.0 { min(returns * excess(1.0, moves) / moves, 1.0) } else { 0.0 }
 }
 
 fn Search.refilled_plan(self, pattern: Pattern) -> Plan {
@@ -156,6 +167,17 @@ fn Search.refilled_plan(self, pattern: Pattern) -> Plan {
     band: band_of(cover + floor, rise.at, @model.headroom),
     cost: @margin.value,
     levels: @model.levels_with_refills(floor, rise.at).raised(cover),
+  }
+}
+
+// The unaided plan, with a refill for each time that it would have run dry. For a store that seldom
+// falls, that's the cheaper way to keep a floor under its loans.
+fn Search.topped_up(self, unaided: Plan) -> Plan {
+  refills = @model.without_refills(@unaided.at).turned_away / @model.undershoot
+  Plan {
+    ..unaided,
+    cost: unaided.cost + @model.trip * refills,
+    levels: Levels { ..unaided.levels, sinking: @model.waiting },
   }
 }
 
