@@ -41,6 +41,15 @@ test "a depot whose opening stock is reported as a deposit is still refilled" {
   expect bill.cost(usual) <= 50_000.0
 }
 
+// The band that it had before costs 20,114.
+test "a depot goes on being refilled after one very large order" {
+  order = each(20_010, 100_010)
+  depot = Borrower(period => [:withdraw(if period == 600 { order } else { 10 })], periods: 2000)
+  bill = bill_of(Borrower { ..depot, unpaid: 600 }, usual)
+  expect bill.turned_away <= 200
+  expect bill.cost(usual) <= 60_000.0
+}
+
 // These deposits are worth collecting for one trip, so they still count toward the band.
 test "a store that only gains keeps enough for its loans when it returns, and no more" {
   (apart, units) = each((8, 50), (30, 100))
