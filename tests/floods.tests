@@ -124,3 +124,16 @@ test "no rare deposit makes a store pay far more than the best fixed band" (sett
   (borrower, costs) = (setting.borrower(units => :deposit(units)), setting.costs())
   expect bill_of(borrower, costs).cost(costs) <= 2.5 * (borrower.least_cost(costs) + costs.trip)
 }
+
+// A rare withdrawal may be turned away itself, and may empty the store until a refill comes. A
+// period's everyday customers ask for no more than 20 units, and up to 2% of that may be cheaper to
+// turn away.
+test "no rare withdrawal makes a store go on turning its everyday customers away" (
+  setting: Setting,
+) {
+  set_time_limit(120s)
+  rare = setting.rare_flows()[200 - setting.lead_time..]
+  excused = rare.sum() + 20 * (setting.lead_time + 1) * rare.count(units => units > 0)
+  bill = bill_of(setting.borrower(units => :withdraw(units)), setting.costs())
+  expect bill.turned_away - excused <= 400
+}
