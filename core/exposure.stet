@@ -48,10 +48,12 @@ pub fn Exposure.new(pattern: Pattern, periods: F64) -> Exposure {
   drop = if periods == 0.0 {
     0.0
   } else {
-    // Waiting longer can't make the drop shallower, though rounding can make it seem to. Nor can it
-    // be more than all the falls, though a walk whose variance comes from rises would make it so.
+    // Waiting longer can't make the drop shallower, though rounding can make it seem to.
     later = max(walk.deepest_drop(periods + 0.5) - walk.deepest_drop(1.5), 0.0)
-    pattern.fall.mean + min(later, excess(periods * pattern.fall.mean, pattern.fall.mean))
+
+    // A walk whose variance comes from rises would go far deeper than the falls can take it.
+    falls = periods * pattern.fall.mean + (periods * pattern.fall.square).sqrt()
+    pattern.fall.mean + min(later, excess(falls, pattern.fall.mean))
   }
 
   fall_variance = max(pattern.fall.square - pattern.fall.mean * pattern.fall.mean, 0.0)

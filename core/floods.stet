@@ -1,26 +1,86 @@
 // Sets a store's floods apart from its everyday flows. A flood is a period whose net flow is far
 // larger than most.
 //
-// The tuner takes the level as a random walk, whose every rise could as well have been a fall. One
-// flood can make nearly all of that walk's variance, and the band then suits a store that doesn't
-// exist.
+// The tuner takes the level as a random walk, in which all periods are alike and a rise could as
+// well have been a fall. One flood can make nearly all of that walk's variance, and the band then
+// suits neither the flood nor the other periods.
 
 import ./flow { Average, Learner, Pattern, Powers }
+import ./lending { Usage }
 import ./sizes { Mark }
-import ./tuning { Costs }
+import ./stocking
+import ./tuning { Costs, Plans, plans_for }
 
 // A flood is over this many times as large as the flows that it's set apart from.
 const large = 4.0
 
-// By the rule of Miller and Orr, a deposit overflows even a band that's tuned for it if holding it
-// until the next would cost this many trips.
-const overflowing = 6.0
+pub type Floods {
+  // The store's pattern, without the floods that it doesn't stock for.
+  pub readonly stocked_for: Pattern,
+}
 
-// The store's pattern with its floods of deposits left out, or none if it has had none.
-pub fn everyday(learner: Learner, costs: Costs) -> Pattern? {
-  fall = learner.pattern.fall
-  flood = try first_overflow(learner, fall, costs)
-  pattern_of(flood.smaller, fall, learner)
+// The plans for a store, and its floods if it has any.
+pub data Planned { plans: Plans, floods: Floods? }
+
+// Floods of deposits are always left out. Those of withdrawals are, if that's cheaper.
+pub fn plan(learner: Learner, costs: Costs, usage: Usage) -> Planned {
+  cuts = cuts_of(learner, costs, usage)
+  if cuts[0].chance == 0.0 and first_overflow(learner, learner.pattern.fall, costs) is none {
+    return Planned { plans: plans_for(learner.pattern, costs), floods: none }
+  }
+
+  // Stock for loans mustn't pass for a cheap way to meet a flood.
+  loans = Usage { ..usage, withdrawn: [], regardless: [] }
+  choices = cuts.map(cut => Choice(learner, cut, costs))
+  best = choices.min_by(choice => choice.cost(loans)) else panic("there's always a cut")
+  Planned { plans: best.plans, floods: Floods { stocked_for: best.pattern } }
+}
+
+// The sizes from which withdrawals might be left out, from the smallest up. One that no withdrawal
+// reaches leaves them all in.
+fn cuts_of(learner: Learner, costs: Costs, usage: Usage) -> List<Mark> {
+  claim not result.is_empty()
+
+  var cuts = List<Mark>()
+  for mark in learner.falls.marks {
+    // A floor for loans comes with one for every withdrawal that's left in, however small.
+    is_costly = overflows(mark, costs) or not usage.asked.is_empty()
+    if not (is_costly and stands_out(mark, usual_size(mark.smaller), learner)) { continue }
+
+    // Each cut has to be tuned for, so one that's nearly the same as the last is passed over.
+    if cuts.is_empty() or mark.chance < 0.9 * cuts[cuts.size - 1].chance { cuts.push(mark) }
+
+    // At best, a unit that's held for such floods is used by each one.
+    if mark.chance * (costs.shortage + costs.trip / mark.size) < costs.holding { return cuts }
+  }
+
+  cuts + [Mark { size: F64.infinity(), smaller: learner.pattern.fall }]
+}
+
+// The plans for the withdrawals under a cut.
+type Choice { cut: Mark, pattern: Pattern, plans: Plans }
+
+fn Choice.new(learner: Learner, cut: Mark, costs: Costs) -> Choice {
+  pattern = pattern_under(cut, learner, costs)
+  var plans = plans_for(pattern, costs)
+
+  // Each flood empties the store, so any floor then takes a refill.
+  plans.refilled.cost += plans.trip * cut.chance
+  Choice { cut, pattern, plans }
+}
+
+fn Choice.cost(self, usage: Usage) -> F64 {
+  stocking.least_cost(@plans, usage) + @plans.shortage * @cut.reaching.mean
+}
+
+// What the store would have learned from just the withdrawals under a cut, and the deposits that it
+// would then keep.
+fn pattern_under(cut: Mark, learner: Learner, costs: Costs) -> Pattern {
+  fall = cut.smaller
+  rise = first_overflow(learner, fall, costs)?.smaller else learner.pattern.rise
+  mean = rise.mean - fall.mean
+  net = Average { mean, variance: max(rise.square + fall.square - mean * mean, 0.0) }
+  Pattern { net, rise, fall, dips: learner.pattern.dips }
 }
 
 // The smallest deposit that would just be returned, by a store that stocks for these withdrawals.
@@ -30,9 +90,14 @@ fn first_overflow(learner: Learner, fall: Powers, costs: Costs) -> Mark? {
   learner.rises.marks.first_where(mark => {
     // Deposits that come sooner than a refill could may be what the store lives on.
     used = if mark.chance * wait > 1.0 { wait * fall.mean } else { 0.0 }
-    stands_out(mark, max(usual_size(fall), used), learner)
-      and mark.size / overflowing / mark.chance > costs.trip / costs.holding
+    overflows(mark, costs) and stands_out(mark, max(usual_size(fall), used), learner)
   })
+}
+
+// By the rule of Miller and Orr, a flow is wider than even a band that's tuned for it if holding
+// its units until the next would cost six trips.
+fn overflows(mark: Mark, costs: Costs) -> Bool {
+  mark.size / mark.chance > 6.0 * (costs.trip / costs.holding)
 }
 
 // Whether a size is large beside another, and beside the net flow of most periods.
@@ -44,11 +109,4 @@ fn stands_out(mark: Mark, beside: F64, learner: Learner) -> Bool {
 // The size of the flow that a unit usually comes in.
 fn usual_size(side: Powers) -> F64 {
   if side.mean > 0.0 { side.square / side.mean } else { 0.0 }
-}
-
-// What the store would have learned if its net flow had had only these two sides.
-fn pattern_of(rise: Powers, fall: Powers, learner: Learner) -> Pattern {
-  mean = rise.mean - fall.mean
-  net = Average { mean, variance: max(rise.square + fall.square - mean * mean, 0.0) }
-  Pattern { net, rise, fall, dips: learner.pattern.dips }
 }

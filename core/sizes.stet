@@ -4,7 +4,7 @@ import ./amount { Fraction }
 import ./flow { NetFlow, Powers }
 
 // A size that flows have had, and what's known of those on each side of it. Sizes between two
-// powers of two share a mark, at the largest of them.
+// powers of two share a mark, at the smallest of them.
 pub data Mark {
   size: F64,
   // The chance that a period's flow reaches the mark.
@@ -42,14 +42,14 @@ pub fn Sizes.add(edit self, size: NetFlow, weight: Fraction, earlier: Powers) {
 
 // The chance that a period's flow is about this large, or larger.
 pub fn Sizes.chance_of(self, size: F64) -> F64 {
-  @marks.first_where(mark => mark.size >= size)?.chance else 0.0
+  @marks.first_where(mark => grade(mark.size) >= grade(size))?.chance else 0.0
 }
 
 // Makes sure that there's a mark for this size.
 fn Sizes.mark(edit self, size: F64, earlier: Powers) {
   at = @marks.partition_point(mark => grade(mark.size) < grade(size))
   if edit @marks.get(at) is some(near) and grade(near.size) == grade(size) {
-    near.size = max(near.size, size)
+    near.size = min(near.size, size)
     return
   }
 

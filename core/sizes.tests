@@ -10,14 +10,16 @@ fn falls_after(flows: [Int], memory: Int) -> Sizes {
   learner.falls
 }
 
-test "each mark splits the flows at a power of two, in whatever order they came" (units: List<u8>) {
+test "each mark splits the flows at its size, in whatever order they came" (units: List<u8>) {
   flows = units.map(each => Int(each))
   marks = falls_after(flows, flows.size + 2).marks
-  expect flows.all(flow => flow == 0 or marks.any(mark => flow <= Int(mark.size) < 2 * flow))
+  expect flows.all(
+    flow => flow == 0 or marks.any(mark => Int(mark.size) <= flow < 2 * Int(mark.size))
+  )
 
   count = F64(flows.size)
   for mark in marks {
-    line = 1 << (Int(mark.size).bit_width() - 1)
+    line = Int(mark.size)
     (smaller, reaching) = (flows.filter(flow => flow < line), flows.filter(flow => flow >= line))
     expect mark.chance.is_near(F64(reaching.size) / count, 1e-9)
     expect mark.smaller.square.is_near(F64(smaller.sum(flow => flow * flow)) / count, 1e-6)

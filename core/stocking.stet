@@ -52,6 +52,11 @@ fn Stocking.standing(self, usage: Usage) -> Choice {
   :refilled(excess(cover + @tied_up, usage.tied_up))
 }
 
+// What a store pays per period with the best choice.
+pub fn least_cost(plans: Plans, usage: Usage) -> F64 {
+  cost_of(best_choice(plans, usage), plans, usage)
+}
+
 fn best_choice(plans: Plans, usage: Usage) -> Choice {
   refilled = Choice.refilled(Pricing { plan: plans.refilled, plans, usage }.best_cover())
   is_cheaper = cost_of(refilled, plans, usage) < cost_of(:unaided, plans, usage)

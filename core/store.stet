@@ -3,7 +3,7 @@
 import ./band { Band }
 import ./cycle { Cycle }
 import ./exposure { shortfall_with_dips }
-import ./floods
+import ./floods { Floods }
 import ./flow { Learner, Memory, Pattern }
 import ./ledger { Loan, LoanId, Place, Units, max_units }
 import ./lending { Lending, Usage }
@@ -13,7 +13,7 @@ import ./rhythm { CycleLength, Rhythm }
 import ./room { Room }
 import ./stocking { Stocking }
 import ./stretch { Stretch }
-import ./tuning { Cost, Costs, Periods, Plans, plans_for }
+import ./tuning { Cost, Costs, Periods, Plans }
 
 pub data Learning {
   // About how many periods are remembered. Fewer follow a change sooner, and more are steadier.
@@ -33,11 +33,11 @@ pub type Store {
   pub readonly band: Band,
   pub routes: Map<Place, Route>,
   learning: Learning,
-  // The band that it would have with no cycle and no capacity, and what that was tuned for.
+  // The band that it would have with no cycle and no capacity, and what it had learned by then.
   plain: Band,
   tuned_for: Pattern = Pattern {},
-  // The same without its floods, if it has any.
-  everyday: Box<Pattern>? = none,
+  // This is none unless it had had a flood by then.
+  floods: Box<Floods>? = none,
   // These are none until the first loan, and until its period has ended. They're boxed because a
   // larger store makes every deposit and withdrawal slower.
   lending: Box<Lending>? = none,
@@ -147,7 +147,7 @@ pub fn Store.capacity(self) -> Units { @room?.capacity else max_units }
 fn Store.refit(edit self) {
   if @learner.periods > 0 and edit @room is some(room) {
     usage = @lending?.usage else Usage {}
-    pattern = @everyday?.value else @tuned_for
+    pattern = @floods?.stocked_for else @tuned_for
     room.refit(@plain, pattern, usage, @costs, min(@learner.periods, @learning.memory))
   }
 }
@@ -256,12 +256,10 @@ fn Store.retune(edit self) {
 
 fn Store.new_plans(edit self) -> Plans {
   @tuned_for = @learner.pattern
-  @everyday = floods.everyday(@learner, @costs).map(pattern => Box.of(pattern))
-  plans_for(@flows(), @costs)
+  planned = floods.plan(@learner, @costs, @lending?.usage else Usage {})
+  @floods = planned.floods.map(found => Box.of(found))
+  planned.plans
 }
-
-// What it has learned of the flows that it stocks for.
-fn Store.flows(self) -> read Pattern { @everyday?.value else @learner.pattern }
 
 // The claims are written in terms of these definitions.
 
