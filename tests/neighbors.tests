@@ -7,11 +7,10 @@ pub type Call = lend(Int) | withdraw(Int) | deposit(Int)
 
 pub data Neighbor { costs: Costs, history: List<List<Call>>, capacity: Units? = none }
 
-const periods = 1200
 const unpaid = 200
 
 // Periods are numbered from 1.
-pub fn Neighbor.new(costs: Costs, calls: fn(Int) -> List<Call>) -> Neighbor {
+pub fn Neighbor.new(costs: Costs, calls: fn(Int) -> List<Call>, periods: Size = 1200) -> Neighbor {
   Neighbor { costs, history: List.filled_by(periods, at => calls(at + 1)) }
 }
 
@@ -30,7 +29,7 @@ pub fn run_both(first: Neighbor, second: Neighbor, route: Route?) -> Joint {
   if route is some(open) { network.connect(:store(1), :store(2), open) }
 
   var arriving = Map<Int, List<ShipmentId>>()
-  for now in 0..periods {
+  for now in 0..first.history.size {
     if now == unpaid { joint = Joint { pairs: joint.pairs } }
     for place, store in stores {
       missing = turned_away(edit network, place, store.history[now])

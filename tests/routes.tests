@@ -15,3 +15,26 @@ test "a store with a capacity is paired only by a route that its load can pay fo
   cheap = run_both(sender, receiver, Route { cost: 100.0 })
   expect not cheap.pairs.is_empty() and cheap.cost <= 200_000.0
 }
+
+type Flow = Int where 1 <= it <= 200
+type LeadTime = Int where 0 <= it <= 12
+type Price = Int where 0 <= it <= 10_000
+
+// A unit that's withdrawn is gone, so it prevents one shortage at most.
+test "no pair's route costs more than both trips and a shortage for each unit of its load" (
+  gain: Flow,
+  drain: Flow,
+  capacity: u8?,
+  lead_time: LeadTime,
+  price: Price,
+  route_wait: LeadTime,
+) {
+  set_time_limit(120s)
+  sender = Neighbor(usual, _ => [:deposit(gain)], periods: 40)
+  var receiver = Neighbor(Costs { ..usual, lead_time }, _ => [:withdraw(drain)], periods: 40)
+  receiver.capacity = capacity.map(units => Int(units))
+  route = Route { cost: F64(price), lead_time: route_wait }
+  for load in run_both(sender, receiver, route).pairs {
+    expect route.cost < 2.0 * usual.trip + usual.shortage * F64(load)
+  }
+}
