@@ -49,8 +49,8 @@ pub fn Pair.saving(self, units: Units) -> F64 {
   }
 
   // The risks are estimates, and rounding mustn't make a wait that's no shorter look safer.
-  var risk = if wait >= pool_wait { max(risk_of_wait, risk_by_pool) } else { risk_of_wait }
-  if @pool.delay > 0 or start + units < receiver.band.floor { risk = max(risk, @risk_with(units)) }
+  least_risk = if wait >= pool_wait { max(risk_of_wait, risk_by_pool) } else { risk_of_wait }
+  risk = max(least_risk, @risk_with(units))
 
   // The risks are compared in units, since the cost of each might overflow.
   shortage = receiver.costs.shortage
@@ -73,14 +73,14 @@ fn Pair.pool_wait(self) -> F64 { F64(@pool.delay) + @refill_wait() }
 fn Pair.risk_with(self, units: Units) -> F64 {
   End { store, expected } = @receiver
   wait = F64(@route.lead_time)
+  alone = store.shortfall_with_load(expected, units, wait, @refill_wait())
+  if @pool.delay == 0 { return alone }
+
   lack = max(store.band.floor - expected - units, 0)
   part = if @pool.has_rival { min(@pool.part, lack) } else { @pool.part }
 
   // The pool's part can't help until it has had time to arrive.
-  max(
-    store.shortfall_with_load(expected, units, wait, @refill_wait()),
-    store.shortfall_with_load(expected, units + part, wait, @pool_wait()),
-  )
+  max(alone, store.shortfall_with_load(expected, units + part, wait, @pool_wait()))
 }
 
 // Whether the receiver will be back under its floor by the time that the pool can refill it. It
