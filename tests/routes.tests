@@ -16,6 +16,20 @@ test "a store with a capacity is paired only by a route that its load can pay fo
   expect not cheap.pairs.is_empty() and cheap.cost <= 200_000.0
 }
 
+test "a pair leaves its sender the stock that it needs for the next period" {
+  costs = Costs { ..usual, shortage: 100.0 }
+  route = Route { cost: 20.0, lead_time: 1 }
+  receiver = Neighbor(costs, _ => [:withdraw(50)])
+  dipping = Neighbor(costs, _ => [:withdraw(300), :deposit(310)])
+  paired = run_both(dipping, receiver, route)
+  expect paired.turned_away == 0
+  expect paired.cost <= 1.05 * run_both(dipping, receiver, none).cost
+
+  gaining = Neighbor(costs, _ => [:deposit(10)])
+  used = run_both(gaining, receiver, route)
+  expect not used.pairs.is_empty() and used.cost < run_both(gaining, receiver, none).cost
+}
+
 type Flow = Int where 1 <= it <= 200
 type LeadTime = Int where 0 <= it <= 12
 type Price = Int where 0 <= it <= 10_000
