@@ -1,7 +1,7 @@
 // Rule 6 of NOTES.md with an ample pool, judged by what two stores pay over a long run.
 
 import reserve { Costs, Route }
-import ./neighbors { Neighbor, run_both }
+import ./neighbors { Call, Neighbor, run_both }
 
 const usual = Costs { trip: 60.0, holding: 0.1, shortage: 15.0, lead_time: 2 }
 
@@ -51,4 +51,48 @@ test "no pair's route costs more than both trips and a shortage for each unit of
   for load in run_both(sender, receiver, route).pairs {
     expect route.cost < 2.0 * usual.trip + usual.shortage * F64(load)
   }
+}
+
+// A store that gains 10 in a period, and what else it's asked for.
+type Sender = gaining | dipping | dipping_seldom | lending | lending_seldom | drawn_on
+
+fn Sender.calls(self, period: Int) -> List<Call> {
+  is_due = period * period * period % 1013 % 25 == 0
+  match self {
+    :gaining => [:deposit(10)]
+    :dipping => [:withdraw(300), :deposit(310)]
+    :dipping_seldom => if is_due { [:withdraw(300), :deposit(310)] } else { [:deposit(10)] }
+    :lending => [:lend(300), :deposit(10)]
+    :lending_seldom => [:lend(if is_due { 300 } else { 0 }), :deposit(10)]
+    :drawn_on => if period % 7 == 0 { [:withdraw(230)] } else { [:deposit(50)] }
+  }
+}
+
+type Wait = Int where 0 <= it <= 5
+type Shortage = Int where 10 <= it <= 200
+
+// A pair also moves the two stores' later trips and dips about, which its price can't foresee.
+test "no cheap route makes two stores pay clearly more than they would without it" (
+  flows: Sender,
+  drain: Flow,
+  shortage: Shortage,
+  lead_time: Wait,
+  price: u8,
+  route_wait: Wait,
+) {
+  set_time_limit(120s)
+  costs = Costs { ..usual, shortage: F64(shortage), lead_time }
+  sender = Neighbor(costs, period => flows.calls(period))
+  receiver = Neighbor(costs, _ => [:withdraw(drain)])
+  route = Route { cost: F64(price), lead_time: route_wait }
+  expect run_both(sender, receiver, route).cost <= 1.1 * run_both(sender, receiver, none).cost
+}
+
+// Its band counts on its having 400, 200 or nothing, so a load of 110 would leave it to run dry.
+test "a pair doesn't leave its receiver inside its band with too little for the next period" {
+  costs = Costs { ..usual, shortage: 100.0, lead_time: 0 }
+  sender = Neighbor(Costs { ..costs, trip: 300.0 }, _ => [:deposit(2)])
+  var receiver = Neighbor(costs, _ => [:withdraw(200)])
+  receiver.capacity = 400
+  expect run_both(sender, receiver, Route { cost: 100.0 }).turned_away == 0
 }
