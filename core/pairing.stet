@@ -1,5 +1,6 @@
 // Prices a transfer straight from a full store to a low one, against each going to the pool.
 
+import ./amount { excess }
 import ./ledger { Units }
 import ./rules { beats_pool, trip_spared }
 import ./store { Route, Store }
@@ -91,20 +92,40 @@ fn Pair.runs_low(self, units: Units) -> Bool {
   delay > 0 and F64(expected + units - store.band.floor) < store.drain(delay) * F64(delay)
 }
 
-// What else a pair costs while the pool is short. Its load is held for the whole delay or until
-// it's used up, and a sender that's left under its return level may run dry itself.
+// What else a pair costs. Its load is held while a short pool would have sent nothing, and either
+// store may run dry for being left under its return level.
 fn Pair.side_costs(self, units: Units) -> F64 {
-  if @pool.delay == 0 { return 0.0 }
+  @receiver.store.costs.holding * @held(F64(units))
+    + @sender.store.costs.shortage * @senders_loss(units)
+    + @receiver.store.costs.shortage * @receivers_loss(units)
+}
 
-  var cost = @receiver.store.costs.holding * @held(F64(units))
+// The sender is left inside its band, so it can't ask for a refill until a period has ended. With
+// no floor it never does, and is at risk until its own flows have moved it as far.
+fn Pair.senders_loss(self, units: Units) -> F64 {
   End { store, expected } = @sender
-  if expected - units < store.band.return_level {
-    wait = F64(@pool.delay) + F64(store.costs.lead_time)
-    added = store.shortfall(expected - units, wait) - store.shortfall(store.band.return_level, wait)
-    cost += store.costs.shortage * added
+  level = expected - units
+  var wait = F64(max(@pool.delay, 1)) + F64(store.costs.lead_time)
+  if store.band.floor == 0 {
+    wait = max(wait, store.periods_to_move(F64(store.band.return_level - level)))
   }
 
-  cost
+  loss_at(store, level, wait)
+}
+
+// A receiver that's left inside its band goes a period longer before the pool can refill it.
+fn Pair.receivers_loss(self, units: Units) -> F64 {
+  End { store, expected } = @receiver
+  level = expected + units
+  if @pool.delay > 0 or level < store.band.floor { return 0.0 }
+
+  excess(loss_at(store, level, @refill_wait() + 1.0), loss_at(store, level, @refill_wait()))
+}
+
+// The units that a store turns away in a wait, for starting at this level and not its return level.
+fn loss_at(store: Store, level: Int, wait: F64) -> F64 {
+  if level >= store.band.return_level { return 0.0 }
+  store.shortfall(level, wait) - store.shortfall(store.band.return_level, wait)
 }
 
 // The units times periods for which a load is held during the pool's delay. It's drawn on once it

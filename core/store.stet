@@ -233,6 +233,14 @@ pub fn Store.drain(self, periods: Periods) -> F64 {
   max(-@learner.pattern.net.mean, 0.0)
 }
 
+// About how long its net flow takes to move it this far, either way. That's taken to be no longer
+// than it has been watched.
+pub fn Store.periods_to_move(self, units: F64) -> F64 {
+  net = @learner.pattern.net
+  pace = max(net.mean.abs() / units, net.variance / units / units)
+  if pace * F64(@learner.periods) > 1.0 { 1.0 / pace } else { F64(@learner.periods) }
+}
+
 fn Store.known_rhythm(self) -> read Rhythm? {
   cycle = try @cycle
   cycle.known_rhythm()
