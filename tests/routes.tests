@@ -96,3 +96,14 @@ test "a pair doesn't leave its receiver inside its band with too little for the 
   receiver.capacity = 400
   expect run_both(sender, receiver, Route { cost: 100.0 }).turned_away == 0
 }
+
+// The receiver's refills are in time for its withdrawals of 50, so a route could only spare trips.
+test "a dear route isn't used just because its receiver has once had a huge flow" {
+  costs = Costs { ..usual, shortage: 100.0 }
+  flood = each(Call.deposit(50_000), :withdraw(50_000))
+  sender = Neighbor(costs, _ => [:deposit(50)])
+  var receiver = Neighbor(costs, period => if period == 300 { [flood] } else { [:withdraw(50)] })
+  receiver.capacity = each(none, 250)
+  paired = run_both(sender, receiver, Route { cost: 2000.0 })
+  expect paired.cost <= 1.05 * run_both(sender, receiver, none).cost
+}
