@@ -81,12 +81,19 @@ pub fn Exposure.shortfall(self, level: F64) -> F64 {
   max(lack, 0.0) + scale * (-lack.abs() / scale).exp().log1p()
 }
 
-// The same, counting the deepest dip that's likely to come during the wait.
-pub fn shortfall_with_dips(pattern: Pattern, periods: F64, level: F64) -> F64 {
+// The same, counting the deepest dip that's likely to come during the wait, and any drop `besides`
+// the pattern's own.
+pub fn shortfall_with_dips(
+  pattern: Pattern,
+  periods: F64,
+  level: F64,
+  besides: Exposure = Exposure { mean: 0.0, variance: 0.0 },
+) -> F64 {
   // What takes no time arrives before anything more is asked for.
   if periods == 0.0 { return 0.0 }
 
-  exposure = Exposure(pattern, periods)
+  own = Exposure(pattern, periods)
+  exposure = Exposure { mean: own.mean + besides.mean, variance: own.variance + besides.variance }
   dips = pattern.dips.deepest_in(periods)
   dips.sum(dip => dip.chance * exposure.shortfall(level - dip.depth))
 }

@@ -5,6 +5,8 @@
 // well have been a fall. One flood can make nearly all of that walk's variance, and the band then
 // suits neither the flood nor the other periods.
 
+import ./amount { excess }
+import ./exposure { Exposure, shortfall_with_dips }
 import ./flow { Average, Learner, Pattern, Powers }
 import ./lending { Usage }
 import ./sizes { Mark }
@@ -17,6 +19,24 @@ const large = 4.0
 pub type Floods {
   // The store's pattern, without the floods that it doesn't stock for.
   pub readonly stocked_for: Pattern,
+  // The same without any, and the floods of withdrawals that it leaves out.
+  everyday: Pattern,
+  withdrawals: Mark,
+}
+
+// The units that are expected to be turned away in a wait that begins at this level. Most waits
+// have no flood, so those that do are counted apart.
+pub fn Floods.shortfall(self, periods: F64, level: F64) -> F64 {
+  calm = shortfall_with_dips(@everyday, periods, level)
+  chance = 1.0 - (1.0 - @withdrawals.chance).pow(periods)
+  if not (chance > 0.0) { return calm }
+
+  // These are for all the floods of a wait that has any.
+  one = @withdrawals.reaching
+  mean = periods * one.mean / chance
+  square = periods * (one.square + (periods - 1.0) * one.mean * one.mean) / chance
+  floods = Exposure { mean, variance: excess(square, mean * mean) }
+  (1.0 - chance) * calm + chance * shortfall_with_dips(@everyday, periods, level, floods)
 }
 
 // The plans for a store, and its floods if it has any.
@@ -33,7 +53,8 @@ pub fn plan(learner: Learner, costs: Costs, usage: Usage) -> Planned {
   loans = Usage { ..usage, withdrawn: [], regardless: [] }
   choices = cuts.map(cut => Choice(learner, cut, costs))
   best = choices.min_by(choice => choice.cost(loans)) else panic("there's always a cut")
-  Planned { plans: best.plans, floods: Floods { stocked_for: best.pattern } }
+  floods = Floods { stocked_for: best.pattern, everyday: choices[0].pattern, withdrawals: cuts[0] }
+  Planned { plans: best.plans, floods }
 }
 
 // The sizes from which withdrawals might be left out, from the smallest up. One that no withdrawal

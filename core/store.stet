@@ -4,7 +4,7 @@ import ./band { Band }
 import ./cycle { Cycle }
 import ./exposure { shortfall_with_dips }
 import ./floods { Floods }
-import ./flow { Learner, Memory, Pattern }
+import ./flow { Average, Learner, Memory, Pattern }
 import ./ledger { Loan, LoanId, Place, Units, max_units }
 import ./lending { Lending, Usage }
 import ./levels { Levels }
@@ -208,6 +208,7 @@ fn Store.flow_shortfall(self, level: Int, periods: F64) -> F64 {
     return rhythm.expected(whole(periods), stretch => stretch.flow_shortfall(F64(level)))
   }
 
+  if @floods is some(found) { return found.shortfall(periods, F64(level)) }
   shortfall_with_dips(@learner.pattern, periods, F64(level))
 }
 
@@ -219,7 +220,7 @@ fn Store.loan_shortfall(self, level: Int, periods: F64) -> F64 {
   }
 
   usage = lending.usage
-  levels = Levels.during_wait(F64(level) - usage.tied_up, @learner.pattern.net, periods)
+  levels = Levels.during_wait(F64(level) - usage.tied_up, @net(), periods)
   withdrawals = levels.missing(usage.withdrawn).units - levels.missing(usage.regardless).units
   periods * (levels.missing(usage.asked).units + max(withdrawals, 0.0))
 }
@@ -230,16 +231,19 @@ pub fn Store.drain(self, periods: Periods) -> F64 {
     return max(-rhythm.expected(periods, stretch => stretch.net) / F64(periods), 0.0)
   }
 
-  max(-@learner.pattern.net.mean, 0.0)
+  max(-@net().mean, 0.0)
 }
 
 // About how long its net flow takes to move it this far, either way. That's taken to be no longer
 // than it has been watched.
 pub fn Store.periods_to_move(self, units: F64) -> F64 {
-  net = @learner.pattern.net
+  net = @net()
   pace = max(net.mean.abs() / units, net.variance / units / units)
   if pace * F64(@learner.periods) > 1.0 { 1.0 / pace } else { F64(@learner.periods) }
 }
+
+// Its net flow, without any floods that it doesn't stock for.
+fn Store.net(self) -> Average { @floods?.stocked_for.net else @learner.pattern.net }
 
 fn Store.known_rhythm(self) -> read Rhythm? {
   cycle = try @cycle
