@@ -41,6 +41,13 @@ test "a depot whose opening stock is reported as a deposit is still refilled" {
   expect bill.cost(usual) <= 50_000.0
 }
 
+// A refill's units would cost 20 each to hold on their way, and so never pay.
+test "a store that's too far to refill keeps what it can use of a rare large deposit" {
+  costs = Costs { ..usual, lead_time: 200 }
+  borrower = Borrower(period => [Call.withdraw(10)] + once_in(30, period, :deposit(50_000)))
+  expect bill_of(borrower, costs).cost(costs) <= 1.3 * borrower.least_cost(costs)
+}
+
 // The band that it had before costs 20,114.
 test "a depot goes on being refilled after one very large order" {
   order = each(20_010, 100_010)
