@@ -11,7 +11,7 @@ import ./flow { Average, Learner, Pattern, Powers }
 import ./lending { Usage }
 import ./sizes { Mark }
 import ./stocking
-import ./tuning { Costs, Plans, plans_for }
+import ./tuning { Costs, Plans, plans_for, raised }
 
 // A flood is over this many times as large as the flows that it's set apart from.
 const large = 4.0
@@ -82,11 +82,20 @@ fn cuts_of(learner: Learner, costs: Costs, usage: Usage) -> List<Mark> {
 type Choice { cut: Mark, pattern: Pattern, plans: Plans }
 
 fn Choice.new(learner: Learner, cut: Mark, costs: Costs) -> Choice {
-  pattern = pattern_under(cut, learner, costs)
+  overflow = first_overflow(learner, cut.smaller, costs)
+  pattern = pattern_of(overflow?.smaller else learner.pattern.rise, cut.smaller, learner)
   var plans = plans_for(pattern, costs)
 
-  // Each flood empties the store, so any floor then takes a refill.
+  // Each flood of withdrawals empties the store, so any floor then takes a refill.
   plans.refilled.cost += plans.trip * cut.chance
+
+  // With no refills, floods of deposits are all that a store that drains has to live on.
+  if overflow is some(deposits) {
+    band = plans.unaided.band
+    more = excess(worth_keeping(deposits, pattern, costs), F64(band.return_level))
+    plans.unaided.band = raised(band, 0.0, more)
+  }
+
   Choice { cut, pattern, plans }
 }
 
@@ -94,18 +103,22 @@ fn Choice.cost(self, usage: Usage) -> F64 {
   stocking.least_cost(@plans, usage) + @plans.shortage * @cut.reaching.mean
 }
 
-// What the store would have learned from just the withdrawals under a cut, and the deposits that it
-// would then keep.
-fn pattern_under(cut: Mark, learner: Learner, costs: Costs) -> Pattern {
-  fall = cut.smaller
-  rise = first_overflow(learner, fall, costs)?.smaller else learner.pattern.rise
+// What the store would have learned if its net flow had had only these two sides.
+fn pattern_of(rise: Powers, fall: Powers, learner: Learner) -> Pattern {
   mean = rise.mean - fall.mean
   net = Average { mean, variance: max(rise.square + fall.square - mean * mean, 0.0) }
   Pattern { net, rise, fall, dips: learner.pattern.dips }
 }
 
+// The units of a deposit that are likely to be used soon enough to pay for their holding, and
+// before the next one comes.
+fn worth_keeping(deposits: Mark, pattern: Pattern, costs: Costs) -> F64 {
+  periods = (deposits.chance * costs.shortage / costs.holding).log1p() / deposits.chance
+  -pattern.net.mean * periods
+}
+
 // The smallest deposit that would just be returned, by a store that stocks for these withdrawals.
-// That takes a trip whatever the band is, so it has no bearing on the band.
+// That takes a trip whatever the band is.
 fn first_overflow(learner: Learner, fall: Powers, costs: Costs) -> Mark? {
   wait = F64(costs.lead_time)
   learner.rises.marks.first_where(mark => {
