@@ -9,7 +9,7 @@ None.
 3. No transfer is proposed for a store that will be inside its band once pending transfers arrive.
 4. Whatever is proposed can be sent, and doesn't push a store out of the other side of its band.
 5. A store that holds more than its ceiling gets a proposal if it has any units on hand, and so does one that will be under its floor, if the pool can meet every need.
-6. Two stores are paired only when that's cheaper than going through the pool, however short the pool is. A store that the pool's shares leave under its floor is paired whenever that's cheaper than its wait. Both go by the pair's price for its two ends alone.
+6. Two stores are paired only when that's cheaper than going through the pool, whether the pool is short or ample. That counts no more shortages than the load can prevent, and counts what the sender will then turn away. A store that the pool's shares leave under its floor is paired whenever that's cheaper than its wait. Both go by the pair's price for its two ends alone.
 7. A call that's refused changes nothing.
 8. A store doesn't go on running dry, in a way that it has seen many times, when keeping more would cost far less. That includes turning away loans that it's told of.
 9. A store doesn't keep stock for dips or loans when running dry would cost far less.
@@ -19,8 +19,9 @@ None.
 13. Reporting a flow, or asking for proposals or a schedule, never moves a band.
 14. Once its first period has ended, no store's ceiling is above its capacity, in any band of its schedule.
 15. A store with no capacity gets just the bands and proposals that it would if there were no capacities.
+16. A rare large deposit or withdrawal never leaves a store turning away its everyday withdrawals or loans, period after period, when serving them would cost far less.
 
-A store's band is the one that's in force now. Rules 8 and 9 cover flows that follow a declared cycle. They don't cover a borrower who doesn't report loans, or withdrawals and deposits whose cycle is longer than a period and isn't declared. Rule 9 doesn't cover units that are out on loan whenever proposals are asked for. For a store with a capacity, rules 8, 9 and 12 compare it only with what it could do within that.
+A store's band is the one that's in force now. Rules 8 and 9 cover flows that follow a declared cycle. They don't cover a borrower who doesn't report loans, or withdrawals and deposits whose cycle is longer than a period and isn't declared. Rule 9 doesn't cover units that are out on loan whenever proposals are asked for. For a store with a capacity, rules 8, 9, 12 and 16 compare it only with what it could do within that.
 
 ## Other rules
 - A withdrawal that can't be met is lost, so a level is never negative.
@@ -36,7 +37,11 @@ A store's band is the one that's in force now. Rules 8 and 9 cover flows that fo
 - Units that are on their way to the pool aren't offered to a store until they arrive.
 - A short pool takes stores to their floors first, starting with those that have the most to lose. A part load goes only if the shortages that it could prevent cost more than its trip, taking a store's loans to go on for as many periods again as it has been watched. The rest goes to the stores that are getting a trip, in proportion to what they still need.
 - A pair's receiver is taken to wait until its own share of the pool, and of the returns to come, gets it to its floor, and no longer than the sender's return takes. It then counts as served, even if the pool is empty. A return that's in transit is taken to need the rest of its lead time, or one period if it's late.
-- While the pool is short, a pair is credited only with the shortages that its load prevents, beyond what a part load from the pool would. It's charged for holding its load during the wait, and for what its sender may then turn away.
+- While the pool is short, a pair is credited only with the shortages that its load prevents, beyond what a part load from the pool would.
+- A pair's sender is taken to be at risk until the pool could refill it, which is at least a period and its lead time. If its floor is 0, that lasts until its own flows would have moved it as far as it's left under its return level. A receiver that the pool could refill at once is charged for the period after its wait.
+- A wait is estimated from a store's everyday flows, and a flood of withdrawals counts by its chance of coming in that time.
+- Floods are told apart by powers of two, each of which goes by the smallest flow that it has had. A store with loans may treat a withdrawal as a flood however cheap it is to hold. Deposits that come more than once in a lead time are floods only if they're four times what's withdrawn in one.
+- A cycle's schedule learns from floods like any other period, and only the plain band leaves them out.
 - If a pair would cost the same as the pool, the pool is used.
 - Stock for loans raises a store's whole plain band, floor and all. It changes once the change would have saved a trip's cost in the time since the last one, or at once while the store warms up, after its first loan and on `set_costs`.
 - A loan that has been open for a whole memory may never end. The band is raised by just what it was handed, and what it asked for counts against keeping stock for more like it.

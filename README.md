@@ -71,13 +71,15 @@ A Reserve is a plain value in memory, with no clock, files or locks. Tasks that 
 
 ## How it decides
 - **A band** is the one with the least expected cost per period, taking the level as a random walk with drift. That's the cash model of Miller and Orr, extended for drift, lead times and lumpy flows. If refills wouldn't pay, the floor is 0. The model sees seasons and weekdays as variability, so a store that has them can run dry in every cycle unless you declare it.
+- **A flood** is a period whose net flow is far larger than the rest. It's kept out of that model unless stocking for it pays, as [Rare large flows](#rare-large-flows) says.
 - **A dip** is units that go out and come back within a period. A store learns how often its dips reach each depth, and its band is raised to cover them as far as that's cheaper than running dry and then returning what comes back.
 - **For loans,** a store learns what each size of stock would have turned away. Its band is raised as far as that's cheaper than the shortages, and moves once that would have paid for a trip.
 - **With a cycle,** each step has its own band. They're found together, by working backward through what the steps have brought. [Cycles](#cycles) says when they're used.
 - **Within a capacity,** a band that doesn't fit keeps its floor as far as it can, and gets a new return level. Other bands are then tried on 1,024 made-up periods that are like the store's, and one is taken if it's clearly cheaper.
-- **A pair** is proposed if its route costs less than it saves. That counts the trips to the pool that each store is spared, less a part for leaving one away from its return level, and the change in the risk of running dry during the wait. The best pair is taken first, so the whole set isn't always the cheapest possible.
+- **A pair** is proposed if its route costs less than it saves. That counts the trips to the pool that each store is spared, less a part for leaving one away from its return level, and the shortages that the load prevents during the wait. It's charged for what either store may then turn away for being left under its return level. The best pair is taken first, so the whole set isn't always the cheapest possible.
+- **A pair's price looks one wait ahead.** In 3,000 drawn runs of two stores with an ample pool, 11 paid over 5% more with their route than without it, and the worst 38% more. Nine of those had a receiver with a capacity.
 - **A pair is priced for its two ends alone,** and "cheaper than the pool" means that price. While the pool is short, the sender's return might have reached another store that needs the units more. What that store loses isn't counted.
-- **When the pool is short,** the wait lasts until the receiver's own share gets it to its floor, or at most until the sender's return arrives. A pair is credited only with the shortages that its load prevents, and is charged for holding it. A store that the pool takes to its floor counts as served, even if the pool is then empty and it soon runs dry again. Each store is taken to draw on the pool once, so the wait is longer than estimated if one that's ahead runs low again.
+- **When the pool is short,** the wait lasts until the receiver's own share gets it to its floor, or at most until the sender's return arrives. A pair is charged for holding its load until then. A store that the pool takes to its floor counts as served, even if the pool is then empty and it soon runs dry again. Each store is taken to draw on the pool once, so the wait is longer than estimated if one that's ahead runs low again.
 
 With 10,000 stores and ten routes each, bench/main.stet measures about 45 ns to report a flow, 0.4 s to end a period and 5 ms to propose. In side experiments, a loan took about 2 µs from start to end, and a short pool made proposing two or three times as slow.
 
@@ -141,6 +143,19 @@ Its limits are:
 - **A schedule asks for no refill in a rush whose lead time would use up the whole capacity,** though one might serve the rest of that rush. The store goes by its plain band if that's cheaper, and has paid 1.5 times the best fixed band.
 - **With a lead time over 2,048, only the return level is tuned.** The floor is just cut down to the capacity.
 
+## Rare large flows
+**A rare large flow doesn't stop a store from serving its everyday customers.** A period's net flow is a *flood* if it's over about four times that of most periods, and four times the store's ordinary withdrawals, and holding it until another as large would cost more than six trips. That's judged afresh as the store learns, so opening stock that's reported as a deposit is seen for what it is in the next period. `estimate` counts floods like any other flow.
+
+- **A flood of deposits is left out of the band,** and is returned if it takes the store over its ceiling. A store that isn't worth refilling keeps the part that it's likely to use in time.
+- **A flood of withdrawals is stocked for only while that's cheaper than turning it away.** Otherwise it takes what's on hand, and the store is refilled as usual.
+
+The rule for whether one will come again is that **its chance is its share of the periods that are remembered.** One that has come once counts as one period in `memory`, or in all of the store's periods if that's fewer, and fades from there. It's never stocked for once that chance times its shortages and a trip is less than the cost of holding it for a period.
+
+Its limits are:
+- **A one-off order can't be told from the first of many.** If a shortage costs more periods of holding than the store remembers, it keeps stock for the order until that has faded. That's about 280 periods if a shortage costs 800 periods of holding, and 800 if it costs 10,000. A depot that's asked for 10 a period at a shortage of 150 periods' holding keeps no extra stock after an order of 20,000 in period 600. If that comes in its first period, it pays 360,000 for holding, or 19 times its usual cost for 1,400 periods. To take out units that won't be asked for again, `send` them to the pool and withdraw them there.
+- **A flood that isn't stocked for empties the store,** which turns everyone away until its refill arrives. If such floods come about as often as a refill can, it's dry for much of the time.
+- **A store that can be refilled doesn't count on a flood of deposits.** If they come more often than a refill could, it holds more than it needs. In 1,300 drawn mixes with large deposits, a store typically paid 2% more than the best fixed band in hindsight, nine in ten under 36% more, and the worst 3.9 times as much.
+
 ## Bursts that are too rare to learn
 **A burst has to come at least once in every `memory` periods,** which is 200 by default. A rarer one may be forgotten before the next, and the store then runs dry each time, after holding stock for a while in vain. For those, give the store a longer memory. A dip that's deeper than any it remembers is never foreseen.
 
@@ -194,6 +209,8 @@ If you report a borrower's flows as withdrawals and deposits, what was turned aw
 ## What's only tested
 - How a short pool is shared: floors come first, and no unit sits idle while a load has room for it.
 - That a pair is proposed just when it turns out cheaper than the pool, and which of several pairs is taken. The tests have steady withdrawals or loans, one or two low stores and a pool of any size. With a short pool the price is right to within two trips, except that a pair may be passed over if it wins by less than a part load from the pool is worth.
+- That a route doesn't lose money with an ample pool. With any capacity and steady withdrawals, no pair's route costs more than both trips and a shortage for each unit of its load. With senders that have dips, loans or withdrawals of their own, two stores pay at most 10% more than with no route.
+- All that's said of floods. With generated everyday flows, loans and costs, a store that gets rare deposits of any size pays at most 2.5 times the best fixed band and a trip. One that gets rare withdrawals turns away at most 2% more than those and the wait after each can account for.
 - How good the bands are for loans. With generated loans, flows and costs, a store pays at most 3 times the best fixed band, leaving out what Borrowers does. That section has the few exceptions that a longer search found. That loans are no part of the drift or the variability is only tested too.
 - That a store isn't left dry if you don't report loans, and deposit only what you were handed. With generated requests, loans, costs and lead times, running dry costs at most twice all that the best fixed stock does, unless it's under 1.25 times the cost of refilling what's turned away. For six kinds of dip that come back within the period, and four sets of costs at which refills clearly pay, a store's whole cost after 600 periods is under twice the best.
 - The learning, and how good the bands are. Over nine kinds of flow and six sets of costs, a band that's tuned to a long history costs under 8% more than the best fixed band that a search finds in hindsight. A store that learns as it goes pays under 20% more, and typically 3%.
