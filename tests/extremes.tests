@@ -3,7 +3,7 @@
 import random
 import reserve { Costs, Learning, LoanId, Place, Reserve, Route, Transfer, Units, max_units }
 import sim
-import ./helpers { costs }
+import ./helpers/taught { costs }
 
 // Deposits the units and takes them out through the pool, so that a period's flow has no limit.
 fn pass_through(edit network: Reserve, store: Place, units: Units) {

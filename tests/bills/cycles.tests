@@ -2,7 +2,7 @@
 // best fixed band in hindsight.
 
 import reserve { Costs, CycleLength }
-import ./borrowers { Borrower, Call }
+import ../helpers/caller { Borrower, Call }
 
 fn wobble(period: Int) -> Int { period * period * period % 23 }
 

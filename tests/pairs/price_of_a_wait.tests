@@ -2,7 +2,7 @@
 // the one that's proposed has to be the one that cost less.
 
 import reserve { Costs, Place, Reserve, Route, ShipmentId, Transfer, Units }
-import ./helpers { costs }
+import ../helpers/taught { costs }
 
 const full = Place.store(1)
 const low = Place.store(2)

@@ -1,5 +1,7 @@
+// The refills and returns that are proposed.
+
 import reserve { Costs, Learning, Place, Reserve, Route, Transfer, Units }
-import ./helpers { costs, taught }
+import ../helpers/taught { costs, taught }
 
 test "a store is left alone up to the edges of its band, and brought back from just past them" {
   band = taught(0, [(costs, 0)]).0.band(:store(1))

@@ -1,7 +1,7 @@
 // Rules 8 and 9 of NOTES.md, for callers who report their loans.
 
 import reserve { Costs, Stock }
-import ./borrowers { Bill, Borrower, Call, Flows, Habit, Timing }
+import ../helpers/caller { Bill, Borrower, Call, Flows, Habit, Timing }
 
 fn costs_with(shortage: F64) -> Costs { Costs { trip: 50.0, holding: 0.05, shortage } }
 

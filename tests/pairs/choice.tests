@@ -1,5 +1,7 @@
+// Which stores are paired, and with what load, in cases that are worked out by hand.
+
 import reserve { Costs, Learning, Place, Reserve, Route, Transfer, Units }
-import ./helpers { costs, taught }
+import ../helpers/taught { costs, taught }
 
 const a = Place.store(1)
 const b = Place.store(2)

@@ -1,3 +1,5 @@
+// What a store learns from, and when that reaches its band.
+
 import reserve { Costs, Learning, Reserve, Stock, Transfer, max_units }
 
 const costs = Costs { trip: 50.0, holding: 0.1, shortage: 20.0 }

@@ -1,7 +1,7 @@
 // Stores whose units go out and come back within a period, run as a caller would run them.
 
 import reserve { Costs, Learning, Reserve }
-import ./helpers { cost_of }
+import ../helpers/taught { cost_of }
 
 const costs = Costs { trip: 50.0, holding: 0.05, shortage: 40.0 }
 

@@ -1,7 +1,7 @@
 // Where a loan's units are, and what can be done with them.
 
 import reserve { Costs, LoanId, Place, Reserve, Route, Stock, Transfer }
-import ./helpers { costs, taught }
+import ../helpers/taught { costs, taught }
 
 const a = Place.store(1)
 const b = Place.store(2)

@@ -2,7 +2,7 @@
 
 import random
 import reserve { Costs }
-import ./borrowers { Borrower, Call }
+import ../helpers/caller { Borrower, Call }
 
 // One kind of call, with a rush in every cycle. The rush begins and lasts some twelfths of it.
 data Season { kind: Kind, usual: Int, rush: Int, begins: Int, lasts: Int, noise: Noise }

@@ -2,7 +2,7 @@
 // What such a caller was refused never comes back, so to the store it's a drain.
 
 import reserve { Costs, Reserve, ShipmentId }
-import ../core/samples { Dipping }
+import ../../core/samples { Dipping }
 
 // Each request wants some units, and gives back what it got once `kept_for` more have been made.
 data Borrower { requests: List<Int>, per_period: Int, kept_for: Int }

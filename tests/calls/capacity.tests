@@ -1,7 +1,7 @@
 // Setting, changing and removing a store's capacity.
 
 import reserve { Band, Costs, Learning, Place, Reserve, ShipmentId, Transfer, max_units }
-import ./borrowers { Borrower, Call }
+import ../helpers/caller as borrowers { Borrower, Call }
 
 const costs = Costs { trip: 60.0, holding: 0.1, shortage: 15.0, lead_time: 2 }
 const store = Place.store(1)

@@ -2,7 +2,7 @@
 // fixed band within the capacity, in hindsight.
 
 import reserve { Costs, Units }
-import ./borrowers { Borrower, Call, Flows, Habit }
+import ../helpers/caller { Borrower, Call, Flows, Habit }
 
 const costs = Costs { trip: 60.0, holding: 0.1, shortage: 15.0, lead_time: 2 }
 

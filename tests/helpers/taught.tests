@@ -1,3 +1,5 @@
+// Stores whose bands are already known, for tests that look at a single call.
+
 import reserve { Costs, Learning, Place, Reserve, ShipmentId, Transfer, Units }
 
 pub const costs = Costs { trip: 50.0, holding: 0.1, shortage: 20.0 }

@@ -1,7 +1,7 @@
 // Rule 6 of NOTES.md with an ample pool, judged by what two stores pay over a long run.
 
 import reserve { Costs, Route }
-import ./neighbors { Call, Neighbor, run_both }
+import ../helpers/neighbors { Call, Neighbor, run_both }
 
 const usual = Costs { trip: 60.0, holding: 0.1, shortage: 15.0, lead_time: 2 }
 

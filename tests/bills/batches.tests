@@ -3,7 +3,7 @@
 
 import random
 import reserve { Costs }
-import ./helpers { cost_of }
+import ../helpers/taught { cost_of }
 
 const near = Costs { trip: 0.0, holding: 0.05, shortage: 50.0 }
 const far = Costs { ..near, trip: 1.0, lead_time: 30 }

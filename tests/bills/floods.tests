@@ -2,7 +2,7 @@
 
 import random
 import reserve { Costs }
-import ./borrowers { Bill, Borrower, Call }
+import ../helpers/caller { Bill, Borrower, Call }
 
 const usual = Costs { trip: 60.0, holding: 0.1, shortage: 15.0, lead_time: 2 }
 

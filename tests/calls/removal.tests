@@ -1,5 +1,7 @@
+// Removing a store.
+
 import reserve { Place, Route, Transfer }
-import ./helpers { costs, taught }
+import ../helpers/taught { costs, taught }
 
 const a = Place.store(1)
 const b = Place.store(2)
