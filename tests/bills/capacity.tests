@@ -3,13 +3,7 @@
 
 import reserve { Costs, Units }
 import ../helpers/caller { Borrower, Call, Flows, Habit }
-
-const costs = Costs { trip: 60.0, holding: 0.1, shortage: 15.0, lead_time: 2 }
-
-fn wobble(period: Int) -> Int { period * period * period % 23 }
-
-// From 0 to 40, in no order.
-fn scatter(period: Int) -> Int { period * period * period % 1013 % 41 }
+import ../helpers/flows { depot_costs, machine_costs, scatter, weekend, wobble }
 
 fn within(capacity: Units, calls: fn(Int) -> List<Call>) -> Borrower {
   Borrower { ..Borrower(calls), capacity }
@@ -18,27 +12,27 @@ fn within(capacity: Units, calls: fn(Int) -> List<Call>) -> Borrower {
 // Fixed is 17,701.
 test "a till that fills is emptied before it's over its capacity" {
   till = within(100, period => [:withdraw(10), :deposit(20 + wobble(period))])
-  expect till.cost(costs) <= 21_000.0
+  expect till.cost(depot_costs) <= 21_000.0
 }
 
 // Fixed is 11,522.
 test "a drawer that wanders has room on both sides of its return level" {
-  drawer = within(100, period => [:withdraw(scatter(period)), :deposit(20)])
-  expect drawer.cost(Costs { ..costs, lead_time: 0 }) <= 15_000.0
+  drawer = within(100, period => [:withdraw(scatter(period) % 41), :deposit(20)])
+  expect drawer.cost(Costs { ..depot_costs, lead_time: 0 }) <= 15_000.0
 }
 
 // It's slow beside its band, so cutting that down would leave it returning to its ceiling.
 test "a store whose trips are far apart keeps them so" {
-  drawer = Borrower(period => [:withdraw(scatter(period)), :deposit(20)], periods: 4000)
+  drawer = Borrower(period => [:withdraw(scatter(period) % 41), :deposit(20)], periods: 4000)
   depot = Borrower { ..drawer, capacity: 300 }
-  cheap_to_hold = Costs { ..costs, holding: 0.001 }
+  cheap_to_hold = Costs { ..depot_costs, holding: 0.001 }
   expect depot.cost(cheap_to_hold) <= 1.5 * depot.least_cost(cheap_to_hold)
 }
 
 // Each load of 50 is worth its trip if a shortage costs 15, and none is if it costs 1.
 test "a store with no room for a lead time's withdrawals is refilled just when that pays" {
   shop = within(50, period => [:withdraw(10 + wobble(period))])
-  slow = Costs { ..costs, shortage: each(1.0, 15.0), lead_time: 5 }
+  slow = Costs { ..depot_costs, shortage: each(1.0, 15.0), lead_time: 5 }
   run = shop.run(slow)
   expect run.bill.cost(slow) <= 1.05 * shop.least_cost(slow)
   expect (run.bill.trips == 0) == (slow.shortage == 1.0)
@@ -50,14 +44,14 @@ test "a store with no room for its bursts doesn't make a trip in every period" {
     [:withdraw(dip), :deposit(dip + period % 5)]
   })
 
-  dear_trips = Costs { ..costs, trip: 500.0 }
+  dear_trips = Costs { ..depot_costs, trip: 500.0 }
   expect shop.cost(dear_trips) <= 1.25 * shop.least_cost(dear_trips)
 }
 
 test "a capacity that's set late gives at once about the band that it would have from the start" {
-  calls = Borrower(period => [:withdraw(scatter(period)), :deposit(15)], periods: 300)
-  early = Borrower { ..calls, capacity: 80 }.run(costs).network
-  var late = calls.run(costs).network
+  calls = Borrower(period => [:withdraw(scatter(period) % 41), :deposit(15)], periods: 300)
+  early = Borrower { ..calls, capacity: 80 }.run(depot_costs).network
+  var late = calls.run(depot_costs).network
   late.set_capacity(:store(1), 80)
   (got, wanted) = (late.band(:store(1)), early.band(:store(1)))
   expect (got.floor - wanted.floor).abs() <= 5
@@ -67,14 +61,14 @@ test "a capacity that's set late gives at once about the band that it would have
 // With its floor at its capacity too, it would make a trip for every 2 units that are withdrawn.
 test "a store with no room for all its loans still makes its trips in loads" {
   lender = within(60, _ => [:withdraw(2), :lend(100, 0)])
-  dear_trips = Costs { ..costs, trip: 500.0, shortage: 1.0 }
+  dear_trips = Costs { ..depot_costs, trip: 500.0, shortage: 1.0 }
   expect lender.cost(dear_trips) <= 1.05 * lender.least_cost(dear_trips)
 }
 
 // Its 30 units stay out, and leave room for 40 others.
 test "a loan that never ends takes up room" {
   calls = within(70, period => [:lend(if period == 1 { 30 } else { 0 }, 5000), :withdraw(10)])
-  run = Borrower { ..calls, level: 30, unpaid: 400 }.run(costs)
+  run = Borrower { ..calls, level: 30, unpaid: 400 }.run(depot_costs)
   expect run.bill.turned_away == 0 and run.bill.trips <= 800 / 2
 }
 
@@ -88,7 +82,7 @@ test "a store with loans pays little more than the best in hindsight within its 
   set_time_limit(120s)
   calls = Borrower.with_habits([each(habits)], each(Flows.all), :between, 0)
   lender = Borrower { ..calls, capacity: each(50, 110) }
-  cheap_shortages = Costs { ..costs, shortage: 1.0 }
+  cheap_shortages = Costs { ..depot_costs, shortage: 1.0 }
   run = lender.run(cheap_shortages)
 
   // As with no capacity, units that are lent again as soon as they're back can't be returned.
@@ -97,36 +91,36 @@ test "a store with loans pays little more than the best in hindsight within its 
 }
 
 fn machine_within(capacity: Units) -> Borrower {
-  weekend = [20, 20, 20, 20, 400, 500, 20]
-  calls = within(capacity, period => [:withdraw(weekend[(period - 1) % 7] + wobble(period))])
+  calls = within(capacity, period => [:withdraw(weekend(period) + wobble(period))])
   Borrower { ..calls, cycle: 7 }
 }
 
-const cheap_trips = Costs { ..costs, trip: 30.0 }
-
 test "a weekend's stock isn't held all week, though there's barely room for it" {
   machine = machine_within(each(1000, 1150))
-  expect machine.cost(cheap_trips) < 0.9 * machine.least_cost(cheap_trips)
+  expect machine.cost(machine_costs) < 0.9 * machine.least_cost(machine_costs)
 }
 
 // Its schedule asks for no refill that's too late for the rush, so it keeps to its plain band.
 test "a store with no room for its weekend does as well as a fixed band" {
   machine = machine_within(each(300, 700))
-  expect machine.cost(cheap_trips) <= 1.03 * machine.least_cost(cheap_trips)
+  expect machine.cost(machine_costs) <= 1.03 * machine.least_cost(machine_costs)
 }
 
 // Cutting each band down would leave the busy steps returning to their ceiling.
 test "a schedule keeps room for deposits, as well as for a rush" {
   shop = within(150, period => {
-    [:withdraw(if period % 7 == 0 { 120 + wobble(period) } else { 0 }), :deposit(scatter(period))]
+    [
+      :withdraw(if period % 7 == 0 { 120 + wobble(period) } else { 0 }),
+      :deposit(scatter(period) % 41),
+    ]
   })
 
-  dear_trips = Costs { ..costs, trip: 500.0 }
+  dear_trips = Costs { ..depot_costs, trip: 500.0 }
   expect Borrower { ..shop, cycle: 7 }.cost(dear_trips) <= shop.least_cost(dear_trips)
 }
 
 // With room for them all, at least 600 units would always be out.
 test "a store with a cycle keeps stock for loans that overlap beyond its capacity" {
   lender = within(500, period => [:lend(if period % 3 == 0 { 0 } else { 300 }, 4)])
-  expect Borrower { ..lender, cycle: 3 }.cost(costs) <= 1.05 * lender.least_cost(costs)
+  expect Borrower { ..lender, cycle: 3 }.cost(depot_costs) <= 1.05 * lender.least_cost(depot_costs)
 }

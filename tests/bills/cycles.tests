@@ -3,8 +3,7 @@
 
 import reserve { Costs, CycleLength }
 import ../helpers/caller { Borrower, Call }
-
-fn wobble(period: Int) -> Int { period * period * period % 23 }
+import ../helpers/flows { depot_costs, machine_costs, weekend, wobble }
 
 // `calls` is given the step, from 0, and the period, from 1.
 fn cycling(
@@ -21,8 +20,6 @@ test "a drawer that pays out all morning keeps what it takes in all afternoon" {
   expect drawer.cost(Costs { trip: 500.0, holding: 0.05, shortage: 50.0, lead_time: 5 }) <= 45_000.0
 }
 
-const weekly = Costs { trip: 60.0, holding: 0.1, shortage: 15.0, lead_time: 2 }
-
 // Fixed is 17,898.
 test "a week's deposits are kept for its withdrawals" {
   (wanted, deposited) = ([0, 0, 0, 10, 110, 140, 0], [140, 90, 40, 20, 20, 20, 10])
@@ -30,25 +27,23 @@ test "a week's deposits are kept for its withdrawals" {
     [:withdraw(wanted[step] + wobble(period)), :deposit(deposited[step])]
   })
 
-  expect shop.cost(weekly) <= 27_000.0
+  expect shop.cost(depot_costs) <= 27_000.0
 }
-
-const weekend = [20, 20, 20, 20, 400, 500, 20]
 
 // Fixed is 102,900.
 test "a weekend's stock isn't held all week" {
-  machine = cycling(7, (step, period) => [:withdraw(weekend[step] + wobble(period))])
-  expect machine.cost(Costs { ..weekly, trip: 30.0 }) <= 85_000.0
+  machine = cycling(7, (_, period) => [:withdraw(weekend(period) + wobble(period))])
+  expect machine.cost(machine_costs) <= 85_000.0
 }
 
 // Fixed is 30,838.
 test "a rush that moves is followed" {
   moved = [400, 500, 20, 20, 20, 20, 20]
   machine = cycling(7, (step, period) => {
-    [:withdraw((if period < 204 { weekend[step] } else { moved[step] }) + wobble(period))]
+    [:withdraw((if period < 204 { weekend(period) } else { moved[step] }) + wobble(period))]
   })
 
-  expect Borrower { ..machine, unpaid: 900 }.cost(Costs { ..weekly, trip: 30.0 }) <= 29_000.0
+  expect Borrower { ..machine, unpaid: 900 }.cost(machine_costs) <= 29_000.0
 }
 
 // Fixed is 11,060.
@@ -66,26 +61,26 @@ test "a depot follows its summer" {
     [:withdraw(wobble(period) + if 150 <= step < 240 { 80 } else { 5 }), :deposit(10)]
   })
 
-  expect Borrower { ..depot, unpaid: 1095 }.cost(Costs { ..weekly, lead_time: 7 }) <= 65_000.0
+  expect Borrower { ..depot, unpaid: 1095 }.cost(Costs { ..depot_costs, lead_time: 7 }) <= 65_000.0
 }
 
 // With no cycle it's 25,262.
 test "a cycle that the flows don't have does no harm" {
   steady = cycling(24, (_, period) => [:withdraw(20 + wobble(period)), :deposit(10)])
-  expect steady.cost(weekly) <= 29_000.0
+  expect steady.cost(depot_costs) <= 29_000.0
 }
 
 // With no cycle it's 152,004.
 test "a cycle of the wrong length does no harm" {
-  machine = cycling(7, (step, period) => [:withdraw(weekend[step] + wobble(period))])
-  expect Borrower { ..machine, cycle: 5 }.cost(Costs { ..weekly, trip: 30.0 }) <= 175_000.0
+  machine = cycling(7, (_, period) => [:withdraw(weekend(period) + wobble(period))])
+  expect Borrower { ..machine, cycle: 5 }.cost(machine_costs) <= 175_000.0
 }
 
 // These flows seem to follow the cycle, but have always moved on from where they last were.
 test "a cycle that's nearly right does little harm" {
   (declared, real, busy) = each((24, 25, 12), (24, 23, 4), (365, 7, 2), (7, 365, 90))
   shop = Borrower(period => [:withdraw(if period % real < busy { 100 } else { 5 })], periods: 2400)
-  costs = each(weekly, Costs { trip: 5.0, holding: 0.05, shortage: 80.0 })
+  costs = each(depot_costs, Costs { trip: 5.0, holding: 0.05, shortage: 80.0 })
   expect Borrower { ..shop, cycle: declared }.cost(costs) <= 1.1 * shop.cost(costs)
 }
 
@@ -95,7 +90,7 @@ test "a rhythm that begins late is followed, though the cycle did badly until th
   })
 
   late = Borrower { ..shop, unpaid: 1600 }
-  expect late.cost(weekly) <= 0.5 * Borrower { ..late, cycle: 1 }.cost(weekly)
+  expect late.cost(depot_costs) <= 0.5 * Borrower { ..late, cycle: 1 }.cost(depot_costs)
 }
 
 // Each dip is turned away while loans have the stock, and leaves a few units over to be returned.
@@ -111,10 +106,10 @@ test "a store doesn't keep making trips to return units that are out on loan" {
 // Some of the loans are always open, though the units of others are on hand.
 test "stock for long loans is given up when shortages become cheap" {
   lender = cycling(7, periods: 203, calls: (step, _) => [:lend(if step < 4 { 50 } else { 0 }, 5)])
-  var network = lender.run(weekly).network
+  var network = lender.run(depot_costs).network
   expect network.band(:store(1)).ceiling >= 200
 
-  network.set_costs(:store(1), Costs { ..weekly, shortage: 0.01 })
+  network.set_costs(:store(1), Costs { ..depot_costs, shortage: 0.01 })
   week = List.filled_by(7, ahead => network.band_ahead(:store(1), ahead))
   expect week.all(band => band.return_level == 0)
   expect week.any(band => band.ceiling < 25)

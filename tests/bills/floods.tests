@@ -3,8 +3,7 @@
 import random
 import reserve { Costs }
 import ../helpers/caller { Bill, Borrower, Call }
-
-const usual = Costs { trip: 60.0, holding: 0.1, shortage: 15.0, lead_time: 2 }
+import ../helpers/flows { depot_costs, scatter }
 
 fn bill_of(borrower: Borrower, costs: Costs) -> Bill {
   borrower.run(costs, pool: 1_000_000_000).bill
@@ -12,13 +11,13 @@ fn bill_of(borrower: Borrower, costs: Costs) -> Bill {
 
 // A call that's made in about one period of so many, at uneven times.
 fn once_in(apart: Int, period: Int, call: Call) -> List<Call> {
-  if period * period * period % 1013 % apart == 0 { [call] } else { [] }
+  if scatter(period) % apart == 0 { [call] } else { [] }
 }
 
 // Keeping 5 costs 1,160.
 test "a store that gets a rare large deposit keeps just enough for its loans" {
   (lead_time, units) = each((10, 5000), (2, 5000), (2, 500))
-  costs = Costs { ..usual, lead_time }
+  costs = Costs { ..depot_costs, lead_time }
   bill = bill_of(Borrower(period => once_in(100, period, :deposit(units)) + [:lend(5, 0)]), costs)
   expect bill.turned_away <= 50
   expect bill.cost(costs) <= 3500.0
@@ -26,8 +25,10 @@ test "a store that gets a rare large deposit keeps just enough for its loans" {
 
 // The best fixed bands cost 5,929 and 5,150.
 test "a store that gets a rare large deposit keeps enough for its withdrawals" {
-  (costs, units, limit) =
-    each((Costs { ..usual, shortage: 100.0, lead_time: 10 }, 5000, 12_000.0), (usual, 1000, 9000.0))
+  (costs, units, limit) = each(
+    (Costs { ..depot_costs, shortage: 100.0, lead_time: 10 }, 5000, 12_000.0),
+    (depot_costs, 1000, 9000.0),
+  )
 
   borrower = Borrower(period => [Call.withdraw(1)] + once_in(30, period, :deposit(units)))
   expect bill_of(borrower, costs).cost(costs) <= limit
@@ -36,14 +37,14 @@ test "a store that gets a rare large deposit keeps enough for its withdrawals" {
 // The band for its withdrawals alone costs 16,893.
 test "a depot whose opening stock is reported as a deposit is still refilled" {
   depot = Borrower(period => [:deposit(if period == 1 { 100_000 } else { 0 }), :withdraw(10)])
-  bill = bill_of(Borrower { ..depot, unpaid: 10 }, usual)
+  bill = bill_of(Borrower { ..depot, unpaid: 10 }, depot_costs)
   expect bill.turned_away <= 200
-  expect bill.cost(usual) <= 50_000.0
+  expect bill.cost(depot_costs) <= 50_000.0
 }
 
 // A refill's units would cost 20 each to hold on their way, and so never pay.
 test "a store that's too far to refill keeps what it can use of a rare large deposit" {
-  costs = Costs { ..usual, lead_time: 200 }
+  costs = Costs { ..depot_costs, lead_time: 200 }
   borrower = Borrower(period => [Call.withdraw(10)] + once_in(30, period, :deposit(50_000)))
   expect bill_of(borrower, costs).cost(costs) <= 1.3 * borrower.least_cost(costs)
 }
@@ -52,15 +53,15 @@ test "a store that's too far to refill keeps what it can use of a rare large dep
 test "a depot goes on being refilled after one very large order" {
   order = each(20_010, 100_010)
   depot = Borrower(period => [:withdraw(if period == 600 { order } else { 10 })], periods: 2000)
-  bill = bill_of(Borrower { ..depot, unpaid: 600 }, usual)
+  bill = bill_of(Borrower { ..depot, unpaid: 600 }, depot_costs)
   expect bill.turned_away <= 200
-  expect bill.cost(usual) <= 60_000.0
+  expect bill.cost(depot_costs) <= 60_000.0
 }
 
 // These deposits are worth collecting for one trip, so they still count toward the band.
 test "a store that only gains keeps enough for its loans when it returns, and no more" {
   (apart, units) = each((8, 50), (30, 100))
-  costs = Costs { ..usual, trip: 500.0, shortage: each(15.0, 1000.0), lead_time: each(0, 40) }
+  costs = Costs { ..depot_costs, trip: 500.0, shortage: each(15.0, 1000.0), lead_time: each(0, 40) }
   borrower = Borrower(period => once_in(apart, period, :deposit(units)) + [:lend(1, 0)])
   bill = bill_of(borrower, costs)
   expect bill.turned_away == 0

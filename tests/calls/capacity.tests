@@ -1,21 +1,17 @@
 // Setting, changing and removing a store's capacity.
 
 import reserve { Band, Costs, Learning, Place, Reserve, ShipmentId, Transfer, max_units }
-import ../helpers/caller as borrowers { Borrower, Call }
+import ../helpers/caller { Borrower, Call }
+import ../helpers/flows { depot_costs, machine_costs, weekend, wobble }
 
-const costs = Costs { trip: 60.0, holding: 0.1, shortage: 15.0, lead_time: 2 }
 const store = Place.store(1)
-
-fn wobble(period: Int) -> Int { period * period * period % 23 }
 
 fn till(periods: Size = 1200) -> Borrower {
   Borrower(period => [:withdraw(10), :deposit(20 + wobble(period))], periods: periods)
 }
 
-const weekend = [20, 20, 20, 20, 400, 500, 20]
-
 fn machine(periods: Size = 1200) -> Borrower {
-  calls = Borrower(period => [:withdraw(weekend[(period - 1) % 7] + wobble(period))], 0, periods)
+  calls = Borrower(period => [:withdraw(weekend(period) + wobble(period))], 0, periods)
   Borrower { ..calls, cycle: 7 }
 }
 
@@ -54,7 +50,7 @@ fn expect_return_to_level(network: Reserve) {
 }
 
 test "a capacity takes effect at once, moves nothing, outlasts new costs and can be removed" {
-  var network = till().run(costs).network
+  var network = till().run(depot_costs).network
   expect network.band(store).ceiling == 158 and network.stock(store).level == 38
 
   before = copy network
@@ -67,22 +63,22 @@ test "a capacity takes effect at once, moves nothing, outlasts new costs and can
   expect network.stock(store).level == 538
   expect_return_to_level(network)
 
-  network.set_costs(store, Costs { ..costs, trip: 600.0 })
+  network.set_costs(store, Costs { ..depot_costs, trip: 600.0 })
   expect network.band(store).ceiling <= 100
   network.remove_capacity(store)
   expect network.band(store).ceiling > 158
 }
 
 test "new costs change a band within its capacity at once" {
-  var network = Borrower { ..machine(200), cycle: 1, capacity: 70 }.run(costs).network
+  var network = Borrower { ..machine(200), cycle: 1, capacity: 70 }.run(depot_costs).network
   expect network.band(store).floor > 0
-  network.set_costs(store, Costs { ..costs, shortage: 1.0, trip: 6000.0 })
+  network.set_costs(store, Costs { ..depot_costs, shortage: 1.0, trip: 6000.0 })
   expect network.band(store).floor == 0
 }
 
 test "a capacity waits for the first period's end, and is the ceiling of a store that's warming up" {
   var network = Reserve(1_000_000)
-  _ = network.add_store(costs, 500)
+  _ = network.add_store(depot_costs, 500)
   has_capacity = each(true, false)
   if has_capacity { network.set_capacity(store, 300) }
   expect network.propose().is_empty() and network.band(store).ceiling == max_units
@@ -100,9 +96,9 @@ test "a capacity waits for the first period's end, and is the ceiling of a store
 
 test "nothing brings a capacity into force before the first period's end" {
   var network = Reserve()
-  _ = network.add_store(costs, 500, Learning { warm_up: each(0, 10) })
+  _ = network.add_store(depot_costs, 500, Learning { warm_up: each(0, 10) })
   network.set_capacity(store, 0)
-  network.set_costs(store, costs)
+  network.set_costs(store, depot_costs)
   network.set_cycle(store, 7)
   expect network.propose().is_empty()
 
@@ -111,7 +107,7 @@ test "nothing brings a capacity into force before the first period's end" {
 }
 
 test "a capacity holds at every step of a schedule, and outlasts the cycle" {
-  var network = machine().run(Costs { ..costs, trip: 30.0 }).network
+  var network = machine().run(machine_costs).network
   expect week(network)[..2].map(band => band.ceiling) == [1195, 1177]
 
   network.set_capacity(store, 1150)
@@ -128,7 +124,7 @@ test "a capacity holds at every step of a schedule, and outlasts the cycle" {
 test "a capacity that's never reached changes only the ceiling while the store warms up" {
   caller = each(till(), machine(200), lender(200))
   var twin = Reserve(1_000_000)
-  _ = twin.add_store(costs)
+  _ = twin.add_store(depot_costs)
   twin.set_cycle(store, caller.cycle)
   var network = copy twin, sent = List<List<(ShipmentId, ShipmentId)>>()
   network.set_capacity(store, 100_000)
@@ -142,7 +138,7 @@ test "a capacity that's never reached changes only the ceiling while the store w
     }
 
     sent.push(shipments)
-    for (ours, twins) in sent.get(at - costs.lead_time) else [] {
+    for (ours, twins) in sent.get(at - depot_costs.lead_time) else [] {
       network.receive(ours)
       twin.receive(twins)
     }
@@ -153,7 +149,7 @@ test "a capacity that's never reached changes only the ceiling while the store w
 
 test "a store whose capacity is removed has the bands of one that never had it" {
   caller = each(till(150), machine(150), lender(150))
-  var twin = caller.run(costs).network
+  var twin = caller.run(depot_costs).network
   var network = copy twin
   for at, calls in caller.history {
     if at == 0 { network.set_capacity(store, 30) }
@@ -166,7 +162,7 @@ test "a store whose capacity is removed has the bands of one that never had it" 
 
 test "removing no capacity, or setting the same one again, changes nothing" {
   caller = Borrower { ..each(till(100), machine(100), lender(100)), capacity: each(none, 70) }
-  var twin = caller.run(costs).network
+  var twin = caller.run(depot_costs).network
   var network = copy twin
   for calls in caller.history[..30] {
     if caller.capacity is some(same) {
@@ -181,8 +177,8 @@ test "removing no capacity, or setting the same one again, changes nothing" {
 }
 
 test "the pool and a store that's gone have no capacity" {
-  var network = till(50).run(costs).network
-  gone = network.add_store(costs)
+  var network = till(50).run(depot_costs).network
+  gone = network.add_store(depot_costs)
   network.remove_store(gone)
   before = copy network
   place = each(:pool, gone)
@@ -193,7 +189,7 @@ test "the pool and a store that's gone have no capacity" {
 
 test "a full store takes all that comes, and counts its loans but waits for its shipments" {
   var network = Reserve(1000)
-  _ = network.add_store(costs, 100)
+  _ = network.add_store(depot_costs, 100)
   network.set_capacity(store, 100)
   network.end_period()
   shipment = network.send(Transfer { from: :pool, to: store, units: 400 })

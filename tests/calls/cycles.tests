@@ -1,24 +1,22 @@
 // Declaring a store's cycle, and asking for its schedule.
 
 import reserve { Band, Costs, CycleLength, Learning, Place, Reserve, max_units }
+import ../helpers/flows { machine_costs, weekend, wobble }
 
-const costs = Costs { trip: 30.0, holding: 0.1, shortage: 15.0, lead_time: 2 }
-const weekend = [20, 20, 20, 20, 400, 500, 20]
 const store = Place.store(1)
 
 // A reserve whose one store is busy at weekends.
-type Machine { network: Reserve, period: Int = 0 }
+type Machine { network: Reserve, period: Int = 1 }
 
 fn Machine.new(cycle: CycleLength? = none, learning: Learning = Learning {}) -> Machine {
   var network = Reserve(1_000_000)
-  _ = network.add_store(costs, learning: learning)
+  _ = network.add_store(machine_costs, learning: learning)
   if cycle is some(length) { network.set_cycle(store, length) }
   Machine { network }
 }
 
 fn Machine.withdraw(edit self) {
-  wobble = (@period + 1).pow(3) % 23
-  _ = @network.withdraw(store, weekend[@period % 7] + wobble)
+  _ = @network.withdraw(store, weekend(@period) + wobble(@period))
 }
 
 fn Machine.end_period(edit self) {
@@ -129,10 +127,10 @@ test "new costs retune every step at once, and keep to the steps" {
   var machine = Machine(7)
   machine.run(each(70, 73))
   before = machine.week()
-  machine.network.set_costs(store, Costs { ..costs, shortage: 0.0 })
+  machine.network.set_costs(store, Costs { ..machine_costs, shortage: 0.0 })
   expect machine.band().floor == 0 and machine.week().all(band => band.return_level == 0)
 
-  machine.network.set_costs(store, costs)
+  machine.network.set_costs(store, machine_costs)
   for ahead, band in machine.week() {
     expect (band.return_level - before[ahead].return_level).abs() <= 60
   }

@@ -3,7 +3,7 @@
 import reserve { Costs, Place, Reserve, Route, Transfer }
 
 const costs = Costs { trip: 60.0, holding: 0.1, shortage: 15.0, lead_time: 1 }
-const weekend = [0, 0, 0, 0, 0, 300, 300]
+const rush = [0, 0, 0, 0, 0, 300, 300]
 
 const first = Place.store(1)
 const second = Place.store(2)
@@ -34,7 +34,7 @@ fn empty(edit network: Reserve, store: Place) {
 }
 
 fn withdrawing(periods: Int) -> Reserve {
-  after(periods, (edit network, step) => { _ = network.withdraw(first, weekend[step]) })
+  after(periods, (edit network, step) => { _ = network.withdraw(first, rush[step]) })
 }
 
 fn is_paired(take network: Reserve, cost: F64) -> Bool {
@@ -55,7 +55,7 @@ test "a cheaper pair isn't made when quiet periods come next" {
 
 test "loans count in the periods that have them" {
   lending = after(each(705, 707), (edit network, step) => {
-    network.end_loan(network.lend(first, weekend[step]).id)
+    network.end_loan(network.lend(first, rush[step]).id)
   })
 
   is_before_rush = lending.estimate(first).periods == 705
@@ -65,7 +65,7 @@ test "loans count in the periods that have them" {
 // The second store is asked for more on average, and the first for more in the next two periods.
 test "a short pool goes to the store whose rush is about to come" {
   var network = after(705, (edit each, step) => {
-    _ = each.withdraw(first, weekend[step])
+    _ = each.withdraw(first, rush[step])
     _ = each.withdraw(second, 200)
   })
 

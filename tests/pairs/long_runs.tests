@@ -1,14 +1,13 @@
 // Rule 6 of NOTES.md with an ample pool, judged by what two stores pay over a long run.
 
 import reserve { Costs, Route }
+import ../helpers/flows { depot_costs, scatter }
 import ../helpers/neighbors { Call, Neighbor, run_both }
-
-const usual = Costs { trip: 60.0, holding: 0.1, shortage: 15.0, lead_time: 2 }
 
 // A load of 50 can save 750 in shortages and 120 in trips.
 test "a store with a capacity is paired only by a route that its load can pay for" {
-  sender = Neighbor(usual, _ => [:deposit(50)])
-  var receiver = Neighbor(Costs { ..usual, lead_time: 10 }, _ => [:withdraw(50)])
+  sender = Neighbor(depot_costs, _ => [:deposit(50)])
+  var receiver = Neighbor(Costs { ..depot_costs, lead_time: 10 }, _ => [:withdraw(50)])
   receiver.capacity = 100
   expect run_both(sender, receiver, Route { cost: each(5000.0, 2000.0) }).pairs.is_empty()
 
@@ -17,7 +16,7 @@ test "a store with a capacity is paired only by a route that its load can pay fo
 }
 
 test "a pair leaves its sender the stock that it needs for the next period" {
-  costs = Costs { ..usual, shortage: 100.0 }
+  costs = Costs { ..depot_costs, shortage: 100.0 }
   route = Route { cost: 20.0, lead_time: 1 }
   receiver = Neighbor(costs, _ => [:withdraw(50)])
   dipping = Neighbor(costs, _ => [:withdraw(300), :deposit(310)])
@@ -44,12 +43,12 @@ test "no pair's route costs more than both trips and a shortage for each unit of
   route_wait: LeadTime,
 ) {
   set_time_limit(120s)
-  sender = Neighbor(usual, _ => [:deposit(gain)], periods: 40)
-  var receiver = Neighbor(Costs { ..usual, lead_time }, _ => [:withdraw(drain)], periods: 40)
+  sender = Neighbor(depot_costs, _ => [:deposit(gain)], periods: 40)
+  var receiver = Neighbor(Costs { ..depot_costs, lead_time }, _ => [:withdraw(drain)], periods: 40)
   receiver.capacity = capacity.map(units => Int(units))
   route = Route { cost: F64(price), lead_time: route_wait }
   for load in run_both(sender, receiver, route).pairs {
-    expect route.cost < 2.0 * usual.trip + usual.shortage * F64(load)
+    expect route.cost < 2.0 * depot_costs.trip + depot_costs.shortage * F64(load)
   }
 }
 
@@ -57,7 +56,7 @@ test "no pair's route costs more than both trips and a shortage for each unit of
 type Sender = gaining | dipping | dipping_seldom | lending | lending_seldom | drawn_on
 
 fn Sender.calls(self, period: Int) -> List<Call> {
-  is_due = period * period * period % 1013 % 25 == 0
+  is_due = scatter(period) % 25 == 0
   match self {
     :gaining => [:deposit(10)]
     :dipping => [:withdraw(300), :deposit(310)]
@@ -81,7 +80,7 @@ test "no cheap route makes two stores pay clearly more than they would without i
   route_wait: Wait,
 ) {
   set_time_limit(120s)
-  costs = Costs { ..usual, shortage: F64(shortage), lead_time }
+  costs = Costs { ..depot_costs, shortage: F64(shortage), lead_time }
   sender = Neighbor(costs, period => flows.calls(period))
   receiver = Neighbor(costs, _ => [:withdraw(drain)])
   route = Route { cost: F64(price), lead_time: route_wait }
@@ -90,7 +89,7 @@ test "no cheap route makes two stores pay clearly more than they would without i
 
 // Its band counts on its having 400, 200 or nothing, so a load of 110 would leave it to run dry.
 test "a pair doesn't leave its receiver inside its band with too little for the next period" {
-  costs = Costs { ..usual, shortage: 100.0, lead_time: 0 }
+  costs = Costs { ..depot_costs, shortage: 100.0, lead_time: 0 }
   sender = Neighbor(Costs { ..costs, trip: 300.0 }, _ => [:deposit(2)])
   var receiver = Neighbor(costs, _ => [:withdraw(200)])
   receiver.capacity = 400
@@ -99,7 +98,7 @@ test "a pair doesn't leave its receiver inside its band with too little for the 
 
 // The receiver's refills are in time for its withdrawals of 50, so a route could only spare trips.
 test "a dear route isn't used just because its receiver has once had a huge flow" {
-  costs = Costs { ..usual, shortage: 100.0 }
+  costs = Costs { ..depot_costs, shortage: 100.0 }
   flood = each(Call.deposit(50_000), :withdraw(50_000))
   sender = Neighbor(costs, _ => [:deposit(50)])
   var receiver = Neighbor(costs, period => if period == 300 { [flood] } else { [:withdraw(50)] })
