@@ -2,16 +2,13 @@
 // best fixed band in hindsight.
 
 import reserve { Costs, CycleLength }
-import ../helpers/caller { Borrower, Call }
+import ../helpers/caller { Call, Site }
 import ../helpers/flows { depot_costs, machine_costs, weekend, wobble }
+import ../helpers/hindsight { least_cost }
 
 // `calls` is given the step, from 0, and the period, from 1.
-fn cycling(
-  cycle: CycleLength,
-  calls: fn(Int, Int) -> List<Call>,
-  periods: Size = 1200,
-) -> Borrower {
-  Borrower { ..Borrower(period => calls((period - 1) % cycle, period), periods: periods), cycle }
+fn cycling(cycle: CycleLength, calls: fn(Int, Int) -> List<Call>, periods: Size = 1200) -> Site {
+  Site { ..Site(period => calls((period - 1) % cycle, period), periods: periods), cycle }
 }
 
 // Fixed is 29,940.
@@ -43,7 +40,7 @@ test "a rush that moves is followed" {
     [:withdraw((if period < 204 { weekend(period) } else { moved[step] }) + wobble(period))]
   })
 
-  expect Borrower { ..machine, unpaid: 900 }.cost(machine_costs) <= 29_000.0
+  expect Site { ..machine, unpaid: 900 }.cost(machine_costs) <= 29_000.0
 }
 
 // Fixed is 11,060.
@@ -61,7 +58,7 @@ test "a depot follows its summer" {
     [:withdraw(wobble(period) + if 150 <= step < 240 { 80 } else { 5 }), :deposit(10)]
   })
 
-  expect Borrower { ..depot, unpaid: 1095 }.cost(Costs { ..depot_costs, lead_time: 7 }) <= 65_000.0
+  expect Site { ..depot, unpaid: 1095 }.cost(Costs { ..depot_costs, lead_time: 7 }) <= 65_000.0
 }
 
 // With no cycle it's 25,262.
@@ -73,15 +70,15 @@ test "a cycle that the flows don't have does no harm" {
 // With no cycle it's 152,004.
 test "a cycle of the wrong length does no harm" {
   machine = cycling(7, (_, period) => [:withdraw(weekend(period) + wobble(period))])
-  expect Borrower { ..machine, cycle: 5 }.cost(machine_costs) <= 175_000.0
+  expect Site { ..machine, cycle: 5 }.cost(machine_costs) <= 175_000.0
 }
 
 // These flows seem to follow the cycle, but have always moved on from where they last were.
 test "a cycle that's nearly right does little harm" {
   (declared, real, busy) = each((24, 25, 12), (24, 23, 4), (365, 7, 2), (7, 365, 90))
-  shop = Borrower(period => [:withdraw(if period % real < busy { 100 } else { 5 })], periods: 2400)
+  shop = Site(period => [:withdraw(if period % real < busy { 100 } else { 5 })], periods: 2400)
   costs = each(depot_costs, Costs { trip: 5.0, holding: 0.05, shortage: 80.0 })
-  expect Borrower { ..shop, cycle: declared }.cost(costs) <= 1.1 * shop.cost(costs)
+  expect Site { ..shop, cycle: declared }.cost(costs) <= 1.1 * shop.cost(costs)
 }
 
 test "a rhythm that begins late is followed, though the cycle did badly until then" {
@@ -89,8 +86,8 @@ test "a rhythm that begins late is followed, though the cycle did badly until th
     [:withdraw(if (if period <= 1000 { period % 23 } else { step }) < 4 { 300 } else { 10 })]
   })
 
-  late = Borrower { ..shop, unpaid: 1600 }
-  expect late.cost(depot_costs) <= 0.5 * Borrower { ..late, cycle: 1 }.cost(depot_costs)
+  late = Site { ..shop, unpaid: 1600 }
+  expect late.cost(depot_costs) <= 0.5 * Site { ..late, cycle: 1 }.cost(depot_costs)
 }
 
 // Each dip is turned away while loans have the stock, and leaves a few units over to be returned.
@@ -100,7 +97,7 @@ test "a store doesn't keep making trips to return units that are out on loan" {
   })
 
   costs = Costs { trip: 500.0, holding: 0.05, shortage: 0.04 }
-  expect lender.cost(costs) <= 1.5 * lender.least_cost(costs)
+  expect lender.cost(costs) <= 1.5 * least_cost(lender, costs)
 }
 
 // Some of the loans are always open, though the units of others are on hand.

@@ -2,7 +2,8 @@
 
 import random
 import reserve { Costs }
-import ../helpers/caller { Borrower, Call }
+import ../helpers/caller { Call, Site }
+import ../helpers/hindsight { least_cost }
 
 // One kind of call, with a rush in every cycle. The rush begins and lasts some twelfths of it.
 data Season { kind: Kind, usual: Int, rush: Int, begins: Int, lasts: Int, noise: Noise }
@@ -45,7 +46,7 @@ fn Season.calls(self, period: Int, length: Int, edit rng: random.Rng) -> List<Ca
 
 // A caller who declares the cycle that its flows follow. The shortage costs run from a fifth of a
 // period's holding to 1,600 periods of it.
-fn draw(edit rng: random.Rng) -> (Borrower, Costs) {
+fn draw(edit rng: random.Rng) -> (Site, Costs) {
   seasons = List.filled_by(rng.between(1, 3), _ => Season.draw(edit rng))
   cycle = pick(edit rng, [2, 3, 7, 12, 24, 25, 60])
   costs = Costs {
@@ -59,37 +60,35 @@ fn draw(edit rng: random.Rng) -> (Borrower, Costs) {
     seasons.flat_map(season => season.calls(period, cycle, edit rng))
   })
 
-  (Borrower { history, level: 0, unpaid: 400, cycle }, costs)
+  (Site { history, level: 0, unpaid: 400, cycle }, costs)
 }
 
 // The draws are fixed, since about one in a thousand does worse. README.md has those figures.
 test "no store goes on running dry, or keeps stock in vain, when its flows follow its cycle" {
   set_time_limit(120s)
   var rng = random.new(each(0..50))
-  (borrower, costs) = draw(edit rng)
-  run = borrower.run(costs)
+  (site, costs) = draw(edit rng)
+  run = site.run(costs)
   expect run.bill.cost(costs) - run.forced.cost(costs)
-    <= 2.0 * (borrower.least_cost(costs) + costs.trip)
+    <= 2.0 * (least_cost(site, costs) + costs.trip)
 }
 
 test "a store pays little more for declaring a cycle, whichever its flows follow" {
   set_time_limit(120s)
   var rng = random.new(each(0..50))
-  (borrower, costs) = draw(edit rng)
-  real = borrower.cycle
-  declared = Borrower { ..borrower, cycle: pick(edit rng, [real, real + 1, 2 * real + 1, 24, 7]) }
-  expect declared.cost(costs)
-    <= 1.2 * Borrower { ..borrower, cycle: 1 }.cost(costs) + 2.0 * costs.trip
+  (site, costs) = draw(edit rng)
+  real = site.cycle
+  declared = Site { ..site, cycle: pick(edit rng, [real, real + 1, 2 * real + 1, 24, 7]) }
+  expect declared.cost(costs) <= 1.2 * Site { ..site, cycle: 1 }.cost(costs) + 2.0 * costs.trip
 }
 
 test "a store with a capacity pays near the best within it, and little more for its cycle" {
   set_time_limit(120s)
   var rng = random.new(each(0..30))
   (free, costs) = draw(edit rng)
-  borrower = Borrower { ..free, capacity: pick(edit rng, [20, 100, 500]) }
-  run = borrower.run(costs)
+  site = Site { ..free, capacity: pick(edit rng, [20, 100, 500]) }
+  run = site.run(costs)
   expect run.bill.cost(costs) - run.forced.cost(costs)
-    <= 1.3 * borrower.least_cost(costs) + 2.0 * costs.trip
-  expect run.bill.cost(costs)
-    <= 1.2 * Borrower { ..borrower, cycle: 1 }.cost(costs) + 2.0 * costs.trip
+    <= 1.3 * least_cost(site, costs) + 2.0 * costs.trip
+  expect run.bill.cost(costs) <= 1.2 * Site { ..site, cycle: 1 }.cost(costs) + 2.0 * costs.trip
 }

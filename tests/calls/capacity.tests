@@ -1,22 +1,22 @@
 // Setting, changing and removing a store's capacity.
 
 import reserve { Band, Costs, Learning, Place, Reserve, ShipmentId, Transfer, max_units }
-import ../helpers/caller { Borrower, Call }
+import ../helpers/caller { Call, Site }
 import ../helpers/flows { depot_costs, machine_costs, weekend, wobble }
 
 const store = Place.store(1)
 
-fn till(periods: Size = 1200) -> Borrower {
-  Borrower(period => [:withdraw(10), :deposit(20 + wobble(period))], periods: periods)
+fn till(periods: Size = 1200) -> Site {
+  Site(period => [:withdraw(10), :deposit(20 + wobble(period))], periods: periods)
 }
 
-fn machine(periods: Size = 1200) -> Borrower {
-  calls = Borrower(period => [:withdraw(weekend(period) + wobble(period))], 0, periods)
-  Borrower { ..calls, cycle: 7 }
+fn machine(periods: Size = 1200) -> Site {
+  calls = Site(period => [:withdraw(weekend(period) + wobble(period))], 0, periods)
+  Site { ..calls, cycle: 7 }
 }
 
-fn lender(periods: Size) -> Borrower {
-  Borrower(period => [:withdraw(5), :lend(40 + wobble(period), 3)], periods: periods)
+fn lender(periods: Size) -> Site {
+  Site(period => [:withdraw(5), :lend(40 + wobble(period), 3)], periods: periods)
 }
 
 fn week(network: Reserve) -> List<Band> {
@@ -70,7 +70,7 @@ test "a capacity takes effect at once, moves nothing, outlasts new costs and can
 }
 
 test "new costs change a band within its capacity at once" {
-  var network = Borrower { ..machine(200), cycle: 1, capacity: 70 }.run(depot_costs).network
+  var network = Site { ..machine(200), cycle: 1, capacity: 70 }.run(depot_costs).network
   expect network.band(store).floor > 0
   network.set_costs(store, Costs { ..depot_costs, shortage: 1.0, trip: 6000.0 })
   expect network.band(store).floor == 0
@@ -122,13 +122,13 @@ test "a capacity holds at every step of a schedule, and outlasts the cycle" {
 }
 
 test "a capacity that's never reached changes only the ceiling while the store warms up" {
-  caller = each(till(), machine(200), lender(200))
+  site = each(till(), machine(200), lender(200))
   var twin = Reserve(1_000_000)
   _ = twin.add_store(depot_costs)
-  twin.set_cycle(store, caller.cycle)
+  twin.set_cycle(store, site.cycle)
   var network = copy twin, sent = List<List<(ShipmentId, ShipmentId)>>()
   network.set_capacity(store, 100_000)
-  for at, calls in caller.history {
+  for at, calls in site.history {
     report(edit network, calls)
     report(edit twin, calls)
     expect network.propose() == twin.propose()
@@ -148,10 +148,10 @@ test "a capacity that's never reached changes only the ceiling while the store w
 }
 
 test "a store whose capacity is removed has the bands of one that never had it" {
-  caller = each(till(150), machine(150), lender(150))
-  var twin = caller.run(depot_costs).network
+  site = each(till(150), machine(150), lender(150))
+  var twin = site.run(depot_costs).network
   var network = copy twin
-  for at, calls in caller.history {
+  for at, calls in site.history {
     if at == 0 { network.set_capacity(store, 30) }
     if at == 100 { network.remove_capacity(store) }
     expect (week(network) == week(twin)) == (at >= 100)
@@ -161,11 +161,11 @@ test "a store whose capacity is removed has the bands of one that never had it" 
 }
 
 test "removing no capacity, or setting the same one again, changes nothing" {
-  caller = Borrower { ..each(till(100), machine(100), lender(100)), capacity: each(none, 70) }
-  var twin = caller.run(depot_costs).network
+  site = Site { ..each(till(100), machine(100), lender(100)), capacity: each(none, 70) }
+  var twin = site.run(depot_costs).network
   var network = copy twin
-  for calls in caller.history[..30] {
-    if caller.capacity is some(same) {
+  for calls in site.history[..30] {
+    if site.capacity is some(same) {
       network.set_capacity(store, same)
     } else {
       network.remove_capacity(store)
