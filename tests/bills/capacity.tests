@@ -36,8 +36,8 @@ test "a store with no room for a lead time's withdrawals is refilled just when t
   shop = within(50, period => [:withdraw(10 + wobble(period))])
   slow = Costs { ..depot_costs, shortage: each(1.0, 15.0), lead_time: 5 }
   run = shop.run(slow)
-  expect run.bill.cost(slow) <= 1.05 * least_cost(shop, slow)
-  expect (run.bill.trips == 0) == (slow.shortage == 1.0)
+  expect run.cost() <= 1.05 * least_cost(shop, slow)
+  expect (run.bill().trips == 0) == (slow.shortage == 1.0)
 }
 
 test "a store with no room for its bursts doesn't make a trip in every period" {
@@ -71,7 +71,7 @@ test "a store with no room for all its loans still makes its trips in loads" {
 test "a loan that never ends takes up room" {
   calls = within(70, period => [:lend(if period == 1 { 30 } else { 0 }, 5000), :withdraw(10)])
   run = Site { ..calls, level: 30, unpaid: 400 }.run(depot_costs)
-  expect run.bill.turned_away == 0 and run.bill.trips <= 800 / 2
+  expect run.bill().turned_away == 0 and run.bill().trips <= 800 / 2
 }
 
 const loan_habits = [
@@ -88,8 +88,7 @@ test "a store with loans pays little more than the best in hindsight within its 
   run = lender.run(cheap_shortages)
 
   // As with no capacity, units that are lent again as soon as they're back can't be returned.
-  expect run.bill.cost(cheap_shortages) - run.forced.cost(cheap_shortages)
-    <= 1.2 * least_cost(lender, cheap_shortages)
+  expect run.cost() - run.forced_cost() <= 1.2 * least_cost(lender, cheap_shortages)
 }
 
 fn machine_within(capacity: Units) -> Site {

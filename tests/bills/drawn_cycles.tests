@@ -69,8 +69,7 @@ test "no store goes on running dry, or keeps stock in vain, when its flows follo
   var rng = random.new(each(0..50))
   (site, costs) = draw(edit rng)
   run = site.run(costs)
-  expect run.bill.cost(costs) - run.forced.cost(costs)
-    <= 2.0 * (least_cost(site, costs) + costs.trip)
+  expect run.cost() - run.forced_cost() <= 2.0 * (least_cost(site, costs) + costs.trip)
 }
 
 test "a store pays little more for declaring a cycle, whichever its flows follow" {
@@ -88,7 +87,6 @@ test "a store with a capacity pays near the best within it, and little more for 
   (free, costs) = draw(edit rng)
   site = Site { ..free, capacity: pick(edit rng, [20, 100, 500]) }
   run = site.run(costs)
-  expect run.bill.cost(costs) - run.forced.cost(costs)
-    <= 1.3 * least_cost(site, costs) + 2.0 * costs.trip
-  expect run.bill.cost(costs) <= 1.2 * Site { ..site, cycle: 1 }.cost(costs) + 2.0 * costs.trip
+  expect run.cost() - run.forced_cost() <= 1.3 * least_cost(site, costs) + 2.0 * costs.trip
+  expect run.cost() <= 1.2 * Site { ..site, cycle: 1 }.cost(costs) + 2.0 * costs.trip
 }

@@ -2,11 +2,9 @@
 
 import random
 import reserve { Costs }
-import ../helpers/caller { Bill, Call, Site }
+import ../helpers/caller { Call, Site }
 import ../helpers/flows { depot_costs, scatter }
 import ../helpers/hindsight { least_cost }
-
-fn bill_of(site: Site, costs: Costs) -> Bill { site.run(costs, pool: 1_000_000_000).bill }
 
 // A call that's made in about one period of so many, at uneven times.
 fn once_in(apart: Int, period: Int, call: Call) -> List<Call> {
@@ -17,7 +15,7 @@ fn once_in(apart: Int, period: Int, call: Call) -> List<Call> {
 test "a store that gets a rare large deposit keeps just enough for its loans" {
   (lead_time, units) = each((10, 5000), (2, 5000), (2, 500))
   costs = Costs { ..depot_costs, lead_time }
-  bill = bill_of(Site(period => once_in(100, period, :deposit(units)) + [:lend(5, 0)]), costs)
+  bill = Site(period => once_in(100, period, :deposit(units)) + [:lend(5, 0)]).run(costs).bill()
   expect bill.turned_away <= 50
   expect bill.cost(costs) <= 3500.0
 }
@@ -30,13 +28,13 @@ test "a store that gets a rare large deposit keeps enough for its withdrawals" {
   )
 
   site = Site(period => [Call.withdraw(1)] + once_in(30, period, :deposit(units)))
-  expect bill_of(site, costs).cost(costs) <= limit
+  expect site.cost(costs) <= limit
 }
 
 // The band for its withdrawals alone costs 16,893.
 test "a depot whose opening stock is reported as a deposit is still refilled" {
   depot = Site(period => [:deposit(if period == 1 { 100_000 } else { 0 }), :withdraw(10)])
-  bill = bill_of(Site { ..depot, unpaid: 10 }, depot_costs)
+  bill = Site { ..depot, unpaid: 10 }.run(depot_costs).bill()
   expect bill.turned_away <= 200
   expect bill.cost(depot_costs) <= 50_000.0
 }
@@ -45,14 +43,14 @@ test "a depot whose opening stock is reported as a deposit is still refilled" {
 test "a store that's too far to refill keeps what it can use of a rare large deposit" {
   costs = Costs { ..depot_costs, lead_time: 200 }
   site = Site(period => [Call.withdraw(10)] + once_in(30, period, :deposit(50_000)))
-  expect bill_of(site, costs).cost(costs) <= 1.3 * least_cost(site, costs)
+  expect site.cost(costs) <= 1.3 * least_cost(site, costs)
 }
 
 // The band that it had before costs 20,114.
 test "a depot goes on being refilled after one very large order" {
   order = each(20_010, 100_010)
   depot = Site(period => [:withdraw(if period == 600 { order } else { 10 })], periods: 2000)
-  bill = bill_of(Site { ..depot, unpaid: 600 }, depot_costs)
+  bill = Site { ..depot, unpaid: 600 }.run(depot_costs).bill()
   expect bill.turned_away <= 200
   expect bill.cost(depot_costs) <= 60_000.0
 }
@@ -62,7 +60,7 @@ test "a store that only gains keeps enough for its loans when it returns, and no
   (apart, units) = each((8, 50), (30, 100))
   costs = Costs { ..depot_costs, trip: 500.0, shortage: each(15.0, 1000.0), lead_time: each(0, 40) }
   site = Site(period => once_in(apart, period, :deposit(units)) + [:lend(1, 0)])
-  bill = bill_of(site, costs)
+  bill = site.run(costs).bill()
   expect bill.turned_away == 0
   expect bill.cost(costs) <= 1.2 * least_cost(site, costs)
 }
@@ -129,7 +127,7 @@ fn Setting.site(self, rare: fn(Int) -> Call) -> Site {
 test "no rare deposit makes a store pay far more than the best fixed band" (setting: Setting) {
   set_time_limit(120s)
   (site, costs) = (setting.site(units => :deposit(units)), setting.costs())
-  expect bill_of(site, costs).cost(costs) <= 2.5 * (least_cost(site, costs) + costs.trip)
+  expect site.cost(costs) <= 2.5 * (least_cost(site, costs) + costs.trip)
 }
 
 // A rare withdrawal may be turned away itself, and may empty the store until a refill comes. A
@@ -141,6 +139,6 @@ test "no rare withdrawal makes a store go on turning its everyday customers away
   set_time_limit(120s)
   rare = setting.rare_flows()[200 - setting.lead_time..]
   excused = rare.sum() + 20 * (setting.lead_time + 1) * rare.count(units => units > 0)
-  bill = bill_of(setting.site(units => :withdraw(units)), setting.costs())
+  bill = setting.site(units => :withdraw(units)).run(setting.costs()).bill()
   expect bill.turned_away - excused <= 400
 }

@@ -26,7 +26,7 @@ test "each loan that's turned away is a shortage, however many the same units co
 test "loans that overlap and outlast periods are covered, and aren't learned as flows" {
   costs = costs_with(20.0)
   run = Site(period => [:lend(if period % 40 == 0 { 100 } else { period % 3 }, 20)]).run(costs)
-  expect run.bill.cost(costs) <= 9075.0
+  expect run.cost() <= 9075.0
   estimate = run.network.estimate(:store(1))
   expect estimate.drift == 0.0 and estimate.variability == 0.0
 }
@@ -35,7 +35,7 @@ test "loans that overlap and outlast periods are covered, and aren't learned as 
 test "loans are covered in a store that drains" {
   costs = costs_with(40.0)
   run = Site(_ => [:withdraw(2), :lend(20, 0)]).run(costs)
-  expect run.bill.cost(costs) <= 6300.0
+  expect run.cost() <= 6300.0
   estimate = run.network.estimate(:store(1))
   expect estimate.drift == -2.0 and estimate.variability == 0.0
 }
@@ -65,9 +65,9 @@ test "no store goes on turning loans away, or keeps stock for them, when the oth
     lead_time,
   }
 
-  run = borrower.run(costs)
-  expect run.bill.cost(costs) - run.forced.cost(costs)
-    <= 3.0 * (least_cost(borrower, costs) + costs.trip)
+  // The largest habits can use up this pool.
+  run = borrower.run(costs, pool: 1_000_000)
+  expect run.cost() - run.forced_cost() <= 3.0 * (least_cost(borrower, costs) + costs.trip)
 }
 
 // Each period's loan is short of what the withdrawal will need, which then causes a return.
@@ -102,7 +102,7 @@ test "loans that outlast the memory get stock only if they're worth their whole 
 test "stock for loans is fetched in the end, however dear the trip" {
   borrower = Site(period => if period > 20 { [:lend(1, 0)] } else { [] })
   run = borrower.run(Costs { ..costs_with(2.0), trip: 1000.0 })
-  expect run.network.stock(:store(1)).level == 1 and run.bill.trips == 1
+  expect run.network.stock(:store(1)).level == 1 and run.bill().trips == 1
 }
 
 test "the stock for loans is given up once they've stopped" {
@@ -120,5 +120,5 @@ test "new costs change the stock for loans at once" {
 // The pool's 2 units save 2 in each period, though they could never pay for a trip by one use each.
 test "a short pool sends a part load that many loans will use" {
   borrower = Site(_ => List.filled(100, Call.lend(3, 0)))
-  expect borrower.run(costs_with(0.01), pool: 2).bill == Bill { held: 2000, turned_away: 100_000 }
+  expect borrower.run(costs_with(0.01), pool: 2).bill() == Bill { held: 2000, turned_away: 100_000 }
 }

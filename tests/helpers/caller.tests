@@ -1,6 +1,7 @@
-// A made-up caller of the package, and what it pays.
+// The made-up caller that the tests share. It reports each period's calls, follows every proposal
+// and adds up the bill.
 
-import reserve { Costs, CycleLength, Learning, LoanId, Reserve, ShipmentId, Units }
+import reserve { Costs, CycleLength, LoanId, Place, Reserve, ShipmentId, Transfer, Units }
 
 // A loan of 0 periods ends at once. Any other ends at the start of a later period.
 pub type Call = lend(wanted: Int, periods: Int) | withdraw(Int) | deposit(Int)
@@ -26,61 +27,131 @@ pub fn Bill.cost(self, costs: Costs) -> F64 {
   costs.holding * F64(@held) + costs.trip * F64(@trips) + costs.shortage * F64(@turned_away)
 }
 
-// `forced` is the part of the bill for units that were on loan when the store wanted to return
-// them: their holding, and the returns that had to go without them.
-pub data Run { bill: Bill, forced: Bill, network: Reserve }
-
-// Follows every proposal, and checks that they keep the store within any capacity. The store is the
-// reserve's first.
-pub fn Site.run(
-  self,
-  costs: Costs,
-  pool: Int = 1_000_000,
-  learning: Learning = Learning {},
-) -> Run {
-  var network = Reserve(pool), bill = Bill {}, forced = Bill {}
-  var ending = Map<Int, List<LoanId>>(), arriving = Map<Int, List<ShipmentId>>()
-  store = network.add_store(costs, @level, learning)
-  network.set_cycle(store, @cycle)
-  if @capacity is some(capacity) { network.set_capacity(store, capacity) }
-  for now, calls in @history {
-    if now == @unpaid { (bill, forced) = (Bill {}, Bill {}) }
-    for id in ending.swap_remove(now) else [] { network.end_loan(id) }
-    for call in calls {
-      match call {
-        :lend(wanted, periods) => {
-          loan = network.lend(store, wanted)
-          bill.turned_away += wanted - loan.units
-          if periods == 0 {
-            network.end_loan(loan.id)
-          } else {
-            ending.get_or_insert(now + periods, []).push(loan.id)
-          }
-        }
-        :withdraw(wanted) => bill.turned_away += wanted - network.withdraw(store, wanted)
-        :deposit(units) => network.deposit(store, units)
-      }
-    }
-
-    network.end_period()
-    beyond = max(network.stock(store).on_loan - network.band(store).return_level, 0)
-    forced.held += beyond
-    for transfer in network.propose() {
-      arriving.get_or_insert(now + costs.lead_time, []).push(network.send(transfer))
-      bill.trips += 1
-      if beyond > 0 { forced.trips += 1 }
-    }
-
-    if @capacity is some(capacity) {
-      expect network.band(store).ceiling <= capacity and network.stock(store).level <= capacity
-    }
-
-    for id in arriving.swap_remove(now) else [] { network.receive(id) }
-    stock = network.stock(store)
-    bill.held += stock.level + stock.on_loan + stock.incoming
+fn total(bills: [Bill]) -> Bill {
+  Bill {
+    held: bills.sum(bill => bill.held),
+    trips: bills.sum(bill => bill.trips),
+    turned_away: bills.sum(bill => bill.turned_away),
   }
-
-  Run { bill, forced, network }
 }
 
-pub fn Site.cost(self, costs: Costs) -> F64 { @run(costs).bill.cost(costs) }
+// What the caller knows of one store.
+data Account {
+  site: Site,
+  costs: Costs,
+  // The bill of the period that's under way, and of each earlier one that was charged.
+  current: Bill = Bill {},
+  bills: List<Bill> = [],
+  forced: Bill = Bill {},
+}
+
+pub type Caller {
+  pub network: Reserve,
+  accounts: Map<Place, Account> = Map(),
+  // The periods that have ended, and what's due in later ones.
+  now: Size = 0,
+  ending: Map<Int, List<LoanId>> = Map(),
+  arriving: Map<Int, List<ShipmentId>> = Map(),
+}
+
+const ample = 1_000_000_000
+
+// The stores are numbered from 1, in this order.
+pub fn Caller.new(stores: [(Site, Costs)], pool: Units = ample) -> Caller {
+  var caller = Caller { network: Reserve(pool) }
+  for (site, costs) in stores {
+    place = caller.network.add_store(costs, site.level)
+    caller.network.set_cycle(place, site.cycle)
+    if site.capacity is some(capacity) { caller.network.set_capacity(place, capacity) }
+    caller.accounts[place] = Account { site, costs }
+  }
+
+  caller
+}
+
+// A caller who has played this site's whole history, at the reserve's only store.
+pub fn Site.run(self, costs: Costs, pool: Units = ample) -> Caller {
+  var caller = Caller([(self, costs)], pool)
+  for _ in @history { _ = caller.play() }
+  caller
+}
+
+pub fn Site.cost(self, costs: Costs) -> F64 { @run(costs).cost() }
+
+// Plays the next period, and returns its proposals. A history that has ended starts again.
+pub fn Caller.play(edit self) -> List<Transfer> {
+  for id in @ending.swap_remove(@now) else [] { @network.end_loan(id) }
+  places = @accounts.keys()
+  for place in places {
+    history = @accounts[place].site.history
+    calls = copy history[@now % history.size]
+    for call in calls { @report(place, call) }
+  }
+
+  @network.end_period()
+  proposals = @network.propose()
+  for transfer in proposals { @send(transfer) }
+  for place in places { @expect_within_capacity(place) }
+  for id in @arriving.swap_remove(@now) else [] { @network.receive(id) }
+  for place in places { @charge(place) }
+  @now += 1
+  proposals
+}
+
+fn Caller.report(edit self, place: Place, call: Call) {
+  edit account = @accounts[place]
+  match call {
+    :lend(wanted, periods) => {
+      loan = @network.lend(place, wanted)
+      account.current.turned_away += wanted - loan.units
+      if periods == 0 {
+        @network.end_loan(loan.id)
+      } else {
+        @ending.get_or_insert(@now + periods, []).push(loan.id)
+      }
+    }
+    :withdraw(wanted) => account.current.turned_away += wanted - @network.withdraw(place, wanted)
+    :deposit(units) => @network.deposit(place, units)
+  }
+}
+
+fn Caller.send(edit self, transfer: Transfer) {
+  edit account = @accounts[if transfer.from == :pool { transfer.to } else { transfer.from }]
+  account.current.trips += 1
+  @arriving.get_or_insert(@now + account.costs.lead_time, []).push(@network.send(transfer))
+}
+
+// This holds once the proposals have been sent, though what arrives may take a store over again.
+fn Caller.expect_within_capacity(self, place: Place) {
+  if @accounts[place].site.capacity is some(capacity) {
+    expect @network.band(place).ceiling <= capacity and @network.stock(place).level <= capacity
+  }
+}
+
+fn Caller.charge(edit self, place: Place) {
+  edit account = @accounts[place]
+  stock = @network.stock(place)
+  held = stock.level + stock.on_loan + stock.incoming
+  bill = Bill { ..replace(edit account.current, Bill {}), held }
+  if @now < account.site.unpaid { return }
+
+  account.bills.push(bill)
+  beyond = stock.on_loan - @network.band(place).return_level
+  if beyond > 0 {
+    account.forced.held += beyond
+    account.forced.trips += bill.trips
+  }
+}
+
+// What all the stores have been charged for.
+pub fn Caller.bill(self) -> Bill { total(@accounts.map((_, account) => total(account.bills))) }
+
+pub fn Caller.cost(self) -> F64 {
+  @accounts.map((_, account) => total(account.bills).cost(account.costs)).sum()
+}
+
+// The part of that for units that were on loan when a store wanted to return them: their holding,
+// and the returns that had to go without them.
+pub fn Caller.forced_cost(self) -> F64 {
+  @accounts.map((_, account) => account.forced.cost(account.costs)).sum()
+}
