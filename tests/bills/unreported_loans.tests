@@ -1,8 +1,9 @@
 // Borrowers who don't report their loans, but withdraw, and then deposit what they were handed.
 // What such a caller was refused never comes back, so to the store it's a drain.
 
-import reserve { Costs, Reserve, ShipmentId }
+import reserve { Costs }
 import ../../core/samples { Dipping }
+import ../helpers/caller { Bill, Call, Site }
 
 // Each request wants some units, and gives back what it got once `kept_for` more have been made.
 data Borrower { requests: List<Int>, per_period: Int, kept_for: Int }
@@ -10,21 +11,17 @@ data Borrower { requests: List<Int>, per_period: Int, kept_for: Int }
 const learning_periods = 600
 const measured_periods = 1400
 
-// What a period ends with in stock or on its way, its trips, and the units that it turned away.
-data Period { held: Int, trips: Int = 0, turned_away: Int }
-
-// The mean for a period, once the store has had time to learn.
-fn mean_of(periods: [Period], measure: fn(Period) -> Int) -> F64 {
-  F64(periods[learning_periods..].sum(period => measure(period))) / F64(measured_periods)
+fn mean_of(periods: [Bill], measure: fn(Bill) -> Int) -> F64 {
+  F64(periods.sum(period => measure(period))) / F64(periods.size)
 }
 
-fn cost_of(periods: [Period], costs: Costs) -> F64 {
+fn cost_of(periods: [Bill], costs: Costs) -> F64 {
   costs.holding * mean_of(periods, period => period.held)
     + costs.trip * mean_of(periods, period => period.trips)
     + shortage_cost_of(periods, costs)
 }
 
-fn shortage_cost_of(periods: [Period], costs: Costs) -> F64 {
+fn shortage_cost_of(periods: [Bill], costs: Costs) -> F64 {
   costs.shortage * mean_of(periods, period => period.turned_away)
 }
 
@@ -34,37 +31,18 @@ fn Borrower.new(dipping: Dipping, per_period: Int = 1, kept_for: Int = 0) -> Bor
   Borrower { requests, per_period, kept_for }
 }
 
-fn Borrower.with_reserve(self, costs: Costs, level: Int) -> List<Period> {
-  var network = Reserve(1_000_000_000), moving = List<(ShipmentId, Int)>()
-  var lent = List<Int>(), periods = List<Period>()
-  store = network.add_store(costs, level: level)
-  for now, requests in @requests.chunks(@per_period) {
-    var turned_away = 0
-    for wanted in requests {
-      met = network.withdraw(store, wanted)
-      turned_away += wanted - met
-      lent.push(met)
-      if lent.size > @kept_for { network.deposit(store, lent[lent.size - 1 - @kept_for]) }
-    }
+// Each measured period's bill, if it follows a reserve's proposals.
+fn Borrower.with_reserve(self, costs: Costs, level: Int) -> List<Bill> {
+  history = @requests.chunks(@per_period).map(requests => {
+    requests.flat_map(wanted => [Call.withdraw(wanted), Call.give_back(@kept_for)])
+  })
 
-    network.end_period()
-    proposals = network.propose()
-    for transfer in proposals { moving.push((network.send(transfer), now + costs.lead_time)) }
-    for (id, due) in moving {
-      if due == now { network.receive(id) }
-    }
-
-    moving.retain(((_, due)) => due > now)
-    stock = network.stock(store)
-    periods.push(Period { held: stock.level + stock.incoming, trips: proposals.size, turned_away })
-  }
-
-  periods
+  Site { history, level, unpaid: learning_periods }.run(costs).bills(:store(1))
 }
 
 // The same caller, with some units of its own and no reserve.
-fn Borrower.with_own(self, units: Int) -> List<Period> {
-  var level = units, lent = List<Int>(), periods = List<Period>()
+fn Borrower.with_own(self, units: Int) -> List<Bill> {
+  var level = units, lent = List<Int>(), periods = List<Bill>()
   for requests in @requests.chunks(@per_period) {
     var turned_away = 0
     for wanted in requests {
@@ -75,10 +53,10 @@ fn Borrower.with_own(self, units: Int) -> List<Period> {
       if lent.size > @kept_for { level += lent[lent.size - 1 - @kept_for] }
     }
 
-    periods.push(Period { held: level, turned_away })
+    periods.push(Bill { held: level, turned_away })
   }
 
-  periods
+  copy periods[learning_periods..]
 }
 
 // What it would pay with the best number of its own, in hindsight.
@@ -94,7 +72,7 @@ fn Borrower.least_cost(self, costs: Costs) -> F64 {
 
 // About what it would cost to refill what's turned away, if that were a drain. It takes trips with
 // the best loads, and stock for the mean and one deviation of the wait and the period after it.
-fn cost_of_refilling(periods: [Period], costs: Costs) -> F64 {
+fn cost_of_refilling(periods: [Bill], costs: Costs) -> F64 {
   drain = mean_of(periods, period => period.turned_away)
   variance = mean_of(periods, period => period.turned_away * period.turned_away) - drain * drain
   wait = F64(costs.lead_time + 1)

@@ -1,7 +1,7 @@
 // Setting, changing and removing a store's capacity.
 
-import reserve { Band, Costs, Learning, Place, Reserve, ShipmentId, Transfer, max_units }
-import ../helpers/caller { Call, Site }
+import reserve { Band, Costs, Learning, Place, Reserve, Transfer, max_units }
+import ../helpers/caller { Caller, Site }
 import ../helpers/flows { depot_costs, machine_costs, weekend, wobble }
 
 const store = Place.store(1)
@@ -15,33 +15,12 @@ fn machine(periods: Size = 1200) -> Site {
   Site { ..calls, cycle: 7 }
 }
 
-fn lender(periods: Size) -> Site {
-  Site(period => [:withdraw(5), :lend(40 + wobble(period), 3)], periods: periods)
+fn lender(periods: Size, loan_length: Int = 3) -> Site {
+  Site(period => [:withdraw(5), :lend(40 + wobble(period), loan_length)], periods: periods)
 }
 
 fn week(network: Reserve) -> List<Band> {
   List.filled_by(7, ahead => network.band_ahead(store, ahead))
-}
-
-// Reports one period's calls, and ends it.
-fn report(edit network: Reserve, calls: [Call]) {
-  for call in calls {
-    match call {
-      :lend(wanted, _) => network.end_loan(network.lend(store, wanted).id)
-      :withdraw(wanted) => _ = network.withdraw(store, wanted)
-      :deposit(units) => network.deposit(store, units)
-    }
-  }
-
-  network.end_period()
-}
-
-// The same, and then receives what's proposed at once. It returns those proposals.
-fn play(edit network: Reserve, calls: [Call]) -> List<Transfer> {
-  report(edit network, calls)
-  proposals = network.propose()
-  for transfer in proposals { network.receive(network.send(transfer)) }
-  proposals
 }
 
 fn expect_return_to_level(network: Reserve) {
@@ -107,72 +86,59 @@ test "nothing brings a capacity into force before the first period's end" {
 }
 
 test "a capacity holds at every step of a schedule, and outlasts the cycle" {
-  var network = machine().run(machine_costs).network
-  expect week(network)[..2].map(band => band.ceiling) == [1195, 1177]
+  var caller = machine().run(machine_costs)
+  expect week(caller.network)[..2].map(band => band.ceiling) == [1195, 1177]
 
-  network.set_capacity(store, 1150)
-  expect week(network).all(band => band.ceiling <= 1150)
-  expect week(network).any(band => band.floor != network.band(store).floor)
+  caller.network.set_capacity(store, 1150)
+  expect week(caller.network).all(band => band.ceiling <= 1150)
+  expect week(caller.network).any(band => band.floor != caller.network.band(store).floor)
 
-  network.set_cycle(store, each(1, 7))
-  for calls in machine(21).history {
-    expect week(network).all(band => band.ceiling <= 1150)
-    _ = play(edit network, calls)
+  caller.network.set_cycle(store, each(1, 7))
+  for _ in 0..21 {
+    expect week(caller.network).all(band => band.ceiling <= 1150)
+    _ = caller.play()
   }
 }
 
 test "a capacity that's never reached changes only the ceiling while the store warms up" {
-  site = each(till(), machine(200), lender(200))
-  var twin = Reserve(1_000_000)
-  _ = twin.add_store(depot_costs)
-  twin.set_cycle(store, site.cycle)
-  var network = copy twin, sent = List<List<(ShipmentId, ShipmentId)>>()
-  network.set_capacity(store, 100_000)
-  for at, calls in site.history {
-    report(edit network, calls)
-    report(edit twin, calls)
-    expect network.propose() == twin.propose()
-    var shipments = List<(ShipmentId, ShipmentId)>()
-    for transfer in twin.propose() {
-      shipments.push((network.send(transfer), twin.send(transfer)))
+  site = each(till(), machine(200), lender(200), lender(200, loan_length: 0))
+  var twin = Caller([(site, depot_costs)])
+  var caller = Caller([(Site { ..site, capacity: 100_000 }, depot_costs)])
+  for at in 0..site.history.size {
+    expect caller.play() == twin.play()
+    if at < 9 {
+      expect caller.network.band(store).ceiling == 100_000
+    } else {
+      expect week(caller.network) == week(twin.network)
     }
-
-    sent.push(shipments)
-    for (ours, twins) in sent.get(at - depot_costs.lead_time) else [] {
-      network.receive(ours)
-      twin.receive(twins)
-    }
-
-    expect if at < 9 { network.band(store).ceiling == 100_000 } else { week(network) == week(twin) }
   }
 }
 
 test "a store whose capacity is removed has the bands of one that never had it" {
-  site = each(till(150), machine(150), lender(150))
-  var twin = site.run(depot_costs).network
-  var network = copy twin
-  for at, calls in site.history {
-    if at == 0 { network.set_capacity(store, 30) }
-    if at == 100 { network.remove_capacity(store) }
-    expect (week(network) == week(twin)) == (at >= 100)
-    _ = play(edit network, calls)
-    _ = play(edit twin, calls)
+  var twin = each(till(150), machine(150), lender(150)).run(depot_costs)
+  var caller = copy twin
+  for at in 0..150 {
+    if at == 0 { caller.network.set_capacity(store, 30) }
+    if at == 100 { caller.network.remove_capacity(store) }
+    expect (week(caller.network) == week(twin.network)) == (at >= 100)
+    _ = caller.play()
+    _ = twin.play()
   }
 }
 
 test "removing no capacity, or setting the same one again, changes nothing" {
   site = Site { ..each(till(100), machine(100), lender(100)), capacity: each(none, 70) }
-  var twin = site.run(depot_costs).network
-  var network = copy twin
-  for calls in site.history[..30] {
+  var twin = site.run(depot_costs)
+  var caller = copy twin
+  for _ in 0..30 {
     if site.capacity is some(same) {
-      network.set_capacity(store, same)
+      caller.network.set_capacity(store, same)
     } else {
-      network.remove_capacity(store)
+      caller.network.remove_capacity(store)
     }
 
-    expect week(network) == week(twin)
-    expect play(edit network, calls) == play(edit twin, calls)
+    expect week(caller.network) == week(twin.network)
+    expect caller.play() == twin.play()
   }
 }
 

@@ -1,19 +1,25 @@
 // The made-up caller that the tests share. It reports each period's calls, follows every proposal
 // and adds up the bill.
 
-import reserve { Costs, CycleLength, LoanId, Place, Reserve, ShipmentId, Transfer, Units }
+import reserve { Costs, CycleLength, Learning, LoanId, Place, Reserve, ShipmentId, Transfer, Units }
 
-// A loan of 0 periods ends at once. Any other ends at the start of a later period.
-pub type Call = lend(wanted: Int, periods: Int) | withdraw(Int) | deposit(Int)
+pub type Call =
+  | withdraw(Int)
+  | deposit(Int)
+  // A loan of 0 periods ends at once. Any other ends at the start of a later period.
+  | lend(wanted: Int, periods: Int)
+  // Deposits what a withdrawal was handed, if there has been one this many before the latest.
+  | give_back(ago: Int)
 
-// A store's calls in each period, the level that it starts at, and the cycle and the capacity that
-// are declared for it. Nothing is charged for the first `unpaid` periods.
+// A store's calls in each period, the level that it starts at, and what's declared for it. Nothing
+// is charged for the first `unpaid` periods.
 pub data Site {
   history: List<List<Call>>,
   level: Int,
   unpaid: Int = 200,
   cycle: CycleLength = 1,
   capacity: Units? = none,
+  learning: Learning = Learning {},
 }
 
 // Periods are numbered from 1.
@@ -39,6 +45,8 @@ fn total(bills: [Bill]) -> Bill {
 data Account {
   site: Site,
   costs: Costs,
+  // What each withdrawal was handed.
+  handed: List<Int> = [],
   // The bill of the period that's under way, and of each earlier one that was charged.
   current: Bill = Bill {},
   bills: List<Bill> = [],
@@ -60,7 +68,7 @@ const ample = 1_000_000_000
 pub fn Caller.new(stores: [(Site, Costs)], pool: Units = ample) -> Caller {
   var caller = Caller { network: Reserve(pool) }
   for (site, costs) in stores {
-    place = caller.network.add_store(costs, site.level)
+    place = caller.network.add_store(costs, site.level, site.learning)
     caller.network.set_cycle(place, site.cycle)
     if site.capacity is some(capacity) { caller.network.set_capacity(place, capacity) }
     caller.accounts[place] = Account { site, costs }
@@ -101,6 +109,12 @@ pub fn Caller.play(edit self) -> List<Transfer> {
 fn Caller.report(edit self, place: Place, call: Call) {
   edit account = @accounts[place]
   match call {
+    :withdraw(wanted) => {
+      units = @network.withdraw(place, wanted)
+      account.current.turned_away += wanted - units
+      account.handed.push(units)
+    }
+    :deposit(units) => @network.deposit(place, units)
     :lend(wanted, periods) => {
       loan = @network.lend(place, wanted)
       account.current.turned_away += wanted - loan.units
@@ -110,8 +124,9 @@ fn Caller.report(edit self, place: Place, call: Call) {
         @ending.get_or_insert(@now + periods, []).push(loan.id)
       }
     }
-    :withdraw(wanted) => account.current.turned_away += wanted - @network.withdraw(place, wanted)
-    :deposit(units) => @network.deposit(place, units)
+    :give_back(ago) => if account.handed.get(account.handed.size - 1 - ago) is some(units) {
+      @network.deposit(place, units)
+    }
   }
 }
 
@@ -142,6 +157,9 @@ fn Caller.charge(edit self, place: Place) {
     account.forced.trips += bill.trips
   }
 }
+
+// A store's bill for each period that was charged.
+pub fn Caller.bills(self, place: Place) -> List<Bill> { @accounts[place].bills }
 
 // What all the stores have been charged for.
 pub fn Caller.bill(self) -> Bill { total(@accounts.map((_, account) => total(account.bills))) }

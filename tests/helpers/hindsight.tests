@@ -32,6 +32,7 @@ fn with_band(site: Site, band: FixedBand, lead_time: Int) -> Bill {
           level = max(level - wanted, 0)
         }
         :deposit(units) => level += units
+        :give_back(_) => panic("unreported loans have a replay of their own")
       }
     }
 
