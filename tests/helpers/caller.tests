@@ -1,7 +1,9 @@
 // The made-up caller that the tests share. It reports each period's calls, follows every proposal
 // and adds up the bill.
 
-import reserve { Costs, CycleLength, Learning, LoanId, Place, Reserve, ShipmentId, Transfer, Units }
+import reserve {
+  Costs, CycleLength, Learning, LoanId, Place, Reserve, Route, ShipmentId, Transfer, Units,
+}
 
 pub type Call =
   | withdraw(Int)
@@ -27,6 +29,7 @@ pub fn Site.new(calls: fn(Int) -> List<Call>, level: Int = 0, periods: Size = 12
   Site { history: List.filled_by(periods, i => calls(i + 1)), level }
 }
 
+// `trips` are those to or from the pool.
 pub data Bill { held: Int = 0, trips: Int = 0, turned_away: Int = 0 }
 
 pub fn Bill.cost(self, costs: Costs) -> F64 {
@@ -56,6 +59,11 @@ data Account {
 pub type Caller {
   pub network: Reserve,
   accounts: Map<Place, Account> = Map(),
+  // Any route between the first two stores, and what has been charged for it.
+  route: Route?,
+  route_cost: F64 = 0.0,
+  // The load of every pair, even in the periods that aren't charged.
+  pub readonly pairs: List<Units> = [],
   // The periods that have ended, and what's due in later ones.
   now: Size = 0,
   ending: Map<Int, List<LoanId>> = Map(),
@@ -65,8 +73,8 @@ pub type Caller {
 const ample = 1_000_000_000
 
 // The stores are numbered from 1, in this order.
-pub fn Caller.new(stores: [(Site, Costs)], pool: Units = ample) -> Caller {
-  var caller = Caller { network: Reserve(pool) }
+pub fn Caller.new(stores: [(Site, Costs)], pool: Units = ample, route: Route? = none) -> Caller {
+  var caller = Caller { network: Reserve(pool), route }
   for (site, costs) in stores {
     place = caller.network.add_store(costs, site.level, site.learning)
     caller.network.set_cycle(place, site.cycle)
@@ -74,6 +82,7 @@ pub fn Caller.new(stores: [(Site, Costs)], pool: Units = ample) -> Caller {
     caller.accounts[place] = Account { site, costs }
   }
 
+  if route is some(open) { caller.network.connect(:store(1), :store(2), open) }
   caller
 }
 
@@ -132,8 +141,17 @@ fn Caller.report(edit self, place: Place, call: Call) {
 
 fn Caller.send(edit self, transfer: Transfer) {
   edit account = @accounts[if transfer.from == :pool { transfer.to } else { transfer.from }]
-  account.current.trips += 1
-  @arriving.get_or_insert(@now + account.costs.lead_time, []).push(@network.send(transfer))
+  var lead_time = account.costs.lead_time
+  if transfer.from == :pool or transfer.to == :pool {
+    account.current.trips += 1
+  } else {
+    route = @route else panic("only connected stores are paired")
+    lead_time = route.lead_time
+    @pairs.push(transfer.units)
+    if @now >= account.site.unpaid { @route_cost += route.cost }
+  }
+
+  @arriving.get_or_insert(@now + lead_time, []).push(@network.send(transfer))
 }
 
 // This holds once the proposals have been sent, though what arrives may take a store over again.
@@ -165,7 +183,7 @@ pub fn Caller.bills(self, place: Place) -> List<Bill> { @accounts[place].bills }
 pub fn Caller.bill(self) -> Bill { total(@accounts.map((_, account) => total(account.bills))) }
 
 pub fn Caller.cost(self) -> F64 {
-  @accounts.map((_, account) => total(account.bills).cost(account.costs)).sum()
+  @accounts.map((_, account) => total(account.bills).cost(account.costs)).sum() + @route_cost
 }
 
 // The part of that for units that were on loan when a store wanted to return them: their holding,
