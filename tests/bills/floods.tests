@@ -2,8 +2,8 @@
 
 import random
 import reserve { Costs }
-import ../helpers/caller { Call, Site }
-import ../helpers/flows { depot_costs, scatter }
+import ../helpers/caller { Call, Caller, Site }
+import ../helpers/flows { depot_costs, machine_costs, scatter, weekend }
 import ../helpers/hindsight { least_cost }
 
 // A call that's made in about one period of so many, at uneven times.
@@ -53,6 +53,56 @@ test "a depot goes on being refilled after one very large order" {
   bill = Site { ..depot, unpaid: 600 }.run(depot_costs).bill()
   expect bill.turned_away <= 200
   expect bill.cost(depot_costs) <= 60_000.0
+}
+
+// A depot that's asked for 10 in every period but period 600.
+fn order_in(period: Int) -> List<Call> {
+  [:withdraw(if period == 600 { 20_010 } else { 10 })]
+}
+
+// The units that were turned away, the trips and the whole cost.
+fn figures_of(run: Caller) -> (Int, Int, F64) {
+  (run.bill().turned_away, run.bill().trips, run.cost().round())
+}
+
+test "a band is fitted to a capacity without a very large order that isn't stocked for" {
+  depot = Site(period => order_in(period), periods: 2000)
+  run = Site { ..depot, unpaid: 600, capacity: 200 }.run(depot_costs)
+  expect figures_of(run) == (20, 127, 20_065.0)
+  expect "{run.network.band(:store(1))}" == "floor 30, return level 137, ceiling 200"
+}
+
+test "a store with a cycle pays the same after one very large order, whatever its size" {
+  (order, trips, cost) = each((0, 400, 79_320.0), (20_000, 402, 98_259.0), (500_000, 402, 98_259.0))
+  machine = Site(periods: 2000, calls: period => {
+    [:withdraw(if period == 600 { order } else { 0 }), :withdraw(weekend(period))]
+  })
+
+  run = Site { ..machine, unpaid: 600, cycle: 7 }.run(machine_costs)
+  expect figures_of(run) == (0, trips, cost)
+}
+
+test "a depot keeps its everyday band after both a very large deposit and a very large order" {
+  depot = Site(periods: 2000, calls: period => {
+    [Call.deposit(if period == 300 { 50_000 } else { 0 })] + order_in(period)
+  })
+
+  run = Site { ..depot, unpaid: 600 }.run(depot_costs)
+  expect figures_of(run) == (20, 127, 20_060.0)
+  expect "{run.network.band(:store(1))}" == "floor 30, return level 137, ceiling 246"
+}
+
+test "a very large order stays in the estimate, and is stocked for just while shortages are dear" {
+  var network = Site(period => order_in(period), periods: 700).run(depot_costs).network
+  everyday = network.band(:store(1))
+  expect "{everyday}" == "floor 30, return level 136, ceiling 244"
+  estimate = network.estimate(:store(1))
+  expect estimate.drift.to_fixed(1) == "-70.6" and estimate.variability.to_fixed(1) == "1099.0"
+
+  network.set_costs(:store(1), Costs { ..depot_costs, shortage: 1000.0 })
+  expect "{network.band(:store(1))}" == "floor 30678, return level 30678, ceiling 32310"
+  network.set_costs(:store(1), depot_costs)
+  expect network.band(:store(1)) == everyday
 }
 
 // These deposits are worth collecting for one trip, so they still count toward the band.

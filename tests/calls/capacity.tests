@@ -73,6 +73,21 @@ test "a capacity waits for the first period's end, and is the ceiling of a store
   }
 }
 
+// This is one of the known limits.
+test "a store that's warming up is emptied for being one over its capacity" {
+  level = each(300, 301)
+  var network = Reserve(1_000_000_000)
+  _ = network.add_store(depot_costs, level)
+  network.set_capacity(store, 300)
+  network.end_period()
+  expect "{network.band(store)}" == "floor 0, return level 0, ceiling 300"
+  if level == 300 {
+    expect network.propose().is_empty()
+  } else {
+    expect network.propose() == [Transfer { from: store, to: :pool, units: 301 }]
+  }
+}
+
 test "nothing brings a capacity into force before the first period's end" {
   var network = Reserve()
   _ = network.add_store(depot_costs, 500, Learning { warm_up: each(0, 10) })
