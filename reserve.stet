@@ -8,6 +8,7 @@ pub module
 must only panic explicitly
 
 import ./core/band
+import ./core/costs
 import ./core/flow
 import ./core/ledger { Ledger, keeps_other_loans, keeps_other_shipments, only_changes, units_to }
 import ./core/planning
@@ -24,15 +25,15 @@ import ./core/tuning
 pub const max_units = ledger.max_units
 
 pub type Band = band.Band
-pub type Cost = tuning.Cost
-pub type Costs = tuning.Costs
+pub type Cost = costs.Cost
+pub type Costs = costs.Costs
 pub type CycleLength = rhythm.CycleLength
-pub type HoldingCost = tuning.HoldingCost
+pub type HoldingCost = costs.HoldingCost
 pub type Learning = store.Learning
 pub type Loan = ledger.Loan
 pub type LoanId = ledger.LoanId
 pub type Memory = flow.Memory
-pub type Periods = tuning.Periods
+pub type Periods = costs.Periods
 pub type Place = ledger.Place
 pub type Problem = ledger.Problem
 pub type Route = store.Route

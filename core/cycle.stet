@@ -1,13 +1,13 @@
 // Keeps the bands of a store that has a cycle.
 
 import ./band { Band }
+import ./costs { Costs, Periods }
 import ./flow { Memory, too_many_periods }
 import ./ledger { Units, max_units }
 import ./rhythm { CycleLength, Rhythm }
 import ./schedule { Schedule }
 import ./stretch { Stretch }
 import ./trial { Trial }
-import ./tuning { Costs, Periods }
 
 pub type Cycle {
   rhythm: Rhythm,

@@ -6,11 +6,12 @@
 
 import ./amount { excess }
 import ./band { Band }
+import ./costs { Costs, Prices }
 import ./flow { Pattern, Powers }
 import ./ledger { Units }
 import ./lending { Usage }
 import ./rehearsal { Outcome, Rehearsal, longest_lead_time }
-import ./tuning { Costs, Prices, squeezed }
+import ./tuning { squeezed }
 
 // `free` is the band that the store would have with no capacity.
 pub fn fit(free: Band, capacity: Units, pattern: Pattern, usage: Usage, costs: Costs) -> Band {

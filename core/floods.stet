@@ -6,12 +6,13 @@
 // suits neither the flood nor the other periods.
 
 import ./amount { excess }
+import ./costs { Costs }
 import ./exposure { Exposure, shortfall_with_dips }
 import ./flow { Average, Learner, Pattern, Powers }
 import ./lending { Usage }
 import ./sizes { Mark }
 import ./stocking
-import ./tuning { Costs, Plans, plans_for, raised }
+import ./tuning { Plans, plans_for, raised }
 
 // A flood is over this many times as large as the flows that it's set apart from.
 const large = 4.0

@@ -1,10 +1,10 @@
 // Prices a transfer straight from a full store to a low one, against each going to the pool.
 
 import ./amount { excess }
+import ./costs { Cost, Periods }
 import ./ledger { Units }
 import ./rules { beats_pool, trip_spared }
 import ./store { Route, Store }
-import ./tuning { Cost, Periods }
 
 // One end of a possible transfer. `expected` counts pending transfers.
 pub data End { store: read Store, expected: Units }

@@ -1,5 +1,6 @@
 // Chooses the transfers that bring stores back into their bands.
 
+import ./costs { Periods }
 import ./draft { Draft }
 import ./ledger { Ledger, Place, Transfer, Units, counts_within_total, max_units }
 import ./pairing { End, Pair, Prospect }
@@ -10,7 +11,6 @@ import ./rules {
   pool_is_ample,
 }
 import ./store { Route, Store, route_between }
-import ./tuning { Periods }
 
 pub fn plan(ledger: Ledger, stores: Map<Place, Store>, under_way: UnderWay) -> List<Transfer> {
   proved require is_whole(ledger, stores)

@@ -1,7 +1,7 @@
 // Decides how much of the pool each low store gets.
 
+import ./costs { Costs }
 import ./ledger { Units }
-import ./tuning { Costs }
 
 // A store's `need` would take it to its return level, and `to_floor` would take it to its floor.
 pub data Request { need: Units, to_floor: Units, costs: Costs, uses: Uses = 1.0 }

@@ -1,9 +1,9 @@
 // It takes 11 units to be worth a trip.
-const costs = Costs { trip: 50.0, holding: 0.1, shortage: 5.0 }
+const usual = Costs { trip: 50.0, holding: 0.1, shortage: 5.0 }
 
-const shallow = Request { need: 100, to_floor: 5, costs }
-const deep = Request { need: 100, to_floor: 70, costs }
-const other = Request { need: 200, to_floor: 5, costs }
+const shallow = Request { need: 100, to_floor: 5, costs: usual }
+const deep = Request { need: 100, to_floor: 70, costs: usual }
+const other = Request { need: 200, to_floor: 5, costs: usual }
 
 expect shares([shallow, other], 300) == [100, 200]
 expect shares([shallow, other], 150) == [51, 99]
@@ -33,8 +33,8 @@ test "a part load goes only if the shortages that it could prevent cost more tha
 ) {
   prices = Costs { trip: F64(trip), holding: 0.1, shortage: F64(shortage) }
   request = Request { need, to_floor: min(to_floor, need), costs: prices }
-  units = shares([request, Request { need: others, to_floor: 0, costs }], pool)[0]
+  units = shares([request, Request { need: others, to_floor: 0, costs: usual }], pool)[0]
   expect units == 0 or units == need or units * shortage > trip
 }
 
-expect shares([Request { ..shallow, costs: Costs { ..costs, shortage: 0.0 } }], 99) == [0]
+expect shares([Request { ..shallow, costs: Costs { ..usual, shortage: 0.0 } }], 99) == [0]

@@ -6,6 +6,7 @@
 import random
 import ./amount { excess }
 import ./band { Band }
+import ./costs { Costs, Periods, Prices }
 import ./demand { Layer, units_beyond }
 import ./dips { Dip }
 import ./flow { Pattern, Powers }
@@ -14,7 +15,6 @@ import ./ledger { Units }
 import ./lending { Usage }
 import ./runner { Runner }
 import ./stretch { Loans, Stretch }
-import ./tuning { Costs, Periods, Prices }
 
 const length = 1024
 

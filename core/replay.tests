@@ -2,10 +2,10 @@
 // from the meaning of a band, and shares nothing with the tuner's formulas.
 
 import ./band { Band }
+import ./costs { Costs }
 import ./ledger { Units, max_units }
 import ./samples { Batches, Dipping, Shape, pattern_of, tune }
 import ./store { Learning, Store }
-import ./tuning { Costs }
 
 data Period { net: Int, lowest: Int }
 data Levels { floor: Int, back: Int, ceiling: Int }

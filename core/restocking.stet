@@ -1,11 +1,11 @@
 // Works out what a short pool will have for each low store, now and as returns reach it.
 
+import ./costs { Periods }
 import ./draft { Draft }
 import ./flow { too_many_periods }
 import ./ledger { Ledger, ShipmentId, Units }
 import ./pairing { Prospect }
 import ./rationing { Request }
-import ./tuning { Periods }
 
 // The periods that have ended since each return was sent. One that isn't here has just left.
 pub type UnderWay = Map<ShipmentId, Size>

@@ -3,9 +3,9 @@
 // It keeps the periods themselves, and not averages. A wait may then be of any length, and what's
 // expected of it shows how its periods really went together.
 
+import ./costs { Periods }
 import ./flow { Memory }
 import ./stretch { Stretch, mean }
-import ./tuning { Periods }
 
 // How many periods it takes for a store's flows to repeat.
 pub type CycleLength = Int where 1 <= it <= 1000

@@ -5,10 +5,10 @@
 // had.
 
 import ./amount { excess }
+import ./costs { Periods }
 import ./ladder { Curve, Ladder, rungs }
 import ./rhythm { Rhythm }
 import ./stretch { Stretch }
-import ./tuning { Periods }
 
 // The risks of some periods in a row. They begin at each step in turn, from the one under way.
 pub type Risks { steps: List<Step>, bursts: List<F64> }

@@ -2,13 +2,13 @@
 // with none, so it has nothing to learn again when its capacity changes.
 
 import ./band { Band }
+import ./costs { Costs, Periods }
 import ./cycle { Cycle }
 import ./fitting { fit }
 import ./flow { Pattern }
 import ./ledger { Units }
 import ./lending { Usage }
 import ./stretch { Stretch }
-import ./tuning { Costs, Periods }
 
 pub type Room {
   pub readonly capacity: Units,

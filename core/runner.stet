@@ -1,8 +1,8 @@
 // An imaginary store with an endless pool, which follows a band and counts what that takes.
 
 import ./band { Band }
+import ./costs { Periods, Prices }
 import ./stretch { Stretch }
-import ./tuning { Periods, Prices }
 
 pub type Runner {
   level: F64 = 0.0,

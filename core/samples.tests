@@ -2,8 +2,9 @@
 
 import random
 import ./band { Band }
+import ./costs { Costs }
 import ./flow { Learner, Pattern }
-import ./tuning { Costs, plans_for }
+import ./tuning { plans_for }
 
 pub type Shape =
   | bell(mean: F64, deviation: F64)

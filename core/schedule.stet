@@ -6,12 +6,12 @@
 
 import math { pi }
 import ./band { Band }
+import ./costs { Costs, Periods, Prices }
 import ./ladder { Curve, Ladder, Rung, Spline, curve_of, rungs, units_at }
 import ./ledger { Units }
 import ./rhythm { Rhythm }
 import ./risk { Risks }
 import ./stretch { Asked, Loans, Stretch, mean }
-import ./tuning { Costs, Periods, Prices }
 
 // The first band is for the period that was under way when it was tuned, and so is the outlook.
 pub type Schedule { bands: List<Band>, outlook: Spline, pub readonly highest_ceiling: Units }

@@ -1,6 +1,7 @@
 // What's known about one store, apart from its units: its costs, flows, band and routes.
 
 import ./band { Band }
+import ./costs { Cost, Costs, Periods }
 import ./cycle { Cycle }
 import ./exposure { shortfall_with_dips }
 import ./floods { Floods }
@@ -13,7 +14,7 @@ import ./rhythm { CycleLength, Rhythm }
 import ./room { Room }
 import ./stocking { Stocking }
 import ./stretch { Stretch }
-import ./tuning { Cost, Costs, Periods, Plans }
+import ./tuning { Plans }
 
 pub data Learning {
   // About how many periods are remembered. Fewer follow a change sooner, and more are steadier.

@@ -1,15 +1,15 @@
 import ./samples { Dipping, Shape, tune }
 
-const costs = Costs { trip: 50.0, holding: 0.1, shortage: 20.0, lead_time: 2 }
+const usual = Costs { trip: 50.0, holding: 0.1, shortage: 20.0, lead_time: 2 }
 
 test "a band that's kept stays close to a fresh one, and most periods keep it" {
-  var store = Store(costs, Learning {}), kept = 0
+  var store = Store(usual, Learning {}), kept = 0
   for flows in Shape.bell(-30.0, 100.0).history(1000, seed: 1) {
     if flows[0] > 0 { store.note_deposit(flows[0]) } else { store.note_withdrawal(-flows[0]) }
     store.end_period()
     if store.tuned_for != store.learner.pattern { kept += 1 }
 
-    fresh = tune(store.learner.pattern, costs)
+    fresh = tune(store.learner.pattern, usual)
     expect (store.band.return_level - fresh.return_level).abs() <= fresh.return_level / 20
   }
 
@@ -18,7 +18,7 @@ test "a band that's kept stays close to a fresh one, and most periods keep it" {
 
 test "an idle store gets its ceiling when its warm-up ends, though nothing has changed" {
   warm_up = each(0, 1, 2)
-  var store = Store(costs, Learning { warm_up })
+  var store = Store(usual, Learning { warm_up })
   for _ in 0..max(warm_up, 1) { store.end_period() }
 
   expect store.band.ceiling == 0
@@ -29,7 +29,7 @@ test "the cost of a wait is near what dips turn away during one" {
   dipping = each(Dipping.by_turns([10, 90]), :up_to(100), :bursts(0.05, 200))
   (wait, level) = (each(1, 5), each(20, 80))
   history = dipping.history(:bell(0.0, 0.0), 5000, seed: 1)
-  var store = Store(costs, Learning { memory: 5000 })
+  var store = Store(usual, Learning { memory: 5000 })
   for flows in history {
     store.note_withdrawal(-flows[0])
     store.note_deposit(flows[1])
@@ -42,13 +42,13 @@ test "the cost of a wait is near what dips turn away during one" {
     turned_away += max(deepest - level, 0)
   }
 
-  measured = costs.shortage * F64(turned_away * wait) / F64(history.size)
-  expect (costs.shortage * store.shortfall(level, F64(wait)) / measured).is_near(1.0, 0.25)
+  measured = usual.shortage * F64(turned_away * wait) / F64(history.size)
+  expect (usual.shortage * store.shortfall(level, F64(wait)) / measured).is_near(1.0, 0.25)
 }
 
 // A pair's load is held and used up at this rate, while the pool is short.
 test "a store with a cycle drains as its next steps do" {
-  var store = Store(costs, Learning {})
+  var store = Store(usual, Learning {})
   store.set_cycle(7)
   for period in 0..25 {
     if period % 7 >= 5 { store.note_withdrawal(350) }

@@ -3,9 +3,9 @@
 // does badly here.
 
 import ./band { Band }
+import ./costs { Costs, Prices }
 import ./runner { Runner }
 import ./stretch { Stretch }
-import ./tuning { Costs, Prices }
 
 pub type Trial {
   pub readonly trusts_schedule: Bool = true,

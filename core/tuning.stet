@@ -7,6 +7,7 @@
 
 import ./amount { Distance, excess }
 import ./band { Band }
+import ./costs { Costs }
 import ./cover { Spare, Stakes, best_cover }
 import ./exposure { Exposure, Overshoot, safe_scales, walk_of }
 import ./flow { Pattern }
@@ -14,37 +15,6 @@ import ./ledger { Units, max_units }
 import ./levels { Levels }
 import ./search { Lowest }
 import ./walk { Excursion, Walk }
-
-// Any currency will do, as long as all of a reserve's costs are in the same one.
-pub type Cost = F64 where it.is_finite() and it >= 0.0
-
-// If holding were free, a higher band would always be better, and none would be best.
-pub type HoldingCost = F64 where it.is_finite() and it > 0.0
-
-pub type Periods = Int where it >= 0
-
-pub data Costs {
-  // One trip to or from the pool, whatever it carries.
-  trip: Cost,
-  // Keeping one unit for one period at the store, or on its way there, instead of in the pool.
-  holding: HoldingCost,
-  // Each unit that's asked for when the store is dry.
-  shortage: Cost,
-  // How many periods end between sending a transfer to or from the pool and its arrival.
-  lead_time: Periods = 0,
-}
-
-// The costs, divided by the largest so that no product overflows.
-pub data Prices { trip: F64, holding: F64, shortage: F64 }
-
-pub fn Prices.new(costs: Costs) -> Prices {
-  largest = max(costs.holding, max(costs.trip, costs.shortage))
-  Prices {
-    trip: costs.trip / largest,
-    holding: costs.holding / largest,
-    shortage: costs.shortage / largest,
-  }
-}
 
 // An overshoot's tail is longer than a logistic one, and a floor that's too low costs more than
 // one that's too high. Widening its variance by this much did best in simulations.
