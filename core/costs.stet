@@ -30,3 +30,8 @@ pub fn Prices.new(costs: Costs) -> Prices {
     shortage: costs.shortage / largest,
   }
 }
+
+// `held` is units times the periods for which they're kept.
+pub fn Prices.cost_of(self, held: F64, trips: F64, turned_away: F64) -> F64 {
+  @holding * held + @trip * trips + @shortage * turned_away
+}

@@ -1,6 +1,7 @@
 // Decides how much stock to keep for dips, on top of the band that a store's net flow calls for.
 
 import ./amount { Distance }
+import ./costs { Prices }
 import ./dips { Dip }
 import ./search { Lowest }
 
@@ -24,23 +25,21 @@ fn Spare.shortfall(self, depth: F64) -> F64 {
   depth * (depth / @most).pow(@power) / (@power + 1.0)
 }
 
-// A store's costs, and the distance from its return level to its ceiling.
-pub data Stakes { trip: F64, holding: F64, shortage: F64, headroom: F64 }
-
-// The cover that costs least. `dips` run from the deepest down to 0.
-pub fn best_cover(dips: [Dip], spare: Spare, stakes: Stakes) -> Distance {
+// The cover that costs least. `dips` run from the deepest down to 0, and `headroom` is the distance
+// from the store's return level to its ceiling.
+pub fn best_cover(dips: [Dip], spare: Spare, prices: Prices, headroom: F64) -> Distance {
   proved require not dips.is_empty()
 
   var best = search.lowest(dips[0].depth, cover => {
-    stakes.holding * cover + loss(cover, dips, spare, stakes)
+    prices.holding * cover + loss(cover, dips, spare, prices, headroom)
   })
 
   // That may be the wrong valley. A trip is only saved by covering nearly all of a dip, so there
   // can be one at each depth.
   for dip in dips {
-    lost = loss(dip.depth, dips, spare, stakes)
+    lost = loss(dip.depth, dips, spare, prices, headroom)
     if lost >= best.value { break }
-    value = stakes.holding * dip.depth + lost
+    value = prices.holding * dip.depth + lost
     if value < best.value { best = Lowest { at: dip.depth, value } }
   }
 
@@ -48,15 +47,15 @@ pub fn best_cover(dips: [Dip], spare: Spare, stakes: Stakes) -> Distance {
 }
 
 // The cost per period of the dips that go below this cover.
-fn loss(cover: F64, dips: [Dip], spare: Spare, stakes: Stakes) -> F64 {
+fn loss(cover: F64, dips: [Dip], spare: Spare, prices: Prices, headroom: F64) -> F64 {
   var cost = 0.0
   for dip in dips {
     if dip.depth <= cover { break }
 
     // The deposits still come, so what's turned away leaves the store that much nearer a return.
     missing = spare.shortfall(dip.depth - cover)
-    trips = min(missing / (stakes.headroom + 1.0), 1.0)
-    cost += dip.chance * (stakes.shortage * missing + stakes.trip * trips)
+    trips = min(missing / (headroom + 1.0), 1.0)
+    cost += dip.chance * (prices.shortage * missing + prices.trip * trips)
   }
 
   cost

@@ -1,7 +1,7 @@
 const bursts = [Dip { depth: 200.0, chance: 0.05 }, Dip { depth: 3.0, chance: 0.95 }]
 
 fn cover_for(trip: F64, shortage: F64, spare: Spare = Spare(0.0, 0.0)) -> F64 {
-  best_cover(bursts, spare, Stakes { trip, holding: 0.05, shortage, headroom: 0.0 })
+  best_cover(bursts, spare, Prices { trip, holding: 0.05, shortage }, headroom: 0.0)
 }
 
 // Holding the last 197 units costs 9.85 a period, which is 197 for each burst.

@@ -88,7 +88,7 @@ fn Choice.new(learner: Learner, cut: Mark, costs: Costs) -> Choice {
   var plans = plans_for(pattern, costs)
 
   // Each flood of withdrawals empties the store, so any floor then takes a refill.
-  plans.refilled.cost += plans.trip * cut.chance
+  plans.refilled.cost += plans.prices.trip * cut.chance
 
   // With no refills, floods of deposits are all that a store that drains has to live on.
   if overflow is some(deposits) {
@@ -101,7 +101,7 @@ fn Choice.new(learner: Learner, cut: Mark, costs: Costs) -> Choice {
 }
 
 fn Choice.cost(self, usage: Usage) -> F64 {
-  stocking.least_cost(@plans, usage) + @plans.shortage * @cut.reaching.mean
+  stocking.least_cost(@plans, usage) + @plans.prices.shortage * @cut.reaching.mean
 }
 
 // What the store would have learned if its net flow had had only these two sides.

@@ -53,6 +53,4 @@ fn Runner.make_trip(edit self, band: Band, on_loan: F64) -> Bool {
   true
 }
 
-pub fn Runner.cost(self, prices: Prices) -> F64 {
-  prices.trip * @trips + prices.holding * @held + prices.shortage * @turned_away
-}
+pub fn Runner.cost(self, prices: Prices) -> F64 { prices.cost_of(@held, @trips, @turned_away) }

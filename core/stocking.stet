@@ -33,7 +33,7 @@ pub fn Stocking.end_period(edit self, usage: Usage) {
   @age += 1.0
   best = Stocking(@plans, usage)
   regret = cost_of(@standing(usage), @plans, usage) - cost_of(best.choice, @plans, usage)
-  if regret * @age > @plans.trip { self = best }
+  if regret * @age > @plans.prices.trip { self = best }
 }
 
 pub fn Stocking.band(self, usage: Usage) -> Band {
@@ -99,7 +99,7 @@ fn Pricing.cost(self, cover: F64) -> F64 {
 }
 
 fn Pricing.keeping(self, cover: F64) -> F64 {
-  @plans.holding * (cover + units_within(@plan.levels.high + cover, @usage.overstayed))
+  @plans.prices.holding * (cover + units_within(@plan.levels.high + cover, @usage.overstayed))
 }
 
 fn Pricing.lacking(self, cover: F64) -> F64 {
@@ -110,7 +110,7 @@ fn Pricing.lacking(self, cover: F64) -> F64 {
   levels = @plan.levels.raised(cover)
   at_rest = units_beyond(F64(@plan.band.return_level) + cover, @usage.asked)
   loans = (1.0 - @plan.resting) * levels.missing(@usage.asked).units + @plan.resting * at_rest
-  @plans.shortage * loans + @cost_of_flows(levels.missing(@usage.withdrawn), load)
+  @plans.prices.shortage * loans + @cost_of_flows(levels.missing(@usage.withdrawn), load)
 }
 
 // The cost of the withdrawals that are turned away, and of returning what the store gains in loads
@@ -121,5 +121,5 @@ fn Pricing.cost_of_flows(self, turned_away: Missing, load: F64) -> F64 {
 
   // However much is turned away in a period, it adds no more than one trip.
   most_trips = min(max(@plans.drift, 0.0) / per_trip + turned_away.chance, 1.0)
-  @plans.shortage * turned_away.units + @plans.trip * min(gain / per_trip, most_trips)
+  @plans.prices.shortage * turned_away.units + @plans.prices.trip * min(gain / per_trip, most_trips)
 }

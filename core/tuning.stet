@@ -7,8 +7,8 @@
 
 import ./amount { Distance, excess }
 import ./band { Band }
-import ./costs { Costs }
-import ./cover { Spare, Stakes, best_cover }
+import ./costs { Costs, Prices }
+import ./cover { Spare, best_cover }
 import ./exposure { Exposure, Overshoot, safe_scales, walk_of }
 import ./flow { Pattern }
 import ./ledger { Units, max_units }
@@ -44,13 +44,11 @@ pub data Plan { band: Band, cost: F64, levels: Levels, resting: F64 = 0.0 }
 
 pub fn Plan.headroom(self) -> F64 { F64(@band.ceiling - @band.return_level) }
 
-// The best band without refills and the best with them, and the costs in the plans' own currency.
+// The best band without refills and the best with them, and the prices that their costs are in.
 pub data Plans {
   unaided: Plan,
   refilled: Plan,
-  trip: F64,
-  holding: F64,
-  shortage: F64,
+  prices: Prices,
   drift: F64,
   // How far past its ceiling a store is when a return begins.
   overshoot: F64,
@@ -70,9 +68,7 @@ pub fn plans_for(pattern: Pattern, costs: Costs) -> Plans {
   Plans {
     unaided,
     refilled: if topped_up.cost < refilled.cost { topped_up } else { refilled },
-    trip: found.model.trip,
-    holding: found.model.holding,
-    shortage: found.model.shortage,
+    prices: found.model.prices,
     drift: pattern.net.mean,
     overshoot: found.model.overshoot,
   }
@@ -146,16 +142,13 @@ fn Search.topped_up(self, unaided: Plan) -> Plan {
   refills = @model.without_refills(@unaided.at).turned_away / @model.undershoot
   Plan {
     ..unaided,
-    cost: unaided.cost + @model.trip * refills,
+    cost: unaided.cost + @model.prices.trip * refills,
     levels: Levels { ..unaided.levels, sinking: @model.waiting },
   }
 }
 
 type Model {
-  // The costs, divided by the largest so that no product overflows.
-  trip: F64,
-  holding: F64,
-  shortage: F64,
+  prices: Prices,
   walk: Walk,
   mean_fall: F64,
   // How far past the floor and the ceiling a store is when a trip begins.
@@ -175,9 +168,7 @@ fn Model.new(pattern: Pattern, costs: Costs) -> Model {
   claim result.exposure.mean >= 0.0 or costs.lead_time > 0 and result.exposure.mean.is_nan()
   claim result.exposure.variance >= 0.0
 
-  largest = max(costs.holding, max(costs.trip, costs.shortage))
-  trip = costs.trip / largest
-  holding = costs.holding / largest
+  prices = Prices(costs)
   walk = walk_of(pattern)
   under = Overshoot(pattern.fall)
   over = Overshoot(pattern.rise)
@@ -185,12 +176,13 @@ fn Model.new(pattern: Pattern, costs: Costs) -> Model {
 
   // The ceiling is where a return just pays for itself. A search on the cost per period couldn't
   // place it for a store that drains, which never gets there unless it starts there.
-  gap = search.boundary(F64(max_units), gap => holding * walk.holding_saved(gap) < trip)
+  gap = search.boundary(
+    F64(max_units),
+    gap => prices.holding * walk.holding_saved(gap) < prices.trip,
+  )
 
   Model {
-    trip,
-    holding,
-    shortage: costs.shortage / largest,
+    prices,
     walk: widened_for_falls(walk, pattern, under),
     mean_fall: pattern.fall.mean,
     undershoot: under.mean,
@@ -241,13 +233,13 @@ fn Model.cost_with_refills(self, floor: F64, rise: F64) -> F64 {
   // one, and the risk of every such cycle counts.
   trips = 1.0 / max(cycle.periods, 1.0)
   turned_away = max(added, 0.0) / cycle.periods
-  @holding * (start + cycle.mean_offset) + @trip * trips + @shortage * turned_away
+  @prices.cost_of(start + cycle.mean_offset, trips, turned_away)
 }
 
 // The cost per period of a band whose floor is 0, and whose return level is `rise`.
 fn Model.cost_without_refills(self, rise: F64) -> F64 {
   usual = @without_refills(rise)
-  @holding * usual.level + @trip * usual.trips + @shortage * usual.turned_away
+  @prices.cost_of(usual.level, usual.trips, usual.turned_away)
 }
 
 // What's expected of one period, in the long run.
@@ -272,8 +264,7 @@ fn Model.without_refills(self, rise: F64) -> Outlook {
 }
 
 fn Model.cover(self, pattern: Pattern, spare: Spare) -> Distance {
-  stakes = Stakes { trip: @trip, holding: @holding, shortage: @shortage, headroom: @headroom }
-  best_cover(pattern.dips.deepest_in(1.0), spare, stakes)
+  best_cover(pattern.dips.deepest_in(1.0), spare, @prices, @headroom)
 }
 
 fn Model.spare_with_refills(self, floor: F64, rise: F64) -> Spare {
