@@ -5,13 +5,14 @@
 // trips of a wide band, and no rare run of bad luck, so the formulas stand unless it clearly wins.
 
 import ./amount { excess }
-import ./band { Band }
+import ./band { Band, units_of }
+import ./band_model { BandModel }
 import ./costs { Costs, Prices }
 import ./flow { Pattern, Powers }
 import ./ledger { Units }
 import ./lending { Usage }
 import ./rehearsal { Outcome, Rehearsal, longest_lead_time }
-import ./tuning { squeezed }
+import ./search
 
 // `free` is the band that the store would have with no capacity.
 pub fn fit(free: Band, capacity: Units, pattern: Pattern, usage: Usage, costs: Costs) -> Band {
@@ -24,6 +25,24 @@ pub fn fit(free: Band, capacity: Units, pattern: Pattern, usage: Usage, costs: C
   first = rehearsal.play(band)
   best = best_played(rehearsal, first, capacity)
   if first.cost - best.cost > luck(first, pattern.fall, Prices(costs)) { best.band } else { band }
+}
+
+// A band that keeps as much of this one's floor as a capacity has room for, with the return level
+// that then costs least. One that was just cut down could end up returning to its ceiling.
+fn squeezed(band: Band, capacity: Units, pattern: Pattern, costs: Costs) -> Band {
+  model = BandModel(pattern, costs)
+  cut = band.cut_to(capacity)
+  floor = F64(cut.floor)
+  best = search.lowest(excess(F64(cut.return_level), floor), rise => {
+    narrow = BandModel { ..model, headroom: excess(F64(cut.ceiling), floor + rise) }
+    if floor > 0.0 {
+      narrow.cost_with_refills(floor, rise)
+    } else {
+      narrow.cost_without_refills(rise)
+    }
+  })
+
+  Band(cut.floor, min(cut.floor + units_of(best.at), cut.return_level), cut.ceiling)
 }
 
 // What a band could save in a rehearsal by luck. That's some of the trips, and the shortages from a

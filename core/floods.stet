@@ -12,7 +12,7 @@ import ./flow { Average, Learner, Pattern, Powers }
 import ./lending { Usage }
 import ./sizes { Mark }
 import ./stocking
-import ./tuning { Plans, plans_for, raised }
+import ./tuning { Plans, plans_for }
 
 // A flood is over this many times as large as the flows that it's set apart from.
 const large = 4.0
@@ -94,7 +94,7 @@ fn Choice.new(learner: Learner, cut: Mark, costs: Costs) -> Choice {
   if overflow is some(deposits) {
     band = plans.unaided.band
     more = excess(worth_keeping(deposits, pattern, costs), F64(band.return_level))
-    plans.unaided.band = raised(band, 0.0, more)
+    plans.unaided.band = band.raised(0.0, more)
   }
 
   Choice { cut, pattern, plans }

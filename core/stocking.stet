@@ -6,7 +6,7 @@ import ./demand { units_beyond, units_within }
 import ./lending { Usage }
 import ./levels { Missing }
 import ./search { Lowest }
-import ./tuning { Plan, Plans, raised }
+import ./tuning { Plan, Plans }
 
 // Stock for loans needs refills, both to get it and to replace what withdrawals take of it. So a
 // store either does without, or has its floor raised by some cover.
@@ -38,10 +38,10 @@ pub fn Stocking.end_period(edit self, usage: Usage) {
 
 pub fn Stocking.band(self, usage: Usage) -> Band {
   match @standing(usage) {
-    :unaided => raised(@plans.unaided.band, 0.0, usage.tied_up)
+    :unaided => @plans.unaided.band.raised(0.0, usage.tied_up)
     :refilled(cover) => {
       lift = cover + usage.tied_up
-      raised(@plans.refilled.band, lift, lift)
+      @plans.refilled.band.raised(lift, lift)
     }
   }
 }

@@ -1,4 +1,5 @@
 import ./flow { Learner }
+import ./ledger { max_units }
 import ./samples { Shape, pattern_of, tune }
 
 const usual = Costs { trip: 50.0, holding: 0.1, shortage: 5.0 }
@@ -72,7 +73,7 @@ test "any flows and costs give finite costs, and a band" (
 ) {
   pattern = pattern_of(history.map(flows => flows.map(flow => Int(flow))))
   band = tune(pattern, costs)
-  model = Model(pattern, costs)
+  model = BandModel(pattern, costs)
   rise = F64(band.return_level - band.floor)
   expect model.cost_with_refills(F64(band.floor), rise).is_finite()
   expect model.cost_without_refills(rise).is_finite()
