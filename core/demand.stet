@@ -25,10 +25,10 @@ pub fn units_beyond(level: F64, layers: [Layer]) -> F64 {
   excess(layers.sum(layer => layer.units), units_within(level, layers))
 }
 
-// There's a mark for each tier, as far as the deepest that's remembered.
-pub type Demand { marks: List<Mark> }
+// There's a tally for each tier, as far as the deepest that's remembered.
+pub type Demand { tallies: List<Tally> }
 
-data Mark {
+data Tally {
   depth: Units = 0,
   reached: Frequency = Frequency.new(),
   // The mean of the units that are asked for, in the periods when any are.
@@ -36,44 +36,44 @@ data Mark {
   this_period: F64 = 0.0,
 }
 
-pub fn Demand.new() -> Demand { Demand { marks: [] } }
+pub fn Demand.new() -> Demand { Demand { tallies: [] } }
 
 pub fn Demand.note(edit self, span: Span) {
   if span.size() <= 0 { return }
 
   last = tier_of(span.to - 1)
-  @marks.grow_to(last + 1, Mark {})
+  @tallies.grow_to(last + 1, Tally {})
   for tier in tier_of(span.from)..=last {
     whole = span_of(tier)
     to = min(span.to, whole.to)
-    edit mark = @marks[tier]
-    mark.depth = max(mark.depth, to)
-    mark.this_period += F64(to - max(span.from, whole.from))
+    edit tally = @tallies[tier]
+    tally.depth = max(tally.depth, to)
+    tally.this_period += F64(to - max(span.from, whole.from))
   }
 }
 
 // Learns from a period, which counts for `weight` of all that's known.
 pub fn Demand.end_period(edit self, weight: F64, memory: Int) {
-  for edit mark in @marks {
-    units = replace(edit mark.this_period, 0.0)
-    mark.reached.add(units > 0.0, weight, memory)
+  for edit tally in @tallies {
+    units = replace(edit tally.this_period, 0.0)
+    tally.reached.add(units > 0.0, weight, memory)
     if units > 0.0 {
-      mark.usual += (units - mark.usual) * weight / mark.reached.recent
+      tally.usual += (units - tally.usual) * weight / tally.reached.recent
     }
 
-    if not mark.reached.is_remembered(weight) { mark = Mark {} }
+    if not tally.reached.is_remembered(weight) { tally = Tally {} }
   }
 
-  while @marks.last()?.depth == 0 { _ = @marks.pop() }
+  while @tallies.last()?.depth == 0 { _ = @tallies.pop() }
 }
 
 // What's expected in one period, from the deepest down.
 pub fn Demand.layers(self) -> List<Layer> {
   var layers = List<Layer>()
-  for _, mark in reverse @marks {
-    if mark.depth > 0 {
-      chance = mark.reached.chance()
-      layers.push(Layer { depth: mark.depth, units: chance * mark.usual, chance })
+  for _, tally in reverse @tallies {
+    if tally.depth > 0 {
+      chance = tally.reached.chance()
+      layers.push(Layer { depth: tally.depth, units: chance * tally.usual, chance })
     }
   }
 

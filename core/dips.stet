@@ -5,11 +5,12 @@
 
 import ./amount { Distance }
 import ./frequency { Frequency }
+import ./grades { find_or_add, grade_of }
 
 // A depth, and the chance of a dip that's that deep and no deeper.
 pub data Dip { depth: Distance, chance: F64 }
 
-// The deepest mark comes first.
+// The shallowest mark comes first.
 pub type Dips { marks: List<Mark> }
 
 // A depth that dips have reached. A deeper dip reaches it too.
@@ -19,7 +20,7 @@ pub fn Dips.new() -> Dips { Dips { marks: [] } }
 
 // Learns from one period, which counts for `weight` of all that's known.
 pub fn Dips.add(edit self, depth: F64, weight: F64, memory: Int) {
-  if depth > 0.0 { @mark(depth) }
+  if depth > 0.0 { @note(depth) }
 
   for edit mark in @marks {
     mark.reached.add(grade(mark.depth) <= grade(depth), weight, memory)
@@ -33,7 +34,7 @@ pub fn Dips.deepest_in(self, periods: F64) -> List<Dip> {
   claim not result.is_empty()
 
   var dips = List<Dip>(), deeper = 0.0
-  for mark in @marks {
+  for _, mark in reverse @marks {
     chance = mark.reached.chance()
     reached = if periods == 1.0 { chance } else { 1.0 - (1.0 - chance).pow(periods) }
     if reached <= deeper { continue }
@@ -60,17 +61,19 @@ pub fn Dips.is_like(self, other: Dips) -> Bool {
 }
 
 // Makes sure that there's a mark for this depth.
-fn Dips.mark(edit self, depth: Distance) {
-  at = @marks.partition_point(mark => grade(mark.depth) > grade(depth))
-  if edit @marks.get(at) is some(near) and grade(near.depth) == grade(depth) {
-    near.depth = max(near.depth, depth)
-    return
-  }
+fn Dips.note(edit self, depth: Distance) {
+  // Every dip that reached the mark beyond a new one reached that too.
+  at = find_or_add(
+    edit @marks,
+    grade(depth),
+    mark => grade(mark.depth),
+    deeper => {
+      Mark { depth, reached: Frequency(deeper?.reached.recent else 0.0) }
+    },
+  )
 
-  recent = @marks[..at].last()?.reached.recent else 0.0
-  @marks.insert(at, Mark { depth, reached: Frequency(recent) })
+  @marks[at].depth = max(@marks[at].depth, depth)
 }
 
-// Depths of one grade share a mark, at the deepest of them. A grade is a float's exponent and the
-// first four bits of its fraction, so they differ by less than a sixteenth.
-fn grade(depth: F64) -> u64 { depth.bits() >> 48 }
+// Depths that differ by less than a sixteenth may share a mark, at the deepest of them.
+fn grade(depth: F64) -> u64 { grade_of(depth, 4) }

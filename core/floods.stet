@@ -10,7 +10,7 @@ import ./costs { Costs }
 import ./exposure { Exposure, shortfall_with_dips }
 import ./flow { Average, Learner, Pattern, Powers }
 import ./lending { Usage }
-import ./sizes { Mark }
+import ./sizes { Threshold }
 import ./stocking
 import ./tuning { Plans, plans_for }
 
@@ -22,7 +22,7 @@ pub type Floods {
   pub readonly stocked_for: Pattern,
   // The same without any, and the floods of withdrawals that it leaves out.
   everyday: Pattern,
-  withdrawals: Mark,
+  withdrawals: Threshold,
 }
 
 // The units that are expected to be turned away in a wait that begins at this level. Most waits
@@ -60,29 +60,35 @@ pub fn plan(learner: Learner, costs: Costs, usage: Usage) -> Planned {
 
 // The sizes from which withdrawals might be left out, from the smallest up. One that no withdrawal
 // reaches leaves them all in.
-fn cuts_of(learner: Learner, costs: Costs, usage: Usage) -> List<Mark> {
+fn cuts_of(learner: Learner, costs: Costs, usage: Usage) -> List<Threshold> {
   claim not result.is_empty()
 
-  var cuts = List<Mark>()
-  for mark in learner.falls.marks {
+  var cuts = List<Threshold>()
+  for threshold in learner.falls.thresholds {
     // A floor for loans comes with one for every withdrawal that's left in, however small.
-    is_costly = overflows(mark, costs) or not usage.asked.is_empty()
-    if not (is_costly and stands_out(mark, usual_size(mark.smaller), learner)) { continue }
+    is_costly = overflows(threshold, costs) or not usage.asked.is_empty()
+    if not (is_costly and stands_out(threshold, usual_size(threshold.smaller), learner)) {
+      continue
+    }
 
     // Each cut has to be tuned for, so one that's nearly the same as the last is passed over.
-    if cuts.is_empty() or mark.chance < 0.9 * cuts[cuts.size - 1].chance { cuts.push(mark) }
+    if cuts.is_empty() or threshold.chance < 0.9 * cuts[cuts.size - 1].chance {
+      cuts.push(threshold)
+    }
 
     // At best, a unit that's held for such floods is used by each one.
-    if mark.chance * (costs.shortage + costs.trip / mark.size) < costs.holding { return cuts }
+    if threshold.chance * (costs.shortage + costs.trip / threshold.size) < costs.holding {
+      return cuts
+    }
   }
 
-  cuts + [Mark { size: F64.infinity(), smaller: learner.pattern.fall }]
+  cuts + [Threshold { size: F64.infinity(), smaller: learner.pattern.fall }]
 }
 
 // The plans for the withdrawals under a cut.
-type Choice { cut: Mark, pattern: Pattern, plans: Plans }
+type Choice { cut: Threshold, pattern: Pattern, plans: Plans }
 
-fn Choice.new(learner: Learner, cut: Mark, costs: Costs) -> Choice {
+fn Choice.new(learner: Learner, cut: Threshold, costs: Costs) -> Choice {
   overflow = first_overflow(learner, cut.smaller, costs)
   pattern = pattern_of(overflow?.smaller else learner.pattern.rise, cut.smaller, learner)
   var plans = plans_for(pattern, costs)
@@ -113,31 +119,31 @@ fn pattern_of(rise: Powers, fall: Powers, learner: Learner) -> Pattern {
 
 // The units of a deposit that are likely to be used soon enough to pay for their holding, and
 // before the next one comes.
-fn worth_keeping(deposits: Mark, pattern: Pattern, costs: Costs) -> F64 {
+fn worth_keeping(deposits: Threshold, pattern: Pattern, costs: Costs) -> F64 {
   periods = (deposits.chance * costs.shortage / costs.holding).log1p() / deposits.chance
   -pattern.net.mean * periods
 }
 
 // The smallest deposit that would just be returned, by a store that stocks for these withdrawals.
 // That takes a trip whatever the band is.
-fn first_overflow(learner: Learner, fall: Powers, costs: Costs) -> Mark? {
+fn first_overflow(learner: Learner, fall: Powers, costs: Costs) -> Threshold? {
   wait = F64(costs.lead_time)
-  learner.rises.marks.first_where(mark => {
+  learner.rises.thresholds.first_where(threshold => {
     // Deposits that come sooner than a refill could may be what the store lives on.
-    used = if mark.chance * wait > 1.0 { wait * fall.mean } else { 0.0 }
-    overflows(mark, costs) and stands_out(mark, max(usual_size(fall), used), learner)
+    used = if threshold.chance * wait > 1.0 { wait * fall.mean } else { 0.0 }
+    overflows(threshold, costs) and stands_out(threshold, max(usual_size(fall), used), learner)
   })
 }
 
 // By the rule of Miller and Orr, a flow is wider than even a band that's tuned for it if holding
 // its units until the next would cost six trips.
-fn overflows(mark: Mark, costs: Costs) -> Bool {
-  mark.size / mark.chance > 6.0 * (costs.trip / costs.holding)
+fn overflows(threshold: Threshold, costs: Costs) -> Bool {
+  threshold.size / threshold.chance > 6.0 * (costs.trip / costs.holding)
 }
 
 // Whether a size is large beside another, and beside the net flow of most periods.
-fn stands_out(mark: Mark, beside: F64, learner: Learner) -> Bool {
-  near = mark.size / large
+fn stands_out(threshold: Threshold, beside: F64, learner: Learner) -> Bool {
+  near = threshold.size / large
   near > beside and learner.rises.chance_of(near) + learner.falls.chance_of(near) <= 0.5
 }
 

@@ -2,23 +2,24 @@
 
 import ./amount { Fraction }
 import ./flow { NetFlow, Powers }
+import ./grades { find_or_add, grade_of }
 
 // A size that flows have had, and what's known of those on each side of it. Sizes between two
-// powers of two share a mark, at the smallest of them.
-pub data Mark {
+// powers of two share a threshold, at the smallest of them.
+pub data Threshold {
   size: F64,
-  // The chance that a period's flow reaches the mark.
+  // The chance that a period's flow reaches the threshold.
   chance: F64 = 0.0,
   // Each of these counts the other's periods as 0.
   smaller: Powers = Powers {},
   reaching: Powers = Powers {},
 }
 
-// The smallest mark comes first.
-pub type Sizes { pub readonly marks: List<Mark> = [] }
+// The smallest threshold comes first.
+pub type Sizes { pub readonly thresholds: List<Threshold> = [] }
 
-// A mark is forgotten once its flows count for less than this part of a single unit in the latest
-// period, even in their cubes.
+// A threshold is forgotten once its flows count for less than this part of a single unit in the
+// latest period, even in their cubes.
 const negligible = 1e-3
 
 pub fn Sizes.new() -> Sizes { Sizes {} }
@@ -28,35 +29,34 @@ pub fn Sizes.new() -> Sizes { Sizes {} }
 pub fn Sizes.add(edit self, size: NetFlow, weight: Fraction, earlier: Powers) {
   proved require size >= 0.0
 
-  if size > 0.0 { @mark(size, earlier) }
+  if size > 0.0 { @note(size, earlier) }
 
-  for edit mark in @marks {
-    is_reached = grade(size) >= grade(mark.size)
-    mark.chance += weight * ((if is_reached { 1.0 } else { 0.0 }) - mark.chance)
-    mark.smaller.add(if is_reached { 0.0 } else { size }, weight)
-    mark.reaching.add(if is_reached { size } else { 0.0 }, weight)
+  for edit threshold in @thresholds {
+    is_reached = grade(size) >= grade(threshold.size)
+    threshold.chance += weight * ((if is_reached { 1.0 } else { 0.0 }) - threshold.chance)
+    threshold.smaller.add(if is_reached { 0.0 } else { size }, weight)
+    threshold.reaching.add(if is_reached { size } else { 0.0 }, weight)
   }
 
-  @marks.retain(mark => mark.reaching.cube >= negligible * weight)
+  @thresholds.retain(threshold => threshold.reaching.cube >= negligible * weight)
 }
 
 // The chance that a period's flow is about this large, or larger.
 pub fn Sizes.chance_of(self, size: F64) -> F64 {
-  @marks.first_where(mark => grade(mark.size) >= grade(size))?.chance else 0.0
+  @thresholds.first_where(threshold => grade(threshold.size) >= grade(size))?.chance else 0.0
 }
 
-// Makes sure that there's a mark for this size.
-fn Sizes.mark(edit self, size: F64, earlier: Powers) {
-  at = @marks.partition_point(mark => grade(mark.size) < grade(size))
-  if edit @marks.get(at) is some(near) and grade(near.size) == grade(size) {
-    near.size = min(near.size, size)
-    return
-  }
+// Makes sure that there's a threshold for this size.
+fn Sizes.note(edit self, size: F64, earlier: Powers) {
+  // No flow so far has come between a new threshold and the one above it.
+  at = find_or_add(
+    edit @thresholds,
+    grade(size),
+    each => grade(each.size),
+    above => { above else Threshold { size, smaller: earlier } },
+  )
 
-  // No flow so far has come between it and the next mark.
-  next = @marks.get(at) else Mark { size, smaller: earlier }
-  @marks.insert(at, Mark { ..next, size })
+  @thresholds[at].size = min(@thresholds[at].size, size)
 }
 
-// A grade is a float's exponent.
-fn grade(size: F64) -> u64 { size.abs().bits() >> 52 }
+fn grade(size: F64) -> u64 { grade_of(size, 0) }

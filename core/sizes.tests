@@ -10,25 +10,26 @@ fn falls_after(flows: [Int], memory: Int) -> Sizes {
   learner.falls
 }
 
-test "each mark splits the flows at its size, in whatever order they came" (units: List<u8>) {
+test "each threshold splits the flows at its size, in whatever order they came" (units: List<u8>) {
   flows = units.map(each => Int(each))
-  marks = falls_after(flows, flows.size + 2).marks
+  thresholds = falls_after(flows, flows.size + 2).thresholds
   expect flows.all(
-    flow => flow == 0 or marks.any(mark => Int(mark.size) <= flow < 2 * Int(mark.size))
+    flow => flow == 0
+      or thresholds.any(threshold => Int(threshold.size) <= flow < 2 * Int(threshold.size))
   )
 
   count = F64(flows.size)
-  for mark in marks {
-    line = Int(mark.size)
+  for threshold in thresholds {
+    line = Int(threshold.size)
     (smaller, reaching) = (flows.filter(flow => flow < line), flows.filter(flow => flow >= line))
-    expect mark.chance.is_near(F64(reaching.size) / count, 1e-9)
-    expect mark.smaller.square.is_near(F64(smaller.sum(flow => flow * flow)) / count, 1e-6)
-    expect mark.reaching.mean.is_near(F64(reaching.sum()) / count, 1e-6)
+    expect threshold.chance.is_near(F64(reaching.size) / count, 1e-9)
+    expect threshold.smaller.square.is_near(F64(smaller.sum(flow => flow * flow)) / count, 1e-6)
+    expect threshold.reaching.mean.is_near(F64(reaching.sum()) / count, 1e-6)
   }
 }
 
 test "a huge flow leaves no trace in what's known of the smaller ones, and is forgotten" {
   flows = [1 << 50] + List.filled(2000, 3)
-  expect falls_after(flows[..200], 10).marks.last()?.smaller.cube.is_near(27.0, 1e-6) == true
-  expect falls_after(flows, 10).marks.map(mark => mark.size) == [3.0]
+  expect falls_after(flows[..200], 10).thresholds.last()?.smaller.cube.is_near(27.0, 1e-6) == true
+  expect falls_after(flows, 10).thresholds.map(threshold => threshold.size) == [3.0]
 }
