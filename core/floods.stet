@@ -12,7 +12,7 @@ import ./flow { Average, Learner, Pattern, Powers }
 import ./lending { Usage }
 import ./sizes { Threshold }
 import ./stocking
-import ./tuning { Plans, plans_for }
+import ./tuning { Allowance, Plans, plans_for }
 
 // A flood is over this many times as large as the flows that it's set apart from.
 const large = 4.0
@@ -20,20 +20,21 @@ const large = 4.0
 pub type Floods {
   // The store's pattern, without the floods that it doesn't stock for.
   pub readonly stocked_for: Pattern,
-  // The same without any, and the floods of withdrawals that it leaves out.
+  // The same without any, and where its floods of withdrawals begin, if it has any of those.
   everyday: Pattern,
-  withdrawals: Threshold,
+  withdrawals: Threshold?,
 }
 
 // The units that are expected to be turned away in a wait that begins at this level. Most waits
 // have no flood, so those that do are counted apart.
 pub fn Floods.shortfall(self, periods: F64, level: F64) -> F64 {
   calm = shortfall_with_dips(@everyday, periods, level)
-  chance = 1.0 - (1.0 - @withdrawals.chance).pow(periods)
+  withdrawals = @withdrawals else return calm
+  chance = 1.0 - (1.0 - withdrawals.chance).pow(periods)
   if not (chance > 0.0) { return calm }
 
   // These are for all the floods of a wait that has any.
-  one = @withdrawals.reaching
+  one = withdrawals.reaching
   mean = periods * one.mean / chance
   square = periods * (one.square + (periods - 1.0) * one.mean * one.mean) / chance
   floods = Exposure { mean, variance: excess(square, mean * mean) }
@@ -45,69 +46,73 @@ pub data Planned { plans: Plans, floods: Floods? }
 
 // Floods of deposits are always left out. Those of withdrawals are, if that's cheaper.
 pub fn plan(learner: Learner, costs: Costs, usage: Usage) -> Planned {
-  cuts = cuts_of(learner, costs, usage)
-  if cuts[0].chance == 0.0 and first_overflow(learner, learner.pattern.fall, costs) is none {
+  withdrawals = learner.falls.thresholds.filter(each => is_flood(each, learner, costs, usage))
+  if withdrawals.is_empty() and first_overflow(learner, learner.pattern.fall, costs) is none {
     return Planned { plans: plans_for(learner.pattern, costs), floods: none }
   }
 
   // Stock for loans mustn't pass for a cheap way to meet a flood.
   loans = Usage { ..usage, withdrawn: [], regardless: [] }
-  choices = cuts.map(cut => Choice(learner, cut, costs))
-  best = choices.min_by(choice => choice.cost(loans)) else panic("there's always a cut")
-  floods = Floods { stocked_for: best.pattern, everyday: choices[0].pattern, withdrawals: cuts[0] }
+  candidates = candidates_for(withdrawals, learner, costs)
+  best = candidates.min_by(candidate => candidate.cost(loans)) else panic("there's always one")
+  floods = Floods {
+    stocked_for: best.pattern,
+    everyday: candidates[0].pattern,
+    withdrawals: withdrawals.first(),
+  }
+
   Planned { plans: best.plans, floods }
 }
 
-// The sizes from which withdrawals might be left out, from the smallest up. One that no withdrawal
-// reaches leaves them all in.
-fn cuts_of(learner: Learner, costs: Costs, usage: Usage) -> List<Threshold> {
+// Whether the withdrawals that reach a threshold are floods.
+fn is_flood(threshold: Threshold, learner: Learner, costs: Costs, usage: Usage) -> Bool {
+  // A floor for loans comes with one for every withdrawal that's left in, however small.
+  is_costly = overflows(threshold, costs) or not usage.asked.is_empty()
+  is_costly and stands_out(threshold, usual_size(threshold.smaller), learner)
+}
+
+// The first candidate leaves out all of these floods of withdrawals, and each later one stocks for
+// more of them.
+fn candidates_for(floods: [Threshold], learner: Learner, costs: Costs) -> List<Candidate> {
   claim not result.is_empty()
 
-  var cuts = List<Threshold>()
-  for threshold in learner.falls.thresholds {
-    // A floor for loans comes with one for every withdrawal that's left in, however small.
-    is_costly = overflows(threshold, costs) or not usage.asked.is_empty()
-    if not (is_costly and stands_out(threshold, usual_size(threshold.smaller), learner)) {
-      continue
-    }
-
-    // Each cut has to be tuned for, so one that's nearly the same as the last is passed over.
-    if cuts.is_empty() or threshold.chance < 0.9 * cuts[cuts.size - 1].chance {
-      cuts.push(threshold)
-    }
-
-    // At best, a unit that's held for such floods is used by each one.
-    if threshold.chance * (costs.shortage + costs.trip / threshold.size) < costs.holding {
-      return cuts
-    }
+  var candidates = List<Candidate>()
+  for cut in floods {
+    // Each has to be tuned for, so a cut that's nearly the same as the last is passed over.
+    is_near_last = candidates.last()?.cut is some(last) and cut.chance >= 0.9 * last.chance
+    if not is_near_last { candidates.push(Candidate(learner, cut, costs)) }
+    if is_too_rare_to_stock_for(cut, costs) { return candidates }
   }
 
-  cuts + [Threshold { size: F64.infinity(), smaller: learner.pattern.fall }]
+  candidates + [Candidate(learner, none, costs)]
 }
 
-// The plans for the withdrawals under a cut.
-type Choice { cut: Threshold, pattern: Pattern, plans: Plans }
+// At best, a unit that's held for such floods is used by each one.
+fn is_too_rare_to_stock_for(floods: Threshold, costs: Costs) -> Bool {
+  floods.chance * (costs.shortage + costs.trip / floods.size) < costs.holding
+}
 
-fn Choice.new(learner: Learner, cut: Threshold, costs: Costs) -> Choice {
-  overflow = first_overflow(learner, cut.smaller, costs)
-  pattern = pattern_of(overflow?.smaller else learner.pattern.rise, cut.smaller, learner)
-  var plans = plans_for(pattern, costs)
+// The plans for a store that leaves out the withdrawals that reach a cut, or stocks for them all if
+// there's none.
+type Candidate { cut: Threshold?, pattern: Pattern, plans: Plans }
 
-  // Each flood of withdrawals empties the store, so any floor then takes a refill.
-  plans.refilled.cost += plans.prices.trip * cut.chance
-
-  // With no refills, floods of deposits are all that a store that drains has to live on.
-  if overflow is some(deposits) {
-    band = plans.unaided.band
-    more = excess(worth_keeping(deposits, pattern, costs), F64(band.return_level))
-    plans.unaided.band = band.raised(0.0, more)
+fn Candidate.new(learner: Learner, cut: Threshold?, costs: Costs) -> Candidate {
+  fall = cut?.smaller else learner.pattern.fall
+  overflow = first_overflow(learner, fall, costs)
+  pattern = pattern_of(overflow?.smaller else learner.pattern.rise, fall, learner)
+  allowance = Allowance {
+    // Each flood of withdrawals empties the store, so any floor then takes a refill.
+    refills: cut?.chance else 0.0,
+    // With no refills, floods of deposits are all that a store that drains has to live on.
+    kept: if overflow is some(deposits) { worth_keeping(deposits, pattern, costs) } else { 0.0 },
   }
 
-  Choice { cut, pattern, plans }
+  Candidate { cut, pattern, plans: plans_for(pattern, costs, allowance) }
 }
 
-fn Choice.cost(self, usage: Usage) -> F64 {
-  stocking.least_cost(@plans, usage) + @plans.prices.shortage * @cut.reaching.mean
+fn Candidate.cost(self, usage: Usage) -> F64 {
+  turned_away = @cut?.reaching.mean else 0.0
+  stocking.least_cost(@plans, usage) + @plans.prices.shortage * turned_away
 }
 
 // What the store would have learned if its net flow had had only these two sides.

@@ -48,12 +48,12 @@ pub fn Sizes.chance_of(self, size: F64) -> F64 {
 
 // Makes sure that there's a threshold for this size.
 fn Sizes.note(edit self, size: F64, earlier: Powers) {
-  // No flow so far has come between a new threshold and the one above it.
+  // No flow so far has come between a new threshold and the one above, so it starts as a copy.
   at = find_or_add(
     edit @thresholds,
     grade(size),
     each => grade(each.size),
-    above => { above else Threshold { size, smaller: earlier } },
+    above => above else Threshold { size, smaller: earlier },
   )
 
   @thresholds[at].size = min(@thresholds[at].size, size)

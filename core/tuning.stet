@@ -19,13 +19,13 @@ pub data Plan { band: Band, cost: F64, levels: Levels, resting: F64 = 0.0 }
 pub fn Plan.headroom(self) -> F64 { F64(@band.ceiling - @band.return_level) }
 
 // The best band without refills and the best with them, and the prices that their costs are in.
-pub data Plans {
-  unaided: Plan,
-  refilled: Plan,
-  prices: Prices,
-  drift: F64,
+pub type Plans {
+  pub readonly unaided: Plan,
+  pub readonly refilled: Plan,
+  pub readonly prices: Prices,
+  pub readonly drift: F64,
   // How far past its ceiling a store is when a return begins.
-  overshoot: F64,
+  pub readonly overshoot: F64,
 }
 
 // The band that costs least, for a store with no loans to tip the balance.
@@ -33,16 +33,27 @@ pub fn Plans.band(self) -> Band {
   if @unaided.cost <= @refilled.cost { @unaided.band } else { @refilled.band }
 }
 
-pub fn plans_for(pattern: Pattern, costs: Costs) -> Plans {
+// What the plans have to allow for, besides the flows in their pattern.
+pub data Allowance {
+  // The further refills that a store with a floor makes in a period.
+  refills: F64 = 0.0,
+  // The least that a return leaves in a store with none.
+  kept: F64 = 0.0,
+}
+
+pub fn plans_for(pattern: Pattern, costs: Costs, allowance: Allowance = Allowance {}) -> Plans {
   claim never panics except [drop_is_not_a_number]
 
   found = Search(pattern, costs)
   (unaided, refilled) = (found.unaided_plan(pattern), found.refilled_plan(pattern))
   topped_up = found.topped_up(unaided)
+  cheaper = if topped_up.cost < refilled.cost { topped_up } else { refilled }
+  prices = found.model.prices
+  lack = excess(allowance.kept, F64(unaided.band.return_level))
   Plans {
-    unaided,
-    refilled: if topped_up.cost < refilled.cost { topped_up } else { refilled },
-    prices: found.model.prices,
+    unaided: Plan { ..unaided, band: unaided.band.raised(0.0, lack) },
+    refilled: Plan { ..cheaper, cost: cheaper.cost + prices.trip * allowance.refills },
+    prices,
     drift: pattern.net.mean,
     overshoot: found.model.overshoot,
   }
