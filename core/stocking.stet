@@ -25,7 +25,7 @@ pub fn Stocking.new(plans: Plans, usage: Usage) -> Stocking {
   Stocking { plans, choice: best_choice(plans, usage), tied_up: usage.tied_up }
 }
 
-pub fn Stocking.set_plans(edit self, plans: Plans) { @plans = plans }
+pub fn Stocking.with_plans(self, plans: Plans) -> Stocking { Stocking { ..self, plans } }
 
 // Moving the band may take a trip, which chance alone would otherwise cause again and again. So a
 // choice stands until the best one would have saved a trip, in the time that it has stood.

@@ -4,17 +4,15 @@ import ./band { Band }
 import ./costs { Cost, Costs, Periods }
 import ./cycle { Cycle }
 import ./exposure { shortfall_with_dips }
-import ./floods { Floods }
-import ./flow { Average, Learner, Memory, Pattern }
+import ./flow { Average, Learner, Memory }
 import ./ledger { Loan, LoanId, Place, Units, max_units }
 import ./lending { Lending, Usage }
 import ./levels { Levels }
+import ./plain { PlainBand }
 import ./rationing { Uses }
 import ./rhythm { CycleLength, Rhythm }
 import ./room { Room }
-import ./stocking { Stocking }
 import ./stretch { Stretch }
-import ./tuning { Plans }
 
 pub data Learning {
   // About how many periods are remembered. Fewer follow a change sooner, and more are steadier.
@@ -34,15 +32,10 @@ pub type Store {
   pub readonly band: Band,
   pub routes: Map<Place, Route>,
   learning: Learning,
-  // The band that it would have with no cycle and no capacity, and what it had learned by then.
-  plain: Band,
-  tuned_for: Pattern = Pattern {},
-  // This is none unless it had had a flood by then.
-  floods: Box<Floods>? = none,
-  // These are none until the first loan, and until its period has ended. They're boxed because a
-  // larger store makes every deposit and withdrawal slower.
+  plain: PlainBand,
+  // This is none until the first loan. The rare parts are boxed because a larger store makes every
+  // deposit and withdrawal slower.
   lending: Box<Lending>? = none,
-  stocking: Box<Stocking>? = none,
   // This is none unless a cycle has been declared.
   cycle: Box<Cycle>? = none,
   // This is none unless it has a capacity.
@@ -50,8 +43,8 @@ pub type Store {
 }
 
 pub fn Store.new(costs: Costs, learning: Learning) -> Store {
-  band = Band(0, 0, max_units)
-  Store { costs, learner: Learner.new(), band, routes: Map(), learning, plain: band }
+  plain = PlainBand()
+  Store { costs, learner: Learner.new(), band: plain.band, routes: Map(), learning, plain }
 }
 
 pub fn Store.note_deposit(edit self, units: Units) {
@@ -78,7 +71,7 @@ pub fn Store.end_period(edit self) {
   claim @learner.periods > 0
 
   if edit @cycle is some(cycle) {
-    cycle.end_period(period_of(@learner, @lending), @plain, @costs)
+    cycle.end_period(period_of(@learner, @lending), @plain.band, @costs)
   }
 
   if edit @room is some(room) { room.end_period(period_of(@learner, @lending), @costs) }
@@ -94,18 +87,10 @@ fn Store.end_plain_period(edit self) {
     lending.end_period(@learner.weight(@learning.memory), @learning.memory)
   }
 
-  is_first = @learner.periods == 1 or @lending is not none and @stocking is none
-  if is_first or was_warming_up { return @retune() }
-
-  // Tuning takes far longer than learning, so a band is kept until the flows have changed.
-  if not @learner.pattern.is_like(@tuned_for) {
-    plans = @new_plans()
-    if edit @stocking is some(stocking) { stocking.set_plans(plans) } else { @plain = plans.band() }
-  }
-
-  if @lending is some(lending) and edit @stocking is some(stocking) {
-    stocking.end_period(lending.usage)
-    @plain = stocking.band(lending.usage)
+  if @learner.periods == 1 or was_warming_up {
+    @plain.retune(@learner, @lending?.usage, @costs)
+  } else {
+    @plain.end_period(@learner, @lending?.usage, @costs)
   }
 }
 
@@ -117,7 +102,7 @@ fn period_of(learner: Learner, lending: Box<Lending>?) -> Stretch {
 
 pub fn Store.set_costs(edit self, costs: Costs) {
   @costs = costs
-  if @learner.periods > 0 { @retune() }
+  if @learner.periods > 0 { @plain.retune(@learner, @lending?.usage, @costs) }
   if edit @cycle is some(cycle) { cycle.set_costs(costs) }
   if edit @room is some(room) { room.set_costs(costs) }
   @refit()
@@ -148,8 +133,8 @@ pub fn Store.capacity(self) -> Units { @room?.capacity else max_units }
 fn Store.refit(edit self) {
   if @learner.periods > 0 and edit @room is some(room) {
     usage = @lending?.usage else Usage {}
-    pattern = @floods?.stocked_for else @tuned_for
-    room.refit(@plain, pattern, usage, @costs, min(@learner.periods, @learning.memory))
+    remembered = min(@learner.periods, @learning.memory)
+    room.refit(@plain.band, @plain.tuned_for(), usage, @costs, remembered)
   }
 }
 
@@ -158,9 +143,9 @@ pub fn Store.band_ahead(self, periods: Periods) -> Band {
   claim if @learner.periods > 0 { result.ceiling <= @capacity() }
   claim if @learner.periods > 0 and @is_warming_up() { result.ceiling == @capacity() }
 
-  if @learner.periods == 0 { return @plain }
+  if @learner.periods == 0 { return @plain.band }
 
-  var band = @plain
+  var band = @plain.band
   if @room is some(room) and @highest_ceiling() > room.capacity {
     band = room.band(periods)
   } else if @cycle is some(cycle) and cycle.band(periods) is some(scheduled) {
@@ -171,7 +156,7 @@ pub fn Store.band_ahead(self, periods: Periods) -> Band {
 }
 
 // The highest of the ceilings that it would have with no capacity.
-fn Store.highest_ceiling(self) -> Units { @cycle?.highest_ceiling() else @plain.ceiling }
+fn Store.highest_ceiling(self) -> Units { @cycle?.highest_ceiling() else @plain.band.ceiling }
 
 // The units that the store is expected to turn away, if it starts at this level and gets nothing
 // for a time.
@@ -209,7 +194,7 @@ fn Store.flow_shortfall(self, level: Int, periods: F64) -> F64 {
     return rhythm.expected(whole(periods), stretch => stretch.flow_shortfall(F64(level)))
   }
 
-  if @floods is some(found) { return found.shortfall(periods, F64(level)) }
+  if @plain.floods is some(found) { return found.shortfall(periods, F64(level)) }
   shortfall_with_dips(@learner.pattern, periods, F64(level))
 }
 
@@ -244,7 +229,7 @@ pub fn Store.periods_to_move(self, units: F64) -> F64 {
 }
 
 // Its net flow, without any floods that it doesn't stock for.
-fn Store.net(self) -> Average { @floods?.stocked_for.net else @learner.pattern.net }
+fn Store.net(self) -> Average { @plain.floods?.stocked_for.net else @learner.pattern.net }
 
 fn Store.known_rhythm(self) -> read Rhythm? {
   cycle = try @cycle
@@ -255,24 +240,6 @@ fn Store.known_rhythm(self) -> read Rhythm? {
 fn whole(periods: F64) -> Periods { periods.to_int_clamped(0) }
 
 pub fn Store.is_warming_up(self) -> Bool { @learner.periods < @learning.warm_up }
-
-fn Store.retune(edit self) {
-  plans = @new_plans()
-  if @lending is some(lending) {
-    stocking = Stocking(plans, lending.usage)
-    @plain = stocking.band(lending.usage)
-    @stocking = Box.of(stocking)
-  } else {
-    @plain = plans.band()
-  }
-}
-
-fn Store.new_plans(edit self) -> Plans {
-  @tuned_for = @learner.pattern
-  planned = floods.plan(@learner, @costs, @lending?.usage else Usage {})
-  @floods = planned.floods.map(found => Box.of(found))
-  planned.plans
-}
 
 // The claims are written in terms of these definitions.
 

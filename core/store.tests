@@ -7,7 +7,7 @@ test "a band that's kept stays close to a fresh one, and most periods keep it" {
   for flows in Shape.bell(-30.0, 100.0).history(1000, seed: 1) {
     if flows[0] > 0 { store.note_deposit(flows[0]) } else { store.note_withdrawal(-flows[0]) }
     store.end_period()
-    if store.tuned_for != store.learner.pattern { kept += 1 }
+    if store.plain.learned != store.learner.pattern { kept += 1 }
 
     fresh = tune(store.learner.pattern, usual)
     expect (store.band.return_level - fresh.return_level).abs() <= fresh.return_level / 20
