@@ -110,7 +110,7 @@ pub fn Draft.request(self, place: Place) -> Request {
   store = @store(place)
   to_floor = max(store.band.floor - @expected(place), 0)
   need = @need(place)
-  uses = if need == 0 { 1.0 } else { store.uses_of(need, @expected(place)) }
+  uses = if need == 0 { 1.0 } else { store.forecast().uses_of(need, @expected(place)) }
   Request { need, to_floor, costs: store.costs, uses }
 }
 

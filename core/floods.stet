@@ -5,9 +5,7 @@
 // well have been a fall. One flood can make nearly all of that walk's variance, and the band then
 // suits neither the flood nor the other periods.
 
-import ./amount { excess }
 import ./costs { Costs }
-import ./exposure { Exposure, shortfall_with_dips }
 import ./flow { Average, Learner, Pattern, Powers }
 import ./lending { Usage }
 import ./sizes { Threshold }
@@ -17,28 +15,12 @@ import ./tuning { Allowance, Plans, plans_for }
 // A flood is over this many times as large as the flows that it's set apart from.
 const large = 4.0
 
-pub type Floods {
+pub data Floods {
   // The store's pattern, without the floods that it doesn't stock for.
-  pub readonly stocked_for: Pattern,
+  stocked_for: Pattern,
   // The same without any, and where its floods of withdrawals begin, if it has any of those.
   everyday: Pattern,
   withdrawals: Threshold?,
-}
-
-// The units that are expected to be turned away in a wait that begins at this level. Most waits
-// have no flood, so those that do are counted apart.
-pub fn Floods.shortfall(self, periods: F64, level: F64) -> F64 {
-  calm = shortfall_with_dips(@everyday, periods, level)
-  withdrawals = @withdrawals else return calm
-  chance = 1.0 - (1.0 - withdrawals.chance).pow(periods)
-  if not (chance > 0.0) { return calm }
-
-  // These are for all the floods of a wait that has any.
-  one = withdrawals.reaching
-  mean = periods * one.mean / chance
-  square = periods * (one.square + (periods - 1.0) * one.mean * one.mean) / chance
-  floods = Exposure { mean, variance: excess(square, mean * mean) }
-  (1.0 - chance) * calm + chance * shortfall_with_dips(@everyday, periods, level, floods)
 }
 
 // The plans for a store, and its floods if it has any.

@@ -40,13 +40,15 @@ pub fn Pair.saving(self, units: Units) -> F64 {
 
   wait = F64(@route.lead_time)
   pool_wait = @pool_wait()
-  risk_of_wait = receiver.shortfall(start, wait)
-  risk_with_nothing = receiver.shortfall(start, pool_wait)
+  risk_of_wait = receiver.forecast().shortfall(start, wait)
+  risk_with_nothing = receiver.forecast().shortfall(start, pool_wait)
 
   var risk_by_pool = risk_with_nothing
   if @pool.part > 0 {
-    risk_by_pool =
-      min(risk_by_pool, receiver.shortfall_with_load(start, @pool.part, @refill_wait(), pool_wait))
+    risk_by_pool = min(
+      risk_by_pool,
+      receiver.forecast().shortfall_with_load(start, @pool.part, @refill_wait(), pool_wait),
+    )
   }
 
   // The risks are estimates, and rounding mustn't make a wait that's no shorter look safer.
@@ -74,14 +76,14 @@ fn Pair.pool_wait(self) -> F64 { F64(@pool.delay) + @refill_wait() }
 fn Pair.risk_with(self, units: Units) -> F64 {
   End { store, expected } = @receiver
   wait = F64(@route.lead_time)
-  alone = store.shortfall_with_load(expected, units, wait, @refill_wait())
+  alone = store.forecast().shortfall_with_load(expected, units, wait, @refill_wait())
   if @pool.delay == 0 { return alone }
 
   lack = max(store.band.floor - expected - units, 0)
   part = if @pool.has_rival { min(@pool.part, lack) } else { @pool.part }
 
   // The pool's part can't help until it has had time to arrive.
-  max(alone, store.shortfall_with_load(expected, units + part, wait, @pool_wait()))
+  max(alone, store.forecast().shortfall_with_load(expected, units + part, wait, @pool_wait()))
 }
 
 // Whether the receiver will be back under its floor by the time that the pool can refill it. It
@@ -89,7 +91,8 @@ fn Pair.risk_with(self, units: Units) -> F64 {
 fn Pair.runs_low(self, units: Units) -> Bool {
   End { store, expected } = @receiver
   delay = @pool.delay
-  delay > 0 and F64(expected + units - store.band.floor) < store.drain(delay) * F64(delay)
+  delay > 0
+    and F64(expected + units - store.band.floor) < store.forecast().drain(delay) * F64(delay)
 }
 
 // What else a pair costs. Its load is held while a short pool would have sent nothing, and either
@@ -107,7 +110,7 @@ fn Pair.senders_loss(self, units: Units) -> F64 {
   level = expected - units
   var wait = F64(max(@pool.delay, 1)) + F64(store.costs.lead_time)
   if store.band.floor == 0 {
-    wait = max(wait, store.periods_to_move(F64(store.band.return_level - level)))
+    wait = max(wait, store.forecast().periods_to_move(F64(store.band.return_level - level)))
   }
 
   loss_at(store, level, wait)
@@ -125,14 +128,15 @@ fn Pair.receivers_loss(self, units: Units) -> F64 {
 // The units that a store turns away in a wait, for starting at this level and not its return level.
 fn loss_at(store: Store, level: Int, wait: F64) -> F64 {
   if level >= store.band.return_level { return 0.0 }
-  store.shortfall(level, wait) - store.shortfall(store.band.return_level, wait)
+  store.forecast().shortfall(level, wait)
+    - store.forecast().shortfall(store.band.return_level, wait)
 }
 
 // The units times periods for which a load is held during the pool's delay. It's drawn on once it
 // has arrived, and what the receiver had is gone.
 fn Pair.held(self, units: F64) -> F64 {
   delay = F64(@pool.delay)
-  drain = @receiver.store.drain(@pool.delay)
+  drain = @receiver.store.forecast().drain(@pool.delay)
   if drain == 0.0 { return units * delay }
 
   idle = min(max(F64(@route.lead_time), F64(@receiver.expected) / drain), delay)

@@ -241,7 +241,7 @@ fn urgency(draft: Draft, place: Place) -> F64 {
   proved require draft.stores.has(place)
 
   store = draft.store(place)
-  units = store.shortfall(draft.expected(place), F64(store.costs.lead_time) + 1.0)
+  units = store.forecast().shortfall(draft.expected(place), F64(store.costs.lead_time) + 1.0)
   store.costs.shortage.sqrt() * units.sqrt()
 }
 

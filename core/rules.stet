@@ -134,8 +134,8 @@ pub spec fn beats_pool(
   wait = F64(route.lead_time)
   if route.cost < trips { return true }
   if wait >= pool_wait { return false }
-  if receiver.shortfall(start, pool_wait) returns by_pool {
-    if receiver.shortfall(start, wait) returns direct {
+  if receiver.forecast().shortfall(start, pool_wait) returns by_pool {
+    if receiver.forecast().shortfall(start, wait) returns direct {
       trips - route.cost + receiver.costs.shortage * (by_pool - direct) > 0.0
     }
   }

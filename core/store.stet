@@ -1,18 +1,17 @@
-// What's known about one store, apart from its units: its costs, flows, band and routes.
+// What's known about one store, apart from its units. It passes each flow and period on to the
+// parts that learn from them, and chooses which of their bands is in force.
 
 import ./band { Band }
 import ./costs { Cost, Costs, Periods }
 import ./cycle { Cycle }
-import ./exposure { shortfall_with_dips }
-import ./flow { Average, Learner, Memory }
+import ./flow { Learner, Memory }
 import ./ledger { Loan, LoanId, Place, Units, max_units }
 import ./lending { Lending, Usage }
-import ./levels { Levels }
 import ./plain { PlainBand }
-import ./rationing { Uses }
-import ./rhythm { CycleLength, Rhythm }
+import ./rhythm { CycleLength }
 import ./room { Room }
 import ./stretch { Stretch }
+import ./waits { Forecast }
 
 pub data Learning {
   // About how many periods are remembered. Fewer follow a change sooner, and more are steadier.
@@ -158,86 +157,10 @@ pub fn Store.band_ahead(self, periods: Periods) -> Band {
 // The highest of the ceilings that it would have with no capacity.
 fn Store.highest_ceiling(self) -> Units { @cycle?.highest_ceiling() else @plain.band.ceiling }
 
-// The units that the store is expected to turn away, if it starts at this level and gets nothing
-// for a time.
-pub fn Store.shortfall(self, level: Int, periods: F64) -> F64 {
-  claim never panics
-  claim terminates
-
-  @flow_shortfall(level, periods) + @loan_shortfall(level, periods)
+// What it can expect while it waits for units.
+pub fn Store.forecast(self) -> Forecast {
+  Forecast(@learner, @plain.floods?.value, @lending?.usage, @cycle?.known_rhythm())
 }
-
-// The same, if a load arrives after some of those periods.
-pub fn Store.shortfall_with_load(
-  self,
-  level: Units,
-  load: Size,
-  arrives: F64,
-  periods: F64,
-) -> F64 {
-  // Withdrawals that are turned away early leave more for later, but loans don't.
-  max(@flow_shortfall(level, arrives), @flow_shortfall(level + load, periods))
-    + @loan_shortfall(level, arrives)
-    + max(@loan_shortfall(level + load, periods) - @loan_shortfall(level + load, arrives), 0.0)
-}
-
-// How many shortages each unit of a load could prevent. It's withdrawn once, but may be lent many
-// times first, and the loans are taken to go on for as long again as the store has been watched.
-pub fn Store.uses_of(self, load: Units, level: Units) -> Uses {
-  periods = F64(@learner.periods)
-  loans = (@loan_shortfall(level, periods) - @loan_shortfall(level + load, periods)) / F64(load)
-  if loans > 0.0 { min(1.0 + loans, F64.max_value()) } else { 1.0 }
-}
-
-fn Store.flow_shortfall(self, level: Int, periods: F64) -> F64 {
-  if @known_rhythm() is some(rhythm) {
-    return rhythm.expected(whole(periods), stretch => stretch.flow_shortfall(F64(level)))
-  }
-
-  if @plain.floods is some(found) { return found.shortfall(periods, F64(level)) }
-  shortfall_with_dips(@learner.pattern, periods, F64(level))
-}
-
-// What loans add to that, counting the withdrawals whose units they take.
-fn Store.loan_shortfall(self, level: Int, periods: F64) -> F64 {
-  lending = @lending else return 0.0
-  if @known_rhythm() is some(rhythm) {
-    return rhythm.expected(whole(periods), stretch => stretch.loan_shortfall(F64(level)))
-  }
-
-  usage = lending.usage
-  levels = Levels.during_wait(F64(level) - usage.tied_up, @net(), periods)
-  withdrawals = levels.missing(usage.withdrawn).units - levels.missing(usage.regardless).units
-  periods * (levels.missing(usage.asked).units + max(withdrawals, 0.0))
-}
-
-// The units by which the level falls in each of the next periods, on average, or 0 if it rises.
-pub fn Store.drain(self, periods: Periods) -> F64 {
-  if periods > 0 and @known_rhythm() is some(rhythm) {
-    return max(-rhythm.expected(periods, stretch => stretch.net) / F64(periods), 0.0)
-  }
-
-  max(-@net().mean, 0.0)
-}
-
-// About how long its net flow takes to move it this far, either way. That's taken to be no longer
-// than it has been watched.
-pub fn Store.periods_to_move(self, units: F64) -> F64 {
-  net = @net()
-  pace = max(net.mean.abs() / units, net.variance / units / units)
-  if pace * F64(@learner.periods) > 1.0 { 1.0 / pace } else { F64(@learner.periods) }
-}
-
-// Its net flow, without any floods that it doesn't stock for.
-fn Store.net(self) -> Average { @plain.floods?.stocked_for.net else @learner.pattern.net }
-
-fn Store.known_rhythm(self) -> read Rhythm? {
-  cycle = try @cycle
-  cycle.known_rhythm()
-}
-
-// A wait is a float because two lead times may add up to more than an Int can hold.
-fn whole(periods: F64) -> Periods { periods.to_int_clamped(0) }
 
 pub fn Store.is_warming_up(self) -> Bool { @learner.periods < @learning.warm_up }
 
