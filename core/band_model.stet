@@ -3,7 +3,7 @@
 // A store's life is a series of stays, each of which starts at the return level and ends with a
 // trip. So a band's cost per period is a stay's expected cost over its expected length.
 
-import ./amount { Distance }
+import ./amount { Distance, excess }
 import ./costs { Costs, Prices }
 import ./cover { Spare, best_cover }
 import ./exposure { Exposure, Overshoot, walk_of }
@@ -44,13 +44,6 @@ pub fn BandModel.new(pattern: Pattern, costs: Costs) -> BandModel {
   over = Overshoot(pattern.rise)
   waiting = Exposure(pattern, F64(costs.lead_time))
 
-  // The ceiling is where a return just pays for itself. A search on the cost per period couldn't
-  // place it for a store that drains, which never gets there unless it starts there.
-  gap = search.boundary(
-    F64(max_units),
-    gap => prices.holding * walk.holding_saved(gap) < prices.trip,
-  )
-
   BandModel {
     prices,
     walk: widened_for_falls(walk, pattern, under),
@@ -63,8 +56,18 @@ pub fn BandModel.new(pattern: Pattern, costs: Costs) -> BandModel {
     },
     waiting,
     sinking: Exposure(pattern, F64(costs.lead_time) + 1.0),
-    headroom: max(gap - over.mean, 0.0).round(),
+    headroom: best_headroom(walk, over, prices),
   }
+}
+
+// The ceiling is where a return just pays for itself. A search on the cost per period couldn't
+// place it for a store that drains, which never gets there unless it starts there.
+fn best_headroom(walk: Walk, over: Overshoot, prices: Prices) -> Distance {
+  gap = search.boundary(
+    F64(max_units),
+    gap => prices.holding * walk.holding_saved(gap) < prices.trip,
+  )
+  excess(gap, over.mean).round()
 }
 
 // A store that fills runs dry when large withdrawals come close together, which is far likelier

@@ -21,78 +21,109 @@ pub data Prospect {
   has_rival: Bool = false,
 }
 
+// Whether the receiver has to wait for a short pool to be restocked. If not, its refill could leave
+// now, and it gets no part load.
+pub fn Prospect.is_delayed(self) -> Bool { @delay > 0 }
+
 // What's saved by sending these units along the route. It's negative if the pool is cheaper.
 pub fn Pair.saving(self, units: Units) -> F64 {
-  spec sender_spared = trip_spared(@sender.store, @sender.expected - units)
-  spec spared = sender_spared + trip_spared(@receiver.store, @receiver.expected + units)
   claim if result > 0.0 {
-    beats_pool(@route, spared, @receiver.store, @receiver.expected, @pool_wait())
+    beats_pool(@route, @most_spared(units), @receiver.store, @receiver.expected, @pool_wait())
   }
 
-  receiver = @receiver.store
-  start = @receiver.expected
-  by_sender = trip_saved(@sender.store, @sender.expected - units)
-  by_receiver = if @runs_low(units) { 0.0 } else { trip_saved(receiver, start + units) }
-  prove by_sender + by_receiver <= sender_spared + by_receiver
-  prove by_sender + by_receiver <= spared
-  trips = less(by_sender + by_receiver, @side_costs(units))
-  prove trips <= spared
-
-  wait = F64(@route.lead_time)
-  pool_wait = @pool_wait()
-  risk_of_wait = receiver.forecast().shortfall(start, wait)
-  risk_with_nothing = receiver.forecast().shortfall(start, pool_wait)
-
-  var risk_by_pool = risk_with_nothing
-  if @pool.part > 0 {
-    risk_by_pool = min(
-      risk_by_pool,
-      receiver.forecast().shortfall_with_load(start, @pool.part, @refill_wait(), pool_wait),
-    )
-  }
-
-  // The risks are estimates, and rounding mustn't make a wait that's no shorter look safer.
-  least_risk = if wait >= pool_wait { max(risk_of_wait, risk_by_pool) } else { risk_of_wait }
-  risk = max(least_risk, @risk_with(units))
-
-  // The risks are compared in units, since the cost of each might overflow.
-  shortage = receiver.costs.shortage
-  proof saving_is_bounded(trips, spared, @route.cost, shortage, risk_by_pool, risk, risk_of_wait)
-  proof wait_is_bounded(
-    spared - @route.cost,
-    shortage,
-    risk_by_pool,
-    risk_with_nothing,
-    risk_of_wait,
-  )
-  trips - @route.cost + shortage * (risk_by_pool - risk)
+  trips = less(@trips_saved(units), @side_costs(units))
+  prevented = @shortages_prevented(units)
+  shortage = @receiver.store.costs.shortage
+  proof saving_is_bounded(trips, @most_spared(units), @route.cost, shortage, prevented)
+  trips - @route.cost + shortage * prevented
 }
+
+// How long the receiver waits for the route, for a refill that leaves now, and for the pool in all.
+fn Pair.route_wait(self) -> F64 { F64(@route.lead_time) }
 
 fn Pair.refill_wait(self) -> F64 { F64(@receiver.store.costs.lead_time) }
 
 fn Pair.pool_wait(self) -> F64 { F64(@pool.delay) + @refill_wait() }
 
-// What the receiver turns away in spite of the route's load, before the pool can refill it.
-fn Pair.risk_with(self, units: Units) -> F64 {
-  End { store, expected } = @receiver
-  wait = F64(@route.lead_time)
-  alone = store.forecast().shortfall_with_load(expected, units, wait, @refill_wait())
-  if @pool.delay == 0 { return alone }
+// The cost of the trips to the pool that the two stores are spared.
+fn Pair.trips_saved(self, units: Units) -> F64 {
+  claim 0.0 <= result <= @most_spared(units)
 
-  lack = max(store.band.floor - expected - units, 0)
-  part = if @pool.has_rival { min(@pool.part, lack) } else { @pool.part }
+  by_sender = trip_saved(@sender.store, @sender.expected - units)
+  if @runs_low(units) { return by_sender }
 
-  // The pool's part can't help until it has had time to arrive.
-  max(alone, store.forecast().shortfall_with_load(expected, units + part, wait, @pool_wait()))
+  by_receiver = trip_saved(@receiver.store, @receiver.expected + units)
+  prove by_sender + by_receiver
+    <= trip_spared(@sender.store, @sender.expected - units) + by_receiver
+  by_sender + by_receiver
 }
 
 // Whether the receiver will be back under its floor by the time that the pool can refill it. It
 // then isn't spared that trip.
 fn Pair.runs_low(self, units: Units) -> Bool {
   End { store, expected } = @receiver
-  delay = @pool.delay
-  delay > 0
-    and F64(expected + units - store.band.floor) < store.forecast().drain(delay) * F64(delay)
+  spare = F64(expected + units - store.band.floor)
+  @pool.is_delayed() and spare < store.forecast().drain(@pool.delay) * F64(@pool.delay)
+}
+
+// How many fewer units the receiver turns away with the pair than with the pool alone. It's in
+// units, since the cost of either might overflow, and it's negative if the pool does better.
+fn Pair.shortages_prevented(self, units: Units) -> F64 {
+  claim if result > 0.0 {
+    @route_wait() < @pool_wait()
+      and result <= @turned_away_in(@pool_wait()) - @turned_away_in(@route_wait())
+  }
+
+  by_pool = @turned_away_by_pool()
+  by_route = @turned_away_by_route(units)
+  proof gap_is_bounded(
+    by_pool,
+    by_route,
+    @turned_away_in(@pool_wait()),
+    @turned_away_in(@route_wait()),
+  )
+
+  // These are estimates, and rounding mustn't make a wait that's no shorter look safer.
+  by_pool - if @route_wait() < @pool_wait() { by_route } else { max(by_route, by_pool) }
+}
+
+// What the receiver turns away with no pair, before the pool can refill it.
+fn Pair.turned_away_by_pool(self) -> F64 {
+  claim result.is_nan() or result <= @turned_away_in(@pool_wait())
+
+  End { store, expected } = @receiver
+  forecast = store.forecast()
+  with_nothing = forecast.shortfall(expected, @pool_wait())
+  if @pool.part == 0 { return with_nothing }
+
+  min(
+    with_nothing,
+    forecast.shortfall_with_load(expected, @pool.part, @refill_wait(), @pool_wait()),
+  )
+}
+
+// What it turns away in that time in spite of the route's load. That's at least what it does before
+// the load arrives, and before anything from the pool could.
+fn Pair.turned_away_by_route(self, units: Units) -> F64 {
+  claim result.is_nan() or result >= @turned_away_in(@route_wait())
+
+  End { store, expected } = @receiver
+  forecast = store.forecast()
+  before_load = forecast.shortfall(expected, @route_wait())
+  before_refill = forecast.shortfall_with_load(expected, units, @route_wait(), @refill_wait())
+  if not @pool.is_delayed() { return max(before_load, before_refill) }
+
+  both_loads = units + @part_beside(units)
+  in_all = forecast.shortfall_with_load(expected, both_loads, @route_wait(), @pool_wait())
+  max(before_load, max(before_refill, in_all))
+}
+
+// How much of the pool's part load the receiver still gets, beside the route's. It stops asking
+// once it's at its floor, so a rival then takes the rest. With none, that's still there when it
+// asks again.
+fn Pair.part_beside(self, units: Units) -> Units {
+  lack = max(@receiver.store.band.floor - @receiver.expected - units, 0)
+  if @pool.has_rival { min(@pool.part, lack) } else { @pool.part }
 }
 
 // What else a pair costs. Its load is held while a short pool would have sent nothing, and either
@@ -120,7 +151,7 @@ fn Pair.senders_loss(self, units: Units) -> F64 {
 fn Pair.receivers_loss(self, units: Units) -> F64 {
   End { store, expected } = @receiver
   level = expected + units
-  if @pool.delay > 0 or level < store.band.floor { return 0.0 }
+  if @pool.is_delayed() or level < store.band.floor { return 0.0 }
 
   excess(loss_at(store, level, @refill_wait() + 1.0), loss_at(store, level, @refill_wait()))
 }
@@ -165,26 +196,33 @@ fn less(saving: F64, cost: F64) -> F64 {
   if cost > 0.0 and saving - cost < saving { saving - cost } else { saving }
 }
 
-// A saving is still one with dearer trips or a smaller risk, however the floats round.
-proof fn saving_is_bounded(
-  trips: F64,
-  spared: F64,
-  cost: Cost,
-  shortage: Cost,
-  by_pool: F64,
-  risk: F64,
-  least_risk: F64,
-) {
+// The claims are written in terms of these definitions.
+
+// No load spares more than a whole trip for each store.
+spec fn Pair.most_spared(self, units: Units) -> F64 {
+  trip_spared(@sender.store, @sender.expected - units)
+    + trip_spared(@receiver.store, @receiver.expected + units)
+}
+
+// What the receiver turns away in a wait, if nothing reaches it.
+spec fn Pair.turned_away_in(self, wait: F64) -> F64 {
+  @receiver.store.forecast().shortfall(@receiver.expected, wait)
+}
+
+// A saving is still one with dearer trips or more shortages prevented, however the floats round.
+proof fn saving_is_bounded(trips: F64, spared: F64, cost: Cost, shortage: Cost, prevented: F64) {
   require trips <= spared
-  claim if trips - cost + shortage * (by_pool - risk) > 0.0 and risk >= by_pool { cost < spared }
-  claim if trips - cost + shortage * (by_pool - risk) > 0.0 and risk >= least_risk {
-    cost < spared or spared - cost + shortage * (by_pool - least_risk) > 0.0
+  claim if trips - cost + shortage * prevented > 0.0 and spared <= cost {
+    prevented > 0.0 and every most: F64 {
+      if most >= prevented { spared - cost + shortage * most > 0.0 }
+    }
   }
 }
 
-// It's also still one if the pool's part load is left out.
-proof fn wait_is_bounded(base: F64, shortage: Cost, by_pool: F64, with_nothing: F64, risk: F64) {
-  claim if base <= 0.0 and base + shortage * (by_pool - risk) > 0.0 and by_pool <= with_nothing {
-    base + shortage * (with_nothing - risk) > 0.0
-  }
+// The gap between two estimates is no wider than that between their bounds.
+proof fn gap_is_bounded(high: F64, low: F64, highest: F64, lowest: F64) {
+  claim if high - low > 0.0 and high <= highest and low >= lowest { high - low <= highest - lowest }
+
+  prove if high - low > 0.0 and high <= highest { high - low <= highest - low }
+  prove if highest - low > 0.0 and low >= lowest { highest - low <= highest - lowest }
 }

@@ -126,7 +126,7 @@ fn best_offer(draft: Draft, link: Link, outlook: Outlook) -> Offer {
   for_receiver = offer_of(draft, link, pool, min(draft.need(link.to), most))
   for_sender = offer_of(draft, link, pool, min(draft.surplus(link.from), most))
   best = if for_receiver.saving >= for_sender.saving { for_receiver } else { for_sender }
-  if pool.delay == 0 or for_sender.units == most { return best }
+  if not pool.is_delayed() or for_sender.units == most { return best }
 
   largest = offer_of(draft, link, pool, most)
   if largest.saving > best.saving { largest } else { best }

@@ -73,20 +73,35 @@ fn Search.new(pattern: Pattern, costs: Costs) -> Search {
   claim never panics except [drop_is_not_a_number]
 
   model = BandModel(pattern, costs)
-
-  // Covering less than the usual demand during a delivery pays for trips and still runs dry. The
-  // model of refills doesn't hold there, and the band without any is the alternative.
   if model.exposure.mean.is_nan() { drop_is_not_a_number(costs) }
-  least_floor: Distance = (model.exposure.mean + model.undershoot).round()
-  most_margin: Distance = safe_scales * model.exposure.scale() + model.undershoot
-  most_rise: Distance = 2.0 * (model.headroom + model.overshoot) + most_margin
 
+  least_floor = least_floor_of(model)
+  most_margin = most_margin_of(model)
+  most_rise = most_rise_of(model, most_margin)
   margin = search.lowest(most_margin, margin => {
     search.lowest(most_rise, rise => model.cost_with_refills(least_floor + margin, rise)).value
   })
 
   unaided = search.lowest(most_rise, rise => model.cost_without_refills(rise))
   Search { model, least_floor, most_rise, margin, unaided }
+}
+
+// Covering less than the usual demand during a delivery pays for trips and still runs dry. The
+// model of refills doesn't hold there, and the band without any is the alternative.
+fn least_floor_of(model: BandModel) -> Distance {
+  proved require model.exposure.mean >= 0.0
+
+  (model.exposure.mean + model.undershoot).round()
+}
+
+fn most_margin_of(model: BandModel) -> Distance {
+  proved require model.exposure.variance >= 0.0
+
+  safe_scales * model.exposure.scale() + model.undershoot
+}
+
+fn most_rise_of(model: BandModel, most_margin: Distance) -> Distance {
+  2.0 * (model.headroom + model.overshoot) + most_margin
 }
 
 fn Search.unaided_plan(self, pattern: Pattern) -> Plan {
