@@ -11,7 +11,7 @@ import ./core/band
 import ./core/costs
 import ./core/flow
 import ./core/ledger { Ledger, keeps_other_loans, keeps_other_shipments, only_changes, units_to }
-import ./core/planning
+import ./core/proposing
 import ./core/restocking { UnderWay, a_period_later }
 import ./core/rhythm
 import ./core/rules {
@@ -339,7 +339,7 @@ pub fn Reserve.propose(self) -> List<Transfer> {
 
   claim never panics
 
-  planning.plan(@ledger, @stores, @under_way)
+  proposing.propose(@ledger, @stores, @under_way)
 }
 
 // Takes a transfer's units from its sender, and counts them as in transit until they're received.

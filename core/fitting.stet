@@ -11,7 +11,7 @@ import ./costs { Costs, Prices }
 import ./flow { Pattern, Powers }
 import ./ledger { Units }
 import ./lending { Usage }
-import ./rehearsal { Outcome, Rehearsal, longest_lead_time }
+import ./rehearsal { Rehearsal, Score, longest_lead_time }
 import ./search
 
 // `free` is the band that the store would have with no capacity.
@@ -46,19 +46,18 @@ fn squeezed(band: Band, capacity: Units, pattern: Pattern, costs: Costs) -> Band
 }
 
 // What a band could save in a rehearsal by luck. That's some of the trips, and the shortages from a
-// few bad periods or from one rare flood, as far as any band could have prevented them.
-fn luck(outcome: Outcome, fall: Powers, prices: Prices) -> F64 {
+// few bad periods or from one large withdrawal, as far as any band could have prevented them.
+fn luck(score: Score, fall: Powers, prices: Prices) -> F64 {
   variance = excess(fall.square, fall.mean * fall.mean)
   units = if fall.mean > 0.0 { max(4.0 * variance.sqrt(), variance / fall.mean) } else { 0.0 }
-  prices.trip * (outcome.trips + 4.0).sqrt()
-    + prices.shortage * min(units, F64(outcome.band.ceiling))
+  prices.trip * (score.trips + 4.0).sqrt() + prices.shortage * min(units, F64(score.band.ceiling))
 }
 
 // Which way a move takes the floor and the return level.
 const moves = [(1, 0), (-1, 0), (0, 1), (0, -1), (1, 1), (-1, -1)]
 
 // Tries bands all over the room, and then moves the best one while that helps, in smaller steps.
-fn best_played(rehearsal: Rehearsal, first: Outcome, capacity: Units) -> Outcome {
+fn best_played(rehearsal: Rehearsal, first: Score, capacity: Units) -> Score {
   claim result.band == first.band or result.band.ceiling == capacity
 
   var best = first
@@ -89,8 +88,8 @@ fn best_played(rehearsal: Rehearsal, first: Outcome, capacity: Units) -> Outcome
   best
 }
 
-// The better of an outcome and that of a band with these levels, if they're in order.
-fn better(best: Outcome, rehearsal: Rehearsal, floor: Int, back: Int, ceiling: Units) -> Outcome {
+// The better of a score and that of a band with these levels, if they're in order.
+fn better(best: Score, rehearsal: Rehearsal, floor: Int, back: Int, ceiling: Units) -> Score {
   if not 0 <= floor <= back <= ceiling { return best }
   other = rehearsal.play(Band(floor, back, ceiling))
   if other.cost < best.cost { other } else { best }

@@ -41,7 +41,7 @@ pub data Pattern {
   // Deposits less withdrawals. Its mean is the store's drift.
   net: Average = Average {},
   // The net flow's two sides, each of which is 0 in a period that goes the other way. They tell
-  // a steady trickle from a rare flood of the same variance.
+  // a steady trickle from occasional batches of the same variance.
   rise: Powers = Powers {},
   fall: Powers = Powers {},
   // How far the level sinks during a period, below both where it began and where it ended. A

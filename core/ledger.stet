@@ -219,23 +219,23 @@ pub fn Ledger.send(edit self, transfer: Transfer) -> ShipmentId fails Problem {
   id
 }
 
-pub type Outcome = arrived | turned_back
+pub type Ending = arrived | turned_back
 
 // Ends a shipment, and gives its units to the place where it ended.
-pub fn Ledger.settle(edit self, id: ShipmentId, outcome: Outcome) fails Problem {
+pub fn Ledger.settle(edit self, id: ShipmentId, ending: Ending) fails Problem {
   claim succeeds == (old @in_transit).has(id)
   claim if fails { identical(self, old self) } else { @total == old @total }
   claim not @in_transit.has(id)
   claim keeps_other_shipments(old self, self, id)
   claim if (old @in_transit).get(id) is some(sent) {
-    match outcome {
+    match ending {
       :arrived => only_changes(old self, self, sent.to, sent.units)
       :turned_back => only_changes(old self, self, sent.from, sent.units)
     }
   }
 
   transfer = @in_transit.swap_remove(id) else fail :not_in_transit(id)
-  place = if outcome is :arrived { transfer.to } else { transfer.from }
+  place = if ending is :arrived { transfer.to } else { transfer.from }
   @stocks[transfer.to].incoming -= transfer.units
   @stocks[place].level += transfer.units
 }

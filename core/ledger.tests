@@ -29,11 +29,11 @@ test "a shipment is in transit until it ends, and ends only once" {
   id = ledger.send(Transfer { from: :pool, to: till, units: 4 })
   expect ledger.stock(:pool).level == 6 and ledger.stock(till) == Stock { level: 1, incoming: 4 }
 
-  outcome = each(Outcome.all)
-  ledger.settle(id, outcome)
-  expect ledger.settle(id, each(Outcome.all)) fails :not_in_transit(_)
-  expect ledger.stock(till) == Stock { level: if outcome is :arrived { 5 } else { 1 } }
-  expect ledger.stock(:pool).level == if outcome is :arrived { 6 } else { 10 }
+  ending = each(Ending.all)
+  ledger.settle(id, ending)
+  expect ledger.settle(id, each(Ending.all)) fails :not_in_transit(_)
+  expect ledger.stock(till) == Stock { level: if ending is :arrived { 5 } else { 1 } }
+  expect ledger.stock(:pool).level == if ending is :arrived { 6 } else { 10 }
 }
 
 test "a transfer has to move units that its sender has" {

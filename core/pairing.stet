@@ -170,7 +170,7 @@ fn Pair.held(self, units: F64) -> F64 {
   drain = @receiver.store.forecast().drain(@pool.delay)
   if drain == 0.0 { return units * delay }
 
-  idle = min(max(F64(@route.lead_time), F64(@receiver.expected) / drain), delay)
+  idle = min(max(@route_wait(), F64(@receiver.expected) / drain), delay)
   drawn = min(units / drain, delay - idle)
   units * (idle + drawn) - drain * drawn * max(drawn - 1.0, 0.0) / 2.0
 }

@@ -70,9 +70,9 @@ pub fn Rehearsal.new(pattern: Pattern, usage: Usage, costs: Costs, capacity: Uni
   }
 }
 
-pub data Outcome { band: Band, cost: F64, trips: F64 }
+pub data Score { band: Band, cost: F64, trips: F64 }
 
-pub fn Rehearsal.play(self, band: Band) -> Outcome {
+pub fn Rehearsal.play(self, band: Band) -> Score {
   // The first periods aren't counted, since they depend on how the store began.
   settling = max(length / 8, @lead_time)
   var runner = Runner(F64(band.return_level)), unplayed = 0.0, gained = 0.0
@@ -87,7 +87,7 @@ pub fn Rehearsal.play(self, band: Band) -> Outcome {
     unplayed = kept * unplayed + @unplayed.at(runner.lendable) + displaced
   }
 
-  Outcome { band, cost: runner.cost(@prices) + @prices.shortage * unplayed, trips: runner.trips }
+  Score { band, cost: runner.cost(@prices) + @prices.shortage * unplayed, trips: runner.trips }
 }
 
 // One side of the net flow in each period of a run, from the largest down. It's taken to be 0 or

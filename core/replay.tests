@@ -8,7 +8,7 @@ import ./samples { Batches, Dipping, Shape, pattern_of, tune }
 import ./store { Learning, Store }
 
 data Period { net: Int, lowest: Int }
-data Levels { floor: Int, back: Int, ceiling: Int }
+data FixedBand { floor: Int, back: Int, ceiling: Int }
 
 fn period_of(flows: [Int]) -> Period {
   var net = 0, lowest = 0
@@ -20,16 +20,16 @@ fn period_of(flows: [Int]) -> Period {
   Period { net, lowest }
 }
 
-fn levels_of(band: Band) -> Levels {
-  Levels { floor: band.floor, back: band.return_level, ceiling: band.ceiling }
+fn levels_of(band: Band) -> FixedBand {
+  FixedBand { floor: band.floor, back: band.return_level, ceiling: band.ceiling }
 }
 
-fn replay(periods: [Period], costs: Costs, band: Levels) -> F64 {
+fn replay(periods: [Period], costs: Costs, band: FixedBand) -> F64 {
   replay_changing(periods, costs, _ => band)
 }
 
 // What a store with an endless pool pays over these periods.
-fn replay_changing(periods: [Period], costs: Costs, band_at: fn(Int) -> Levels) -> F64 {
+fn replay_changing(periods: [Period], costs: Costs, band_at: fn(Int) -> FixedBand) -> F64 {
   var level = band_at(0).back, incoming = 0, trips = 0, held = 0, turned_away = 0
   var due = List.filled(costs.lead_time + 1, 0)
   for now, period in periods {
@@ -60,7 +60,7 @@ const moves = [(1, 0, 0), (0, 1, 0), (0, 0, 1), (1, 1, 0), (0, 1, 1), (1, 1, 1)]
 
 // Moves a band's levels while that helps, in steps that get smaller, and returns the cost there.
 fn least_cost_near(
-  start: Levels,
+  start: FixedBand,
   periods: [Period],
   costs: Costs,
   capacity: Units = max_units,
@@ -70,7 +70,7 @@ fn least_cost_near(
     before = least
     for (floor, back, ceiling) in moves {
       for by in [step, -step] {
-        moved = Levels {
+        moved = FixedBand {
           floor: band.floor + by * floor,
           back: band.back + by * back,
           ceiling: band.ceiling + by * ceiling,
@@ -92,9 +92,9 @@ fn least_cost_near(
 }
 
 // The least that any fixed band is found to cost, searching from three very different ones.
-fn least_cost(tuned: Levels, periods: [Period], costs: Costs) -> F64 {
-  never_refilled = Levels { floor: 0, back: 0, ceiling: tuned.ceiling - tuned.back }
-  cautious = Levels {
+fn least_cost(tuned: FixedBand, periods: [Period], costs: Costs) -> F64 {
+  never_refilled = FixedBand { floor: 0, back: 0, ceiling: tuned.ceiling - tuned.back }
+  cautious = FixedBand {
     floor: tuned.ceiling / 2 + 1,
     back: tuned.ceiling + 1,
     ceiling: 2 * tuned.ceiling + 1,
@@ -113,8 +113,8 @@ fn bands_while_learning(
   history: [List<Int>],
   costs: Costs,
   capacity: Units = max_units,
-) -> List<Levels> {
-  var store = Store(costs, Learning {}), bands = List<Levels>()
+) -> List<FixedBand> {
+  var store = Store(costs, Learning {}), bands = List<FixedBand>()
   store.set_capacity(capacity)
   for flows in history {
     bands.push(levels_of(store.band))
@@ -171,7 +171,8 @@ fn paid_and_least(history: [List<Int>], costs: Costs) -> (F64, F64) {
 
   var least = least_cost_near(bands[400], periods, costs)
   for (floor, back) in [(0, 0), (0, deepest), (deepest, deepest + 20)] {
-    least = min(least, least_cost_near(Levels { floor, back, ceiling: back + 40 }, periods, costs))
+    least =
+      min(least, least_cost_near(FixedBand { floor, back, ceiling: back + 40 }, periods, costs))
   }
 
   (replay_changing(periods, costs, now => bands[400 + now]), least)
@@ -289,7 +290,7 @@ fn cost_ratio_within(percent: Int, history: [List<Int>], costs: Costs) -> F64 {
 
   var least = least_cost_near(bands[400], periods, costs, capacity)
   for (floor, back) in [(0, 0), (0, capacity), (capacity / 2, capacity), (capacity, capacity)] {
-    start = Levels { floor, back, ceiling: capacity }
+    start = FixedBand { floor, back, ceiling: capacity }
     least = min(least, least_cost_near(start, periods, costs, capacity))
   }
 

@@ -11,9 +11,9 @@ import ./rhythm { Rhythm }
 import ./stretch { Stretch }
 
 // The risks of some periods in a row. They begin at each step in turn, from the one under way.
-pub type Risks { steps: List<Step>, bursts: List<F64> }
+pub type Risks { steps: List<StepRisk>, bursts: List<F64> }
 
-data Step {
+data StepRisk {
   samples: List<Stretch>,
   // The most that any sample needed, and the most that any other did.
   record: F64,
@@ -31,18 +31,18 @@ pub fn Risks.new(rhythm: Rhythm, periods: Periods) -> Risks {
   proved require rhythm.is_learned()
   claim result.steps.size == rhythm.length
 
-  steps = List.filled_by(rhythm.length, ahead => Step(rhythm.samples(ahead, periods)))
+  steps = List.filled_by(rhythm.length, ahead => StepRisk(rhythm.samples(ahead, periods)))
   bursts = steps.filter(step => step.is_freak).map(step => step.record - step.runner_up)
   Risks { steps, bursts: bursts.sorted_by(burst => -burst) }
 }
 
-fn Step.new(take samples: List<Stretch>) -> Step {
+fn StepRisk.new(take samples: List<Stretch>) -> StepRisk {
   proved require samples.size >= 2
 
   needs = samples.map(sample => sample.need()).sorted_by(need => -need)
   (record, runner_up) = (needs[0], needs[1])
   count = min(worst, needs.size - 1)
-  Step {
+  StepRisk {
     samples,
     record,
     runner_up,
@@ -65,7 +65,7 @@ pub fn Risks.curves(self, ladder: Ladder) -> List<Curve> {
   @steps.map(step => @curve(step, ladder))
 }
 
-fn Risks.curve(self, step: Step, ladder: Ladder) -> Curve {
+fn Risks.curve(self, step: StepRisk, ladder: Ladder) -> Curve {
   count = F64(step.samples.size)
   var curve: Curve = [0.0; rungs], passing = 0, passing_units = 0.0
   for rung in reverse 0..rungs {

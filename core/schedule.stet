@@ -34,7 +34,7 @@ pub fn Schedule.new(
   proved require rhythm.is_learned()
   claim result.highest_ceiling <= capacity
 
-  model = Model(rhythm, costs, capacity)
+  model = CycleModel(rhythm, costs, capacity)
   var outlook = copy model.steps[0].waiting, horizon = first_horizon
   if earlier is some(found) {
     outlook = found.outlook.at(model.ladder.levels)
@@ -71,9 +71,15 @@ fn has_settled(before: Curve, after: Curve) -> Bool {
 }
 
 // `loan_length` is how many periods a loan usually lasts, if it outlasts its own.
-type Model { ladder: Ladder, capacity: Units, prices: Prices, loan_length: F64, steps: List<Step> }
+type CycleModel {
+  ladder: Ladder,
+  capacity: Units,
+  prices: Prices,
+  loan_length: F64,
+  steps: List<StepCosts>,
+}
 
-data Step {
+data StepCosts {
   // The holding and the shortages of a period that begins at each level.
   cost: Curve,
   // The shortages of a lead time that does.
@@ -86,7 +92,7 @@ data Step {
 // One way that a period may go.
 data Move { chance: F64, period: Stretch }
 
-fn Model.new(rhythm: Rhythm, costs: Costs, capacity: Units) -> Model {
+fn CycleModel.new(rhythm: Rhythm, costs: Costs, capacity: Units) -> CycleModel {
   proved require rhythm.is_learned()
   claim result.steps.size == rhythm.length and result.capacity == capacity
 
@@ -105,7 +111,7 @@ fn Model.new(rhythm: Rhythm, costs: Costs, capacity: Units) -> Model {
   ladder = Ladder.within(1.5 * (wait.reach() + period.reach()) + 2.0 * load + fastest, capacity)
 
   (in_period, in_wait) = (period.curves(ladder), wait.curves(ladder))
-  steps = List.filled_by(rhythm.length, at => Step {
+  steps = List.filled_by(rhythm.length, at => StepCosts {
     cost: curve_of(rung => holding * ladder.levels[rung] + shortage * in_period[at][rung]),
     waiting: curve_of(rung => shortage * in_wait[at][rung]),
     moves: moves[at],
@@ -115,7 +121,7 @@ fn Model.new(rhythm: Rhythm, costs: Costs, capacity: Units) -> Model {
   // This is Little's law.
   lent = rhythm.expected(rhythm.length, cycle => cycle.loans.units())
   loan_length = max(steps.sum(step => step.on_loan) / max(lent, 1.0), 1.0)
-  Model { ladder, capacity, prices, loan_length, steps }
+  CycleModel { ladder, capacity, prices, loan_length, steps }
 }
 
 // A step's samples are averaged in this many groups, which are smallest at the two extremes.
@@ -154,7 +160,7 @@ fn typical(periods: [Stretch]) -> Stretch {
 }
 
 // Takes the outlook back by one cycle, and returns each step's band.
-fn Model.go_round(self, edit outlook: Curve) -> List<Band> {
+fn CycleModel.go_round(self, edit outlook: Curve) -> List<Band> {
   claim result.size == @steps.size
   claim every band in result { band.ceiling <= @capacity }
 
@@ -169,7 +175,7 @@ fn Model.go_round(self, edit outlook: Curve) -> List<Band> {
 }
 
 // The outlook of a store that makes no trip before this step.
-fn Model.without_trip(self, step: Step, next: Curve) -> Curve {
+fn CycleModel.without_trip(self, step: StepCosts, next: Curve) -> Curve {
   later = Spline(@ladder, next)
   var outlook = step.cost
   for move in step.moves {
@@ -181,7 +187,7 @@ fn Model.without_trip(self, step: Step, next: Curve) -> Curve {
 }
 
 // Returns the best band, and puts its trips into the outlook.
-fn Model.choose_band(self, step: Step, edit outlook: Curve) -> Band {
+fn CycleModel.choose_band(self, step: StepCosts, edit outlook: Curve) -> Band {
   claim result.ceiling <= @capacity
 
   top: Rung = @ladder.levels.find_last_where(level => level <= F64(@capacity)) else 0
@@ -210,7 +216,7 @@ fn Model.choose_band(self, step: Step, edit outlook: Curve) -> Band {
 }
 
 // What a trip to the best level saves, from each level.
-fn Model.gains(self, step: Step, outlook: Curve, best: Rung) -> Curve {
+fn CycleModel.gains(self, step: StepCosts, outlook: Curve, best: Rung) -> Curve {
   on_loan = max(best, @ladder.levels.find_last_where(level => level <= step.on_loan) else 0)
   curve_of(rung => {
     after = if rung < best {

@@ -12,7 +12,7 @@ import ./rules {
 }
 import ./store { Route, Store, route_between }
 
-pub fn plan(ledger: Ledger, stores: Map<Place, Store>, under_way: UnderWay) -> List<Transfer> {
+pub fn propose(ledger: Ledger, stores: Map<Place, Store>, under_way: UnderWay) -> List<Transfer> {
   proved require is_whole(ledger, stores)
   claim every transfer in result { ledger.can_send(transfer) }
   claim every place: Place { left_at(ledger, result, place) >= 0 }
@@ -37,41 +37,41 @@ data Link { from: Place, to: Place, route: Route }
 data Offer { units: Units, saving: F64 }
 
 // What the pool will have for each low store. It's empty if the pool can meet every need.
-data Outlook { left_for: Map<Place, List<Supply>> = Map(), has_rivals: Bool = false }
+data Supplies { left_for: Map<Place, List<Supply>> = Map(), has_rivals: Bool = false }
 
-// A short pool's outlook counts on pairs and returns that may not all be made. So the stores that
+// A short pool's supplies count on pairs and returns that may not all be made. So the stores that
 // are still low are looked at again, until that brings no more pairs.
 fn add_pairs(edit draft: Draft, under_way: UnderWay) {
   while draft.is_short() {
     before = draft.transfers.size
-    add_best_first(edit draft, short_outlook(draft, under_way))
+    add_best_first(edit draft, short_supplies(draft, under_way))
     if draft.transfers.size == before { return }
   }
 
-  add_best_first(edit draft, Outlook {})
+  add_best_first(edit draft, Supplies {})
 }
 
 // The low stores take their turns at the pool as they will for refills. One with a route that pays
 // is taken to leave its share, so that no pair is made which that one would make needless.
-fn short_outlook(draft: Draft, under_way: UnderWay) -> Outlook {
+fn short_supplies(draft: Draft, under_way: UnderWay) -> Supplies {
   proved require not draft.began_ample()
 
   lows = low_stores(draft)
-  var line = Line(draft, under_way), outlook = Outlook { has_rivals: lows.size > 1 }
+  var line = Line(draft, under_way), supplies = Supplies { has_rivals: lows.size > 1 }
   for low in lows {
-    outlook.left_for[low.place] = line.left_for(low.request)
-    if not has_paying_route(draft, low.place, outlook) { line.serve(low.request) }
+    supplies.left_for[low.place] = line.left_for(low.request)
+    if not has_paying_route(draft, low.place, supplies) { line.serve(low.request) }
   }
 
-  outlook
+  supplies
 }
 
-fn has_paying_route(draft: Draft, to: Place, outlook: Outlook) -> Bool {
+fn has_paying_route(draft: Draft, to: Place, supplies: Supplies) -> Bool {
   proved require draft.stores.has(to) and not draft.began_ample()
 
   for from, _ in draft.store(to).routes {
     if draft.store(from).routes.get(to) is some(route)
-        and best_offer(draft, Link { from, to, route }, outlook).saving > 0.0 {
+        and best_offer(draft, Link { from, to, route }, supplies).saving > 0.0 {
       return true
     }
   }
@@ -81,16 +81,16 @@ fn has_paying_route(draft: Draft, to: Place, outlook: Outlook) -> Bool {
 
 // Takes the links that save most first. Each is priced again when its turn comes, since an earlier
 // one may have served one of its ends.
-fn add_best_first(edit draft: Draft, outlook: Outlook) {
-  proved require fits_pool(draft, outlook)
+fn add_best_first(edit draft: Draft, supplies: Supplies) {
+  proved require fits_pool(draft, supplies)
 
-  var ranked = links(draft).map(link => (link, best_offer(draft, link, outlook).saving))
+  var ranked = links(draft).map(link => (link, best_offer(draft, link, supplies).saving))
   ranked.sort_by(((_, saving)) => -saving)
 
   prove every (link, _) in ranked { is_route(draft, link) }
 
   for (link, _) in ranked {
-    offer = best_offer(draft, link, outlook)
+    offer = best_offer(draft, link, supplies)
     if offer.units > 0 and offer.saving > 0.0 {
       draft.add(Transfer { from: link.from, to: link.to, units: offer.units })
     }
@@ -114,15 +114,15 @@ fn links(draft: Draft) -> List<Link> {
 
 // The trips that are saved peak where one end or the other lands on its return level. A receiver
 // that faces a wait may do better still with all that there's room for.
-fn best_offer(draft: Draft, link: Link, outlook: Outlook) -> Offer {
-  proved require is_route(draft, link) and fits_pool(draft, outlook)
+fn best_offer(draft: Draft, link: Link, supplies: Supplies) -> Offer {
+  proved require is_route(draft, link) and fits_pool(draft, supplies)
   claim if result.saving > 0.0 { may_pair(draft, link, result.units) }
 
   most = draft.most_between(link.from, link.to)
   if most == 0 { return Offer { units: 0, saving: 0.0 } }
 
   proof counts_within_total(draft.ledger, link.from)
-  pool = prospect(draft, link, outlook)
+  pool = prospect(draft, link, supplies)
   for_receiver = offer_of(draft, link, pool, min(draft.need(link.to), most))
   for_sender = offer_of(draft, link, pool, min(draft.surplus(link.from), most))
   best = if for_receiver.saving >= for_sender.saving { for_receiver } else { for_sender }
@@ -150,17 +150,17 @@ fn offer_of(draft: Draft, link: Link, pool: Prospect, units: Units) -> Offer {
 
 // At worst the receiver waits for the sender's return. If other stores would take even that, they
 // need the units more.
-fn prospect(draft: Draft, link: Link, outlook: Outlook) -> Prospect {
-  proved require is_route(draft, link) and fits_pool(draft, outlook)
+fn prospect(draft: Draft, link: Link, supplies: Supplies) -> Prospect {
+  proved require is_route(draft, link) and fits_pool(draft, supplies)
   claim may_wait(draft, link, result.delay)
 
-  left = outlook.left_for.get(link.to) else return Prospect {}
+  left = supplies.left_for.get(link.to) else return Prospect {}
   by_sender = max(draft.store(link.from).costs.lead_time, 1)
-  restocking.prospect(left, draft.request(link.to), by_sender, outlook.has_rivals)
+  restocking.prospect(left, draft.request(link.to), by_sender, supplies.has_rivals)
 }
 
-spec fn fits_pool(draft: Draft, outlook: Outlook) -> Bool {
-  outlook.left_for.is_empty() or not draft.began_ample()
+spec fn fits_pool(draft: Draft, supplies: Supplies) -> Bool {
+  supplies.left_for.is_empty() or not draft.began_ample()
 }
 
 spec fn may_wait(draft: Draft, link: Link, delay: Periods) -> Bool {
