@@ -101,6 +101,9 @@ fn most_margin_of(model: BandModel) -> Distance {
 }
 
 fn most_rise_of(model: BandModel, most_margin: Distance) -> Distance {
+  // It takes this claim to prove that the sum is a Distance. `stet add` won't use a caller's.
+  claim never panics
+
   2.0 * (model.headroom + model.overshoot) + most_margin
 }
 
