@@ -19,9 +19,11 @@ None.
 13. Reporting a flow, or asking for proposals or a schedule, never moves a band.
 14. Once its first period has ended, no store's ceiling is above its capacity, in any band of its schedule.
 
-A store's band is the one that's in force now. Rules 8 and 9 cover flows that follow a declared cycle. They don't cover a borrower who doesn't report loans, or withdrawals and deposits whose cycle is longer than a period and isn't declared. Rule 9 doesn't cover units that are out on loan whenever proposals are asked for. For a store with a capacity, rules 8, 9 and 12 compare it only with what it could do within that.
+A store's band is the one that's in force now. Rules 8 and 9 cover flows that follow a declared cycle. They don't cover a borrower who doesn't report loans, or withdrawals and deposits whose cycle is longer than a period and isn't declared. Rule 9 doesn't cover units that are out on loan whenever proposals are asked for. For a store with a capacity, rules 8, 9 and 12 compare it only with what it could do within that. docs/LIMITS.md has the known cases that fall short of rules 8 and 12, which stay as built.
 
 ## Other rules
+These are the ones that SPEC.md, README.md and its pages in docs/ don't give.
+
 ### Proposals
 - A store gets no proposal before its first period has ended. While it warms up, its ceiling is its capacity, or `max_units` if it has none, at every step of its schedule, and a pair fills it no higher than its return level.
 - A store that will be over its ceiling only because of units in transit waits for them.

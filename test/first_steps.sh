@@ -21,19 +21,18 @@ step() {
   fi
 }
 
+# Prints README.md's first block of code in this language.
+shown() {
+  sed -n '/^```'"$1"'$/,/^```$/{/^```$/q;/^```/!p;}' "$package/README.md"
+}
+
 step stet new "$project" tool empty
 cd "$project"
 
-name=$(sed -n 's|.*`stet add PATH/TO/THIS/FOLDER \([^`]*\)`.*|\1|p' "$package/README.md")
+name=$(shown sh | sed -n 's|^stet add PATH/TO/THIS/FOLDER ||p')
 step stet add "$package" "$name"
 
-# The first example.
-sed -n '/^```stet$/,/^```$/{/^```$/q;/^```stet$/!p;}' "$package/README.md" >src/main.stet
+shown stet >src/main.stet
 step stet build
 step tmp/main
-diff -u - "$scratch/said" <<END
-hour 17: 65 from pool to store(1)
-hour 30: 64 from pool to store(1)
-hour 43: 64 from pool to store(1)
-floor 6, return level 68, ceiling 131
-END
+shown text | diff -u - "$scratch/said"
