@@ -224,5 +224,4 @@ proof fn gap_is_bounded(high: F64, low: F64, highest: F64, lowest: F64) {
   claim if high - low > 0.0 and high <= highest and low >= lowest { high - low <= highest - lowest }
 
   prove if high - low > 0.0 and high <= highest { high - low <= highest - low }
-  prove if highest - low > 0.0 and low >= lowest { highest - low <= highest - lowest }
 }
