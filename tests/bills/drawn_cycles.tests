@@ -63,7 +63,7 @@ fn draw(edit rng: random.Rng) -> (Site, Costs) {
   (Site { history, level: 0, unpaid: 400, cycle }, costs)
 }
 
-// The draws are fixed, since about one in a thousand does worse. README.md has those figures.
+// The draws are fixed, since about one in a thousand does worse. docs/LIMITS.md says how much.
 test "no store goes on running dry, or keeps stock in vain, when its flows follow its cycle" {
   set_time_limit(120s)
   var rng = random.new(each(0..50))

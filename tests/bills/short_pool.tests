@@ -4,7 +4,7 @@ import reserve { Costs }
 import ../helpers/caller { Caller, Site }
 import ../helpers/flows { depot_costs }
 
-// This is one of the known limits. The pool gets just what the store is asked for.
+// docs/LIMITS.md gives this limit. The pool gets just what the store is asked for.
 test "a pool that's restocked little by little sends each part on at once" {
   (apart, trips, cost) = each((1, 1000, 71_000.0), (10, 100, 21_500.0))
   costs = Costs { ..depot_costs, lead_time: 10 }

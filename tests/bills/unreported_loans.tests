@@ -152,7 +152,7 @@ test "a borrower whose drain is only just too dear to refill is within the limit
   expect_not_left_dry(Borrower(:any_of([62, 4])), costs, 0)
 }
 
-// The two below record the limits that README.md gives for such a caller.
+// The two below record the limits that docs/LIMITS.md gives for such a caller.
 
 test "a borrower is left dry where trips are too dear to refill a drain" {
   borrower = Borrower(:by_turns([20]))

@@ -73,7 +73,7 @@ test "a capacity waits for the first period's end, and is the ceiling of a store
   }
 }
 
-// This is one of the known limits.
+// docs/LIMITS.md gives this limit.
 test "a store that's warming up is emptied for being one over its capacity" {
   level = each(300, 301)
   var network = Reserve(1_000_000_000)
